@@ -1,0 +1,250 @@
+// The types of the geometry language, and the rules for combining them.
+import ./frames { Frame, Tree }
+
+// A time step, such as `t-1`, or `17` with no base. Steps with different bases are never the same.
+pub data Step { base: Text?, offset: Int }
+
+// When a value is valid.
+pub type Time = always | at(Step)
+
+pub type Kind = point | direction
+
+pub data Vector { kind: Kind, frame: Frame, time: Time }
+pub data Transform { source: Frame, destination: Frame, time: Time }
+
+// A number, such as a length, is the same in every frame, so it has no frame or time.
+pub type Type = number | vector(Vector) | transform(Transform)
+
+pub table Operator | symbol: Str {
+  then             | "then"
+  add              | "+"
+  subtract         | "-"
+  multiply         | "*"
+  divide           | "/"
+  dot              | "dot"
+  cross            | "cross"
+}
+
+pub type Function = negate | inverse | length | unit | hold
+
+// The first thing that's wrong with some operands. No conversion can repair `kinds`.
+pub type Mismatch = kinds | frames | steps
+
+pub fn Type.time(self) -> Time {
+  match self {
+    :number => :always
+    :vector(vector) => vector.time
+    :transform(transform) => transform.time
+  }
+}
+
+// Returns when both are valid, or none if that's never.
+pub fn Time.overlap(self, other: Time) -> Time? {
+  if self is :always { other } else if other is :always or other == self { self } else { none }
+}
+
+// Returns whether a value that's valid at this time may be used where `needed` is asked for.
+pub fn Time.covers(self, needed: Time) -> Bool { self is :always or self == needed }
+
+// Returns the type of `left operator right`.
+pub fn combine(operator: Operator, left: Type, right: Type) -> Type {
+  // Two points can never be added.
+  claim if operator is :add and left.is_point() and right.is_point() { fails Mismatch.kinds }
+
+  // Transforms compose just when they meet in one frame and are valid together.
+  claim if operator is :then and left is :transform(first) and right is :transform(second) {
+    succeeds == (first.destination == second.source and not clash(left, right))
+      and if succeeds {
+        result is :transform(both)
+          and both.source == first.source
+          and both.destination == second.destination
+      }
+  }
+
+  // The same goes for a point or a direction, which stays what it was.
+  claim if operator is :then and left is :vector(before) and right is :transform(transform) {
+    succeeds == (before.frame == transform.source and not clash(left, right))
+      and if succeeds {
+        result is :vector(after)
+          and after.kind == before.kind
+          and after.frame == transform.destination
+      }
+  }
+
+  // Coordinates from different frames are never mixed, and arithmetic doesn't change their frame.
+  claim if succeeds and left is :vector(a) and right is :vector(b) {
+    a.frame == b.frame and if result is :vector(c) { c.frame == a.frame }
+  }
+
+  // Nothing is used outside its own time step, and nothing that always holds is tied to one.
+  claim if clash(left, right) { fails }
+  claim if succeeds and result is not :number {
+    every step: Step {
+      result.is_valid_at(step) == (left.is_valid_at(step) and right.is_valid_at(step))
+    }
+  }
+
+  match (operator, left, right) {
+    (:add | :subtract | :multiply | :divide, :number, :number) => :number
+    (:multiply | :divide, :vector(vector), :number) if vector.kind is :direction => left
+    (:multiply, :number, :vector(vector)) if vector.kind is :direction => right
+    (:dot, :vector(a), :vector(b)) if a.kind is :direction and b.kind is :direction => {
+      _ = meet(a.frame, a.time, b.frame, b.time)
+      :number
+    }
+    (_, :vector(a), :vector(b)) => {
+      kind = result_kind(operator, a.kind, b.kind) else fail Mismatch.kinds
+      :vector(Vector { kind, frame: a.frame, time: meet(a.frame, a.time, b.frame, b.time) })
+    }
+    (:then, :vector(vector), :transform(next)) => {
+      time = meet(vector.frame, vector.time, next.source, next.time)
+      :vector(Vector { kind: vector.kind, frame: next.destination, time })
+    }
+    (:then, :transform(first), :transform(next)) => {
+      time = meet(first.destination, first.time, next.source, next.time)
+      :transform(Transform { source: first.source, destination: next.destination, time })
+    }
+    else => fail Mismatch.kinds
+  }
+}
+
+table result_kind(operator: Operator, left: Kind, right: Kind) -> Kind? {
+  :add                        | :point     | :direction => :point
+  :add                        | :direction | :point     => :point
+  :subtract                   | :point     | :direction => :point
+  :subtract                   | :point     | :point     => :direction
+  :add or :subtract or :cross | :direction | :direction => :direction
+  _                           | _          | _          => none
+}
+
+// Checks that two operands are in one frame, and returns when both are valid.
+fn meet(left_frame: Frame, left_time: Time, right_frame: Frame, right_time: Time) -> Time {
+  if left_frame != right_frame { fail Mismatch.frames }
+  left_time.overlap(right_time) else fail Mismatch.steps
+}
+
+pub fn Transform.inverse(self) -> Transform {
+  Transform { source: @destination, destination: @source, time: @time }
+}
+
+// Returns the type of `function(argument)`.
+pub fn apply(tree: Tree, function: Function, argument: Type) -> Type {
+  // Only `hold` changes when a value is valid, and only for a point or a direction on the ground.
+  claim if succeeds and result is not :number and result.time() != argument.time() {
+    function is :hold and argument is :vector(held) and tree.is_rigid(held.frame, frames.root)
+  }
+
+  claim if function is :inverse and argument is :transform(before) {
+    succeeds
+      and result is :transform(after)
+      and after.source == before.destination
+      and after.destination == before.source
+  }
+
+  claim if succeeds and argument is :vector(before) and result is :vector(after) {
+    after.kind == before.kind and after.frame == before.frame
+  }
+
+  match (function, argument) {
+    (:negate, :number) => :number
+    (:negate | :unit, :vector(vector)) if vector.kind is :direction => argument
+    (:length, :vector(vector)) if vector.kind is :direction => :number
+    (:inverse, :transform(transform)) => :transform(transform.inverse())
+    (:hold, :vector(vector)) => {
+      if not tree.is_rigid(vector.frame, frames.root) { fail Mismatch.frames }
+      :vector(Vector { ..vector, time: :always })
+    }
+    else => fail Mismatch.kinds
+  }
+}
+
+// Returns whether a value of this type may stand where `declared` is written.
+pub fn Type.fits(self, declared: Type) -> Bool {
+  // A declaration can't make a value valid for longer, or move it to another frame.
+  claim if result {
+    every step: Step {
+      if declared.is_valid_at(step) { @is_valid_at(step) }
+    }
+  }
+
+  claim if result and self is :vector(a) {
+    declared is :vector(b) and a.kind == b.kind and a.frame == b.frame
+  }
+
+  claim if result and self is :transform(a) {
+    declared is :transform(b) and a.source == b.source and a.destination == b.destination
+  }
+
+  claim if self == declared { result }
+
+  @time().covers(declared.time()) and match (self, declared) {
+    (:number, :number) => true
+    (:vector(a), :vector(b)) => a.kind == b.kind and a.frame == b.frame
+    (:transform(a), :transform(b)) => a.source == b.source and a.destination == b.destination
+    else => false
+  }
+}
+
+// Returns whether this is a transform across a moving link that has no time step. No value may have
+// such a type.
+pub fn Type.lacks_step(self, tree: Tree) -> Bool {
+  self is :transform(transform)
+    and transform.time is :always
+    and not tree.is_rigid(transform.source, transform.destination)
+}
+
+// However they're combined, transforms across moving links never lose their time step.
+pub proof fn moving_links_keep_their_step(
+  tree: Tree,
+  operator: Operator,
+  function: Function,
+  a: Type,
+  b: Type,
+) {
+  require a.is_in(tree), b.is_in(tree), not a.lacks_step(tree), not b.lacks_step(tree)
+
+  claim if combine(operator, a, b) returns both { not both.lacks_step(tree) }
+  claim if apply(tree, function, a) returns applied { not applied.lacks_step(tree) }
+}
+
+pub spec fn Type.is_in(self, tree: Tree) -> Bool {
+  match self {
+    :number => true
+    :vector(vector) => tree.has(vector.frame)
+    :transform(transform) => tree.has(transform.source) and tree.has(transform.destination)
+  }
+}
+
+spec fn Type.is_point(self) -> Bool { self is :vector(vector) and vector.kind is :point }
+
+spec fn Type.own_step(self) -> Step? {
+  match self {
+    :vector(Vector { time: :at(step), .. }) | :transform(Transform { time: :at(step), .. }) => step
+    else => none
+  }
+}
+
+pub spec fn Type.is_valid_at(self, step: Step) -> Bool {
+  @own_step() is none or @own_step() == step
+}
+
+spec fn clash(a: Type, b: Type) -> Bool {
+  a.own_step() is some(one) and b.own_step() is some(other) and one != other
+}
+
+pub Step is Shown {
+  fn text(self) -> Text {
+    base = @base else return "{@offset}"
+    if @offset == 0 { base } else if @offset > 0 { "{base}+{@offset}" } else { "{base}{@offset}" }
+  }
+}
+
+// Returns the type as it's written in a declaration.
+pub fn Type.describe(self, tree: Tree) -> Text {
+  when = if @time() is :at(step) { " at {step}" } else { "" }
+  match self {
+    :number => "number"
+    :vector(vector) => "{vector.kind.name} in {tree.name(vector.frame)}{when}"
+    :transform(it) => "transform {tree.name(it.source)} -> {tree.name(it.destination)}{when}"
+  }
+}
