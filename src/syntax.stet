@@ -1,0 +1,277 @@
+// Parses one line of the geometry language. README.md has the grammar.
+import scan { Scanner }
+import ./frames { Motion }
+import ./types { Function, Kind, Operator }
+
+// Byte offsets in a line.
+pub data Span { start: Size, end: Size }
+
+pub data Name { text: Text, span: Span }
+pub data WrittenStep { base: Name?, offset: Int }
+
+pub data WrittenType { shape: Shape, step: WrittenStep?, span: Span }
+pub type Shape = number | vector(Kind, frame: Name) | transform(source: Name, destination: Name)
+
+pub data Expression { form: Form, span: Span }
+
+pub type Form =
+  | number(Text)
+  | name(Name, WrittenStep?)
+  | group(Expression)
+  | coordinates(List<Expression>)
+  | call(Function, Expression)
+  | product(Operator, Expression, Expression)  // dot or cross
+  | series(Expression, List<Term>)  // This is flat, so that a long one doesn't make a deep tree.
+
+pub data Term { operator: Operator, operand: Expression }
+
+pub data Mounting { parent: Name, motion: Motion, link_name: Name? }
+
+pub type Statement =
+  | frame(Name, Mounting?)
+  | step(Name)
+  | input(Name, WrittenType)
+  | let(Name, WrittenType?, Expression)
+
+pub data SyntaxError { message: Text, offset: Size }
+
+const digits = ascii_set("0123456789")
+const name_bytes = ascii_set_where(c => c is 'a'..='z' | 'A'..='Z' | '0'..='9' | '_')
+
+// Returns none for a line that's blank or only a comment.
+pub fn parse(line: Str) -> Statement? {
+  var input = scan.new(line, scan.Comments { line: "#" })
+  if input.skip_to_token() is none { return none }
+  statement = parse_statement(edit input) catch TooDeep(_) {
+    fail SyntaxError { message: "this expression is nested too deeply", offset: input.offset() }
+  }
+
+  if input.skip_to_token() is not none { fail expected(edit input, "the end of the line") }
+  statement
+}
+
+fn parse_statement(edit input: Scanner) -> Statement {
+  if eat(edit input, "frame") {
+    name = parse_name(edit input, "a name for the frame")
+    if input.skip_to_token() is none { return :frame(name, none) }
+    :frame(name, parse_mounting(edit input))
+  } else if eat(edit input, "step") {
+    :step(parse_name(edit input, "a name for the time step"))
+  } else if eat(edit input, "input") {
+    name = parse_name(edit input, "a name for the input")
+    demand(edit input, ":")
+    :input(name, parse_type(edit input))
+  } else if eat(edit input, "let") {
+    name = parse_name(edit input, "a name for the value")
+    declared: WrittenType? = if eat(edit input, ":") { parse_type(edit input) } else { none }
+    demand(edit input, "=")
+    :let(name, declared, parse_expression(edit input))
+  } else {
+    fail expected(edit input, "`frame`, `step`, `input` or `let`")
+  }
+}
+
+fn parse_mounting(edit input: Scanner) -> Mounting {
+  demand(edit input, "in")
+  parent = parse_name(edit input, "the parent frame")
+
+  // There's no default, since a moving link that passed for a fixed one would hide stale poses.
+  motion: Motion = if eat(edit input, "fixed") {
+    :fixed
+  } else if eat(edit input, "moving") {
+    :moving
+  } else {
+    fail expected(edit input, "`fixed` or `moving`")
+  }
+
+  if not eat(edit input, "as") { return Mounting { parent, motion, link_name: none } }
+  Mounting { parent, motion, link_name: parse_name(edit input, "a name for the transform") }
+}
+
+fn parse_type(edit input: Scanner) -> WrittenType {
+  start = token_start(edit input)
+  shape = parse_shape(edit input)
+  span = Span { start, end: input.offset() }
+  if shape is :number or not eat(edit input, "at") {
+    return WrittenType { shape, step: none, span }
+  }
+
+  WrittenType { shape, step: parse_step(edit input), span }
+}
+
+fn parse_shape(edit input: Scanner) -> Shape {
+  if eat(edit input, "number") { return :number }
+  for kind in Kind.all {
+    if eat(edit input, kind.name) {
+      demand(edit input, "in")
+      return :vector(kind, parse_name(edit input, "a frame"))
+    }
+  }
+
+  if not eat(edit input, "transform") {
+    fail expected(edit input, "`point`, `direction`, `transform` or `number`")
+  }
+
+  source = parse_name(edit input, "a frame")
+  demand(edit input, "->")
+  :transform(source, parse_name(edit input, "a frame"))
+}
+
+fn parse_step(edit input: Scanner) -> WrittenStep {
+  if is_at_digit(edit input) {
+    return WrittenStep { base: none, offset: parse_count(edit input) }
+  }
+
+  base = parse_name(edit input, "a time step")
+  offset = if eat(edit input, "+") {
+    parse_count(edit input)
+  } else if eat(edit input, "-") {
+    -parse_count(edit input)
+  } else {
+    0
+  }
+
+  WrittenStep { base, offset }
+}
+
+fn parse_count(edit input: Scanner) -> Int {
+  if not is_at_digit(edit input) { fail expected(edit input, "a whole number of steps") }
+  offset = input.offset()
+  input.eat_while(digits).to_int()
+    else fail SyntaxError { message: "this is too many steps", offset }
+}
+
+// The operators that are written between their operands, from the loosest to the tightest.
+const levels: List<List<Operator>> = [[:then], [:add, :subtract], [:multiply, :divide]]
+
+fn parse_expression(edit input: Scanner, level: Size = 0) -> Expression {
+  operators = levels.get(level) else return parse_operand(edit input)
+  first = parse_expression(edit input, level + 1)
+  var terms = List<Term>()
+  while operators.first_where(each => eat(edit input, each.symbol)) is some(operator) {
+    terms.push(Term { operator, operand: parse_expression(edit input, level + 1) })
+  }
+
+  last = terms.last() else return first
+  span = Span { start: first.span.start, end: last.operand.span.end }
+  Expression { form: :series(first, terms), span }
+}
+
+fn parse_operand(edit input: Scanner) -> Expression {
+  max_depth 200  // Deeper nesting is refused, so that no line can overflow the stack.
+
+  start = token_start(edit input)
+  if eat(edit input, "-") {
+    operand = parse_operand(edit input)
+    span = Span { start, end: operand.span.end }
+    return Expression { form: :call(:negate, operand), span }
+  }
+
+  form: Form = if is_at_digit(edit input) {
+    :number(parse_number(edit input))
+  } else if eat(edit input, "(") {
+    match parse_arguments(edit input) {
+      [inner] => :group(inner)
+      [x, y, z] => :coordinates([x, y, z])
+      else => fail SyntaxError { message: "coordinates have three numbers", offset: start }
+    }
+  } else {
+    name = parse_name(edit input, "a value")
+    if eat(edit input, "(") {
+      call_of(name, parse_arguments(edit input))
+    } else if eat(edit input, "[") {
+      step = parse_step(edit input)
+      demand(edit input, "]")
+      :name(name, step)
+    } else {
+      return Expression { form: :name(name, none), span: name.span }
+    }
+  }
+
+  Expression { form, span: Span { start, end: input.offset() } }
+}
+
+// Parses what follows an opening parenthesis.
+fn parse_arguments(edit input: Scanner) -> List<Expression> {
+  var arguments: List<Expression> = [parse_expression(edit input)]
+  while eat(edit input, ",") { arguments.push(parse_expression(edit input)) }
+  demand(edit input, ")")
+  arguments
+}
+
+fn call_of(name: Name, arguments: [Expression]) -> Form {
+  offset = name.span.start
+  if Function.from_name(name.text) is some(function) and function is not :negate {
+    [argument] = arguments
+      else fail SyntaxError { message: "`{name.text}` takes one value", offset }
+    return :call(function, argument)
+  }
+
+  if Operator.from_name(name.text) is some(operator) and operator is :dot | :cross {
+    [left, right] = arguments
+      else fail SyntaxError { message: "`{name.text}` takes two values", offset }
+    return :product(operator, left, right)
+  }
+
+  fail SyntaxError {
+    message: "`{name.text}` isn't a function. To apply a transform, write `value then transform`",
+    offset,
+  }
+}
+
+// A number is kept as text, since the checker never computes with it.
+fn parse_number(edit input: Scanner) -> Text {
+  start = input.offset()
+  input.skip_while(digits)
+  if input.eat(".") { demand_digits(edit input) }
+  if input.eat("e") or input.eat("E") {
+    _ = input.eat("-") or input.eat("+")
+    demand_digits(edit input)
+  }
+
+  input.text_since(start)
+}
+
+fn demand_digits(edit input: Scanner) {
+  if input.eat_while(digits).is_empty() {
+    fail SyntaxError { message: "expected a digit", offset: input.offset() }
+  }
+}
+
+fn parse_name(edit input: Scanner, what: Str) -> Name {
+  start = token_start(edit input)
+  var ahead = input
+  text = ahead.eat_while(name_bytes)
+  if text.is_empty() or text == "then" or is_at_digit(edit input) {
+    fail expected(edit input, what)
+  }
+
+  input = ahead
+  Name { text, span: Span { start, end: input.offset() } }
+}
+
+fn token_start(edit input: Scanner) -> Size {
+  _ = input.skip_to_token()
+  input.offset()
+}
+
+fn is_at_digit(edit input: Scanner) -> Bool {
+  input.skip_to_token() is some(byte) and byte.is_digit()
+}
+
+// Consumes a keyword or a symbol if it comes next.
+fn eat(edit input: Scanner, token: Str) -> Bool {
+  if name_bytes.has(token[0]) {
+    input.eat_keyword(token, name_bytes)
+  } else {
+    input.eat_token(token)
+  }
+}
+
+fn demand(edit input: Scanner, token: Str) {
+  if not eat(edit input, token) { fail expected(edit input, "`{token}`") }
+}
+
+fn expected(edit input: Scanner, what: Str) -> SyntaxError {
+  SyntaxError { message: "expected {what}", offset: token_start(edit input) }
+}
