@@ -1,0 +1,57 @@
+// Checks a program a line at a time.
+import ./problems { Problem, Stop }
+import ./scope { Scope }
+import ./syntax { Span, Statement }
+import ./types { Type }
+
+// What was learned from one line.
+pub data Verdict { problems: List<Problem> = [], value: (Text, Type)? = none }
+
+pub type Checker { pub readonly scope: Scope, has_syntax_error: Bool }
+
+pub fn Checker.new() -> Checker { Checker { scope: Scope.new(), has_syntax_error: false } }
+
+pub fn Checker.check_line(edit self, line: Str) -> Verdict {
+  parsed = syntax.parse(line) catch e {
+    @has_syntax_error = true
+    span = Span { start: e.offset, end: e.offset }
+    return Verdict { problems: [Problem { span, message: e.message }] }
+  }
+
+  statement = parsed else return Verdict {}
+
+  // There's no telling what an unreadable line declared, so later ones are only parsed.
+  if @has_syntax_error { return Verdict {} }
+
+  var verdict = Verdict {}
+  @check_statement(statement, edit verdict) catch stop {
+    if stop is :problem(problem) { verdict.problems.push(problem) }
+    @refuse(statement)
+  }
+
+  verdict
+}
+
+fn Checker.check_statement(edit self, statement: Statement, edit verdict: Verdict) {
+  match statement {
+    :frame(name, none) => @scope.declare_root(name)
+    :frame(name, some(mounting)) => @scope.declare_frame(name, mounting)
+    :step(name) => @scope.declare_step(name)
+    :input(name, written) => {
+      declared = @scope.resolve(written)
+      @scope.declare_value(name, declared)
+      verdict.value = (name.text, declared)
+    }
+    :let(name, _, _) => fail problems.stop(name.span, "expressions aren't checked yet")
+  }
+}
+
+fn Checker.refuse(edit self, statement: Statement) {
+  match statement {
+    :frame(name, mounting) => {
+      @scope.refuse(name)
+      if mounting is some(given) { @scope.refuse(scope.link_name(name, given)) }
+    }
+    :step(name) | :input(name, _) | :let(name, _, _) => @scope.refuse(name)
+  }
+}

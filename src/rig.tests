@@ -1,0 +1,30 @@
+// A small vehicle and some measurements, for tests to add lines to.
+import ./checker { Checker }
+
+const declarations = """
+  frame road
+  frame car in road moving
+  frame lidar in car fixed
+  frame camera in car fixed as camera_mount
+  frame truck in road moving
+  frame mast in road fixed
+  step u
+  step t
+  input hit: point in lidar at t
+  input old_hit: point in lidar at t-1
+  input seen: point in camera at t
+  input ray: direction in camera at t
+  input bumper: point in car
+  input forward: direction in car
+  input sign: point in road
+  input fix: transform lidar -> road at t
+  """
+
+pub fn checker_for_rig() -> Checker {
+  var checker = Checker.new()
+  for line in declarations.lines() {
+    if not checker.check_line(line).problems.is_empty() { panic("the rig is valid") }
+  }
+
+  checker
+}

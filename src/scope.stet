@@ -1,0 +1,121 @@
+// The names that have been declared so far. A name is declared once, so a transform that a repair
+// suggests can never have been hidden by something else.
+import ./frames { Frame, Hop, Link, Tree }
+import ./problems { Stop, stop }
+import ./syntax { Mounting, Name, WrittenStep, WrittenType }
+import ./types { Step, Time, Transform, Type, Vector }
+
+pub table Role | noun: Str {
+  frame        | "a frame"
+  step         | "a time step"
+  value        | "a value"
+}
+
+pub type Value = link(Hop) | typed(Type)
+
+type Meaning = frame(Frame) | step | value(Value) | refused
+
+pub type Scope { pub readonly tree: Tree, meanings: Map<Text, Meaning> }
+
+pub fn Scope.new() -> Scope { Scope { tree: Tree.new(), meanings: Map() } }
+
+fn Scope.check_unused(self, name: Name) {
+  if @meanings.has(name.text) { fail stop(name.span, "`{name.text}` is already declared") }
+}
+
+pub fn Scope.declare_step(edit self, name: Name) {
+  @check_unused(name)
+  @meanings[name.text] = :step
+}
+
+pub fn Scope.declare_value(edit self, name: Name, take declared: Type) {
+  @check_unused(name)
+  @meanings[name.text] = :value(:typed(declared))
+}
+
+pub fn Scope.declare_root(edit self, name: Name) {
+  @check_unused(name)
+  if @tree.has(frames.root) {
+    root = @tree.name(frames.root)
+    help = "name its parent, as in `frame {name.text} in {root} fixed`"
+    fail stop(name.span, "the frames form one tree, whose root is already {root}", [:help(help)])
+  }
+
+  @tree.add_root(name.text)
+  @meanings[name.text] = :frame(frames.root)
+}
+
+// Declares a frame, and the transform from it to its parent.
+pub fn Scope.declare_frame(edit self, name: Name, mounting: Mounting) {
+  link = link_name(name, mounting)
+  @check_unused(name)
+  parent = @frame(mounting.parent)
+  @check_unused(link)
+  if link.text == name.text {
+    fail stop(link.span, "`{link.text}` is already the frame's name")
+  }
+
+  frame = @tree.add(name.text, Link { parent, motion: mounting.motion, name: link.text })
+  @meanings[name.text] = :frame(frame)
+  @meanings[link.text] = :value(:link(Hop { from: frame, to: parent }))
+}
+
+pub fn link_name(frame: Name, mounting: Mounting) -> Name {
+  mounting.link_name else Name { text: "{frame.text}_to_{mounting.parent.text}", span: frame.span }
+}
+
+// Notes that a name's declaration was refused, so that its uses aren't reported as well.
+pub fn Scope.refuse(edit self, name: Name) {
+  if not @meanings.has(name.text) { @meanings[name.text] = :refused }
+}
+
+// Explains why a name can't be used in this role.
+fn Scope.misuse(self, name: Name, wanted: Role) -> Stop {
+  actual: Role = match @meanings.get(name.text) {
+    none => return stop(name.span, "`{name.text}` hasn't been declared as {wanted.noun}")
+    some(:refused) => return :inherited
+    some(:frame(_)) => :frame
+    some(:step) => :step
+    some(:value(_)) => :value
+  }
+
+  stop(name.span, "`{name.text}` is {actual.noun}, not {wanted.noun}")
+}
+
+pub fn Scope.frame(self, name: Name) -> Frame {
+  some(:frame(frame)) = @meanings.get(name.text) else fail @misuse(name, :frame)
+  frame
+}
+
+pub fn Scope.value(self, name: Name) -> Value {
+  some(:value(value)) = @meanings.get(name.text) else fail @misuse(name, :value)
+  value
+}
+
+pub fn Scope.step(self, written: WrittenStep) -> Step {
+  base = written.base else return Step { base: none, offset: written.offset }
+  if @meanings.get(base.text) is not some(:step) { fail @misuse(base, :step) }
+  Step { base: base.text, offset: written.offset }
+}
+
+pub fn Scope.resolve(self, written: WrittenType) -> Type {
+  // Nobody can declare that a transform across a moving link holds at all times.
+  claim if succeeds { not result.lacks_step(@tree) }
+
+  time: Time = if written.step is some(step) { :at(@step(step)) } else { :always }
+  resolved: Type = match written.shape {
+    :number => :number
+    :vector(kind, frame) => :vector(Vector { kind, frame: @frame(frame), time })
+    :transform(source, destination) =>
+      :transform(Transform { source: @frame(source), destination: @frame(destination), time })
+  }
+
+  if resolved.lacks_step(@tree) {
+    help = "write `{resolved.describe(@tree)} at STEP`"
+    fail stop(written.span, "this transform crosses a moving link, so it needs a time step", [
+      :help(help),
+    ])
+  }
+
+  resolved
+}
