@@ -1,4 +1,5 @@
 // Checks a program a line at a time.
+import ./inference
 import ./problems { Problem, Stop }
 import ./scope { Scope }
 import ./syntax { Span, Statement }
@@ -42,7 +43,18 @@ fn Checker.check_statement(edit self, statement: Statement, edit verdict: Verdic
       @scope.declare_value(name, declared)
       verdict.value = (name.text, declared)
     }
-    :let(name, _, _) => fail problems.stop(name.span, "expressions aren't checked yet")
+    :let(name, written, value) => {
+      @scope.check_unused(name)
+      declared: Type? = if written is some(given) { @scope.resolve(given) } else { none }
+      inferred = inference.infer_definition(@scope, declared, value) catch stop {
+        // Later lines can still be checked against the type that was declared.
+        if declared is some(known) { @scope.declare_value(name, known) }
+        fail stop
+      }
+
+      @scope.declare_value(name, inferred)
+      verdict.value = (name.text, inferred)
+    }
   }
 }
 

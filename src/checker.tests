@@ -41,3 +41,68 @@ test "a refused declaration is reported once, and not at each use" {
   expect outcome("frame a in car; input x: point in a; step")
     == "expected `fixed` or `moving`; expected a name for the time step"
 }
+
+fn inferred(expression: Str) -> Text { outcome("let x = {expression}") }
+
+test inferred {
+  "hit then lidar_to_car"                             => "point in car at t"
+  "hit then lidar_to_car then car_to_road[t]"         => "point in road at t"
+  "ray then camera_mount then inverse(lidar_to_car)"  => "direction in lidar at t"
+  "lidar_to_car then inverse(camera_mount)"           => "transform lidar -> camera"
+  "inverse(fix)"                                      => "transform road -> lidar at t"
+  "bumper + 2 * -forward"                             => "point in car"
+  "bumper then car_to_road[t-3]"                      => "point in road at t-3"
+  "(hit then fix) - sign"                             => "direction in road at t"
+  "cross(unit(ray), seen - seen) / length(forward)"   => "direction in camera at t"
+  "dot(ray, ray)"                                     => "number"
+  "old_hit then lidar_to_car[t]"                      => "point in car at t-1"
+  "hold(hit then fix) then inverse(car_to_road[t+1])" => "point in car at t+1"
+}
+
+test "points, directions and transforms aren't interchangeable" {
+  expect inferred("hit + hit") == "two points can't be added"
+  expect inferred("hit + old_hit") == "two points can't be added"
+  expect inferred("hit + sign") == "two points can't be added"
+  expect inferred("hit - -hit") == "`-` needs a direction or a number, but this is a point"
+  expect inferred("2 * hit") == "`*` can't combine a number with a point"
+  expect inferred("fix * hit") == "transforms are applied and composed with `then`, not `*`"
+  expect inferred("fix then hit") == "the point goes before `then`, and the transform after it"
+  expect inferred("hold(fix)") == "`hold` needs a point or a direction, but this is a transform"
+}
+
+test "frames and time steps have to match" {
+  expect inferred("camera_mount then lidar_to_car")
+    == "frames don't match: a transform camera -> car is followed by a transform lidar -> car"
+  expect inferred("old_hit then fix")
+    == "time steps don't match: a point in lidar at t-1 is followed by a transform lidar -> road at t"
+  expect inferred("hit - old_hit")
+    == "time steps don't match: `-` has a point in lidar at t and a point in lidar at t-1"
+  expect inferred("dot(ray, forward)")
+    == "frames don't match: `dot` has a direction in camera at t and a direction in car"
+  expect inferred("fix then inverse(car_to_road[{each("u", "0", "t+1")}])")
+    .starts_with("time steps don't match")
+  expect inferred("hold(hit)") == "a point in lidar at t can't be held still, since its frame moves"
+  expect inferred("car_to_road") == "`car_to_road` is a moving link, so it needs a time step"
+  expect inferred("fix[t-1]") == "`fix` isn't a link, so it can't be given a time step"
+}
+
+test "a declared type is checked, and can only narrow the time" {
+  expect outcome("let x: point in car at t = bumper") == "point in car at t"
+  expect outcome("let x: point in lidar = hit")
+    == "expected a point in lidar, but this is a point in lidar at t"
+  expect outcome("let x: direction in car = bumper")
+    == "expected a direction in car, but this is a point in car"
+}
+
+test "three numbers need a declared frame" {
+  expect outcome("let x: direction in car = (1, 0, -length(ray))") == "direction in car"
+  expect outcome("let x: point in car = (1, 0, bumper)")
+    == "expected a number, but this is a point in car"
+  expect inferred("(1, 2, 3)") == "three numbers don't say what they are or where they're from"
+}
+
+test "a refused value keeps its declared type, if it has one" {
+  expect outcome("let a = a; let b = a + a") == "`a` hasn't been declared as a value"
+  expect outcome("let a: point in car = b; let c = a + a")
+    == "`b` hasn't been declared as a value; two points can't be added"
+}

@@ -19,7 +19,7 @@ pub type Scope { pub readonly tree: Tree, meanings: Map<Text, Meaning> }
 
 pub fn Scope.new() -> Scope { Scope { tree: Tree.new(), meanings: Map() } }
 
-fn Scope.check_unused(self, name: Name) {
+pub fn Scope.check_unused(self, name: Name) {
   if @meanings.has(name.text) { fail stop(name.span, "`{name.text}` is already declared") }
 }
 

@@ -145,6 +145,8 @@ fn parse_count(edit input: Scanner) -> Int {
 const levels: List<List<Operator>> = [[:then], [:add, :subtract], [:multiply, :divide]]
 
 fn parse_expression(edit input: Scanner, level: Size = 0) -> Expression {
+  max_depth 800  // Each pair of parentheses takes four of these.
+
   operators = levels.get(level) else return parse_operand(edit input)
   first = parse_expression(edit input, level + 1)
   var terms = List<Term>()

@@ -1,5 +1,5 @@
 // The types of the geometry language, and the rules for combining them.
-import ./frames { Frame, Tree }
+import ./frames { Frame, Hop, Tree }
 
 // A time step, such as `t-1`, or `17` with no base. Steps with different bases are never the same.
 pub data Step { base: Text?, offset: Int }
@@ -45,6 +45,26 @@ pub fn Time.overlap(self, other: Time) -> Time? {
 
 // Returns whether a value that's valid at this time may be used where `needed` is asked for.
 pub fn Time.covers(self, needed: Time) -> Bool { self is :always or self == needed }
+
+// Returns the type of the transform across one link, or none if the link moves and has no step.
+pub fn of_hop(tree: Tree, hop: Hop, step: Step?) -> Type? {
+  claim (result is none) == (step is none and not tree.is_fixed(hop))
+  claim if result is some(link) {
+    link is :transform(transform)
+      and transform.source == hop.from
+      and transform.destination == hop.to
+  }
+
+  // A fixed mounting holds at all times, and a moving link only at its own step.
+  claim if result is some(link) {
+    every other: Step {
+      link.is_valid_at(other) == (tree.is_fixed(hop) or step == other)
+    }
+  }
+
+  time: Time = if tree.link(hop).motion is :fixed { :always } else { :at(try step) }
+  :transform(Transform { source: hop.from, destination: hop.to, time })
+}
 
 // Returns the type of `left operator right`.
 pub fn combine(operator: Operator, left: Type, right: Type) -> Type {
