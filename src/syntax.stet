@@ -38,9 +38,12 @@ pub data SyntaxError { message: Text, offset: Size }
 const digits = ascii_set("0123456789")
 const name_bytes = ascii_set_where(c => c is 'a'..='z' | 'A'..='Z' | '0'..='9' | '_')
 
+// Returns a line without its comment.
+pub fn code_of(line: Str) -> Str { line.cut('#').0.trim_end() }
+
 // Returns none for a line that's blank or only a comment.
 pub fn parse(line: Str) -> Statement? {
-  var input = scan.new(line, scan.Comments { line: "#" })
+  var input = scan.new(code_of(line))
   if input.skip_to_token() is none { return none }
   statement = parse_statement(edit input) catch TooDeep(_) {
     fail SyntaxError { message: "this expression is nested too deeply", offset: input.offset() }

@@ -1,0 +1,83 @@
+// These tests run the real main on a simulated machine.
+import server/scenarios { CommandResult, run_command, write_file }
+
+const rig = """
+  frame road
+  frame car in road moving
+  frame lidar in car fixed  # on the roof
+  step t
+  input hit: point in lidar at t
+  """
+
+fn with_tool(scene: fn()) {
+  scenarios.run(main, autostart: false, files: [("rig", rig)], scene)
+}
+
+fn problems(lines: [Str]) -> CommandResult {
+  CommandResult { exit_code: 1, stdout: lines.join("\n") + "\n" }
+}
+
+test "files are checked as one program, and types can be listed" with scenarios {
+  with_tool(() => {
+    write_file(
+      "drive",
+      "\u{feff}let near = hit then lidar_to_car\r\n\r\nlet far: point in road at t = near then car_to_road[t]",
+    )
+    expect run_command("rig drive")
+      == CommandResult { stdout: "Checked 3 values, and found no problems.\n" }
+    expect run_command("--types rig drive").stdout.lines() == [
+      "hit: point in lidar at t",
+      "near: point in car at t",
+      "far: point in road at t",
+      "Checked 3 values, and found no problems.",
+    ]
+  })
+}
+
+test "each problem is shown in its line" with scenarios {
+  with_tool(() => {
+    expect run_command("rig -", input: "\tlet a = hit + hit # \u{1b}é\nframe sky\nlet b = # é\n")
+      == problems([
+        "-:1:10: error: two points can't be added",
+        "  |  let a = hit + hit # \u{fffd}é",
+        "  |          ^^^^^^^^^",
+        "",
+        "-:2:7: error: the frames form one tree, whose root is already road",
+        "  | frame sky",
+        "  |       ^^^",
+        "  help: name its parent, as in `frame sky in road fixed`",
+        "",
+        "-:3:8: error: expected a value",
+        "  | let b = # é",
+        "  |        ^",
+        "",
+        "Found 3 problems.",
+      ])
+  })
+}
+
+test "a long line is cut down to the part around its problem" with scenarios {
+  with_tool(() => {
+    gap = " ".repeat(500)
+    expect run_command("-", input: "let a ={gap}b # {"é".repeat(500)}") == problems([
+      "-:1:508: error: `b` hasn't been declared as a value",
+      "  | ...{gap[..100]}b # {"é".repeat(48)}...",
+      "  |    {gap[..100]}^",
+      "",
+      "Found 1 problem.",
+    ])
+  })
+}
+
+test "what can't be read isn't checked" with scenarios {
+  with_tool(() => {
+    expect run_command("rig x")
+      == CommandResult { exit_code: 2, stderr: "framecheck: \"x\": no such file or folder\n" }
+    write_file("binary", [u8(255)])
+    expect run_command("binary").exit_code == 2
+    expect run_command("-", input: [u8(255)])
+      == CommandResult { exit_code: 2, stderr: "framecheck: standard input isn't UTF-8\n" }
+    expect run_command("").exit_code == 2
+    expect run_command("--help").stdout.contains("--types")
+  })
+}
