@@ -1,12 +1,17 @@
 // Checks a program a line at a time.
-import ./inference
+import ./inference { Inference }
 import ./problems { Problem, Stop }
 import ./scope { Scope }
-import ./syntax { Span, Statement }
+import ./syntax { Expression, Name, Span, Statement, WrittenType }
 import ./types { Type }
 
 // What was learned from one line.
-pub data Verdict { problems: List<Problem> = [], value: (Text, Type)? = none }
+pub data Verdict {
+  problems: List<Problem> = [],
+  repaired: Text? = none,  // the statement with all of its problems mended, if they can be
+  // the name that it declares, and that name's type once it's repaired
+  value: (Text, Type)? = none,
+}
 
 pub type Checker { pub readonly scope: Scope, has_syntax_error: Bool }
 
@@ -43,19 +48,36 @@ fn Checker.check_statement(edit self, statement: Statement, edit verdict: Verdic
       @scope.declare_value(name, declared)
       verdict.value = (name.text, declared)
     }
-    :let(name, written, value) => {
-      @scope.check_unused(name)
-      declared: Type? = if written is some(given) { @scope.resolve(given) } else { none }
-      inferred = inference.infer_definition(@scope, declared, value) catch stop {
-        // Later lines can still be checked against the type that was declared.
-        if declared is some(known) { @scope.declare_value(name, known) }
-        fail stop
-      }
-
-      @scope.declare_value(name, inferred)
-      verdict.value = (name.text, inferred)
-    }
+    :let(name, written, value) => @check_let(name, written, value, edit verdict)
   }
+}
+
+fn Checker.check_let(
+  edit self,
+  name: Name,
+  written: WrittenType?,
+  value: Expression,
+  edit verdict: Verdict,
+) {
+  @scope.check_unused(name)
+  declared: Type? = if written is some(given) { @scope.resolve(given) } else { none }
+  var inference = Inference.new(@scope)
+  definition = inference.define(declared, value) catch stop {
+    verdict.problems = inference.repaired
+
+    // Later lines can still be checked against the type that was declared.
+    if declared is some(known) { @scope.declare_value(name, known) }
+    fail stop
+  }
+
+  verdict.problems = inference.repaired
+  if not verdict.problems.is_empty() {
+    annotation = if declared is none { "" } else { ": {definition.type_of.describe(@scope.tree)}" }
+    verdict.repaired = "let {name.text}{annotation} = {definition.code}"
+  }
+
+  @scope.declare_value(name, definition.type_of)
+  verdict.value = (name.text, definition.type_of)
 }
 
 fn Checker.refuse(edit self, statement: Statement) {

@@ -1,48 +1,71 @@
-// Infers the type of an expression.
+// Infers the type of an expression. After a mismatch that can be repaired, it goes on as if it had
+// been, so that one pass finds every mismatch and the code that mends them all.
+import ./frames { Frame }
 import ./messages
-import ./problems { stop }
+import ./operands { Operand }
+import ./problems { Problem, stop }
+import ./repairs { Context, Repair }
 import ./scope { Scope }
-import ./syntax { Expression, Name, Span, WrittenStep }
+import ./syntax { Expression, Name, Span, Term, WrittenStep }
 import ./types { Function, Operator, Step, Type }
 
-// Returns the type that a `let` gives to its name.
-pub fn infer_definition(scope: Scope, declared: Type?, value: Expression) -> Type {
-  wanted = declared else return infer(scope, value)
+// The type that a `let` gives to its name, and the repaired code of its value.
+pub data Definition { type_of: Type, code: Text }
+
+// `repaired` has the mismatches so far. A problem that has no repair is a failure instead.
+pub type Inference { scope: read Scope, pub readonly repaired: List<Problem> = [] }
+
+pub fn Inference.new(scope: Scope) -> Inference { Inference { scope } }
+
+pub fn Inference.define(edit self, declared: Type?, value: Expression) -> Definition {
+  guess = Context { step: @scope.latest_step, is_step_guessed: true }
+  wanted = declared else {
+    operand = @infer(value, guess)
+    return Definition { type_of: operand.type_of, code: operand.code }
+  }
+
+  context = Context { ..guess.at(wanted.time()), frame: wanted.end_frame() }
   if value.form is :coordinates(parts) and wanted is :vector(_) {
-    for part in parts { conform(scope, :number, part) }
-  } else {
-    conform(scope, wanted, value)
+    numbers = parts.map(part => @conform(:number, part, context).code)
+    return Definition { type_of: wanted, code: "({numbers.join(", ")})" }
   }
 
-  wanted
+  @conform(wanted, value, context)
 }
 
-fn conform(scope: Scope, declared: Type, value: Expression) {
-  actual = infer(scope, value)
-  if not actual.fits(declared) {
-    fail stop(value.span, messages.for_declaration(scope.tree, declared, actual))
+fn Inference.conform(edit self, declared: Type, value: Expression, context: Context) -> Definition {
+  actual = @infer(value, context)
+  if not actual.type_of.fits(declared) {
+    fail stop(value.span, messages.for_declaration(@scope.tree, declared, actual.type_of))
   }
+
+  Definition { type_of: declared, code: actual.code }
 }
 
-fn infer(scope: Scope, expression: Expression) -> Type {
+fn Inference.infer(edit self, expression: Expression, context: Context) -> Operand {
   span = expression.span
   match expression.form {
-    :number(_) => :number
-    :name(name, step) => look_up(scope, name, step)
-    :group(inner) => infer(scope, inner)
+    :number(text) => operands.atom(:number, text)
+    :name(name, step) => @look_up(name, step)
+    :group(inner) => @infer(inner, context).grouped()
     :coordinates(_) => {
       help = "give them a line of their own, as in `let NAME: point in FRAME = (1, 2, 3)`"
       fail stop(span, "three numbers don't say what they are or where they're from", [:help(help)])
     }
-    :call(function, argument) => call(scope, function, infer(scope, argument), span)
-    :product(operator, left, right) =>
-      combine(scope, operator, infer(scope, left), infer(scope, right), span)
+    :call(function, argument) => @call(function, argument, span, context)
+    :product(operator, first, second) => {
+      left = @infer(first, context)
+      right = @infer(second, context.at(left.type_of.time()))
+      @combine(operator, left, right, span, context)
+    }
     :series(first, terms) => {
-      var left = infer(scope, first)
-      for term in terms {
+      var left = @infer(first, @context_before(terms.first(), context))
+      for i, term in terms {
+        around = @context_before(terms.get(i + 1), context)
+        right = @infer(term.operand, around.at(left.type_of.time()))
         start = if term.operator is :then { term.operand.span.start } else { span.start }
-        blamed = Span { start, end: term.operand.span.end }
-        left = combine(scope, term.operator, left, infer(scope, term.operand), blamed)
+        left =
+          @combine(term.operator, left, right, Span { start, end: term.operand.span.end }, around)
       }
 
       left
@@ -50,31 +73,81 @@ fn infer(scope: Scope, expression: Expression) -> Type {
   }
 }
 
-fn look_up(scope: Scope, name: Name, written: WrittenStep?) -> Type {
-  match scope.value(name) {
+// In a pipeline, what comes before a transform is expected in that transform's source.
+fn Inference.context_before(self, next: read Term?, outer: Context) -> Context {
+  if next is some(term) and term.operator is :then {
+    Context { ..outer, frame: @ends_of(term.operand)?.0 }
+  } else {
+    outer
+  }
+}
+
+// Looks ahead for the source and destination of a named transform or its inverse.
+fn Inference.ends_of(self, expression: Expression) -> (Frame, Frame)? {
+  match expression.form {
+    :name(name, _) => @scope.ends_of(name)
+    :call(:inverse, inner) => @ends_of(inner).map(((source, destination)) => (destination, source))
+    else => none
+  }
+}
+
+fn Inference.look_up(self, name: Name, written: WrittenStep?) -> Operand {
+  match @scope.value(name) {
     :typed(value) => {
       if written is not none {
         fail stop(name.span, "`{name.text}` isn't a link, so it can't be given a time step")
       }
 
-      value
+      operands.atom(value, name.text)
     }
     :link(hop) => {
-      step: Step? = if written is some(given) { scope.step(given) } else { none }
-      types.of_hop(scope.tree, hop, step)
+      step: Step? = if written is some(given) { @scope.step(given) } else { none }
+      type_of = types.of_hop(@scope.tree, hop, step)
         else fail stop(name.span, "`{name.text}` is a moving link, so it needs a time step")
+      operands.link(type_of, if step is some(at) { "{name.text}[{at}]" } else { copy name.text })
     }
   }
 }
 
-fn call(scope: Scope, function: Function, argument: Type, span: Span) -> Type {
-  types.apply(scope.tree, function, argument) catch why {
-    fail stop(span, messages.for_function(scope.tree, function, argument, why))
+fn Inference.call(
+  edit self,
+  function: Function,
+  argument: Expression,
+  span: Span,
+  context: Context,
+) -> Operand {
+  // An inverse ends where its argument starts, so the expected frame doesn't carry over.
+  operand = @infer(
+    argument,
+    if function is :inverse { Context { ..context, frame: none } } else { context },
+  )
+  argument_type = copy operand.type_of
+  operand.apply(@scope.tree, function) catch why {
+    fail stop(span, messages.for_function(@scope.tree, function, argument_type, why))
   }
 }
 
-fn combine(scope: Scope, operator: Operator, left: Type, right: Type, span: Span) -> Type {
-  types.combine(operator, left, right) catch why {
-    fail stop(span, messages.for_operator(scope.tree, operator, left, right, why))
+fn Inference.combine(
+  edit self,
+  operator: Operator,
+  take left: Operand,
+  take right: Operand,
+  span: Span,
+  context: Context,
+) -> Operand {
+  _ = types.combine(operator, left.type_of, right.type_of) catch why {
+    message = messages.for_operator(@scope.tree, operator, left.type_of, right.type_of, why)
+    if operator is not :then
+        or left.type_of.time().overlap(right.type_of.time()) is none
+        or why is :kinds {
+      fail stop(span, message)
+    }
+
+    var repair = Repair.new(@scope.tree)
+    mended = repair.pipeline(left, right, context) catch _ { panic("a repair keeps the rules") }
+    @repaired.push(Problem { span, message, notes: repair.notes })
+    return mended
   }
+
+  left.combine(operator, right) catch _ { panic("these types were just combined") }
 }

@@ -56,6 +56,21 @@ test "each problem is shown in its line" with scenarios {
   })
 }
 
+test "a mismatch comes with its chain, and the line that would pass" with scenarios {
+  with_tool(() => {
+    expect run_command("rig -", input: "let a = hit then car_to_road[t]  # to the map")
+      == problems([
+        "-:1:18: error: frames don't match: a point in lidar at t is followed by a transform car -> road at t",
+        "  | let a = hit then car_to_road[t]  # to the map",
+        "  |                  ^^^^^^^^^^^^^^",
+        "  chain: lidar -> car, by lidar_to_car",
+        "  repaired: let a = hit then lidar_to_car then car_to_road[t]  # to the map",
+        "",
+        "Found 1 problem.",
+      ])
+  })
+}
+
 test "a long line is cut down to the part around its problem" with scenarios {
   with_tool(() => {
     gap = " ".repeat(500)

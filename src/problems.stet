@@ -3,7 +3,10 @@ import ./syntax { Span }
 
 pub data Problem { span: Span, message: Text, notes: List<Note> = [] }
 
-pub type Note = | help(Text)
+pub type Note =
+  | chain(stops: Text, code: Text)
+  | assumption(Text)  // what has to be true for a repair to be right
+  | help(Text)
 
 // Ends the check of a line. `inherited` means that it uses a name whose own line was refused.
 pub type Stop = problem(Problem) | inherited

@@ -22,6 +22,10 @@ pub fn Report.add_file<E>(edit self, name: Str, text: Str, print: fn(Str) fails 
   for index, line in text.trim_prefix("\u{feff}").lines() {
     verdict = @checker.check_line(line)
     for problem in verdict.problems { print(describe(problem, shown_name, index + 1, line)) }
+    if verdict.repaired is some(code) {
+      print("  repaired: {code}{printable(line[syntax.code_of(line).size..])}\n")
+    }
+
     @problem_count += verdict.problems.size
     if verdict.value is some((value_name, value)) {
       @value_count += 1
@@ -52,9 +56,13 @@ fn describe(problem: Problem, file: Str, line_number: Int, line: Str) -> Text {
 
 fn note_text(note: Note) -> Text {
   match note {
+    :chain(stops, code) => "chain: {stops}, by {code}"
+    :assumption(text) => "assumes: {text}"
     :help(text) => "help: {text}"
   }
 }
+
+fn printable(text: Str) -> Text { printf.replace_control_chars(text.replace("\t", " ")) }
 
 // Returns the line, with the span underlined.
 fn excerpt(line: Str, span: Span) -> Text {
@@ -64,5 +72,5 @@ fn excerpt(line: Str, span: Span) -> Text {
   after = if start + shown.size < line.size { "..." } else { "" }
   indent = " ".repeat(before.size + span.start - start)
   marks = "^".repeat((span.end - span.start).clamp(1, excerpt_reach))
-  "  | {before}{printf.replace_control_chars(shown.replace("\t", " "))}{after}\n  | {indent}{marks}\n"
+  "  | {before}{printable(shown)}{after}\n  | {indent}{marks}\n"
 }

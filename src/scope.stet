@@ -15,7 +15,11 @@ pub type Value = link(Hop) | typed(Type)
 
 type Meaning = frame(Frame) | step | value(Value) | refused
 
-pub type Scope { pub readonly tree: Tree, meanings: Map<Text, Meaning> }
+pub type Scope {
+  pub readonly tree: Tree,
+  meanings: Map<Text, Meaning>,
+  pub readonly latest_step: Step = Step { base: none, offset: 0 },
+}
 
 pub fn Scope.new() -> Scope { Scope { tree: Tree.new(), meanings: Map() } }
 
@@ -26,6 +30,7 @@ pub fn Scope.check_unused(self, name: Name) {
 pub fn Scope.declare_step(edit self, name: Name) {
   @check_unused(name)
   @meanings[name.text] = :step
+  @latest_step = Step { base: name.text, offset: 0 }
 }
 
 pub fn Scope.declare_value(edit self, name: Name, take declared: Type) {
@@ -90,6 +95,15 @@ pub fn Scope.frame(self, name: Name) -> Frame {
 pub fn Scope.value(self, name: Name) -> Value {
   some(:value(value)) = @meanings.get(name.text) else fail @misuse(name, :value)
   value
+}
+
+// Returns the source and destination, if the name is a transform's.
+pub fn Scope.ends_of(self, name: Name) -> (Frame, Frame)? {
+  match @meanings.get(name.text) {
+    some(:value(:link(hop))) => (hop.from, hop.to)
+    some(:value(:typed(:transform(transform)))) => (transform.source, transform.destination)
+    else => none
+  }
 }
 
 pub fn Scope.step(self, written: WrittenStep) -> Step {

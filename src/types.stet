@@ -38,6 +38,15 @@ pub fn Type.time(self) -> Time {
   }
 }
 
+// Returns the frame that a vector is in, or that a transform leads to.
+pub fn Type.end_frame(self) -> Frame? {
+  match self {
+    :number => none
+    :vector(vector) => vector.frame
+    :transform(transform) => transform.destination
+  }
+}
+
 // Returns when both are valid, or none if that's never.
 pub fn Time.overlap(self, other: Time) -> Time? {
   if self is :always { other } else if other is :always or other == self { self } else { none }

@@ -1,0 +1,76 @@
+// A checked expression, with the code for it. Repairs are made by combining these, so repaired code
+// is typed by the same rules as any other.
+import ./chains { Chain }
+import ./frames { Tree }
+import ./types { Function, Operator, Type }
+
+// From the loosest to the tightest.
+type Binding = pipeline | sum | product | atom
+
+pub type Operand {
+  pub readonly type_of: Type,
+  pub readonly code: Text,
+  binding: Binding = :atom,
+
+  // It's made of the tree's links alone, so it can be rewritten without losing any of the user's
+  // data.
+  pub readonly is_only_links: Bool = false,
+}
+
+pub fn atom(take type_of: Type, take code: Text) -> Operand { Operand { type_of, code } }
+
+pub fn link(take type_of: Type, take code: Text) -> Operand {
+  Operand { type_of, code, is_only_links: true }
+}
+
+pub fn of_chain(tree: Tree, chain: Chain) -> Operand {
+  Operand {
+    type_of: chain.type_of,
+    code: chain.code(tree),
+    binding: :pipeline,
+    is_only_links: true,
+  }
+}
+
+pub fn Operand.grouped(take self) -> Operand {
+  Operand { ..self, code: "({@code})", binding: :atom }
+}
+
+fn Operand.code_at_least(take self, binding: Binding) -> Text {
+  if Int(@binding) < Int(binding) { "({@code})" } else { take @code }
+}
+
+pub fn Operand.apply(take self, tree: Tree, function: Function) -> Operand {
+  type_of = types.apply(tree, function, @type_of)
+  is_only_links = @is_only_links
+  code = if function is :negate { "-{@code_at_least(:atom)}" } else { "{function.name}({@code})" }
+  Operand { type_of, code, is_only_links }
+}
+
+// Like `apply`, but takes off an `inverse` that's there instead of adding another.
+pub fn Operand.turned_around(take self, tree: Tree) -> Operand {
+  if @binding is not :atom or not @code.starts_with("inverse(") { return @apply(tree, :inverse) }
+  inner = @code.trim_prefix("inverse(").trim_suffix(")")
+  Operand {
+    ..self,
+    type_of: types.apply(tree, :inverse, @type_of),
+    code: inner,
+    binding: :pipeline,
+  }
+}
+
+pub fn Operand.combine(take self, operator: Operator, take right: Operand) -> Operand {
+  type_of = types.combine(operator, @type_of, right.type_of)
+  is_only_links = @is_only_links and right.is_only_links
+  (binding, left_needs, right_needs): (Binding, Binding, Binding) = match operator {
+    :dot | :cross => return Operand { type_of, code: "{operator.symbol}({@code}, {right.code})" }
+    :multiply | :divide => (:product, :product, :atom)
+    :add | :subtract => (:sum, :sum, :product)
+    // Arithmetic needs no parentheses before `then`, but is easily misread without them.
+    :then => (:pipeline, if @binding is :pipeline { :pipeline } else { :atom }, :pipeline)
+  }
+
+  var code = @code_at_least(left_needs)
+  code.add(" {operator.symbol} {right.code_at_least(right_needs)}")
+  Operand { type_of, code, binding, is_only_links }
+}

@@ -1,0 +1,55 @@
+import ./rig { checker_for_rig }
+
+// Returns the repaired line, followed by what it assumes. That line has to pass, with the same
+// type.
+fn repaired_line(line: Str) -> Text {
+  var checker = checker_for_rig(), again = checker_for_rig()
+  verdict = checker.check_line(line)
+  var text = verdict.repaired
+    else return if verdict.problems.is_empty() { "accepted" } else { "no repair" }
+  second = again.check_line(text)
+  if not second.problems.is_empty() or second.value != verdict.value { return "refused: {text}" }
+  for note in verdict.problems.flat_map(problem => problem.notes) {
+    if note is :assumption(assumed) { text.add(" # {assumed}") }
+  }
+
+  text
+}
+
+fn repaired(expression: Str) -> Text {
+  repaired_line("let x = {expression}").trim_prefix("let x = ")
+}
+
+test "missing links are put in before a transform" {
+  expect repaired("hit then car_to_road[t]") == "hit then lidar_to_car then car_to_road[t]"
+  expect repaired("seen then fix") == "seen then camera_mount then inverse(lidar_to_car) then fix"
+  expect repaired("lidar_to_car then inverse(truck_to_road[4])")
+    == "lidar_to_car then car_to_road[4] then inverse(truck_to_road[4])"
+  expect repaired("seen + 2*ray then car_to_road[t]")
+    == "(seen + 2 * ray) then camera_mount then car_to_road[t]"
+}
+
+test "a transform that's the wrong way round is inverted" {
+  expect repaired("lidar_to_car then camera_mount") == "lidar_to_car then inverse(camera_mount)"
+  expect repaired("hit then inverse(fix)") == "hit then fix"
+}
+
+test "a repair doesn't convert a value only to convert it back" {
+  expect repaired("hit then camera_mount") == "hit then lidar_to_car"
+  expect repaired("bumper then lidar_to_car then car_to_road[t]") == "bumper then car_to_road[t]"
+  expect repaired_line("let x: point in road at t = hit then fix then fix")
+    == "let x: point in road at t = hit then fix"
+}
+
+test "a step that nothing gives is guessed, and the guess is stated" {
+  expect repaired("bumper then inverse(mast_to_road)")
+    == "bumper then car_to_road[t] then inverse(mast_to_road) # step t is the one that's meant"
+  expect repaired_line("let x: point in mast at u = bumper then inverse(mast_to_road)")
+    == "let x: point in mast at u = bumper then car_to_road[u] then inverse(mast_to_road)"
+}
+
+test "one line mends every mismatch, or none is offered" {
+  expect repaired("(hit then car_to_road[t]) - (seen then car_to_road[t])")
+    == "(hit then lidar_to_car then car_to_road[t]) - (seen then camera_mount then car_to_road[t])"
+  expect repaired("(hit then car_to_road[t]) + sign") == "no repair"
+}
