@@ -9,6 +9,8 @@ import ./scope { Scope }
 import ./syntax { Expression, Name, Span, Term, WrittenStep }
 import ./types { Function, Operator, Step, Type }
 
+const broken_repair = "a repair broke the rules that it was meant to satisfy"
+
 // The type that a `let` gives to its name, and the repaired code of its value.
 pub data Definition { type_of: Type, code: Text }
 
@@ -35,11 +37,21 @@ pub fn Inference.define(edit self, declared: Type?, value: Expression) -> Defini
 
 fn Inference.conform(edit self, declared: Type, value: Expression, context: Context) -> Definition {
   actual = @infer(value, context)
-  if not actual.type_of.fits(declared) {
-    fail stop(value.span, messages.for_declaration(@scope.tree, declared, actual.type_of))
+  if actual.type_of.fits(declared) { return Definition { type_of: declared, code: actual.code } }
+
+  message = messages.for_declaration(@scope.tree, declared, actual.type_of)
+  var repair = Repair.new(@scope.tree)
+  attempt = repair.declaration(actual, declared, context) catch _ { panic(broken_repair) }
+  mended = attempt else fail stop(value.span, message)
+  @repaired.push(Problem { span: value.span, message, notes: repair.notes })
+  type_of = if declared.time() is :always {
+    declared.with_time(mended.type_of.time())
+  } else {
+    copy declared
   }
 
-  Definition { type_of: declared, code: actual.code }
+  if not mended.type_of.fits(type_of) { panic(broken_repair) }
+  Definition { type_of, code: mended.code }
 }
 
 fn Inference.infer(edit self, expression: Expression, context: Context) -> Operand {
@@ -121,10 +133,16 @@ fn Inference.call(
     argument,
     if function is :inverse { Context { ..context, frame: none } } else { context },
   )
-  argument_type = copy operand.type_of
-  operand.apply(@scope.tree, function) catch why {
-    fail stop(span, messages.for_function(@scope.tree, function, argument_type, why))
+  _ = types.apply(@scope.tree, function, operand.type_of) catch why {
+    message = messages.for_function(@scope.tree, function, operand.type_of, why)
+    if why is :kinds { fail stop(span, message) }
+    var repair = Repair.new(@scope.tree)
+    mended = repair.hold(operand, context) catch _ { panic(broken_repair) }
+    @repaired.push(Problem { span, message, notes: repair.notes })
+    return mended
   }
+
+  operand.apply(@scope.tree, function) catch _ { panic("this type was just checked") }
 }
 
 fn Inference.combine(
@@ -137,17 +155,15 @@ fn Inference.combine(
 ) -> Operand {
   _ = types.combine(operator, left.type_of, right.type_of) catch why {
     message = messages.for_operator(@scope.tree, operator, left.type_of, right.type_of, why)
-    if operator is not :then
-        or left.type_of.time().overlap(right.type_of.time()) is none
-        or why is :kinds {
+    if why is :kinds or left.type_of.time().overlap(right.type_of.time()) is none {
       fail stop(span, message)
     }
 
     var repair = Repair.new(@scope.tree)
-    mended = repair.pipeline(left, right, context) catch _ { panic("a repair keeps the rules") }
+    mended = repair.operation(operator, left, right, context) catch _ { panic(broken_repair) }
     @repaired.push(Problem { span, message, notes: repair.notes })
     return mended
   }
 
-  left.combine(operator, right) catch _ { panic("these types were just combined") }
+  left.combine(operator, right) catch _ { panic("these types were just checked") }
 }

@@ -3,7 +3,9 @@ import ./chains
 import ./frames { Frame, Tree }
 import ./operands { Operand }
 import ./problems { Note }
-import ./types { Step, Time, Type }
+import ./types { Operator, Step, Time, Transform, Type }
+
+const wrong_way = "this transform leads the opposite way, so it needs inverting"
 
 // What the surrounding code expects, for when there's more than one possible repair.
 pub data Context {
@@ -43,8 +45,22 @@ fn Repair.convert(edit self, take value: Operand, to: Frame, context: Context) -
   value.combine(:then, links)
 }
 
-// Repairs `left then right`.
-pub fn Repair.pipeline(
+// Repairs `left operator right`, whose operands are of the right kinds.
+pub fn Repair.operation(
+  edit self,
+  operator: Operator,
+  take left: Operand,
+  take right: Operand,
+  context: Context,
+) -> Operand {
+  if operator is :then {
+    @pipeline(left, right, context)
+  } else {
+    @arithmetic(operator, left, right, context)
+  }
+}
+
+fn Repair.pipeline(
   edit self,
   take left: Operand,
   take right: Operand,
@@ -59,7 +75,7 @@ pub fn Repair.pipeline(
       return left
     }
 
-    @notes.push(:help("this transform leads the opposite way, so it needs inverting"))
+    @notes.push(:help(wrong_way))
     return left.combine(:then, right.turned_around(@tree))
   }
 
@@ -74,4 +90,85 @@ pub fn Repair.pipeline(
   }
 
   @convert(left, next.source, timed).combine(:then, right)
+}
+
+fn Repair.arithmetic(
+  edit self,
+  operator: Operator,
+  take left: Operand,
+  take right: Operand,
+  context: Context,
+) -> Operand {
+  left_frame = end_frame(left.type_of)
+  right_frame = end_frame(right.type_of)
+  if @prefers(right_frame, left_frame, context) {
+    @convert(left, right_frame, context.at(right.type_of.time())).combine(operator, right)
+  } else {
+    converted = @convert(right, left_frame, context.at(left.type_of.time()))
+    left.combine(operator, converted)
+  }
+}
+
+// The better frame to work in is the one that's expected, or else the one nearer the root.
+fn Repair.prefers(self, frame: Frame, other: Frame, context: Context) -> Bool {
+  if context.frame == frame or context.frame == other { return context.frame == frame }
+  @tree.route(frame, frames.root).size < @tree.route(other, frames.root).size
+}
+
+// Converts a vector to the nearest frame that doesn't move, and holds it there.
+pub fn Repair.hold(edit self, take value: Operand, context: Context) -> Operand {
+  from = end_frame(value.type_of)
+  still_moving = @tree.route(from, frames.root).last_where(hop => @tree.link(hop).motion is :moving)
+  @convert(value, still_moving?.to else from, context).apply(@tree, :hold)
+}
+
+// Repairs a value that doesn't fit its declared type, or returns none if no conversion can. The
+// result may need a time step that the declaration left out.
+pub fn Repair.declaration(
+  edit self,
+  take value: Operand,
+  declared: Type,
+  context: Context,
+) -> Operand? {
+  match (copy value.type_of, declared) {
+    (:vector(actual), :vector(wanted)) if actual.kind == wanted.kind => {
+      _ = try actual.time.overlap(wanted.time)
+      converted = @convert(value, wanted.frame, context)
+      if wanted.time is :always and converted.type_of.time() is :at(step) {
+        @notes.push(:help("it's only valid at {step}, so declare it with `at {step}`"))
+      }
+
+      converted
+    }
+    (:transform(actual), :transform(wanted)) => @refit(value, actual, wanted, context)
+    else => none
+  }
+}
+
+fn Repair.refit(
+  edit self,
+  take value: Operand,
+  actual: Transform,
+  wanted: Transform,
+  context: Context,
+) -> Operand? {
+  // Extending it across a moving link would give it a step, which only matters if none is declared.
+  can_keep = actual.time.covers(wanted.time)
+    and (wanted.time is :at(_) or @tree.is_rigid(actual.source, wanted.source))
+  if can_keep and actual.source == wanted.destination and actual.destination == wanted.source {
+    @notes.push(:help(wrong_way))
+    return value.turned_around(@tree)
+  }
+
+  if not can_keep or (value.is_only_links and wanted.source != wanted.destination) {
+    @notes.push(:help("replace it with the tree's own links"))
+    return @chain(wanted.source, wanted.destination, context)
+  }
+
+  started = match take @chain(wanted.source, actual.source, context) {
+    some(links) => links.combine(:then, value)
+    none => value
+  }
+
+  @convert(started, wanted.destination, context)
 }

@@ -53,3 +53,31 @@ test "one line mends every mismatch, or none is offered" {
     == "(hit then lidar_to_car then car_to_road[t]) - (seen then camera_mount then car_to_road[t])"
   expect repaired("(hit then car_to_road[t]) + sign") == "no repair"
 }
+
+test "arithmetic is done in the expected frame, or else in the one nearer the root" {
+  expect repaired("hit - bumper") == "(hit then lidar_to_car) - bumper"
+  expect repaired("hit - seen") == "hit - (seen then camera_mount then inverse(lidar_to_car))"
+  expect repaired("dot(forward, 2 * ray)") == "dot(forward, (2 * ray) then camera_mount)"
+  expect repaired("sign - old_hit") == "sign - (old_hit then lidar_to_car then car_to_road[t-1])"
+  expect repaired("hit - bumper then fix") == "(hit - (bumper then inverse(lidar_to_car))) then fix"
+  expect repaired_line("let x: direction in lidar at t = hit - sign")
+    == "let x: direction in lidar at t = hit - (sign then inverse(car_to_road[t]) then inverse(lidar_to_car))"
+  expect repaired("hit + seen") == "no repair"
+}
+
+test "a value is brought to the ground before it's held" {
+  expect repaired("hold(old_hit)") == "hold(old_hit then lidar_to_car then car_to_road[t-1])"
+}
+
+test repaired_line {
+  "let x: point in camera at t = hit"             => "let x: point in camera at t = hit then lidar_to_car then inverse(camera_mount)"
+  "let x: point in road at 5 = bumper"            => "let x: point in road at 5 = bumper then car_to_road[5]"
+  "let x: point in car = old_hit"                 => "let x: point in car at t-1 = old_hit then lidar_to_car"
+  "let x: point in road = bumper"                 => "let x: point in road at t = bumper then car_to_road[t] # step t is the one that's meant"
+  "let x: direction in car = bumper"              => "no repair"
+  "let x: transform road -> lidar at t = fix"     => "let x: transform road -> lidar at t = inverse(fix)"
+  "let x: transform car -> mast at t = fix"       => "let x: transform car -> mast at t = inverse(lidar_to_car) then fix then inverse(mast_to_road)"
+  "let x: transform camera -> car = lidar_to_car" => "let x: transform camera -> car = camera_mount"
+  "let x: transform lidar -> road at u = fix"     => "let x: transform lidar -> road at u = lidar_to_car then car_to_road[u]"
+  "let x: transform car -> car = fix"             => "no repair"
+}

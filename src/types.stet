@@ -38,6 +38,14 @@ pub fn Type.time(self) -> Time {
   }
 }
 
+pub fn Type.with_time(self, take time: Time) -> Type {
+  match self {
+    :number => :number
+    :vector(vector) => :vector(Vector { ..vector, time })
+    :transform(transform) => :transform(Transform { ..transform, time })
+  }
+}
+
 // Returns the frame that a vector is in, or that a transform leads to.
 pub fn Type.end_frame(self) -> Frame? {
   match self {
