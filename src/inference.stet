@@ -26,7 +26,12 @@ pub fn Inference.define(edit self, declared: Type?, value: Expression) -> Defini
     return Definition { type_of: operand.type_of, code: operand.code }
   }
 
-  context = Context { ..guess.at(wanted.time()), frame: wanted.end_frame() }
+  context = Context {
+    ..guess.at(wanted.time()),
+    frame: wanted.end_frame(),
+    declared_time: wanted.time(),
+  }
+
   if value.form is :coordinates(parts) and wanted is :vector(_) {
     numbers = parts.map(part => @conform(:number, part, context).code)
     return Definition { type_of: wanted, code: "({numbers.join(", ")})" }
@@ -58,7 +63,7 @@ fn Inference.infer(edit self, expression: Expression, context: Context) -> Opera
   span = expression.span
   match expression.form {
     :number(text) => operands.atom(:number, text)
-    :name(name, step) => @look_up(name, step)
+    :name(name, step) => @look_up(name, step, context)
     :group(inner) => @infer(inner, context).grouped()
     :coordinates(_) => {
       help = "give them a line of their own, as in `let NAME: point in FRAME = (1, 2, 3)`"
@@ -103,7 +108,7 @@ fn Inference.ends_of(self, expression: Expression) -> (Frame, Frame)? {
   }
 }
 
-fn Inference.look_up(self, name: Name, written: WrittenStep?) -> Operand {
+fn Inference.look_up(edit self, name: Name, written: WrittenStep?, context: Context) -> Operand {
   match @scope.value(name) {
     :typed(value) => {
       if written is not none {
@@ -114,9 +119,18 @@ fn Inference.look_up(self, name: Name, written: WrittenStep?) -> Operand {
     }
     :link(hop) => {
       step: Step? = if written is some(given) { @scope.step(given) } else { none }
-      type_of = types.of_hop(@scope.tree, hop, step)
-        else fail stop(name.span, "`{name.text}` is a moving link, so it needs a time step")
-      operands.link(type_of, if step is some(at) { "{name.text}[{at}]" } else { copy name.text })
+      if types.of_hop(@scope.tree, hop, step) is some(type_of) {
+        return operands.link(
+          type_of,
+          if step is some(at) { "{name.text}[{at}]" } else { copy name.text },
+        )
+      }
+
+      var repair = Repair.new(@scope.tree)
+      mended = repair.chain(hop.from, hop.to, context) else panic("a link joins two frames")
+      message = "`{name.text}` is a moving link, so it needs a time step"
+      @repaired.push(Problem { span: name.span, message, notes: repair.notes })
+      mended
     }
   }
 }
@@ -128,11 +142,7 @@ fn Inference.call(
   span: Span,
   context: Context,
 ) -> Operand {
-  // An inverse ends where its argument starts, so the expected frame doesn't carry over.
-  operand = @infer(
-    argument,
-    if function is :inverse { Context { ..context, frame: none } } else { context },
-  )
+  operand = @infer(argument, context.inside(function))
   _ = types.apply(@scope.tree, function, operand.type_of) catch why {
     message = messages.for_function(@scope.tree, function, operand.type_of, why)
     if why is :kinds { fail stop(span, message) }
@@ -155,10 +165,7 @@ fn Inference.combine(
 ) -> Operand {
   _ = types.combine(operator, left.type_of, right.type_of) catch why {
     message = messages.for_operator(@scope.tree, operator, left.type_of, right.type_of, why)
-    if why is :kinds or left.type_of.time().overlap(right.type_of.time()) is none {
-      fail stop(span, message)
-    }
-
+    if why is :kinds { fail stop(span, message) }
     var repair = Repair.new(@scope.tree)
     mended = repair.operation(operator, left, right, context) catch _ { panic(broken_repair) }
     @repaired.push(Problem { span, message, notes: repair.notes })

@@ -1,7 +1,7 @@
 // A checked expression, with the code for it. Repairs are made by combining these, so repaired code
 // is typed by the same rules as any other.
 import ./chains { Chain }
-import ./frames { Tree }
+import ./frames { Frame, Tree }
 import ./types { Function, Operator, Type }
 
 // From the loosest to the tightest.
@@ -15,6 +15,9 @@ pub type Operand {
   // It's made of the tree's links alone, so it can be rewritten without losing any of the user's
   // data.
   pub readonly is_only_links: Bool = false,
+
+  // For a pipeline, the source of its last transform.
+  pub readonly came_from: Frame? = none,
 }
 
 pub fn atom(take type_of: Type, take code: Text) -> Operand { Operand { type_of, code } }
@@ -70,7 +73,8 @@ pub fn Operand.combine(take self, operator: Operator, take right: Operand) -> Op
     :then => (:pipeline, if @binding is :pipeline { :pipeline } else { :atom }, :pipeline)
   }
 
+  came_from: Frame? = if right.type_of is :transform(last) { last.source } else { none }
   var code = @code_at_least(left_needs)
   code.add(" {operator.symbol} {right.code_at_least(right_needs)}")
-  Operand { type_of, code, binding, is_only_links }
+  Operand { type_of, code, binding, is_only_links, came_from }
 }

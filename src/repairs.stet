@@ -3,7 +3,7 @@ import ./chains
 import ./frames { Frame, Tree }
 import ./operands { Operand }
 import ./problems { Note }
-import ./types { Operator, Step, Time, Transform, Type }
+import ./types { Function, Operator, Step, Time, Transform, Type }
 
 const wrong_way = "this transform leads the opposite way, so it needs inverting"
 
@@ -12,11 +12,22 @@ pub data Context {
   frame: Frame? = none,
   step: Step,  // This is for crossing a moving link with a value that has no step of its own.
   is_step_guessed: Bool,
+  declared_time: Time = :always,
 }
 
 pub fn Context.at(self, time: Time) -> Context {
   :at(step) = time else return self
   Context { ..self, step, is_step_guessed: false }
+}
+
+// Returns what's expected of a function's argument.
+pub fn Context.inside(self, function: Function) -> Context {
+  match function {
+    :negate | :unit => self
+    :inverse => Context { ..self, frame: none }
+    // These have a result with no step, so their argument may be from any.
+    :hold | :length => Context { step: @step, is_step_guessed: true }
+  }
 }
 
 // Makes one repair, and collects the notes that explain it.
@@ -28,8 +39,15 @@ fn end_frame(value: Type) -> Frame {
   value.end_frame() else panic("a number has no frame to mismatch")
 }
 
+fn clash(a: Time, b: Time) -> Bool { a.overlap(b) is none }
+
+fn step_of(time: Time) -> Step {
+  :at(step) = time else panic("times only clash if both are steps")
+  step
+}
+
 // Returns none if no conversion is needed.
-fn Repair.chain(edit self, from: Frame, to: Frame, context: Context) -> Operand? {
+pub fn Repair.chain(edit self, from: Frame, to: Frame, context: Context) -> Operand? {
   chain = try chains.between(@tree, from, to, context.step)
   links = operands.of_chain(@tree, chain)
   @notes.push(:chain(chain.stops(@tree), links.code))
@@ -68,6 +86,8 @@ fn Repair.pipeline(
 ) -> Operand {
   :transform(next) = right.type_of else panic("only a transform can follow `then`")
   from = end_frame(left.type_of)
+  if clash(left.type_of.time(), next.time) { return @retime(left, next, context) }
+
   timed = context.at(next.time)
   if from == next.destination {
     if context.frame == from {
@@ -92,6 +112,43 @@ fn Repair.pipeline(
   @convert(left, next.source, timed).combine(:then, right)
 }
 
+// Replaces a transform that's from another step than what comes before it.
+fn Repair.retime(edit self, take left: Operand, next: Transform, context: Context) -> Operand {
+  from = end_frame(left.type_of)
+  to = if from == next.destination and context.frame != from {
+    next.source
+  } else {
+    next.destination
+  }
+
+  @notes.push(:help("this transform is only valid at {step_of(next.time)}, so replace it"))
+
+  // A stale transform is the likelier slip, unless the code shows that it means to change steps:
+  // by its declared type, or by leaving a vehicle at one step and coming back to it at another.
+  comes_back =
+    left.came_from is some(start) and @tree.is_rigid(start, to) and not @tree.is_rigid(start, from)
+  if left.type_of is :vector(_) and (comes_back or context.declared_time == next.time) {
+    @carry(left, to, next.time, context)
+  } else {
+    @convert(left, to, context)
+  }
+}
+
+// Takes a vector to another step. No transform does that, so it has to wait on the ground.
+fn Repair.carry(
+  edit self,
+  take value: Operand,
+  to: Frame,
+  time: Time,
+  context: Context,
+) -> Operand {
+  since = step_of(value.type_of.time())
+  held = @hold(value, context)
+  ground = @tree.name(end_frame(held.type_of))
+  @notes.push(:assumption("it stands still in {ground} between {since} and {step_of(time)}"))
+  @convert(held, to, context.at(time))
+}
+
 fn Repair.arithmetic(
   edit self,
   operator: Operator,
@@ -101,16 +158,34 @@ fn Repair.arithmetic(
 ) -> Operand {
   left_frame = end_frame(left.type_of)
   right_frame = end_frame(right.type_of)
-  if @prefers(right_frame, left_frame, context) {
-    @convert(left, right_frame, context.at(right.type_of.time())).combine(operator, right)
+  left_time = left.type_of.time()
+  right_time = right.type_of.time()
+  if clash(left_time, right_time) {
+    if prefers_step(right_time, left_time, context) {
+      return @carry(left, right_frame, right_time, context).combine(operator, right)
+    }
+
+    return left.combine(operator, @carry(right, left_frame, left_time, context))
+  }
+
+  if @prefers_frame(right_frame, left_frame, context) {
+    @convert(left, right_frame, context.at(right_time)).combine(operator, right)
   } else {
-    converted = @convert(right, left_frame, context.at(left.type_of.time()))
-    left.combine(operator, converted)
+    left.combine(operator, @convert(right, left_frame, context.at(left_time)))
   }
 }
 
+// The better step to work at is the one that's declared, or else the later one.
+fn prefers_step(time: Time, other: Time, context: Context) -> Bool {
+  if context.declared_time == time or context.declared_time == other {
+    return context.declared_time == time
+  }
+
+  step_of(time).base == step_of(other).base and step_of(time).offset > step_of(other).offset
+}
+
 // The better frame to work in is the one that's expected, or else the one nearer the root.
-fn Repair.prefers(self, frame: Frame, other: Frame, context: Context) -> Bool {
+fn Repair.prefers_frame(self, frame: Frame, other: Frame, context: Context) -> Bool {
   if context.frame == frame or context.frame == other { return context.frame == frame }
   @tree.route(frame, frames.root).size < @tree.route(other, frames.root).size
 }
@@ -132,7 +207,10 @@ pub fn Repair.declaration(
 ) -> Operand? {
   match (copy value.type_of, declared) {
     (:vector(actual), :vector(wanted)) if actual.kind == wanted.kind => {
-      _ = try actual.time.overlap(wanted.time)
+      if clash(actual.time, wanted.time) {
+        return @carry(value, wanted.frame, wanted.time, context)
+      }
+
       converted = @convert(value, wanted.frame, context)
       if wanted.time is :always and converted.type_of.time() is :at(step) {
         @notes.push(:help("it's only valid at {step}, so declare it with `at {step}`"))

@@ -81,3 +81,30 @@ test repaired_line {
   "let x: transform lidar -> road at u = fix"     => "let x: transform lidar -> road at u = lidar_to_car then car_to_road[u]"
   "let x: transform car -> car = fix"             => "no repair"
 }
+
+test "a moving link is taken at the step of what goes through it" {
+  expect repaired("old_hit then lidar_to_car then car_to_road[t]")
+    == "old_hit then lidar_to_car then car_to_road[t-1]"
+  expect repaired("old_hit then car_to_road") == "old_hit then lidar_to_car then car_to_road[t-1]"
+  expect repaired("old_hit then fix") == "old_hit then lidar_to_car then car_to_road[t-1]"
+  expect repaired("hit then fix then inverse(truck_to_road[u])")
+    == "hit then fix then inverse(truck_to_road[t])"
+  expect repaired("fix then truck_to_road[u]") == "fix then inverse(truck_to_road[t])"
+  expect repaired_line("let x: point in road at t = hold(old_hit then fix)")
+    == "let x: point in road at t = hold(old_hit then lidar_to_car then car_to_road[t-1])"
+  expect repaired("car_to_road") == "car_to_road[t] # step t is the one that's meant"
+}
+
+test "a value only reaches another step by standing still on the ground" {
+  held = "hold(old_hit then lidar_to_car then car_to_road[t-1])"
+  assumed = "# it stands still in road between t-1 and t"
+  back = "{held} then inverse(car_to_road[t])"
+  expect repaired("hit - old_hit") == "hit - ({back} then inverse(lidar_to_car)) {assumed}"
+  expect repaired("old_hit - hit") == "({back} then inverse(lidar_to_car)) - hit {assumed}"
+  expect repaired("old_hit then lidar_to_car then car_to_road[t-1] then inverse(car_to_road[t])")
+    == "{back} {assumed}"
+  expect repaired_line("let x: point in car at t = old_hit")
+    == "let x: point in car at t = {back} {assumed}"
+  expect repaired_line("let x: point in road at t = old_hit then fix")
+    == "let x: point in road at t = {held} {assumed}"
+}
