@@ -1,0 +1,309 @@
+// A made-up world with real coordinates, random code about it, and a plain model of that code. None
+// of it uses the checker's rules.
+import random { Rng }
+import ./syntax { Expression }
+
+const step_count = 3
+
+pub data Triple { x: Int, y: Int, z: Int }
+
+fn Triple.plus(self, b: Triple) -> Triple { Triple { x: @x + b.x, y: @y + b.y, z: @z + b.z } }
+fn Triple.times(self, k: Int) -> Triple { Triple { x: @x * k, y: @y * k, z: @z * k } }
+fn Triple.dot(self, b: Triple) -> Int { @x * b.x + @y * b.y + @z * b.z }
+
+fn Triple.cross(self, b: Triple) -> Triple {
+  Triple { x: @y * b.z - @z * b.y, y: @z * b.x - @x * b.z, z: @x * b.y - @y * b.x }
+}
+
+fn any_triple(edit rng: Rng) -> Triple {
+  Triple { x: rng.below(7) - 3, y: rng.below(7) - 3, z: rng.below(7) - 3 }
+}
+
+// A rigid motion. It turns by right angles, so that everything stays a whole number.
+pub data Pose { x: Triple, y: Triple, z: Triple, origin: Triple }
+
+const unmoved = Pose {
+  x: Triple { x: 1, y: 0, z: 0 },
+  y: Triple { x: 0, y: 1, z: 0 },
+  z: Triple { x: 0, y: 0, z: 1 },
+  origin: Triple { x: 0, y: 0, z: 0 },
+}
+
+fn Pose.turn(self, v: Triple) -> Triple { @x.times(v.x).plus(@y.times(v.y)).plus(@z.times(v.z)) }
+fn Pose.turn_back(self, v: Triple) -> Triple { Triple { x: @x.dot(v), y: @y.dot(v), z: @z.dot(v) } }
+
+fn Pose.then(self, next: Pose) -> Pose {
+  Pose {
+    x: next.turn(@x),
+    y: next.turn(@y),
+    z: next.turn(@z),
+    origin: next.turn(@origin).plus(next.origin),
+  }
+}
+
+fn Pose.inverse(self) -> Pose {
+  Pose {
+    x: @turn_back(unmoved.x),
+    y: @turn_back(unmoved.y),
+    z: @turn_back(unmoved.z),
+    origin: @turn_back(@origin).times(-1),
+  }
+}
+
+fn any_pose(edit rng: Rng) -> Pose {
+  axes = [unmoved.x, unmoved.y, unmoved.z]
+  first = rng.below(3)
+  x = axes[first].times(rng.below(2) * 2 - 1)
+  y = axes[(first + 1 + rng.below(2)) % 3].times(rng.below(2) * 2 - 1)
+  Pose { x, y, z: x.cross(y), origin: any_triple(edit rng) }
+}
+
+// What a simulator would hold: numbers, with no frame or step.
+pub type Numbers = number(Int) | point(Triple) | direction(Triple) | transform(Pose)
+
+fn compute(operator: Str, left: Numbers, right: Numbers) -> Numbers {
+  match (operator, left, right) {
+    ("then", :point(p), :transform(t)) => :point(t.turn(p).plus(t.origin))
+    ("then", :direction(d), :transform(t)) => :direction(t.turn(d))
+    ("then", :transform(a), :transform(b)) => :transform(a.then(b))
+    ("+", :point(a), :direction(b)) | ("+", :direction(a), :point(b)) => :point(a.plus(b))
+    ("+", :direction(a), :direction(b)) => :direction(a.plus(b))
+    ("-", :point(a), :direction(b)) => :point(a.plus(b.times(-1)))
+    ("-", :point(a), :point(b)) | ("-", :direction(a), :direction(b)) =>
+      :direction(a.plus(b.times(-1)))
+    ("*", :direction(d), :number(k)) => :direction(d.times(k))
+    ("cross", :direction(a), :direction(b)) => :direction(a.cross(b))
+    ("dot", :direction(a), :direction(b)) => :number(a.dot(b))
+    else => panic("random code has operands of the right sorts")
+  }
+}
+
+pub table Sort {
+  point
+  direction
+  transform
+  number
+}
+
+// The model's idea of a type. A vector's `from` and `to` are both its frame.
+pub data Label { sort: Sort, from: Int = 0, to: Int = 0, step: Int? = none }
+
+data Input { label: Label, numbers: Numbers }
+data Mount { parent: Int, moves: Bool, poses: List<Pose> }
+
+// The frames are f0, f1 and so on, the link above f1 is l1, and the inputs are v0, v1 and so on.
+pub type World { mounts: List<Mount>, inputs: List<Input> = [] }
+
+// In a frozen world, the links that are marked as moving happen not to move.
+pub fn World.new(edit rng: Rng, is_frozen: Bool) -> World {
+  var world = World { mounts: [Mount { parent: 0, moves: false, poses: [] }] }
+  for frame in 1..2 + rng.below(6) {
+    moves = rng.below(2) == 0
+    first = any_pose(edit rng)
+    poses = List.filled_by(step_count, _ => if moves and not is_frozen {
+      any_pose(edit rng)
+    } else {
+      first
+    })
+
+    world.mounts.push(Mount { parent: rng.below(frame), moves, poses })
+  }
+
+  for i in 0..9 {
+    label = world.any_label(edit rng, Sort.all[i % 3])
+    step = label.step else 0
+    numbers: Numbers = match label.sort {
+      :point => :point(any_triple(edit rng))
+      :direction => :direction(any_triple(edit rng))
+      else => :transform(world.pose(label.from, step).then(world.pose(label.to, step).inverse()))
+    }
+
+    world.inputs.push(Input { label, numbers })
+  }
+
+  world
+}
+
+fn World.pose(self, frame: Int, step: Int) -> Pose {
+  if frame == 0 { return unmoved }
+  @mounts[frame].poses[step].then(@pose(@mounts[frame].parent, step))
+}
+
+// Lists the moving links between a frame and the root.
+fn World.joints(self, frame: Int) -> List<Int> {
+  if frame == 0 { return [] }
+  above = @joints(@mounts[frame].parent)
+  if @mounts[frame].moves { above + [frame] } else { above }
+}
+
+pub fn World.any_label(self, edit rng: Rng, sort: Sort) -> Label {
+  if sort is :number { return Label { sort } }
+  from = rng.below(@mounts.size)
+  to = if sort is :transform { rng.below(@mounts.size) } else { from }
+  has_step = @joints(from) != @joints(to) or rng.below(3) > 0
+  Label { sort, from, to, step: if has_step { rng.below(step_count) } else { none } }
+}
+
+pub fn Label.text(self) -> Text {
+  when = if @step is some(step) { " at {step}" } else { "" }
+  match @sort {
+    :number => "number"
+    :transform => "transform f{@from} -> f{@to}{when}"
+    else => "{@sort.name} in f{@from}{when}"
+  }
+}
+
+pub fn World.declarations(self) -> List<Text> {
+  var lines: List<Text> = ["frame f0"]
+  for i in 1..@mounts.size {
+    motion = if @mounts[i].moves { "moving" } else { "fixed" }
+    lines.push("frame f{i} in f{@mounts[i].parent} {motion} as l{i}")
+  }
+
+  for i, input in @inputs { lines.push("input v{i}: {input.label.text()}") }
+  lines
+}
+
+// Writes an expression of this sort, with no regard for frames or steps.
+pub fn World.any_code(self, edit rng: Rng, sort: Sort, depth: Int) -> Text {
+  if depth == 0 or rng.below(4) == 0 {
+    if sort is :number { return "2" }
+    if sort is not :transform or rng.below(3) == 0 { return "v{Int(sort) + 3 * rng.below(3)}" }
+    link = "l{1 + rng.below(@mounts.size - 1)}"
+    return if rng.below(4) == 0 { link } else { "{link}[{rng.below(step_count)}]" }
+  }
+
+  // A capital stands for a point, a direction, a transform or a number.
+  shapes: List<Text> = match sort {
+    :point => ["(P then T)", "(P then T then T)", "(P + D)", "(D + P)", "(P - D - D)", "hold(P)"]
+    :direction => [
+      "(D then T)", "(P - P)", "(D - D * N + D)", "-D", "cross(D, D)", "hold(D)", "(P - P then T)",
+    ]
+    :transform => ["(T then T)", "inverse(T)"]
+    :number => ["dot(D, D)"]
+  }
+
+  var code = ""
+  for letter in shapes[rng.below(shapes.size)].chars {
+    if "PDTN".char_list().find(letter) is some(at) {
+      code.add(@any_code(edit rng, Sort.all[at], depth - 1))
+    } else {
+      code.push_char(letter)
+    }
+  }
+
+  code
+}
+
+fn index_in(name: Str) -> Int {
+  name[1..].to_int() else panic("each name ends with its index")
+}
+
+// Returns the expression's type by the spec's rules, or none if it breaks one.
+pub fn World.label(self, expression: Expression) -> Label? {
+  match expression.form {
+    :number(_) => Label { sort: :number }
+    :name(name, written) => {
+      i = index_in(name.text)
+      if name.text.starts_with("v") { return @inputs[i].label }
+      step: Int? = if @mounts[i].moves { (try written).offset } else { none }
+      Label { sort: :transform, from: i, to: @mounts[i].parent, step }
+    }
+    :group(inner) | :call(:negate, inner) => @label(inner)
+    :call(:inverse, inner) => @label(inner).map(it => Label { ..it, from: it.to, to: it.from })
+    :call(:hold, inner) => {
+      held = try @label(inner)
+      if @joints(held.to).is_empty() { Label { ..held, step: none } } else { none }
+    }
+    :product(operator, left, right) => joined(operator.symbol, try @label(left), try @label(right))
+    :series(first, terms) => {
+      var label = try @label(first)
+      for term in terms {
+        label = try joined(term.operator.symbol, label, try @label(term.operand))
+      }
+
+      label
+    }
+    else => panic("random code has no other forms")
+  }
+}
+
+fn joined(operator: Str, a: Label, b: Label) -> Label? {
+  if b.sort is :number { return a }
+  if a.to != b.from or (a.step is not none and b.step is not none and a.step != b.step) {
+    return none
+  }
+
+  if operator == "dot" { return Label { sort: :number } }
+  sort: Sort = if operator == "then" {
+    a.sort
+  } else if a.sort == b.sort {
+    :direction
+  } else {
+    :point
+  }
+
+  Label {
+    sort,
+    from: if sort is :transform { a.from } else { b.to },
+    to: b.to,
+    step: a.step else b.step,
+  }
+}
+
+// Computes as a simulator would, without looking at frames.
+pub fn World.run(self, expression: Expression) -> Numbers { @evaluate(expression, none) }
+
+// Works out where the result really is, in the root's coordinates. Every input is placed there
+// first, so transforms have nothing left to do.
+pub fn World.truth(self, expression: Expression, step: Int) -> Numbers {
+  @evaluate(expression, step)
+}
+
+fn World.evaluate(self, expression: Expression, true_at: Int?) -> Numbers {
+  match expression.form {
+    :number(_) => :number(2)
+    :name(name, written) => {
+      i = index_in(name.text)
+      if name.text.starts_with("l") {
+        return :transform(
+          if true_at is none { @mounts[i].poses[written?.offset else 0] } else { unmoved }
+        )
+      }
+
+      step = true_at else return @inputs[i].numbers
+      @placed(@inputs[i].numbers, @inputs[i].label, step)
+    }
+    :group(inner) => @evaluate(inner, true_at)
+    :call(:negate, inner) => compute("*", @evaluate(inner, true_at), :number(-1))
+    :call(:inverse, inner) => {
+      :transform(pose) = @evaluate(inner, true_at) else panic("it's a transform")
+      :transform(pose.inverse())
+    }
+    :call(:hold, inner) => @evaluate(inner, true_at.map(step => @label(inner)?.step else step))
+    :product(operator, left, right) => {
+      own = true_at.map(step => @label(left)?.step else @label(right)?.step else step)
+      compute(operator.symbol, @evaluate(left, own), @evaluate(right, own))
+    }
+    :series(first, terms) => {
+      var value = @evaluate(first, true_at)
+      for term in terms {
+        value = compute(term.operator.symbol, value, @evaluate(term.operand, true_at))
+      }
+
+      value
+    }
+    else => panic("random code has no other forms")
+  }
+}
+
+// Puts labeled numbers in the root's coordinates, at `step` if the label has none of its own.
+pub fn World.placed(self, numbers: Numbers, label: Label, step: Int) -> Numbers {
+  when = label.step else step
+  match numbers {
+    :number(_) => numbers
+    :transform(pose) =>
+      :transform(@pose(label.from, when).inverse().then(pose).then(@pose(label.to, when)))
+    else => compute("then", numbers, :transform(@pose(label.to, when)))
+  }
+}
