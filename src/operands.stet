@@ -16,8 +16,8 @@ pub type Operand {
   // data.
   pub readonly is_only_links: Bool = false,
 
-  // For a pipeline, the source of its last transform.
-  pub readonly came_from: Frame? = none,
+  // For a pipeline, the frame that it starts from.
+  pub readonly origin: Frame? = none,
 }
 
 pub fn atom(take type_of: Type, take code: Text) -> Operand { Operand { type_of, code } }
@@ -73,8 +73,8 @@ pub fn Operand.combine(take self, operator: Operator, take right: Operand) -> Op
     :then => (:pipeline, if @binding is :pipeline { :pipeline } else { :atom }, :pipeline)
   }
 
-  came_from: Frame? = if right.type_of is :transform(last) { last.source } else { none }
+  origin: Frame? = if operator is :then { @origin else @type_of.start_frame() } else { none }
   var code = @code_at_least(left_needs)
   code.add(" {operator.symbol} {right.code_at_least(right_needs)}")
-  Operand { type_of, code, binding, is_only_links, came_from }
+  Operand { type_of, code, binding, is_only_links, origin }
 }

@@ -35,6 +35,8 @@ pub type Repair { tree: read Tree, pub readonly notes: List<Note> = [] }
 
 pub fn Repair.new(tree: Tree) -> Repair { Repair { tree } }
 
+fn Repair.explain(edit self, text: Str) { @notes.push(:help(text)) }
+
 fn end_frame(value: Type) -> Frame {
   value.end_frame() else panic("a number has no frame to mismatch")
 }
@@ -91,21 +93,33 @@ fn Repair.pipeline(
   timed = context.at(next.time)
   if from == next.destination {
     if context.frame == from {
-      @notes.push(:help("it's already in {@tree.name(from)}, so leave this transform out"))
+      @explain("it's already in {@tree.name(from)}, so leave this transform out")
       return left
     }
 
-    @notes.push(:help(wrong_way))
+    @explain(wrong_way)
     return left.combine(:then, right.turned_around(@tree))
+  }
+
+  // People who are used to multiplying matrices write a pipeline backward.
+  if left.type_of is :transform(first) and first.source == next.destination {
+    @explain("these transforms are in the wrong order, so swap them")
+    return right.combine(:then, left)
+  }
+
+  passed = @tree.route(left.origin else from, from)
+  if right.is_only_links and passed.any(hop => hop.from == next.destination) {
+    @explain(
+      "it has already been through {@tree.name(next.destination)}, so leave this transform out"
+    )
+    return left
   }
 
   // A chain that ends by undoing the transform's first link would be a detour.
   way_in = @tree.route(from, next.source).last()
   way_on = @tree.route(next.source, next.destination).first()
   if right.is_only_links and way_in?.from == way_on?.to {
-    @notes.push(
-      :help("this transform isn't on the way to {@tree.name(next.destination)}, so replace it")
-    )
+    @explain("this transform isn't on the way to {@tree.name(next.destination)}, so replace it")
     return @convert(left, next.destination, timed)
   }
 
@@ -121,12 +135,12 @@ fn Repair.retime(edit self, take left: Operand, next: Transform, context: Contex
     next.destination
   }
 
-  @notes.push(:help("this transform is only valid at {step_of(next.time)}, so replace it"))
+  @explain("this transform is only valid at {step_of(next.time)}, so replace it")
 
   // A stale transform is the likelier slip, unless the code shows that it means to change steps:
   // by its declared type, or by leaving a vehicle at one step and coming back to it at another.
   comes_back =
-    left.came_from is some(start) and @tree.is_rigid(start, to) and not @tree.is_rigid(start, from)
+    left.origin is some(start) and @tree.is_rigid(start, to) and not @tree.is_rigid(start, from)
   if left.type_of is :vector(_) and (comes_back or context.declared_time == next.time) {
     @carry(left, to, next.time, context)
   } else {
@@ -213,7 +227,7 @@ pub fn Repair.declaration(
 
       converted = @convert(value, wanted.frame, context)
       if wanted.time is :always and converted.type_of.time() is :at(step) {
-        @notes.push(:help("it's only valid at {step}, so declare it with `at {step}`"))
+        @explain("it's only valid at {step}, so declare it with `at {step}`")
       }
 
       converted
@@ -234,12 +248,12 @@ fn Repair.refit(
   can_keep = actual.time.covers(wanted.time)
     and (wanted.time is :at(_) or @tree.is_rigid(actual.source, wanted.source))
   if can_keep and actual.source == wanted.destination and actual.destination == wanted.source {
-    @notes.push(:help(wrong_way))
+    @explain(wrong_way)
     return value.turned_around(@tree)
   }
 
   if not can_keep or (value.is_only_links and wanted.source != wanted.destination) {
-    @notes.push(:help("replace it with the tree's own links"))
+    @explain("replace it with the tree's own links")
     return @chain(wanted.source, wanted.destination, context)
   }
 

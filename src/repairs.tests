@@ -41,6 +41,13 @@ test "a repair doesn't convert a value only to convert it back" {
     == "let x: point in road at t = hit then fix"
 }
 
+test "a pipeline that's written backward is put in order" {
+  expect repaired("inverse(truck_to_road[t]) then car_to_road[t] then lidar_to_car")
+    == "lidar_to_car then car_to_road[t] then inverse(truck_to_road[t])"
+  expect repaired("hit then inverse(truck_to_road[t]) then car_to_road[t] then lidar_to_car")
+    == "hit then lidar_to_car then car_to_road[t] then inverse(truck_to_road[t])"
+}
+
 test "a step that nothing gives is guessed, and the guess is stated" {
   expect repaired("bumper then inverse(mast_to_road)")
     == "bumper then car_to_road[t] then inverse(mast_to_road) # step t is the one that's meant"

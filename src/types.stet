@@ -46,6 +46,11 @@ pub fn Type.with_time(self, take time: Time) -> Type {
   }
 }
 
+// Returns the frame that a vector is in, or that a transform starts from.
+pub fn Type.start_frame(self) -> Frame? {
+  if self is :transform(transform) { transform.source } else { @end_frame() }
+}
+
 // Returns the frame that a vector is in, or that a transform leads to.
 pub fn Type.end_frame(self) -> Frame? {
   match self {
