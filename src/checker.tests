@@ -67,6 +67,9 @@ test "points, directions and transforms aren't interchangeable" {
   expect inferred("2 * hit") == "`*` can't combine a number with a point"
   expect inferred("fix * hit") == "transforms are applied and composed with `then`, not `*`"
   expect inferred("fix then hit") == "the point goes before `then`, and the transform after it"
+  expect inferred("inverse(hit)") == "`inverse` needs a transform, but this is a point"
+  expect inferred("length(hit)") == "`length` needs a direction, but this is a point"
+  expect inferred("t") == "`t` is a time step, not a value"
   expect inferred("hold(fix)") == "`hold` needs a point or a direction, but this is a transform"
 }
 

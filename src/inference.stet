@@ -165,7 +165,10 @@ fn Inference.combine(
 ) -> Operand {
   _ = types.combine(operator, left.type_of, right.type_of) catch why {
     message = messages.for_operator(@scope.tree, operator, left.type_of, right.type_of, why)
-    if why is :kinds { fail stop(span, message) }
+    if why is :kinds {
+      fail stop(span, message, messages.advice(operator, left.type_of, right.type_of))
+    }
+
     var repair = Repair.new(@scope.tree)
     mended = repair.operation(operator, left, right, context) catch _ { panic(broken_repair) }
     @repaired.push(Problem { span, message, notes: repair.notes })

@@ -41,6 +41,7 @@ test "each problem is shown in its line" with scenarios {
         "-:1:10: error: two points can't be added",
         "  |  let a = hit + hit # \u{fffd}é",
         "  |          ^^^^^^^^^",
+        "  help: add a direction to a point instead. The midpoint of a and b is `a + (b - a) / 2`",
         "",
         "-:2:7: error: the frames form one tree, whose root is already road",
         "  | frame sky",

@@ -1,5 +1,6 @@
 // Says why some types don't go together.
 import ./frames { Tree }
+import ./problems { Note }
 import ./types { Function, Mismatch, Operator, Type }
 
 fn noun(value: Type) -> Str {
@@ -38,6 +39,12 @@ fn for_kinds(operator: Operator, left: Type, right: Type) -> Text {
       "the {noun(right)} goes before `then`, and the transform after it"
     else => "`{operator.symbol}` can't combine a {noun(left)} with a {noun(right)}"
   }
+}
+
+// What to write instead, for operands of the wrong kinds.
+pub fn advice(operator: Operator, left: Type, right: Type) -> List<Note> {
+  (:add, :vector(_), :vector(_)) = (operator, left, right) else return []
+  [:help("add a direction to a point instead. The midpoint of a and b is `a + (b - a) / 2`")]
 }
 
 pub fn for_function(tree: Tree, function: Function, argument: Type, why: Mismatch) -> Text {
