@@ -1,5 +1,5 @@
 // These tests run the real main on a simulated machine.
-import server/scenarios { CommandResult, run_command, write_file }
+import server/scenarios { CommandResult, read_file, run_command, write_file }
 
 const rig = """
   frame road
@@ -69,6 +69,18 @@ test "a mismatch comes with its chain, and the line that would pass" with scenar
         "",
         "Found 1 problem.",
       ])
+  })
+}
+
+const examples = embed "../examples/"
+
+test "the examples do what README.md says" with scenarios {
+  with_tool(() => {
+    for (name, contents) in examples { write_file(name, contents) }
+    expect run_command("rig.geo drive.geo")
+      == CommandResult { stdout: "Checked 11 values, and found no problems.\n" }
+    mistakes = run_command("rig.geo mistakes.geo")
+    expect mistakes.exit_code == 1 and mistakes.stdout == read_file("mistakes.out")
   })
 }
 

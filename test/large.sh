@@ -1,0 +1,39 @@
+#!/bin/sh
+# Runs the built program, $PROGRAM, on a long file, a long line and a deep tree.
+set -eu
+
+# Checks the file `in`, and compares the exit code and the last line.
+expect_summary() {
+  code=0
+  "$PROGRAM" in > out || code=$?
+  actual="$code $(tail -n 1 out)"
+  [ "$actual" = "$1" ] || { echo "expected '$1', but got '$actual'"; exit 1; }
+}
+
+cat > rig <<'END'
+frame road
+frame car in road moving
+frame lidar in car fixed
+step t
+input hit: point in lidar at t
+input up: direction in car
+END
+
+{ cat rig; seq 100000 | sed 's/.*/let p& = hit then car_to_road[t]/'; } > in
+expect_summary '1 Found 100,000 problems.'
+
+# The repaired lines make a program that passes.
+{ cat rig; sed -n 's/^  repaired: //p' out; } > in
+expect_summary '0 Checked 100,002 values, and found no problems.'
+
+{ cat rig; printf 'let far = hit'; seq 50000 | sed 's/.*/ + up - up/' | tr -d '\n'; } > in
+expect_summary '1 Found 1 problem.'
+
+{
+  echo 'frame f0'
+  seq 100000 | awk '{ print "frame f" $1 " in f" ($1 - 1) " moving" }'
+  echo 'input p: point in f100000 at 0'
+  echo 'let q: point in f0 at 0 = p'
+} > in
+expect_summary '1 Found 1 problem.'
+grep -q 'then f2_to_f1\[0\] then f1_to_f0\[0\]$' out
