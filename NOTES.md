@@ -12,3 +12,16 @@
 5. A suggested chain leads from the frame that I have to the frame that I need, with no detour.
 6. If I paste a repaired line, it passes the check, and I was told what it assumes.
 7. Code that keeps these rules is accepted.
+
+## Other rules
+- Steps with different names, or a named step and a numbered one, are never the same step.
+- A fixed link may be given a step, as in `lidar_to_car[t]`, and still holds at all times. But a value that's declared `at t` is valid only at t, even a transform across fixed links.
+- A transform that crosses a moving link and comes back keeps that link's step.
+- Frames, steps and values share one set of names, across all the files. Only `then` is reserved.
+- A line with a repair counts as repaired for the lines below it, and for `--types`. A value with no repair keeps its declared type. If it has none, a line that uses it is checked no further.
+- After a syntax error, later lines are checked only for syntax.
+- Arithmetic is repaired in the frame that the surrounding code expects, or else the one nearer the root, and at the declared step, or else the later one.
+- A transform from the wrong step is replaced by links at the value's step. `hold` is suggested instead if the declared type has the transform's step, or the pipeline returns to the vehicle that it started from.
+- If a repair needs a step and the line gives none, it assumes the last one declared, or else 0.
+- There's no repair for a value of the wrong kind, or where only a transform from a frame to itself would do, since the language can't write that.
+- An expression may nest about 200 deep. Deeper is a syntax error, even in a repaired line.

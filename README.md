@@ -2,3 +2,70 @@
 
 A checker for vehicle geometry code. It infers the reference frame and time step of every point,
 direction and transform, and suggests the conversions that are missing.
+
+    stet build -o tmp/framecheck
+    cd examples
+    ../tmp/framecheck --types rig.geo drive.geo    # passes, and lists each value's type
+    ../tmp/framecheck rig.geo mistakes.geo         # prints what's in mistakes.out
+
+The files are read in order as one program, so a team can share one file of frames. `-` is standard
+input. The exit code is 0 if the code passes, 1 if it has problems, and 2 if it couldn't be read.
+
+    mistakes.geo:2:23: error: frames don't match: a point in lidar at t is followed by a transform car -> road at t
+      | let on_map = hit then car_to_road[t]
+      |                       ^^^^^^^^^^^^^^
+      chain: lidar -> car, by lidar_to_car
+      repaired: let on_map = hit then lidar_to_car then car_to_road[t]
+
+A repaired line passes the check, but only you know what you meant, so read any `assumes:` line
+before you paste it.
+
+## The language
+
+Each line has one statement, and `#` starts a comment. A name is declared once, before it's used.
+
+    frame road                            # the root, which stands for the ground
+    frame car in road moving              # declares car_to_road[STEP]
+    frame lidar in car fixed              # declares lidar_to_car
+    frame radar in car fixed as mount     # declares mount, from radar to car
+    step t                                # now t, t-1, t+2 and so on are steps, as 0 and 17 are
+
+    input hit: point in lidar at t        # a measurement
+    input gps: transform car -> road at t
+    input speed: number
+    let ahead: direction in car = (1, 0, 0)   # with no step, it's valid at all times
+    let on_map = hit then lidar_to_car then gps
+    let next: point in car at t = (hit then lidar_to_car) - ahead * speed / 10
+
+| Expression | Meaning |
+|-|-|
+| `x then T` | Applies T to a point or a direction in T's source frame |
+| `S then T` | Composes two transforms. S's destination has to be T's source |
+| `inverse(T)` | T, the other way |
+| `p - q` | The direction between two points |
+| `p + d`, `d + p`, `p - d` | A point, moved. Two points can never be added |
+| `d + e`, `d - e`, `-d`, `d * n`, `n * d`, `d / n`, `cross(d, e)`, `unit(d)` | Directions |
+| `dot(d, e)`, `length(d)`, and arithmetic on numbers | Numbers, which have no frame or step |
+| `hold(x)` | Your word that a point or a direction stands still on the ground, so that it's valid at all times. Only fixed links may lie between its frame and the root |
+
+`then` binds more loosely than arithmetic. Operands have to be in one frame, and those that have a
+step have to have the same one. A transform across a moving link always has a step.
+
+## How sure it is
+
+Proved, of the typing rules and the frame tree:
+- Two transforms compose, and a point or a direction goes through a transform, exactly when their
+  frames meet and their steps don't differ.
+- Two points are never added, and no operator mixes frames or steps.
+- A fixed link is valid at every step, and a moving link only at its own. No operation or declared
+  type gives a transform across a moving link that has no step.
+- Only `hold` frees a point or a direction from its step, and only on the ground.
+- There's a chain between any two different frames. It follows declared links, visits no frame
+  twice, and composes to a transform from the first frame to the second.
+
+Only tested: parsing, applying those rules to each part of an expression, choosing where a chain
+goes, and all that's printed. On random trees and random code, the checker is compared with a
+separate model. Each repaired line is checked again, and is run on real coordinates to see that it
+gives the right place.
+
+Checked at run time: every repair is typed by the same rules as your own code before it's printed.
