@@ -39,6 +39,10 @@ pub fn Tree.add_root(edit self, name: Str) {
 pub fn Tree.add(edit self, name: Str, take link: Link) -> Frame {
   require @has(link.parent)
 
+  // The link is recorded as it was declared, and no other frame changes.
+  claim result == old @nodes.size and @nodes.size == result + 1
+  claim @nodes[result].link == old link and @nodes[..result] == old @nodes
+
   frame = @nodes.size
   body = if link.motion is :fixed { @nodes[link.parent].body } else { frame }
   @nodes.push(Node { name, link, body })

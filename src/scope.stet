@@ -115,6 +115,9 @@ pub fn Scope.step(self, written: WrittenStep) -> Step {
 pub fn Scope.resolve(self, written: WrittenType) -> Type {
   // Nobody can declare that a transform across a moving link holds at all times.
   claim if succeeds { not result.lacks_step(@tree) }
+  claim if succeeds {
+    (result is :transform(_)) == (written.shape is :transform(_, _))
+  }
 
   time: Time = if written.step is some(step) { :at(@step(step)) } else { :always }
   resolved: Type = match written.shape {

@@ -118,6 +118,15 @@ pub fn combine(operator: Operator, left: Type, right: Type) -> Type {
     a.frame == b.frame and if result is :vector(c) { c.frame == a.frame }
   }
 
+  claim if succeeds and (left is :number or right is :number) and result is not :number {
+    result == left or result == right
+  }
+
+  // A transform is only ever used by `then`.
+  claim if succeeds and (left is :transform(_) or right is :transform(_)) {
+    operator is :then and left is not :number and right is :transform(_)
+  }
+
   // Nothing is used outside its own time step, and nothing that always holds is tied to one.
   claim if clash(left, right) { fails }
   claim if succeeds and result is not :number {
@@ -230,6 +239,13 @@ pub fn Type.fits(self, declared: Type) -> Bool {
 // Returns whether this is a transform across a moving link that has no time step. No value may have
 // such a type.
 pub fn Type.lacks_step(self, tree: Tree) -> Bool {
+  claim if self is :transform(transform) and @is_in(tree) {
+    result
+      == (@own_step() is none and any hop in tree.route(transform.source, transform.destination) {
+        not tree.is_fixed(hop)
+      })
+  }
+
   self is :transform(transform)
     and transform.time is :always
     and not tree.is_rigid(transform.source, transform.destination)
