@@ -109,3 +109,94 @@ test "what can't be read isn't checked" with scenarios {
     expect run_command("--help").stdout.contains("--types")
   })
 }
+
+const convoy = """
+  frame road
+  frame car in road moving
+  frame lidar in car fixed
+  frame truck in road moving
+  step t
+  input bumper: point in car
+  input hitch: point in truck
+  input sign: point in road
+  input old_hit: point in lidar at t-1
+  input old_pose: transform car -> road at t-1
+  """
+
+fn check_convoy(code: Str) -> CommandResult {
+  write_file("convoy", convoy)
+  write_file("a.geo", code)
+  run_command("convoy a.geo")
+}
+
+test "a forgotten step is one problem, and the lines below it still pass" with scenarios {
+  with_tool(() => {
+    code = """
+      let seen = hitch then truck_to_road then inverse(car_to_road[t-1])
+      let miss = seen - (old_hit then lidar_to_car)
+      """
+    expect check_convoy(code) == problems([
+      "a.geo:1:23: error: `truck_to_road` is a moving link, so it needs a time step",
+      "  | let seen = hitch then truck_to_road then inverse(car_to_road[t-1])",
+      "  |                       ^^^^^^^^^^^^^",
+      "  chain: truck -> road, by truck_to_road[t-1]",
+      "  repaired: let seen = hitch then truck_to_road[t-1] then inverse(car_to_road[t-1])",
+      "",
+      "Found 1 problem.",
+    ])
+  })
+}
+
+test "a missing conversion is made at a step that's written after it" with scenarios {
+  with_tool(() => {
+    expect check_convoy("let gap = (sign - bumper) then inverse(car_to_road[t-1])") == problems([
+      "a.geo:1:12: error: frames don't match: `-` has a point in road and a point in car",
+      "  | let gap = (sign - bumper) then inverse(car_to_road[t-1])",
+      "  |            ^^^^^^^^^^^^^",
+      "  chain: car -> road, by car_to_road[t-1]",
+      "  repaired: let gap = (sign - (bumper then car_to_road[t-1])) then inverse(car_to_road[t-1])",
+      "",
+      "Found 1 problem.",
+    ])
+  })
+}
+
+// Returns what's printed below the first problem's message and excerpt.
+fn advice_for(code: Str) -> List<Text> {
+  check_convoy(code).stdout.lines()[3..].map(line => "{line.trim()}")
+}
+
+test "a later step may be a number or a name's, but not one that's held" with scenarios {
+  with_tool(() => {
+    expect advice_for("let relative = truck_to_road then inverse(car_to_road[17])") == [
+      "chain: truck -> road, by truck_to_road[17]",
+      "repaired: let relative = truck_to_road[17] then inverse(car_to_road[17])",
+      "",
+      "Found 1 problem.",
+    ]
+
+    old_place = "(old_hit then lidar_to_car then old_pose)"
+    expect advice_for("let miss = (hitch then truck_to_road) - {old_place}") == [
+      "chain: truck -> road, by truck_to_road[t-1]",
+      "repaired: let miss = (hitch then truck_to_road[t-1]) - {old_place}",
+      "",
+      "Found 1 problem.",
+    ]
+
+    expect advice_for("let range = length((hitch then truck_to_road) - (bumper then old_pose))")
+      == [
+        "chain: truck -> road, by truck_to_road[t-1]",
+        "repaired: let range = length((hitch then truck_to_road[t-1]) - (bumper then old_pose))",
+        "",
+        "Found 1 problem.",
+      ]
+
+    expect advice_for("let clear = (bumper then car_to_road) - hold{old_place}") == [
+      "chain: car -> road, by car_to_road[t]",
+      "assumes: step t is the one that's meant",
+      "repaired: let clear = (bumper then car_to_road[t]) - hold{old_place}",
+      "",
+      "Found 1 problem.",
+    ]
+  })
+}
