@@ -1,8 +1,9 @@
 // Compares the checker with the model in world.tests, on random trees and random code.
 import random
 import ./checker { Checker }
+import ./problems { Note, Problem }
 import ./syntax { Expression }
-import ./world { Label, Sort, World }
+import ./world { Label, Sort, Stretch, World }
 
 fn checker_for(world: World) -> Checker {
   var checker = Checker.new()
@@ -70,6 +71,46 @@ test "a repaired line passes, and computes the right coordinates" (seed: u32, is
 
       // Where nothing moves, a repair is still about the same point or direction as the original.
       if is_frozen { expect computed == world.truth(value_in(written), step) }
+    }
+  }
+}
+
+// Returns the position of the innermost stretch that a problem is in.
+fn stretch_of(problem: Problem, stretches: [Stretch]) -> Int {
+  if problem.message.starts_with("expected") { return 0 }  // It's about the declared type.
+  stretches.find_last_where(
+    it => it.span.start <= problem.span.start and problem.span.end <= it.span.end
+  ) else panic("a problem is in its line")
+}
+
+type OnlyStep = Int where 0 <= it <= 2
+
+test "code about one moment is repaired at that moment" (seed: u32, only_step: OnlyStep?) {
+  var rng = random.new(seed)
+  world = World(edit rng, is_frozen: false, only_step: only_step)
+  var checker = checker_for(world)
+  for i in 0..60 {
+    sort = Sort.all[rng.below(4)]
+    declared: Label? = if rng.below(3) == 0 { world.any_label(edit rng, sort) } else { none }
+    annotation = if declared is some(label) { ": {label.text()}" } else { "" }
+    written = "let x{i}{annotation} = {world.any_code(edit rng, sort, 1 + rng.below(3))}"
+    var given = world.stretches(value_in(written))
+    if declared?.step is some(step) { given[0].steps.add(step) }
+    if given.any(stretch => stretch.steps.size > 1) { continue }  // It has a real clash.
+
+    verdict = checker.check_line(written)
+    expect verdict.problems.all(it => not it.message.starts_with("time steps don't match"))
+
+    line = verdict.repaired else continue
+    used = world.stretches(value_in(line))
+    expect used.size == given.size
+    for at, stretch in given {
+      assumed: List<Note> = verdict.problems
+        .filter(problem => stretch_of(problem, given) == at)
+        .flat_map(problem => problem.notes.filter(note => note is :assumption(_)))
+      if not stretch.steps.is_empty() {
+        expect stretch.steps.has_all(used[at].steps) and assumed.is_empty()
+      }
     }
   }
 }

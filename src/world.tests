@@ -1,7 +1,7 @@
 // A made-up world with real coordinates, random code about it, and a plain model of that code. None
 // of it uses the checker's rules.
 import random { Rng }
-import ./syntax { Expression }
+import ./syntax { Expression, Span }
 
 const step_count = 3
 
@@ -92,11 +92,12 @@ data Input { label: Label, numbers: Numbers }
 data Mount { parent: Int, moves: Bool, poses: List<Pose> }
 
 // The frames are f0, f1 and so on, the link above f1 is l1, and the inputs are v0, v1 and so on.
-pub type World { mounts: List<Mount>, inputs: List<Input> = [] }
+pub type World { mounts: List<Mount>, inputs: List<Input> = [], only_step: Int? }
 
-// In a frozen world, the links that are marked as moving happen not to move.
-pub fn World.new(edit rng: Rng, is_frozen: Bool) -> World {
-  var world = World { mounts: [Mount { parent: 0, moves: false, poses: [] }] }
+// In a frozen world, the links that are marked as moving happen not to move. With `only_step`, its
+// inputs and its code name no other step.
+pub fn World.new(edit rng: Rng, is_frozen: Bool, only_step: Int? = none) -> World {
+  var world = World { mounts: [Mount { parent: 0, moves: false, poses: [] }], only_step }
   for frame in 1..2 + rng.below(6) {
     moves = rng.below(2) == 0
     first = any_pose(edit rng)
@@ -136,12 +137,14 @@ fn World.joints(self, frame: Int) -> List<Int> {
   if @mounts[frame].moves { above + [frame] } else { above }
 }
 
+fn World.any_step(self, edit rng: Rng) -> Int { @only_step else rng.below(step_count) }
+
 pub fn World.any_label(self, edit rng: Rng, sort: Sort) -> Label {
   if sort is :number { return Label { sort } }
   from = rng.below(@mounts.size)
   to = if sort is :transform { rng.below(@mounts.size) } else { from }
   has_step = @joints(from) != @joints(to) or rng.below(3) > 0
-  Label { sort, from, to, step: if has_step { rng.below(step_count) } else { none } }
+  Label { sort, from, to, step: if has_step { @any_step(edit rng) } else { none } }
 }
 
 pub fn Label.text(self) -> Text {
@@ -170,7 +173,7 @@ pub fn World.any_code(self, edit rng: Rng, sort: Sort, depth: Int) -> Text {
     if sort is :number { return "2" }
     if sort is not :transform or rng.below(3) == 0 { return "v{Int(sort) + 3 * rng.below(3)}" }
     link = "l{1 + rng.below(@mounts.size - 1)}"
-    return if rng.below(4) == 0 { link } else { "{link}[{rng.below(step_count)}]" }
+    return if rng.below(4) == 0 { link } else { "{link}[{@any_step(edit rng)}]" }
   }
 
   // A capital stands for a point, a direction, a transform or a number.
@@ -180,7 +183,7 @@ pub fn World.any_code(self, edit rng: Rng, sort: Sort, depth: Int) -> Text {
       "(D then T)", "(P - P)", "(D - D * N + D)", "-D", "cross(D, D)", "hold(D)", "(P - P then T)",
     ]
     :transform => ["(T then T)", "inverse(T)"]
-    :number => ["dot(D, D)"]
+    :number => ["dot(D, D)", "length(D)"]
   }
 
   var code = ""
@@ -211,6 +214,7 @@ pub fn World.label(self, expression: Expression) -> Label? {
     }
     :group(inner) | :call(:negate, inner) => @label(inner)
     :call(:inverse, inner) => @label(inner).map(it => Label { ..it, from: it.to, to: it.from })
+    :call(:length, inner) => @label(inner).map(_ => Label { sort: :number })
     :call(:hold, inner) => {
       held = try @label(inner)
       if @joints(held.to).is_empty() { Label { ..held, step: none } } else { none }
@@ -251,6 +255,34 @@ fn joined(operator: Str, a: Label, b: Label) -> Label? {
   }
 }
 
+// Code that has to be about one moment, with the steps that it writes or uses.
+pub data Stretch { span: Span, steps: Set<Int> = Set() }
+
+// Returns the whole expression's stretch, and then one for each `hold`, `length` or `dot` in it.
+pub fn World.stretches(self, expression: Expression) -> List<Stretch> {
+  var found: List<Stretch> = [Stretch { span: expression.span }]
+  @gather(expression, 0, edit found)
+  found
+}
+
+fn World.gather(self, expression: Expression, outer: Int, edit found: List<Stretch>) {
+  is_apart = expression.form is :call(:hold | :length, _) | :product(:dot, _, _)
+  own = if is_apart { found.size } else { outer }
+  if is_apart { found.push(Stretch { span: expression.span }) }
+  match expression.form {
+    :group(inner) | :call(_, inner) => @gather(inner, own, edit found)
+    :product(_, left, right) => {
+      @gather(left, own, edit found)
+      @gather(right, own, edit found)
+    }
+    :series(first, terms) => {
+      @gather(first, own, edit found)
+      for term in terms { @gather(term.operand, own, edit found) }
+    }
+    else => if @label(expression)?.step is some(step) { found[own].steps.add(step) }
+  }
+}
+
 // Computes as a simulator would, without looking at frames.
 pub fn World.run(self, expression: Expression) -> Numbers { @evaluate(expression, none) }
 
@@ -281,6 +313,11 @@ fn World.evaluate(self, expression: Expression, true_at: Int?) -> Numbers {
       :transform(pose.inverse())
     }
     :call(:hold, inner) => @evaluate(inner, true_at.map(step => @label(inner)?.step else step))
+    :call(:length, inner) => {
+      // It's left squared, so that it stays a whole number.
+      direction = @evaluate(inner, true_at.map(step => @label(inner)?.step else step))
+      compute("dot", direction, direction)
+    }
     :product(operator, left, right) => {
       own = true_at.map(step => @label(left)?.step else @label(right)?.step else step)
       compute(operator.symbol, @evaluate(left, own), @evaluate(right, own))
