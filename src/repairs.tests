@@ -55,6 +55,19 @@ test "a step that nothing gives is guessed, and the guess is stated" {
     == "let x: point in mast at u = bumper then car_to_road[u] then inverse(mast_to_road)"
 }
 
+test "a step from outside `hold`, `length` or `dot` is only a guess inside it" {
+  guessed = "# step t-1 is the one that's meant"
+  old_way = "(forward then car_to_road[t-1])"
+  expect repaired("{old_way} * dot(forward, sign - sign)")
+    == "{old_way} * dot(forward then car_to_road[t-1], sign - sign) {guessed}"
+  expect repaired("{old_way} * length(sign - bumper)")
+    == "{old_way} * length(sign - (bumper then car_to_road[t-1])) {guessed}"
+  expect repaired("{old_way} + hold(bumper)")
+    == "{old_way} + hold(bumper then car_to_road[t-1]) {guessed}"
+  expect repaired_line("let x: point in road at t-1 = hold(bumper)")
+    == "let x: point in road at t-1 = hold(bumper then car_to_road[t-1]) {guessed}"
+}
+
 test "one line mends every mismatch, or none is offered" {
   expect repaired("(hit then car_to_road[t]) - (seen then car_to_road[t])")
     == "(hit then lidar_to_car then car_to_road[t]) - (seen then camera_mount then car_to_road[t])"
