@@ -85,7 +85,10 @@ fn stretch_of(problem: Problem, stretches: [Stretch]) -> Int {
 
 type OnlyStep = Int where 0 <= it <= 2
 
-test "code about one moment is repaired at that moment" (seed: u32, only_step: OnlyStep?) {
+test "code about one moment is repaired at it, or at a guess that's stated" (
+  seed: u32,
+  only_step: OnlyStep?,
+) {
   var rng = random.new(seed)
   world = World(edit rng, is_frozen: false, only_step: only_step)
   var checker = checker_for(world)
@@ -108,7 +111,11 @@ test "code about one moment is repaired at that moment" (seed: u32, only_step: O
       assumed: List<Note> = verdict.problems
         .filter(problem => stretch_of(problem, given) == at)
         .flat_map(problem => problem.notes.filter(note => note is :assumption(_)))
-      if not stretch.steps.is_empty() {
+      if stretch.steps.is_empty() {
+        for step in used[at].steps {
+          expect assumed.has(:assumption("step {step} is the one that's meant"))
+        }
+      } else {
         expect stretch.steps.has_all(used[at].steps) and assumed.is_empty()
       }
     }
