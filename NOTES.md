@@ -1,8 +1,8 @@
 # Notes
 
 ## Open questions about the spec
-- **May a measurement be used at another time step?** The spec gives no way, but merging two lidar scans needs one. Here the author has to write `hold(x)`, which says that x stands still on the ground. It's refused for a transform, and in any frame that moves.
-- **Is the geometry language an existing one?** The spec names none, so it's our own, and README.md describes it. It's checked and never run, and has no functions or loops.
+- **Should a declared step also beat a step that comes earlier in the line?** It doesn't. It beats any that would have to be looked for later, but not an earlier one, or the other operand's in the mismatch that's being repaired. So `let d: direction in road at t = old_sign - bumper` converts `bumper` at the step of `old_sign`, and then holds the result until t.
+- **Should a step that's written on a fixed link guide a repair?** It doesn't, since the link holds at all times. If it's the line's only step, the repair guesses one and says so.
 
 ## Rules that must always hold
 1. Transforms compose only when the first one's destination is the second one's source, and a point or a direction only goes through a transform that starts from its frame.
@@ -10,8 +10,9 @@
 3. A transform across a moving link is valid only for its own time step.
 4. A fixed mounting holds at all times.
 5. A suggested chain leads from the frame that I have to the frame that I need, with no detour.
-6. If I paste a repaired line, it passes the check, and I was told what it assumes.
+6. If I paste a repaired line, it passes the check, and I was told what it assumes, including every step that was guessed.
 7. Code that keeps these rules is accepted.
+8. If all the steps that my line writes or uses are the same one, I'm never told that its time steps don't match.
 
 ## Other rules
 - Steps with different names, or a named step and a numbered one, are never the same step.
@@ -22,6 +23,8 @@
 - After a syntax error, later lines are checked only for syntax.
 - Arithmetic is repaired in the frame that the surrounding code expects, or else the one nearer the root, and at the declared step, or else the later one.
 - A transform from the wrong step is replaced by links at the value's step. `hold` is suggested instead if the declared type has the transform's step, or the pipeline returns to the vehicle that it started from.
-- If a repair needs a step and the line gives none, it assumes the last one declared, or else 0.
+- If a repair needs a step and nothing gives one, it assumes the last one declared, or else 0. Inside `hold`, `length` or `dot`, it first tries a step from outside the call, if one comes earlier or is in the declared type. That's still a guess.
+- A guess is stated at the problem that makes it. Later repairs in the line may take that step without stating it again.
+- A transform that a repair leaves out still gives its step to the rest of the line.
 - There's no repair for a value of the wrong kind, or where only a transform from a frame to itself would do, since the language can't write that.
 - An expression may nest about 200 deep. Deeper is a syntax error, even in a repaired line.

@@ -20,6 +20,15 @@ input. The exit code is 0 if the code passes, 1 if it has problems, and 2 if it 
 A repaired line passes the check, but only you know what you meant, so read any `assumes:` line
 before you paste it.
 
+If a repair needs a step that its value lacks, it takes the nearest one that the value is combined
+with. It works outward from the value, an operator at a time, until the other operand has a step,
+which may be written there or belong to a name. If that operand has several, and comes later in the
+line, the first counts. If it comes earlier, the step that it has once it's repaired counts.
+- A step in the declared type comes first, unless an earlier operand has one, or the operand that the
+  value doesn't match does.
+- The search goes neither into nor out of `hold`, `length` or `dot`.
+- If it finds nothing, the repair guesses a step, and says so in an `assumes:` line.
+
 ## The language
 
 Each line has one statement, and `#` starts a comment. A name is declared once, before it's used.
@@ -64,8 +73,9 @@ Proved, of the typing rules and the frame tree:
   twice, and composes to a transform from the first frame to the second.
 
 Only tested: parsing, applying those rules to each part of an expression, choosing where a chain
-goes, and all that's printed. On random trees and random code, the checker is compared with a
-separate model. Each repaired line is checked again, and is run on real coordinates to see that it
-gives the right place.
+goes and at which step, and all that's printed. On random trees and random code, the checker is
+compared with a separate model. Each repaired line is checked again, and is run on real coordinates
+to see that it gives the right place. Random lines about one moment have to be repaired at that
+moment, and to state any step that was guessed.
 
 Checked at run time: every repair is typed by the same rules as your own code before it's printed.

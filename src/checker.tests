@@ -87,6 +87,8 @@ test "frames and time steps have to match" {
   expect inferred("hold(hit)") == "a point in lidar at t can't be held still, since its frame moves"
   expect inferred("car_to_road") == "`car_to_road` is a moving link, so it needs a time step"
   expect inferred("fix[t-1]") == "`fix` isn't a link, so it can't be given a time step"
+  expect inferred("car_to_road then inverse(truck_to_road[v])")
+    == "`car_to_road` is a moving link, so it needs a time step; `v` hasn't been declared as a time step"
 }
 
 test "a declared type is checked, and can only narrow the time" {

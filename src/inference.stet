@@ -20,7 +20,7 @@ pub type Inference { scope: read Scope, pub readonly repaired: List<Problem> = [
 pub fn Inference.new(scope: Scope) -> Inference { Inference { scope } }
 
 pub fn Inference.define(edit self, declared: Type?, value: Expression) -> Definition {
-  guess = Context { step: @scope.latest_step, is_step_guessed: true }
+  guess = Context { guess: @scope.latest_step }
   wanted = declared else {
     operand = @infer(value, guess)
     return Definition { type_of: operand.type_of, code: operand.code }
@@ -29,6 +29,7 @@ pub fn Inference.define(edit self, declared: Type?, value: Expression) -> Defini
   context = Context {
     ..guess.at(wanted.time()),
     frame: wanted.end_frame(),
+    is_step_declared: wanted.time() is :at(_),
     declared_time: wanted.time(),
   }
 
@@ -46,7 +47,8 @@ fn Inference.conform(edit self, declared: Type, value: Expression, context: Cont
 
   message = messages.for_declaration(@scope.tree, declared, actual.type_of)
   var repair = Repair.new(@scope.tree)
-  attempt = repair.declaration(actual, declared, context) catch _ { panic(broken_repair) }
+  timed = context.near(@first_step(value))
+  attempt = repair.declaration(actual, declared, timed) catch _ { panic(broken_repair) }
   mended = attempt else fail stop(value.span, message)
   @repaired.push(Problem { span: value.span, message, notes: repair.notes })
   type_of = if declared.time() is :always {
@@ -71,14 +73,16 @@ fn Inference.infer(edit self, expression: Expression, context: Context) -> Opera
     }
     :call(function, argument) => @call(function, argument, span, context)
     :product(operator, first, second) => {
-      left = @infer(first, context)
-      right = @infer(second, context.at(left.type_of.time()))
-      @combine(operator, left, right, span, context)
+      timed = context.inside_product(operator).near(@first_step(first) else @first_step(second))
+      left = @infer(first, timed)
+      right = @infer(second, timed.at(left.type_of.time()))
+      @combine(operator, left, right, span, timed)
     }
     :series(first, terms) => {
-      var left = @infer(first, @context_before(terms.first(), context))
+      timed = context.near(@first_step(expression))
+      var left = @infer(first, @context_before(terms.first(), timed))
       for i, term in terms {
-        around = @context_before(terms.get(i + 1), context)
+        around = @context_before(terms.get(i + 1), timed)
         right = @infer(term.operand, around.at(left.type_of.time()))
         start = if term.operator is :then { term.operand.span.start } else { span.start }
         left =
@@ -105,6 +109,25 @@ fn Inference.ends_of(self, expression: Expression) -> (Frame, Frame)? {
     :name(name, _) => @scope.ends_of(name)
     :call(:inverse, inner) => @ends_of(inner).map(((source, destination)) => (destination, source))
     else => none
+  }
+}
+
+// Looks ahead for the first step that an expression writes or uses. One inside `hold`, `length` or
+// `dot` doesn't count, since their results have no step.
+fn Inference.first_step(self, expression: Expression) -> Step? {
+  match expression.form {
+    :name(name, written) => @scope.step_of(name, written)
+    :number(_) | :coordinates(_) | :call(:hold | :length, _) | :product(:dot, _, _) => none
+    :group(inner) | :call(_, inner) => @first_step(inner)
+    :product(_, first, second) => @first_step(first) else @first_step(second)
+    :series(first, terms) => {
+      if @first_step(first) is some(step) { return step }
+      for term in terms {
+        if @first_step(term.operand) is some(step) { return step }
+      }
+
+      none
+    }
   }
 }
 
@@ -142,12 +165,14 @@ fn Inference.call(
   span: Span,
   context: Context,
 ) -> Operand {
-  operand = @infer(argument, context.inside(function))
+  inside = context.inside(function)
+  operand = @infer(argument, inside)
   _ = types.apply(@scope.tree, function, operand.type_of) catch why {
     message = messages.for_function(@scope.tree, function, operand.type_of, why)
     if why is :kinds { fail stop(span, message) }
     var repair = Repair.new(@scope.tree)
-    mended = repair.hold(operand, context) catch _ { panic(broken_repair) }
+    timed = inside.near(@first_step(argument))
+    mended = repair.hold(operand, timed) catch _ { panic(broken_repair) }
     @repaired.push(Problem { span, message, notes: repair.notes })
     return mended
   }

@@ -10,14 +10,21 @@ const wrong_way = "this transform leads the opposite way, so it needs inverting"
 // What the surrounding code expects, for when there's more than one possible repair.
 pub data Context {
   frame: Frame? = none,
-  step: Step,  // This is for crossing a moving link with a value that has no step of its own.
-  is_step_guessed: Bool,
+  // This is for crossing a moving link with a value that has no step of its own.
+  step: Step? = none,
+  is_step_declared: Bool = false,  // If so, nothing looks ahead for another.
+  guess: Step,  // This is used if there's no `step`, and the repair then says so.
   declared_time: Time = :always,
 }
 
 pub fn Context.at(self, time: Time) -> Context {
   :at(step) = time else return self
-  Context { ..self, step, is_step_guessed: false }
+  Context { ..self, step, guess: step }
+}
+
+// Takes a step that was found by looking ahead, in place of one from further out.
+pub fn Context.near(self, step: Step?) -> Context {
+  if step is none or @is_step_declared { self } else { Context { ..self, step } }
 }
 
 // Returns what's expected of a function's argument.
@@ -26,8 +33,13 @@ pub fn Context.inside(self, function: Function) -> Context {
     :negate | :unit => self
     :inverse => Context { ..self, frame: none }
     // These have a result with no step, so their argument may be from any.
-    :hold | :length => Context { step: @step, is_step_guessed: true }
+    :hold | :length => Context { guess: @guess }
   }
+}
+
+// Returns what's expected of the operands of `dot` or `cross`.
+pub fn Context.inside_product(self, operator: Operator) -> Context {
+  if operator is :dot { Context { ..self, step: none, is_step_declared: false } } else { self }
 }
 
 // Makes one repair, and collects the notes that explain it.
@@ -50,10 +62,10 @@ fn step_of(time: Time) -> Step {
 
 // Returns none if no conversion is needed.
 pub fn Repair.chain(edit self, from: Frame, to: Frame, context: Context) -> Operand? {
-  chain = try chains.between(@tree, from, to, context.step)
+  chain = try chains.between(@tree, from, to, context.step else context.guess)
   links = operands.of_chain(@tree, chain)
   @notes.push(:chain(chain.stops(@tree), links.code))
-  if context.is_step_guessed and chain.type_of.time() is :at(step) {
+  if context.step is none and chain.type_of.time() is :at(step) {
     @notes.push(:assumption("step {step} is the one that's meant"))
   }
 

@@ -55,6 +55,55 @@ test "a step that nothing gives is guessed, and the guess is stated" {
     == "let x: point in mast at u = bumper then car_to_road[u] then inverse(mast_to_road)"
 }
 
+test "a repair takes the nearest step that its value is combined with" {
+  expect repaired("bumper then car_to_road then inverse(truck_to_road) then truck_to_road[u]")
+    == "bumper then car_to_road[u] then inverse(truck_to_road[u]) then truck_to_road[u]"
+  expect repaired("cross(forward then car_to_road, -unit(sign - (old_hit then fix)))")
+    .starts_with("cross(forward then car_to_road[t-1], ")
+
+  // The pipeline keeps its own step, so what's left is a clash between two that were written.
+  expect repaired("(hit then fix) - (bumper then car_to_road then inverse(truck_to_road[t-1]))")
+    .contains("bumper then car_to_road[t-1] then inverse(truck_to_road[t-1])")
+
+  // In one pipeline, an earlier step comes before a later one, and then the first that follows.
+  expect repaired("car_to_road[1] then inverse(truck_to_road) then truck_to_road[2]")
+    == "car_to_road[1] then inverse(truck_to_road[1]) then truck_to_road[1]"
+  expect repaired("car_to_road then inverse(truck_to_road[1]) then truck_to_road[2]")
+    == "car_to_road[1] then inverse(truck_to_road[1]) then truck_to_road[1]"
+}
+
+test "a declared step comes before one that's written later" {
+  expect repaired_line(
+    "let x: transform car -> truck at u = car_to_road then inverse(truck_to_road[4])"
+  ) == "let x: transform car -> truck at u = car_to_road[u] then inverse(truck_to_road[u])"
+}
+
+test "a step still counts if the repair leaves its transform out" {
+  stray = "bumper then inverse(car_to_road[u]) then inverse(lidar_to_car)"
+  mended = "bumper then inverse(lidar_to_car) then lidar_to_car then car_to_road[u]"
+  expect repaired("hold({stray})") == "hold({mended})"
+  expect repaired_line("let x: point in road = {stray}") == "let x: point in road at u = {mended}"
+}
+
+test "a fixed link gives no step, even if it's written with one" {
+  expect repaired("inverse(car_to_road) then inverse(lidar_to_car[u])")
+    == "inverse(car_to_road[t]) then inverse(lidar_to_car[u]) # step t is the one that's meant"
+}
+
+test "a step inside `hold`, `length` or `dot` counts there and nowhere else" {
+  way = "(forward then car_to_road[u])"
+  call = each("hold{way}", "length{way} * (sign - sign)", "dot(sign - sign, {way}) * (sign - sign)")
+  expect repaired("(forward then car_to_road) + {call}")
+    == "(forward then car_to_road[t]) + {call} # step t is the one that's meant"
+
+  dotted = "let x: direction in car at t = forward * dot(forward then car_to_road"
+  expect repaired_line("{dotted}, {way})") == "{dotted}[u], {way})"
+
+  // Nor does a later step outside change the guess.
+  expect repaired("hold(bumper) + {way}")
+    == "hold(bumper then car_to_road[t]) + {way} # step t is the one that's meant"
+}
+
 test "a step from outside `hold`, `length` or `dot` is only a guess inside it" {
   guessed = "# step t-1 is the one that's meant"
   old_way = "(forward then car_to_road[t-1])"

@@ -29,6 +29,16 @@ expect_summary '0 Checked 100,002 values, and found no problems.'
 { cat rig; printf 'let far = hit'; seq 50000 | sed 's/.*/ + up - up/' | tr -d '\n'; } > in
 expect_summary '1 Found 1 problem.'
 
+# Every link takes its step from the far end of the line.
+{
+  cat rig
+  printf 'let far = '
+  seq 50000 | sed 's/.*/(up then car_to_road) + /' | tr -d '\n'
+  echo '(up then car_to_road[7])'
+} > in
+expect_summary '1 Found 50,000 problems.'
+[ "$(grep -c 'by car_to_road\[7\]$' out)" = 50000 ]
+
 {
   echo 'frame f0'
   seq 100000 | awk '{ print "frame f" $1 " in f" ($1 - 1) " moving" }'
