@@ -91,7 +91,22 @@ pub fn of_hop(tree: Tree, hop: Hop, step: Step?) -> Type? {
 // Returns the type of `left operator right`.
 pub fn combine(operator: Operator, left: Type, right: Type) -> Type {
   // Two points can never be added.
-  claim if operator is :add and left.is_point() and right.is_point() { fails Mismatch.kinds }
+  claim if operator is :add and left.sort() is :point and right.sort() is :point {
+    fails Mismatch.kinds
+  }
+
+  // Each operation in the language is accepted if its operands' frames and steps agree, and gives
+  // the right sort of value. Anything else is refused, for the first reason that's true.
+  claim match sort_after(operator, left.sort(), right.sort()) {
+    none => fails Mismatch.kinds
+    some(sort) => if are_apart(left, right) {
+      fails Mismatch.frames
+    } else if clash(left, right) {
+      fails Mismatch.steps
+    } else {
+      succeeds and result.sort() == sort
+    }
+  }
 
   // Transforms compose just when they meet in one frame and are valid together.
   claim if operator is :then and left is :transform(first) and right is :transform(second) {
@@ -180,6 +195,20 @@ pub fn Transform.inverse(self) -> Transform {
 
 // Returns the type of `function(argument)`.
 pub fn apply(tree: Tree, function: Function, argument: Type) -> Type {
+  // Each function accepts all that it's meant for, and `hold` accepts all that's on the ground.
+  claim match sort_from(function, argument.sort()) {
+    none => fails Mismatch.kinds
+    some(sort) => if function is :hold and not argument.is_grounded(tree) {
+      fails Mismatch.frames
+    } else {
+      succeeds and result.sort() == sort
+    }
+  }
+
+  claim if succeeds and function is :hold {
+    every step: Step { result.is_valid_at(step) }
+  }
+
   // Only `hold` changes when a value is valid, and only for a point or a direction on the ground.
   claim if succeeds and result is not :number and result.time() != argument.time() {
     function is :hold and argument is :vector(held) and tree.is_rigid(held.frame, frames.root)
@@ -226,7 +255,10 @@ pub fn Type.fits(self, declared: Type) -> Bool {
     declared is :transform(b) and a.source == b.source and a.destination == b.destination
   }
 
+  // Nothing else is refused, so a value that has no step may be declared at any.
   claim if self == declared { result }
+  claim result
+    == (is_alike(self, declared) and (@own_step() is none or @own_step() == declared.own_step()))
 
   @time().covers(declared.time()) and match (self, declared) {
     (:number, :number) => true
@@ -273,7 +305,63 @@ pub spec fn Type.is_in(self, tree: Tree) -> Bool {
   }
 }
 
-spec fn Type.is_point(self) -> Bool { self is :vector(vector) and vector.kind is :point }
+spec type Sort = number | point | direction | transform
+
+spec fn Type.sort(self) -> Sort {
+  match self {
+    :number => :number
+    :vector(vector) => if vector.kind is :point { :point } else { :direction }
+    :transform(_) => :transform
+  }
+}
+
+// These two are the table of expressions in README.md. What isn't listed isn't allowed, so a point
+// is never scaled or negated.
+spec fn sort_after(operator: Operator, left: Sort, right: Sort) -> Sort? {
+  match (left, operator, right) {
+    (:point | :direction | :transform, :then, :transform) => left
+    (:point, :subtract, :point) => :direction
+    (:point, :add | :subtract, :direction) | (:direction, :add, :point) => :point
+    (:direction, :add | :subtract | :cross, :direction) => :direction
+    (:direction, :multiply | :divide, :number) | (:number, :multiply, :direction) => :direction
+    (:direction, :dot, :direction) => :number
+    (:number, :add | :subtract | :multiply | :divide, :number) => :number
+    else => none
+  }
+}
+
+spec fn sort_from(function: Function, argument: Sort) -> Sort? {
+  match (function, argument) {
+    (:inverse, :transform) => :transform
+    (:negate | :unit, :direction) => :direction
+    (:length, :direction) | (:negate, :number) => :number
+    (:hold, :point | :direction) => argument
+    else => none
+  }
+}
+
+// The left operand ends in another frame than the right one starts from. A number is in no frame.
+spec fn are_apart(left: Type, right: Type) -> Bool {
+  match (left, right) {
+    (:vector(a), :vector(b)) => a.frame != b.frame
+    (:vector(a), :transform(b)) => a.frame != b.source
+    (:transform(a), :transform(b)) => a.destination != b.source
+    else => false
+  }
+}
+
+// They differ in nothing but their steps.
+spec fn is_alike(one: Type, other: Type) -> Bool {
+  match (one, other) {
+    (:vector(a), :vector(b)) => a.kind == b.kind and a.frame == b.frame
+    (:transform(a), :transform(b)) => a.source == b.source and a.destination == b.destination
+    else => one is :number and other is :number
+  }
+}
+
+spec fn Type.is_grounded(self, tree: Tree) -> Bool {
+  self is :vector(vector) and tree.is_rigid(vector.frame, frames.root)
+}
 
 spec fn Type.own_step(self) -> Step? {
   match self {
