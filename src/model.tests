@@ -65,7 +65,7 @@ test "a repaired line passes, and computes the right coordinates" (seed: u32, is
 
     value = value_in(line)
     label = world.label(value) else panic("the model refuses {line}")
-    for step in 0..3 {
+    for step in world.steps {
       computed = world.placed(world.run(value), label, step)
       expect computed == world.truth(value, label.step else step)
 
@@ -83,14 +83,12 @@ fn stretch_of(problem: Problem, stretches: [Stretch]) -> Int {
   ) else panic("a problem is in its line")
 }
 
-type OnlyStep = Int where 0 <= it <= 2
-
 test "code about one moment is repaired at it, or at a guess that's stated" (
   seed: u32,
-  only_step: OnlyStep?,
+  has_one_step: Bool,
 ) {
   var rng = random.new(seed)
-  world = World(edit rng, is_frozen: false, only_step: only_step)
+  world = World(edit rng, is_frozen: false, step_count: if has_one_step { 1 } else { 3 })
   var checker = checker_for(world)
   for i in 0..60 {
     sort = Sort.all[rng.below(4)]

@@ -1,9 +1,10 @@
 // A made-up world with real coordinates, random code about it, and a plain model of that code. None
 // of it uses the checker's rules.
 import random { Rng }
-import ./syntax { Expression, Span }
+import ./syntax { Expression, Span, WrittenStep }
 
-const step_count = 3
+// The model knows a step by how it's spelled. Some of these share a name, and some an offset.
+const all_steps: List<Text> = ["0", "1", "2", "t-1", "t", "t+1", "u", "u+1"]
 
 pub data Triple { x: Int, y: Int, z: Int }
 
@@ -86,33 +87,43 @@ pub table Sort {
 }
 
 // The model's idea of a type. A vector's `from` and `to` are both its frame.
-pub data Label { sort: Sort, from: Int = 0, to: Int = 0, step: Int? = none }
+pub data Label { sort: Sort, from: Int = 0, to: Int = 0, step: Text? = none }
 
 data Input { label: Label, numbers: Numbers }
-data Mount { parent: Int, moves: Bool, poses: List<Pose> }
+data Mount { parent: Int, moves: Bool, poses: Map<Text, Pose> }
 
 // The frames are f0, f1 and so on, the link above f1 is l1, and the inputs are v0, v1 and so on.
-pub type World { mounts: List<Mount>, inputs: List<Input> = [], only_step: Int? }
+pub type World {
+  mounts: List<Mount>,
+  step_names: List<Text>,          // in the order that they're declared
+  pub readonly steps: List<Text>,  // those that its inputs and its code may write
+  inputs: List<Input> = [],
+}
 
-// In a frozen world, the links that are marked as moving happen not to move. With `only_step`, its
-// inputs and its code name no other step.
-pub fn World.new(edit rng: Rng, is_frozen: Bool, only_step: Int? = none) -> World {
-  var world = World { mounts: [Mount { parent: 0, moves: false, poses: [] }], only_step }
+// In a frozen world, the links that are marked as moving happen not to move.
+pub fn World.new(edit rng: Rng, is_frozen: Bool, step_count: Size = 3) -> World {
+  step_names: List<Text> = rng.sample<Text>(["t", "u"], rng.below(3))
+  usable = all_steps.filter(step => step[0].is_digit() or step_names.has("{step[..1]}"))
+  var world = World {
+    mounts: [Mount { parent: 0, moves: false, poses: Map() }],
+    step_names,
+    steps: rng.sample(usable, step_count),
+  }
+
   for frame in 1..2 + rng.below(6) {
     moves = rng.below(2) == 0
     first = any_pose(edit rng)
-    poses = List.filled_by(step_count, _ => if moves and not is_frozen {
-      any_pose(edit rng)
-    } else {
-      first
-    })
+    var poses = Map<Text, Pose>()
+    for step in all_steps {
+      poses[step] = if moves and not is_frozen { any_pose(edit rng) } else { first }
+    }
 
     world.mounts.push(Mount { parent: rng.below(frame), moves, poses })
   }
 
   for i in 0..9 {
     label = world.any_label(edit rng, Sort.all[i % 3])
-    step = label.step else 0
+    step = label.step else "0"
     numbers: Numbers = match label.sort {
       :point => :point(any_triple(edit rng))
       :direction => :direction(any_triple(edit rng))
@@ -125,9 +136,11 @@ pub fn World.new(edit rng: Rng, is_frozen: Bool, only_step: Int? = none) -> Worl
   world
 }
 
-fn World.pose(self, frame: Int, step: Int) -> Pose {
+fn Mount.pose(self, step: Str) -> Pose { @poses.get(step) else panic("there's no step {step}") }
+
+fn World.pose(self, frame: Int, step: Str) -> Pose {
   if frame == 0 { return unmoved }
-  @mounts[frame].poses[step].then(@pose(@mounts[frame].parent, step))
+  @mounts[frame].pose(step).then(@pose(@mounts[frame].parent, step))
 }
 
 // Lists the moving links between a frame and the root.
@@ -137,7 +150,7 @@ fn World.joints(self, frame: Int) -> List<Int> {
   if @mounts[frame].moves { above + [frame] } else { above }
 }
 
-fn World.any_step(self, edit rng: Rng) -> Int { @only_step else rng.below(step_count) }
+fn World.any_step(self, edit rng: Rng) -> Text { @steps[rng.below(@steps.size)] }
 
 pub fn World.any_label(self, edit rng: Rng, sort: Sort) -> Label {
   if sort is :number { return Label { sort } }
@@ -163,6 +176,7 @@ pub fn World.declarations(self) -> List<Text> {
     lines.push("frame f{i} in f{@mounts[i].parent} {motion} as l{i}")
   }
 
+  for name in @step_names { lines.push("step {name}") }
   for i, input in @inputs { lines.push("input v{i}: {input.label.text()}") }
   lines
 }
@@ -202,6 +216,15 @@ fn index_in(name: Str) -> Int {
   name[1..].to_int() else panic("each name ends with its index")
 }
 
+fn spelling(step: WrittenStep) -> Text {
+  base = step.base else return "{step.offset}"
+  match step.offset.sign() {
+    0 => base.text
+    1 => "{base.text}+{step.offset}"
+    else => "{base.text}-{-step.offset}"
+  }
+}
+
 // Returns the expression's type by the spec's rules, or none if it breaks one.
 pub fn World.label(self, expression: Expression) -> Label? {
   match expression.form {
@@ -209,7 +232,7 @@ pub fn World.label(self, expression: Expression) -> Label? {
     :name(name, written) => {
       i = index_in(name.text)
       if name.text.starts_with("v") { return @inputs[i].label }
-      step: Int? = if @mounts[i].moves { (try written).offset } else { none }
+      step: Text? = if @mounts[i].moves { spelling(try written) } else { none }
       Label { sort: :transform, from: i, to: @mounts[i].parent, step }
     }
     :group(inner) | :call(:negate, inner) => @label(inner)
@@ -256,7 +279,7 @@ fn joined(operator: Str, a: Label, b: Label) -> Label? {
 }
 
 // Code that has to be about one moment, with the steps that it writes or uses.
-pub data Stretch { span: Span, steps: Set<Int> = Set() }
+pub data Stretch { span: Span, steps: Set<Text> = Set() }
 
 // Returns the whole expression's stretch, and then one for each `hold`, `length` or `dot` in it.
 pub fn World.stretches(self, expression: Expression) -> List<Stretch> {
@@ -288,18 +311,18 @@ pub fn World.run(self, expression: Expression) -> Numbers { @evaluate(expression
 
 // Works out where the result really is, in the root's coordinates. Every input is placed there
 // first, so transforms have nothing left to do.
-pub fn World.truth(self, expression: Expression, step: Int) -> Numbers {
+pub fn World.truth(self, expression: Expression, step: Text) -> Numbers {
   @evaluate(expression, step)
 }
 
-fn World.evaluate(self, expression: Expression, true_at: Int?) -> Numbers {
+fn World.evaluate(self, expression: Expression, true_at: Text?) -> Numbers {
   match expression.form {
     :number(_) => :number(2)
     :name(name, written) => {
       i = index_in(name.text)
       if name.text.starts_with("l") {
         return :transform(
-          if true_at is none { @mounts[i].poses[written?.offset else 0] } else { unmoved }
+          if true_at is none { @mounts[i].pose(written.map(spelling) else "0") } else { unmoved }
         )
       }
 
@@ -335,7 +358,7 @@ fn World.evaluate(self, expression: Expression, true_at: Int?) -> Numbers {
 }
 
 // Puts labeled numbers in the root's coordinates, at `step` if the label has none of its own.
-pub fn World.placed(self, numbers: Numbers, label: Label, step: Int) -> Numbers {
+pub fn World.placed(self, numbers: Numbers, label: Label, step: Text) -> Numbers {
   when = label.step else step
   match numbers {
     :number(_) => numbers
