@@ -6,18 +6,41 @@ import ./syntax { Expression, Span, WrittenStep }
 // The model knows a step by how it's spelled. Some of these share a name, and some an offset.
 const all_steps: List<Text> = ["0", "1", "2", "t-1", "t", "t+1", "u", "u+1"]
 
+// Arithmetic is done modulo a prime, so that it's exact even with division, and can't overflow.
+const prime = 10_007
+
+fn reduced(n: Int) -> Int { n.floor_mod(prime) }
+
+// By Fermat's little theorem. It's 0 for 0.
+fn reciprocal(n: Int) -> Int {
+  var product = 1, square = n, exponent = prime - 2
+  while exponent > 0 {
+    if exponent % 2 == 1 { product = reduced(product * square) }
+    square = reduced(square * square)
+    exponent /= 2
+  }
+
+  product
+}
+
+expect reduced(reciprocal(1234) * 1234) == 1
+
 pub data Triple { x: Int, y: Int, z: Int }
 
-fn Triple.plus(self, b: Triple) -> Triple { Triple { x: @x + b.x, y: @y + b.y, z: @z + b.z } }
-fn Triple.times(self, k: Int) -> Triple { Triple { x: @x * k, y: @y * k, z: @z * k } }
-fn Triple.dot(self, b: Triple) -> Int { @x * b.x + @y * b.y + @z * b.z }
+fn triple(x: Int, y: Int, z: Int) -> Triple {
+  Triple { x: reduced(x), y: reduced(y), z: reduced(z) }
+}
+
+fn Triple.plus(self, b: Triple) -> Triple { triple(@x + b.x, @y + b.y, @z + b.z) }
+fn Triple.times(self, k: Int) -> Triple { triple(@x * k, @y * k, @z * k) }
+fn Triple.dot(self, b: Triple) -> Int { reduced(@x * b.x + @y * b.y + @z * b.z) }
 
 fn Triple.cross(self, b: Triple) -> Triple {
-  Triple { x: @y * b.z - @z * b.y, y: @z * b.x - @x * b.z, z: @x * b.y - @y * b.x }
+  triple(@y * b.z - @z * b.y, @z * b.x - @x * b.z, @x * b.y - @y * b.x)
 }
 
 fn any_triple(edit rng: Rng) -> Triple {
-  Triple { x: rng.below(7) - 3, y: rng.below(7) - 3, z: rng.below(7) - 3 }
+  triple(rng.below(prime), rng.below(prime), rng.below(prime))
 }
 
 // A rigid motion. It turns by right angles, so that everything stays a whole number.
@@ -72,7 +95,11 @@ fn compute(operator: Str, left: Numbers, right: Numbers) -> Numbers {
     ("-", :point(a), :direction(b)) => :point(a.plus(b.times(-1)))
     ("-", :point(a), :point(b)) | ("-", :direction(a), :direction(b)) =>
       :direction(a.plus(b.times(-1)))
-    ("*", :direction(d), :number(k)) => :direction(d.times(k))
+    ("*", :direction(d), :number(k)) | ("*", :number(k), :direction(d)) => :direction(d.times(k))
+    ("/", _, :number(k)) => compute("*", left, :number(reciprocal(k)))
+    ("+", :number(a), :number(b)) => :number(reduced(a + b))
+    ("-", :number(a), :number(b)) => :number(reduced(a - b))
+    ("*", :number(a), :number(b)) => :number(reduced(a * b))
     ("cross", :direction(a), :direction(b)) => :direction(a.cross(b))
     ("dot", :direction(a), :direction(b)) => :number(a.dot(b))
     else => panic("random code has operands of the right sorts")
@@ -121,13 +148,15 @@ pub fn World.new(edit rng: Rng, is_frozen: Bool, step_count: Size = 3) -> World 
     world.mounts.push(Mount { parent: rng.below(frame), moves, poses })
   }
 
-  for i in 0..9 {
-    label = world.any_label(edit rng, Sort.all[i % 3])
+  for i in 0..12 {
+    label = world.any_label(edit rng, Sort.all[i % 4])
     step = label.step else "0"
     numbers: Numbers = match label.sort {
       :point => :point(any_triple(edit rng))
       :direction => :direction(any_triple(edit rng))
-      else => :transform(world.pose(label.from, step).then(world.pose(label.to, step).inverse()))
+      :number => :number(rng.below(prime))
+      :transform =>
+        :transform(world.pose(label.from, step).then(world.pose(label.to, step).inverse()))
     }
 
     world.inputs.push(Input { label, numbers })
@@ -181,11 +210,13 @@ pub fn World.declarations(self) -> List<Text> {
   lines
 }
 
+const literals: List<Text> = ["2", "0.5", "1e3", "2.5E+1", "7e-2"]
+
 // Writes an expression of this sort, with no regard for frames or steps.
 pub fn World.any_code(self, edit rng: Rng, sort: Sort, depth: Int) -> Text {
   if depth == 0 or rng.below(4) == 0 {
-    if sort is :number { return "2" }
-    if sort is not :transform or rng.below(3) == 0 { return "v{Int(sort) + 3 * rng.below(3)}" }
+    if sort is :number and rng.below(3) > 0 { return literals[rng.below(literals.size)] }
+    if sort is not :transform or rng.below(3) == 0 { return "v{Int(sort) + 4 * rng.below(3)}" }
     link = "l{1 + rng.below(@mounts.size - 1)}"
     return if rng.below(4) == 0 { link } else { "{link}[{@any_step(edit rng)}]" }
   }
@@ -195,9 +226,10 @@ pub fn World.any_code(self, edit rng: Rng, sort: Sort, depth: Int) -> Text {
     :point => ["(P then T)", "(P then T then T)", "(P + D)", "(D + P)", "(P - D - D)", "hold(P)"]
     :direction => [
       "(D then T)", "(P - P)", "(D - D * N + D)", "-D", "cross(D, D)", "hold(D)", "(P - P then T)",
+      "unit(D)", "(D / N)", "(N * D / N - D)", "(N * D then T)",
     ]
     :transform => ["(T then T)", "inverse(T)"]
-    :number => ["dot(D, D)", "length(D)"]
+    :number => ["dot(D, D)", "length(D)", "(dot(D, D) / N)", "(N - length(D) * N + N)", "-N"]
   }
 
   var code = ""
@@ -235,7 +267,7 @@ pub fn World.label(self, expression: Expression) -> Label? {
       step: Text? = if @mounts[i].moves { spelling(try written) } else { none }
       Label { sort: :transform, from: i, to: @mounts[i].parent, step }
     }
-    :group(inner) | :call(:negate, inner) => @label(inner)
+    :group(inner) | :call(:negate | :unit, inner) => @label(inner)
     :call(:inverse, inner) => @label(inner).map(it => Label { ..it, from: it.to, to: it.from })
     :call(:length, inner) => @label(inner).map(_ => Label { sort: :number })
     :call(:hold, inner) => {
@@ -257,6 +289,7 @@ pub fn World.label(self, expression: Expression) -> Label? {
 
 fn joined(operator: Str, a: Label, b: Label) -> Label? {
   if b.sort is :number { return a }
+  if a.sort is :number { return b }
   if a.to != b.from or (a.step is not none and b.step is not none and a.step != b.step) {
     return none
   }
@@ -317,7 +350,7 @@ pub fn World.truth(self, expression: Expression, step: Text) -> Numbers {
 
 fn World.evaluate(self, expression: Expression, true_at: Text?) -> Numbers {
   match expression.form {
-    :number(_) => :number(2)
+    :number(text) => :number(2 + (literals.find(text) else panic("{text} was never written")))
     :name(name, written) => {
       i = index_in(name.text)
       if name.text.starts_with("l") {
@@ -331,6 +364,10 @@ fn World.evaluate(self, expression: Expression, true_at: Text?) -> Numbers {
     }
     :group(inner) => @evaluate(inner, true_at)
     :call(:negate, inner) => compute("*", @evaluate(inner, true_at), :number(-1))
+    :call(:unit, inner) => {
+      direction = @evaluate(inner, true_at)
+      compute("/", direction, compute("dot", direction, direction))  // `length` is squared too.
+    }
     :call(:inverse, inner) => {
       :transform(pose) = @evaluate(inner, true_at) else panic("it's a transform")
       :transform(pose.inverse())
