@@ -1,7 +1,7 @@
 // A made-up world with real coordinates, random code about it, and a plain model of that code. None
 // of it uses the checker's rules.
 import random { Rng }
-import ./syntax { Expression, Span, WrittenStep }
+import ./syntax { Expression, Span, WrittenStep, WrittenType }
 
 // The model knows a step by how it's spelled. Some of these share a name, and some an offset.
 const all_steps: List<Text> = ["0", "1", "2", "t-1", "t", "t+1", "u", "u+1"]
@@ -116,15 +116,16 @@ pub table Sort {
 // The model's idea of a type. A vector's `from` and `to` are both its frame.
 pub data Label { sort: Sort, from: Int = 0, to: Int = 0, step: Text? = none }
 
-data Input { label: Label, numbers: Numbers }
+data Value { label: Label, numbers: Numbers }
 data Mount { parent: Int, moves: Bool, poses: Map<Text, Pose> }
 
 // The frames are f0, f1 and so on, the link above f1 is l1, and the inputs are v0, v1 and so on.
+// `values` has those, and each `let` so far.
 pub type World {
   mounts: List<Mount>,
   step_names: List<Text>,          // in the order that they're declared
   pub readonly steps: List<Text>,  // those that its inputs and its code may write
-  inputs: List<Input> = [],
+  values: Map<Text, Value> = Map(),
 }
 
 // In a frozen world, the links that are marked as moving happen not to move.
@@ -159,7 +160,7 @@ pub fn World.new(edit rng: Rng, is_frozen: Bool, step_count: Size = 3) -> World 
         :transform(world.pose(label.from, step).then(world.pose(label.to, step).inverse()))
     }
 
-    world.inputs.push(Input { label, numbers })
+    world.values["v{i}"] = Value { label, numbers }
   }
 
   world
@@ -181,7 +182,7 @@ fn World.joints(self, frame: Int) -> List<Int> {
 
 fn World.any_step(self, edit rng: Rng) -> Text { @steps[rng.below(@steps.size)] }
 
-pub fn World.any_label(self, edit rng: Rng, sort: Sort) -> Label {
+fn World.any_label(self, edit rng: Rng, sort: Sort) -> Label {
   if sort is :number { return Label { sort } }
   from = rng.below(@mounts.size)
   to = if sort is :transform { rng.below(@mounts.size) } else { from }
@@ -206,17 +207,25 @@ pub fn World.declarations(self) -> List<Text> {
   }
 
   for name in @step_names { lines.push("step {name}") }
-  for i, input in @inputs { lines.push("input v{i}: {input.label.text()}") }
+  for name, value in @values {
+    if name.starts_with("v") { lines.push("input {name}: {value.label.text()}") }
+  }
+
   lines
 }
 
 const literals: List<Text> = ["2", "0.5", "1e3", "2.5E+1", "7e-2"]
 
 // Writes an expression of this sort, with no regard for frames or steps.
-pub fn World.any_code(self, edit rng: Rng, sort: Sort, depth: Int) -> Text {
+fn World.any_code(self, edit rng: Rng, sort: Sort, depth: Int) -> Text {
   if depth == 0 or rng.below(4) == 0 {
     if sort is :number and rng.below(3) > 0 { return literals[rng.below(literals.size)] }
-    if sort is not :transform or rng.below(3) == 0 { return "v{Int(sort) + 4 * rng.below(3)}" }
+    if sort is not :transform or rng.below(3) == 0 {
+      names =
+        @values.filter_map((name, value) => if value.label.sort == sort { copy name } else { none })
+      return names[rng.below(names.size)]
+    }
+
     link = "l{1 + rng.below(@mounts.size - 1)}"
     return if rng.below(4) == 0 { link } else { "{link}[{@any_step(edit rng)}]" }
   }
@@ -244,6 +253,57 @@ pub fn World.any_code(self, edit rng: Rng, sort: Sort, depth: Int) -> Text {
   code
 }
 
+// Writes a `let`. Half of them declare a type, which is often right but for its step.
+pub fn World.any_line(self, edit rng: Rng, name: Str) -> Text {
+  sort = Sort.all[rng.below(4)]
+  depth = rng.below(4)
+  var declared = @any_label(edit rng, sort)
+  if sort is :point | :direction and rng.below(8) == 0 {
+    parts = List.filled_by(3, _ => @any_code(edit rng, :number, depth))
+    return "let {name}: {declared.text()} = ({parts.join(", ")})"
+  }
+
+  code = @any_code(edit rng, sort, depth)
+  bare = "let {name} = {code}"
+  if rng.below(2) == 0 { return bare }
+  if rng.below(2) == 0 and @label_of(read_line(bare)) is some(actual) {
+    is_rigid = @joints(actual.from) == @joints(actual.to)
+    declared = Label { ..actual, step: if is_rigid { declared.step } else { @any_step(edit rng) } }
+  }
+
+  "let {name}: {declared.text()} = {code}"
+}
+
+pub data Line { text: Text, name: Text, declared: Label?, value: Expression }
+
+pub fn read_line(text: Str) -> Line {
+  some(:let(name, written, value)) = syntax.parse(text) else panic("it's a let")
+  Line { text, name: name.text, declared: written.map(label_from), value }
+}
+
+fn label_from(written: WrittenType) -> Label {
+  step = written.step.map(spelling)
+  match written.shape {
+    :number => Label { sort: :number }
+    :vector(kind, frame) => {
+      sort: Sort = if kind is :point { :point } else { :direction }
+      Label { sort, from: index_in(frame.text), to: index_in(frame.text), step }
+    }
+    :transform(from, to) => Label {
+      sort: :transform,
+      from: index_in(from.text),
+      to: index_in(to.text),
+      step,
+    }
+  }
+}
+
+// Makes a valid line's value one that later lines can use.
+pub fn World.learn(edit self, line: Line) {
+  label = @label_of(line) else panic("the model refuses {line.text}")
+  @values[line.name] = Value { label, numbers: @run(line) }
+}
+
 fn index_in(name: Str) -> Int {
   name[1..].to_int() else panic("each name ends with its index")
 }
@@ -257,13 +317,28 @@ fn spelling(step: WrittenStep) -> Text {
   }
 }
 
+// Returns the type of a line's name by the spec's rules, or none if the line breaks one.
+pub fn World.label_of(self, line: Line) -> Label? {
+  declared = line.declared else return @label(line.value)
+  if line.value.form is :coordinates(parts) {
+    return if parts.all(part => @label(part) is not none) { declared } else { none }
+  }
+
+  actual = try @label(line.value)
+  if (Label { ..actual, step: actual.step else declared.step }) == declared {
+    declared
+  } else {
+    none
+  }
+}
+
 // Returns the expression's type by the spec's rules, or none if it breaks one.
 pub fn World.label(self, expression: Expression) -> Label? {
   match expression.form {
     :number(_) => Label { sort: :number }
     :name(name, written) => {
+      if @values.get(name.text) is some(value) { return value.label }
       i = index_in(name.text)
-      if name.text.starts_with("v") { return @inputs[i].label }
       step: Text? = if @mounts[i].moves { spelling(try written) } else { none }
       Label { sort: :transform, from: i, to: @mounts[i].parent, step }
     }
@@ -314,10 +389,11 @@ fn joined(operator: Str, a: Label, b: Label) -> Label? {
 // Code that has to be about one moment, with the steps that it writes or uses.
 pub data Stretch { span: Span, steps: Set<Text> = Set() }
 
-// Returns the whole expression's stretch, and then one for each `hold`, `length` or `dot` in it.
-pub fn World.stretches(self, expression: Expression) -> List<Stretch> {
-  var found: List<Stretch> = [Stretch { span: expression.span }]
-  @gather(expression, 0, edit found)
+// Returns the whole line's stretch, and then one for each `hold`, `length` or `dot` in it.
+pub fn World.stretches(self, line: Line) -> List<Stretch> {
+  var found: List<Stretch> = [Stretch { span: line.value.span }]
+  if line.declared?.step is some(step) { found[0].steps.add(step) }
+  @gather(line.value, 0, edit found)
   found
 }
 
@@ -327,6 +403,7 @@ fn World.gather(self, expression: Expression, outer: Int, edit found: List<Stret
   if is_apart { found.push(Stretch { span: expression.span }) }
   match expression.form {
     :group(inner) | :call(_, inner) => @gather(inner, own, edit found)
+    :coordinates(parts) => for part in parts { @gather(part, own, edit found) }
     :product(_, left, right) => {
       @gather(left, own, edit found)
       @gather(right, own, edit found)
@@ -340,27 +417,33 @@ fn World.gather(self, expression: Expression, outer: Int, edit found: List<Stret
 }
 
 // Computes as a simulator would, without looking at frames.
-pub fn World.run(self, expression: Expression) -> Numbers { @evaluate(expression, none) }
+pub fn World.run(self, line: Line) -> Numbers { @evaluate_line(line, none) }
 
 // Works out where the result really is, in the root's coordinates. Every input is placed there
 // first, so transforms have nothing left to do.
-pub fn World.truth(self, expression: Expression, step: Text) -> Numbers {
-  @evaluate(expression, step)
+pub fn World.truth(self, line: Line, step: Text) -> Numbers { @evaluate_line(line, step) }
+
+fn World.evaluate_line(self, line: Line, true_at: Text?) -> Numbers {
+  (:coordinates(parts), some(label)) =
+    (line.value.form, line.declared) else return @evaluate(line.value, true_at)
+  [:number(x), :number(y), :number(z)] =
+    parts.map(part => @evaluate(part, true_at)) else panic("coordinates are three numbers")
+  written = triple(x, y, z)
+  numbers: Numbers = if label.sort is :point { :point(written) } else { :direction(written) }
+  if true_at is some(step) { @placed(numbers, label, step) } else { numbers }
 }
 
 fn World.evaluate(self, expression: Expression, true_at: Text?) -> Numbers {
   match expression.form {
     :number(text) => :number(2 + (literals.find(text) else panic("{text} was never written")))
     :name(name, written) => {
-      i = index_in(name.text)
-      if name.text.starts_with("l") {
-        return :transform(
-          if true_at is none { @mounts[i].pose(written.map(spelling) else "0") } else { unmoved }
-        )
+      value = @values.get(name.text) else {
+        pose = @mounts[index_in(name.text)].pose(written.map(spelling) else "0")
+        return :transform(if true_at is none { pose } else { unmoved })
       }
 
-      step = true_at else return @inputs[i].numbers
-      @placed(@inputs[i].numbers, @inputs[i].label, step)
+      step = true_at else return value.numbers
+      @placed(value.numbers, value.label, step)
     }
     :group(inner) => @evaluate(inner, true_at)
     :call(:negate, inner) => compute("*", @evaluate(inner, true_at), :number(-1))

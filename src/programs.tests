@@ -1,0 +1,36 @@
+// Random programs about a random world, with what the checker said of each line.
+import random
+import ./checker { Checker, Verdict }
+import ./world { Line, World, read_line }
+
+const line_count = 120
+
+pub data Trial { written: Line, verdict: Verdict, repaired: Line? }
+
+// `world` knows every line's value, and `checker` has seen every line.
+pub data Program { world: World, checker: Checker, trials: List<Trial> }
+
+pub fn checker_for(world: World) -> Checker {
+  var checker = Checker.new()
+  for line in world.declarations() {
+    if not checker.check_line(line).problems.is_empty() { panic("{line} was refused") }
+  }
+
+  checker
+}
+
+// A line may use any earlier one that passed or was repaired.
+pub fn any_program(seed: u32, is_frozen: Bool = false, step_count: Size = 3) -> Program {
+  var rng = random.new(seed)
+  var world = World(edit rng, is_frozen, step_count)
+  var checker = checker_for(world), trials = List<Trial>()
+  for i in 0..line_count {
+    written = read_line(world.any_line(edit rng, "x{i}"))
+    verdict = checker.check_line(written.text)
+    repaired = verdict.repaired.map(text => read_line(text))
+    if verdict.value is not none { world.learn(repaired else written) }
+    trials.push(Trial { written, verdict, repaired })
+  }
+
+  Program { world, checker, trials }
+}
