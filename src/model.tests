@@ -16,6 +16,11 @@ test "a repaired line passes, and computes the right coordinates" (seed: u32, is
   Program { world, trials, .. } = any_program(seed, is_frozen)
   var again = checker_for(world)
   for Trial { written, verdict, repaired } in trials {
+    if not world.has_right_sorts(written) {
+      expect verdict.value is none and repaired is none
+      continue
+    }
+
     // There's no way to write a transform from a frame to itself, so that may have no repair.
     if verdict.value is none {
       expect written.declared is some(label) and label.sort is :transform and label.from == label.to

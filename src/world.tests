@@ -106,11 +106,11 @@ fn compute(operator: Str, left: Numbers, right: Numbers) -> Numbers {
   }
 }
 
-pub table Sort {
-  point
-  direction
-  transform
-  number
+pub table Sort | capital: Str {
+  point        | "P"
+  direction    | "D"
+  transform    | "T"
+  number       | "N"
 }
 
 // The model's idea of a type. A vector's `from` and `to` are both its frame.
@@ -216,8 +216,10 @@ pub fn World.declarations(self) -> List<Text> {
 
 const literals: List<Text> = ["2", "0.5", "1e3", "2.5E+1", "7e-2"]
 
-// Writes an expression of this sort, with no regard for frames or steps.
-fn World.any_code(self, edit rng: Rng, sort: Sort, depth: Int) -> Text {
+// Writes an expression with no regard for frames or steps. It's nearly always of the sort asked
+// for.
+fn World.any_code(self, edit rng: Rng, asked: Sort, depth: Int) -> Text {
+  sort = if rng.below(50) == 0 { Sort.all[rng.below(4)] } else { asked }
   if depth == 0 or rng.below(4) == 0 {
     if sort is :number and rng.below(3) > 0 { return literals[rng.below(literals.size)] }
     if sort is not :transform or rng.below(3) == 0 {
@@ -243,8 +245,8 @@ fn World.any_code(self, edit rng: Rng, sort: Sort, depth: Int) -> Text {
 
   var code = ""
   for letter in shapes[rng.below(shapes.size)].chars {
-    if "PDTN".char_list().find(letter) is some(at) {
-      code.add(@any_code(edit rng, Sort.all[at], depth - 1))
+    if Sort.all.first_where(it => it.capital == "{letter}") is some(inner) {
+      code.add(@any_code(edit rng, inner, depth - 1))
     } else {
       code.push_char(letter)
     }
@@ -317,8 +319,69 @@ fn spelling(step: WrittenStep) -> Text {
   }
 }
 
+// What each operation gives. No others are allowed.
+const operations = Map.of_pairs<Text, Sort>([
+  ("P then T", :point),
+  ("D then T", :direction),
+  ("T then T", :transform),
+  ("inverse T", :transform),
+  ("P + D", :point),
+  ("D + P", :point),
+  ("P - D", :point),
+  ("P - P", :direction),
+  ("D + D", :direction),
+  ("D - D", :direction),
+  ("D cross D", :direction),
+  ("negate D", :direction),
+  ("D * N", :direction),
+  ("N * D", :direction),
+  ("D / N", :direction),
+  ("unit D", :direction),
+  ("N + N", :number),
+  ("N - N", :number),
+  ("N * N", :number),
+  ("N / N", :number),
+  ("negate N", :number),
+  ("D dot D", :number),
+  ("length D", :number),
+  ("hold P", :point),
+  ("hold D", :direction),
+])
+
+fn sort_after(left: Sort, operator: Str, right: Sort) -> Sort? {
+  operations.get("{left.capital} {operator} {right.capital}")
+}
+
+// Returns none if some operand is of the wrong sort, whatever its frame or step.
+fn World.sort_of(self, expression: Expression) -> Sort? {
+  match expression.form {
+    :number(_) => :number
+    :name(name, _) => @values.get(name.text)?.label.sort else :transform
+    :group(inner) => @sort_of(inner)
+    :coordinates(_) => none
+    :call(function, inner) => operations.get("{function.name} {(try @sort_of(inner)).capital}")
+    :product(operator, left, right) =>
+      sort_after(try @sort_of(left), operator.symbol, try @sort_of(right))
+    :series(first, terms) => {
+      var sort = try @sort_of(first)
+      for term in terms {
+        sort = try sort_after(sort, term.operator.symbol, try @sort_of(term.operand))
+      }
+
+      sort
+    }
+  }
+}
+
+pub fn World.has_right_sorts(self, line: Line) -> Bool {
+  if line.value.form is :coordinates(parts) { return parts.all(part => @sort_of(part) == :number) }
+
+  @sort_of(line.value) is some(sort) and sort == (line.declared?.sort else sort)
+}
+
 // Returns the type of a line's name by the spec's rules, or none if the line breaks one.
 pub fn World.label_of(self, line: Line) -> Label? {
+  if not @has_right_sorts(line) { return none }
   declared = line.declared else return @label(line.value)
   if line.value.form is :coordinates(parts) {
     return if parts.all(part => @label(part) is not none) { declared } else { none }
@@ -332,7 +395,7 @@ pub fn World.label_of(self, line: Line) -> Label? {
   }
 }
 
-// Returns the expression's type by the spec's rules, or none if it breaks one.
+// Returns the type of an expression whose sorts are right, or none if its frames or steps aren't.
 pub fn World.label(self, expression: Expression) -> Label? {
   match expression.form {
     :number(_) => Label { sort: :number }
@@ -369,15 +432,8 @@ fn joined(operator: Str, a: Label, b: Label) -> Label? {
     return none
   }
 
-  if operator == "dot" { return Label { sort: :number } }
-  sort: Sort = if operator == "then" {
-    a.sort
-  } else if a.sort == b.sort {
-    :direction
-  } else {
-    :point
-  }
-
+  sort = try sort_after(a.sort, operator, b.sort)
+  if sort is :number { return Label { sort } }
   Label {
     sort,
     from: if sort is :transform { a.from } else { b.to },
