@@ -13,6 +13,7 @@
 6. If I paste a repaired line, it passes the check, and I was told what it assumes, including every step that was guessed.
 7. Code that keeps these rules is accepted.
 8. If all the steps that my line writes or uses are the same one, I'm never told that its time steps don't match.
+9. A repair keeps all of my code but its transforms. If it leaves out, replaces, inverts or reorders one, it tells me. It only gives up a measured transform, or a step that I wrote, if that can't be used.
 
 ## Other rules
 - Steps with different names, or a named step and a numbered one, are never the same step.
@@ -25,6 +26,7 @@
 - A transform from the wrong step is replaced by links at the value's step. `hold` is suggested instead if the declared type has the transform's step, or the pipeline returns to the vehicle that it started from.
 - If a repair needs a step and nothing gives one, it assumes the last one declared, or else 0. Inside `hold`, `length` or `dot`, it first tries a step from outside the call, if one comes earlier or is in the declared type. That's still a guess.
 - A guess is stated at the problem that makes it. Later repairs in the line may take that step without stating it again.
+- A measured transform is any that isn't made of the tree's links alone, and one that a `let` names counts too. It can't be used if it's from another step than its value or its declared type, if the value is already in its destination and that's the frame that's expected, or if it would give a step to a transform that's declared with none. All that's underlined then goes, even a whole group in parentheses.
 - A transform that a repair leaves out still gives its step to the rest of the line.
 - There's no repair for a value of the wrong kind, or where only a transform from a frame to itself would do, since the language can't write that.
 - An expression may nest about 200 deep. Deeper is a syntax error, even in a repaired line.

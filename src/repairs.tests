@@ -41,6 +41,14 @@ test "a repair doesn't convert a value only to convert it back" {
     == "let x: point in road at t = hit then fix"
 }
 
+test "a measured transform is kept, unless the value is already where it's expected" {
+  expect repaired("hit then fix then fix") == "hit then fix then inverse(fix)"
+  expect repaired("hit then fix then fix then lidar_to_car")
+    == "hit then fix then inverse(fix) then lidar_to_car"
+  expect repaired("hit then fix then fix then inverse(truck_to_road[t])")
+    == "hit then fix then inverse(truck_to_road[t])"
+}
+
 test "a pipeline that's written backward is put in order" {
   expect repaired("inverse(truck_to_road[t]) then car_to_road[t] then lidar_to_car")
     == "lidar_to_car then car_to_road[t] then inverse(truck_to_road[t])"

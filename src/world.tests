@@ -180,13 +180,15 @@ fn World.joints(self, frame: Int) -> List<Int> {
   if @mounts[frame].moves { above + [frame] } else { above }
 }
 
+pub fn World.is_rigid(self, a: Int, b: Int) -> Bool { @joints(a) == @joints(b) }
+
 fn World.any_step(self, edit rng: Rng) -> Text { @steps[rng.below(@steps.size)] }
 
 fn World.any_label(self, edit rng: Rng, sort: Sort) -> Label {
   if sort is :number { return Label { sort } }
   from = rng.below(@mounts.size)
   to = if sort is :transform { rng.below(@mounts.size) } else { from }
-  has_step = @joints(from) != @joints(to) or rng.below(3) > 0
+  has_step = not @is_rigid(from, to) or rng.below(3) > 0
   Label { sort, from, to, step: if has_step { @any_step(edit rng) } else { none } }
 }
 
@@ -269,7 +271,7 @@ pub fn World.any_line(self, edit rng: Rng, name: Str) -> Text {
   bare = "let {name} = {code}"
   if rng.below(2) == 0 { return bare }
   if rng.below(2) == 0 and @label_of(read_line(bare)) is some(actual) {
-    is_rigid = @joints(actual.from) == @joints(actual.to)
+    is_rigid = @is_rigid(actual.from, actual.to)
     declared = Label { ..actual, step: if is_rigid { declared.step } else { @any_step(edit rng) } }
   }
 
@@ -310,7 +312,7 @@ fn index_in(name: Str) -> Int {
   name[1..].to_int() else panic("each name ends with its index")
 }
 
-fn spelling(step: WrittenStep) -> Text {
+pub fn spelling(step: WrittenStep) -> Text {
   base = step.base else return "{step.offset}"
   match step.offset.sign() {
     0 => base.text
@@ -353,7 +355,7 @@ fn sort_after(left: Sort, operator: Str, right: Sort) -> Sort? {
 }
 
 // Returns none if some operand is of the wrong sort, whatever its frame or step.
-fn World.sort_of(self, expression: Expression) -> Sort? {
+pub fn World.sort_of(self, expression: Expression) -> Sort? {
   match expression.form {
     :number(_) => :number
     :name(name, _) => @values.get(name.text)?.label.sort else :transform

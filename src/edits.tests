@@ -1,0 +1,170 @@
+// Checks, on random programs, what a repair may do to the code that I wrote, and that it tells me.
+import ./problems { Note, Problem }
+import ./programs { Program, Trial, any_program }
+import ./syntax { Expression, Span }
+import ./world { Label, World, read_line, spelling }
+
+fn is_within(inner: Span, outer: Span) -> Bool {
+  outer.start <= inner.start and inner.end <= outer.end
+}
+
+// A link or a named transform, where it's used.
+data Use { name: Text, step: Text?, is_inverted: Bool, span: Span }
+
+fn Use.is_link(self) -> Bool { @name.starts_with("l") }
+fn Use.text(self) -> Text { "{@name} {@step else "-"} {@is_inverted}" }
+
+data Parts {
+  transforms: List<Use> = [],
+  inverted: List<Span> = [],  // the argument of each `inverse`
+  rest: List<Text> = [],      // all else but `then`, `hold` and parentheses, in postfix order
+}
+
+fn parts_of(world: World, expression: Expression) -> Parts {
+  var parts = Parts {}
+  parts.gather(world, expression)
+  parts
+}
+
+fn Parts.gather(edit self, world: World, expression: Expression) {
+  match expression.form {
+    :number(text) => @rest.push(text)
+    :name(name, step) => if world.sort_of(expression) == :transform {
+      @transforms.push(Use {
+        name: name.text,
+        step: step.map(spelling),
+        is_inverted: @is_inverted_at(name.span),
+        span: name.span,
+      })
+    } else {
+      @rest.push(name.text)
+    }
+    :group(inner) | :call(:hold, inner) => @gather(world, inner)
+    :call(:inverse, inner) => {
+      @inverted.push(inner.span)
+      @gather(world, inner)
+    }
+    :call(function, inner) => {
+      @gather(world, inner)
+      @rest.push(function.name)
+    }
+    :coordinates(numbers) => for number in numbers { @gather(world, number) }
+    :product(operator, left, right) => {
+      @gather(world, left)
+      @gather(world, right)
+      @rest.push(operator.name)
+    }
+    :series(first, terms) => {
+      @gather(world, first)
+      for term in terms {
+        @gather(world, term.operand)
+        if term.operator is not :then { @rest.push(term.operator.name) }
+      }
+    }
+  }
+}
+
+fn Parts.is_inverted_at(self, span: Span) -> Bool {
+  @inverted.count(argument => is_within(span, argument)) % 2 == 1
+}
+
+fn says(problem: Problem, words: Str) -> Bool {
+  problem.notes.any(note => note is :help(text) and text.contains(words))
+}
+
+// Whether I'm told that what's underlined is gone.
+fn removes(problem: Problem) -> Bool {
+  says(problem, "leave this transform out") or says(problem, "replace it")
+}
+
+// Returns the links in a problem's `chain:` lines.
+fn suggested(world: World, problem: Problem) -> List<Use> {
+  problem.notes
+    .filter_map(note => if note is :chain(_, code) { read_line("let x = {code}") } else { none })
+    .flat_map(chain => parts_of(world, chain.value).transforms)
+}
+
+// Does what a problem's notes say to do, and returns the transforms that that removes.
+fn Parts.follow(edit self, world: World, problem: Problem) -> List<Use> {
+  is_removal = removes(problem) or problem.message.ends_with("needs a time step")
+  removed = @transforms.filter(it => is_removal and is_within(it.span, problem.span))
+  @transforms.retain(it => not removed.has(it))
+  if says(problem, "needs inverting") {
+    for edit it in @transforms {
+      if is_within(it.span, problem.span) { it.is_inverted = not it.is_inverted }
+    }
+  }
+
+  for link in suggested(world, problem) {
+    is_inverted = link.is_inverted != @is_inverted_at(problem.span)
+    @transforms.push(Use { ..link, is_inverted, span: problem.span })
+  }
+
+  removed
+}
+
+fn measured(transforms: [Use]) -> List<Text> {
+  transforms.filter(it => not it.is_link()).map(it => it.text())
+}
+
+test "a repaired line is my line, with just the changes that its notes list" (seed: u32) {
+  Program { world, trials, .. } = any_program(seed)
+  for Trial { written, verdict, repaired } in trials {
+    line = repaired else continue
+    var told = parts_of(world, written.value)
+    for problem in verdict.problems { _ = told.follow(world, problem) }
+
+    actual = parts_of(world, line.value)
+    expect line.name == written.name and actual.rest == told.rest
+    expect actual.transforms.map(it => it.text()).sorted()
+      == told.transforms.map(it => it.text()).sorted()
+    if not verdict.problems.any(problem => says(problem, "swap them")) {
+      expect measured(actual.transforms) == measured(told.transforms)
+    }
+
+    // The declared type is kept too, though it may be given a step that it lacks.
+    step = line.declared?.step
+    expect line.declared == written.declared.map(it => Label { ..it, step: it.step else step })
+    if step != written.declared?.step {
+      expect verdict.problems.any(it => says(it, "so declare it with `at {step else ""}`"))
+    }
+  }
+}
+
+// Returns the two types in a message, which has `middle` between them.
+fn types_in(message: Str, start: Str, middle: Str) -> (Label, Label)? {
+  (first, second) = (try message.cut_text(start).1).cut_text(middle)
+  (try read_line("let x: {first} = 0").declared, try read_line("let x: {try second} = 0").declared)
+}
+
+test "a measured transform or a step of mine is only given up if it can't be used" (seed: u32) {
+  Program { world, trials, .. } = any_program(seed)
+  for Trial { written, verdict, repaired } in trials {
+    if repaired is none { continue }
+    var told = parts_of(world, written.value)
+    for problem in verdict.problems {
+      loses_data = not measured(told.follow(world, problem)).is_empty()
+      if not removes(problem) { continue }
+      new_steps = suggested(world, problem).filter_map(link => link.step)
+
+      if types_in(problem.message, "expected a ", ", but this is a ") is some((declared, mine)) {
+        is_stale = mine.step is not none and mine.step != declared.step
+        needs_step = declared.step is none and not world.is_rigid(mine.from, declared.from)
+        expect is_stale or needs_step or not loses_data
+        expect new_steps.all(step => step == declared.step)
+        continue
+      }
+
+      (value, mine) = types_in(problem.message, ": a ", " is followed by a ")
+        else panic("only a pipeline or a declared type loses a transform")
+      is_stale = value.step is not none and mine.step is not none and value.step != mine.step
+      is_there = value.to == mine.to
+      expect is_stale or is_there or not loses_data
+
+      // My step only gives way to that of what goes through the transform.
+      if mine.step is not none {
+        expect new_steps.all(step => step == mine.step or step == value.step)
+      }
+    }
+  }
+}
