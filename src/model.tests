@@ -1,7 +1,7 @@
 // Compares the checker with the model in world.tests, on random trees and random code.
 import ./problems { Note, Problem }
 import ./programs { Program, Trial, any_program, checker_for }
-import ./world { Stretch }
+import ./world { Label, Stretch, World, read_line }
 
 test "code passes just when the model allows it, and gets the model's type" (seed: u32) {
   Program { world, checker, trials } = any_program(seed)
@@ -42,6 +42,22 @@ test "a repaired line passes, and computes the right coordinates" (seed: u32, is
   }
 }
 
+// Returns the type of the code in a `chain:` line.
+fn label_of_chain(world: World, code: Str) -> Label {
+  world.label_of(read_line("let x = {code}")) else panic("the model refuses the chain {code}")
+}
+
+test "a suggested chain goes the shortest way, through the frames that it lists" (seed: u32) {
+  Program { world, trials, .. } = any_program(seed)
+  for note in trials.flat_map(trial => trial.verdict.problems).flat_map(problem => problem.notes) {
+    :chain(stops, code) = note else continue
+    label = label_of_chain(world, code)
+    way = world.way(label.from, label.to)
+    expect stops == way.map(frame => "f{frame}").join(" -> ")
+    expect code.count(" then ") + 2 == way.size
+  }
+}
+
 // Returns the position of the innermost stretch that a problem is in.
 fn stretch_of(problem: Problem, stretches: [Stretch]) -> Int {
   if problem.message.starts_with("expected") { return 0 }  // It's about the declared type.
@@ -74,6 +90,34 @@ test "code about one moment is repaired at it, or at a guess that's stated" (
         }
       } else {
         expect stretch.steps.has_all(used[at].steps) and assumed.is_empty()
+      }
+    }
+  }
+}
+
+test "even where steps clash, a repair only uses a step that's given, or a guess that's stated" (
+  seed: u32,
+) {
+  Program { world, trials, .. } = any_program(seed)
+  for Trial { written, verdict, .. } in trials {
+    if not world.has_right_sorts(written) { continue }
+    given = world.stretches(written)
+    var known = given.map(stretch => copy stretch.steps)
+    for problem in verdict.problems {
+      at = stretch_of(problem, given)
+      if problem.message.starts_with("time steps don't match") { expect given[at].steps.size > 1 }
+
+      for note in problem.notes {
+        if note is :assumption(text) and text.strip_prefix("step ") is some(guess) {
+          expect given[at].steps.is_empty()
+          known[at].add(guess.trim_suffix(" is the one that's meant"))
+        }
+      }
+
+      for note in problem.notes {
+        if note is :chain(_, code) and label_of_chain(world, code).step is some(step) {
+          expect known[at].has(step)
+        }
       }
     }
   }

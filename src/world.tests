@@ -180,6 +180,20 @@ fn World.joints(self, frame: Int) -> List<Int> {
   if @mounts[frame].moves { above + [frame] } else { above }
 }
 
+// Lists the frames from one to another. It only goes up until it's above the other.
+pub fn World.way(self, from: Int, to: Int) -> List<Int> {
+  if from == to { return [from] }
+  if @is_below(to, from) {
+    @way(from, @mounts[to].parent) + [to]
+  } else {
+    [from] + @way(@mounts[from].parent, to)
+  }
+}
+
+fn World.is_below(self, frame: Int, other: Int) -> Bool {
+  frame != 0 and (@mounts[frame].parent == other or @is_below(@mounts[frame].parent, other))
+}
+
 pub fn World.is_rigid(self, a: Int, b: Int) -> Bool { @joints(a) == @joints(b) }
 
 fn World.any_step(self, edit rng: Rng) -> Text { @steps[rng.below(@steps.size)] }
