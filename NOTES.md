@@ -23,7 +23,8 @@
 - A line with a repair counts as repaired for the lines below it, and for `--types`. A value with no repair keeps its declared type. If it has none, a line that uses it is checked no further.
 - After a syntax error, later lines are checked only for syntax.
 - Arithmetic is repaired in the frame that the surrounding code expects, or else the one nearer the root, and at the declared step, or else the later one.
-- A transform from the wrong step is replaced by links at the value's step. `hold` is suggested instead if the declared type has the transform's step, or the pipeline returns to the vehicle that it started from.
+- A transform from the wrong step is replaced by links at the value's step. `hold` is suggested instead if the declared type has the transform's step, or the pipeline returns to the vehicle that it started from. The ground isn't a vehicle.
+- A value that a repair holds counts as being at its new step for the rest of the line, though `hold` itself would allow any.
 - If a repair needs a step and nothing gives one, it assumes the last one declared, or else 0. Inside `hold`, `length` or `dot`, it first tries a step from outside the call, if one comes earlier or is in the declared type. That's still a guess.
 - A guess is stated at the problem that makes it. Later repairs in the line may take that step without stating it again.
 - A measured transform is any that isn't made of the tree's links alone, and one that a `let` names counts too. It can't be used if it's from another step than its value or its declared type, if the value is already in its destination and that's the frame that's expected, or if it would give a step to a transform that's declared with none. All that's underlined then goes, even a whole group in parentheses.

@@ -1,7 +1,7 @@
 // Compares the checker with the model in world.tests, on random trees and random code.
 import ./problems { Note, Problem }
 import ./programs { Program, Trial, any_program, checker_for }
-import ./world { Label, Stretch, World, read_line }
+import ./world { Label, Line, Stretch, World, read_line }
 
 test "code passes just when the model allows it, and gets the model's type" (seed: u32) {
   Program { world, checker, trials } = any_program(seed)
@@ -120,5 +120,47 @@ test "even where steps clash, a repair only uses a step that's given, or a guess
         }
       }
     }
+  }
+}
+
+// `since` is the step of what's held, and `until` is the step that it's then used at.
+data Hold { frame: Int, since: Text?, until: Text?, is_in_call: Bool }
+
+fn holds_in(world: World, line: Line) -> List<Hold> {
+  stretches = world.stretches(line)
+  stretches.filter_map(stretch => Hold {
+    frame: try stretch.held_in,
+    since: stretch.steps.keys().first(),
+    until: stretches[stretch.outer].steps.keys().first(),
+    is_in_call: stretch.outer != 0,
+  })
+}
+
+// If it's used at no step, only a call can keep it from being used at any step by a later line.
+fn Hold.is_described_by(self, assumption: Str) -> Bool {
+  start = "it stands still in f{@frame} between {@since else "no step"} and "
+  if @until is some(step) {
+    assumption == start + step
+  } else {
+    @is_in_call and assumption.starts_with(start)
+  }
+}
+
+test "each `hold` that a repair puts in is stated, with its frame and both steps" (seed: u32) {
+  Program { world, trials, .. } = any_program(seed)
+  for Trial { written, verdict, repaired } in trials {
+    line = repaired else continue
+
+    // Those that any last step would describe are matched last.
+    var unstated = holds_in(world, line).sorted_by(hold => hold.until is none)
+    for note in verdict.problems.flat_map(problem => problem.notes) {
+      :assumption(text) = note else continue
+      if text.starts_with("step ") { continue }
+      at = unstated.find_where(hold => hold.is_described_by(text))
+        else panic("nothing in `{line.text}` assumes that {text}")
+      unstated.remove(at)
+    }
+
+    expect unstated.size == written.text.count("hold(")
   }
 }

@@ -2,7 +2,7 @@
 // is typed by the same rules as any other.
 import ./chains { Chain }
 import ./frames { Frame, Tree }
-import ./types { Function, Operator, Type }
+import ./types { Function, Operator, Time, Type }
 
 // From the loosest to the tightest.
 type Binding = pipeline | sum | product | atom
@@ -37,6 +37,13 @@ pub fn of_chain(tree: Tree, chain: Chain) -> Operand {
 
 pub fn Operand.grouped(take self) -> Operand {
   Operand { ..self, code: "({@code})", binding: :atom }
+}
+
+// Makes it valid at fewer steps than its code is, as a declared type may.
+pub fn Operand.narrowed(take self, time: Time) -> Operand {
+  require @type_of.time().covers(time)
+
+  Operand { ..self, type_of: @type_of.with_time(time) }
 }
 
 fn Operand.code_at_least(take self, binding: Binding) -> Text {

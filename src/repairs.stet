@@ -151,8 +151,11 @@ fn Repair.retime(edit self, take left: Operand, next: Transform, context: Contex
 
   // A stale transform is the likelier slip, unless the code shows that it means to change steps:
   // by its declared type, or by leaving a vehicle at one step and coming back to it at another.
-  comes_back =
-    left.origin is some(start) and @tree.is_rigid(start, to) and not @tree.is_rigid(start, from)
+  // The ground is no vehicle, and a value that was left held there would be valid at every step.
+  comes_back = left.origin is some(start)
+    and @tree.is_rigid(start, to)
+    and not @tree.is_rigid(start, from)
+    and not @tree.is_rigid(start, frames.root)
   if left.type_of is :vector(_) and (comes_back or context.declared_time == next.time) {
     @carry(left, to, next.time, context)
   } else {
@@ -172,7 +175,9 @@ fn Repair.carry(
   held = @hold(value, context)
   ground = @tree.name(end_frame(held.type_of))
   @notes.push(:assumption("it stands still in {ground} between {since} and {step_of(time)}"))
-  @convert(held, to, context.at(time))
+
+  // If it stays on the ground, the rest of the line mustn't use it at a step that the note lacks.
+  @convert(held, to, context.at(time)).narrowed(time)
 }
 
 fn Repair.arithmetic(

@@ -185,3 +185,15 @@ test "a value only reaches another step by standing still on the ground" {
   expect repaired_line("let x: point in road at t = old_hit then fix")
     == "let x: point in road at t = {held} {assumed}"
 }
+
+test "a value that a repair holds is only used at the steps that it says" {
+  // Held, this would be valid at every step, for any later line to use.
+  expect repaired("sign then inverse(car_to_road[t-1]) then car_to_road[t]")
+    == "sign then inverse(car_to_road[t-1]) then car_to_road[t-1]"
+
+  held = "hold(old_hit then lidar_to_car then car_to_road[t-1])"
+  assumed = "# it stands still in road between t-1 and t # it stands still in road between u and t"
+  expect repaired_line(
+    "let x: point in road at t = (old_hit then fix) + (forward then car_to_road[u])"
+  ) == "let x: point in road at t = ({held}) + hold((forward then car_to_road[u])) {assumed}"
+}

@@ -459,7 +459,12 @@ fn joined(operator: Str, a: Label, b: Label) -> Label? {
 }
 
 // Code that has to be about one moment, with the steps that it writes or uses.
-pub data Stretch { span: Span, steps: Set<Text> = Set() }
+pub data Stretch {
+  span: Span,
+  steps: Set<Text> = Set(),
+  outer: Int = 0,        // the position of the stretch that it's in
+  held_in: Int? = none,  // for a valid `hold`, its frame
+}
 
 // Returns the whole line's stretch, and then one for each `hold`, `length` or `dot` in it.
 pub fn World.stretches(self, line: Line) -> List<Stretch> {
@@ -472,7 +477,11 @@ pub fn World.stretches(self, line: Line) -> List<Stretch> {
 fn World.gather(self, expression: Expression, outer: Int, edit found: List<Stretch>) {
   is_apart = expression.form is :call(:hold | :length, _) | :product(:dot, _, _)
   own = if is_apart { found.size } else { outer }
-  if is_apart { found.push(Stretch { span: expression.span }) }
+  if is_apart {
+    held_in = if expression.form is :call(:hold, _) { @label(expression)?.to } else { none }
+    found.push(Stretch { span: expression.span, outer, held_in })
+  }
+
   match expression.form {
     :group(inner) | :call(_, inner) => @gather(inner, own, edit found)
     :coordinates(parts) => for part in parts { @gather(part, own, edit found) }
