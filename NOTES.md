@@ -30,4 +30,4 @@
 - A measured transform is any that isn't made of the tree's links alone, and one that a `let` names counts too. It can't be used if it's from another step than its value or its declared type, if the value is already in its destination and that's the frame that's expected, or if it would give a step to a transform that's declared with none. All that's underlined then goes, even a whole group in parentheses.
 - A transform that a repair leaves out still gives its step to the rest of the line.
 - There's no repair for a value of the wrong kind, or where only a transform from a frame to itself would do, since the language can't write that.
-- An expression may nest about 200 deep. Deeper is a syntax error, even in a repaired line.
+- An expression may nest about 200 deep. Deeper is a syntax error. If a repaired line would be that deep, it isn't printed, and I'm told to split my line. It still counts as repaired for the lines below.

@@ -71,9 +71,14 @@ fn Checker.check_let(
   }
 
   verdict.problems = inference.repaired
-  if not verdict.problems.is_empty() {
+  if edit verdict.problems.last() is some(last) {
     annotation = if declared is none { "" } else { ": {definition.type_of.describe(@scope.tree)}" }
-    verdict.repaired = "let {name.text}{annotation} = {definition.code}"
+    code = "let {name.text}{annotation} = {definition.code}"
+    if syntax.is_too_deep(code) {
+      last.notes.push(:help("once repaired, this line would be nested too deeply, so split it up"))
+    } else {
+      verdict.repaired = code
+    }
   }
 
   @scope.declare_value(name, definition.type_of)

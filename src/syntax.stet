@@ -53,6 +53,28 @@ pub fn parse(line: Str) -> Statement? {
   statement
 }
 
+// Returns whether a statement that a repair wrote would be refused for its nesting.
+pub fn is_too_deep(code: Str) -> Bool {
+  // Few lines need parsing to tell. A level takes a byte, and without `--`, a pair of parentheses
+  // adds at most two levels.
+  if code.size < 100 or (deepest_parentheses(code) < 50 and not code.contains("--")) {
+    return false
+  }
+
+  _ = parse(code) catch _ { return true }
+  false
+}
+
+fn deepest_parentheses(code: Str) -> Int {
+  var depth = 0, deepest = 0
+  for byte in code.bytes {
+    if byte == '(' { depth += 1 } else if byte == ')' { depth -= 1 }
+    deepest = max(deepest, depth)
+  }
+
+  deepest
+}
+
 fn parse_statement(edit input: Scanner) -> Statement {
   if eat(edit input, "frame") {
     name = parse_name(edit input, "a name for the frame")
