@@ -7,6 +7,7 @@ import ./problems { Problem, stop }
 import ./repairs { Context, Repair }
 import ./scope { Scope }
 import ./syntax { Expression, Name, Span, Term, WrittenStep }
+import ./typing
 import ./types { Function, Operator, Step, Type }
 
 const broken_repair = "a repair broke the rules that it was meant to satisfy"
@@ -19,7 +20,24 @@ pub type Inference { scope: read Scope, pub readonly repaired: List<Problem> = [
 
 pub fn Inference.new(scope: Scope) -> Inference { Inference { scope } }
 
+// Code that has a type is given that type, with no complaint. Any other is refused or repaired.
+pub spec fn Inference.reports(self, before: Inference, right: Type?, given: Type?) -> Bool {
+  identical(@scope, before.scope)
+    and if right is none {
+      @repaired.size >= before.repaired.size
+        and (given is none or @repaired.size > before.repaired.size)
+    } else {
+      given == right and @repaired.size == before.repaired.size
+    }
+}
+
 pub fn Inference.define(edit self, declared: Type?, value: Expression) -> Definition {
+  claim @reports(
+    old self,
+    typing.type_of_let(@scope, declared, value),
+    if succeeds { result.type_of } else { none },
+  )
+
   guess = Context { guess: @scope.latest_step }
   wanted = declared else {
     operand = @infer(value, guess)
@@ -34,7 +52,17 @@ pub fn Inference.define(edit self, declared: Type?, value: Expression) -> Defini
   }
 
   if value.form is :coordinates(parts) and wanted is :vector(_) {
-    numbers = parts.map(part => @conform(:number, part, context).code)
+    var numbers = List<Text>()
+    for i, part in parts {
+      invariant @reports(
+        old self,
+        if typing.are_numbers(@scope, parts[..i]) { wanted } else { none },
+        wanted,
+      )
+
+      numbers.push(@conform(:number, part, context).code)
+    }
+
     return Definition { type_of: wanted, code: "({numbers.join(", ")})" }
   }
 
@@ -42,6 +70,12 @@ pub fn Inference.define(edit self, declared: Type?, value: Expression) -> Defini
 }
 
 fn Inference.conform(edit self, declared: Type, value: Expression, context: Context) -> Definition {
+  claim @reports(
+    old self,
+    typing.fitted(@scope, declared, value),
+    if succeeds { result.type_of } else { none },
+  )
+
   actual = @infer(value, context)
   if actual.type_of.fits(declared) { return Definition { type_of: declared, code: actual.code } }
 
@@ -62,6 +96,12 @@ fn Inference.conform(edit self, declared: Type, value: Expression, context: Cont
 }
 
 fn Inference.infer(edit self, expression: Expression, context: Context) -> Operand {
+  claim @reports(
+    old self,
+    typing.type_of(@scope, expression),
+    if succeeds { result.type_of } else { none },
+  )
+
   span = expression.span
   match expression.form {
     :number(text) => operands.atom(:number, text)
@@ -80,8 +120,17 @@ fn Inference.infer(edit self, expression: Expression, context: Context) -> Opera
     }
     :series(first, terms) => {
       timed = context.near(@first_step(expression))
+      spec first_type = typing.type_of(@scope, first)
+      proof typing.stays_wrong(@scope, first_type, terms, 0, terms.size)
       var left = @infer(first, @context_before(terms.first(), timed))
       for i, term in terms {
+        invariant @reports(
+          old self,
+          typing.type_of_series(@scope, first_type, terms, i),
+          left.type_of,
+        )
+
+        proof typing.stays_wrong(@scope, first_type, terms, i + 1, terms.size)
         around = @context_before(terms.get(i + 1), timed)
         right = @infer(term.operand, around.at(left.type_of.time()))
         start = if term.operator is :then { term.operand.span.start } else { span.start }
@@ -132,6 +181,12 @@ fn Inference.first_step(self, expression: Expression) -> Step? {
 }
 
 fn Inference.look_up(edit self, name: Name, written: WrittenStep?, context: Context) -> Operand {
+  claim @reports(
+    old self,
+    typing.type_of_name(@scope, name, written),
+    if succeeds { result.type_of } else { none },
+  )
+
   match @scope.value(name) {
     :typed(value) => {
       if written is not none {
@@ -165,6 +220,12 @@ fn Inference.call(
   span: Span,
   context: Context,
 ) -> Operand {
+  claim @reports(
+    old self,
+    typing.applied(@scope, function, typing.type_of(@scope, argument)),
+    if succeeds { result.type_of } else { none },
+  )
+
   inside = context.inside(function)
   operand = @infer(argument, inside)
   _ = types.apply(@scope.tree, function, operand.type_of) catch why {
@@ -188,6 +249,12 @@ fn Inference.combine(
   span: Span,
   context: Context,
 ) -> Operand {
+  claim @reports(
+    old self,
+    typing.joined(operator, old left.type_of, old right.type_of),
+    if succeeds { result.type_of } else { none },
+  )
+
   _ = types.combine(operator, left.type_of, right.type_of) catch why {
     message = messages.for_operator(@scope.tree, operator, left.type_of, right.type_of, why)
     if why is :kinds {
