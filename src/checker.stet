@@ -4,6 +4,7 @@ import ./problems { Problem, Stop }
 import ./scope { Scope }
 import ./syntax { Expression, Name, Span, Statement, WrittenType }
 import ./types { Type }
+import ./typing
 
 // What was learned from one line.
 pub data Verdict {
@@ -13,11 +14,21 @@ pub data Verdict {
   value: (Text, Type)? = none,
 }
 
+spec fn Verdict.passes_as(self) -> Type? {
+  if @problems.size == 0 and @value is some((_, type_of)) { type_of } else { none }
+}
+
 pub type Checker { pub readonly scope: Scope, has_syntax_error: Bool }
 
 pub fn Checker.new() -> Checker { Checker { scope: Scope.new(), has_syntax_error: false } }
 
 pub fn Checker.check_line(edit self, line: Str) -> Verdict {
+  // A `let` passes just when it keeps every rule, and its name then has the type that they give.
+  claim if not old @has_syntax_error
+      and syntax.parse(line) returns some(:let(name, written, value)) {
+    result.passes_as() == typing.type_of_let(old @scope, name, written, value)
+  }
+
   parsed = syntax.parse(line) catch e {
     @has_syntax_error = true
     span = Span { start: e.offset, end: e.offset }

@@ -34,7 +34,7 @@ pub spec fn Inference.reports(self, before: Inference, right: Type?, given: Type
 pub fn Inference.define(edit self, declared: Type?, value: Expression) -> Definition {
   claim @reports(
     old self,
-    typing.type_of_let(@scope, declared, value),
+    typing.type_of_value(@scope, declared, value),
     if succeeds { result.type_of } else { none },
   )
 

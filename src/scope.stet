@@ -123,11 +123,41 @@ pub fn Scope.step(self, written: WrittenStep) -> Step {
   Step { base: base.text, offset: written.offset }
 }
 
+// Returns the type that's written, or none if one of its names isn't a frame or a step as it should
+// be.
+spec fn Scope.meaning_of(self, written: WrittenType) -> Type? {
+  time: Time = match written.step {
+    none => :always
+    some(given) => if @step(given) returns step { :at(step) } else { return none }
+  }
+
+  match written.shape {
+    :number => :number
+    :vector(kind, name) => if @frame(name) returns frame {
+      :vector(Vector { kind, frame, time })
+    } else {
+      none
+    }
+    :transform(from, to) => if @frame(from) returns source and @frame(to) returns destination {
+      :transform(Transform { source, destination, time })
+    } else {
+      none
+    }
+  }
+}
+
 pub fn Scope.resolve(self, written: WrittenType) -> Type {
   // Nobody can declare that a transform across a moving link holds at all times.
   claim if succeeds { not result.lacks_step(@tree) }
   claim if succeeds {
     (result is :transform(_)) == (written.shape is :transform(_, _))
+  }
+
+  // Any other type may be declared, and it means what it says.
+  claim if @meaning_of(written) is some(meant) and not meant.lacks_step(@tree) {
+    succeeds and result == meant
+  } else {
+    fails
   }
 
   time: Time = if written.step is some(step) { :at(@step(step)) } else { :always }

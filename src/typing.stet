@@ -2,11 +2,22 @@
 // meet, and it never runs.
 import ./frames { Hop }
 import ./scope { Scope }
-import ./syntax { Expression, Name, Term, WrittenStep }
+import ./syntax { Expression, Name, Term, WrittenStep, WrittenType }
 import ./types { Function, Operator, Step, Time, Transform, Type }
 
-// Returns the type that a `let` gives to its name.
-pub spec fn type_of_let(scope: Scope, declared: Type?, value: Expression) -> Type? {
+// Returns the type that a `let` gives to its name, or none if it breaks a rule.
+pub spec fn type_of_let(
+  scope: Scope,
+  name: Name,
+  written: WrittenType?,
+  value: Expression,
+) -> Type? {
+  if not (scope.check_unused(name) succeeds) { return none }
+  given = written else return type_of_value(scope, none, value)
+  if scope.resolve(given) returns declared { type_of_value(scope, declared, value) } else { none }
+}
+
+pub spec fn type_of_value(scope: Scope, declared: Type?, value: Expression) -> Type? {
   wanted = declared else return type_of(scope, value)
   if value.form is :coordinates(parts) and wanted is :vector(_) {
     return if are_numbers(scope, parts) { wanted } else { none }
