@@ -186,6 +186,16 @@ test "a value only reaches another step by standing still on the ground" {
     == "let x: point in road at t = {held} {assumed}"
 }
 
+test "neither of two steps with different names is the later one, so the first is kept" {
+  expect repaired("(forward then car_to_road[t]) + (forward then car_to_road[u+1])")
+    .ends_with("between u+1 and t")
+}
+
+test "links that replace mine are at the step that I wrote, even if another is declared" {
+  expect repaired_line("let x: point in road at t = bumper then truck_to_road[u]")
+    == "let x: point in road at t = hold(bumper then car_to_road[u]) # it stands still in road between u and t"
+}
+
 test "a value that a repair holds is only used at the steps that it says" {
   // Held, this would be valid at every step, for any later line to use.
   expect repaired("sign then inverse(car_to_road[t-1]) then car_to_road[t]")
