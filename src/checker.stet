@@ -29,6 +29,13 @@ pub fn Checker.check_line(edit self, line: Str) -> Verdict {
     result.passes_as() == typing.type_of_let(old @scope, name, written, value)
   }
 
+  // One that breaks a rule is never let by in silence, unless an earlier declaration was refused.
+  claim if not old @has_syntax_error
+      and not (old @scope).has_refusal()
+      and syntax.parse(line) returns some(:let(name, written, value)) {
+    (result.problems.size > 0) == (typing.type_of_let(old @scope, name, written, value) is none)
+  }
+
   parsed = syntax.parse(line) catch e {
     @has_syntax_error = true
     span = Span { start: e.offset, end: e.offset }

@@ -3,7 +3,7 @@
 import ./frames { Frame }
 import ./messages
 import ./operands { Operand }
-import ./problems { Problem, stop }
+import ./problems { Problem, Stop, stop }
 import ./repairs { Context, Repair }
 import ./scope { Scope }
 import ./syntax { Expression, Name, Span, Term, WrittenStep }
@@ -37,6 +37,8 @@ pub fn Inference.define(edit self, declared: Type?, value: Expression) -> Defini
     typing.type_of_value(@scope, declared, value),
     if succeeds { result.type_of } else { none },
   )
+
+  claim if fails Stop.inherited { @scope.has_refusal() }
 
   guess = Context { guess: @scope.latest_step }
   wanted = declared else {
@@ -76,6 +78,8 @@ fn Inference.conform(edit self, declared: Type, value: Expression, context: Cont
     if succeeds { result.type_of } else { none },
   )
 
+  claim if fails Stop.inherited { @scope.has_refusal() }
+
   actual = @infer(value, context)
   if actual.type_of.fits(declared) { return Definition { type_of: declared, code: actual.code } }
 
@@ -101,6 +105,8 @@ fn Inference.infer(edit self, expression: Expression, context: Context) -> Opera
     typing.type_of(@scope, expression),
     if succeeds { result.type_of } else { none },
   )
+
+  claim if fails Stop.inherited { @scope.has_refusal() }
 
   span = expression.span
   match expression.form {
@@ -187,6 +193,8 @@ fn Inference.look_up(edit self, name: Name, written: WrittenStep?, context: Cont
     if succeeds { result.type_of } else { none },
   )
 
+  claim if fails Stop.inherited { @scope.has_refusal() }
+
   match @scope.value(name) {
     :typed(value) => {
       if written is not none {
@@ -226,6 +234,8 @@ fn Inference.call(
     if succeeds { result.type_of } else { none },
   )
 
+  claim if fails Stop.inherited { @scope.has_refusal() }
+
   inside = context.inside(function)
   operand = @infer(argument, inside)
   _ = types.apply(@scope.tree, function, operand.type_of) catch why {
@@ -254,6 +264,8 @@ fn Inference.combine(
     typing.joined(operator, old left.type_of, old right.type_of),
     if succeeds { result.type_of } else { none },
   )
+
+  claim if fails Stop.inherited { @scope.has_refusal() }
 
   _ = types.combine(operator, left.type_of, right.type_of) catch why {
     message = messages.for_operator(@scope.tree, operator, left.type_of, right.type_of, why)

@@ -74,6 +74,10 @@ pub fn Scope.refuse(edit self, name: Name) {
   if not @meanings.has(name.text) { @meanings[name.text] = :refused }
 }
 
+pub spec fn Scope.has_refusal(self) -> Bool {
+  any _, meaning in @meanings { meaning is :refused }
+}
+
 // Explains why a name can't be used in this role.
 fn Scope.misuse(self, name: Name, wanted: Role) -> Stop {
   actual: Role = match @meanings.get(name.text) {
