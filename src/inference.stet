@@ -54,17 +54,7 @@ pub fn Inference.define(edit self, declared: Type?, value: Expression) -> Defini
   }
 
   if value.form is :coordinates(parts) and wanted is :vector(_) {
-    var numbers = List<Text>()
-    for i, part in parts {
-      invariant @reports(
-        old self,
-        if typing.are_numbers(@scope, parts[..i]) { wanted } else { none },
-        wanted,
-      )
-
-      numbers.push(@conform(:number, part, context).code)
-    }
-
+    numbers = parts.map(part => @conform(:number, part, context).code)
     return Definition { type_of: wanted, code: "({numbers.join(", ")})" }
   }
 
