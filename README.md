@@ -65,17 +65,38 @@ step have to have the same one. A transform across a moving link always has a st
 Proved, of the typing rules and the frame tree:
 - Two transforms compose, and a point or a direction goes through a transform, exactly when their
   frames meet and their steps don't differ.
-- Two points are never added, and no operator mixes frames or steps.
+- Each operation in the table above is accepted whenever its operands' frames and steps agree, and
+  gives the sort of value that's listed. There are no others, so two points are never added, and a
+  point is never scaled or negated. No operator mixes frames or steps.
 - A fixed link is valid at every step, and a moving link only at its own. No operation or declared
   type gives a transform across a moving link that has no step.
-- Only `hold` frees a point or a direction from its step, and only on the ground.
+- Only `hold` frees a point or a direction from its step. It accepts any that's on the ground, and
+  no other.
+- A value fits a declared type exactly when they have the same sort and frames, and the value has
+  the declared step or none.
 - There's a chain between any two different frames. It follows declared links, visits no frame
   twice, and composes to a transform from the first frame to the second.
 
-Only tested: parsing, applying those rules to each part of an expression, choosing where a chain
-goes and at which step, and all that's printed. On random trees and random code, the checker is
-compared with a separate model. Each repaired line is checked again, and is run on real coordinates
-to see that it gives the right place. Random lines about one moment have to be repaired at that
-moment, and to state any step that was guessed.
+Proved, of a `let` that has been parsed, with no syntax error above it:
+- It passes exactly when its name is new and every part of it keeps those rules, and it then has the
+  type that they give (src/typing.stet).
+- If it breaks one, it gets a problem, provided that no earlier declaration was refused.
 
-Checked at run time: every repair is typed by the same rules as your own code before it's printed.
+The proofs stop there. They take what the parser read, and what each name stands for, as given. They
+say nothing of what a repair does or what's printed, and they don't rule out a panic.
+
+Only tested: parsing, declaring and looking up names, every choice that a repair makes, and all
+that's printed. Random programs on random trees use every form of expression, named and numbered
+steps, and earlier `let`s. On those:
+- The checker accepts the same lines as a separate model, which shares only its parser.
+- Each repaired line is checked again, and is run on coordinates to see that it gives the right place.
+- A repaired line is the written one with just the changes that its notes list. It only gives up a
+  measured transform or a written step for a reason in NOTES.md.
+- Each `hold` that a repair puts in is stated, with its frame and both steps. So is each guessed
+  step, even in a line whose steps clash. A line about one moment is repaired at that moment.
+- Each chain goes the shortest way, and each problem and note is printed.
+
+Which frame or step a repair prefers, when several would do, is only tested on examples.
+
+Checked at run time: every repair is typed by the same rules as your own code before it's printed,
+and one that's deeply nested is parsed again.
