@@ -186,6 +186,18 @@ test "a value only reaches another step by standing still on the ground" {
     == "let x: point in road at t = {held} {assumed}"
 }
 
+test "a measured transform is kept if the value is held until its step" {
+  held = "hold(old_hit then lidar_to_car then car_to_road[t-1])"
+  assumed = "# it stands still in road between t-1 and t"
+  old_place = "old_hit then lidar_to_car then car_to_road[t-1]"
+  expect repaired("{old_place} then {each("inverse(fix)", "fix")}")
+    == "{held} then inverse(fix) {assumed}"
+
+  mount = "(inverse(fix) then lidar_to_car)"
+  expect repaired_line("let x: point in car at t = old_hit then {mount}")
+    == "let x: point in car at t = {held} then {mount} {assumed}"
+}
+
 test "neither of two steps with different names is the later one, so the first is kept" {
   expect repaired("(forward then car_to_road[t]) + (forward then car_to_road[u+1])")
     .ends_with("between u+1 and t")
