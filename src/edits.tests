@@ -137,6 +137,23 @@ fn types_in(message: Str, start: Str, middle: Str) -> (Label, Label)? {
   (try read_line("let x: {first} = 0").declared, try read_line("let x: {try second} = 0").declared)
 }
 
+// Returns the frame that a problem's chains leave the value in.
+fn frame_after(world: World, problem: Problem, value: Label) -> Int {
+  some(:chain(_, code)) = problem.notes.last_where(it => it is :chain(_, _)) else return value.to
+  world.label_of(read_line("let x = {code}"))?.to else panic("the model refuses the chain {code}")
+}
+
+// Returns the step that a repaired value has when it goes between two frames. One that's held
+// changes steps on the ground, so it still has its old one on the way there.
+fn step_between(world: World, problem: Problem, value: Label, from: Int, to: Int) -> Text? {
+  if world.is_rigid(to, 0) and not world.is_rigid(from, 0) { return value.step }
+  for note in problem.notes {
+    if note is :assumption(text) and text.cut_text(" and ").1 is some(until) { return until }
+  }
+
+  value.step
+}
+
 test "a measured transform or a step of mine is only given up if it can't be used" (seed: u32) {
   Program { world, trials, .. } = any_program(seed)
   for Trial { written, verdict, repaired } in trials {
@@ -157,8 +174,11 @@ test "a measured transform or a step of mine is only given up if it can't be use
 
       (value, mine) = types_in(problem.message, ": a ", " is followed by a ")
         else panic("only a pipeline or a declared type loses a transform")
-      is_stale = value.step is not none and mine.step is not none and value.step != mine.step
-      is_there = value.to == mine.to
+      to = frame_after(world, problem, value)
+      used_at =
+        step_between(world, problem, value, if to == mine.to { mine.from } else { mine.to }, to)
+      is_stale = used_at is not none and mine.step is not none and used_at != mine.step
+      is_there = value.to == mine.to and to == mine.to
       expect is_stale or is_there or not loses_data
 
       // My step only gives way to that of what goes through the transform.
