@@ -100,7 +100,7 @@ fn Repair.pipeline(
 ) -> Operand {
   :transform(next) = right.type_of else panic("only a transform can follow `then`")
   from = end_frame(left.type_of)
-  if clash(left.type_of.time(), next.time) { return @retime(left, next, context) }
+  if clash(left.type_of.time(), next.time) { return @retime(left, right, next, context) }
 
   timed = context.at(next.time)
   if from == next.destination {
@@ -138,30 +138,48 @@ fn Repair.pipeline(
   @convert(left, next.source, timed).combine(:then, right)
 }
 
-// Replaces a transform that's from another step than what comes before it.
-fn Repair.retime(edit self, take left: Operand, next: Transform, context: Context) -> Operand {
+// Repairs a transform that's from another step than what comes before it.
+fn Repair.retime(
+  edit self,
+  take left: Operand,
+  take right: Operand,
+  next: Transform,
+  context: Context,
+) -> Operand {
   from = end_frame(left.type_of)
-  to = if from == next.destination and context.frame != from {
-    next.source
-  } else {
-    next.destination
-  }
-
-  @explain("this transform is only valid at {step_of(next.time)}, so replace it")
+  is_past = from == next.destination and from != next.source
+  is_there = is_past and context.frame == from
+  is_backward = is_past and not is_there
+  meant = if is_backward { next.inverse() } else { next }
 
   // A stale transform is the likelier slip, unless the code shows that it means to change steps:
   // by its declared type, or by leaving a vehicle at one step and coming back to it at another.
   // The ground is no vehicle, and a value that was left held there would be valid at every step.
   comes_back = left.origin is some(start)
-    and @tree.is_rigid(start, to)
+    and @tree.is_rigid(start, meant.destination)
     and not @tree.is_rigid(start, from)
-    and not @tree.is_rigid(start, frames.root)
-  if left.type_of is :vector(_) and (comes_back or context.declared_time == next.time) {
-    @carry(left, to, next.time, context)
+    and not @is_grounded(start)
+  is_held = left.type_of is :vector(_) and (comes_back or context.declared_time == next.time)
+
+  // A held value can go through the transform after all, except on its way to the ground, where it
+  // still has its old step.
+  lands = @is_grounded(meant.destination) and not @is_grounded(meant.source)
+  if is_held and not (is_there or lands or right.is_only_links) {
+    held = @carry(left, meant.source, next.time, context)
+    if not is_backward { return held.combine(:then, right) }
+    @explain(wrong_way)
+    return held.combine(:then, right.turned_around(@tree))
+  }
+
+  @explain("this transform is only valid at {step_of(next.time)}, so replace it")
+  if is_held {
+    @carry(left, meant.destination, next.time, context)
   } else {
-    @convert(left, to, context)
+    @convert(left, meant.destination, context)
   }
 }
+
+fn Repair.is_grounded(self, frame: Frame) -> Bool { @tree.is_rigid(frame, frames.root) }
 
 // Takes a vector to another step. No transform does that, so it has to wait on the ground.
 fn Repair.carry(
