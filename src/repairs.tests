@@ -198,6 +198,20 @@ test "a measured transform is kept if the value is held until its step" {
     == "let x: point in car at t = {held} then {mount} {assumed}"
 }
 
+// Returns the `help:` lines for a statement.
+fn help_for(line: Str) -> List<Text> {
+  var checker = checker_for_rig()
+  notes = checker.check_line(line).problems.flat_map(problem => problem.notes)
+  notes.filter_map(note => if note is :help(text) { text } else { none })
+}
+
+test "I'm only told to replace a transform if something else takes its place" {
+  old_place = "old_hit then lidar_to_car then car_to_road[t-1]"
+  expect help_for("let x: point in road at {each("t-1", "t")} = {old_place} then fix")
+    == ["it's already in road, so leave this transform out"]
+  expect help_for("let x = {old_place} then inverse(car_to_road[t])") == []
+}
+
 test "neither of two steps with different names is the later one, so the first is kept" {
   expect repaired("(forward then car_to_road[t]) + (forward then car_to_road[u+1])")
     .ends_with("between u+1 and t")
