@@ -154,6 +154,22 @@ fn step_between(world: World, problem: Problem, value: Label, from: Int, to: Int
   value.step
 }
 
+test "a transform that I'm told to replace has a chain in its place, and a different one" (
+  seed: u32,
+) {
+  Program { world, trials, .. } = any_program(seed)
+  for Trial { written, verdict, .. } in trials {
+    for problem in verdict.problems.filter(it => says(it, "replace it")) {
+      some(:chain(_, code)) = problem.notes.last_where(it => it is :chain(_, _))
+        else panic("nothing replaces the transform in `{written.text}`")
+      expect code != written.text[problem.span.start..problem.span.end]
+      if types_in(problem.message, ": a ", " is followed by a ") is some((value, _)) {
+        expect frame_after(world, problem, value) != value.to
+      }
+    }
+  }
+}
+
 test "a measured transform or a step of mine is only given up if it can't be used" (seed: u32) {
   Program { world, trials, .. } = any_program(seed)
   for Trial { written, verdict, repaired } in trials {
