@@ -49,6 +49,10 @@ pub fn Repair.new(tree: Tree) -> Repair { Repair { tree } }
 
 fn Repair.explain(edit self, text: Str) { @notes.push(:help(text)) }
 
+fn Repair.explain_already_in(edit self, frame: Frame) {
+  @explain("it's already in {@tree.name(frame)}, so leave this transform out")
+}
+
 fn end_frame(value: Type) -> Frame {
   value.end_frame() else panic("a number has no frame to mismatch")
 }
@@ -105,7 +109,7 @@ fn Repair.pipeline(
   timed = context.at(next.time)
   if from == next.destination {
     if context.frame == from {
-      @explain("it's already in {@tree.name(from)}, so leave this transform out")
+      @explain_already_in(from)
       return left
     }
 
@@ -162,16 +166,24 @@ fn Repair.retime(
   is_held = left.type_of is :vector(_) and (comes_back or context.declared_time == next.time)
 
   // A held value can go through the transform after all, except on its way to the ground, where it
-  // still has its old step.
+  // still has its old step. Links are only worth keeping if they start where it's held.
   lands = @is_grounded(meant.destination) and not @is_grounded(meant.source)
-  if is_held and not (is_there or lands or right.is_only_links) {
+  is_kept = is_held
+    and not (is_there or lands)
+    and (not right.is_only_links or meant.source == @nearest_ground(from))
+  if is_kept {
     held = @carry(left, meant.source, next.time, context)
     if not is_backward { return held.combine(:then, right) }
     @explain(wrong_way)
     return held.combine(:then, right.turned_around(@tree))
   }
 
-  @explain("this transform is only valid at {step_of(next.time)}, so replace it")
+  if from == meant.destination {
+    @explain_already_in(from)
+  } else {
+    @explain("this transform is only valid at {step_of(next.time)}, so replace it")
+  }
+
   if is_held {
     @carry(left, meant.destination, next.time, context)
   } else {
@@ -239,11 +251,15 @@ fn Repair.prefers_frame(self, frame: Frame, other: Frame, context: Context) -> B
   @tree.route(frame, frames.root).size < @tree.route(other, frames.root).size
 }
 
+fn Repair.nearest_ground(self, from: Frame) -> Frame {
+  last_moving = @tree.route(from, frames.root).last_where(hop => @tree.link(hop).motion is :moving)
+  last_moving?.to else from
+}
+
 // Converts a vector to the nearest frame that doesn't move, and holds it there.
 pub fn Repair.hold(edit self, take value: Operand, context: Context) -> Operand {
-  from = end_frame(value.type_of)
-  still_moving = @tree.route(from, frames.root).last_where(hop => @tree.link(hop).motion is :moving)
-  @convert(value, still_moving?.to else from, context).apply(@tree, :hold)
+  ground = @nearest_ground(end_frame(value.type_of))
+  @convert(value, ground, context).apply(@tree, :hold)
 }
 
 // Repairs a value that doesn't fit its declared type, or returns none if no conversion can. The
