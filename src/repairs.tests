@@ -142,6 +142,14 @@ test "arithmetic is done in the expected frame, or else in the one nearer the ro
   expect repaired("hit + seen") == "no repair"
 }
 
+test "the expected frame is seen through parentheses and `hold`" {
+  next = each("(fix)", "(lidar_to_car then car_to_road[t])", "inverse((inverse(fix)))")
+  expect repaired("hit - bumper then {next}")
+    == "(hit - (bumper then inverse(lidar_to_car))) then {next}"
+  expect repaired_line("let x: point in road = hold(hit then fix then fix)")
+    == "let x: point in road = hold(hit then fix)"
+}
+
 test "a value is brought to the ground before it's held" {
   expect repaired("hold(old_hit)") == "hold(old_hit then lidar_to_car then car_to_road[t-1])"
 }
