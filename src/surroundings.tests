@@ -1,0 +1,44 @@
+// Checks, on random code, how a repair depends on the code around it. Each test puts one expression
+// in two statements that ask the same of it, and expects to be told the same about it.
+import ./checker { Checker }
+import ./problems { Note }
+import ./programs { Program, any_program }
+import ./world { Label, Line }
+
+fn Line.code(self) -> Str { @text[@value.span.start..] }
+
+data Advice { message: Text, notes: List<Note> }
+
+// Checks `{before}({code}){after}`, and returns what's said about the code.
+fn advice_on(take checker: Checker, before: Str, code: Str, after: Str) -> List<Advice> {
+  start = before.size + 1
+  checker.check_line("{before}({code}){after}").problems
+    .filter(problem => start <= problem.span.start and problem.span.end <= start + code.size)
+    .map(problem => Advice { message: problem.message, notes: problem.notes })
+}
+
+test "it makes no difference whether the next transform is named or written out" (seed: u32) {
+  Program { world, checker, trials } = any_program(seed)
+  lines = trials.map(trial => trial.repaired else trial.written)
+  transforms =
+    lines.filter(line => line.declared is none and world.label_of(line)?.sort == :transform)
+  if transforms.is_empty() { return }
+  for i, trial in trials {
+    code = trial.written.code()
+    next = transforms[i % transforms.size]
+    expect advice_on(checker, "let y = ", code, " then ({next.code()})")
+      == advice_on(checker, "let y = ", code, " then {next.name}")
+  }
+}
+
+test "a frame on the ground is expected inside `hold` as well" (seed: u32) {
+  Program { world, checker, trials } = any_program(seed)
+  ground =
+    trials.filter_map(trial => trial.written.declared?.to).filter(it => world.is_rigid(it, 0))
+  if ground.is_empty() { return }
+  for i, trial in trials {
+    code = trial.written.code()
+    start = "let y: point in f{ground[i % ground.size]} = "
+    expect advice_on(checker, "{start}hold(", code, ")") == advice_on(checker, start, code, "")
+  }
+}
