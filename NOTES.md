@@ -24,6 +24,7 @@
 - Frames, steps and values share one set of names, across all the files. Only `then` is reserved.
 - A line with a repair counts as repaired for the lines below it, and for `--types`. A value with no repair keeps its declared type. If it has none, a line that uses it is checked no further.
 - After a syntax error, later lines are checked only for syntax.
+- The frame that's expected of a value is the source of the transform that follows it, or else the declared frame. It reaches into parentheses and arithmetic, and into `hold` if it's on the ground. A following transform whose own frames don't meet expects none.
 - Arithmetic is repaired in the frame that the surrounding code expects, or else the one nearer the root, and at the declared step, or else the later one.
 - A transform from the wrong step is replaced by links at the value's step. `hold` is suggested instead if the declared type has the transform's step, or the pipeline returns to the vehicle that it started from. The ground isn't a vehicle. A measured transform is then kept, unless it leads from a vehicle to the ground, since the value has to get there at its old step.
 - A value that a repair holds counts as being at its new step for the rest of the line, though `hold` itself would allow any.

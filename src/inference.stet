@@ -148,11 +148,23 @@ fn Inference.context_before(self, next: read Term?, outer: Context) -> Context {
   }
 }
 
-// Looks ahead for the source and destination of a named transform or its inverse.
+// Looks ahead for a transform's source and destination. A pipeline whose frames don't meet has
+// none, since its repair may change them.
 fn Inference.ends_of(self, expression: Expression) -> (Frame, Frame)? {
   match expression.form {
     :name(name, _) => @scope.ends_of(name)
+    :group(inner) => @ends_of(inner)
     :call(:inverse, inner) => @ends_of(inner).map(((source, destination)) => (destination, source))
+    :series(first, terms) => {
+      var ends = try @ends_of(first)
+      for term in terms {
+        (source, destination) = try @ends_of(term.operand)
+        if term.operator is not :then or source != ends.1 { return none }
+        ends.1 = destination
+      }
+
+      ends
+    }
     else => none
   }
 }
@@ -226,7 +238,7 @@ fn Inference.call(
 
   claim if fails Stop.inherited { @scope.has_refusal() }
 
-  inside = context.inside(function)
+  inside = context.inside(@scope.tree, function)
   operand = @infer(argument, inside)
   _ = types.apply(@scope.tree, function, operand.type_of) catch why {
     message = messages.for_function(@scope.tree, function, operand.type_of, why)

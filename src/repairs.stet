@@ -28,12 +28,16 @@ pub fn Context.near(self, step: Step?) -> Context {
 }
 
 // Returns what's expected of a function's argument.
-pub fn Context.inside(self, function: Function) -> Context {
+pub fn Context.inside(self, tree: Tree, function: Function) -> Context {
   match function {
     :negate | :unit => self
     :inverse => Context { ..self, frame: none }
     // These have a result with no step, so their argument may be from any.
-    :hold | :length => Context { guess: @guess }
+    :length => Context { guess: @guess }
+    :hold => {
+      is_grounded = @frame is some(frame) and tree.is_rigid(frame, frames.root)
+      Context { frame: if is_grounded { @frame } else { none }, guess: @guess }
+    }
   }
 }
 
