@@ -125,6 +125,14 @@ test "a step from outside `hold`, `length` or `dot` is only a guess inside it" {
     == "let x: point in road at t-1 = hold(bumper then car_to_road[t-1]) {guessed}"
 }
 
+test "a declared type expects nothing of the operands of `dot`" {
+  start = "let x: direction in road at t = (sign - sign) * dot("
+  expect repaired_line("{start}sign - sign then fix, hit - hit)")
+    == "{start}(sign - sign) then inverse(fix), hit - hit)"
+  expect repaired_line("{start}old_hit - old_hit then fix, sign - sign)")
+    == "{start}(old_hit - old_hit) then lidar_to_car then car_to_road[t-1], sign - sign)"
+}
+
 test "one line mends every mismatch, or none is offered" {
   expect repaired("(hit then car_to_road[t]) - (seen then car_to_road[t])")
     == "(hit then lidar_to_car then car_to_road[t]) - (seen then camera_mount then car_to_road[t])"
