@@ -124,7 +124,7 @@ test "even where steps clash, a repair only uses a step that's given, or a guess
 }
 
 // `since` is the step of what's held, and `until` is the step that it's then used at.
-data Hold { frame: Int, since: Text?, until: Text?, is_in_call: Bool }
+data Hold { frame: Int, since: Text?, until: Text? }
 
 fn holds_in(world: World, line: Line) -> List<Hold> {
   stretches = world.stretches(line)
@@ -132,27 +132,20 @@ fn holds_in(world: World, line: Line) -> List<Hold> {
     frame: try stretch.held_in,
     since: stretch.steps.keys().first(),
     until: stretches[stretch.outer].steps.keys().first(),
-    is_in_call: stretch.outer != 0,
   })
 }
 
-// If it's used at no step, only a call can keep it from being used at any step by a later line.
+// One that's used at no step has no description, since a later line could use it at any.
 fn Hold.is_described_by(self, assumption: Str) -> Bool {
-  start = "it stands still in f{@frame} between {@since else "no step"} and "
-  if @until is some(step) {
-    assumption == start + step
-  } else {
-    @is_in_call and assumption.starts_with(start)
-  }
+  (some(since), some(until)) = (@since, @until) else return false
+  assumption == "it stands still in f{@frame} between {since} and {until}"
 }
 
 test "each `hold` that a repair puts in is stated, with its frame and both steps" (seed: u32) {
   Program { world, trials, .. } = any_program(seed)
   for Trial { written, verdict, repaired } in trials {
     line = repaired else continue
-
-    // Those that any last step would describe are matched last.
-    var unstated = holds_in(world, line).sorted_by(hold => hold.until is none)
+    var unstated = holds_in(world, line)
     for note in verdict.problems.flat_map(problem => problem.notes) {
       :assumption(text) = note else continue
       if text.starts_with("step ") { continue }

@@ -42,3 +42,28 @@ test "a frame on the ground is expected inside `hold` as well" (seed: u32) {
     expect advice_on(checker, "{start}hold(", code, ")") == advice_on(checker, start, code, "")
   }
 }
+
+fn Advice.has_guess(self) -> Bool {
+  @notes.any(note => note is :assumption(text) and text.starts_with("step "))
+}
+
+test "a number is repaired in the same way wherever it's used, unless a step is guessed" (
+  seed: u32,
+) {
+  Program { world, checker, trials } = any_program(seed)
+  directions =
+    trials.filter_map(trial => trial.written.declared).filter(it => it.sort is :direction)
+  if directions.is_empty() { return }
+  for i, trial in trials {
+    if world.sort_of(trial.written.value) != :number { continue }
+    code = trial.written.code()
+    alone = advice_on(checker, "let y = ", code, "")
+    if alone.any(advice => advice.has_guess()) { continue }
+
+    // v1 is a direction.
+    declared = directions[i % directions.size].text()
+    expect advice_on(checker, "let y: {declared} = (", code, ", 0, 0)") == alone
+    expect advice_on(checker, "let y: {declared} = v1 * ", code, "") == alone
+    expect advice_on(checker, "let y = ", code, " * v1 then l1") == alone
+  }
+}
