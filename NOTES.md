@@ -24,9 +24,10 @@
 - Frames, steps and values share one set of names, across all the files. Only `then` is reserved.
 - A line with a repair counts as repaired for the lines below it, and for `--types`. A value with no repair keeps its declared type. If it has none, a line that uses it is checked no further.
 - After a syntax error, later lines are checked only for syntax.
-- The frame that's expected of a value is the source of the transform that follows it, or else the declared frame. It reaches into parentheses and arithmetic, and into `hold` if it's on the ground. A following transform whose own frames don't meet expects none.
+- The frame that's expected of a value is the source of the transform that follows it, or else the declared frame. It reaches into parentheses and arithmetic, and into `hold` if it's on the ground. It doesn't reach into `inverse`, `length` or `dot`, and a transform whose own frames don't meet expects none.
 - Arithmetic is repaired in the frame that the surrounding code expects, or else the one nearer the root, and at the declared step, or else the later one.
 - A transform from the wrong step is replaced by links at the value's step. `hold` is suggested instead if the declared type has the transform's step, or the pipeline returns to the vehicle that it started from. The ground isn't a vehicle. A measured transform is then kept, unless it leads from a vehicle to the ground, since the value has to get there at its old step.
+- Inside `hold`, `length` or `dot`, a declared step never calls for a `hold`, or chooses between two steps.
 - A value that a repair holds counts as being at its new step for the rest of the line, though `hold` itself would allow any.
 - If a repair needs a step and nothing gives one, it assumes the last one declared, or else 0. Inside `hold`, `length` or `dot`, it first tries a step from outside the call, if one comes earlier or is in the declared type. That's still a guess.
 - A guess is stated at the problem that makes it. Later repairs in the line may take that step without stating it again.

@@ -43,7 +43,7 @@ pub fn Context.inside(self, tree: Tree, function: Function) -> Context {
 
 // Returns what's expected of the operands of `dot` or `cross`.
 pub fn Context.inside_product(self, operator: Operator) -> Context {
-  if operator is :dot { Context { ..self, step: none, is_step_declared: false } } else { self }
+  if operator is :dot { Context { guess: @guess } } else { self }
 }
 
 // Makes one repair, and collects the notes that explain it.
