@@ -57,6 +57,14 @@ test "each problem is shown in its line" with scenarios {
   })
 }
 
+test "a comment ends at a carriage return, so that it can't hide the code below" with scenarios {
+  with_tool(() => {
+    result = run_command("rig -", input: "# the midpoint\rlet a = hit + hit\r")
+    expect result.exit_code == 1
+    expect result.stdout.starts_with("-:2:9: error: two points can't be added\n")
+  })
+}
+
 test "a mismatch comes with its chain, and the line that would pass" with scenarios {
   with_tool(() => {
     expect run_command("rig -", input: "let a = hit then car_to_road[t]  # to the map")
