@@ -23,6 +23,7 @@
 - A transform that crosses a moving link and comes back keeps that link's step.
 - Frames, steps and values share one set of names, across all the files. Only `then` is reserved.
 - A line with a repair counts as repaired for the lines below it, and for `--types`. A value with no repair keeps its declared type. If it has none, a line that uses it is checked no further.
+- A line ends at LF, CR LF or a bare CR, and so does a comment.
 - After a syntax error, later lines are checked only for syntax.
 - The frame that's expected of a value is the source of the transform that follows it, or else the declared frame. It reaches into parentheses and arithmetic, and into `hold` if it's on the ground. It doesn't reach into `inverse`, `length` or `dot`, and a transform whose own frames don't meet expects none.
 - Arithmetic is repaired in the frame that the surrounding code expects, or else the one nearer the root, and at the declared step, or else the later one.

@@ -19,7 +19,8 @@ pub fn Report.new(lists_types: Bool) -> Report { Report { checker: Checker.new()
 // A file can use the names of those that were added before it.
 pub fn Report.add_file<E>(edit self, name: Str, text: Str, print: fn(Str) fails E) {
   shown_name = printf.replace_control_chars(name)
-  for index, line in text.trim_prefix("\u{feff}").lines() {
+  unix_text = text.replace("\r\n", "\n").replace("\r", "\n")
+  for index, line in unix_text.lines() {
     verdict = @checker.check_line(line)
     for problem in verdict.problems { print(describe(problem, shown_name, index + 1, line)) }
     if verdict.repaired is some(code) {
