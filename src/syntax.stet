@@ -197,9 +197,10 @@ fn parse_operand(edit input: Scanner) -> Expression {
   form: Form = if is_at_digit(edit input) {
     :number(parse_number(edit input))
   } else if eat(edit input, "(") {
-    match parse_arguments(edit input) {
-      [inner] => :group(inner)
-      [x, y, z] => :coordinates([x, y, z])
+    var parts = parse_arguments(edit input)
+    match parts.size {
+      1 => :group(parts.remove(0))
+      3 => :coordinates(parts)
       else => fail SyntaxError { message: "coordinates have three numbers", offset: start }
     }
   } else {
@@ -226,18 +227,23 @@ fn parse_arguments(edit input: Scanner) -> List<Expression> {
   arguments
 }
 
-fn call_of(name: Name, arguments: [Expression]) -> Form {
+fn call_of(name: Name, take arguments: List<Expression>) -> Form {
   offset = name.span.start
   if Function.from_name(name.text) is some(function) and function is not :negate {
-    [argument] = arguments
-      else fail SyntaxError { message: "`{name.text}` takes one value", offset }
-    return :call(function, argument)
+    if arguments.size != 1 {
+      fail SyntaxError { message: "`{name.text}` takes one value", offset }
+    }
+
+    return :call(function, arguments.remove(0))
   }
 
   if Operator.from_name(name.text) is some(operator) and operator is :dot | :cross {
-    [left, right] = arguments
-      else fail SyntaxError { message: "`{name.text}` takes two values", offset }
-    return :product(operator, left, right)
+    if arguments.size != 2 {
+      fail SyntaxError { message: "`{name.text}` takes two values", offset }
+    }
+
+    left = arguments.remove(0)
+    return :product(operator, left, arguments.remove(0))
   }
 
   fail SyntaxError {
