@@ -36,6 +36,19 @@ pub fn Checker.check_line(edit self, line: Str) -> Verdict {
     (result.problems.size > 0) == (typing.type_of_let(old @scope, name, written, value) is none)
   }
 
+  // An `input` passes just when its name is new and its type may be declared.
+  claim if not old @has_syntax_error and syntax.parse(line) returns some(:input(name, written)) {
+    result.passes_as() == typing.type_of_input(old @scope, name, written)
+  }
+
+  // Later lines see a name with the type that was reported for it.
+  claim if result.value is some((name, type_of)) { @scope.type_named(name) == type_of }
+
+  // No line takes a value away, or changes its type.
+  claim every name: Text {
+    if (old @scope).type_named(name) is some(type_of) { @scope.type_named(name) == type_of }
+  }
+
   parsed = syntax.parse(line) catch e {
     @has_syntax_error = true
     span = Span { start: e.offset, end: e.offset }

@@ -96,7 +96,14 @@ pub fn Scope.frame(self, name: Name) -> Frame {
   frame
 }
 
+// Returns the type of an `input` or a `let`.
+pub spec fn Scope.type_named(self, name: Text) -> Type? {
+  if @meanings.get(name) is some(:value(:typed(type_of))) { type_of } else { none }
+}
+
 pub fn Scope.value(self, name: Name) -> Value {
+  claim if @type_named(name.text) is some(type_of) { succeeds and result == :typed(type_of) }
+
   some(:value(value)) = @meanings.get(name.text) else fail @misuse(name, :value)
   value
 }

@@ -5,6 +5,14 @@ import ./scope { Scope }
 import ./syntax { Expression, Name, Term, WrittenStep, WrittenType }
 import ./types { Function, Operator, Step, Time, Transform, Type }
 
+pub spec fn type_of_input(scope: Scope, name: Name, written: WrittenType) -> Type? {
+  if scope.check_unused(name) succeeds and scope.resolve(written) returns declared {
+    declared
+  } else {
+    none
+  }
+}
+
 // Returns the type that a `let` gives to its name, or none if it breaks a rule.
 pub spec fn type_of_let(
   scope: Scope,
