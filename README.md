@@ -9,7 +9,8 @@ direction and transform, and suggests the conversions that are missing.
     ../tmp/framecheck rig.geo mistakes.geo         # prints what's in mistakes.out
 
 The files are read in order as one program, so a team can share one file of frames. `-` is standard
-input. The exit code is 0 if the code passes, 1 if it has problems, and 2 if it couldn't be read.
+input. The exit code is 0 if the code passes, 1 if it has problems, and 2 if it couldn't be read or
+the report couldn't be written.
 
     mistakes.geo:2:23: error: frames don't match: a point in lidar at t is followed by a transform car -> road at t
       | let on_map = hit then car_to_road[t]
@@ -77,26 +78,32 @@ Proved, of the typing rules and the frame tree:
 - There's a chain between any two different frames. It follows declared links, visits no frame
   twice, and composes to a transform from the first frame to the second.
 
-Proved, of a `let` that has been parsed, with no syntax error above it:
-- It passes exactly when its name is new and every part of it keeps those rules, and it then has the
-  type that they give (src/typing.stet).
+Proved, of a line that has been parsed, with no syntax error above it:
+- An `input` passes exactly when its name is new and its type may be declared.
+- A `let` passes exactly when its name is new and every part of it keeps those rules, and it then
+  has the type that they give (src/typing.stet).
 - If it breaks one, it gets a problem, provided that no earlier declaration was refused.
+- Later lines see each `input` and `let` with the type that it was given, and no line changes that.
 
-The proofs stop there. They take what the parser read, and what each name stands for, as given. They
-say nothing of what a repair does or what's printed, and they don't rule out a panic.
+The proofs stop there. They take what the parser read, and which frame, link or step a name stands
+for, as given. They say nothing of what a repair does, what's printed or the exit code, and they
+don't rule out a panic.
 
-Only tested: parsing, declaring and looking up names, every choice that a repair makes, and all
-that's printed. Random programs on random trees use every form of expression, named and numbered
-steps, and earlier `let`s. On those:
+Only tested: splitting and parsing lines, declaring and looking up frames, links and steps, every
+choice that a repair makes, and all that's printed. Random programs on random trees use every form
+of expression, named and numbered steps, and earlier `let`s. On those:
 - The checker accepts the same lines as a separate model, which shares only its parser.
 - Each repaired line is checked again, and is run on coordinates to see that it gives the right place.
 - A repaired line is the written one with just the changes that its notes list. It only gives up a
   measured transform or a written step for a reason in NOTES.md.
 - Each `hold` that a repair puts in is stated, with its frame and both steps. So is each guessed
   step, even in a line whose steps clash. A line about one moment is repaired at that moment.
-- Each chain goes the shortest way, and each problem and note is printed.
+- A value's repair is the same whether the transform after it is named or written out. A number's is
+  the same wherever it's used, but for a guessed step.
+- Each chain goes the shortest way, and each problem and note is printed, whatever the line endings.
 
-Which frame or step a repair prefers, when several would do, is only tested on examples.
+Which frame or step a repair prefers, when several would do, is only tested on examples. So is
+whether a transform is left out or inverted, when the value is already in its destination.
 
 Checked at run time: every repair is typed by the same rules as your own code before it's printed,
 and one that's deeply nested is parsed again.
