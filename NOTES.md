@@ -1,11 +1,9 @@
 # Notes
 
 ## Open questions about the spec
-- **Is rule 9 the rule that you want?** The spec doesn't say what a repair may give up, so it describes what the program does. Under it, a stale `(calibration then pose)` is replaced whole, though the calibration has no step. So is a measured `transform lidar -> camera at t` that's declared with no step.
+- **Is rule 9 the rule that you want?** The spec doesn't say what a repair may give up, so it describes what the program does. Under it, a stale `(calibration then pose)` is replaced whole, though the calibration has no step.
 - **When two transforms clash, should the one at the declared step be kept?** It isn't. In `let x: transform car -> truck at t = car_to_road[t-1] then inverse(truck_gps)`, the later one gives way to the earlier, and then the result is replaced by links at t. That loses `truck_gps`, though it's at t. The alternative is to replace only what comes before it.
 - **Should the other operand count as expecting a frame?** It doesn't. So `sign - (sign then gps)`, with `sign` in road, gets two problems: `gps` is inverted, and the result is converted back. The alternative is to leave `gps` out, as happens if the line is declared in road.
-- **Should a pipeline that goes from the ground and back to it, at two steps, get a `hold`?** It doesn't, since later lines could then use the result at any step. So `sign then inverse(car_to_road[t-1]) then car_to_road[t]` has its last link taken at t-1, unless the line is declared at t.
-- **Should a declared step also beat a step that comes earlier in the line?** It doesn't. It beats any that would have to be looked for later, but not an earlier one, or the other operand's in the mismatch that's being repaired. So `let d: direction in road at t = old_sign - bumper` converts `bumper` at the step of `old_sign`, and then holds the result until t.
 - **Should a step that's written on a fixed link guide a repair?** It doesn't, since the link holds at all times. If it's the line's only step, the repair guesses one and says so.
 
 ## Rules that must always hold
@@ -29,7 +27,7 @@
 - After a syntax error, later lines are checked only for syntax.
 - The frame that's expected of a value is the source of the transform that follows it, or else the declared frame. It reaches into parentheses and arithmetic, and into `hold` if it's on the ground. It doesn't reach into `inverse`, `length` or `dot`, and a transform whose own frames don't meet expects none.
 - Arithmetic is repaired in the frame that the surrounding code expects, or else the one nearer the root, and at the declared step, or else the later one.
-- A transform from the wrong step is replaced by links at the value's step. `hold` is suggested instead if the declared type has the transform's step, or the pipeline returns to the vehicle that it started from. The ground isn't a vehicle. A measured transform is then kept, unless it leads from a vehicle to the ground, since the value has to get there at its old step.
+- A transform from the wrong step is replaced by links at the value's step. `hold` is suggested instead if the declared type has the transform's step, or the pipeline returns to the vehicle that it started from. The ground isn't a vehicle, since later lines could use a value that's held there at any step. A measured transform is then kept, unless it leads from a vehicle to the ground, since the value has to get there at its old step.
 - Inside `hold`, `length` or `dot`, a declared step never calls for a `hold`, or chooses between two steps.
 - A value that a repair holds counts as being at its new step for the rest of the line, though `hold` itself would allow any.
 - If a repair needs a step and nothing gives one, it assumes the last one declared, or else 0. Inside `hold`, `length` or `dot`, it first tries a step from outside the call, if one comes earlier or is in the declared type. That's still a guess.
