@@ -208,3 +208,96 @@ test "a later step may be a number or a name's, but not one that's held" with sc
     ]
   })
 }
+
+const measured_rig = """
+  frame road
+  frame car in road moving
+  frame lidar in car fixed
+  frame truck in road moving
+  step t
+  input sign: point in road
+  input post: point in road
+  input cone: point in road at t
+  input hit: point in lidar at t
+  input old_hit: point in lidar at t-1
+  input calib: transform lidar -> car
+  input gps: transform car -> road at t
+  input old_gps: transform car -> road at t-1
+  input truck_gps: transform truck -> road at t
+  """
+
+fn check_measured(code: Str) -> CommandResult {
+  write_file("rig.geo", measured_rig)
+  write_file("a.geo", code)
+  run_command("rig.geo a.geo")
+}
+
+test "a stale pose doesn't take my calibration with it" with scenarios {
+  with_tool(() => {
+    code = """
+      let x = hit then (calib then old_gps)
+      let y = cone then inverse(calib then old_gps)
+      """
+    expect check_measured(code) == problems([
+      "a.geo:1:18: error: time steps don't match: a point in lidar at t is followed by a transform lidar -> road at t-1",
+      "  | let x = hit then (calib then old_gps)",
+      "  |                  ^^^^^^^^^^^^^^^^^^^^",
+      "  help: `old_gps` is only valid at t-1, so replace it",
+      "  chain: car -> road, by car_to_road[t]",
+      "  repaired: let x = hit then (calib then car_to_road[t])",
+      "",
+      "a.geo:2:19: error: time steps don't match: a point in road at t is followed by a transform road -> lidar at t-1",
+      "  | let y = cone then inverse(calib then old_gps)",
+      "  |                   ^^^^^^^^^^^^^^^^^^^^^^^^^^^",
+      "  help: `old_gps` is only valid at t-1, so replace it",
+      "  chain: car -> road, by car_to_road[t]",
+      "  repaired: let y = cone then inverse(calib then car_to_road[t])",
+      "",
+      "Found 2 problems.",
+    ])
+  })
+}
+
+test "my calibration is kept in a transform that's declared at another step" with scenarios {
+  with_tool(() => {
+    code = "let x: transform lidar -> road at t = calib then old_gps"
+    expect check_measured(code) == problems([
+      "a.geo:1:39: error: expected a transform lidar -> road at t, but this is a transform lidar -> road at t-1",
+      "  | let x: transform lidar -> road at t = calib then old_gps",
+      "  |                                       ^^^^^^^^^^^^^^^^^^",
+      "  help: `old_gps` is only valid at t-1, so replace it",
+      "  chain: car -> road, by car_to_road[t]",
+      "  repaired: let x: transform lidar -> road at t = calib then car_to_road[t]",
+      "",
+      "Found 1 problem.",
+    ])
+  })
+}
+
+test "each stale part gets a note, if there's a measured one to keep" with scenarios {
+  with_tool(() => {
+    code = """
+      let x = hit then (calib then old_gps then inverse(truck_to_road[t-1]))
+      let y = hit then (lidar_to_car then car_to_road[t-1])
+      """
+    expect check_measured(code) == problems([
+      "a.geo:1:18: error: time steps don't match: a point in lidar at t is followed by a transform lidar -> truck at t-1",
+      "  | let x = hit then (calib then old_gps then inverse(truck_to_road[t-1]))",
+      "  |                  ^^^^^^^^^^^^^^^^^^^^^^^^^^^^^^^^^^^^^^^^^^^^^^^^^^^^^",
+      "  help: `old_gps` is only valid at t-1, so replace it",
+      "  chain: car -> road, by car_to_road[t]",
+      "  help: `truck_to_road[t-1]` is only valid at t-1, so replace it",
+      "  chain: truck -> road, by truck_to_road[t]",
+      "  repaired: let x = hit then (calib then car_to_road[t] then inverse(truck_to_road[t]))",
+      "",
+      "a.geo:2:18: error: time steps don't match: a point in lidar at t is followed by a transform lidar -> road at t-1",
+      "  | let y = hit then (lidar_to_car then car_to_road[t-1])",
+      "  |                  ^^^^^^^^^^^^^^^^^^^^^^^^^^^^^^^^^^^^",
+      "  help: this transform is only valid at t-1, so replace it",
+      "  chain: lidar -> car -> road, by lidar_to_car then car_to_road[t]",
+      "  repaired: let y = hit then lidar_to_car then car_to_road[t]",
+      "",
+      "Found 2 problems.",
+    ])
+  })
+}

@@ -274,3 +274,61 @@ test "a flat line may need too many holds, and then I'm told to split it" {
   expect verdict.problems.last()?.notes.last()
     == :help("once repaired, this line would be nested too deeply, so split it up")
 }
+
+test "stale parts are replaced where they stand" {
+  expect repaired("seen then inverse(calib then inverse((old_aim)))")
+    == "seen then inverse(calib then inverse((camera_mount)))"
+  expect repaired("hit then (calib then old_gap)")
+    == "hit then (calib then car_to_road[t] then inverse(truck_to_road[t]))"
+  expect repaired("truck_gps then inverse(calib then old_gps)")
+    == "truck_gps then inverse(calib then car_to_road[t])"
+}
+
+test "a stale part that ends where it starts is left out" {
+  code = "hit then (calib then inverse(old_sway))"
+  expect repaired(code) == "hit then (calib)"
+  expect help_for("let x = {code}") == ["`old_sway` is only valid at t-1, so leave it out"]
+}
+
+test "a link that an earlier repair put in is a part too" {
+  expect help_for("let x = hit then (calib then survey then inverse(old_gps))") == [
+    "`car_to_road[t-1]` is only valid at t-1, so replace it",
+    "`old_gps` is only valid at t-1, so replace it",
+  ]
+}
+
+test "a name that a `let` gave is one part" {
+  var checker = checker_for_rig()
+  _ = checker.check_line("let both = calib then old_gps")
+  expect checker.check_line("let x = hit then both").repaired
+    == "let x = hit then lidar_to_car then car_to_road[t]"
+}
+
+test "usable parts are kept when the repair adds a `hold`" {
+  start = "let x: point in road at t = "
+  expect repaired_line("{start}old_hit then (calib then gps)")
+    == "{start}hold(old_hit then (calib then car_to_road[t-1])) # it stands still in road between t-1 and t"
+}
+
+test "usable parts are kept when there are frames to mend too" {
+  stale = "calib then old_gps"
+  fresh = "calib then car_to_road[t]"
+  expect repaired("seen then ({stale})")
+    == "seen then camera_mount then inverse(lidar_to_car) then ({fresh})"
+  expect repaired("hit then fix then ({stale})") == "hit then fix then inverse(({fresh}))"
+  expect repaired("inverse(truck_gps) then ({stale})") == "({fresh}) then inverse(truck_gps)"
+  expect repaired_line("let x: transform road -> lidar at t = {stale}")
+    == "let x: transform road -> lidar at t = inverse({fresh})"
+  expect repaired_line("let x: transform lidar -> mast at t = {stale}")
+    == "let x: transform lidar -> mast at t = {fresh} then inverse(mast_to_road)"
+}
+
+test "where no step is declared, only the parts that would bring one go" {
+  start = "let x: transform lidar -> camera = calib then "
+  rest = each("inverse(old_aim)", "gps", "gps then inverse(camera_mount then gps)")
+  expect repaired_line("{start}{rest}") == "{start}inverse(camera_mount)"
+  expect help_for("{start}gps then inverse(survey)") == [
+    "`gps` is only valid at t, so leave it out",
+    "`survey` is on the other side of a moving link, so leave it out",
+  ]
+}

@@ -18,6 +18,14 @@ const declarations = """
   input forward: direction in car
   input sign: point in road
   input fix: transform lidar -> road at t
+  input calib: transform lidar -> car
+  input gps: transform car -> road at t
+  input old_gps: transform car -> road at t-1
+  input truck_gps: transform truck -> road at t
+  input old_gap: transform car -> truck at t-1
+  input old_aim: transform camera -> car at t-1
+  input old_sway: transform car -> car at t-1
+  input survey: transform mast -> road
   """
 
 pub fn checker_for_rig() -> Checker {
