@@ -2,7 +2,7 @@
 import ./problems { Note, Problem }
 import ./programs { Program, Trial, any_program }
 import ./syntax { Expression, Span }
-import ./world { Label, World, read_line, spelling }
+import ./world { Label, Line, World, read_line, spelling }
 
 fn is_within(inner: Span, outer: Span) -> Bool {
   outer.start <= inner.start and inner.end <= outer.end
@@ -203,4 +203,26 @@ test "a measured transform or a step of mine is only given up if it can't be use
       }
     }
   }
+}
+
+// This doesn't go by the notes, so no reason that they give can excuse a loss.
+test "where only steps are wrong, each measured transform that can be used is kept" (seed: u32) {
+  program = any_program(seed)
+  world = program.world
+  for Trial { written, repaired, .. } in program.routes() {
+    line = repaired else continue
+    expect usable_in(world, written, line) == usable_in(world, written, written)
+  }
+}
+
+// Returns the measured transforms in `line` that can be used for what `written` asks.
+fn usable_in(world: World, written: Line, line: Line) -> List<Text> {
+  measured(parts_of(world, line.value).transforms.filter(it => {
+    label = world.label_of(read_line("let x = {it.name}")) else return false
+
+    // A transform that's declared with no step can't cross a moving link to get to it.
+    is_out_of_reach = written.declared is some(Label { sort: :transform, step: none, from, .. })
+      and not world.is_rigid(from, label.from)
+    label.step is none and not is_out_of_reach
+  }))
 }

@@ -4,11 +4,15 @@ import ./checker { Checker, Verdict }
 import ./world { Line, World, read_line }
 
 const line_count = 120
+const route_count = 20
 
 pub data Trial { written: Line, verdict: Verdict, repaired: Line? }
 
 // `world` knows every line's value, and `checker` has seen every line.
 pub data Program { world: World, checker: Checker, trials: List<Trial> }
+
+// Returns the lines whose frames were made to meet.
+pub fn Program.routes(self) -> [Trial] { @trials[line_count..] }
 
 pub fn checker_for(world: World) -> Checker {
   var checker = Checker.new()
@@ -24,8 +28,15 @@ pub fn any_program(seed: u32, is_frozen: Bool = false, step_count: Size = 3) -> 
   var rng = random.new(seed)
   var world = World(edit rng, is_frozen, step_count)
   var checker = checker_for(world), trials = List<Trial>()
-  for i in 0..line_count {
-    written = read_line(world.any_line(edit rng, "x{i}"))
+  for i in 0..line_count + route_count {
+    name = "x{i}"
+    written = read_line(
+      if i < line_count {
+        world.any_line(edit rng, name)
+      } else {
+        world.any_route_line(edit rng, name)
+      }
+    )
     verdict = checker.check_line(written.text)
     repaired = verdict.repaired.map(text => read_line(text))
     if verdict.value is not none { world.learn(repaired else written) }

@@ -292,6 +292,71 @@ pub fn World.any_line(self, edit rng: Rng, name: Str) -> Text {
   "let {name}: {declared.text()} = {code}"
 }
 
+// A transform's code, and the frame at its other end.
+data Route { code: Text, end: Int }
+
+// Writes a transform whose frames meet, with no regard for steps. It leads from `start`, or to it.
+fn World.any_route(self, edit rng: Rng, start: Int, leads_away: Bool, depth: Int) -> Route {
+  if depth == 0 { return @any_leg(edit rng, start, leads_away) }
+  if rng.below(4) == 0 {
+    back = @any_route(edit rng, start, not leads_away, depth)
+    return Route { code: "inverse({back.code})", end: back.end }
+  }
+
+  var codes = List<Text>(), end = start
+  for _ in 0..2 + rng.below(2) {
+    next = @any_route(edit rng, end, leads_away, rng.below(depth))
+    codes.push(next.code)
+    end = next.end
+  }
+
+  if not leads_away { codes.reverse() }
+  Route { code: "({codes.join(" then ")})", end }
+}
+
+fn World.any_leg(self, edit rng: Rng, start: Int, leads_away: Bool) -> Route {
+  var known: List<(Text, Int, Int)> = @values.filter_map((name, value) => {
+    if value.label.sort is :transform {
+      (copy name, value.label.from, value.label.to)
+    } else {
+      none
+    }
+  })
+
+  for i in 1..@mounts.size {
+    known.push(("l{i}[{@any_step(edit rng)}]", i, @mounts[i].parent))
+  }
+
+  known.retain(((_, from, to)) => from == start or to == start)
+  (code, source, destination) = known[rng.below(known.size)]
+  (near, far) = if leads_away { (source, destination) } else { (destination, source) }
+  if near == start {
+    Route { code, end: far }
+  } else {
+    Route { code: "inverse({code})", end: near }
+  }
+}
+
+// Writes a `let` of a route, or of a name that goes through one. Only its steps can be wrong.
+pub fn World.any_route_line(self, edit rng: Rng, name: Str) -> Text {
+  input = "v{rng.below(12)}"
+  given = @values.get(input)?.label else panic("there are 12 inputs")
+  route = @any_route(edit rng, given.to, true, 1 + rng.below(2))
+  is_vector = given.sort is :point | :direction
+  code = if is_vector { "{input} then {route.code}" } else { route.code }
+  if rng.below(3) == 0 { return "let {name} = {code}" }
+
+  has_step = not @is_rigid(given.to, route.end) or rng.below(3) > 0
+  declared = Label {
+    sort: if is_vector { given.sort } else { :transform },
+    from: given.to,
+    to: route.end,
+    step: if has_step { @any_step(edit rng) } else { none },
+  }
+
+  "let {name}: {declared.text()} = {code}"
+}
+
 pub data Line { text: Text, name: Text, declared: Label?, value: Expression }
 
 pub fn read_line(text: Str) -> Line {
