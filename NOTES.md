@@ -1,7 +1,7 @@
 # Notes
 
 ## Open questions about the spec
-- **Is rule 9 the rule that you want?** The spec doesn't say what a repair may give up, so it describes what the program does. Under it, a stale `(calibration then pose)` is replaced whole, though the calibration has no step.
+- **Where a transform is declared with no step, should a stepless measurement beyond a moving link be kept?** It isn't. In `let x: transform lidar -> camera = calib then gps then inverse(survey)`, with `survey` on the ground, `calib` is kept but `survey` goes, as it would if it stood alone. Keeping it would mean adding a step to the declaration.
 - **When two transforms clash, should the one at the declared step be kept?** It isn't. In `let x: transform car -> truck at t = car_to_road[t-1] then inverse(truck_gps)`, the later one gives way to the earlier, and then the result is replaced by links at t. That loses `truck_gps`, though it's at t. The alternative is to replace only what comes before it.
 - **Should the other operand count as expecting a frame?** It doesn't. So `sign - (sign then gps)`, with `sign` in road, gets two problems: `gps` is inverted, and the result is converted back. The alternative is to leave `gps` out, as happens if the line is declared in road.
 - **Should a step that's written on a fixed link guide a repair?** It doesn't, since the link holds at all times. If it's the line's only step, the repair guesses one and says so.
@@ -32,7 +32,9 @@
 - A value that a repair holds counts as being at its new step for the rest of the line, though `hold` itself would allow any.
 - If a repair needs a step and nothing gives one, it assumes the last one declared, or else 0. Inside `hold`, `length` or `dot`, it first tries a step from outside the call, if one comes earlier or is in the declared type. That's still a guess.
 - A guess is stated at the problem that makes it. Later repairs in the line may take that step without stating it again.
-- A measured transform is any that isn't made of the tree's links alone, and one that a `let` names counts too. It can't be used if it's from another step than its value or its declared type, if the value is already in its destination and that's the frame that's expected, or if it would give a step to a transform that's declared with none. All that's underlined then goes, even a whole group in parentheses.
+- A measured transform is any that isn't made of the tree's links alone, and one that a `let` names counts too. It can't be used if it's from another step than its value or its declared type, if the value is already in its destination and that's the frame that's expected, or if it would give a step to a transform that's declared with none. All that's underlined then goes, even a whole group in parentheses, unless the next line applies.
+- If a transform is from the wrong step, and has a measured part that can be used, only its stale parts are replaced, where they stand. Frames are mended, and any `hold` is added, after that. A link that an earlier repair put in is a part too.
+- A stale part is left out if links can't stand in for it: it leads from a frame to itself, or no step is declared and it's across or beyond a moving link. Fixed links then close the gap.
 - A transform that a repair leaves out still gives its step to the rest of the line.
 - There's no repair for a value of the wrong kind, or where only a transform from a frame to itself would do, since the language can't write that.
 - An expression may nest about 200 deep. Deeper is a syntax error. If a repaired line would be that deep, it isn't printed, and I'm told to split my line. It still counts as repaired for the lines below.

@@ -21,6 +21,12 @@ the report couldn't be written.
 A repaired line passes the check, but only you know what you meant, so read any `assumes:` line
 before you paste it.
 
+If a transform that's written in several parts is from the wrong step, and has a measured part that
+can still be used, only the stale parts are replaced. So `hit then (calib then old_gps)` becomes
+`hit then (calib then car_to_road[t])`. A name that a `let` gave is one part, though. After
+`let both = calib then old_gps`, the repair of `hit then both` replaces all of `both`, and loses
+`calib`.
+
 If a repair needs a step that its value lacks, it takes the nearest one that the value is combined
 with. It works outward from the value, an operator at a time, until the other operand has a step,
 which may be written there or belong to a name. If that operand has several, and comes later in the

@@ -2,7 +2,7 @@
 import ./frames { Frame, Hop, Tree }
 import ./types { Step, Type }
 
-pub type Chain { pub readonly type_of: Type, hops: List<Hop>, step: Step }
+pub type Chain { pub readonly type_of: Type, pub readonly hops: List<Hop>, pub readonly step: Step }
 
 // Returns none if the frames are the same. Moving links are taken at `step`.
 pub fn between(tree: Tree, from: Frame, to: Frame, step: Step) -> Chain? {
@@ -45,11 +45,15 @@ fn link_type(tree: Tree, hop: Hop, step: Step) -> Type {
 pub fn Chain.code(self, tree: Tree) -> Text {
   @hops
     .map(hop => {
-      link = tree.link(hop)
-      name = if link.motion is :moving { "{link.name}[{@step}]" } else { copy link.name }
+      name = @link_code(tree, hop)
       if hop.is_inverse() { "inverse({name})" } else { name }
     })
     .join(" then ")
+}
+
+pub fn Chain.link_code(self, tree: Tree, hop: Hop) -> Text {
+  link = tree.link(hop)
+  if link.motion is :moving { "{link.name}[{@step}]" } else { link.name }
 }
 
 // Returns the frames that the chain passes through, as in "lidar -> car -> road".

@@ -12,6 +12,11 @@ fn is_within(inner: Span, outer: Span) -> Bool {
 data Use { name: Text, step: Text?, is_inverted: Bool, span: Span }
 
 fn Use.is_link(self) -> Bool { @name.starts_with("l") }
+
+fn Use.code(self) -> Text {
+  if @step is some(step) { "{@name}[{step}]" } else { @name }
+}
+
 fn Use.text(self) -> Text { "{@name} {@step else "-"} {@is_inverted}" }
 
 data Parts {
@@ -72,35 +77,67 @@ fn says(problem: Problem, words: Str) -> Bool {
   problem.notes.any(note => note is :help(text) and text.contains(words))
 }
 
+// Returns the part that a note gives up, if it names one.
+fn part_named_by(note: Note) -> Text? {
+  :help(text) = note else return none
+  (try text.strip_prefix("`")).cut('`').0
+}
+
+// Whether I'm told to replace all that's underlined.
+fn replaces(problem: Problem) -> Bool {
+  says(problem, "replace it") and problem.notes.all(note => part_named_by(note) is none)
+}
+
 // Whether I'm told that what's underlined is gone.
 fn removes(problem: Problem) -> Bool {
-  says(problem, "leave this transform out") or says(problem, "replace it")
+  says(problem, "leave this transform out") or replaces(problem)
+}
+
+fn links_in(world: World, note: Note) -> List<Use> {
+  :chain(_, code) = note else return []
+  parts_of(world, read_line("let x = {code}").value).transforms
 }
 
 // Returns the links in a problem's `chain:` lines.
 fn suggested(world: World, problem: Problem) -> List<Use> {
-  problem.notes
-    .filter_map(note => if note is :chain(_, code) { read_line("let x = {code}") } else { none })
-    .flat_map(chain => parts_of(world, chain.value).transforms)
+  problem.notes.flat_map(note => links_in(world, note))
 }
 
-// Does what a problem's notes say to do, and returns the transforms that that removes.
+// Does what a problem's notes say to do, and returns the transforms that go with the underline.
 fn Parts.follow(edit self, world: World, problem: Problem) -> List<Use> {
   is_removal = removes(problem) or problem.message.ends_with("needs a time step")
   removed = @transforms.filter(it => is_removal and is_within(it.span, problem.span))
   @transforms.retain(it => not removed.has(it))
+
+  // A chain takes the place of the part that was just named, or else goes beside the underline.
+  var replaced: Use? = none, beside = List<Use>()
+  for note in problem.notes {
+    if replaced.take() is some(part) {
+      @insert(links_in(world, note), part.span, part.is_inverted)
+    } else if part_named_by(note) is some(code) {
+      at = @transforms.find_where(it => it.code() == code and is_within(it.span, problem.span))
+        else panic("{code} isn't underlined")
+      part = @transforms.remove(at)
+      if note is :help(text) and text.ends_with("replace it") { replaced = part }
+    } else {
+      beside += links_in(world, note)
+    }
+  }
+
   if says(problem, "needs inverting") {
     for edit it in @transforms {
       if is_within(it.span, problem.span) { it.is_inverted = not it.is_inverted }
     }
   }
 
-  for link in suggested(world, problem) {
-    is_inverted = link.is_inverted != @is_inverted_at(problem.span)
-    @transforms.push(Use { ..link, is_inverted, span: problem.span })
-  }
-
+  @insert(beside, problem.span, @is_inverted_at(problem.span))
   removed
+}
+
+fn Parts.insert(edit self, links: [Use], span: Span, is_inverted: Bool) {
+  for link in links {
+    @transforms.push(Use { ..link, is_inverted: link.is_inverted != is_inverted, span })
+  }
 }
 
 fn measured(transforms: [Use]) -> List<Text> {
@@ -159,7 +196,7 @@ test "a transform that I'm told to replace has a chain in its place, and a diffe
 ) {
   Program { world, trials, .. } = any_program(seed)
   for Trial { written, verdict, .. } in trials {
-    for problem in verdict.problems.filter(it => says(it, "replace it")) {
+    for problem in verdict.problems.filter(replaces) {
       some(:chain(_, code)) = problem.notes.last_where(it => it is :chain(_, _))
         else panic("nothing replaces the transform in `{written.text}`")
       expect code != written.text[problem.span.start..problem.span.end]
@@ -201,6 +238,30 @@ test "a measured transform or a step of mine is only given up if it can't be use
       if mine.step is not none {
         expect new_steps.all(step => step == mine.step or step == value.step)
       }
+    }
+  }
+}
+
+fn label_of_code(world: World, code: Str) -> Label {
+  world.label_of(read_line("let x = {code}")) else panic("the model refuses {code}")
+}
+
+test "a part is only replaced if it's stale, and by links between its own frames" (seed: u32) {
+  Program { world, trials, .. } = any_program(seed)
+  for problem in trials.flat_map(trial => trial.verdict.problems) {
+    for i, note in problem.notes {
+      code = part_named_by(note) else continue
+      part = label_of_code(world, code)
+      if note is :help(text) and text.ends_with("so leave it out") {
+        declared = types_in(problem.message, "expected a ", ", but this is a ")?.0
+        expect part.from == part.to or declared is some(Label { step: none, .. })
+        continue
+      }
+
+      expect note == :help("`{code}` is only valid at {part.step else "?"}, so replace it")
+      :chain(_, links) = problem.notes[i + 1] else panic("nothing replaces {code}")
+      chain = label_of_code(world, links)
+      expect chain.from == part.from and chain.to == part.to and chain.step != part.step
     }
   }
 }

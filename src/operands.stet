@@ -1,11 +1,39 @@
 // A checked expression, with the code for it. Repairs are made by combining these, so repaired code
 // is typed by the same rules as any other.
 import ./chains { Chain }
-import ./frames { Frame, Tree }
-import ./types { Function, Operator, Time, Type }
+import ./frames { Frame, Hop, Tree }
+import ./types { Function, Operator, Time, Transform, Type }
 
 // From the loosest to the tightest.
 type Binding = pipeline | sum | product | atom
+
+// A transform's name, with any step that's written on it.
+pub data Part { code: Text, transform: Transform, is_link: Bool }
+
+// How a transform is written, so that a repair can replace one of its parts.
+pub type Makeup = part(Part) | group(Makeup) | inverse(Makeup) | pipeline(List<Makeup>)
+
+pub fn Makeup.has_part(self, is_wanted: fn(Part) -> Bool) -> Bool {
+  match self {
+    :part(part) => is_wanted(part)
+    :group(inner) | :inverse(inner) => inner.has_part(is_wanted)
+    :pipeline(stages) => stages.any(stage => stage.has_part(is_wanted))
+  }
+}
+
+// A pipeline is kept flat, so that a long one doesn't make a deep tree.
+fn Makeup.then(take self, take next: Makeup) -> Makeup {
+  var stages = @into_stages()
+  stages.append(next.into_stages())
+  :pipeline(stages)
+}
+
+fn Makeup.into_stages(take self) -> List<Makeup> {
+  match take self {
+    :pipeline(stages) => stages
+    other => [other]
+  }
+}
 
 pub type Operand {
   pub readonly type_of: Type,
@@ -18,13 +46,18 @@ pub type Operand {
 
   // For a pipeline, the frame that it starts from.
   pub readonly origin: Frame? = none,
+
+  // Only a transform has one.
+  pub readonly makeup: Makeup? = none,
 }
 
-pub fn atom(take type_of: Type, take code: Text) -> Operand { Operand { type_of, code } }
-
-pub fn link(take type_of: Type, take code: Text) -> Operand {
-  Operand { type_of, code, is_only_links: true }
+pub fn atom(take type_of: Type, take code: Text, is_link: Bool = false) -> Operand {
+  :transform(transform) = type_of else return Operand { type_of, code }
+  part = Part { code, transform, is_link }
+  Operand { type_of, code, is_only_links: is_link, makeup: :part(part) }
 }
+
+pub fn link(take type_of: Type, take code: Text) -> Operand { atom(type_of, code, is_link: true) }
 
 pub fn of_chain(tree: Tree, chain: Chain) -> Operand {
   Operand {
@@ -32,11 +65,23 @@ pub fn of_chain(tree: Tree, chain: Chain) -> Operand {
     code: chain.code(tree),
     binding: :pipeline,
     is_only_links: true,
+    makeup: :pipeline(chain.hops.map(hop => makeup_of_hop(tree, chain, hop))),
   }
 }
 
+fn makeup_of_hop(tree: Tree, chain: Chain, hop: Hop) -> Makeup {
+  if hop.is_inverse() {
+    return :inverse(makeup_of_hop(tree, chain, Hop { from: hop.to, to: hop.from }))
+  }
+
+  some(:transform(transform)) =
+    types.of_hop(tree, hop, chain.step) else panic("a link is a transform")
+  :part(Part { code: chain.link_code(tree, hop), transform, is_link: true })
+}
+
 pub fn Operand.grouped(take self) -> Operand {
-  Operand { ..self, code: "({@code})", binding: :atom }
+  makeup: Makeup? = if @makeup.take() is some(inner) { :group(inner) } else { none }
+  Operand { ..self, code: "({@code})", binding: :atom, makeup }
 }
 
 // Makes it valid at fewer steps than its code is, as a declared type may.
@@ -53,19 +98,22 @@ fn Operand.code_at_least(take self, binding: Binding) -> Text {
 pub fn Operand.apply(take self, tree: Tree, function: Function) -> Operand {
   type_of = types.apply(tree, function, @type_of)
   is_only_links = @is_only_links
+  makeup: Makeup? = if @makeup.take() is some(inner) { :inverse(inner) } else { none }
   code = if function is :negate { "-{@code_at_least(:atom)}" } else { "{function.name}({@code})" }
-  Operand { type_of, code, is_only_links }
+  Operand { type_of, code, is_only_links, makeup }
 }
 
 // Like `apply`, but takes off an `inverse` that's there instead of adding another.
 pub fn Operand.turned_around(take self, tree: Tree) -> Operand {
   if @binding is not :atom or not @code.starts_with("inverse(") { return @apply(tree, :inverse) }
   inner = @code.trim_prefix("inverse(").trim_suffix(")")
+  some(:inverse(makeup)) = @makeup.take() else panic("its code and its makeup agree")
   Operand {
     ..self,
     type_of: types.apply(tree, :inverse, @type_of),
     code: inner,
     binding: :pipeline,
+    makeup,
   }
 }
 
@@ -81,7 +129,13 @@ pub fn Operand.combine(take self, operator: Operator, take right: Operand) -> Op
   }
 
   origin: Frame? = if operator is :then { @origin else @type_of.start_frame() } else { none }
+  makeup: Makeup? = if @makeup.take() is some(first) and right.makeup.take() is some(next) {
+    first.then(next)
+  } else {
+    none
+  }
+
   var code = @code_at_least(left_needs)
   code.add(" {operator.symbol} {right.code_at_least(right_needs)}")
-  Operand { type_of, code, binding, is_only_links, origin }
+  Operand { type_of, code, binding, is_only_links, origin, makeup }
 }

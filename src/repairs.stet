@@ -1,7 +1,7 @@
 // Works out the conversions that would mend a mismatch.
 import ./chains
 import ./frames { Frame, Tree }
-import ./operands { Operand }
+import ./operands { Makeup, Operand, Part }
 import ./problems { Note }
 import ./types { Function, Operator, Step, Time, Transform, Type }
 
@@ -61,6 +61,11 @@ fn end_frame(value: Type) -> Frame {
   value.end_frame() else panic("a number has no frame to mismatch")
 }
 
+fn transform_of(value: Operand) -> Transform {
+  :transform(transform) = value.type_of else panic("the operands are of the right kinds")
+  transform
+}
+
 fn clash(a: Time, b: Time) -> Bool { a.overlap(b) is none }
 
 fn step_of(time: Time) -> Step {
@@ -100,15 +105,17 @@ pub fn Repair.operation(
   }
 }
 
+// Returns `left then right`, with any mismatch between them mended.
 fn Repair.pipeline(
   edit self,
   take left: Operand,
   take right: Operand,
   context: Context,
 ) -> Operand {
-  :transform(next) = right.type_of else panic("only a transform can follow `then`")
+  next = transform_of(right)
   from = end_frame(left.type_of)
   if clash(left.type_of.time(), next.time) { return @retime(left, right, next, context) }
+  if from == next.source { return left.combine(:then, right) }
 
   timed = context.at(next.time)
   if from == next.destination {
@@ -182,6 +189,12 @@ fn Repair.retime(
     return held.combine(:then, right.turned_around(@tree))
   }
 
+  wanted = Transform { ..next, time: left.type_of.time() }
+  if not is_there and @salvage(right, wanted, context) is some(renewed) {
+    joined = @pipeline(left, renewed, context)
+    return if is_held { @carry(joined, meant.destination, next.time, context) } else { joined }
+  }
+
   if from == meant.destination {
     @explain_already_in(from)
   } else {
@@ -193,6 +206,72 @@ fn Repair.retime(
   } else {
     @convert(left, meant.destination, context)
   }
+}
+
+// Returns whether a transform can be a part of one that's wanted. If that has no step, no moving
+// link can be crossed to get to it.
+fn Repair.can_serve(self, transform: Transform, wanted: Transform) -> Bool {
+  transform.time.covers(wanted.time) and @can_reach(transform.source, wanted)
+}
+
+fn Repair.can_reach(self, frame: Frame, wanted: Transform) -> Bool {
+  wanted.time is :at(_) or @tree.is_rigid(frame, wanted.source)
+}
+
+// Replaces just those parts of a transform that can't serve. Returns none if that would keep no
+// measurement.
+fn Repair.salvage(edit self, value: Operand, wanted: Transform, context: Context) -> Operand? {
+  makeup = value.makeup else panic("a transform has a makeup")
+  if not makeup.has_part(part => not part.is_link and @can_serve(part.transform, wanted)) {
+    return none
+  }
+
+  @renew(makeup, wanted, context.at(wanted.time))
+}
+
+// Returns none if every part is left out.
+fn Repair.renew(edit self, makeup: Makeup, wanted: Transform, context: Context) -> Operand? {
+  match makeup {
+    :part(part) => @renew_part(part, wanted, context)
+    :group(inner) => (try @renew(inner, wanted, context)).grouped()
+    :inverse(inner) => (try @renew(inner, wanted, context)).apply(@tree, :inverse)
+    :pipeline(stages) => {
+      var joined: Operand? = none
+      for stage in stages {
+        next = @renew(stage, wanted, context) else continue
+
+        // A part that was left out may have left a gap.
+        source = transform_of(next).source
+        joined = match take joined {
+          some(before) => @convert(before, source, context).combine(:then, next)
+          none => next
+        }
+      }
+
+      joined
+    }
+  }
+}
+
+fn Repair.renew_part(edit self, part: Part, wanted: Transform, context: Context) -> Operand? {
+  Part { code, transform, is_link } = part
+  if @can_serve(transform, wanted) { return operands.atom(:transform(transform), code, is_link) }
+
+  reason = match transform.time {
+    :at(step) => "is only valid at {step}"
+    :always => "is on the other side of a moving link"
+  }
+
+  has_chain = transform.source != transform.destination
+    and @can_reach(transform.source, wanted)
+    and @can_reach(transform.destination, wanted)
+  if not has_chain {
+    @explain("`{code}` {reason}, so leave it out")
+    return none
+  }
+
+  @explain("`{code}` {reason}, so replace it")
+  @chain(transform.source, transform.destination, context)
 }
 
 fn Repair.is_grounded(self, frame: Frame) -> Bool { @tree.is_rigid(frame, frames.root) }
@@ -287,21 +366,19 @@ pub fn Repair.declaration(
 
       converted
     }
-    (:transform(actual), :transform(wanted)) => @refit(value, actual, wanted, context)
+    (:transform(_), :transform(wanted)) => @refit(value, wanted, context)
     else => none
   }
 }
 
-fn Repair.refit(
-  edit self,
-  take value: Operand,
-  actual: Transform,
-  wanted: Transform,
-  context: Context,
-) -> Operand? {
-  // Extending it across a moving link would give it a step, which only matters if none is declared.
-  can_keep = actual.time.covers(wanted.time)
-    and (wanted.time is :at(_) or @tree.is_rigid(actual.source, wanted.source))
+fn Repair.refit(edit self, take value: Operand, wanted: Transform, context: Context) -> Operand? {
+  actual = transform_of(value)
+  can_keep = @can_serve(actual, wanted)
+  if not can_keep and @salvage(value, wanted, context) is some(renewed) {
+    if renewed.type_of.fits(:transform(wanted)) { return renewed }
+    return @refit(renewed, wanted, context)
+  }
+
   if can_keep and actual.source == wanted.destination and actual.destination == wanted.source {
     @explain(wrong_way)
     return value.turned_around(@tree)

@@ -315,7 +315,8 @@ test "usable parts are kept when there are frames to mend too" {
   fresh = "calib then car_to_road[t]"
   expect repaired("seen then ({stale})")
     == "seen then camera_mount then inverse(lidar_to_car) then ({fresh})"
-  expect repaired("hit then fix then ({stale})") == "hit then fix then inverse(({fresh}))"
+  expect repaired("(hit then fix) - sign then ({stale})")
+    == "((hit then fix) - sign) then inverse(({fresh}))"
   expect repaired("inverse(truck_gps) then ({stale})") == "({fresh}) then inverse(truck_gps)"
   expect repaired_line("let x: transform road -> lidar at t = {stale}")
     == "let x: transform road -> lidar at t = inverse({fresh})"
