@@ -301,3 +301,35 @@ test "each stale part gets a note, if there's a measured one to keep" with scena
     ])
   })
 }
+
+test "of two transforms that clash, the one at the declared step is kept" with scenarios {
+  with_tool(() => {
+    code = "let x: transform car -> truck at t = car_to_road[t-1] then inverse(truck_gps)"
+    expect check_measured(code) == problems([
+      "a.geo:1:38: error: time steps don't match: a transform car -> road at t-1 is followed by a transform road -> truck at t",
+      "  | let x: transform car -> truck at t = car_to_road[t-1] then inverse(truck_gps)",
+      "  |                                      ^^^^^^^^^^^^^^^^",
+      "  help: this transform is only valid at t-1, so replace it",
+      "  chain: car -> road, by car_to_road[t]",
+      "  repaired: let x: transform car -> truck at t = car_to_road[t] then inverse(truck_gps)",
+      "",
+      "Found 1 problem.",
+    ])
+  })
+}
+
+test "of two transforms that clash, the one at my point's step is kept" with scenarios {
+  with_tool(() => {
+    code = "let x = hit then (calib then old_gps then inverse(truck_gps))"
+    expect check_measured(code) == problems([
+      "a.geo:1:19: error: time steps don't match: a transform lidar -> road at t-1 is followed by a transform road -> truck at t",
+      "  | let x = hit then (calib then old_gps then inverse(truck_gps))",
+      "  |                   ^^^^^^^^^^^^^^^^^^",
+      "  help: `old_gps` is only valid at t-1, so replace it",
+      "  chain: car -> road, by car_to_road[t]",
+      "  repaired: let x = hit then (calib then car_to_road[t] then inverse(truck_gps))",
+      "",
+      "Found 1 problem.",
+    ])
+  })
+}

@@ -333,3 +333,43 @@ test "where no step is declared, only the parts that would bring one go" {
     "`survey` is on the other side of a moving link, so leave it out",
   ]
 }
+
+test "the step of what goes through two transforms is needed, or else the declared one" {
+  start = "let x: point in truck at t = "
+  both = "(old_gps then inverse(truck_gps))"
+  expect repaired_line("{start}bumper then {both}")
+    == "{start}bumper then (car_to_road[t] then inverse(truck_gps))"
+  expect repaired("hit then calib then inverse(truck_to_road[t-1] then inverse(gps))")
+    == "hit then calib then inverse(truck_to_road[t] then inverse(gps))"
+
+  // In these, no step is needed, or the second transform isn't at it.
+  line = each(
+    "{start}old_hit then calib then {both}",
+    "let x = {both}",
+    "let x: transform car -> truck at u = {both}",
+    "let x: direction in car at t = forward * length(forward then {both})",
+  )
+  expect help_for(line).first() == "this transform is only valid at t, so replace it"
+}
+
+test "the second transform is kept when the first has frames to mend too" {
+  gap = "let x: transform car -> truck at t = "
+  expect repaired_line("{gap}old_gps then truck_gps")
+    == "{gap}car_to_road[t] then inverse(truck_gps)"
+  expect help_for("{gap}old_gps then truck_gps") == [
+    "this transform is only valid at t-1, so replace it",
+    "the next transform leads the opposite way, so it needs inverting",
+  ]
+  expect repaired_line("{gap}inverse(truck_to_road[t-1]) then gps")
+    == "{gap}gps then inverse(truck_to_road[t])"
+
+  pose = "let x: transform lidar -> road at t = "
+  expect repaired_line("{pose}lidar_to_car then old_gps then gps") == "{pose}lidar_to_car then gps"
+}
+
+test "a stale first transform is left out if the second starts where it does" {
+  start = "let x: transform car -> road at t = "
+  line = "{start}{each("old_sway", "old_gps")} then gps"
+  expect repaired_line(line) == "{start}gps"
+  expect help_for(line) == ["this transform is only valid at t-1, so leave it out"]
+}
