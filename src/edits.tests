@@ -278,12 +278,14 @@ test "where only steps are wrong, each measured transform that can be used is ke
 
 // Returns the measured transforms in `line` that can be used for what `written` asks.
 fn usable_in(world: World, written: Line, line: Line) -> List<Text> {
+  vector = parts_of(world, written.value).rest.first().map(name => label_of_code(world, name))
+  needed = vector?.step else written.declared?.step
   measured(parts_of(world, line.value).transforms.filter(it => {
     label = world.label_of(read_line("let x = {it.name}")) else return false
 
     // A transform that's declared with no step can't cross a moving link to get to it.
     is_out_of_reach = written.declared is some(Label { sort: :transform, step: none, from, .. })
       and not world.is_rigid(from, label.from)
-    label.step is none and not is_out_of_reach
+    (label.step is none or label.step == needed) and not is_out_of_reach
   }))
 }
