@@ -2,7 +2,7 @@
 
 ## Open questions about the spec
 - **Where a transform is declared with no step, should a stepless measurement beyond a moving link be kept?** It isn't. In `let x: transform lidar -> camera = calib then gps then inverse(survey)`, with `survey` on the ground, `calib` is kept but `survey` goes, as it would if it stood alone. Keeping it would mean adding a step to the declaration.
-- **When two transforms clash, should the one at the declared step be kept?** It isn't. In `let x: transform car -> truck at t = car_to_road[t-1] then inverse(truck_gps)`, the later one gives way to the earlier, and then the result is replaced by links at t. That loses `truck_gps`, though it's at t. The alternative is to replace only what comes before it.
+- **Should a declared step beat one that a point picks up from a transform?** It doesn't, since that's a clash between a point and a transform, and not between two transforms. In `let x: point in road at t = sign then inverse(old_gps) then gps`, the point is at t-1 by the time it meets `gps`, so t-1 counts as the needed step. `gps` is replaced by the link at t-1, and the result is held until t. With the two transforms in parentheses, `old_gps` is replaced instead.
 - **Should the other operand count as expecting a frame?** It doesn't. So `sign - (sign then gps)`, with `sign` in road, gets two problems: `gps` is inverted, and the result is converted back. The alternative is to leave `gps` out, as happens if the line is declared in road.
 - **Should a step that's written on a fixed link guide a repair?** It doesn't, since the link holds at all times. If it's the line's only step, the repair guesses one and says so.
 
@@ -16,6 +16,7 @@
 7. Code that keeps these rules is accepted.
 8. If all the steps that my line writes or uses are the same one, I'm never told that its time steps don't match.
 9. A repair keeps all of my code but its transforms. If it leaves out, replaces, inverts or reorders one, it tells me. It only gives up a measured transform, or a step that I wrote, if that can't be used.
+10. A measured transform that my line names, with no step or at the needed one, is never replaced because of another's step. The needed step is that of the point or direction that goes through it, or else the declared one.
 
 ## Other rules
 - Steps with different names, or a named step and a numbered one, are never the same step.
@@ -35,6 +36,7 @@
 - A measured transform is any that isn't made of the tree's links alone, and one that a `let` names counts too. It can't be used if it's from another step than its value or its declared type, if the value is already in its destination and that's the frame that's expected, or if it would give a step to a transform that's declared with none. All that's underlined then goes, even a whole group in parentheses, unless the next line applies.
 - If a transform is from the wrong step, and has a measured part that can be used, only its stale parts are replaced, where they stand. Frames are mended, and any `hold` is added, after that. A link that an earlier repair put in is a part too.
 - A stale part is left out if links can't stand in for it: it leads from a frame to itself, or no step is declared and it's across or beyond a moving link. Fixed links then close the gap.
+- When two transforms clash, the second gives way, unless it's at the needed step. Then the first is underlined and repaired, and a note about the second calls it "the next transform". If the first is replaced whole, and its destination isn't on the way to a measured second, the links go straight to that one's source.
 - A transform that a repair leaves out still gives its step to the rest of the line.
 - There's no repair for a value of the wrong kind, or where only a transform from a frame to itself would do, since the language can't write that.
 - An expression may nest about 200 deep. Deeper is a syntax error. If a repaired line would be that deep, it isn't printed, and I'm told to split my line. It still counts as repaired for the lines below.

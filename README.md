@@ -27,6 +27,9 @@ can still be used, only the stale parts are replaced. So `hit then (calib then o
 `let both = calib then old_gps`, the repair of `hit then both` replaces all of `both`, and loses
 `calib`.
 
+When two transforms clash, and the second is at the step that's needed, the first is repaired. The
+needed step is that of the point or direction that goes through them both, or else the declared one.
+
 If a repair needs a step that its value lacks, it takes the nearest one that the value is combined
 with. It works outward from the value, an operator at a time, until the other operand has a step,
 which may be written there or belong to a name. If that operand has several, and comes later in the

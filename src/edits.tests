@@ -21,8 +21,9 @@ fn Use.text(self) -> Text { "{@name} {@step else "-"} {@is_inverted}" }
 
 data Parts {
   transforms: List<Use> = [],
-  inverted: List<Span> = [],  // the argument of each `inverse`
-  rest: List<Text> = [],      // all else but `then`, `hold` and parentheses, in postfix order
+  inverted: List<Span> = [],   // the argument of each `inverse`
+  followers: List<Span> = [],  // the operand after each `then`
+  rest: List<Text> = [],       // all else but `then`, `hold` and parentheses, in postfix order
 }
 
 fn parts_of(world: World, expression: Expression) -> Parts {
@@ -62,6 +63,7 @@ fn Parts.gather(edit self, world: World, expression: Expression) {
     :series(first, terms) => {
       @gather(world, first)
       for term in terms {
+        if term.operator is :then { @followers.push(term.operand.span) }
         @gather(world, term.operand)
         if term.operator is not :then { @rest.push(term.operator.name) }
       }
@@ -83,14 +85,28 @@ fn part_named_by(note: Note) -> Text? {
   (try text.strip_prefix("`")).cut('`').0
 }
 
-// Whether I'm told to replace all that's underlined.
-fn replaces(problem: Problem) -> Bool {
-  says(problem, "replace it") and problem.notes.all(note => part_named_by(note) is none)
+// Like `says`, but only of all that's underlined.
+fn says_of_whole(problem: Problem, words: Str) -> Bool {
+  problem.notes.any(
+    note => note is :help(text)
+      and text.contains(words)
+      and part_named_by(note) is none
+      and not text.contains("the next transform")
+  )
 }
 
+fn replaces(problem: Problem) -> Bool { says_of_whole(problem, "replace it") }
+
 // Whether I'm told that what's underlined is gone.
-fn removes(problem: Problem) -> Bool {
-  says(problem, "leave this transform out") or replaces(problem)
+fn removes(problem: Problem) -> Bool { says_of_whole(problem, "so leave ") or replaces(problem) }
+
+// If a problem underlines the first of two transforms, returns where the second is.
+fn Parts.second_in(self, problem: Problem) -> Span? {
+  if not problem.message.contains(" is followed by ") or @followers.has(problem.span) {
+    return none
+  }
+
+  @followers.first_where(it => it.start > problem.span.end)
 }
 
 fn links_in(world: World, note: Note) -> List<Use> {
@@ -108,6 +124,10 @@ fn Parts.follow(edit self, world: World, problem: Problem) -> List<Use> {
   is_removal = removes(problem) or problem.message.ends_with("needs a time step")
   removed = @transforms.filter(it => is_removal and is_within(it.span, problem.span))
   @transforms.retain(it => not removed.has(it))
+  mended = @second_in(problem) else problem.span
+  if says(problem, "leave the next transform out") or says(problem, "the next transform isn't on") {
+    @transforms.retain(it => not is_within(it.span, mended))
+  }
 
   // A chain takes the place of the part that was just named, or else goes beside the underline.
   var replaced: Use? = none, beside = List<Use>()
@@ -126,7 +146,7 @@ fn Parts.follow(edit self, world: World, problem: Problem) -> List<Use> {
 
   if says(problem, "needs inverting") {
     for edit it in @transforms {
-      if is_within(it.span, problem.span) { it.is_inverted = not it.is_inverted }
+      if is_within(it.span, mended) { it.is_inverted = not it.is_inverted }
     }
   }
 
@@ -197,6 +217,12 @@ test "a transform that I'm told to replace has a chain in its place, and a diffe
   Program { world, trials, .. } = any_program(seed)
   for Trial { written, verdict, .. } in trials {
     for problem in verdict.problems.filter(replaces) {
+      if parts_of(world, written.value).second_in(problem) is not none {
+        :chain(_, links) = problem.notes[1] else panic("nothing replaces the first transform")
+        expect links != written.text[problem.span.start..problem.span.end]
+        continue
+      }
+
       some(:chain(_, code)) = problem.notes.last_where(it => it is :chain(_, _))
         else panic("nothing replaces the transform in `{written.text}`")
       expect code != written.text[problem.span.start..problem.span.end]
@@ -227,6 +253,13 @@ test "a measured transform or a step of mine is only given up if it can't be use
 
       (value, mine) = types_in(problem.message, ": a ", " is followed by a ")
         else panic("only a pipeline or a declared type loses a transform")
+      if told.second_in(problem) is not none {
+        // The first of two transforms only gives way to the step of the second.
+        expect value.step is not none and mine.step is not none and value.step != mine.step
+        expect new_steps.all(step => step == mine.step)
+        continue
+      }
+
       to = frame_after(world, problem, value)
       used_at =
         step_between(world, problem, value, if to == mine.to { mine.from } else { mine.to }, to)

@@ -128,10 +128,16 @@ fn Inference.infer(edit self, expression: Expression, context: Context) -> Opera
 
         proof typing.stays_wrong(@scope, first_type, terms, i + 1, terms.size)
         around = @context_before(terms.get(i + 1), timed)
-        right = @infer(term.operand, around.at(left.type_of.time()))
-        start = if term.operator is :then { term.operand.span.start } else { span.start }
-        left =
-          @combine(term.operator, left, right, Span { start, end: term.operand.span.end }, around)
+        right = @infer(term.operand, around.after(left.type_of))
+        blamed = if term.operator is not :then {
+          Span { start: span.start, end: term.operand.span.end }
+        } else if around.blames_first(left.type_of, right.type_of) {
+          Span { start: span.start, end: terms.get(i - 1)?.operand.span.end else first.span.end }
+        } else {
+          term.operand.span
+        }
+
+        left = @combine(term.operator, left, right, blamed, around)
       }
 
       left

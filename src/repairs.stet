@@ -5,8 +5,6 @@ import ./operands { Makeup, Operand, Part }
 import ./problems { Note }
 import ./types { Function, Operator, Step, Time, Transform, Type }
 
-const wrong_way = "this transform leads the opposite way, so it needs inverting"
-
 // What the surrounding code expects, for when there's more than one possible repair.
 pub data Context {
   frame: Frame? = none,
@@ -15,11 +13,29 @@ pub data Context {
   is_step_declared: Bool = false,  // If so, nothing looks ahead for another.
   guess: Step,  // This is used if there's no `step`, and the repair then says so.
   declared_time: Time = :always,
+  // This is the step of the point or direction that goes through the transform being checked.
+  passing_time: Time = :always,
 }
 
 pub fn Context.at(self, time: Time) -> Context {
   :at(step) = time else return self
   Context { ..self, step, guess: step }
+}
+
+// Returns what's expected of the operand that follows one of this type.
+pub fn Context.after(self, left: Type) -> Context {
+  timed = @at(left.time())
+  if left is :vector(vector) and vector.time is :at(_) {
+    Context { ..timed, passing_time: vector.time }
+  } else {
+    timed
+  }
+}
+
+// Of two transforms that clash, the first is at fault if the second is at the step that's needed.
+pub fn Context.blames_first(self, left: Type, right: Type) -> Bool {
+  needed = if @passing_time is :at(_) { @passing_time } else { @declared_time }
+  left is :transform(first) and clash(first.time, right.time()) and right.time() == needed
 }
 
 // Takes a step that was found by looking ahead, in place of one from further out.
@@ -47,14 +63,23 @@ pub fn Context.inside_product(self, operator: Operator) -> Context {
 }
 
 // Makes one repair, and collects the notes that explain it.
-pub type Repair { tree: read Tree, pub readonly notes: List<Note> = [] }
+pub type Repair {
+  tree: read Tree,
+  pub readonly notes: List<Note> = [],
+  // What the notes call the transform that's being mended. "This" is the one that's underlined.
+  subject: Str = "this transform",
+}
 
 pub fn Repair.new(tree: Tree) -> Repair { Repair { tree } }
 
 fn Repair.explain(edit self, text: Str) { @notes.push(:help(text)) }
 
 fn Repair.explain_already_in(edit self, frame: Frame) {
-  @explain("it's already in {@tree.name(frame)}, so leave this transform out")
+  @explain("it's already in {@tree.name(frame)}, so leave {@subject} out")
+}
+
+fn Repair.explain_wrong_way(edit self) {
+  @explain("{@subject} leads the opposite way, so it needs inverting")
 }
 
 fn end_frame(value: Type) -> Frame {
@@ -114,6 +139,10 @@ fn Repair.pipeline(
 ) -> Operand {
   next = transform_of(right)
   from = end_frame(left.type_of)
+  if context.blames_first(left.type_of, right.type_of) {
+    return @retime_first(left, right, context)
+  }
+
   if clash(left.type_of.time(), next.time) { return @retime(left, right, next, context) }
   if from == next.source { return left.combine(:then, right) }
 
@@ -124,7 +153,7 @@ fn Repair.pipeline(
       return left
     }
 
-    @explain(wrong_way)
+    @explain_wrong_way()
     return left.combine(:then, right.turned_around(@tree))
   }
 
@@ -136,9 +165,7 @@ fn Repair.pipeline(
 
   passed = @tree.route(left.origin else from, from)
   if right.is_only_links and passed.any(hop => hop.from == next.destination) {
-    @explain(
-      "it has already been through {@tree.name(next.destination)}, so leave this transform out"
-    )
+    @explain("it has already been through {@tree.name(next.destination)}, so leave {@subject} out")
     return left
   }
 
@@ -146,11 +173,36 @@ fn Repair.pipeline(
   way_in = @tree.route(from, next.source).last()
   way_on = @tree.route(next.source, next.destination).first()
   if right.is_only_links and way_in?.from == way_on?.to {
-    @explain("this transform isn't on the way to {@tree.name(next.destination)}, so replace it")
+    @explain("{@subject} isn't on the way to {@tree.name(next.destination)}, so replace it")
     return @convert(left, next.destination, timed)
   }
 
   @convert(left, next.source, timed).combine(:then, right)
+}
+
+// Repairs a transform that's from another step than the one after it.
+fn Repair.retime_first(edit self, left: Operand, take right: Operand, context: Context) -> Operand {
+  wanted = Transform { ..transform_of(left), time: right.type_of.time() }
+  renewed = @salvage(left, wanted, context)
+    else @replace_first(transform_of(left), right, context)
+    else return right
+  @subject = "the next transform"
+  @pipeline(renewed, right, context)
+}
+
+// Returns links in place of a stale transform that comes before `right`, unless it needs none.
+fn Repair.replace_first(edit self, first: Transform, right: Operand, context: Context) -> Operand? {
+  next = transform_of(right)
+  is_backward = first.destination == next.destination and context.frame != next.destination
+  is_swapped = first.source == next.destination
+  is_on_the_way = @tree.route(first.source, next.source).any(hop => hop.to == first.destination)
+
+  // Otherwise, going to its own destination would be a detour, or would displace a measurement.
+  keeps_ends = is_backward or is_swapped or is_on_the_way or right.is_only_links
+  to = if keeps_ends { first.destination } else { next.source }
+  remedy = if to == first.source { "leave it out" } else { "replace it" }
+  @explain("this transform is only valid at {step_of(first.time)}, so {remedy}")
+  @chain(first.source, to, context.at(next.time))
 }
 
 // Repairs a transform that's from another step than what comes before it.
@@ -185,7 +237,7 @@ fn Repair.retime(
   if is_kept {
     held = @carry(left, meant.source, next.time, context)
     if not is_backward { return held.combine(:then, right) }
-    @explain(wrong_way)
+    @explain_wrong_way()
     return held.combine(:then, right.turned_around(@tree))
   }
 
@@ -380,7 +432,7 @@ fn Repair.refit(edit self, take value: Operand, wanted: Transform, context: Cont
   }
 
   if can_keep and actual.source == wanted.destination and actual.destination == wanted.source {
-    @explain(wrong_way)
+    @explain_wrong_way()
     return value.turned_around(@tree)
   }
 
