@@ -333,3 +333,28 @@ test "of two transforms that clash, the one at my point's step is kept" with sce
     ])
   })
 }
+
+test "a pose that's applied twice is left out, if the other operand is already there"
+    with scenarios {
+  with_tool(() => {
+    code = """
+      let x = sign - (post then gps)
+      let y = length((post then gps) - sign)
+      """
+    expect check_measured(code) == problems([
+      "a.geo:1:27: error: frames don't match: a point in road is followed by a transform car -> road at t",
+      "  | let x = sign - (post then gps)",
+      "  |                           ^^^",
+      "  help: it's already in road, so leave this transform out",
+      "  repaired: let x = sign - (post)",
+      "",
+      "a.geo:2:27: error: frames don't match: a point in road is followed by a transform car -> road at t",
+      "  | let y = length((post then gps) - sign)",
+      "  |                           ^^^",
+      "  help: it's already in road, so leave this transform out",
+      "  repaired: let y = length((post) - sign)",
+      "",
+      "Found 2 problems.",
+    ])
+  })
+}

@@ -373,3 +373,38 @@ test "a stale first transform is left out if the second starts where it does" {
   expect repaired_line(line) == "{start}gps"
   expect help_for(line) == ["this transform is only valid at t-1, so leave it out"]
 }
+
+test "the other operand decides between leaving a transform out and inverting it" {
+  shape = each(
+    "sign + @",
+    "@ - wind",
+    "dot(wind, @)",
+    "dot(@, wind)",
+    "cross(wind, @)",
+    "cross(@, wind)",
+    "sign + 2 * -unit(@)",
+    "sign + hold(@)",
+    "@ + @ + sign",
+    "sign + (@ + @)",
+    "sign + cross(@, @)",
+  )
+  expect repaired(shape.replace("@", "(wind then gps)")) == shape.replace("@", "(wind)")
+  expect repaired("forward + (wind then gps)") == "forward + (wind then inverse(gps))"
+  expect repaired("sign - (hit then fix then old_gps)") == "sign - (hit then fix)"
+}
+
+test "the other operand doesn't count if it has a problem, or if a frame is expected" {
+  line = each(
+    "let x = (wind then gps) + (hit then gps)",
+    "let x = (hit then gps) + (wind then gps)",
+    "let x = dot(ray then gps, (wind then gps))",
+    "let x: direction in car at t = wind + (wind then gps)",
+    "let x = wind + (wind then gps) then inverse(calib)",
+    "let x = wind + wind * length((wind then gps))",
+  )
+  expect repaired_line(line).contains("(wind then inverse(gps))")
+}
+
+test "the other operand doesn't choose the frame of arithmetic" {
+  expect repaired("(hit - bumper) + hit").contains("(hit then lidar_to_car) - bumper")
+}

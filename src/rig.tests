@@ -17,6 +17,7 @@ const declarations = """
   input bumper: point in car
   input forward: direction in car
   input sign: point in road
+  input wind: direction in road
   input fix: transform lidar -> road at t
   input calib: transform lidar -> car
   input gps: transform car -> road at t
