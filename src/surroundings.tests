@@ -3,7 +3,7 @@
 import ./checker { Checker }
 import ./problems { Note }
 import ./programs { Program, any_program }
-import ./world { Label, Line }
+import ./world { Label, Line, read_line }
 
 fn Line.code(self) -> Str { @text[@value.span.start..] }
 
@@ -65,5 +65,24 @@ test "a number is repaired in the same way wherever it's used, unless a step is 
     expect advice_on(checker, "let y: {declared} = (", code, ", 0, 0)") == alone
     expect advice_on(checker, "let y: {declared} = v1 * ", code, "") == alone
     expect advice_on(checker, "let y = ", code, " * v1 then l1") == alone
+  }
+}
+
+test "a sound operand decides about a transform just as a declared frame does" (seed: u32) {
+  Program { world, checker, trials } = any_program(seed)
+  lines = trials.map(trial => trial.repaired else trial.written).filter(it => it.declared is none)
+  directions = lines.filter(line => world.label_of(line)?.sort == :direction)
+  for i, line in lines {
+    some(Label { sort: :transform, to, .. }) = world.label_of(line) else continue
+    there = directions.last_where(it => world.label_of(it)?.to == to) else continue
+    code = "{there.name} then {line.name}"
+    for other in [there, directions[i % directions.size]] {
+      frame = world.label_of(other)?.to else panic("it's a direction")
+      declared = advice_on(checker, "let y: direction in f{frame} = ", code, "")
+      for shape in ["A + B", "B - A", "dot(A, B)", "cross(B, A)", "2 * -B + A"] {
+        (before, after) = shape.replace("A", "({other.code()})").cut('B')
+        expect advice_on(checker, "let y = {before}", code, after else "") == declared
+      }
+    }
   }
 }
