@@ -3,7 +3,6 @@
 ## Open questions about the spec
 - **Where a transform is declared with no step, should a stepless measurement beyond a moving link be kept?** It isn't. In `let x: transform lidar -> camera = calib then gps then inverse(survey)`, with `survey` on the ground, `calib` is kept but `survey` goes, as it would if it stood alone. Keeping it would mean adding a step to the declaration.
 - **Should a declared step beat one that a point picks up from a transform?** It doesn't, since that's a clash between a point and a transform, and not between two transforms. In `let x: point in road at t = sign then inverse(old_gps) then gps`, the point is at t-1 by the time it meets `gps`, so t-1 counts as the needed step. `gps` is replaced by the link at t-1, and the result is held until t. With the two transforms in parentheses, `old_gps` is replaced instead.
-- **Should the other operand count as expecting a frame?** It doesn't. So `sign - (sign then gps)`, with `sign` in road, gets two problems: `gps` is inverted, and the result is converted back. The alternative is to leave `gps` out, as happens if the line is declared in road.
 - **Should a step that's written on a fixed link guide a repair?** It doesn't, since the link holds at all times. If it's the line's only step, the repair guesses one and says so.
 
 ## Rules that must always hold
@@ -27,6 +26,7 @@
 - A line ends at LF, CR LF or a bare CR, and so does a comment.
 - After a syntax error, later lines are checked only for syntax.
 - The frame that's expected of a value is the source of the transform that follows it, or else the declared frame. It reaches into parentheses and arithmetic, and into `hold` if it's on the ground. It doesn't reach into `inverse`, `length` or `dot`, and a transform whose own frames don't meet expects none.
+- If no frame is expected, the other operand of `+`, `-`, `dot` or `cross` decides between leaving a transform out and inverting it, and nothing else. It reaches as far as an expected frame does. One that has a problem doesn't count, and the next one out is tried. In `a + b + c`, the other operand of `c` is all of `a + b`.
 - Arithmetic is repaired in the frame that the surrounding code expects, or else the one nearer the root, and at the declared step, or else the later one.
 - A transform from the wrong step is replaced by links at the value's step. `hold` is suggested instead if the declared type has the transform's step, or the pipeline returns to the vehicle that it started from. The ground isn't a vehicle, since later lines could use a value that's held there at any step. A measured transform is then kept, unless it leads from a vehicle to the ground, since the value has to get there at its old step.
 - Inside `hold`, `length` or `dot`, a declared step never calls for a `hold`, or chooses between two steps.

@@ -30,6 +30,10 @@ can still be used, only the stale parts are replaced. So `hit then (calib then o
 When two transforms clash, and the second is at the step that's needed, the first is repaired. The
 needed step is that of the point or direction that goes through them both, or else the declared one.
 
+If a value is already in a transform's destination, the transform is left out if that frame is
+expected, and inverted if not. Where nothing else expects a frame, the other operand of `+`, `-`,
+`dot` or `cross` decides, provided that it has no problem of its own.
+
 If a repair needs a step that its value lacks, it takes the nearest one that the value is combined
 with. It works outward from the value, an operator at a time, until the other operand has a step,
 which may be written there or belong to a name. If that operand has several, and comes later in the

@@ -99,6 +99,7 @@ fn Inference.infer(edit self, expression: Expression, context: Context) -> Opera
   claim if fails Stop.inherited { @scope.has_refusal() }
 
   span = expression.span
+  earlier_problems = @repaired.size
   match expression.form {
     :number(text) => operands.atom(:number, text)
     :name(name, step) => @look_up(name, step, context)
@@ -110,15 +111,17 @@ fn Inference.infer(edit self, expression: Expression, context: Context) -> Opera
     :call(function, argument) => @call(function, argument, span, context)
     :product(operator, first, second) => {
       timed = context.inside_product(operator).near(@first_step(first) else @first_step(second))
-      left = @infer(first, timed)
-      right = @infer(second, timed.at(left.type_of.time()))
+      left = @infer(first, timed.beside(@sound_type(second)?.end_frame()))
+      other = if @repaired.size == earlier_problems { left.type_of.end_frame() } else { none }
+      right = @infer(second, timed.at(left.type_of.time()).beside(other))
       @combine(operator, left, right, span, timed)
     }
     :series(first, terms) => {
       timed = context.near(@first_step(expression))
       spec first_type = typing.type_of(@scope, first)
       proof typing.stays_wrong(@scope, first_type, terms, 0, terms.size)
-      var left = @infer(first, @context_before(terms.first(), timed))
+      var ahead = @next_sound_term(terms, 0)
+      var left = @infer(first, @context_before(terms.first(), timed).beside(ahead?.frame))
       for i, term in terms {
         invariant @reports(
           old self,
@@ -128,7 +131,15 @@ fn Inference.infer(edit self, expression: Expression, context: Context) -> Opera
 
         proof typing.stays_wrong(@scope, first_type, terms, i + 1, terms.size)
         around = @context_before(terms.get(i + 1), timed)
-        right = @infer(term.operand, around.after(left.type_of))
+        other: Frame? = if term.operator is :add | :subtract
+            and @repaired.size == earlier_problems {
+          left.type_of.end_frame()
+        } else {
+          if ahead is some(sound) and sound.index <= i { ahead = @next_sound_term(terms, i + 1) }
+          ahead?.frame
+        }
+
+        right = @infer(term.operand, around.after(left.type_of).beside(other))
         blamed = if term.operator is not :then {
           Span { start: span.start, end: term.operand.span.end }
         } else if around.blames_first(left.type_of, right.type_of) {
@@ -148,7 +159,7 @@ fn Inference.infer(edit self, expression: Expression, context: Context) -> Opera
 // In a pipeline, what comes before a transform is expected in that transform's source.
 fn Inference.context_before(self, next: read Term?, outer: Context) -> Context {
   if next is some(term) and term.operator is :then {
-    Context { ..outer, frame: @ends_of(term.operand)?.0 }
+    Context { ..outer, frame: @ends_of(term.operand)?.0, other_frame: none }
   } else {
     outer
   }
@@ -172,6 +183,66 @@ fn Inference.ends_of(self, expression: Expression) -> (Frame, Frame)? {
       ends
     }
     else => none
+  }
+}
+
+data SoundTerm { index: Int, frame: Frame? }
+
+// Looks ahead in a sum for a term with no problem. It's the other operand of all that comes before.
+fn Inference.next_sound_term(self, terms: [Term], start: Int) -> SoundTerm? {
+  for index in start..terms.size {
+    if terms[index].operator is not :add | :subtract { return none }
+    if @sound_type(terms[index].operand) is some(type_of) {
+      return SoundTerm { index, frame: type_of.end_frame() }
+    }
+  }
+
+  none
+}
+
+// Looks ahead for an expression's type. One that has a problem has none.
+fn Inference.sound_type(self, expression: Expression) -> Type? {
+  claim result == typing.type_of(@scope, expression)
+
+  match expression.form {
+    :number(_) => :number
+    :name(name, written) => @type_of_name(name, written) catch _ { none }
+    :group(inner) => @sound_type(inner)
+    :coordinates(_) => none
+    :call(function, inner) => types.apply(@scope.tree, function, try @sound_type(inner)) catch _ {
+      return none
+    }
+    :product(operator, first, second) => types.combine(
+      operator,
+      try @sound_type(first),
+      try @sound_type(second),
+    ) catch _ {
+      return none
+    }
+    :series(first, terms) => {
+      spec first_type = typing.type_of(@scope, first)
+      proof typing.stays_wrong(@scope, first_type, terms, 0, terms.size)
+      var left = try @sound_type(first)
+      for i, term in terms {
+        invariant typing.type_of_series(@scope, first_type, terms, i) == left
+
+        proof typing.stays_wrong(@scope, first_type, terms, i + 1, terms.size)
+        left = types.combine(term.operator, left, try @sound_type(term.operand)) catch _ {
+          return none
+        }
+      }
+
+      left
+    }
+  }
+}
+
+fn Inference.type_of_name(self, name: Name, written: WrittenStep?) -> Type? {
+  match (@scope.value(name), written) {
+    (:typed(value), none) => value
+    (:typed(_), some(_)) => none
+    (:link(hop), none) => types.of_hop(@scope.tree, hop, none)
+    (:link(hop), some(given)) => types.of_hop(@scope.tree, hop, @scope.step(given))
   }
 }
 

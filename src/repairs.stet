@@ -8,6 +8,8 @@ import ./types { Function, Operator, Step, Time, Transform, Type }
 // What the surrounding code expects, for when there's more than one possible repair.
 pub data Context {
   frame: Frame? = none,
+  // This is the other operand's frame. It only decides whether a transform is left out or inverted.
+  other_frame: Frame? = none,
   // This is for crossing a moving link with a value that has no step of its own.
   step: Step? = none,
   is_step_declared: Bool = false,  // If so, nothing looks ahead for another.
@@ -32,6 +34,14 @@ pub fn Context.after(self, left: Type) -> Context {
   }
 }
 
+// Takes the other operand's frame, in place of one from further out.
+pub fn Context.beside(take self, frame: Frame?) -> Context {
+  Context { ..self, other_frame: frame else @other_frame }
+}
+
+// Returns whether a value that's already in this frame should stay there.
+fn Context.expects(self, frame: Frame) -> Bool { (@frame else @other_frame) == frame }
+
 // Of two transforms that clash, the first is at fault if the second is at the step that's needed.
 pub fn Context.blames_first(self, left: Type, right: Type) -> Bool {
   needed = if @passing_time is :at(_) { @passing_time } else { @declared_time }
@@ -50,11 +60,16 @@ pub fn Context.inside(self, tree: Tree, function: Function) -> Context {
     :inverse => Context { ..self, frame: none }
     // These have a result with no step, so their argument may be from any.
     :length => Context { guess: @guess }
-    :hold => {
-      is_grounded = @frame is some(frame) and tree.is_rigid(frame, frames.root)
-      Context { frame: if is_grounded { @frame } else { none }, guess: @guess }
+    :hold => Context {
+      frame: if_grounded(tree, @frame),
+      other_frame: if_grounded(tree, @other_frame),
+      guess: @guess,
     }
   }
+}
+
+fn if_grounded(tree: Tree, frame: Frame?) -> Frame? {
+  if tree.is_rigid(try frame, frames.root) { frame } else { none }
 }
 
 // Returns what's expected of the operands of `dot` or `cross`.
@@ -148,7 +163,7 @@ fn Repair.pipeline(
 
   timed = context.at(next.time)
   if from == next.destination {
-    if context.frame == from {
+    if context.expects(from) {
       @explain_already_in(from)
       return left
     }
@@ -193,7 +208,7 @@ fn Repair.retime_first(edit self, left: Operand, take right: Operand, context: C
 // Returns links in place of a stale transform that comes before `right`, unless it needs none.
 fn Repair.replace_first(edit self, first: Transform, right: Operand, context: Context) -> Operand? {
   next = transform_of(right)
-  is_backward = first.destination == next.destination and context.frame != next.destination
+  is_backward = first.destination == next.destination and not context.expects(next.destination)
   is_swapped = first.source == next.destination
   is_on_the_way = @tree.route(first.source, next.source).any(hop => hop.to == first.destination)
 
@@ -215,7 +230,7 @@ fn Repair.retime(
 ) -> Operand {
   from = end_frame(left.type_of)
   is_past = from == next.destination and from != next.source
-  is_there = is_past and context.frame == from
+  is_there = is_past and context.expects(from)
   is_backward = is_past and not is_there
   meant = if is_backward { next.inverse() } else { next }
 
