@@ -358,3 +358,19 @@ test "a pose that's applied twice is left out, if the other operand is already t
     ])
   })
 }
+
+test "a guess takes the step that I wrote on a fixed link" with scenarios {
+  with_tool(() => {
+    code = "let x = lidar_to_car[t-1] then car_to_road"
+    expect check_measured(code) == problems([
+      "a.geo:1:32: error: `car_to_road` is a moving link, so it needs a time step",
+      "  | let x = lidar_to_car[t-1] then car_to_road",
+      "  |                                ^^^^^^^^^^^",
+      "  chain: car -> road, by car_to_road[t-1]",
+      "  assumes: step t-1 is the one that's meant",
+      "  repaired: let x = lidar_to_car[t-1] then car_to_road[t-1]",
+      "",
+      "Found 1 problem.",
+    ])
+  })
+}

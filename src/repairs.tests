@@ -93,9 +93,15 @@ test "a step still counts if the repair leaves its transform out" {
   expect repaired_line("let x: point in road = {stray}") == "let x: point in road at u = {mended}"
 }
 
-test "a fixed link gives no step, even if it's written with one" {
+test "a step that's written on a fixed link is only a guess, and any other step comes first" {
   expect repaired("inverse(car_to_road) then inverse(lidar_to_car[u])")
-    == "inverse(car_to_road[t]) then inverse(lidar_to_car[u]) # step t is the one that's meant"
+    == "inverse(car_to_road[u]) then inverse(lidar_to_car[u]) # step u is the one that's meant"
+  expect repaired("hit then lidar_to_car[u] then car_to_road")
+    == "hit then lidar_to_car[u] then car_to_road[t]"
+
+  start = "let x: point in mast at 3 = hold(bumper"
+  expect repaired_line("{start}) then inverse(mast_to_road[u])")
+    == "{start} then car_to_road[3]) then inverse(mast_to_road[u]) # step 3 is the one that's meant"
 }
 
 test "a step inside `hold`, `length` or `dot` counts there and nowhere else" {
