@@ -157,3 +157,16 @@ test "each `hold` that a repair puts in is stated, with its frame and both steps
     expect unstated.size == written.text.count("hold(")
   }
 }
+
+test "if only fixed links have steps, the first one in the line is the guess" (seed: u32) {
+  Program { world, trials, .. } = any_program(seed)
+  for Trial { written, verdict, .. } in trials {
+    if world.stretches(written).any(stretch => not stretch.steps.is_empty()) { continue }
+    rest = written.text.cut('[').1 else continue
+    for note in verdict.problems.flat_map(problem => problem.notes) {
+      if note is :assumption(text) {
+        expect text == "step {rest.cut(']').0} is the one that's meant"
+      }
+    }
+  }
+}
