@@ -3,7 +3,6 @@
 ## Open questions about the spec
 - **Where a transform is declared with no step, should a stepless measurement beyond a moving link be kept?** It isn't. In `let x: transform lidar -> camera = calib then gps then inverse(survey)`, with `survey` on the ground, `calib` is kept but `survey` goes, as it would if it stood alone. Keeping it would mean adding a step to the declaration.
 - **Should a declared step beat one that a point picks up from a transform?** It doesn't, since that's a clash between a point and a transform, and not between two transforms. In `let x: point in road at t = sign then inverse(old_gps) then gps`, the point is at t-1 by the time it meets `gps`, so t-1 counts as the needed step. `gps` is replaced by the link at t-1, and the result is held until t. With the two transforms in parentheses, `old_gps` is replaced instead.
-- **Should a step that's written on a fixed link guide a repair?** It doesn't, since the link holds at all times. If it's the line's only step, the repair guesses one and says so.
 
 ## Rules that must always hold
 1. Transforms compose only when the first one's destination is the second one's source, and a point or a direction only goes through a transform that starts from its frame.
@@ -31,7 +30,7 @@
 - A transform from the wrong step is replaced by links at the value's step. `hold` is suggested instead if the declared type has the transform's step, or the pipeline returns to the vehicle that it started from. The ground isn't a vehicle, since later lines could use a value that's held there at any step. A measured transform is then kept, unless it leads from a vehicle to the ground, since the value has to get there at its old step.
 - Inside `hold`, `length` or `dot`, a declared step never calls for a `hold`, or chooses between two steps.
 - A value that a repair holds counts as being at its new step for the rest of the line, though `hold` itself would allow any.
-- If a repair needs a step and nothing gives one, it assumes the last one declared, or else 0. Inside `hold`, `length` or `dot`, it first tries a step from outside the call, if one comes earlier or is in the declared type. That's still a guess.
+- If a repair needs a step and nothing gives one, it assumes the first one that the line writes on a fixed link, even inside a call, or else the last one declared, or else 0. Inside `hold`, `length` or `dot`, it first tries a step from outside the call, if one comes earlier or is in the declared type. That's still a guess.
 - A guess is stated at the problem that makes it. Later repairs in the line may take that step without stating it again.
 - A measured transform is any that isn't made of the tree's links alone, and one that a `let` names counts too. It can't be used if it's from another step than its value or its declared type, if the value is already in its destination and that's the frame that's expected, or if it would give a step to a transform that's declared with none. All that's underlined then goes, even a whole group in parentheses, unless the next line applies.
 - If a transform is from the wrong step, and has a measured part that can be used, only its stale parts are replaced, where they stand. Frames are mended, and any `hold` is added, after that. A link that an earlier repair put in is a part too.

@@ -41,7 +41,8 @@ line, the first counts. If it comes earlier, the step that it has once it's repa
 - A step in the declared type comes first, unless an earlier operand has one, or the operand that the
   value doesn't match does.
 - The search goes neither into nor out of `hold`, `length` or `dot`.
-- If it finds nothing, the repair guesses a step, and says so in an `assumes:` line.
+- If it finds nothing, the repair guesses a step, and says so in an `assumes:` line. A step on a
+  fixed link is only ever a guess. The line's first is tried before the last declared step, or 0.
 
 ## The language
 

@@ -40,7 +40,7 @@ pub fn Inference.define(edit self, declared: Type?, value: Expression) -> Defini
 
   claim if fails Stop.inherited { @scope.has_refusal() }
 
-  guess = Context { guess: @scope.latest_step }
+  guess = Context { guess: @first_fixed_step(value) else @scope.latest_step }
   wanted = declared else {
     operand = @infer(value, guess)
     return Definition { type_of: operand.type_of, code: operand.code }
@@ -261,6 +261,21 @@ fn Inference.first_step(self, expression: Expression) -> Step? {
       }
 
       none
+    }
+  }
+}
+
+// Looks ahead for the first step that's written on a fixed link, anywhere in an expression.
+fn Inference.first_fixed_step(self, expression: Expression) -> Step? {
+  match expression.form {
+    :number(_) => none
+    :name(name, written) => @scope.step_on_fixed_link(name, try written)
+    :group(inner) | :call(_, inner) => @first_fixed_step(inner)
+    :coordinates(parts) => parts.filter_map(part => @first_fixed_step(part)).first()
+    :product(_, first, second) => @first_fixed_step(first) else @first_fixed_step(second)
+    :series(first, terms) => {
+      if @first_fixed_step(first) is some(step) { return step }
+      terms.filter_map(term => @first_fixed_step(term.operand)).first()
     }
   }
 }

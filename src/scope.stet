@@ -128,6 +128,13 @@ pub fn Scope.step_of(self, name: Name, written: WrittenStep?) -> Step? {
   }
 }
 
+// Returns the step that's written on a name, if it's a fixed link's. A mistake gives none.
+pub fn Scope.step_on_fixed_link(self, name: Name, written: WrittenStep) -> Step? {
+  some(:value(:link(hop))) = @meanings.get(name.text) else return none
+  if @tree.link(hop).motion is :moving { return none }
+  @step(written) catch _ { return none }
+}
+
 pub fn Scope.step(self, written: WrittenStep) -> Step {
   base = written.base else return Step { base: none, offset: written.offset }
   if @meanings.get(base.text) is not some(:step) { fail @misuse(base, :step) }

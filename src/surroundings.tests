@@ -26,7 +26,10 @@ test "it makes no difference whether the next transform is named or written out"
   for i, trial in trials {
     code = trial.written.code()
     next = transforms[i % transforms.size]
-    expect advice_on(checker, "let y = ", code, " then ({next.code()})")
+
+    // A step that's written on a fixed link guides a guess, and a name doesn't keep it.
+    written_out = world.without_fixed_steps(next.code())
+    expect advice_on(checker, "let y = ", code, " then ({written_out})")
       == advice_on(checker, "let y = ", code, " then {next.name}")
   }
 }

@@ -230,6 +230,15 @@ pub fn World.declarations(self) -> List<Text> {
   lines
 }
 
+pub fn World.without_fixed_steps(self, take code: Text) -> Text {
+  for i, mount in @mounts {
+    if mount.moves { continue }
+    for step in @steps { code = code.replace("l{i}[{step}]", "l{i}") }
+  }
+
+  code
+}
+
 const literals: List<Text> = ["2", "0.5", "1e3", "2.5E+1", "7e-2"]
 
 // Writes an expression with no regard for frames or steps. It's nearly always of the sort asked
