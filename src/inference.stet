@@ -111,7 +111,8 @@ fn Inference.infer(edit self, expression: Expression, context: Context) -> Opera
     :call(function, argument) => @call(function, argument, span, context)
     :product(operator, first, second) => {
       timed = context.inside_product(operator).near(@first_step(first) else @first_step(second))
-      left = @infer(first, timed.beside(@sound_type(second)?.end_frame()))
+      ahead = if @may_need_other(first, span) { @sound_type(second) } else { none }
+      left = @infer(first, timed.beside(ahead?.end_frame()))
       other = if @repaired.size == earlier_problems { left.type_of.end_frame() } else { none }
       right = @infer(second, timed.at(left.type_of.time()).beside(other))
       @combine(operator, left, right, span, timed)
@@ -120,8 +121,10 @@ fn Inference.infer(edit self, expression: Expression, context: Context) -> Opera
       timed = context.near(@first_step(expression))
       spec first_type = typing.type_of(@scope, first)
       proof typing.stays_wrong(@scope, first_type, terms, 0, terms.size)
-      var ahead = @next_sound_term(terms, 0)
-      var left = @infer(first, @context_before(terms.first(), timed).beside(ahead?.frame))
+      is_sum = terms.first()?.operator is some(:add | :subtract)
+      var ahead = SoundTerm {}
+      if is_sum and @may_need_other(first, span) { ahead = @next_sound_term(terms, 0) }
+      var left = @infer(first, @context_before(terms.first(), timed).beside(ahead.frame))
       for i, term in terms {
         invariant @reports(
           old self,
@@ -131,14 +134,12 @@ fn Inference.infer(edit self, expression: Expression, context: Context) -> Opera
 
         proof typing.stays_wrong(@scope, first_type, terms, i + 1, terms.size)
         around = @context_before(terms.get(i + 1), timed)
-        other: Frame? = if term.operator is :add | :subtract
-            and @repaired.size == earlier_problems {
-          left.type_of.end_frame()
-        } else {
-          if ahead is some(sound) and sound.index <= i { ahead = @next_sound_term(terms, i + 1) }
-          ahead?.frame
+        is_left_sound = @repaired.size == earlier_problems
+        if is_sum and not is_left_sound and ahead.index <= i {
+          ahead = @next_sound_term(terms, i + 1)
         }
 
+        other = if is_sum and is_left_sound { left.type_of.end_frame() } else { ahead.frame }
         right = @infer(term.operand, around.after(left.type_of).beside(other))
         blamed = if term.operator is not :then {
           Span { start: span.start, end: term.operand.span.end }
@@ -186,18 +187,25 @@ fn Inference.ends_of(self, expression: Expression) -> (Frame, Frame)? {
   }
 }
 
-data SoundTerm { index: Int, frame: Frame? }
+// A first operand with no problem has no use for the other's frame. Only the shorter side is looked
+// at, so that code that passes isn't walked again for each level of its nesting.
+fn Inference.may_need_other(self, first: Expression, whole: Span) -> Bool {
+  is_longer = first.span.end - first.span.start > whole.end - first.span.end
+  is_longer or @sound_type(first) is none
+}
+
+// `index` is how far the search has got, and there's no frame if it has found nothing.
+data SoundTerm { index: Int = 0, frame: Frame? = none }
 
 // Looks ahead in a sum for a term with no problem. It's the other operand of all that comes before.
-fn Inference.next_sound_term(self, terms: [Term], start: Int) -> SoundTerm? {
+fn Inference.next_sound_term(self, terms: [Term], start: Int) -> SoundTerm {
   for index in start..terms.size {
-    if terms[index].operator is not :add | :subtract { return none }
     if @sound_type(terms[index].operand) is some(type_of) {
       return SoundTerm { index, frame: type_of.end_frame() }
     }
   }
 
-  none
+  SoundTerm { index: terms.size }
 }
 
 // Looks ahead for an expression's type. One that has a problem has none.

@@ -391,6 +391,7 @@ test "the other operand decides between leaving a transform out and inverting it
     "sign + 2 * -unit(@)",
     "sign + hold(@)",
     "@ + @ + sign",
+    "wind + @ + @ + sign",
     "sign + (@ + @)",
     "sign + cross(@, @)",
   )
