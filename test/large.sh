@@ -39,6 +39,18 @@ expect_summary '1 Found 1 problem.'
 expect_summary '1 Found 50,000 problems.'
 [ "$(grep -c 'by car_to_road\[7\]$' out)" = 50000 ]
 
+# Each stale part of a long transform is replaced, and the measured one is kept.
+{
+  cat rig
+  echo 'input calib: transform lidar -> car'
+  printf 'let far = hit then (calib'
+  seq 25000 | sed 's/.*/ then car_to_road[7] then inverse(car_to_road[7])/' | tr -d '\n'
+  echo ')'
+} > in
+expect_summary '1 Found 1 problem.'
+[ "$(grep -c 'by car_to_road\[t\]$' out)" = 50000 ]
+grep -q '^  repaired: let far = hit then (calib then car_to_road\[t\] then ' out
+
 {
   echo 'frame f0'
   seq 100000 | awk '{ print "frame f" $1 " in f" ($1 - 1) " moving" }'
