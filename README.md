@@ -110,13 +110,18 @@ of expression, named and numbered steps, and earlier `let`s. On those:
 - Each repaired line is checked again, and is run on coordinates to see that it gives the right place.
 - A repaired line is the written one with just the changes that its notes list. It only gives up a
   measured transform or a written step for a reason in NOTES.md.
+- In a transform whose frames meet, each measured part with no step, or at the needed one, is kept,
+  unless no step is declared and it's beyond a moving link. Keeping it while frames are mended too is
+  only tested on examples.
 - Each `hold` that a repair puts in is stated, with its frame and both steps. So is each guessed
   step, even in a line whose steps clash. A line about one moment is repaired at that moment.
-- A value's repair is the same whether the transform after it is named or written out. A number's is
-  the same wherever it's used, but for a guessed step.
+- A value's repair is the same whether the transform after it is named or written out, and a number's
+  is the same wherever it's used, but for a guessed step.
+- The other operand decides between leaving a transform out and inverting it as a declared frame does.
+- If only fixed links have steps, the first of those is the guess.
 - Each chain goes the shortest way, and each problem and note is printed, whatever the line endings.
 
-Which frame or step a repair prefers, when several would do, is only tested on examples. So is
+Beyond that, which frame or step a repair prefers is only tested on examples. So is
 whether a transform is left out or inverted, when the value is already in its destination.
 
 Checked at run time: every repair is typed by the same rules as your own code before it's printed,
