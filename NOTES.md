@@ -34,7 +34,7 @@
 - A guess is stated at the problem that makes it. Later repairs in the line may take that step without stating it again.
 - A measured transform is any that isn't made of the tree's links alone, and one that a `let` names counts too. It can't be used if it's from another step than its value or its declared type, if the value is already in its destination and that's the frame that's expected, or if it would give a step to a transform that's declared with none. All that's underlined then goes, even a whole group in parentheses, unless the next line applies.
 - If a transform is from the wrong step, and has a measured part that can be used, only its stale parts are replaced, where they stand. Frames are mended, and any `hold` is added, after that. A link that an earlier repair put in is a part too.
-- A stale part is left out if links can't stand in for it: it leads from a frame to itself, or no step is declared and it's across or beyond a moving link. Fixed links then close the gap.
+- Where no step is declared, a part is replaced by just those of its links that are fixed to the declared frames. A part is left out if it has none, or if it's stale and leads from a frame to itself.
 - When two transforms clash, the second gives way, unless it's at the needed step. Then the first is underlined and repaired, and a note about the second calls it "the next transform". If the first is replaced whole, and its destination isn't on the way to a measured second, the links go straight to that one's source.
 - A transform that a repair leaves out still gives its step to the rest of the line.
 - There's no repair for a value of the wrong kind, or where only a transform from a frame to itself would do, since the language can't write that.

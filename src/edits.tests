@@ -279,22 +279,28 @@ fn label_of_code(world: World, code: Str) -> Label {
   world.label_of(read_line("let x = {code}")) else panic("the model refuses {code}")
 }
 
-test "a part is only replaced if it's stale, and by links between its own frames" (seed: u32) {
+test "a part is only replaced if it's stale, and by the links on its own way" (seed: u32) {
   Program { world, trials, .. } = any_program(seed)
   for problem in trials.flat_map(trial => trial.verdict.problems) {
     for i, note in problem.notes {
       code = part_named_by(note) else continue
       part = label_of_code(world, code)
-      if note is :help(text) and text.ends_with("so leave it out") {
-        declared = types_in(problem.message, "expected a ", ", but this is a ")?.0
-        expect part.from == part.to or declared is some(Label { step: none, .. })
+      var way = world.way(part.from, part.to)
+      declared = types_in(problem.message, "expected a ", ", but this is a ")?.0
+      if declared is some(Label { step: none, from, .. }) {
+        way.retain(frame => world.is_rigid(frame, from))
+      }
+
+      if way.size < 2 {
+        expect note is :help(text) and text.ends_with("so leave it out")
+        expect part.step is not none or way.is_empty()
         continue
       }
 
       expect note == :help("`{code}` is only valid at {part.step else "?"}, so replace it")
       :chain(_, links) = problem.notes[i + 1] else panic("nothing replaces {code}")
       chain = label_of_code(world, links)
-      expect chain.from == part.from and chain.to == part.to and chain.step != part.step
+      expect world.way(chain.from, chain.to) == way and chain.step != part.step
     }
   }
 }

@@ -306,11 +306,8 @@ fn Repair.renew(edit self, makeup: Makeup, wanted: Transform, context: Context) 
       var joined: Operand? = none
       for stage in stages {
         next = @renew(stage, wanted, context) else continue
-
-        // A part that was left out may have left a gap.
-        source = transform_of(next).source
         joined = match take joined {
-          some(before) => @convert(before, source, context).combine(:then, next)
+          some(before) => before.combine(:then, next)
           none => next
         }
       }
@@ -329,16 +326,12 @@ fn Repair.renew_part(edit self, part: Part, wanted: Transform, context: Context)
     :always => "is on the other side of a moving link"
   }
 
-  has_chain = transform.source != transform.destination
-    and @can_reach(transform.source, wanted)
-    and @can_reach(transform.destination, wanted)
-  if not has_chain {
-    @explain("`{code}` {reason}, so leave it out")
-    return none
-  }
-
-  @explain("`{code}` {reason}, so replace it")
-  @chain(transform.source, transform.destination, context)
+  // Links stand in for as much of its route as can be reached.
+  hops = @tree.route(transform.source, transform.destination)
+    .filter(hop => @can_reach(hop.from, wanted) and @can_reach(hop.to, wanted))
+  remedy = if hops.is_empty() { "leave it out" } else { "replace it" }
+  @explain("`{code}` {reason}, so {remedy}")
+  @chain(try hops.first()?.from, try hops.last()?.to, context)
 }
 
 fn Repair.is_grounded(self, frame: Frame) -> Bool { @tree.is_rigid(frame, frames.root) }

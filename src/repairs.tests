@@ -334,6 +334,10 @@ test "where no step is declared, only the parts that would bring one go" {
   start = "let x: transform lidar -> camera = calib then "
   rest = each("inverse(old_aim)", "gps", "gps then inverse(camera_mount then gps)")
   expect repaired_line("{start}{rest}") == "{start}inverse(camera_mount)"
+  expect repaired_line(
+    "let x: transform car -> camera = inverse(camera_mount then gps then inverse(fix) then calib)"
+  )
+    == "let x: transform car -> camera = inverse(camera_mount then inverse(lidar_to_car) then calib)"
   expect help_for("{start}gps then inverse(survey)") == [
     "`gps` is only valid at t, so leave it out",
     "`survey` is on the other side of a moving link, so leave it out",
