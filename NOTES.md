@@ -1,11 +1,11 @@
 # Notes
 
 ## Open questions about the spec
-- **Where a transform is declared with no step, should a stepless measurement beyond a moving link be kept?** It isn't. In `let x: transform lidar -> camera = calib then gps then inverse(survey)`, with `survey` on the ground, `calib` is kept but `survey` goes, as it would if it stood alone. Keeping it would mean adding a step to the declaration.
-- **Should a declared step beat one that a point picks up from a transform?** It doesn't, since that's a clash between a point and a transform, and not between two transforms. In `let x: point in road at t = sign then inverse(old_gps) then gps`, the point is at t-1 by the time it meets `gps`, so t-1 counts as the needed step. `gps` is replaced by the link at t-1, and the result is held until t. With the two transforms in parentheses, `old_gps` is replaced instead.
+- **Beside a motion, should an ordinary transform that's the wrong way round be inverted?** It isn't, since the ticket says that chains go in if only frames differ. So `wheel then calib` becomes `wheel then inverse(lidar_to_car) then calib`, and not `wheel then inverse(calib)`.
+- **Should a measurement at my point's step be replaced to suit a motion that follows it?** It isn't, since rule 10 outranks the ticket's fourth repair. `hit then calib then gps then (inverse(gps) then old_wheel)` has no repair, just as it has none without the parentheses. A declared step doesn't protect a measurement in this way, since it can't be needed on both sides of a motion.
 
 ## Rules that must always hold
-1. Transforms compose only when the first one's destination is the second one's source, and a point or a direction only goes through a transform that starts from its frame.
+1. Transforms compose only when the first one's destination is the second one's source, and it ends at the step where the second starts. A point or a direction only goes through a transform that starts from its frame.
 2. Two points are never added, and values in different frames or from different time steps are never mixed.
 3. A transform across a moving link is valid only for its own time step.
 4. A fixed mounting holds at all times.
@@ -14,7 +14,11 @@
 7. Code that keeps these rules is accepted.
 8. If all the steps that my line writes or uses are the same one, I'm never told that its time steps don't match.
 9. A repair keeps all of my code but its transforms. If it leaves out, replaces, inverts or reorders one, it tells me. It only gives up a measured transform, or a step that I wrote, if that can't be used.
-10. A measured transform that my line names, with no step or at the needed one, is never replaced because of another's step. The needed step is that of the point or direction that goes through it, or else the declared one.
+10. A measured transform that my line names, with no step or at the needed one, is never replaced because of another's step. The needed step is that of the point or direction that goes through it, or else the one where it meets a motion, or else the declared one.
+11. A point or a direction only gets from one step to another through `hold` or a motion.
+12. How I group a pipeline never changes whether it passes, or its type when it does.
+13. A repair never replaces or leaves out a motion, even within a group, and I'm told what each `motion` that it puts in assumes.
+14. A repair never brings in a measurement that my line doesn't name.
 
 ## Other rules
 - Steps with different names, or a named step and a numbered one, are never the same step.
