@@ -47,10 +47,10 @@ pub fn Inference.define(edit self, declared: Type?, value: Expression) -> Defini
   }
 
   context = Context {
-    ..guess.at(wanted.time()),
+    ..guess.at(wanted.end_time()),
     frame: wanted.end_frame(),
-    is_step_declared: wanted.time() is :at(_),
-    declared_time: wanted.time(),
+    is_step_declared: wanted.end_time() is :at(_),
+    declared_time: wanted.end_time(),
   }
 
   if value.form is :coordinates(parts) and wanted is :vector(_) {
@@ -79,8 +79,8 @@ fn Inference.conform(edit self, declared: Type, value: Expression, context: Cont
   attempt = repair.declaration(actual, declared, timed) catch _ { panic(broken_repair) }
   mended = attempt else fail stop(value.span, message)
   @repaired.push(Problem { span: value.span, message, notes: repair.notes })
-  type_of = if declared.time() is :always {
-    declared.with_time(mended.type_of.time())
+  type_of = if declared.end_time() is :always {
+    declared.with_time(mended.type_of.end_time())
   } else {
     copy declared
   }
@@ -114,7 +114,7 @@ fn Inference.infer(edit self, expression: Expression, context: Context) -> Opera
       ahead = if @may_need_other(first, span) { @sound_type(second) } else { none }
       left = @infer(first, timed.beside(ahead?.end_frame()))
       other = if @repaired.size == earlier_problems { left.type_of.end_frame() } else { none }
-      right = @infer(second, timed.at(left.type_of.time()).beside(other))
+      right = @infer(second, timed.at(left.type_of.end_time()).beside(other))
       @combine(operator, left, right, span, timed)
     }
     :series(first, terms) => {

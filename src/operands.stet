@@ -86,7 +86,7 @@ pub fn Operand.grouped(take self) -> Operand {
 
 // Makes it valid at fewer steps than its code is, as a declared type may.
 pub fn Operand.narrowed(take self, time: Time) -> Operand {
-  require @type_of.time().covers(time)
+  require @type_of.end_time().covers(time)
 
   Operand { ..self, type_of: @type_of.with_time(time) }
 }

@@ -26,7 +26,7 @@ pub fn Context.at(self, time: Time) -> Context {
 
 // Returns what's expected of the operand that follows one of this type.
 pub fn Context.after(self, left: Type) -> Context {
-  timed = @at(left.time())
+  timed = @at(left.end_time())
   if left is :vector(vector) and vector.time is :at(_) {
     Context { ..timed, passing_time: vector.time }
   } else {
@@ -45,7 +45,7 @@ fn Context.expects(self, frame: Frame) -> Bool { (@frame else @other_frame) == f
 // Of two transforms that clash, the first is at fault if the second is at the step that's needed.
 pub fn Context.blames_first(self, left: Type, right: Type) -> Bool {
   needed = if @passing_time is :at(_) { @passing_time } else { @declared_time }
-  left is :transform(first) and clash(first.time, right.time()) and right.time() == needed
+  left is :transform(first) and clash(first.time, right.end_time()) and right.end_time() == needed
 }
 
 // Takes a step that was found by looking ahead, in place of one from further out.
@@ -118,7 +118,7 @@ pub fn Repair.chain(edit self, from: Frame, to: Frame, context: Context) -> Oper
   chain = try chains.between(@tree, from, to, context.step else context.guess)
   links = operands.of_chain(@tree, chain)
   @notes.push(:chain(chain.stops(@tree), links.code))
-  if context.step is none and chain.type_of.time() is :at(step) {
+  if context.step is none and chain.type_of.end_time() is :at(step) {
     @notes.push(:assumption("step {step} is the one that's meant"))
   }
 
@@ -126,7 +126,8 @@ pub fn Repair.chain(edit self, from: Frame, to: Frame, context: Context) -> Oper
 }
 
 fn Repair.convert(edit self, take value: Operand, to: Frame, context: Context) -> Operand {
-  links = @chain(end_frame(value.type_of), to, context.at(value.type_of.time())) else return value
+  links =
+    @chain(end_frame(value.type_of), to, context.at(value.type_of.end_time())) else return value
   value.combine(:then, links)
 }
 
@@ -158,7 +159,7 @@ fn Repair.pipeline(
     return @retime_first(left, right, context)
   }
 
-  if clash(left.type_of.time(), next.time) { return @retime(left, right, next, context) }
+  if clash(left.type_of.end_time(), next.time) { return @retime(left, right, next, context) }
   if from == next.source { return left.combine(:then, right) }
 
   timed = context.at(next.time)
@@ -197,7 +198,7 @@ fn Repair.pipeline(
 
 // Repairs a transform that's from another step than the one after it.
 fn Repair.retime_first(edit self, left: Operand, take right: Operand, context: Context) -> Operand {
-  wanted = Transform { ..transform_of(left), time: right.type_of.time() }
+  wanted = Transform { ..transform_of(left), time: right.type_of.end_time() }
   renewed = @salvage(left, wanted, context)
     else @replace_first(transform_of(left), right, context)
     else return right
@@ -256,7 +257,7 @@ fn Repair.retime(
     return held.combine(:then, right.turned_around(@tree))
   }
 
-  wanted = Transform { ..next, time: left.type_of.time() }
+  wanted = Transform { ..next, time: left.type_of.end_time() }
   if not is_there and @salvage(right, wanted, context) is some(renewed) {
     joined = @pipeline(left, renewed, context)
     return if is_held { @carry(joined, meant.destination, next.time, context) } else { joined }
@@ -344,7 +345,7 @@ fn Repair.carry(
   time: Time,
   context: Context,
 ) -> Operand {
-  since = step_of(value.type_of.time())
+  since = step_of(value.type_of.end_time())
   held = @hold(value, context)
   ground = @tree.name(end_frame(held.type_of))
   @notes.push(:assumption("it stands still in {ground} between {since} and {step_of(time)}"))
@@ -362,8 +363,8 @@ fn Repair.arithmetic(
 ) -> Operand {
   left_frame = end_frame(left.type_of)
   right_frame = end_frame(right.type_of)
-  left_time = left.type_of.time()
-  right_time = right.type_of.time()
+  left_time = left.type_of.end_time()
+  right_time = right.type_of.end_time()
   if clash(left_time, right_time) {
     if prefers_step(right_time, left_time, context) {
       return @carry(left, right_frame, right_time, context).combine(operator, right)
@@ -420,7 +421,7 @@ pub fn Repair.declaration(
       }
 
       converted = @convert(value, wanted.frame, context)
-      if wanted.time is :always and converted.type_of.time() is :at(step) {
+      if wanted.time is :always and converted.type_of.end_time() is :at(step) {
         @explain("it's only valid at {step}, so declare it with `at {step}`")
       }
 

@@ -120,7 +120,7 @@ pub fn Scope.ends_of(self, name: Name) -> (Frame, Frame)? {
 // Returns the step of a value, or the one that's written on a moving link. A mistake gives none.
 pub fn Scope.step_of(self, name: Name, written: WrittenStep?) -> Step? {
   match @meanings.get(name.text) {
-    some(:value(:typed(value))) if value.time() is :at(step) => step
+    some(:value(:typed(value))) if value.end_time() is :at(step) => step
     some(:value(:link(hop))) if @tree.link(hop).motion is :moving => {
       @step(try written) catch _ { return none }
     }

@@ -30,7 +30,7 @@ pub type Function = negate | inverse | length | unit | hold
 // The first thing that's wrong with some operands. No conversion can repair `kinds`.
 pub type Mismatch = kinds | frames | steps
 
-pub fn Type.time(self) -> Time {
+pub fn Type.end_time(self) -> Time {
   match self {
     :number => :always
     :vector(vector) => vector.time
@@ -210,7 +210,7 @@ pub fn apply(tree: Tree, function: Function, argument: Type) -> Type {
   }
 
   // Only `hold` changes when a value is valid, and only for a point or a direction on the ground.
-  claim if succeeds and result is not :number and result.time() != argument.time() {
+  claim if succeeds and result is not :number and result.end_time() != argument.end_time() {
     function is :hold and argument is :vector(held) and tree.is_rigid(held.frame, frames.root)
   }
 
@@ -260,7 +260,7 @@ pub fn Type.fits(self, declared: Type) -> Bool {
   claim result
     == (is_alike(self, declared) and (@own_step() is none or @own_step() == declared.own_step()))
 
-  @time().covers(declared.time()) and match (self, declared) {
+  @end_time().covers(declared.end_time()) and match (self, declared) {
     (:number, :number) => true
     (:vector(a), :vector(b)) => a.kind == b.kind and a.frame == b.frame
     (:transform(a), :transform(b)) => a.source == b.source and a.destination == b.destination
@@ -387,7 +387,7 @@ pub Step is Shown {
 
 // Returns the type as it's written in a declaration.
 pub fn Type.describe(self, tree: Tree) -> Text {
-  when = if @time() is :at(step) { " at {step}" } else { "" }
+  when = if @end_time() is :at(step) { " at {step}" } else { "" }
   match self {
     :number => "number"
     :vector(vector) => "{vector.kind.name} in {tree.name(vector.frame)}{when}"
