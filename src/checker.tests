@@ -111,3 +111,44 @@ test "a refused value keeps its declared type, if it has one" {
   expect outcome("let a: point in car = b; let c = a + a")
     == "`b` hasn't been declared as a value; two points can't be added"
 }
+
+test "a motion leads from one frame and step to another" {
+  expect inferred("old_hit then icp") == "point in lidar at t"
+  expect inferred("forward then wheel") == "direction in car at t"
+  expect inferred("calib then old_wheel then wheel then gps")
+    == "transform lidar at t-2 -> road at t"
+  expect inferred("inverse(calib then wheel)") == "transform car at t -> lidar at t-1"
+  expect outcome("input x: transform mast at 3 -> truck at u")
+    == "transform mast at 3 -> truck at u"
+}
+
+test "a motion with equal steps is an ordinary transform" {
+  expect inferred("wheel then inverse(wheel)") == "transform car -> car at t-1"
+  expect outcome("let x: transform lidar at t -> car at t+0 = calib")
+    == "transform lidar -> car at t"
+}
+
+test "a motion is called a transform where it's the wrong kind" {
+  shape = each("hold(@)", "-@", "@ * hit", "hit * @", "@ * @", "@ then hit", "@ + @", "2 then @")
+  expect inferred(shape.replace("@", "icp")) == inferred(shape.replace("@", "fix"))
+}
+
+fn fits(declared: Str, actual: Str) -> Bool {
+  outcome("input a: transform {actual}; let b: transform {declared} = a") == "transform {declared}"
+}
+
+test "a declared motion needs the same frames and steps" {
+  declared = "lidar at t-1 -> car at t"
+  expect fits(declared, declared)
+  expect not fits(declared, each("lidar -> car", "lidar -> car at t", "lidar at u -> car at t"))
+  expect not fits("car at t -> road at t-1", each("car -> road at t", "car at t -> road at u"))
+}
+
+test "a motion with an end on the ground fits a transform at its other end's step" {
+  expect fits("car -> mast at t", "car at t -> mast at u")
+  expect fits("road -> car at t", "road at u -> car at t")
+  expect fits("road -> mast at {each("t", "u")}", "road at t -> mast at u")
+  expect not fits("road -> mast{each("", " at 0")}", "road at t -> mast at u")
+  expect not fits("car -> mast at u", "car at t -> mast at u")
+  expect not fits("car -> truck at {each("t", "u")}", "car at t -> truck at u")
+}

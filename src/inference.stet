@@ -47,10 +47,10 @@ pub fn Inference.define(edit self, declared: Type?, value: Expression) -> Defini
   }
 
   context = Context {
-    ..guess.at(wanted.end_time()),
+    ..guess.at(wanted.start_time()),
     frame: wanted.end_frame(),
-    is_step_declared: wanted.end_time() is :at(_),
-    declared_time: wanted.end_time(),
+    is_step_declared: wanted.start_time() is :at(_),
+    declared_time: wanted.start_time(),
   }
 
   if value.form is :coordinates(parts) and wanted is :vector(_) {
@@ -71,7 +71,9 @@ fn Inference.conform(edit self, declared: Type, value: Expression, context: Cont
   claim if fails Stop.inherited { @scope.has_refusal() }
 
   actual = @infer(value, context)
-  if actual.type_of.fits(declared) { return Definition { type_of: declared, code: actual.code } }
+  if actual.type_of.fits(@scope.tree, declared) {
+    return Definition { type_of: declared, code: actual.code }
+  }
 
   message = messages.for_declaration(@scope.tree, declared, actual.type_of)
   var repair = Repair.new(@scope.tree)
@@ -85,7 +87,7 @@ fn Inference.conform(edit self, declared: Type, value: Expression, context: Cont
     copy declared
   }
 
-  if not mended.type_of.fits(type_of) { panic(broken_repair) }
+  if not mended.type_of.fits(@scope.tree, type_of) { panic(broken_repair) }
   Definition { type_of, code: mended.code }
 }
 
@@ -376,7 +378,8 @@ fn Inference.combine(
     }
 
     var repair = Repair.new(@scope.tree)
-    mended = repair.operation(operator, left, right, context) catch _ { panic(broken_repair) }
+    attempt = repair.operation(operator, left, right, context) catch _ { panic(broken_repair) }
+    mended = attempt else fail stop(span, message)
     @repaired.push(Problem { span, message, notes: repair.notes })
     return mended
   }

@@ -7,7 +7,7 @@ fn noun(value: Type) -> Str {
   match value {
     :number => "number"
     :vector(vector) => vector.kind.name
-    :transform(_) => "transform"
+    :transform(_) | :motion(_) => "transform"
   }
 }
 
@@ -32,10 +32,10 @@ pub fn for_operator(
 fn for_kinds(operator: Operator, left: Type, right: Type) -> Text {
   match (operator, left, right) {
     (:add, :vector(_), :vector(_)) => "two points can't be added"
-    (:multiply, :transform(_), :vector(_) | :transform(_))
-      | (:multiply, :vector(_), :transform(_)) =>
+    (:multiply, :transform(_) | :motion(_), :vector(_) | :transform(_) | :motion(_))
+      | (:multiply, :vector(_), :transform(_) | :motion(_)) =>
         "transforms are applied and composed with `then`, not `*`"
-    (:then, :transform(_), :vector(_)) =>
+    (:then, :transform(_) | :motion(_), :vector(_)) =>
       "the {noun(right)} goes before `then`, and the transform after it"
     else => "`{operator.symbol}` can't combine a {noun(left)} with a {noun(right)}"
   }

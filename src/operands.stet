@@ -47,8 +47,13 @@ pub type Operand {
   // For a pipeline, the frame that it starts from.
   pub readonly origin: Frame? = none,
 
-  // Only a transform has one.
+  // Only a transform has one, and not if there's a motion in it, since that's never replaced.
   pub readonly makeup: Makeup? = none,
+}
+
+// Returns whether it's a motion, or a transform whose motions end at the step where they began.
+pub fn Operand.has_motion(self) -> Bool {
+  @type_of is :transform(_) | :motion(_) and @makeup is none
 }
 
 pub fn atom(take type_of: Type, take code: Text, is_link: Bool = false) -> Operand {
@@ -107,7 +112,12 @@ pub fn Operand.apply(take self, tree: Tree, function: Function) -> Operand {
 pub fn Operand.turned_around(take self, tree: Tree) -> Operand {
   if @binding is not :atom or not @code.starts_with("inverse(") { return @apply(tree, :inverse) }
   inner = @code.trim_prefix("inverse(").trim_suffix(")")
-  some(:inverse(makeup)) = @makeup.take() else panic("its code and its makeup agree")
+  makeup: Makeup? = match @makeup.take() {
+    some(:inverse(inverted)) => inverted
+    some(_) => panic("its code and its makeup agree")
+    none => none
+  }
+
   Operand {
     ..self,
     type_of: types.apply(tree, :inverse, @type_of),

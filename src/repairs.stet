@@ -131,14 +131,15 @@ fn Repair.convert(edit self, take value: Operand, to: Frame, context: Context) -
   value.combine(:then, links)
 }
 
-// Repairs `left operator right`, whose operands are of the right kinds.
+// Repairs `left operator right`, whose operands are of the right kinds, or returns none.
 pub fn Repair.operation(
   edit self,
   operator: Operator,
   take left: Operand,
   take right: Operand,
   context: Context,
-) -> Operand {
+) -> Operand? {
+  if left.has_motion() or right.has_motion() { return none }
   if operator is :then {
     @pipeline(left, right, context)
   } else {
@@ -427,7 +428,7 @@ pub fn Repair.declaration(
 
       converted
     }
-    (:transform(_), :transform(wanted)) => @refit(value, wanted, context)
+    (:transform(_), :transform(wanted)) if not value.has_motion() => @refit(value, wanted, context)
     else => none
   }
 }
@@ -436,7 +437,7 @@ fn Repair.refit(edit self, take value: Operand, wanted: Transform, context: Cont
   actual = transform_of(value)
   can_keep = @can_serve(actual, wanted)
   if not can_keep and @salvage(value, wanted, context) is some(renewed) {
-    if renewed.type_of.fits(:transform(wanted)) { return renewed }
+    if renewed.type_of.fits(@tree, :transform(wanted)) { return renewed }
     return @refit(renewed, wanted, context)
   }
 

@@ -27,6 +27,10 @@ const declarations = """
   input old_aim: transform camera -> car at t-1
   input old_sway: transform car -> car at t-1
   input survey: transform mast -> road
+  input wheel: transform car at t-1 -> car at t
+  input old_wheel: transform car at t-2 -> car at t-1
+  input icp: transform lidar at t-1 -> lidar at t
+  input truck_wheel: transform truck at t-1 -> truck at t
   """
 
 pub fn checker_for_rig() -> Checker {

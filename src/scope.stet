@@ -113,14 +113,15 @@ pub fn Scope.ends_of(self, name: Name) -> (Frame, Frame)? {
   match @meanings.get(name.text) {
     some(:value(:link(hop))) => (hop.from, hop.to)
     some(:value(:typed(:transform(transform)))) => (transform.source, transform.destination)
+    some(:value(:typed(:motion(motion)))) => (motion.source, motion.destination)
     else => none
   }
 }
 
-// Returns the step of a value, or the one that's written on a moving link. A mistake gives none.
+// Returns a value's first step, or the one that's written on a moving link. A mistake gives none.
 pub fn Scope.step_of(self, name: Name, written: WrittenStep?) -> Step? {
   match @meanings.get(name.text) {
-    some(:value(:typed(value))) if value.end_time() is :at(step) => step
+    some(:value(:typed(value))) if value.start_time() is :at(step) => step
     some(:value(:link(hop))) if @tree.link(hop).motion is :moving => {
       @step(try written) catch _ { return none }
     }
@@ -161,6 +162,14 @@ spec fn Scope.meaning_of(self, written: WrittenType) -> Type? {
     } else {
       none
     }
+    :motion(from, first, to, second) => if @frame(from) returns source
+        and @step(first) returns start
+        and @frame(to) returns destination
+        and @step(second) returns end {
+      types.between(source, start, destination, end)
+    } else {
+      none
+    }
   }
 }
 
@@ -168,7 +177,8 @@ pub fn Scope.resolve(self, written: WrittenType) -> Type {
   // Nobody can declare that a transform across a moving link holds at all times.
   claim if succeeds { not result.lacks_step(@tree) }
   claim if succeeds {
-    (result is :transform(_)) == (written.shape is :transform(_, _))
+    (result is :transform(_) | :motion(_))
+      == (written.shape is :transform(_, _) | :motion(_, _, _, _))
   }
 
   // Any other type may be declared, and it means what it says.
@@ -184,6 +194,8 @@ pub fn Scope.resolve(self, written: WrittenType) -> Type {
     :vector(kind, frame) => :vector(Vector { kind, frame: @frame(frame), time })
     :transform(source, destination) =>
       :transform(Transform { source: @frame(source), destination: @frame(destination), time })
+    :motion(source, start, destination, end) =>
+      types.between(@frame(source), @step(start), @frame(destination), @step(end))
   }
 
   if resolved.lacks_step(@tree) {

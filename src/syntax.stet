@@ -10,7 +10,12 @@ pub data Name { text: Text, span: Span }
 pub data WrittenStep { base: Name?, offset: Int }
 
 pub data WrittenType { shape: Shape, step: WrittenStep?, span: Span }
-pub type Shape = number | vector(Kind, frame: Name) | transform(source: Name, destination: Name)
+
+pub type Shape =
+  | number
+  | vector(Kind, frame: Name)
+  | transform(source: Name, destination: Name)
+  | motion(source: Name, start: WrittenStep, destination: Name, end: WrittenStep)
 
 pub data Expression { form: Form, span: Span }
 
@@ -117,7 +122,7 @@ fn parse_type(edit input: Scanner) -> WrittenType {
   start = token_start(edit input)
   shape = parse_shape(edit input)
   span = Span { start, end: input.offset() }
-  if shape is :number or not eat(edit input, "at") {
+  if shape is :number | :motion(_, _, _, _) or not eat(edit input, "at") {
     return WrittenType { shape, step: none, span }
   }
 
@@ -138,17 +143,29 @@ fn parse_shape(edit input: Scanner) -> Shape {
   }
 
   source = parse_name(edit input, "a frame")
+  first_step: WrittenStep? = if eat(edit input, "at") {
+    parse_step(edit input, is_before_arrow: true)
+  } else {
+    none
+  }
+
   demand(edit input, "->")
-  :transform(source, parse_name(edit input, "a frame"))
+  destination = parse_name(edit input, "a frame")
+  start = first_step else return :transform(source, destination)
+  demand(edit input, "at")
+  :motion(source, start, destination, parse_step(edit input))
 }
 
-fn parse_step(edit input: Scanner) -> WrittenStep {
+fn parse_step(edit input: Scanner, is_before_arrow: Bool = false) -> WrittenStep {
   if is_at_digit(edit input) {
     return WrittenStep { base: none, offset: parse_count(edit input) }
   }
 
   base = parse_name(edit input, "a time step")
-  offset = if eat(edit input, "+") {
+  var ahead = copy input
+  offset = if is_before_arrow and eat(edit ahead, "->") {
+    0
+  } else if eat(edit input, "+") {
     parse_count(edit input)
   } else if eat(edit input, "-") {
     -parse_count(edit input)

@@ -61,6 +61,15 @@ test complaint {
   "let é = 1"                       => "4: expected a name for the value"
 }
 
+test "a motion has both of its steps, and no more" {
+  expect complaint("input x: transform a at t-1->b at 3") == "accepted"
+  expect complaint("input x: transform a at t->b at t") == "accepted"
+  expect complaint("input x: transform a at t -> b") == "30: expected `at`"
+  expect complaint("let x: transform a at 0 -> b = y") == "29: expected `at`"
+  expect complaint("input x: transform a at 0 -> b at 1 at 2") == "36: expected the end of the line"
+  expect complaint("input x: point in a at t -> b") == "26: expected a whole number of steps"
+}
+
 test "deep nesting is refused, and a long series isn't" {
   expect complaint("let x = {"(".repeat(5000)}").ends_with("nested too deeply")
   expect complaint("let x = {"-".repeat(5000)}1").ends_with("nested too deeply")

@@ -12,8 +12,11 @@ pub type Kind = point | direction
 pub data Vector { kind: Kind, frame: Frame, time: Time }
 pub data Transform { source: Frame, destination: Frame, time: Time }
 
+// It carries what stands still on the ground from one frame and step to another.
+pub data Motion { source: Frame, start: Step, destination: Frame, end: Step } where start != end
+
 // A number, such as a length, is the same in every frame, so it has no frame or time.
-pub type Type = number | vector(Vector) | transform(Transform)
+pub type Type = number | vector(Vector) | transform(Transform) | motion(Motion)
 
 pub table Operator | symbol: Str {
   then             | "then"
@@ -30,11 +33,30 @@ pub type Function = negate | inverse | length | unit | hold
 // The first thing that's wrong with some operands. No conversion can repair `kinds`.
 pub type Mismatch = kinds | frames | steps
 
+// With equal steps, this is an ordinary transform.
+pub fn between(source: Frame, start: Step, destination: Frame, end: Step) -> Type {
+  claim result.ends() == (source, destination)
+  claim result.step_before() == start and result.step_after() == end
+  claim (result is :transform(_)) == (start == end)
+
+  if start == end {
+    return :transform(Transform { source, destination, time: :at(start) })
+  }
+
+  :motion(Motion { source, start, destination, end })
+}
+
+// This only differs from `end_time` for a motion.
+pub fn Type.start_time(self) -> Time {
+  if self is :motion(motion) { :at(motion.start) } else { @end_time() }
+}
+
 pub fn Type.end_time(self) -> Time {
   match self {
     :number => :always
     :vector(vector) => vector.time
     :transform(transform) => transform.time
+    :motion(motion) => :at(motion.end)
   }
 }
 
@@ -43,12 +65,17 @@ pub fn Type.with_time(self, take time: Time) -> Type {
     :number => :number
     :vector(vector) => :vector(Vector { ..vector, time })
     :transform(transform) => :transform(Transform { ..transform, time })
+    :motion(_) => panic("a motion has no one time")
   }
 }
 
 // Returns the frame that a vector is in, or that a transform starts from.
 pub fn Type.start_frame(self) -> Frame? {
-  if self is :transform(transform) { transform.source } else { @end_frame() }
+  match self {
+    :transform(transform) => transform.source
+    :motion(motion) => motion.source
+    else => @end_frame()
+  }
 }
 
 // Returns the frame that a vector is in, or that a transform leads to.
@@ -57,6 +84,7 @@ pub fn Type.end_frame(self) -> Frame? {
     :number => none
     :vector(vector) => vector.frame
     :transform(transform) => transform.destination
+    :motion(motion) => motion.destination
   }
 }
 
@@ -108,23 +136,26 @@ pub fn combine(operator: Operator, left: Type, right: Type) -> Type {
     }
   }
 
-  // Transforms compose just when they meet in one frame and are valid together.
-  claim if operator is :then and left is :transform(first) and right is :transform(second) {
-    succeeds == (first.destination == second.source and not clash(left, right))
+  // Transforms compose just when they meet in one frame and at one step.
+  claim if operator is :then and left.ends() is some(first) and right.ends() is some(second) {
+    succeeds == (first.1 == second.0 and not clash(left, right))
       and if succeeds {
-        result is :transform(both)
-          and both.source == first.source
-          and both.destination == second.destination
+        result.ends() == (first.0, second.1)
+          and result.step_before() == (left.step_before() else right.step_before())
+          and result.step_after() == (right.step_after() else left.step_after())
       }
   }
 
   // The same goes for a point or a direction, which stays what it was.
-  claim if operator is :then and left is :vector(before) and right is :transform(transform) {
-    succeeds == (before.frame == transform.source and not clash(left, right))
+  claim if operator is :then
+      and left is :vector(before)
+      and right.ends() is some((source, destination)) {
+    succeeds == (before.frame == source and not clash(left, right))
       and if succeeds {
         result is :vector(after)
           and after.kind == before.kind
-          and after.frame == transform.destination
+          and after.frame == destination
+          and result.step_after() == (right.step_after() else left.step_after())
       }
   }
 
@@ -138,14 +169,19 @@ pub fn combine(operator: Operator, left: Type, right: Type) -> Type {
   }
 
   // A transform is only ever used by `then`.
-  claim if succeeds and (left is :transform(_) or right is :transform(_)) {
-    operator is :then and left is not :number and right is :transform(_)
+  claim if succeeds and (left.sort() is :transform or right.sort() is :transform) {
+    operator is :then and left is not :number and right.sort() is :transform
   }
 
-  // Nothing is used outside its own time step, and nothing that always holds is tied to one.
+  // Nothing is used outside its own time step.
   claim if clash(left, right) { fails }
-  claim if succeeds and result is not :number {
-    every step: Step {
+
+  // Without a motion, no step changes, and nothing that always holds is tied to one.
+  claim if succeeds
+      and result is not :number
+      and left is not :motion(_)
+      and right is not :motion(_) {
+    result is not :motion(_) and every step: Step {
       result.is_valid_at(step) == (left.is_valid_at(step) and right.is_valid_at(step))
     }
   }
@@ -169,6 +205,22 @@ pub fn combine(operator: Operator, left: Type, right: Type) -> Type {
     (:then, :transform(first), :transform(next)) => {
       time = meet(first.destination, first.time, next.source, next.time)
       :transform(Transform { source: first.source, destination: next.destination, time })
+    }
+    (:then, :vector(vector), :motion(next)) => {
+      _ = meet(vector.frame, vector.time, next.source, :at(next.start))
+      :vector(Vector { kind: vector.kind, frame: next.destination, time: :at(next.end) })
+    }
+    (:then, :transform(first), :motion(next)) => {
+      _ = meet(first.destination, first.time, next.source, :at(next.start))
+      :motion(Motion { ..next, source: first.source })
+    }
+    (:then, :motion(first), :transform(next)) => {
+      _ = meet(first.destination, :at(first.end), next.source, next.time)
+      :motion(Motion { ..first, destination: next.destination })
+    }
+    (:then, :motion(first), :motion(next)) => {
+      _ = meet(first.destination, :at(first.end), next.source, :at(next.start))
+      between(first.source, first.start, next.destination, next.end)
     }
     else => fail Mismatch.kinds
   }
@@ -210,15 +262,17 @@ pub fn apply(tree: Tree, function: Function, argument: Type) -> Type {
   }
 
   // Only `hold` changes when a value is valid, and only for a point or a direction on the ground.
-  claim if succeeds and result is not :number and result.end_time() != argument.end_time() {
+  claim if succeeds
+      and result is not :number | :motion(_)
+      and result.end_time() != argument.end_time() {
     function is :hold and argument is :vector(held) and tree.is_rigid(held.frame, frames.root)
   }
 
-  claim if function is :inverse and argument is :transform(before) {
+  claim if function is :inverse and argument.ends() is some((source, destination)) {
     succeeds
-      and result is :transform(after)
-      and after.source == before.destination
-      and after.destination == before.source
+      and result.ends() == (destination, source)
+      and result.step_before() == argument.step_after()
+      and result.step_after() == argument.step_before()
   }
 
   claim if succeeds and argument is :vector(before) and result is :vector(after) {
@@ -230,6 +284,7 @@ pub fn apply(tree: Tree, function: Function, argument: Type) -> Type {
     (:negate | :unit, :vector(vector)) if vector.kind is :direction => argument
     (:length, :vector(vector)) if vector.kind is :direction => :number
     (:inverse, :transform(transform)) => :transform(transform.inverse())
+    (:inverse, :motion(it)) => between(it.destination, it.end, it.source, it.start)
     (:hold, :vector(vector)) => {
       if not tree.is_rigid(vector.frame, frames.root) { fail Mismatch.frames }
       :vector(Vector { ..vector, time: :always })
@@ -239,9 +294,9 @@ pub fn apply(tree: Tree, function: Function, argument: Type) -> Type {
 }
 
 // Returns whether a value of this type may stand where `declared` is written.
-pub fn Type.fits(self, declared: Type) -> Bool {
+pub fn Type.fits(self, tree: Tree, declared: Type) -> Bool {
   // A declaration can't make a value valid for longer, or move it to another frame.
-  claim if result {
+  claim if result and self is not :motion(_) {
     every step: Step {
       if declared.is_valid_at(step) { @is_valid_at(step) }
     }
@@ -251,14 +306,29 @@ pub fn Type.fits(self, declared: Type) -> Bool {
     declared is :vector(b) and a.kind == b.kind and a.frame == b.frame
   }
 
-  claim if result and self is :transform(a) {
-    declared is :transform(b) and a.source == b.source and a.destination == b.destination
-  }
+  claim if result { @ends() == declared.ends() }
 
   // Nothing else is refused, so a value that has no step may be declared at any.
   claim if self == declared { result }
-  claim result
-    == (is_alike(self, declared) and (@own_step() is none or @own_step() == declared.own_step()))
+  claim if self is not :motion(_) {
+    result
+      == (is_alike(self, declared) and (@own_step() is none or @own_step() == declared.own_step()))
+  }
+
+  // A declared motion needs the same frames and steps, so a fixed mounting never fits.
+  claim if declared is :motion(_) { result == (self == declared) }
+
+  // For dead reckoning, an end that's on the ground may take the other end's step.
+  claim if self is :motion(it) and declared is not :motion(_) {
+    result
+      == (declared.ends() == @ends()
+        and ((tree.is_rigid(it.destination, frames.root) and declared.own_step() == it.start)
+          or (tree.is_rigid(it.source, frames.root) and declared.own_step() == it.end)))
+  }
+
+  if self is :motion(motion) {
+    return self == declared or (declared is :transform(pose) and motion.gives(tree, pose))
+  }
 
   @end_time().covers(declared.end_time()) and match (self, declared) {
     (:number, :number) => true
@@ -266,6 +336,13 @@ pub fn Type.fits(self, declared: Type) -> Bool {
     (:transform(a), :transform(b)) => a.source == b.source and a.destination == b.destination
     else => false
   }
+}
+
+// The ground is in the same place at every step, so the step of an end that's on it doesn't matter.
+fn Motion.gives(self, tree: Tree, pose: Transform) -> Bool {
+  if @source != pose.source or @destination != pose.destination { return false }
+  (pose.time == :at(@start) and tree.is_rigid(@destination, frames.root))
+    or (pose.time == :at(@end) and tree.is_rigid(@source, frames.root))
 }
 
 // Returns whether this is a transform across a moving link that has no time step. No value may have
@@ -302,6 +379,7 @@ pub spec fn Type.is_in(self, tree: Tree) -> Bool {
     :number => true
     :vector(vector) => tree.has(vector.frame)
     :transform(transform) => tree.has(transform.source) and tree.has(transform.destination)
+    :motion(motion) => tree.has(motion.source) and tree.has(motion.destination)
   }
 }
 
@@ -311,7 +389,16 @@ spec fn Type.sort(self) -> Sort {
   match self {
     :number => :number
     :vector(vector) => if vector.kind is :point { :point } else { :direction }
-    :transform(_) => :transform
+    :transform(_) | :motion(_) => :transform
+  }
+}
+
+// Returns a transform's source and destination.
+spec fn Type.ends(self) -> (Frame, Frame)? {
+  match self {
+    :transform(it) => (it.source, it.destination)
+    :motion(it) => (it.source, it.destination)
+    else => none
   }
 }
 
@@ -344,13 +431,14 @@ spec fn sort_from(function: Function, argument: Sort) -> Sort? {
 spec fn are_apart(left: Type, right: Type) -> Bool {
   match (left, right) {
     (:vector(a), :vector(b)) => a.frame != b.frame
-    (:vector(a), :transform(b)) => a.frame != b.source
-    (:transform(a), :transform(b)) => a.destination != b.source
-    else => false
+    (:vector(a), _) => right.ends() is some((source, _)) and a.frame != source
+    else => left.ends() is some((_, destination))
+      and right.ends() is some((source, _))
+      and destination != source
   }
 }
 
-// They differ in nothing but their steps.
+// Neither is a motion, and they differ in nothing but their steps.
 spec fn is_alike(one: Type, other: Type) -> Bool {
   match (one, other) {
     (:vector(a), :vector(b)) => a.kind == b.kind and a.frame == b.frame
@@ -370,12 +458,21 @@ spec fn Type.own_step(self) -> Step? {
   }
 }
 
+spec fn Type.step_before(self) -> Step? {
+  if self is :motion(motion) { motion.start } else { @own_step() }
+}
+
+spec fn Type.step_after(self) -> Step? {
+  if self is :motion(motion) { motion.end } else { @own_step() }
+}
+
+// A motion belongs to no one step.
 pub spec fn Type.is_valid_at(self, step: Step) -> Bool {
-  @own_step() is none or @own_step() == step
+  self is not :motion(_) and (@own_step() is none or @own_step() == step)
 }
 
 spec fn clash(a: Type, b: Type) -> Bool {
-  a.own_step() is some(one) and b.own_step() is some(other) and one != other
+  a.step_after() is some(one) and b.step_before() is some(other) and one != other
 }
 
 pub Step is Shown {
@@ -392,5 +489,7 @@ pub fn Type.describe(self, tree: Tree) -> Text {
     :number => "number"
     :vector(vector) => "{vector.kind.name} in {tree.name(vector.frame)}{when}"
     :transform(it) => "transform {tree.name(it.source)} -> {tree.name(it.destination)}{when}"
+    :motion(it) =>
+      "transform {tree.name(it.source)} at {it.start} -> {tree.name(it.destination)}{when}"
   }
 }

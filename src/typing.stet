@@ -39,7 +39,11 @@ pub spec fn are_numbers(scope: Scope, parts: [Expression]) -> Bool {
 }
 
 pub spec fn fitted(scope: Scope, declared: Type, value: Expression) -> Type? {
-  if type_of(scope, value) is some(actual) and actual.fits(declared) { declared } else { none }
+  if type_of(scope, value) is some(actual) and actual.fits(scope.tree, declared) {
+    declared
+  } else {
+    none
+  }
 }
 
 // Returns none if any part of the expression breaks a rule.

@@ -113,8 +113,17 @@ pub table Sort | capital: Str {
   number       | "N"
 }
 
-// The model's idea of a type. A vector's `from` and `to` are both its frame.
-pub data Label { sort: Sort, from: Int = 0, to: Int = 0, step: Text? = none }
+// The model's idea of a type. A vector's `from` and `to` are both its frame. Only a motion has a
+// `start`, and its `step` is the second one.
+pub data Label { sort: Sort, from: Int = 0, to: Int = 0, start: Text? = none, step: Text? = none }
+
+pub fn Label.first_step(self) -> Text? { @start else @step }
+
+pub fn Label.inverse(self) -> Label { leading(@to, @step, @from, @first_step()) }
+
+fn leading(from: Int, start: Text?, to: Int, step: Text?) -> Label {
+  Label { sort: :transform, from, to, start: if start == step { none } else { start }, step }
+}
 
 data Value { label: Label, numbers: Numbers }
 data Mount { parent: Int, moves: Bool, poses: Map<Text, Pose> }
@@ -210,6 +219,7 @@ pub fn Label.text(self) -> Text {
   when = if @step is some(step) { " at {step}" } else { "" }
   match @sort {
     :number => "number"
+    :transform if @start is some(start) => "transform f{@from} at {start} -> f{@to}{when}"
     :transform => "transform f{@from} -> f{@to}{when}"
     else => "{@sort.name} in f{@from}{when}"
   }
@@ -387,6 +397,8 @@ fn label_from(written: WrittenType) -> Label {
       to: index_in(to.text),
       step,
     }
+    :motion(from, start, to, end) =>
+      leading(index_in(from.text), spelling(start), index_in(to.text), spelling(end))
   }
 }
 
@@ -478,11 +490,17 @@ pub fn World.label_of(self, line: Line) -> Label? {
   }
 
   actual = try @label(line.value)
-  if (Label { ..actual, step: actual.step else declared.step }) == declared {
-    declared
-  } else {
-    none
+  if @fits(actual, declared) { declared } else { none }
+}
+
+pub fn World.fits(self, actual: Label, declared: Label) -> Bool {
+  var readings: List<Label> = [Label { ..actual, step: actual.step else declared.step }]
+  if @is_rigid(actual.from, 0) { readings.push(Label { ..actual, start: none }) }
+  if @is_rigid(actual.to, 0) {
+    readings.push(Label { ..actual, start: none, step: actual.first_step() })
   }
+
+  readings.has(declared)
 }
 
 // Returns the type of an expression whose sorts are right, or none if its frames or steps aren't.
@@ -496,7 +514,7 @@ pub fn World.label(self, expression: Expression) -> Label? {
       Label { sort: :transform, from: i, to: @mounts[i].parent, step }
     }
     :group(inner) | :call(:negate | :unit, inner) => @label(inner)
-    :call(:inverse, inner) => @label(inner).map(it => Label { ..it, from: it.to, to: it.from })
+    :call(:inverse, inner) => @label(inner).map(it => it.inverse())
     :call(:length, inner) => @label(inner).map(_ => Label { sort: :number })
     :call(:hold, inner) => {
       held = try @label(inner)
@@ -515,21 +533,23 @@ pub fn World.label(self, expression: Expression) -> Label? {
   }
 }
 
-fn joined(operator: Str, a: Label, b: Label) -> Label? {
+pub fn steps_meet(a: Label, b: Label) -> Bool {
+  a.step is none or b.step is none or a.step == b.first_step()
+}
+
+pub fn joined(operator: Str, a: Label, b: Label) -> Label? {
   if b.sort is :number { return a }
   if a.sort is :number { return b }
-  if a.to != b.from or (a.step is not none and b.step is not none and a.step != b.step) {
-    return none
-  }
+  if a.to != b.from or not steps_meet(a, b) { return none }
 
   sort = try sort_after(a.sort, operator, b.sort)
   if sort is :number { return Label { sort } }
-  Label {
-    sort,
-    from: if sort is :transform { a.from } else { b.to },
-    to: b.to,
-    step: a.step else b.step,
+  step = b.step else a.step
+  if sort is :transform {
+    return leading(a.from, a.first_step() else b.first_step(), b.to, step)
   }
+
+  Label { sort, from: b.to, to: b.to, step }
 }
 
 // Code that has to be about one moment, with the steps that it writes or uses.
@@ -637,8 +657,9 @@ pub fn World.placed(self, numbers: Numbers, label: Label, step: Text) -> Numbers
   when = label.step else step
   match numbers {
     :number(_) => numbers
-    :transform(pose) =>
-      :transform(@pose(label.from, when).inverse().then(pose).then(@pose(label.to, when)))
+    :transform(pose) => :transform(
+      @pose(label.from, label.start else when).inverse().then(pose).then(@pose(label.to, when))
+    )
     else => compute("then", numbers, :transform(@pose(label.to, when)))
   }
 }
