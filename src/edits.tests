@@ -21,9 +21,9 @@ fn Use.text(self) -> Text { "{@name} {@step else "-"} {@is_inverted}" }
 
 data Parts {
   transforms: List<Use> = [],
-  inverted: List<Span> = [],   // the argument of each `inverse`
+  inverted: List<Span> = [],   // the argument of each `inverse`, and the second of each `motion`
   followers: List<Span> = [],  // the operand after each `then`
-  rest: List<Text> = [],       // all else but `then`, `hold` and parentheses, in postfix order
+  rest: List<Text> = [],       // all else but `then`, `hold`, `motion` and groups, in postfix order
 }
 
 fn parts_of(world: World, expression: Expression) -> Parts {
@@ -59,6 +59,11 @@ fn Parts.gather(edit self, world: World, expression: Expression) {
       @gather(world, left)
       @gather(world, right)
       @rest.push(operator.name)
+    }
+    :motion(first, second) => {
+      @gather(world, first)
+      @inverted.push(second.span)
+      @gather(world, second)
     }
     :series(first, terms) => {
       @gather(world, first)

@@ -119,6 +119,7 @@ fn Inference.infer(edit self, expression: Expression, context: Context) -> Opera
       right = @infer(second, timed.at(left.type_of.end_time()).beside(other))
       @combine(operator, left, right, span, timed)
     }
+    :motion(first, second) => @join(first, second, span, context)
     :series(first, terms) => {
       timed = context.near(@first_step(expression))
       spec first_type = typing.type_of(@scope, first)
@@ -175,6 +176,7 @@ fn Inference.ends_of(self, expression: Expression) -> (Frame, Frame)? {
     :name(name, _) => @scope.ends_of(name)
     :group(inner) => @ends_of(inner)
     :call(:inverse, inner) => @ends_of(inner).map(((source, destination)) => (destination, source))
+    :motion(first, second) => (try @ends_of(first)?.0, try @ends_of(second)?.0)
     :series(first, terms) => {
       var ends = try @ends_of(first)
       for term in terms {
@@ -229,6 +231,8 @@ fn Inference.sound_type(self, expression: Expression) -> Type? {
     ) catch _ {
       return none
     }
+    :motion(first, second) =>
+      types.join(@scope.tree, try @sound_type(first), try @sound_type(second))
     :series(first, terms) => {
       spec first_type = typing.type_of(@scope, first)
       proof typing.stays_wrong(@scope, first_type, terms, 0, terms.size)
@@ -262,7 +266,7 @@ fn Inference.first_step(self, expression: Expression) -> Step? {
   match expression.form {
     :name(name, written) => @scope.step_of(name, written)
     :number(_) | :coordinates(_) | :call(:hold | :length, _) | :product(:dot, _, _) => none
-    :group(inner) | :call(_, inner) => @first_step(inner)
+    :group(inner) | :call(_, inner) | :motion(inner, _) => @first_step(inner)
     :product(_, first, second) => @first_step(first) else @first_step(second)
     :series(first, terms) => {
       if @first_step(first) is some(step) { return step }
@@ -282,7 +286,8 @@ fn Inference.first_fixed_step(self, expression: Expression) -> Step? {
     :name(name, written) => @scope.step_on_fixed_link(name, try written)
     :group(inner) | :call(_, inner) => @first_fixed_step(inner)
     :coordinates(parts) => parts.filter_map(part => @first_fixed_step(part)).first()
-    :product(_, first, second) => @first_fixed_step(first) else @first_fixed_step(second)
+    :product(_, first, second) | :motion(first, second) =>
+      @first_fixed_step(first) else @first_fixed_step(second)
     :series(first, terms) => {
       if @first_fixed_step(first) is some(step) { return step }
       terms.filter_map(term => @first_fixed_step(term.operand)).first()
@@ -353,6 +358,29 @@ fn Inference.call(
   }
 
   operand.apply(@scope.tree, function) catch _ { panic("this type was just checked") }
+}
+
+fn Inference.join(
+  edit self,
+  first: Expression,
+  second: Expression,
+  span: Span,
+  context: Context,
+) -> Operand {
+  claim @reports(
+    old self,
+    typing.moved(@scope, typing.type_of(@scope, first), typing.type_of(@scope, second)),
+    if succeeds { result.type_of } else { none },
+  )
+
+  claim if fails Stop.inherited { @scope.has_refusal() }
+
+  from = @infer(first, Context { guess: context.guess })
+  to = @infer(second, Context { guess: context.guess })
+  from.join(@scope.tree, to) else fail stop(
+    span,
+    "`motion` needs two transforms, each at one step, to one frame on the ground",
+  )
 }
 
 fn Inference.combine(

@@ -374,3 +374,150 @@ test "a guess takes the step that I wrote on a fixed link" with scenarios {
     ])
   })
 }
+
+const odometry_rig = """
+  frame road
+  frame car in road moving
+  frame lidar in car fixed
+  frame truck in road moving
+  step t
+  input bumper: point in car
+  input hit: point in lidar at t
+  input old_hit: point in lidar at t-1
+  input calib: transform lidar -> car
+  input gps: transform car -> road at t
+  input old_gps: transform car -> road at t-1
+  input wheel: transform car at t-1 -> car at t
+  input old_wheel: transform car at t-2 -> car at t-1
+  input icp: transform lidar at t-1 -> lidar at t
+  """
+
+fn check_odometry(code: Str, options: Str = "") -> CommandResult {
+  write_file("rig.geo", odometry_rig)
+  write_file("a.geo", code)
+  run_command("{options}rig.geo a.geo")
+}
+
+// The rig's inputs are listed first, just as they're declared.
+fn odometry_types(lines: [Str]) -> CommandResult {
+  inputs = odometry_rig.lines().filter_map(line => line.strip_prefix("input "))
+  CommandResult { stdout: "{inputs.join("\n")}\n{lines.join("\n")}\n" }
+}
+
+test "odometry and scan matches have types" with scenarios {
+  with_tool(() => {
+    code = """
+      let ego = motion(old_gps, gps)
+      let residual = hit - (old_hit then icp)
+      let seed = calib then wheel then inverse(calib)
+      let two = old_wheel then wheel
+      let back = inverse(calib then wheel)
+      let slip = wheel then inverse(ego)
+      let was = bumper then wheel
+      input motion: transform car at t -> car at t+1
+      input same: transform car at t -> truck at t
+      """
+    expect check_odometry(code, "--types ") == odometry_types([
+      "ego: transform car at t-1 -> car at t",
+      "residual: direction in lidar at t",
+      "seed: transform lidar at t-1 -> lidar at t",
+      "two: transform car at t-2 -> car at t",
+      "back: transform car at t -> lidar at t-1",
+      "slip: transform car -> car at t-1",
+      "was: point in car at t",
+      "motion: transform car at t -> car at t+1",
+      "same: transform car -> truck at t",
+      "Checked 18 values, and found no problems.",
+    ])
+  })
+}
+
+test "dead reckoning gives a pose" with scenarios {
+  with_tool(() => {
+    code = """
+      let reckoned = inverse(wheel) then old_gps
+      let pose: transform car -> road at t = reckoned
+      let view: transform road -> car at t = inverse(old_gps) then wheel
+      let on_map = hit then calib then pose
+      let handover = motion(calib then old_gps, truck_to_road[t])
+      """
+    expect check_odometry(code, "--types ") == odometry_types([
+      "reckoned: transform car at t -> road at t-1",
+      "pose: transform car -> road at t",
+      "view: transform road -> car at t",
+      "on_map: point in road at t",
+      "handover: transform lidar at t-1 -> truck at t",
+      "Checked 14 values, and found no problems.",
+    ])
+  })
+}
+
+test "other mismatches with a motion's steps have no repair" with scenarios {
+  with_tool(() => {
+    code = """
+      let a: transform lidar at t-1 -> car at t = lidar_to_car
+      let b: transform car -> car at t = wheel
+      let c: transform car -> road at t-1 = inverse(wheel) then old_gps
+      let d = hit then calib then old_wheel
+      let e: point in lidar at t = hit then icp
+      """
+    expect check_odometry(code) == problems([
+      "a.geo:1:45: error: expected a transform lidar at t-1 -> car at t, but this is a transform lidar -> car",
+      "  | let a: transform lidar at t-1 -> car at t = lidar_to_car",
+      "  |                                             ^^^^^^^^^^^^",
+      "",
+      "a.geo:2:36: error: expected a transform car -> car at t, but this is a transform car at t-1 -> car at t",
+      "  | let b: transform car -> car at t = wheel",
+      "  |                                    ^^^^^",
+      "",
+      "a.geo:3:39: error: expected a transform car -> road at t-1, but this is a transform car at t -> road at t-1",
+      "  | let c: transform car -> road at t-1 = inverse(wheel) then old_gps",
+      "  |                                       ^^^^^^^^^^^^^^^^^^^^^^^^^^^",
+      "",
+      "a.geo:4:29: error: time steps don't match: a point in car at t is followed by a transform car at t-2 -> car at t-1",
+      "  | let d = hit then calib then old_wheel",
+      "  |                             ^^^^^^^^^",
+      "",
+      "a.geo:5:39: error: time steps don't match: a point in lidar at t is followed by a transform lidar at t-1 -> lidar at t",
+      "  | let e: point in lidar at t = hit then icp",
+      "  |                                       ^^^",
+      "",
+      "Found 5 problems.",
+    ])
+  })
+}
+
+test "`motion` only takes two poses, and `hold` takes no motion" with scenarios {
+  with_tool(() => {
+    code = """
+      let a = motion(old_gps, inverse(gps))
+      let b = motion(calib, calib)
+      let c = motion(wheel then gps, gps)
+      let d = motion(old_hit, hit)
+      let e = hold(wheel)
+      """
+    expect check_odometry(code) == problems([
+      "a.geo:1:9: error: `motion` needs two transforms, each at one step, to one frame on the ground",
+      "  | let a = motion(old_gps, inverse(gps))",
+      "  |         ^^^^^^^^^^^^^^^^^^^^^^^^^^^^^",
+      "",
+      "a.geo:2:9: error: `motion` needs two transforms, each at one step, to one frame on the ground",
+      "  | let b = motion(calib, calib)",
+      "  |         ^^^^^^^^^^^^^^^^^^^^",
+      "",
+      "a.geo:3:9: error: `motion` needs two transforms, each at one step, to one frame on the ground",
+      "  | let c = motion(wheel then gps, gps)",
+      "  |         ^^^^^^^^^^^^^^^^^^^^^^^^^^^",
+      "",
+      "a.geo:4:9: error: `motion` needs two transforms, each at one step, to one frame on the ground",
+      "  | let d = motion(old_hit, hit)",
+      "  |         ^^^^^^^^^^^^^^^^^^^^",
+      "",
+      "a.geo:5:9: error: `hold` needs a point or a direction, but this is a transform",
+      "  | let e = hold(wheel)",
+      "  |         ^^^^^^^^^^^",
+      "",
+      "Found 5 problems.",
+    ])
+  })
+}

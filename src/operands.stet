@@ -11,13 +11,19 @@ type Binding = pipeline | sum | product | atom
 pub data Part { code: Text, transform: Transform, is_link: Bool }
 
 // How a transform is written, so that a repair can replace one of its parts.
-pub type Makeup = part(Part) | group(Makeup) | inverse(Makeup) | pipeline(List<Makeup>)
+pub type Makeup =
+  | part(Part)
+  | group(Makeup)
+  | inverse(Makeup)
+  | pipeline(List<Makeup>)
+  | joined(Makeup, Makeup)  // by `motion`, but at one step, so it's an ordinary transform
 
 pub fn Makeup.has_part(self, is_wanted: fn(Part) -> Bool) -> Bool {
   match self {
     :part(part) => is_wanted(part)
     :group(inner) | :inverse(inner) => inner.has_part(is_wanted)
     :pipeline(stages) => stages.any(stage => stage.has_part(is_wanted))
+    :joined(first, second) => first.has_part(is_wanted) or second.has_part(is_wanted)
   }
 }
 
@@ -40,8 +46,8 @@ pub type Operand {
   pub readonly code: Text,
   binding: Binding = :atom,
 
-  // It's made of the tree's links alone, so it can be rewritten without losing any of the user's
-  // data.
+  // It's made of the tree's links alone, with no motion, so it can be rewritten without losing any
+  // of the user's data.
   pub readonly is_only_links: Bool = false,
 
   // For a pipeline, the frame that it starts from.
@@ -125,6 +131,21 @@ pub fn Operand.turned_around(take self, tree: Tree) -> Operand {
     binding: :pipeline,
     makeup,
   }
+}
+
+// Returns `motion(self, second)`, or none if they don't go together.
+pub fn Operand.join(take self, tree: Tree, take second: Operand) -> Operand? {
+  type_of = try types.join(tree, @type_of, second.type_of)
+  makeup: Makeup? = if type_of is :transform(_)
+      and @makeup.take() is some(from)
+      and second.makeup.take() is some(to) {
+    :joined(from, to)
+  } else {
+    none
+  }
+
+  is_only_links = makeup is not none and @is_only_links and second.is_only_links
+  Operand { type_of, code: "motion({@code}, {second.code})", is_only_links, makeup }
 }
 
 pub fn Operand.combine(take self, operator: Operator, take right: Operand) -> Operand {

@@ -316,7 +316,24 @@ fn Repair.renew(edit self, makeup: Makeup, wanted: Transform, context: Context) 
 
       joined
     }
+    :joined(first, second) => {
+      from = @renew(first, wanted, context)
+      to = @renew(second, wanted, context)
+      @rejoin(from, to)
+    }
   }
+}
+
+// Puts the renewed arguments of `motion` together again. They may have lost their steps, or be
+// gone.
+fn Repair.rejoin(edit self, take first: Operand?, take second: Operand?) -> Operand? {
+  if first is some(from) and second is some(to) and from.join(@tree, to) is some(both) {
+    return both
+  }
+
+  @explain("`motion` needs two steps, so use `then` and `inverse` in its place")
+  back = (second else return first).apply(@tree, :inverse)
+  (first else return back).combine(:then, back)
 }
 
 fn Repair.renew_part(edit self, part: Part, wanted: Transform, context: Context) -> Operand? {

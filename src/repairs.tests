@@ -419,3 +419,26 @@ test "the other operand doesn't count if it has a problem, or if a frame is expe
 test "the other operand doesn't choose the frame of arithmetic" {
   expect repaired("(hit - bumper) + hit").contains("(hit then lidar_to_car) - bumper")
 }
+
+test "each argument of `motion` is repaired by itself" {
+  expect repaired("hit then motion(lidar_to_car then truck_gps, old_gps)")
+    == "hit then motion(lidar_to_car then car_to_road[t] then inverse(truck_to_road[t]) then truck_gps, old_gps)"
+  expect repaired("motion(old_gps, car_to_road)")
+    == "motion(old_gps, car_to_road[t]) # step t is the one that's meant"
+  expect repaired("motion(old_gps, {each("gps then inverse(survey)", "survey", "1")})")
+    == "no repair"
+  expect repaired("motion(old_aim, old_sway)") == "no repair"
+}
+
+test "a `motion` at one step is an ordinary transform, so its stale parts are replaced" {
+  expect repaired("hit then calib then motion(old_gps, truck_to_road[t-1])")
+    == "hit then calib then car_to_road[t] then inverse(truck_to_road[t])"
+  expect repaired("hit then motion(calib then old_gps, truck_to_road[t-1])")
+    == "hit then motion(calib then car_to_road[t], truck_to_road[t])"
+
+  start = "let x: transform lidar -> camera = "
+  line = "{start}motion(calib then gps, camera_mount then gps)"
+  expect repaired_line(line) == "{start}calib then inverse(camera_mount)"
+  expect help_for(line).last()
+    == "`motion` needs two steps, so use `then` and `inverse` in its place"
+}

@@ -26,6 +26,7 @@ pub type Form =
   | coordinates(List<Expression>)
   | call(Function, Expression)
   | product(Operator, Expression, Expression)  // dot or cross
+  | motion(Expression, Expression)
   | series(Expression, List<Term>)  // This is flat, so that a long one doesn't make a deep tree.
 
 pub data Term { operator: Operator, operand: Expression }
@@ -255,18 +256,28 @@ fn call_of(name: Name, take arguments: List<Expression>) -> Form {
   }
 
   if Operator.from_name(name.text) is some(operator) and operator is :dot | :cross {
-    if arguments.size != 2 {
-      fail SyntaxError { message: "`{name.text}` takes two values", offset }
-    }
+    (left, right) = two_values(name, arguments)
+    return :product(operator, left, right)
+  }
 
-    left = arguments.remove(0)
-    return :product(operator, left, arguments.remove(0))
+  if name.text == "motion" {
+    (first, second) = two_values(name, arguments)
+    return :motion(first, second)
   }
 
   fail SyntaxError {
     message: "`{name.text}` isn't a function. To apply a transform, write `value then transform`",
     offset,
   }
+}
+
+fn two_values(function: Name, take arguments: List<Expression>) -> (Expression, Expression) {
+  if arguments.size != 2 {
+    fail SyntaxError { message: "`{function.text}` takes two values", offset: function.span.start }
+  }
+
+  first = arguments.remove(0)
+  (first, arguments.remove(0))
 }
 
 // A number is kept as text, since the checker never computes with it.

@@ -8,6 +8,7 @@ fn outline(expression: Expression) -> Text {
     :coordinates(parts) => "<{parts.map(outline).join(" ")}>"
     :call(function, argument) => "{function.name}({outline(argument)})"
     :product(operator, left, right) => "{operator.name}({outline(left)} {outline(right)})"
+    :motion(first, second) => "motion({outline(first)} {outline(second)})"
     :series(first, terms) => "[{outline(first)}{terms.map(term => " {term.operator.symbol} {outline(term.operand)}").join("")}]"
   }
 }
@@ -23,6 +24,7 @@ test grouping {
   "inverse(pose[t - 1]) then pose[7] then pose[t+2]" => "[inverse(pose@t:-1) then pose@:7 then pose@t:2]"
   "dot(a, unit(b))  # a comment"                     => "dot(a unit(b))"
   "(1, -2, length)"                                  => "<1 negate(2) length>"
+  "motion(motion, a then b)"                         => "motion(motion [a then b])"
   "thenceforth"                                      => "thenceforth"
 }
 
@@ -56,6 +58,7 @@ test complaint {
   "let x = (1, 2)"                  => "8: coordinates have three numbers"
   "let x = 1."                      => "10: expected a digit"
   "let x = dot(a)"                  => "8: `dot` takes two values"
+  "let x = motion(a)"               => "8: `motion` takes two values"
   "let x = hold(a, b)"              => "8: `hold` takes one value"
   "let x = mount(a)"                => "8: `mount` isn't a function. To apply a transform, write `value then transform`"
   "let é = 1"                       => "4: expected a name for the value"

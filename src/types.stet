@@ -293,6 +293,31 @@ pub fn apply(tree: Tree, function: Function, argument: Type) -> Type {
   }
 }
 
+// Returns the type of `motion(first, second)`, or none if they don't go together.
+pub fn join(tree: Tree, first: Type, second: Type) -> Type? {
+  claim (result is not none)
+    == (first.ends() is some((_, ground))
+      and second.ends()?.1 == ground
+      and tree.is_rigid(ground, frames.root)
+      and first.own_step() is not none
+      and second.own_step() is not none)
+
+  claim if result is some(both) {
+    both.ends()?.0 == first.ends()?.0
+      and both.ends()?.1 == second.ends()?.0
+      and both.step_before() == first.own_step()
+      and both.step_after() == second.own_step()
+  }
+
+  (:transform(from), :transform(to)) = (first, second) else return none
+  (:at(start), :at(end)) = (from.time, to.time) else return none
+  if from.destination != to.destination or not tree.is_rigid(from.destination, frames.root) {
+    return none
+  }
+
+  between(from.source, start, to.source, end)
+}
+
 // Returns whether a value of this type may stand where `declared` is written.
 pub fn Type.fits(self, tree: Tree, declared: Type) -> Bool {
   // A declaration can't make a value valid for longer, or move it to another frame.
@@ -372,6 +397,7 @@ pub proof fn moving_links_keep_their_step(
 
   claim if combine(operator, a, b) returns both { not both.lacks_step(tree) }
   claim if apply(tree, function, a) returns applied { not applied.lacks_step(tree) }
+  claim if join(tree, a, b) is some(joined) { not joined.lacks_step(tree) }
 }
 
 pub spec fn Type.is_in(self, tree: Tree) -> Bool {

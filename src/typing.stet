@@ -55,6 +55,7 @@ pub spec fn type_of(scope: Scope, expression: Expression) -> Type? {
     :coordinates(_) => none
     :call(function, argument) => applied(scope, function, type_of(scope, argument))
     :product(operator, left, right) => joined(operator, type_of(scope, left), type_of(scope, right))
+    :motion(first, second) => moved(scope, type_of(scope, first), type_of(scope, second))
     :series(first, terms) => type_of_series(scope, type_of(scope, first), terms, terms.size)
   }
 }
@@ -95,6 +96,10 @@ pub spec fn joined(operator: Operator, left: Type?, right: Type?) -> Type? {
   } else {
     none
   }
+}
+
+pub spec fn moved(scope: Scope, first: Type?, second: Type?) -> Type? {
+  types.join(scope.tree, try first, try second)
 }
 
 // Only a link may be given a step.

@@ -427,6 +427,7 @@ const operations = Map.of_pairs<Text, Sort>([
   ("D then T", :direction),
   ("T then T", :transform),
   ("inverse T", :transform),
+  ("T motion T", :transform),
   ("P + D", :point),
   ("D + P", :point),
   ("P - D", :point),
@@ -464,6 +465,7 @@ pub fn World.sort_of(self, expression: Expression) -> Sort? {
     :call(function, inner) => operations.get("{function.name} {(try @sort_of(inner)).capital}")
     :product(operator, left, right) =>
       sort_after(try @sort_of(left), operator.symbol, try @sort_of(right))
+    :motion(first, second) => sort_after(try @sort_of(first), "motion", try @sort_of(second))
     :series(first, terms) => {
       var sort = try @sort_of(first)
       for term in terms {
@@ -521,6 +523,11 @@ pub fn World.label(self, expression: Expression) -> Label? {
       if @joints(held.to).is_empty() { Label { ..held, step: none } } else { none }
     }
     :product(operator, left, right) => joined(operator.symbol, try @label(left), try @label(right))
+    :motion(first, second) => {
+      (p, q) = (try @label(first), try @label(second))
+      are_poses = [p, q].all(it => it.start is none and it.step is not none and @is_rigid(it.to, 0))
+      if are_poses and p.to == q.to { leading(p.from, p.step, q.from, q.step) } else { none }
+    }
     :series(first, terms) => {
       var label = try @label(first)
       for term in terms {
@@ -579,7 +586,7 @@ fn World.gather(self, expression: Expression, outer: Int, edit found: List<Stret
   match expression.form {
     :group(inner) | :call(_, inner) => @gather(inner, own, edit found)
     :coordinates(parts) => for part in parts { @gather(part, own, edit found) }
-    :product(_, left, right) => {
+    :product(_, left, right) | :motion(left, right) => {
       @gather(left, own, edit found)
       @gather(right, own, edit found)
     }
@@ -639,6 +646,10 @@ fn World.evaluate(self, expression: Expression, true_at: Text?) -> Numbers {
     :product(operator, left, right) => {
       own = true_at.map(step => @label(left)?.step else @label(right)?.step else step)
       compute(operator.symbol, @evaluate(left, own), @evaluate(right, own))
+    }
+    :motion(first, second) => {
+      :transform(pose) = @evaluate(second, true_at) else panic("it's a transform")
+      compute("then", @evaluate(first, true_at), :transform(pose.inverse()))
     }
     :series(first, terms) => {
       var value = @evaluate(first, true_at)
