@@ -3,8 +3,11 @@ import ./problems { Note, Problem }
 import ./programs { Program, Trial, any_program, checker_for }
 import ./world { Label, Line, Stretch, World, read_line }
 
-test "code passes just when the model allows it, and gets the model's type" (seed: u32) {
-  Program { world, checker, trials } = any_program(seed)
+test "code passes just when the model allows it, and gets the model's type" (
+  seed: u32,
+  has_motions: Bool,
+) {
+  Program { world, checker, trials } = any_program(seed, has_motions: has_motions)
   for Trial { written, verdict, repaired } in trials {
     expect verdict.problems.is_empty() == (world.label_of(written) is not none)
     expect verdict.value.map(((_, it)) => it.describe(checker.scope.tree))
@@ -12,14 +15,21 @@ test "code passes just when the model allows it, and gets the model's type" (see
   }
 }
 
-test "a repaired line passes, and computes the right coordinates" (seed: u32, is_frozen: Bool) {
-  Program { world, trials, .. } = any_program(seed, is_frozen)
+test "a repaired line passes, and computes the right coordinates" (
+  seed: u32,
+  is_frozen: Bool,
+  has_motions: Bool,
+) {
+  Program { world, trials, .. } = any_program(seed, is_frozen, has_motions: has_motions)
   var again = checker_for(world)
   for Trial { written, verdict, repaired } in trials {
     if not world.has_right_sorts(written) {
       expect verdict.value is none and repaired is none
       continue
     }
+
+    // Which mismatches with a motion have a repair is left to the tests of motions.
+    if verdict.value is none and world.has_motion(written) { continue }
 
     // There's no way to write a transform from a frame to itself, so that may have no repair.
     if verdict.value is none {
@@ -47,8 +57,11 @@ fn label_of_chain(world: World, code: Str) -> Label {
   world.label_of(read_line("let x = {code}")) else panic("the model refuses the chain {code}")
 }
 
-test "a suggested chain goes the shortest way, through the frames that it lists" (seed: u32) {
-  Program { world, trials, .. } = any_program(seed)
+test "a suggested chain goes the shortest way, through the frames that it lists" (
+  seed: u32,
+  has_motions: Bool,
+) {
+  Program { world, trials, .. } = any_program(seed, has_motions: has_motions)
   for note in trials.flat_map(trial => trial.verdict.problems).flat_map(problem => problem.notes) {
     :chain(stops, code) = note else continue
     label = label_of_chain(world, code)

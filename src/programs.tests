@@ -24,9 +24,14 @@ pub fn checker_for(world: World) -> Checker {
 }
 
 // A line may use any earlier one that passed or was repaired.
-pub fn any_program(seed: u32, is_frozen: Bool = false, step_count: Size = 3) -> Program {
+pub fn any_program(
+  seed: u32,
+  is_frozen: Bool = false,
+  step_count: Size = 3,
+  has_motions: Bool = false,
+) -> Program {
   var rng = random.new(seed)
-  var world = World(edit rng, is_frozen, step_count)
+  var world = World(edit rng, is_frozen, step_count, has_motions)
   var checker = checker_for(world), trials = List<Trial>()
   for i in 0..line_count + route_count {
     name = "x{i}"

@@ -134,17 +134,24 @@ pub type World {
   mounts: List<Mount>,
   step_names: List<Text>,          // in the order that they're declared
   pub readonly steps: List<Text>,  // those that its inputs and its code may write
+  has_motions: Bool,
   values: Map<Text, Value> = Map(),
 }
 
 // In a frozen world, the links that are marked as moving happen not to move.
-pub fn World.new(edit rng: Rng, is_frozen: Bool, step_count: Size = 3) -> World {
+pub fn World.new(
+  edit rng: Rng,
+  is_frozen: Bool,
+  step_count: Size = 3,
+  has_motions: Bool = false,
+) -> World {
   step_names: List<Text> = rng.sample<Text>(["t", "u"], rng.below(3))
   usable = all_steps.filter(step => step[0].is_digit() or step_names.has("{step[..1]}"))
   var world = World {
     mounts: [Mount { parent: 0, moves: false, poses: Map() }],
     step_names,
     steps: rng.sample(usable, step_count),
+    has_motions,
   }
 
   for frame in 1..2 + rng.below(6) {
@@ -158,15 +165,16 @@ pub fn World.new(edit rng: Rng, is_frozen: Bool, step_count: Size = 3) -> World 
     world.mounts.push(Mount { parent: rng.below(frame), moves, poses })
   }
 
-  for i in 0..12 {
-    label = world.any_label(edit rng, Sort.all[i % 4])
+  for i in 0..if has_motions { 18 } else { 12 } {
+    label = world.any_label(edit rng, if i < 12 { Sort.all[i % 4] } else { :transform })
     step = label.step else "0"
     numbers: Numbers = match label.sort {
       :point => :point(any_triple(edit rng))
       :direction => :direction(any_triple(edit rng))
       :number => :number(rng.below(prime))
-      :transform =>
-        :transform(world.pose(label.from, step).then(world.pose(label.to, step).inverse()))
+      :transform => :transform(
+        world.pose(label.from, label.start else step).then(world.pose(label.to, step).inverse())
+      )
     }
 
     world.values["v{i}"] = Value { label, numbers }
@@ -211,8 +219,17 @@ fn World.any_label(self, edit rng: Rng, sort: Sort) -> Label {
   if sort is :number { return Label { sort } }
   from = rng.below(@mounts.size)
   to = if sort is :transform { rng.below(@mounts.size) } else { from }
+  if @has_motions and sort is :transform and rng.below(2) == 0 {
+    return @any_motion(edit rng, from, to)
+  }
+
   has_step = not @is_rigid(from, to) or rng.below(3) > 0
   Label { sort, from, to, step: if has_step { @any_step(edit rng) } else { none } }
+}
+
+fn World.any_motion(self, edit rng: Rng, from: Int, to: Int) -> Label {
+  start = @any_step(edit rng)
+  leading(from, start, to, @any_step(edit rng))
 }
 
 pub fn Label.text(self) -> Text {
@@ -267,12 +284,18 @@ fn World.any_code(self, edit rng: Rng, asked: Sort, depth: Int) -> Text {
     return if rng.below(4) == 0 { link } else { "{link}[{@any_step(edit rng)}]" }
   }
 
-  // A capital stands for a point, a direction, a transform or a number.
+  // A capital stands for a point, a direction, a transform or a number, and G for a way to the
+  // root.
   shapes: List<Text> = match sort {
     :point => ["(P then T)", "(P then T then T)", "(P + D)", "(D + P)", "(P - D - D)", "hold(P)"]
     :direction => [
       "(D then T)", "(P - P)", "(D - D * N + D)", "-D", "cross(D, D)", "hold(D)", "(P - P then T)",
       "unit(D)", "(D / N)", "(N * D / N - D)", "(N * D then T)",
+    ]
+    :transform if @has_motions and rng.below(3) == 0 => [
+      "motion(G, G)",
+      "motion(G, T)",
+      "(G then inverse(G))",
     ]
     :transform => ["(T then T)", "inverse(T)"]
     :number => ["dot(D, D)", "length(D)", "(dot(D, D) / N)", "(N - length(D) * N + N)", "-N"]
@@ -282,6 +305,8 @@ fn World.any_code(self, edit rng: Rng, asked: Sort, depth: Int) -> Text {
   for letter in shapes[rng.below(shapes.size)].chars {
     if Sort.all.first_where(it => it.capital == "{letter}") is some(inner) {
       code.add(@any_code(edit rng, inner, depth - 1))
+    } else if letter == 'G' {
+      code.add(@any_route(edit rng, 0, false, rng.below(2)).code)
     } else {
       code.push_char(letter)
     }
@@ -306,6 +331,7 @@ pub fn World.any_line(self, edit rng: Rng, name: Str) -> Text {
   if rng.below(2) == 0 and @label_of(read_line(bare)) is some(actual) {
     is_rigid = @is_rigid(actual.from, actual.to)
     declared = Label { ..actual, step: if is_rigid { declared.step } else { @any_step(edit rng) } }
+    if declared.start == declared.step or declared.step is none { declared.start = none }
   }
 
   "let {name}: {declared.text()} = {code}"
@@ -356,6 +382,20 @@ fn World.any_leg(self, edit rng: Rng, start: Int, leads_away: Bool) -> Route {
   }
 }
 
+// Writes an input and then some transforms, whose frames meet.
+pub fn World.any_stages(self, edit rng: Rng, count: Int) -> List<Text> {
+  input = "v{rng.below(12)}"
+  var stages: List<Text> = [input]
+  var end = @values.get(input)?.label.to else panic("there are 12 inputs")
+  for _ in 0..count {
+    leg = @any_leg(edit rng, end, true)
+    stages.push(leg.code)
+    end = leg.end
+  }
+
+  stages
+}
+
 // Writes a `let` of a route, or of a name that goes through one. Only its steps can be wrong.
 pub fn World.any_route_line(self, edit rng: Rng, name: Str) -> Text {
   input = "v{rng.below(12)}"
@@ -364,6 +404,10 @@ pub fn World.any_route_line(self, edit rng: Rng, name: Str) -> Text {
   is_vector = given.sort is :point | :direction
   code = if is_vector { "{input} then {route.code}" } else { route.code }
   if rng.below(3) == 0 { return "let {name} = {code}" }
+
+  if @has_motions and not is_vector and rng.below(2) == 0 {
+    return "let {name}: {@any_motion(edit rng, given.to, route.end).text()} = {code}"
+  }
 
   has_step = not @is_rigid(given.to, route.end) or rng.below(3) > 0
   declared = Label {
@@ -406,6 +450,21 @@ fn label_from(written: WrittenType) -> Label {
 pub fn World.learn(edit self, line: Line) {
   label = @label_of(line) else panic("the model refuses {line.text}")
   @values[line.name] = Value { label, numbers: @run(line) }
+}
+
+// Returns the inputs and `let`s that a line uses, each time that it does.
+pub fn World.names_in(self, line: Line) -> List<(Text, Label)> {
+  line.text[line.value.span.start..].split_in(separators)
+    .filter_map(word => (copy word, try @values.get(word)?.label))
+}
+
+const separators = ascii_set(" (),-")
+
+// Returns whether a line declares a motion, names one or calls `motion`.
+pub fn World.has_motion(self, line: Line) -> Bool {
+  line.declared?.start is not none
+    or line.text.contains("motion(")
+    or @names_in(line).any(((_, label)) => label.start is not none)
 }
 
 fn index_in(name: Str) -> Int {
@@ -652,7 +711,9 @@ fn World.evaluate(self, expression: Expression, true_at: Text?) -> Numbers {
       compute("then", @evaluate(first, true_at), :transform(pose.inverse()))
     }
     :series(first, terms) => {
-      var value = @evaluate(first, true_at)
+      // What has no step is taken from where it is when the first motion starts.
+      start = terms.filter_map(term => @label(term.operand)?.start).first()
+      var value = @evaluate(first, true_at.map(step => start else step))
       for term in terms {
         value = compute(term.operator.symbol, value, @evaluate(term.operand, true_at))
       }
