@@ -521,3 +521,36 @@ test "`motion` only takes two poses, and `hold` takes no motion" with scenarios 
     ])
   })
 }
+
+test "chains go in before a motion at its first step, and after it at its second" with scenarios {
+  with_tool(() => {
+    code = """
+      let a = old_hit then wheel
+      let b: transform lidar at t-1 -> lidar at t = wheel
+      let c: transform truck at t-1 -> truck at t = wheel
+      """
+    expect check_odometry(code) == problems([
+      "a.geo:1:22: error: frames don't match: a point in lidar at t-1 is followed by a transform car at t-1 -> car at t",
+      "  | let a = old_hit then wheel",
+      "  |                      ^^^^^",
+      "  chain: lidar -> car, by lidar_to_car",
+      "  repaired: let a = old_hit then lidar_to_car then wheel",
+      "",
+      "a.geo:2:47: error: expected a transform lidar at t-1 -> lidar at t, but this is a transform car at t-1 -> car at t",
+      "  | let b: transform lidar at t-1 -> lidar at t = wheel",
+      "  |                                               ^^^^^",
+      "  chain: lidar -> car, by lidar_to_car",
+      "  chain: car -> lidar, by inverse(lidar_to_car)",
+      "  repaired: let b: transform lidar at t-1 -> lidar at t = lidar_to_car then wheel then inverse(lidar_to_car)",
+      "",
+      "a.geo:3:47: error: expected a transform truck at t-1 -> truck at t, but this is a transform car at t-1 -> car at t",
+      "  | let c: transform truck at t-1 -> truck at t = wheel",
+      "  |                                               ^^^^^",
+      "  chain: truck -> road -> car, by truck_to_road[t-1] then inverse(car_to_road[t-1])",
+      "  chain: car -> road -> truck, by car_to_road[t] then inverse(truck_to_road[t])",
+      "  repaired: let c: transform truck at t-1 -> truck at t = truck_to_road[t-1] then inverse(car_to_road[t-1]) then wheel then car_to_road[t] then inverse(truck_to_road[t])",
+      "",
+      "Found 3 problems.",
+    ])
+  })
+}

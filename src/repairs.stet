@@ -97,6 +97,10 @@ fn Repair.explain_wrong_way(edit self) {
   @explain("{@subject} leads the opposite way, so it needs inverting")
 }
 
+fn start_frame(value: Type) -> Frame {
+  value.start_frame() else panic("a number has no frame to mismatch")
+}
+
 fn end_frame(value: Type) -> Frame {
   value.end_frame() else panic("a number has no frame to mismatch")
 }
@@ -107,6 +111,8 @@ fn transform_of(value: Operand) -> Transform {
 }
 
 fn clash(a: Time, b: Time) -> Bool { a.overlap(b) is none }
+
+fn steps_meet(left: Type, right: Type) -> Bool { not clash(left.end_time(), right.start_time()) }
 
 fn step_of(time: Time) -> Step {
   :at(step) = time else panic("times only clash if both are steps")
@@ -139,7 +145,10 @@ pub fn Repair.operation(
   take right: Operand,
   context: Context,
 ) -> Operand? {
-  if left.has_motion() or right.has_motion() { return none }
+  if (left.has_motion() or right.has_motion()) and not steps_meet(left.type_of, right.type_of) {
+    return none
+  }
+
   if operator is :then {
     @pipeline(left, right, context)
   } else {
@@ -154,6 +163,10 @@ fn Repair.pipeline(
   take right: Operand,
   context: Context,
 ) -> Operand {
+  if left.type_of is :motion(_) or right.type_of is :motion(_) {
+    return @bridge(left, right, context)
+  }
+
   next = transform_of(right)
   from = end_frame(left.type_of)
   if context.blames_first(left.type_of, right.type_of) {
@@ -163,9 +176,9 @@ fn Repair.pipeline(
   if clash(left.type_of.end_time(), next.time) { return @retime(left, right, next, context) }
   if from == next.source { return left.combine(:then, right) }
 
-  timed = context.at(next.time)
   if from == next.destination {
     if context.expects(from) {
+      if right.has_motion() { return @bridge(left, right, context) }
       @explain_already_in(from)
       return left
     }
@@ -191,10 +204,16 @@ fn Repair.pipeline(
   way_on = @tree.route(next.source, next.destination).first()
   if right.is_only_links and way_in?.from == way_on?.to {
     @explain("{@subject} isn't on the way to {@tree.name(next.destination)}, so replace it")
-    return @convert(left, next.destination, timed)
+    return @convert(left, next.destination, context.at(next.time))
   }
 
-  @convert(left, next.source, timed).combine(:then, right)
+  @bridge(left, right, context)
+}
+
+// Returns `left then right`, with any chain that's needed between them. Their steps have to meet.
+fn Repair.bridge(edit self, take left: Operand, take right: Operand, context: Context) -> Operand {
+  timed = context.at(right.type_of.start_time())
+  @convert(left, start_frame(right.type_of), timed).combine(:then, right)
 }
 
 // Repairs a transform that's from another step than the one after it.
@@ -445,7 +464,16 @@ pub fn Repair.declaration(
 
       converted
     }
-    (:transform(_), :transform(wanted)) if not value.has_motion() => @refit(value, wanted, context)
+    (:transform(_), :transform(wanted)) => @refit(value, wanted, context)
+    (:motion(actual), :transform(_) | :motion(_)) => {
+      (source, destination) = (start_frame(declared), end_frame(declared))
+      reframed = types.between(source, actual.start, destination, actual.end)
+      if reframed.fits(@tree, declared) {
+        @extend(value, source, destination, context)
+      } else {
+        none
+      }
+    }
     else => none
   }
 }
@@ -453,6 +481,7 @@ pub fn Repair.declaration(
 fn Repair.refit(edit self, take value: Operand, wanted: Transform, context: Context) -> Operand? {
   actual = transform_of(value)
   can_keep = @can_serve(actual, wanted)
+  if not can_keep and value.has_motion() { return none }
   if not can_keep and @salvage(value, wanted, context) is some(renewed) {
     if renewed.type_of.fits(@tree, :transform(wanted)) { return renewed }
     return @refit(renewed, wanted, context)
@@ -468,10 +497,22 @@ fn Repair.refit(edit self, take value: Operand, wanted: Transform, context: Cont
     return @chain(wanted.source, wanted.destination, context)
   }
 
-  started = match take @chain(wanted.source, actual.source, context) {
+  @extend(value, wanted.source, wanted.destination, context)
+}
+
+// Puts chains before and after a transform, so that it leads between these frames.
+fn Repair.extend(
+  edit self,
+  take value: Operand,
+  source: Frame,
+  destination: Frame,
+  context: Context,
+) -> Operand {
+  timed = context.at(value.type_of.start_time())
+  started = match take @chain(source, start_frame(value.type_of), timed) {
     some(links) => links.combine(:then, value)
     none => value
   }
 
-  @convert(started, wanted.destination, context)
+  @convert(started, destination, context)
 }

@@ -442,3 +442,39 @@ test "a `motion` at one step is an ordinary transform, so its stale parts are re
   expect help_for(line).last()
     == "`motion` needs two steps, so use `then` and `inverse` in its place"
 }
+
+test "if only frames differ beside a motion, a chain goes in" {
+  expect repaired("sign then wheel") == "sign then inverse(car_to_road[t-1]) then wheel"
+  expect repaired("wheel then inverse(survey)") == "wheel then car_to_road[t] then inverse(survey)"
+  expect repaired("wheel then calib") == "wheel then inverse(lidar_to_car) then calib"
+
+  start = "let x: point in car at t = bumper then "
+  expect repaired_line("{start}(calib then wheel)")
+    == "{start}inverse(lidar_to_car) then (calib then wheel)"
+}
+
+test "a motion gets chains to a declared pose, if it would fit with that one's frames" {
+  start = "let x: transform lidar -> road at t = "
+  expect repaired_line("{start}inverse(wheel)")
+    == "{start}lidar_to_car then inverse(wheel) then car_to_road[t-1]"
+  expect repaired_line("{start}wheel") == "no repair"
+
+  declared = each("car at t -> car at t-1", "lidar at t-1 -> car at u", "lidar -> car")
+  expect repaired_line("let x: transform {declared} = wheel") == "no repair"
+}
+
+test "a group whose motions cancel is never left out or replaced" {
+  slip = "(calib then wheel then inverse(wheel))"
+  start = "let x: point in car at t-1 = bumper then "
+  expect repaired_line("{start}{slip}") == "{start}inverse(lidar_to_car) then {slip}"
+  expect repaired("bumper then {slip}") == "bumper then inverse({slip})"
+
+  line = each(
+    "let x = hit then {slip}",
+    "let x = inverse(fix) then {slip}",
+    "let x: transform lidar -> road at t = {slip} then gps",
+    "let x: transform lidar -> car at t = {slip}",
+    "let x: transform lidar -> car = {slip}",
+  )
+  expect repaired_line(line) == "no repair"
+}
