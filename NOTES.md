@@ -2,7 +2,7 @@
 
 ## Open questions about the spec
 - **Beside a motion, should an ordinary transform that's the wrong way round be inverted?** It isn't, since the ticket says that chains go in if only frames differ. So `wheel then calib` becomes `wheel then inverse(lidar_to_car) then calib`, and not `wheel then inverse(calib)`.
-- **Should a measurement at my point's step be replaced to suit a motion that follows it?** It isn't, since rule 10 outranks the ticket's fourth repair. `hit then calib then gps then (inverse(gps) then old_wheel)` has no repair, just as it has none without the parentheses. A declared step doesn't protect a measurement in this way, since it can't be needed on both sides of a motion.
+- **Should a measurement at my point's step be replaced to suit a motion that follows it?** It isn't, since rule 10 outranks the ticket's fourth repair. With `drift` from road at t-2 to road at t-1, `hit then calib then (gps then drift)` keeps `gps`, and has no repair. A declared step doesn't protect a measurement in this way, since it can't be needed on both sides of a motion.
 
 ## Rules that must always hold
 1. Transforms compose only when the first one's destination is the second one's source, and it ends at the step where the second starts. A point or a direction only goes through a transform that starts from its frame.

@@ -50,6 +50,7 @@ pub fn Inference.define(edit self, declared: Type?, value: Expression) -> Defini
     ..guess.at(wanted.start_time()),
     frame: wanted.end_frame(),
     is_step_declared: wanted.start_time() is :at(_),
+    declared: wanted,
     declared_time: wanted.start_time(),
   }
 
@@ -117,7 +118,7 @@ fn Inference.infer(edit self, expression: Expression, context: Context) -> Opera
       left = @infer(first, timed.beside(ahead?.end_frame()))
       other = if @repaired.size == earlier_problems { left.type_of.end_frame() } else { none }
       right = @infer(second, timed.at(left.type_of.end_time()).beside(other))
-      @combine(operator, left, right, span, timed)
+      @combine(operator, left, right, first.span, span, timed)
     }
     :motion(first, second) => @join(first, second, span, context)
     :series(first, terms) => {
@@ -144,15 +145,18 @@ fn Inference.infer(edit self, expression: Expression, context: Context) -> Opera
 
         other = if is_sum and is_left_sound { left.type_of.end_frame() } else { ahead.frame }
         right = @infer(term.operand, around.after(left.type_of).beside(other))
-        blamed = if term.operator is not :then {
-          Span { start: span.start, end: term.operand.span.end }
-        } else if around.blames_first(left.type_of, right.type_of) {
-          Span { start: span.start, end: terms.get(i - 1)?.operand.span.end else first.span.end }
-        } else {
-          term.operand.span
+        before = Span {
+          start: span.start,
+          end: terms.get(i - 1)?.operand.span.end else first.span.end,
         }
 
-        left = @combine(term.operator, left, right, blamed, around)
+        blamed = if term.operator is :then {
+          term.operand.span
+        } else {
+          Span { start: span.start, end: term.operand.span.end }
+        }
+
+        left = @combine(term.operator, left, right, before, blamed, around)
       }
 
       left
@@ -388,6 +392,7 @@ fn Inference.combine(
   operator: Operator,
   take left: Operand,
   take right: Operand,
+  left_span: Span,
   span: Span,
   context: Context,
 ) -> Operand {
@@ -408,7 +413,8 @@ fn Inference.combine(
     var repair = Repair.new(@scope.tree)
     attempt = repair.operation(operator, left, right, context) catch _ { panic(broken_repair) }
     mended = attempt else fail stop(span, message)
-    @repaired.push(Problem { span, message, notes: repair.notes })
+    blamed = if repair.is_about_first { left_span } else { span }
+    @repaired.push(Problem { span: blamed, message, notes: repair.notes })
     return mended
   }
 

@@ -554,3 +554,42 @@ test "chains go in before a motion at its first step, and after it at its second
     ])
   })
 }
+
+test "steps that clash beside a motion get the first repair that applies" with scenarios {
+  with_tool(() => {
+    code = """
+      let a = wheel then old_wheel
+      let b: transform car -> road at t = old_gps then inverse(wheel)
+      let c = hit then icp
+      let d = hit then wheel
+      """
+    expect check_odometry(code) == problems([
+      "a.geo:1:20: error: time steps don't match: a transform car at t-1 -> car at t is followed by a transform car at t-2 -> car at t-1",
+      "  | let a = wheel then old_wheel",
+      "  |                    ^^^^^^^^^",
+      "  help: these transforms are in the wrong order, so swap them",
+      "  repaired: let a = old_wheel then wheel",
+      "",
+      "a.geo:2:50: error: frames don't match: a transform car -> road at t-1 is followed by a transform car at t -> car at t-1",
+      "  | let b: transform car -> road at t = old_gps then inverse(wheel)",
+      "  |                                                  ^^^^^^^^^^^^^^",
+      "  help: these transforms are in the wrong order, so swap them",
+      "  repaired: let b: transform car -> road at t = inverse(wheel) then old_gps",
+      "",
+      "a.geo:3:18: error: time steps don't match: a point in lidar at t is followed by a transform lidar at t-1 -> lidar at t",
+      "  | let c = hit then icp",
+      "  |                  ^^^",
+      "  help: this transform leads the opposite way, so it needs inverting",
+      "  repaired: let c = hit then inverse(icp)",
+      "",
+      "a.geo:4:18: error: frames don't match: a point in lidar at t is followed by a transform car at t-1 -> car at t",
+      "  | let d = hit then wheel",
+      "  |                  ^^^^^",
+      "  help: this transform leads the opposite way, so it needs inverting",
+      "  chain: lidar -> car, by lidar_to_car",
+      "  repaired: let d = hit then lidar_to_car then inverse(wheel)",
+      "",
+      "Found 4 problems.",
+    ])
+  })
+}

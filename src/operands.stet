@@ -62,6 +62,13 @@ pub fn Operand.has_motion(self) -> Bool {
   @type_of is :transform(_) | :motion(_) and @makeup is none
 }
 
+// Returns whether it has a measured part that's valid at just this step.
+pub fn Operand.is_measured_at(self, time: Time) -> Bool {
+  time is :at(_)
+    and @makeup is some(makeup)
+    and makeup.has_part(part => not part.is_link and part.transform.time == time)
+}
+
 pub fn atom(take type_of: Type, take code: Text, is_link: Bool = false) -> Operand {
   :transform(transform) = type_of else return Operand { type_of, code }
   part = Part { code, transform, is_link }

@@ -14,6 +14,7 @@ pub data Context {
   step: Step? = none,
   is_step_declared: Bool = false,  // If so, nothing looks ahead for another.
   guess: Step,  // This is used if there's no `step`, and the repair then says so.
+  declared: Type? = none,
   declared_time: Time = :always,
   // This is the step of the point or direction that goes through the transform being checked.
   passing_time: Time = :always,
@@ -43,7 +44,7 @@ pub fn Context.beside(take self, frame: Frame?) -> Context {
 fn Context.expects(self, frame: Frame) -> Bool { (@frame else @other_frame) == frame }
 
 // Of two transforms that clash, the first is at fault if the second is at the step that's needed.
-pub fn Context.blames_first(self, left: Type, right: Type) -> Bool {
+fn Context.blames_first(self, left: Type, right: Type) -> Bool {
   needed = if @passing_time is :at(_) { @passing_time } else { @declared_time }
   left is :transform(first) and clash(first.time, right.end_time()) and right.end_time() == needed
 }
@@ -81,6 +82,8 @@ pub fn Context.inside_product(self, operator: Operator) -> Context {
 pub type Repair {
   tree: read Tree,
   pub readonly notes: List<Note> = [],
+  // The problem is with what comes before a `then`, so that's what to underline.
+  pub readonly is_about_first: Bool = false,
   // What the notes call the transform that's being mended. "This" is the one that's underlined.
   subject: Str = "this transform",
 }
@@ -145,10 +148,6 @@ pub fn Repair.operation(
   take right: Operand,
   context: Context,
 ) -> Operand? {
-  if (left.has_motion() or right.has_motion()) and not steps_meet(left.type_of, right.type_of) {
-    return none
-  }
-
   if operator is :then {
     @pipeline(left, right, context)
   } else {
@@ -156,15 +155,16 @@ pub fn Repair.operation(
   }
 }
 
-// Returns `left then right`, with any mismatch between them mended.
+// Returns `left then right`, with any mismatch between them mended, or none if it can't be.
 fn Repair.pipeline(
   edit self,
   take left: Operand,
   take right: Operand,
   context: Context,
-) -> Operand {
+) -> Operand? {
   if left.type_of is :motion(_) or right.type_of is :motion(_) {
-    return @bridge(left, right, context)
+    if steps_meet(left.type_of, right.type_of) { return @bridge(left, right, context) }
+    return @realign(left, right, context)
   }
 
   next = transform_of(right)
@@ -189,8 +189,7 @@ fn Repair.pipeline(
 
   // People who are used to multiplying matrices write a pipeline backward.
   if left.type_of is :transform(first) and first.source == next.destination {
-    @explain("these transforms are in the wrong order, so swap them")
-    return right.combine(:then, left)
+    return @swap(left, right)
   }
 
   passed = @tree.route(left.origin else from, from)
@@ -216,9 +215,59 @@ fn Repair.bridge(edit self, take left: Operand, take right: Operand, context: Co
   @convert(left, start_frame(right.type_of), timed).combine(:then, right)
 }
 
+// Repairs steps that clash across `then`, where either side is a motion.
+fn Repair.realign(
+  edit self,
+  take left: Operand,
+  take right: Operand,
+  context: Context,
+) -> Operand? {
+  if composes(right.type_of, left.type_of) { return @swap(left, right) }
+
+  if left.type_of.end_time() == right.type_of.end_time() {
+    // The inverse would take it away from where it's wanted, and a motion is never left out.
+    if left.type_of is :vector(vector) and context.declared?.end_time() == vector.time {
+      return none
+    }
+
+    @explain_wrong_way()
+    return @bridge(left, right.turned_around(@tree), context)
+  }
+
+  if left.type_of is :vector(_) { return none }
+  if composes(types.apply(@tree, :inverse, left.type_of), right.type_of) {
+    @is_about_first = true
+    @explain_wrong_way()
+    return left.turned_around(@tree).combine(:then, right)
+  }
+
+  if copy right.type_of is :transform(next) { return @retime(left, right, next, context) }
+
+  // A measurement at the step of what goes through it never gives way.
+  if left.is_measured_at(context.passing_time) { none } else { @retime_first(left, right, context) }
+}
+
+fn composes(left: Type, right: Type) -> Bool {
+  _ = types.combine(:then, left, right) catch _ { return false }
+  true
+}
+
+fn Repair.swap(edit self, take left: Operand, take right: Operand) -> Operand {
+  @explain("these transforms are in the wrong order, so swap them")
+  right.combine(:then, left)
+}
+
 // Repairs a transform that's from another step than the one after it.
-fn Repair.retime_first(edit self, left: Operand, take right: Operand, context: Context) -> Operand {
-  wanted = Transform { ..transform_of(left), time: right.type_of.end_time() }
+fn Repair.retime_first(
+  edit self,
+  left: Operand,
+  take right: Operand,
+  context: Context,
+) -> Operand? {
+  if left.has_motion() { return none }
+
+  @is_about_first = true
+  wanted = Transform { ..transform_of(left), time: right.type_of.start_time() }
   renewed = @salvage(left, wanted, context)
     else @replace_first(transform_of(left), right, context)
     else return right
@@ -228,17 +277,18 @@ fn Repair.retime_first(edit self, left: Operand, take right: Operand, context: C
 
 // Returns links in place of a stale transform that comes before `right`, unless it needs none.
 fn Repair.replace_first(edit self, first: Transform, right: Operand, context: Context) -> Operand? {
-  next = transform_of(right)
-  is_backward = first.destination == next.destination and not context.expects(next.destination)
-  is_swapped = first.source == next.destination
-  is_on_the_way = @tree.route(first.source, next.source).any(hop => hop.to == first.destination)
+  (source, destination) = (start_frame(right.type_of), end_frame(right.type_of))
+  is_backward = first.destination == destination and not context.expects(destination)
+  is_swapped = first.source == destination
+  is_rearranged = right.type_of is :transform(_) and (is_backward or is_swapped)
+  is_on_the_way = @tree.route(first.source, source).any(hop => hop.to == first.destination)
 
   // Otherwise, going to its own destination would be a detour, or would displace a measurement.
-  keeps_ends = is_backward or is_swapped or is_on_the_way or right.is_only_links
-  to = if keeps_ends { first.destination } else { next.source }
+  keeps_ends = is_rearranged or is_on_the_way or right.is_only_links
+  to = if keeps_ends { first.destination } else { source }
   remedy = if to == first.source { "leave it out" } else { "replace it" }
   @explain("this transform is only valid at {step_of(first.time)}, so {remedy}")
-  @chain(first.source, to, context.at(next.time))
+  @chain(first.source, to, context.at(right.type_of.start_time()))
 }
 
 // Repairs a transform that's from another step than what comes before it.
@@ -248,7 +298,7 @@ fn Repair.retime(
   take right: Operand,
   next: Transform,
   context: Context,
-) -> Operand {
+) -> Operand? {
   from = end_frame(left.type_of)
   is_past = from == next.destination and from != next.source
   is_there = is_past and context.expects(from)
@@ -277,9 +327,11 @@ fn Repair.retime(
     return held.combine(:then, right.turned_around(@tree))
   }
 
+  if right.has_motion() { return none }
+
   wanted = Transform { ..next, time: left.type_of.end_time() }
   if not is_there and @salvage(right, wanted, context) is some(renewed) {
-    joined = @pipeline(left, renewed, context)
+    joined = try @pipeline(left, renewed, context)
     return if is_held { @carry(joined, meant.destination, next.time, context) } else { joined }
   }
 

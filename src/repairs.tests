@@ -478,3 +478,37 @@ test "a group whose motions cancel is never left out or replaced" {
   )
   expect repaired_line(line) == "no repair"
 }
+
+test "a motion that's the wrong way round gains or loses an `inverse`" {
+  expect repaired("old_hit then inverse(icp)") == "old_hit then icp"
+  expect repaired("inverse(wheel) then gps") == "wheel then gps"
+  expect repaired("old_wheel then wheel then car_to_road[t-2]")
+    == "inverse(old_wheel then wheel) then car_to_road[t-2]"
+}
+
+test "a value at the declared step isn't sent back by a motion, but for inside a call" {
+  start = "let x: direction in lidar at t = "
+  expect repaired_line("{start}hit - (hit then icp)") == "no repair"
+  expect repaired_line("{start}(hit - hit) * length(old_hit - (hit then icp))")
+    == "{start}(hit - hit) * length(old_hit - (hit then inverse(icp)))"
+}
+
+test "a stale transform is replaced on either side of a motion, and its usable parts are kept" {
+  expect repaired("calib then car_to_road[u] then drift")
+    == "calib then car_to_road[t-2] then drift"
+  expect repaired("icp then (calib then car_to_road[u])") == "icp then (calib then car_to_road[t])"
+  expect repaired("inverse(fix) then old_wheel") == "inverse(car_to_road[t-2]) then old_wheel"
+  expect repaired("gps then old_wheel") == "old_wheel"
+  expect repaired("old_wheel then (inverse(wheel) then wheel then gps)") == "no repair"
+}
+
+test "a measurement at my point's step doesn't give way to a motion" {
+  expect help_for("let x = hit then calib then (gps then drift)") == []
+  expect help_for("let x = hit then calib then (car_to_road[t] then drift)")
+    == ["this transform is only valid at t, so replace it"]
+}
+
+test "what's beside a group whose motions cancel is repaired as beside any transform" {
+  slip = "wheel then inverse(wheel)"
+  expect repaired("{slip} then gps") == "{slip} then car_to_road[t-1]"
+}

@@ -30,6 +30,7 @@ const declarations = """
   input wheel: transform car at t-1 -> car at t
   input old_wheel: transform car at t-2 -> car at t-1
   input icp: transform lidar at t-1 -> lidar at t
+  input drift: transform road at t-2 -> road at t-1
   input truck_wheel: transform truck at t-1 -> truck at t
   """
 
