@@ -2,7 +2,7 @@
 import ./problems { Note, Problem }
 import ./programs { Program, Trial, any_program }
 import ./syntax { Expression, Span }
-import ./world { Label, Line, World, read_line, spelling }
+import ./world { Label, Line, World, read_line, spelling, steps_meet }
 
 fn is_within(inner: Span, outer: Span) -> Bool {
   outer.start <= inner.start and inner.end <= outer.end
@@ -150,8 +150,9 @@ fn Parts.follow(edit self, world: World, problem: Problem) -> List<Use> {
   }
 
   if says(problem, "needs inverting") {
+    turned = if says_of_whole(problem, "needs inverting") { problem.span } else { mended }
     for edit it in @transforms {
-      if is_within(it.span, mended) { it.is_inverted = not it.is_inverted }
+      if is_within(it.span, turned) { it.is_inverted = not it.is_inverted }
     }
   }
 
@@ -169,8 +170,11 @@ fn measured(transforms: [Use]) -> List<Text> {
   transforms.filter(it => not it.is_link()).map(it => it.text())
 }
 
-test "a repaired line is my line, with just the changes that its notes list" (seed: u32) {
-  Program { world, trials, .. } = any_program(seed)
+test "a repaired line is my line, with just the changes that its notes list" (
+  seed: u32,
+  has_motions: Bool,
+) {
+  Program { world, trials, .. } = any_program(seed, has_motions: has_motions)
   for Trial { written, verdict, repaired } in trials {
     line = repaired else continue
     var told = parts_of(world, written.value)
@@ -238,8 +242,11 @@ test "a transform that I'm told to replace has a chain in its place, and a diffe
   }
 }
 
-test "a measured transform or a step of mine is only given up if it can't be used" (seed: u32) {
-  Program { world, trials, .. } = any_program(seed)
+test "a measured transform or a step of mine is only given up if it can't be used" (
+  seed: u32,
+  has_motions: Bool,
+) {
+  Program { world, trials, .. } = any_program(seed, has_motions: has_motions)
   for Trial { written, verdict, repaired } in trials {
     if repaired is none { continue }
     var told = parts_of(world, written.value)
@@ -260,8 +267,8 @@ test "a measured transform or a step of mine is only given up if it can't be use
         else panic("only a pipeline or a declared type loses a transform")
       if told.second_in(problem) is not none {
         // The first of two transforms only gives way to the step of the second.
-        expect value.step is not none and mine.step is not none and value.step != mine.step
-        expect new_steps.all(step => step == mine.step)
+        expect not steps_meet(value, mine)
+        expect new_steps.all(step => step == mine.first_step())
         continue
       }
 
@@ -311,13 +318,31 @@ test "a part is only replaced if it's stale, and by the links on its own way" (s
 }
 
 // This doesn't go by the notes, so no reason that they give can excuse a loss.
-test "where only steps are wrong, each measured transform that can be used is kept" (seed: u32) {
-  program = any_program(seed)
+test "where only steps are wrong, each measured transform that can be used is kept" (
+  seed: u32,
+  has_motions: Bool,
+) {
+  program = any_program(seed, has_motions: has_motions)
   world = program.world
-  for Trial { written, repaired, .. } in program.routes() {
+  for Trial { written, verdict, repaired } in program.routes() {
     line = repaired else continue
-    expect usable_in(world, written, line) == usable_in(world, written, written)
+
+    // A motion changes the needed step along the way. Once one is swapped or inverted, the frames
+    // are wrong too.
+    if world.has_motion(line) {
+      if verdict.problems.any(it => says(it, "swap them") or says(it, "needs inverting")) {
+        continue
+      }
+
+      expect stepless_in(world, line) == stepless_in(world, written)
+    } else {
+      expect usable_in(world, written, line) == usable_in(world, written, written)
+    }
   }
+}
+
+fn stepless_in(world: World, line: Line) -> List<Text> {
+  world.names_in(line).filter(((_, label)) => label.step is none).map(((name, _)) => name).sorted()
 }
 
 // Returns the measured transforms in `line` that can be used for what `written` asks.

@@ -113,7 +113,8 @@ fn Inference.infer(edit self, expression: Expression, context: Context) -> Opera
     }
     :call(function, argument) => @call(function, argument, span, context)
     :product(operator, first, second) => {
-      timed = context.inside_product(operator).near(@first_step(first) else @first_step(second))
+      timed =
+        context.inside_product(operator).near(@step_at(:end, first) else @step_at(:end, second))
       ahead = if @may_need_other(first, span) { @sound_type(second) } else { none }
       left = @infer(first, timed.beside(ahead?.end_frame()))
       other = if @repaired.size == earlier_problems { left.type_of.end_frame() } else { none }
@@ -122,7 +123,7 @@ fn Inference.infer(edit self, expression: Expression, context: Context) -> Opera
     }
     :motion(first, second) => @join(first, second, span, context)
     :series(first, terms) => {
-      timed = context.near(@first_step(expression))
+      timed = context.near(@step_of_series(first, terms))
       spec first_type = typing.type_of(@scope, first)
       proof typing.stays_wrong(@scope, first_type, terms, 0, terms.size)
       is_sum = terms.first()?.operator is some(:add | :subtract)
@@ -144,7 +145,7 @@ fn Inference.infer(edit self, expression: Expression, context: Context) -> Opera
         }
 
         other = if is_sum and is_left_sound { left.type_of.end_frame() } else { ahead.frame }
-        right = @infer(term.operand, around.after(left.type_of).beside(other))
+        right = @infer(term.operand, around.after(left.type_of, term.operator).beside(other))
         before = Span {
           start: span.start,
           end: terms.get(i - 1)?.operand.span.end else first.span.end,
@@ -261,6 +262,50 @@ fn Inference.type_of_name(self, name: Name, written: WrittenStep?) -> Type? {
     (:typed(_), some(_)) => none
     (:link(hop), none) => types.of_hop(@scope.tree, hop, none)
     (:link(hop), some(given)) => types.of_hop(@scope.tree, hop, @scope.step(given))
+  }
+}
+
+// A motion has another step at its end than at its start.
+type Side = start | end
+
+// Looks ahead for the first operand that has a step. A value in a pipeline meets that one's start,
+// and one in arithmetic meets its result.
+fn Inference.step_of_series(self, first: Expression, terms: [Term]) -> Step? {
+  side: Side = if terms.first()?.operator is some(:then) { :start } else { :end }
+  if @step_at(side, first) is some(step) { return step }
+  for term in terms {
+    if @step_at(side, term.operand) is some(step) { return step }
+  }
+
+  none
+}
+
+fn Inference.step_at(self, side: Side, expression: Expression) -> Step? {
+  @motion_step(side, expression) else @first_step(expression)
+}
+
+// Looks ahead for the start of an expression's first motion, or the end of its last.
+fn Inference.motion_step(self, side: Side, expression: Expression) -> Step? {
+  match expression.form {
+    :name(name, _) =>
+      @scope.motion_named(name).map(it => if side is :start { it.start } else { it.end })
+    :motion(first, second) => {
+      (start, end) = (@first_step(first), @first_step(second))
+      if start == end { none } else if side is :start { start } else { end }
+    }
+    :number(_) | :coordinates(_) | :call(:hold | :length, _) | :product(:dot, _, _) => none
+    :call(:inverse, inner) => @motion_step(if side is :start { :end } else { :start }, inner)
+    :group(inner) | :call(_, inner) => @motion_step(side, inner)
+    :product(_, first, second) => @motion_step(side, first) else @motion_step(side, second)
+    :series(first, terms) => {
+      var found = @motion_step(side, first)
+      for term in terms {
+        if side is :start and found is not none { break }
+        if @motion_step(side, term.operand) is some(step) { found = step }
+      }
+
+      found
+    }
   }
 }
 

@@ -593,3 +593,37 @@ test "steps that clash beside a motion get the first repair that applies" with s
     ])
   })
 }
+
+test "poses at two steps are joined by `motion`" with scenarios {
+  with_tool(() => {
+    code = """
+      let a = old_gps then inverse(gps)
+      let b = calib then old_gps then inverse(gps) then inverse(calib)
+      let c: transform car at t-1 -> truck at t = old_gps then inverse(truck_to_road[t])
+      """
+    expect check_odometry(code) == problems([
+      "a.geo:1:22: error: time steps don't match: a transform car -> road at t-1 is followed by a transform road -> car at t",
+      "  | let a = old_gps then inverse(gps)",
+      "  |                      ^^^^^^^^^^^^",
+      "  help: these transforms lead from t-1 to t, so join them with `motion`",
+      "  assumes: what goes through them stands still in road between t-1 and t",
+      "  repaired: let a = motion(old_gps, gps)",
+      "",
+      "a.geo:2:33: error: time steps don't match: a transform lidar -> road at t-1 is followed by a transform road -> car at t",
+      "  | let b = calib then old_gps then inverse(gps) then inverse(calib)",
+      "  |                                 ^^^^^^^^^^^^",
+      "  help: these transforms lead from t-1 to t, so join them with `motion`",
+      "  assumes: what goes through them stands still in road between t-1 and t",
+      "  repaired: let b = motion(calib then old_gps, gps) then inverse(calib)",
+      "",
+      "a.geo:3:58: error: time steps don't match: a transform car -> road at t-1 is followed by a transform road -> truck at t",
+      "  | let c: transform car at t-1 -> truck at t = old_gps then inverse(truck_to_road[t])",
+      "  |                                                          ^^^^^^^^^^^^^^^^^^^^^^^^^",
+      "  help: these transforms lead from t-1 to t, so join them with `motion`",
+      "  assumes: what goes through them stands still in road between t-1 and t",
+      "  repaired: let c: transform car at t-1 -> truck at t = motion(old_gps, truck_to_road[t])",
+      "",
+      "Found 3 problems.",
+    ])
+  })
+}

@@ -15,6 +15,10 @@ test "code passes just when the model allows it, and gets the model's type" (
   }
 }
 
+fn is_about_motion(note: Note) -> Bool {
+  note is :assumption(text) and text.starts_with("what goes through them ")
+}
+
 test "a repaired line passes, and computes the right coordinates" (
   seed: u32,
   is_frozen: Bool,
@@ -29,7 +33,8 @@ test "a repaired line passes, and computes the right coordinates" (
     }
 
     // Which mismatches with a motion have a repair is left to the tests of motions.
-    if verdict.value is none and world.has_motion(written) { continue }
+    has_joined = verdict.problems.any(it => it.notes.any(is_about_motion))
+    if verdict.value is none and (world.has_motion(written) or has_joined) { continue }
 
     // There's no way to write a transform from a frame to itself, so that may have no repair.
     if verdict.value is none {
@@ -136,22 +141,23 @@ test "even where steps clash, a repair only uses a step that's given, or a guess
   }
 }
 
-// `since` is the step of what's held, and `until` is the step that it's then used at.
-data Hold { frame: Int, since: Text?, until: Text? }
+// `since` is the step of what's held, and `until` is the step that it's then used at. There's
+// more than one of those only if there's a motion around it.
+data Hold { frame: Int, since: Text?, until: List<Text> }
 
 fn holds_in(world: World, line: Line) -> List<Hold> {
   stretches = world.stretches(line)
   stretches.filter_map(stretch => Hold {
-    frame: try stretch.held_in,
-    since: stretch.steps.keys().first(),
-    until: stretches[stretch.outer].steps.keys().first(),
+    frame: try stretch.held?.to,
+    since: stretch.held?.step,
+    until: stretches[stretch.outer].steps.keys(),
   })
 }
 
 // One that's used at no step has no description, since a later line could use it at any.
 fn Hold.is_described_by(self, assumption: Str) -> Bool {
-  (some(since), some(until)) = (@since, @until) else return false
-  assumption == "it stands still in f{@frame} between {since} and {until}"
+  since = @since else return false
+  @until.any(until => assumption == "it stands still in f{@frame} between {since} and {until}")
 }
 
 test "each `hold` that a repair puts in is stated, with its frame and both steps" (seed: u32) {
@@ -161,7 +167,7 @@ test "each `hold` that a repair puts in is stated, with its frame and both steps
     var unstated = holds_in(world, line)
     for note in verdict.problems.flat_map(problem => problem.notes) {
       :assumption(text) = note else continue
-      if text.starts_with("step ") { continue }
+      if text.starts_with("step ") or is_about_motion(note) { continue }
       at = unstated.find_where(hold => hold.is_described_by(text))
         else panic("nothing in `{line.text}` assumes that {text}")
       unstated.remove(at)

@@ -1,7 +1,8 @@
 // Checks the rules for motions and their repairs, on random code.
 import random
-import ./programs { checker_for }
-import ./world { World }
+import ./programs { Program, Trial, any_program, checker_for }
+import ./syntax { Expression }
+import ./world { Label, World }
 
 test "how I group a pipeline changes neither whether it passes nor its type" (seed: u32) {
   var rng = random.new(seed)
@@ -23,5 +24,58 @@ test "how I group a pipeline changes neither whether it passes nor its type" (se
     }
 
     expect outcomes.size == 1
+  }
+}
+
+// Lists an expression and all that are in it.
+fn parts_of(expression: Expression) -> List<Expression> {
+  inner: List<Expression> = match expression.form {
+    :number(_) | :name(_, _) => []
+    :group(only) | :call(_, only) => [only]
+    :coordinates(parts) => parts
+    :product(_, first, second) | :motion(first, second) => [first, second]
+    :series(first, terms) => [first] + terms.map(term => term.operand)
+  }
+
+  [expression] + inner.flat_map(parts_of)
+}
+
+// Returns what each call of `motion` assumes, unless its steps are equal.
+fn assumptions_in(world: World, expression: Expression) -> List<Text> {
+  parts_of(expression).filter_map(part => {
+    :motion(first, _) = part.form else return none
+    Label { start, step, .. } = try world.label(part)
+    "stands still in f{try world.label(first)?.to} between {try start} and {try step}"
+  })
+}
+
+test "a repair keeps my motions, adds no measurement, and states each `motion` that it adds" (
+  seed: u32,
+  has_motions: Bool,
+) {
+  Program { world, trials, .. } = any_program(seed, has_motions: has_motions)
+  for Trial { written, verdict, repaired } in trials {
+    line = repaired else continue
+    var lost = world.names_in(written)
+    for kept in world.names_in(line) {
+      lost.remove(lost.find(kept) else panic("`{line.text}` brings in {kept.0}"))
+    }
+
+    expect lost.all(((_, label)) => label.start is none)
+    if not world.has_motion(written) and not world.has_motion(line) { continue }
+
+    // Each call is one that I wrote or that I'm told of. One of mine may have needed a repair.
+    stated = verdict.problems.flat_map(problem => problem.notes).filter_map(note => {
+      :assumption(text) = note else return none
+      copy try text.strip_prefix("what goes through them ")
+    })
+
+    var others = assumptions_in(world, line.value)
+    for known in assumptions_in(world, written.value) + stated {
+      others.remove(others.find(known) else panic("nothing in `{line.text}` {known}"))
+    }
+
+    expect others.size <= parts_of(written.value)
+      .count(part => part.form is :motion(_, _) and world.label(part) is none)
   }
 }

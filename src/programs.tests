@@ -23,7 +23,7 @@ pub fn checker_for(world: World) -> Checker {
   checker
 }
 
-// A line may use any earlier one that passed or was repaired.
+// A line may use any earlier one that passed or was repaired, but a motion only if `has_motions`.
 pub fn any_program(
   seed: u32,
   is_frozen: Bool = false,
@@ -44,7 +44,10 @@ pub fn any_program(
     )
     verdict = checker.check_line(written.text)
     repaired = verdict.repaired.map(text => read_line(text))
-    if verdict.value is not none { world.learn(repaired else written) }
+    if verdict.value is some((_, type_of)) and (has_motions or type_of is not :motion(_)) {
+      world.learn(repaired else written)
+    }
+
     trials.push(Trial { written, verdict, repaired })
   }
 

@@ -16,8 +16,11 @@ pub data Context {
   guess: Step,  // This is used if there's no `step`, and the repair then says so.
   declared: Type? = none,
   declared_time: Time = :always,
-  // This is the step of the point or direction that goes through the transform being checked.
+  // This is the step of the last point or direction that has one. It decides between transforms.
   passing_time: Time = :always,
+  // If a point or a direction goes through the transform being checked, this is when it gets there.
+  arrival: Time? = none,
+  is_inverted: Bool = false,  // If so, that transform is entered at its end.
 }
 
 pub fn Context.at(self, time: Time) -> Context {
@@ -26,13 +29,15 @@ pub fn Context.at(self, time: Time) -> Context {
 }
 
 // Returns what's expected of the operand that follows one of this type.
-pub fn Context.after(self, left: Type) -> Context {
-  timed = @at(left.end_time())
-  if left is :vector(vector) and vector.time is :at(_) {
-    Context { ..timed, passing_time: vector.time }
-  } else {
-    timed
-  }
+pub fn Context.after(self, left: Type, operator: Operator) -> Context {
+  time = left.end_time()
+  var next = @at(time)
+  if left is :vector(_) and time is :at(_) { next.passing_time = time }
+
+  is_carried =
+    @arrival is not none and not @is_inverted and (left is :motion(_) or @arrival == :always)
+  if operator is :then and (left is :vector(_) or is_carried) { next.arrival = time }
+  next
 }
 
 // Takes the other operand's frame, in place of one from further out.
@@ -58,7 +63,7 @@ pub fn Context.near(self, step: Step?) -> Context {
 pub fn Context.inside(self, tree: Tree, function: Function) -> Context {
   match function {
     :negate | :unit => self
-    :inverse => Context { ..self, frame: none }
+    :inverse => Context { ..self, frame: none, is_inverted: not @is_inverted }
     // These have a result with no step, so their argument may be from any.
     :length => Context { guess: @guess }
     :hold => Context {
@@ -169,6 +174,10 @@ fn Repair.pipeline(
 
   next = transform_of(right)
   from = end_frame(left.type_of)
+  if left.type_of is :transform(first) and @means_motion(first, next, context) {
+    return @join(left, right)
+  }
+
   if context.blames_first(left.type_of, right.type_of) {
     return @retime_first(left, right, context)
   }
@@ -209,6 +218,35 @@ fn Repair.pipeline(
   @bridge(left, right, context)
 }
 
+// Returns whether two ordinary transforms are meant to lead from one step to another.
+fn Repair.means_motion(self, first: Transform, next: Transform, context: Context) -> Bool {
+  meet_on_ground = first.destination == next.source and @is_grounded(next.source)
+  if not meet_on_ground or not clash(first.time, next.time) { return false }
+
+  (entry, exit) = if context.is_inverted {
+    (next.time, first.time)
+  } else {
+    (first.time, next.time)
+  }
+
+  if context.arrival is some(time) and clash(time, entry) { return false }
+  match context.declared {
+    some(:transform(_)) => false
+    some(:motion(declared)) if entry == :at(declared.start) and exit == :at(declared.end) => true
+    else => @tree.is_rigid(first.source, next.destination) and not @is_grounded(first.source)
+  }
+}
+
+fn Repair.join(edit self, take left: Operand, take right: Operand) -> Operand {
+  ground = @tree.name(end_frame(left.type_of))
+  (since, until) = (step_of(left.type_of.end_time()), step_of(right.type_of.start_time()))
+  @explain("these transforms lead from {since} to {until}, so join them with `motion`")
+  @notes.push(
+    :assumption("what goes through them stands still in {ground} between {since} and {until}")
+  )
+  left.join(@tree, right.turned_around(@tree)) else panic("they meet on the ground")
+}
+
 // Returns `left then right`, with any chain that's needed between them. Their steps have to meet.
 fn Repair.bridge(edit self, take left: Operand, take right: Operand, context: Context) -> Operand {
   timed = context.at(right.type_of.start_time())
@@ -244,7 +282,11 @@ fn Repair.realign(
   if copy right.type_of is :transform(next) { return @retime(left, right, next, context) }
 
   // A measurement at the step of what goes through it never gives way.
-  if left.is_measured_at(context.passing_time) { none } else { @retime_first(left, right, context) }
+  if not context.is_inverted and context.arrival is some(time) and left.is_measured_at(time) {
+    return none
+  }
+
+  @retime_first(left, right, context)
 }
 
 fn composes(left: Type, right: Type) -> Bool {
@@ -402,7 +444,7 @@ fn Repair.rejoin(edit self, take first: Operand?, take second: Operand?) -> Oper
     return both
   }
 
-  @explain("`motion` needs two steps, so use `then` and `inverse` in its place")
+  @explain("that leaves `motion` without its two steps, so use `then` and `inverse`")
   back = (second else return first).apply(@tree, :inverse)
   (first else return back).combine(:then, back)
 }

@@ -440,7 +440,7 @@ test "a `motion` at one step is an ordinary transform, so its stale parts are re
   line = "{start}motion(calib then gps, camera_mount then gps)"
   expect repaired_line(line) == "{start}calib then inverse(camera_mount)"
   expect help_for(line).last()
-    == "`motion` needs two steps, so use `then` and `inverse` in its place"
+    == "that leaves `motion` without its two steps, so use `then` and `inverse`"
 }
 
 test "if only frames differ beside a motion, a chain goes in" {
@@ -511,4 +511,50 @@ test "a measurement at my point's step doesn't give way to a motion" {
 test "what's beside a group whose motions cancel is repaired as beside any transform" {
   slip = "wheel then inverse(wheel)"
   expect repaired("{slip} then gps") == "{slip} then car_to_road[t-1]"
+}
+
+const stands_still = "# what goes through them stands still in road between t-1 and t"
+
+test "poses are joined if what goes through them has the first one's step, or none" {
+  start =
+    each("old_hit then calib then", "bumper then", "hit then calib then inverse", "old_wheel then")
+  expect repaired("{start} (old_gps then inverse(gps))")
+    .ends_with("(motion(old_gps, gps)) {stands_still}")
+  expect repaired("(hit then calib) - (bumper then (old_gps then inverse(gps)))")
+    == "(hit then calib) - (bumper then (motion(old_gps, gps))) {stands_still}"
+  expect repaired("old_gps then (inverse(gps) then inverse(calib))")
+    == "motion(old_gps, inverse((inverse(gps) then inverse(calib)))) {stands_still}"
+}
+
+test "a declared motion's steps count backward inside `inverse`" {
+  start = "let x: transform truck at t -> car at t-1 = "
+  expect repaired_line("{start}inverse(old_gps then inverse(truck_gps))")
+    == "{start}inverse(motion(old_gps, truck_gps)) {stands_still}"
+}
+
+test "other poses that clash aren't joined" {
+  line = each(
+    "let x = old_gps then inverse(truck_gps)",
+    "let x = old_gps then gps",
+    "let x = old_gap then (truck_gps then inverse(gps))",
+    "let x = inverse(old_gps) then old_gps then (inverse(gps) then gps)",
+    "let x = old_gps then inverse(survey) then inverse(gps)",
+    "let x = hit then calib then (old_gps then inverse(gps))",
+    "let x = bumper then (wheel then (old_gps then inverse(gps)))",
+    "let x = old_hit then calib then inverse(old_gps then inverse(gps))",
+    "let x: transform car -> car at t = old_gps then inverse(gps)",
+    "let x: transform lidar -> car = calib then old_gps then inverse(gps)",
+    "let x: transform car at t-1 -> truck at u = old_gps then inverse(truck_gps)",
+  )
+  help = help_for(line)
+  expect not help.is_empty() and not help.any(text => text.contains("motion"))
+}
+
+test "a missing step is that of the side of a later motion that the value meets" {
+  shape = each(
+    "sign then inverse(car_to_road@) then inverse(old_wheel then wheel)",
+    "(bumper then car_to_road@) - (old_hit then icp then fix)",
+    "dot(forward then car_to_road@, -(forward then motion(old_gps, gps) then gps))",
+  )
+  expect repaired(shape.replace("@", "")) == shape.replace("@", "[t]")
 }

@@ -3,7 +3,7 @@
 import ./frames { Frame, Hop, Link, Tree }
 import ./problems { Stop, stop }
 import ./syntax { Mounting, Name, WrittenStep, WrittenType }
-import ./types { Step, Time, Transform, Type, Vector }
+import ./types { Motion, Step, Time, Transform, Type, Vector }
 
 pub table Role | noun: Str {
   frame        | "a frame"
@@ -116,6 +116,10 @@ pub fn Scope.ends_of(self, name: Name) -> (Frame, Frame)? {
     some(:value(:typed(:motion(motion)))) => (motion.source, motion.destination)
     else => none
   }
+}
+
+pub fn Scope.motion_named(self, name: Name) -> Motion? {
+  if @meanings.get(name.text) is some(:value(:typed(:motion(motion)))) { motion } else { none }
 }
 
 // Returns a value's first step, or the one that's written on a moving link. A mistake gives none.

@@ -622,8 +622,8 @@ pub fn joined(operator: Str, a: Label, b: Label) -> Label? {
 pub data Stretch {
   span: Span,
   steps: Set<Text> = Set(),
-  outer: Int = 0,        // the position of the stretch that it's in
-  held_in: Int? = none,  // for a valid `hold`, its frame
+  outer: Int = 0,       // the position of the stretch that it's in
+  held: Label? = none,  // for a `hold`, the type of its argument
 }
 
 // Returns the whole line's stretch, and then one for each `hold`, `length` or `dot` in it.
@@ -638,8 +638,8 @@ fn World.gather(self, expression: Expression, outer: Int, edit found: List<Stret
   is_apart = expression.form is :call(:hold | :length, _) | :product(:dot, _, _)
   own = if is_apart { found.size } else { outer }
   if is_apart {
-    held_in = if expression.form is :call(:hold, _) { @label(expression)?.to } else { none }
-    found.push(Stretch { span: expression.span, outer, held_in })
+    held = if expression.form is :call(:hold, inner) { @label(inner) } else { none }
+    found.push(Stretch { span: expression.span, outer, held })
   }
 
   match expression.form {
