@@ -14,7 +14,7 @@
 7. Code that keeps these rules is accepted.
 8. If all the steps that my line writes or uses are the same one, I'm never told that its time steps don't match.
 9. A repair keeps all of my code but its transforms. If it leaves out, replaces, inverts or reorders one, it tells me. It only gives up a measured transform, or a step that I wrote, if that can't be used.
-10. A measured transform that my line names, with no step or at the needed one, is never replaced because of another's step. The needed step is that of the point or direction that goes through it, or else the one where it meets a motion, or else the declared one.
+10. A measured transform that my line names, with no step or at the needed one, is never replaced because of another's step. The needed step is that of the point or direction that goes through it, or else the declared one. Beyond a motion, it's the step that the motion has on that side.
 11. A point or a direction only gets from one step to another through `hold` or a motion.
 12. How I group a pipeline never changes whether it passes, or its type when it does.
 13. A repair never replaces or leaves out a motion, even within a group, and I'm told what each `motion` that it puts in assumes.

@@ -129,7 +129,9 @@ fn Inference.infer(edit self, expression: Expression, context: Context) -> Opera
       is_sum = terms.first()?.operator is some(:add | :subtract)
       var ahead = SoundTerm {}
       if is_sum and @may_need_other(first, span) { ahead = @next_sound_term(terms, 0) }
-      var left = @infer(first, @context_before(terms.first(), timed).beside(ahead.frame))
+      var motion = @next_motion(terms, 0)
+      opening = @context_before(terms.first(), timed).before_motion(motion.start)
+      var left = @infer(first, opening.beside(ahead.frame))
       for i, term in terms {
         invariant @reports(
           old self,
@@ -138,7 +140,8 @@ fn Inference.infer(edit self, expression: Expression, context: Context) -> Opera
         )
 
         proof typing.stays_wrong(@scope, first_type, terms, i + 1, terms.size)
-        around = @context_before(terms.get(i + 1), timed)
+        if motion.index <= i { motion = @next_motion(terms, i + 1) }
+        around = @context_before(terms.get(i + 1), timed).before_motion(motion.start)
         is_left_sound = @repaired.size == earlier_problems
         if is_sum and not is_left_sound and ahead.index <= i {
           ahead = @next_sound_term(terms, i + 1)
@@ -215,6 +218,20 @@ fn Inference.next_sound_term(self, terms: [Term], start: Int) -> SoundTerm {
   }
 
   SoundTerm { index: terms.size }
+}
+
+data NextMotion { index: Int, start: Step? = none }
+
+// Looks ahead in a pipeline for a term with a motion in it.
+fn Inference.next_motion(self, terms: [Term], from: Int) -> NextMotion {
+  for index in from..terms.size {
+    if terms[index].operator is not :then { break }
+    if @motion_step(:start, terms[index].operand) is some(start) {
+      return NextMotion { index, start }
+    }
+  }
+
+  NextMotion { index: terms.size }
 }
 
 // Looks ahead for an expression's type. One that has a problem has none.
@@ -424,8 +441,8 @@ fn Inference.join(
 
   claim if fails Stop.inherited { @scope.has_refusal() }
 
-  from = @infer(first, Context { guess: context.guess })
-  to = @infer(second, Context { guess: context.guess })
+  from = @infer(first, context.inside_motion(is_first: true))
+  to = @infer(second, context.inside_motion(is_first: false))
   from.join(@scope.tree, to) else fail stop(
     span,
     "`motion` needs two transforms, each at one step, to one frame on the ground",

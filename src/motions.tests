@@ -2,7 +2,7 @@
 import random
 import ./programs { Program, Trial, any_program, checker_for }
 import ./syntax { Expression }
-import ./world { Label, World }
+import ./world { Label, World, read_line }
 
 test "how I group a pipeline changes neither whether it passes nor its type" (seed: u32) {
   var rng = random.new(seed)
@@ -77,5 +77,25 @@ test "a repair keeps my motions, adds no measurement, and states each `motion` t
 
     expect others.size <= parts_of(written.value)
       .count(part => part.form is :motion(_, _) and world.label(part) is none)
+  }
+}
+
+test "a step that I leave off a link is found again, on either side of a motion" (
+  seed: u32,
+  is_declared: Bool,
+) {
+  var rng = random.new(seed)
+  world = World(edit rng, is_frozen: false, step_count: 2, has_motions: true)
+  var checker = checker_for(world)
+  for i in 0..100 {
+    code = world.without_fixed_steps(world.any_stages(edit rng, 3).join(" then "))
+    line = read_line("let x = {code}")
+    label = world.label_of(line) else continue
+    (before, some(rest)) = code.cut('[') else continue
+    if not world.has_motion(line) { continue }
+
+    start = if is_declared { "let x{i}: {label.text()} = " } else { "let x{i} = " }
+    verdict = checker.check_line("{start}{before}{rest.cut(']').1 else ""}")
+    expect verdict.repaired == "{start}{code}" and verdict.problems.size == 1
   }
 }

@@ -16,7 +16,7 @@ pub data Context {
   guess: Step,  // This is used if there's no `step`, and the repair then says so.
   declared: Type? = none,
   declared_time: Time = :always,
-  // This is the step of the last point or direction that has one. It decides between transforms.
+  // Of two transforms that clash, the one at this step is kept. It comes from a vector or a motion.
   passing_time: Time = :always,
   // If a point or a direction goes through the transform being checked, this is when it gets there.
   arrival: Time? = none,
@@ -37,7 +37,30 @@ pub fn Context.after(self, left: Type, operator: Operator) -> Context {
   is_carried =
     @arrival is not none and not @is_inverted and (left is :motion(_) or @arrival == :always)
   if operator is :then and (left is :vector(_) or is_carried) { next.arrival = time }
+  if left is :motion(_) { next.shift_needed_step(time) }
   next
+}
+
+// Returns what's expected before a motion that starts at this step, given what's expected after it.
+pub fn Context.before_motion(take self, start: Step?) -> Context {
+  step = start else return self
+  if @is_inverted and @arrival is not none { @arrival = :at(step) }
+
+  // A declared motion gives the step at the start of its pipeline, and any other type the one at
+  // its end.
+  if @declared is some(:motion(_)) and not @is_inverted { return self }
+  @shift_needed_step(:at(step))
+  if @is_step_declared { Context { ..self, step, declared_time: :at(step) } } else { self }
+}
+
+// If a step is needed on one side of a motion, then on the other it's the one that the motion has
+// there.
+fn Context.shift_needed_step(edit self, time: Time) {
+  if @arrival is some(:at(step)) {
+    @passing_time = :at(step)
+  } else if @arrival is not none or @passing_time is :at(_) or @is_step_declared {
+    @passing_time = time
+  }
 }
 
 // Takes the other operand's frame, in place of one from further out.
@@ -72,6 +95,12 @@ pub fn Context.inside(self, tree: Tree, function: Function) -> Context {
       guess: @guess,
     }
   }
+}
+
+// Returns what's expected of each argument of `motion`. A declared motion has a guess for each.
+pub fn Context.inside_motion(self, is_first: Bool) -> Context {
+  some(:motion(declared)) = @declared else return Context { guess: @guess }
+  Context { guess: if is_first == @is_inverted { declared.end } else { @guess } }
 }
 
 fn if_grounded(tree: Tree, frame: Frame?) -> Frame? {

@@ -558,3 +558,38 @@ test "a missing step is that of the side of a later motion that the value meets"
   )
   expect repaired(shape.replace("@", "")) == shape.replace("@", "[t]")
 }
+
+test "a declared step is carried back across a motion" {
+  line = each(
+    "let x: point in car at t = sign then inverse(car_to_road@) then wheel",
+    "let x: point in car at t = (sign + forward) then inverse(car_to_road@) then wheel",
+    "let x: transform road -> car at t = inverse(car_to_road@) then wheel",
+    "let x: transform car at t -> road at t-1 = inverse(inverse(car_to_road@) then wheel)",
+  )
+  expect repaired_line(line.replace("@", ""))
+    == line.replace("forward", "(forward then car_to_road@)").replace("@", "[t-1]")
+}
+
+test "of two transforms that clash, the one that's needed beyond a motion is kept" {
+  (line, stale, fresh) = each(
+    ("let x = old_hit then (icp then calib then (@ then inverse(truck_gps)))", "old_gps", "t"),
+    (
+      "let x: transform car at t-2 -> truck at t = old_wheel then wheel then (@ then inverse(truck_gps))",
+      "old_gps",
+      "t",
+    ),
+    (
+      "let x: point in truck at t = sign then (inverse(@) then old_gap) then truck_wheel",
+      "gps",
+      "t-1",
+    ),
+    ("let x = hit then calib then inverse(inverse(@) then old_sway then wheel)", "gps", "t-1"),
+  )
+  expect repaired_line(line.replace("@", stale)) == line.replace("@", "car_to_road[{fresh}]")
+}
+
+test "a declared motion's steps are the guesses inside `motion`" {
+  start = "let x: transform car at 3 -> car at 4 = "
+  expect repaired_line("{start}motion(car_to_road, car_to_road)")
+    == "{start}motion(car_to_road[3], car_to_road[4]) # step 3 is the one that's meant # step 4 is the one that's meant"
+}
