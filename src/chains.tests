@@ -5,7 +5,8 @@ fn chain_text(from: Str, to: Str) -> Text {
   scope = checker_for_rig().scope
   [start, end] = [from, to].map(text => scope.frame(Name { text, span: Span { start: 0, end: 0 } }))
     else panic("there are two")
-  chain = between(scope.tree, start, end, Step { base: "t", offset: -1 }) else return "none"
+  chain = between(scope.tree, start, end, Step { base: Frozen.of<Text>("t"), offset: -1 })
+    else return "none"
   "{chain.stops(scope.tree)}: {chain.code(scope.tree)}"
 }
 

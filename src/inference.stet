@@ -16,7 +16,11 @@ const broken_repair = "a repair broke the rules that it was meant to satisfy"
 pub data Definition { type_of: Type, code: Text }
 
 // `repaired` has the mismatches so far. A problem that has no repair is a failure instead.
-pub type Inference { scope: read Scope, pub readonly repaired: List<Problem> = [] }
+pub type Inference {
+  scope: read Scope,
+  pub readonly repaired: List<Problem> = [],
+  has_motion: Bool = false,  // A line with none isn't searched for them at each level.
+}
 
 pub fn Inference.new(scope: Scope) -> Inference { Inference { scope } }
 
@@ -40,6 +44,7 @@ pub fn Inference.define(edit self, declared: Type?, value: Expression) -> Defini
 
   claim if fails Stop.inherited { @scope.has_refusal() }
 
+  @has_motion = @mentions_motion(value)
   guess = Context { guess: @first_fixed_step(value) else @scope.latest_step }
   wanted = declared else {
     operand = @infer(value, guess)
@@ -50,7 +55,7 @@ pub fn Inference.define(edit self, declared: Type?, value: Expression) -> Defini
     ..guess.at(wanted.start_time()),
     frame: wanted.end_frame(),
     is_step_declared: wanted.start_time() is :at(_),
-    declared: wanted,
+    declared: Frozen.of(wanted),
     declared_time: wanted.start_time(),
   }
 
@@ -282,6 +287,19 @@ fn Inference.type_of_name(self, name: Name, written: WrittenStep?) -> Type? {
   }
 }
 
+fn Inference.mentions_motion(self, expression: Expression) -> Bool {
+  match expression.form {
+    :number(_) => false
+    :name(name, _) => @scope.motion_named(name) is not none
+    :motion(_, _) => true
+    :group(inner) | :call(_, inner) => @mentions_motion(inner)
+    :coordinates(parts) => parts.any(part => @mentions_motion(part))
+    :product(_, first, second) => @mentions_motion(first) or @mentions_motion(second)
+    :series(first, terms) =>
+      @mentions_motion(first) or terms.any(term => @mentions_motion(term.operand))
+  }
+}
+
 // A motion has another step at its end than at its start.
 type Side = start | end
 
@@ -303,6 +321,7 @@ fn Inference.step_at(self, side: Side, expression: Expression) -> Step? {
 
 // Looks ahead for the start of an expression's first motion, or the end of its last.
 fn Inference.motion_step(self, side: Side, expression: Expression) -> Step? {
+  if not @has_motion { return none }
   match expression.form {
     :name(name, _) =>
       @scope.motion_named(name).map(it => if side is :start { it.start } else { it.end })

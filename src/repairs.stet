@@ -14,7 +14,7 @@ pub data Context {
   step: Step? = none,
   is_step_declared: Bool = false,  // If so, nothing looks ahead for another.
   guess: Step,  // This is used if there's no `step`, and the repair then says so.
-  declared: Type? = none,
+  declared: Frozen<Type>? = none,
   declared_time: Time = :always,
   // Of two transforms that clash, the one at this step is kept. It comes from a vector or a motion.
   passing_time: Time = :always,
@@ -23,7 +23,7 @@ pub data Context {
   is_inverted: Bool = false,  // If so, that transform is entered at its end.
 }
 
-pub fn Context.at(self, time: Time) -> Context {
+pub fn Context.at(take self, time: Time) -> Context {
   :at(step) = time else return self
   Context { ..self, step, guess: step }
 }

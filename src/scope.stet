@@ -30,7 +30,7 @@ pub fn Scope.check_unused(self, name: Name) {
 pub fn Scope.declare_step(edit self, name: Name) {
   @check_unused(name)
   @meanings[name.text] = :step
-  @latest_step = Step { base: name.text, offset: 0 }
+  @latest_step = Step { base: Frozen.of(name.text), offset: 0 }
 }
 
 pub fn Scope.declare_value(edit self, name: Name, take declared: Type) {
@@ -143,7 +143,7 @@ pub fn Scope.step_on_fixed_link(self, name: Name, written: WrittenStep) -> Step?
 pub fn Scope.step(self, written: WrittenStep) -> Step {
   base = written.base else return Step { base: none, offset: written.offset }
   if @meanings.get(base.text) is not some(:step) { fail @misuse(base, :step) }
-  Step { base: base.text, offset: written.offset }
+  Step { base: Frozen.of(base.text), offset: written.offset }
 }
 
 // Returns the type that's written, or none if one of its names isn't a frame or a step as it should

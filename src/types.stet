@@ -2,7 +2,8 @@
 import ./frames { Frame, Hop, Tree }
 
 // A time step, such as `t-1`, or `17` with no base. Steps with different bases are never the same.
-pub data Step { base: Text?, offset: Int }
+// The base is shared, since steps are copied at every level of an expression.
+pub data Step { base: Frozen<Text>?, offset: Int }
 
 // When a value is valid.
 pub type Time = always | at(Step)

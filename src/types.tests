@@ -12,7 +12,7 @@ fn rig() -> Tree {
   tree
 }
 
-fn at(offset: Int) -> Time { :at(Step { base: "t", offset }) }
+fn at(offset: Int) -> Time { :at(Step { base: Frozen.of<Text>("t"), offset }) }
 
 fn vector(kind: Kind, frame: Frame, take time: Time = :always) -> Type {
   :vector(Vector { kind, frame, time })
