@@ -296,19 +296,7 @@ pub fn apply(tree: Tree, function: Function, argument: Type) -> Type {
 
 // Returns the type of `motion(first, second)`, or none if they don't go together.
 pub fn join(tree: Tree, first: Type, second: Type) -> Type? {
-  claim (result is not none)
-    == (first.ends() is some((_, ground))
-      and second.ends()?.1 == ground
-      and tree.is_rigid(ground, frames.root)
-      and first.own_step() is not none
-      and second.own_step() is not none)
-
-  claim if result is some(both) {
-    both.ends()?.0 == first.ends()?.0
-      and both.ends()?.1 == second.ends()?.0
-      and both.step_before() == first.own_step()
-      and both.step_after() == second.own_step()
-  }
+  claim result == motion_of(tree, first, second)
 
   (:transform(from), :transform(to)) = (first, second) else return none
   (:at(start), :at(end)) = (from.time, to.time) else return none
@@ -336,21 +324,10 @@ pub fn Type.fits(self, tree: Tree, declared: Type) -> Bool {
 
   // Nothing else is refused, so a value that has no step may be declared at any.
   claim if self == declared { result }
-  claim if self is not :motion(_) {
-    result
-      == (is_alike(self, declared) and (@own_step() is none or @own_step() == declared.own_step()))
-  }
+  claim result == @should_fit(tree, declared)
 
   // A declared motion needs the same frames and steps, so a fixed mounting never fits.
   claim if declared is :motion(_) { result == (self == declared) }
-
-  // For dead reckoning, an end that's on the ground may take the other end's step.
-  claim if self is :motion(it) and declared is not :motion(_) {
-    result
-      == (declared.ends() == @ends()
-        and ((tree.is_rigid(it.destination, frames.root) and declared.own_step() == it.start)
-          or (tree.is_rigid(it.source, frames.root) and declared.own_step() == it.end)))
-  }
 
   if self is :motion(motion) {
     return self == declared or (declared is :transform(pose) and motion.gives(tree, pose))
@@ -399,6 +376,45 @@ pub proof fn moving_links_keep_their_step(
   claim if combine(operator, a, b) returns both { not both.lacks_step(tree) }
   claim if apply(tree, function, a) returns applied { not applied.lacks_step(tree) }
   claim if join(tree, a, b) is some(joined) { not joined.lacks_step(tree) }
+}
+
+// How a pipeline is grouped never changes whether it passes, or its type when it does.
+pub proof fn grouping_makes_no_difference(a: Type, b: Type, c: Type) {
+  claim piped(piped(a, b), c) == piped(a, piped(b, c))
+}
+
+spec fn piped(left: Type?, right: Type?) -> Type? {
+  if left is some(a) and right is some(b) and combine(:then, a, b) returns both {
+    both
+  } else {
+    none
+  }
+}
+
+// A point or a direction only gets from one step to another through `hold` or a motion.
+pub proof fn vectors_keep_their_step(
+  tree: Tree,
+  operator: Operator,
+  function: Function,
+  a: Type,
+  b: Type,
+) {
+  require a is :vector(_), a.own_step() is not none
+
+  claim if combine(operator, a, b) returns both and both is not :number {
+    both.own_step() == a.own_step()
+      or (b is :motion(it) and a.own_step() == it.start and both.own_step() == it.end)
+  }
+
+  claim if combine(operator, b, a) returns both and both is not :number {
+    both.own_step() == a.own_step()
+  }
+
+  claim if apply(tree, function, a) returns applied and applied is not :number {
+    applied.own_step() == a.own_step() or function is :hold
+  }
+
+  claim if a.fits(tree, b) { b.own_step() == a.own_step() }
 }
 
 pub spec fn Type.is_in(self, tree: Tree) -> Bool {
@@ -463,6 +479,30 @@ spec fn are_apart(left: Type, right: Type) -> Bool {
       and right.ends() is some((source, _))
       and destination != source
   }
+}
+
+// `motion` takes two ordinary transforms with steps, to one frame on the ground.
+pub spec fn motion_of(tree: Tree, first: Type, second: Type) -> Type? {
+  (source, ground) = try first.ends()
+  (destination, other_ground) = try second.ends()
+  if ground != other_ground or not is_ground(tree, ground) { return none }
+  between(source, try first.own_step(), destination, try second.own_step())
+}
+
+pub spec fn Type.should_fit(self, tree: Tree, declared: Type) -> Bool {
+  :motion(it) = self
+    else return is_alike(self, declared)
+      and (@own_step() is none or @own_step() == declared.own_step())
+
+  // For dead reckoning, an end that's on the ground may take the other end's step.
+  self == declared
+    or (declared.ends() == @ends()
+      and ((is_ground(tree, it.destination) and declared.own_step() == it.start)
+        or (is_ground(tree, it.source) and declared.own_step() == it.end)))
+}
+
+spec fn is_ground(tree: Tree, frame: Frame) -> Bool {
+  tree.has(frame) and tree.is_rigid(frame, frames.root)
 }
 
 // Neither is a motion, and they differ in nothing but their steps.

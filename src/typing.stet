@@ -39,7 +39,7 @@ pub spec fn are_numbers(scope: Scope, parts: [Expression]) -> Bool {
 }
 
 pub spec fn fitted(scope: Scope, declared: Type, value: Expression) -> Type? {
-  if type_of(scope, value) is some(actual) and actual.fits(scope.tree, declared) {
+  if type_of(scope, value) is some(actual) and actual.should_fit(scope.tree, declared) {
     declared
   } else {
     none
@@ -99,7 +99,7 @@ pub spec fn joined(operator: Operator, left: Type?, right: Type?) -> Type? {
 }
 
 pub spec fn moved(scope: Scope, first: Type?, second: Type?) -> Type? {
-  types.join(scope.tree, try first, try second)
+  types.motion_of(scope.tree, try first, try second)
 }
 
 // Only a link may be given a step.
