@@ -1,8 +1,9 @@
 // Checks the rules for motions and their repairs, on random code.
 import random
+import ./problems { Problem }
 import ./programs { Program, Trial, any_program, checker_for }
 import ./syntax { Expression }
-import ./world { Label, World, read_line }
+import ./world { Label, World, joined, read_line, steps_meet }
 
 test "how I group a pipeline changes neither whether it passes nor its type" (seed: u32) {
   var rng = random.new(seed)
@@ -97,5 +98,57 @@ test "a step that I leave off a link is found again, on either side of a motion"
     start = if is_declared { "let x{i}: {label.text()} = " } else { "let x{i} = " }
     verdict = checker.check_line("{start}{before}{rest.cut(']').1 else ""}")
     expect verdict.repaired == "{start}{code}" and verdict.problems.size == 1
+  }
+}
+
+type Remedy = chain | swap | invert_second | invert_first | replace_second | replace_first | nothing
+
+// These are the repairs in README.md, for two operands that don't go together.
+fn remedy_for(a: Label, b: Label) -> Remedy {
+  if steps_meet(a, b) { return :chain }
+  if joined("then", b, a) is not none { return :swap }
+  if steps_meet(a, b.inverse()) { return :invert_second }
+  if a.sort is not :transform { return :nothing }
+  if joined("then", a.inverse(), b) is not none { return :invert_first }
+  if b.start is none {
+    :replace_second
+  } else if a.start is none {
+    :replace_first
+  } else {
+    :nothing
+  }
+}
+
+fn remedy_in(problem: Problem, is_first: Bool) -> Remedy {
+  match problem.notes.first() {
+    none => :nothing
+    some(:help(text)) if text.ends_with("swap them") => :swap
+    some(:help(text)) if text.ends_with("inverting") => if is_first {
+      :invert_first
+    } else {
+      :invert_second
+    }
+    some(:help(_)) => if is_first { :replace_first } else { :replace_second }
+    some(_) => :chain
+  }
+}
+
+test "a mismatch beside a motion gets the first repair that applies" (seed: u32) {
+  var rng = random.new(seed)
+  world = World(edit rng, is_frozen: false, has_motions: true)
+  var checker = checker_for(world)
+  for i in 0..18 {
+    for j in 0..18 {
+      line = read_line("let x{i}_{j} = v{i} then v{j}")
+      if not world.has_motion(line) or not world.has_right_sorts(line) { continue }
+      if world.label_of(line) is not none { continue }
+
+      [(_, a), (_, b)] = world.names_in(line) else panic("it has two")
+      verdict = checker.check_line(line.text)
+      expected = remedy_for(a, b)
+      expect verdict.problems.map(it => remedy_in(it, it.span.start == line.value.span.start))
+        == [expected]
+      expect (verdict.repaired is none) == (expected is :nothing)
+    }
   }
 }

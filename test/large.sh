@@ -51,6 +51,16 @@ expect_summary '1 Found 1 problem.'
 [ "$(grep -c 'by car_to_road\[t\]$' out)" = 50000 ]
 grep -q '^  repaired: let far = hit then (calib then car_to_road\[t\] then ' out
 
+# Each link in a long drive takes its step from the motion before it.
+{
+  cat rig
+  seq 50000 | awk '{ print "input m" $1 ": transform car at " ($1 - 1) " -> car at " $1 }'
+  printf 'let far: direction in car at 50000 = up'
+  seq 50000 | sed 's/.*/ then car_to_road then inverse(car_to_road) then m&/' | tr -d '\n'
+} > in
+expect_summary '1 Found 100,000 problems.'
+grep -q 'then inverse(car_to_road\[49999\]) then m50000$' out
+
 {
   echo 'frame f0'
   seq 100000 | awk '{ print "frame f" $1 " in f" ($1 - 1) " moving" }'
