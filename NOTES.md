@@ -28,18 +28,22 @@
 - A line with a repair counts as repaired for the lines below it, and for `--types`. A value with no repair keeps its declared type. If it has none, a line that uses it is checked no further.
 - A line ends at LF, CR LF or a bare CR, and so does a comment.
 - After a syntax error, later lines are checked only for syntax.
-- The frame that's expected of a value is the source of the transform that follows it, or else the declared frame. It reaches into parentheses and arithmetic, and into `hold` if it's on the ground. It doesn't reach into `inverse`, `length` or `dot`, and a transform whose own frames don't meet expects none.
+- The frame that's expected of a value is the source of the transform that follows it, or else the declared frame. It reaches into parentheses and arithmetic, and into `hold` if it's on the ground. It doesn't reach into `inverse`, `motion`, `length` or `dot`, and a transform whose own frames don't meet expects none.
 - If no frame is expected, the other operand of `+`, `-`, `dot` or `cross` decides between leaving a transform out and inverting it, and nothing else. It reaches as far as an expected frame does. One that has a problem doesn't count, and the next one out is tried. In `a + b + c`, the other operand of `c` is all of `a + b`.
 - Arithmetic is repaired in the frame that the surrounding code expects, or else the one nearer the root, and at the declared step, or else the later one.
 - A transform from the wrong step is replaced by links at the value's step. `hold` is suggested instead if the declared type has the transform's step, or the pipeline returns to the vehicle that it started from. The ground isn't a vehicle, since later lines could use a value that's held there at any step. A measured transform is then kept, unless it leads from a vehicle to the ground, since the value has to get there at its old step.
-- Inside `hold`, `length` or `dot`, a declared step never calls for a `hold`, or chooses between two steps.
+- Inside `hold`, `motion`, `length` or `dot`, a declared type never calls for a `hold` or a `motion`, rules out a repair, or chooses between two steps.
 - A value that a repair holds counts as being at its new step for the rest of the line, though `hold` itself would allow any.
-- If a repair needs a step and nothing gives one, it assumes the first one that the line writes on a fixed link, even inside a call, or else the last one declared, or else 0. Inside `hold`, `length` or `dot`, it first tries a step from outside the call, if one comes earlier or is in the declared type. That's still a guess.
+- If a repair needs a step and nothing gives one, it assumes the first one that the line writes on a fixed link, even inside a call, or else the last one declared, or else 0. Inside `hold`, `motion`, `length` or `dot`, it first tries a step from outside the call, if one comes earlier or is in the declared type. That's still a guess. A declared motion gives each argument of `motion` its own.
 - A guess is stated at the problem that makes it. Later repairs in the line may take that step without stating it again.
 - A measured transform is any that isn't made of the tree's links alone, and one that a `let` names counts too. It can't be used if it's from another step than its value or its declared type, if the value is already in its destination and that's the frame that's expected, or if it would give a step to a transform that's declared with none. All that's underlined then goes, even a whole group in parentheses, unless the next line applies.
 - If a transform is from the wrong step, and has a measured part that can be used, only its stale parts are replaced, where they stand. Frames are mended, and any `hold` is added, after that. A link that an earlier repair put in is a part too.
 - Where no step is declared, a part is replaced by just those of its links that are fixed to the declared frames. A part is left out if it has none, or if it's stale and leads from a frame to itself.
 - When two transforms clash, the second gives way, unless it's at the needed step. Then the first is underlined and repaired, and a note about the second calls it "the next transform". If the first is replaced whole, and its destination isn't on the way to a measured second, the links go straight to that one's source.
 - A transform that a repair leaves out still gives its step to the rest of the line.
+- A side of `then` counts as a motion by its type. So a point that has come out of a motion is repaired like any other, and may be held until its declared step.
+- A group whose motions cancel is an ordinary transform, but where it would be replaced there's no repair, and where it would be left out for its frames, a chain goes in. A `let`'s name for one, or a `motion(P, Q)` with equal steps, may be replaced. If that leaves P or Q with no step, it becomes `P then inverse(Q)`, with a note.
+- A motion gets chains to a declared ordinary transform if it would fit with that one's frames. So `let x: transform car -> road at t = inverse(wheel)` gains `then car_to_road[t-1]`.
+- Inside `inverse`, a value enters two transforms at the second, so that's the step that it or a declared motion has to start at for them to be joined by `motion`.
 - There's no repair for a value of the wrong kind, or where only a transform from a frame to itself would do, since the language can't write that.
 - An expression may nest about 200 deep. Deeper is a syntax error. If a repaired line would be that deep, it isn't printed, and I'm told to split my line. It still counts as repaired for the lines below.

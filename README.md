@@ -40,7 +40,8 @@ which may be written there or belong to a name. If that operand has several, and
 line, the first counts. If it comes earlier, the step that it has once it's repaired counts.
 - A step in the declared type comes first, unless an earlier operand has one, or the operand that the
   value doesn't match does.
-- The search goes neither into nor out of `hold`, `length` or `dot`.
+- The search goes neither into nor out of `hold`, `length` or `dot`, nor out of an argument of `motion`.
+- A motion gives the step on the side where the value meets it, even if another is declared.
 - If it finds nothing, the repair guesses a step, and says so in an `assumes:` line. A step on a
   fixed link is only ever a guess. The line's first is tried before the last declared step, or 0.
 
@@ -56,6 +57,7 @@ Each line has one statement, and `#` starts a comment. A name is declared once, 
 
     input hit: point in lidar at t        # a measurement
     input gps: transform car -> road at t
+    input wheel: transform car at t-1 -> car at t   # a motion
     input speed: number
     let ahead: direction in car = (1, 0, 0)   # with no step, it's valid at all times
     let on_map = hit then lidar_to_car then gps
@@ -65,7 +67,8 @@ Each line has one statement, and `#` starts a comment. A name is declared once, 
 |-|-|
 | `x then T` | Applies T to a point or a direction in T's source frame |
 | `S then T` | Composes two transforms. S's destination has to be T's source |
-| `inverse(T)` | T, the other way |
+| `inverse(T)` | T, the other way. A motion's steps are swapped too |
+| `motion(P, Q)` | The motion from P's source and step to Q's. Both are ordinary transforms with steps, to one frame on the ground |
 | `p - q` | The direction between two points |
 | `p + d`, `d + p`, `p - d` | A point, moved. Two points can never be added |
 | `d + e`, `d - e`, `-d`, `d * n`, `n * d`, `d / n`, `cross(d, e)`, `unit(d)` | Directions |
@@ -75,20 +78,73 @@ Each line has one statement, and `#` starts a comment. A name is declared once, 
 `then` binds more loosely than arithmetic. Operands have to be in one frame, and those that have a
 step have to have the same one. A transform across a moving link always has a step.
 
+## Motion between time steps
+
+A `transform car at t-1 -> car at t` is a *motion*. It carries what stands still on the ground from
+one frame and step to another. This is examples/odometry.geo:
+
+    input old_gps: transform car -> road at t-1       # the last fix
+    input wheel: transform car at t-1 -> car at t     # from the wheels
+    input icp: transform lidar at t-1 -> lidar at t   # from matching two scans
+
+    # Seed the scan match from the wheels, and see how well it fits.
+    let seed: transform lidar at t-1 -> lidar at t = lidar_to_car then wheel then inverse(lidar_to_car)
+    let residual = length(hit - (old_hit then icp))
+
+    # Dead reckoning: go back to where the car was, and from there to the road.
+    let pose: transform car -> road at t = inverse(wheel) then old_gps
+    let on_map = hit then lidar_to_car then pose
+
+    # When a new fix comes, compare the wheels with how the car really moved.
+    input gps: transform car -> road at t
+    let ego = motion(old_gps, gps)
+    let slip: transform car -> car at t-1 = wheel then inverse(ego)
+
+- A point or a direction goes in at the first step, or with none, and comes out at the second.
+- Transforms compose if the first ends at the step where the second starts. An ordinary one starts
+  and ends at its step, and one with no step takes the step that it meets.
+- With equal steps, written or inferred, it's an ordinary transform, as `slip` is.
+- A declared motion needs a value with the same frames and steps, so a fixed mounting never fits.
+- A motion with an end on the ground also fits an ordinary transform that's declared at its other
+  end's step, as `pose` is.
+
+If only frames differ, beside a motion or against its declared type, chains go in. One before the
+motion is at its first step, and one after it is at its second. If steps clash across `then`, and
+either side is a motion, the repair is the first of these that applies:
+1. Swap two transforms, if frames and steps then meet.
+2. Invert the second, if steps then meet, and then mend frames. But a point or a direction that's
+   already at the declared step gets no repair.
+3. Invert the first, if frames and steps then meet.
+4. Replace the ordinary transform, as any stale one is, at the step where it meets the motion. But a
+   measurement at the step of the value that goes through it is kept, with no repair.
+
+**Any other mismatch with a motion's steps, or a declared motion's, is reported with no repair.** A
+repair never replaces or leaves out a motion, even in a group whose steps cancel. Nor does it bring
+in a measurement that your line doesn't name, so it won't find the odometry that you left out.
+
+Two ordinary transforms that meet on the ground at different steps are joined by `motion`, if a
+motion with those steps is declared, or they leave a vehicle and return to it. So
+`old_gps then inverse(gps)` becomes `motion(old_gps, gps)`, with an `assumes:` line. They aren't
+joined if an ordinary transform is declared, or if the value that goes through them has another step
+than the first's.
+
 ## How sure it is
 
 Proved, of the typing rules and the frame tree:
 - Two transforms compose, and a point or a direction goes through a transform, exactly when their
-  frames meet and their steps don't differ.
-- Each operation in the table above is accepted whenever its operands' frames and steps agree, and
+  frames meet and their steps don't differ there. The result has the frames and steps given above.
+- `(a then b) then c` passes exactly when `a then (b then c)` does, and has the same type.
+- `motion` takes just the arguments in the table, and leads from the first's source and step to the
+  second's.
+- Each other operation in the table above is accepted whenever its operands' frames and steps agree, and
   gives the sort of value that's listed. There are no others, so two points are never added, and a
   point is never scaled or negated. No operator mixes frames or steps.
 - A fixed link is valid at every step, and a moving link only at its own. No operation or declared
   type gives a transform across a moving link that has no step.
 - Only `hold` frees a point or a direction from its step. It accepts any that's on the ground, and
-  no other.
+  no other. Only a motion takes one to another step.
 - A value fits a declared type exactly when they have the same sort and frames, and the value has
-  the declared step or none.
+  the declared step or none. If either is a motion, it fits exactly as the section above says.
 - There's a chain between any two different frames. It follows declared links, visits no frame
   twice, and composes to a transform from the first frame to the second.
 
@@ -105,14 +161,19 @@ don't rule out a panic.
 
 Only tested: splitting and parsing lines, declaring and looking up frames, links and steps, every
 choice that a repair makes, and all that's printed. Random programs on random trees use every form
-of expression, named and numbered steps, and earlier `let`s. On those:
+of expression, named and numbered steps, and earlier `let`s. On those, with motions and without:
 - The checker accepts the same lines as a separate model, which shares only its parser.
 - Each repaired line is checked again, and is run on coordinates to see that it gives the right place.
 - A repaired line is the written one with just the changes that its notes list. It only gives up a
   measured transform or a written step for a reason in NOTES.md.
 - In a transform whose frames meet, each measured part with no step, or at the needed one, is kept,
   unless no step is declared and it's beyond a moving link. Keeping it while frames are mended too is
-  only tested on examples.
+  only tested on examples. In a line with a motion, this covers just the parts with no step.
+- A repair keeps every motion, brings in no measurement, and states what each `motion` that it puts
+  in assumes.
+- Of two names, one of them a motion, a mismatch gets the first repair that applies, or none.
+
+These are tested on random programs whose only motions are those that a repair puts in:
 - Each `hold` that a repair puts in is stated, with its frame and both steps. So is each guessed
   step, even in a line whose steps clash. A line about one moment is repaired at that moment.
 - A value's repair is the same whether the transform after it is named or written out, and a number's
@@ -122,7 +183,8 @@ of expression, named and numbered steps, and earlier `let`s. On those:
 - Each chain goes the shortest way, and each problem and note is printed, whatever the line endings.
 
 Beyond that, which frame or step a repair prefers is only tested on examples. So is
-whether a transform is left out or inverted, when the value is already in its destination.
+whether a transform is left out or inverted, when the value is already in its destination, and
+whether two transforms are joined by `motion`.
 
 Checked at run time: every repair is typed by the same rules as your own code before it's printed,
 and one that's deeply nested is parsed again.

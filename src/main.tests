@@ -87,6 +87,8 @@ test "the examples do what README.md says" with scenarios {
     for (name, contents) in examples { write_file(name, contents) }
     expect run_command("rig.geo drive.geo")
       == CommandResult { stdout: "Checked 11 values, and found no problems.\n" }
+    expect run_command("rig.geo odometry.geo")
+      == CommandResult { stdout: "Checked 15 values, and found no problems.\n" }
     mistakes = run_command("rig.geo mistakes.geo")
     expect mistakes.exit_code == 1 and mistakes.stdout == read_file("mistakes.out")
   })
