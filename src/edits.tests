@@ -287,16 +287,12 @@ test "a measured transform or a step of mine is only given up if it can't be use
   }
 }
 
-fn label_of_code(world: World, code: Str) -> Label {
-  world.label_of(read_line("let x = {code}")) else panic("the model refuses {code}")
-}
-
 test "a part is only replaced if it's stale, and by the links on its own way" (seed: u32) {
   Program { world, trials, .. } = any_program(seed)
   for problem in trials.flat_map(trial => trial.verdict.problems) {
     for i, note in problem.notes {
       code = part_named_by(note) else continue
-      part = label_of_code(world, code)
+      part = world.label_of_code(code)
       var way = world.way(part.from, part.to)
       declared = types_in(problem.message, "expected a ", ", but this is a ")?.0
       if declared is some(Label { step: none, from, .. }) {
@@ -311,7 +307,7 @@ test "a part is only replaced if it's stale, and by the links on its own way" (s
 
       expect note == :help("`{code}` is only valid at {part.step else "?"}, so replace it")
       :chain(_, links) = problem.notes[i + 1] else panic("nothing replaces {code}")
-      chain = label_of_code(world, links)
+      chain = world.label_of_code(links)
       expect world.way(chain.from, chain.to) == way and chain.step != part.step
     }
   }
@@ -347,7 +343,7 @@ fn stepless_in(world: World, line: Line) -> List<Text> {
 
 // Returns the measured transforms in `line` that can be used for what `written` asks.
 fn usable_in(world: World, written: Line, line: Line) -> List<Text> {
-  vector = parts_of(world, written.value).rest.first().map(name => label_of_code(world, name))
+  vector = parts_of(world, written.value).rest.first().map(name => world.label_of_code(name))
   needed = vector?.step else written.declared?.step
   measured(parts_of(world, line.value).transforms.filter(it => {
     label = world.label_of(read_line("let x = {it.name}")) else return false

@@ -57,11 +57,6 @@ test "a repaired line passes, and computes the right coordinates" (
   }
 }
 
-// Returns the type of the code in a `chain:` line.
-fn label_of_chain(world: World, code: Str) -> Label {
-  world.label_of(read_line("let x = {code}")) else panic("the model refuses the chain {code}")
-}
-
 test "a suggested chain goes the shortest way, through the frames that it lists" (
   seed: u32,
   has_motions: Bool,
@@ -69,7 +64,7 @@ test "a suggested chain goes the shortest way, through the frames that it lists"
   Program { world, trials, .. } = any_program(seed, has_motions: has_motions)
   for note in trials.flat_map(trial => trial.verdict.problems).flat_map(problem => problem.notes) {
     :chain(stops, code) = note else continue
-    label = label_of_chain(world, code)
+    label = world.label_of_code(code)
     way = world.way(label.from, label.to)
     expect stops == way.map(frame => "f{frame}").join(" -> ")
     expect code.count(" then ") + 2 == way.size
@@ -133,7 +128,7 @@ test "even where steps clash, a repair only uses a step that's given, or a guess
       }
 
       for note in problem.notes {
-        if note is :chain(_, code) and label_of_chain(world, code).step is some(step) {
+        if note is :chain(_, code) and world.label_of_code(code).step is some(step) {
           expect known[at].has(step)
         }
       }

@@ -396,6 +396,39 @@ pub fn World.any_stages(self, edit rng: Rng, count: Int) -> List<Text> {
   stages
 }
 
+// Writes an input and then some transforms, which make a pipeline that passes.
+pub fn World.any_sound_stages(self, edit rng: Rng, count: Int) -> List<Text> {
+  inputs = @values.entry_list().filter(it => it.value.label.sort is not :number)
+  input = inputs[rng.below(inputs.size)]
+  var stages: List<Text> = [input.key]
+  var label = input.value.label
+  while stages.size <= count {
+    leg = @any_leg(edit rng, label.to, true)
+    label = joined("then", label, @label_of_code(leg.code)) else continue
+    stages.push(leg.code)
+  }
+
+  stages
+}
+
+// Writes a pipeline, with parentheses around some runs of its stages.
+pub fn any_grouping(edit rng: Rng, stages: [Text]) -> Text {
+  if stages.size == 1 { return stages[0] }
+  cut = 1 + rng.below(stages.size - 1)
+  [stages[..cut], stages[cut..]]
+    .map(run => {
+      code = any_grouping(edit rng, run)
+      if run.size > 1 and rng.below(2) == 0 { "({code})" } else { code }
+    })
+    .join(" then ")
+}
+
+// Adds an `inverse` to a transform's name, or takes it off.
+pub fn turned(stage: Str) -> Text {
+  inner = stage.strip_prefix("inverse(") else return "inverse({stage})"
+  inner.trim_suffix(")")
+}
+
 // Writes a `let` of a route, or of a name that goes through one. Only its steps can be wrong.
 pub fn World.any_route_line(self, edit rng: Rng, name: Str) -> Text {
   input = "v{rng.below(12)}"
@@ -552,6 +585,10 @@ pub fn World.label_of(self, line: Line) -> Label? {
 
   actual = try @label(line.value)
   if @fits(actual, declared) { declared } else { none }
+}
+
+pub fn World.label_of_code(self, code: Str) -> Label {
+  @label_of(read_line("let x = {code}")) else panic("the model refuses {code}")
 }
 
 pub fn World.fits(self, actual: Label, declared: Label) -> Bool {
