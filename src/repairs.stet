@@ -196,13 +196,15 @@ fn Repair.pipeline(
   take right: Operand,
   context: Context,
 ) -> Operand? {
+  if steps_meet(left.type_of, right.type_of) {
+    return @reframe(@usual_remedy(left, right, context), left, right, context)
+  }
+
   if left.type_of is :motion(_) or right.type_of is :motion(_) {
-    if steps_meet(left.type_of, right.type_of) { return @bridge(left, right, context) }
     return @realign(left, right, context)
   }
 
   next = transform_of(right)
-  from = end_frame(left.type_of)
   if left.type_of is :transform(first) and @means_motion(first, next, context) {
     return @join(left, right)
   }
@@ -211,40 +213,71 @@ fn Repair.pipeline(
     return @retime_first(left, right, context)
   }
 
-  if clash(left.type_of.end_time(), next.time) { return @retime(left, right, next, context) }
-  if from == next.source { return left.combine(:then, right) }
+  @retime(left, right, next, context)
+}
 
-  if from == next.destination {
-    if context.expects(from) {
-      if right.has_motion() { return @bridge(left, right, context) }
-      @explain_already_in(from)
-      return left
-    }
+// How to make frames meet across `then`, where the steps already do.
+type Remedy =
+  | chain
+  | invert_second
+  | swap
+  | already_in       // The second is left out, since the value is in its destination.
+  | already_through  // The second is left out, since the value has been there.
+  | reroute          // The second is replaced by the links to its destination.
 
-    @explain_wrong_way()
-    return left.combine(:then, right.turned_around(@tree))
-  }
+fn Repair.usual_remedy(self, left: Operand, right: Operand, context: Context) -> Remedy {
+  (:vector(_) | :transform(_), :transform(next)) = (left.type_of, right.type_of) else return :chain
+  from = end_frame(left.type_of)
+  if from == next.source { return :chain }  // It has no links.
+  if from == next.destination { return remedy_at_destination(right, context) }
 
   // People who are used to multiplying matrices write a pipeline backward.
-  if left.type_of is :transform(first) and first.source == next.destination {
-    return @swap(left, right)
-  }
+  if left.type_of is :transform(first) and first.source == next.destination { return :swap }
 
+  if not right.is_only_links { return :chain }
   passed = @tree.route(left.origin else from, from)
-  if right.is_only_links and passed.any(hop => hop.from == next.destination) {
-    @explain("it has already been through {@tree.name(next.destination)}, so leave {@subject} out")
-    return left
-  }
+  if passed.any(hop => hop.from == next.destination) { return :already_through }
 
   // A chain that ends by undoing the transform's first link would be a detour.
   way_in = @tree.route(from, next.source).last()
   way_on = @tree.route(next.source, next.destination).first()
-  if right.is_only_links and way_in?.from == way_on?.to {
-    @explain("{@subject} isn't on the way to {@tree.name(next.destination)}, so replace it")
-    return @convert(left, next.destination, context.at(next.time))
-  }
+  if way_in?.from == way_on?.to { :reroute } else { :chain }
+}
 
-  @bridge(left, right, context)
+// Chooses the remedy for a transform that leads to the frame that its value is already in.
+fn remedy_at_destination(next: Operand, context: Context) -> Remedy {
+  if not context.expects(end_frame(next.type_of)) { return :invert_second }
+  if next.has_motion() { :chain } else { :already_in }
+}
+
+fn Repair.reframe(
+  edit self,
+  remedy: Remedy,
+  take left: Operand,
+  take right: Operand,
+  context: Context,
+) -> Operand {
+  to = end_frame(right.type_of)
+  match remedy {
+    :chain => @bridge(left, right, context)
+    :invert_second => {
+      @explain_wrong_way()
+      left.combine(:then, right.turned_around(@tree))
+    }
+    :swap => @swap(left, right)
+    :already_in => {
+      @explain_already_in(to)
+      left
+    }
+    :already_through => {
+      @explain("it has already been through {@tree.name(to)}, so leave {@subject} out")
+      left
+    }
+    :reroute => {
+      @explain("{@subject} isn't on the way to {@tree.name(to)}, so replace it")
+      @convert(left, to, context.at(right.type_of.end_time()))
+    }
+  }
 }
 
 // Returns whether two ordinary transforms are meant to lead from one step to another.
@@ -343,7 +376,7 @@ fn Repair.retime_first(
     else @replace_first(transform_of(left), right, context)
     else return right
   @subject = "the next transform"
-  @pipeline(renewed, right, context)
+  @reframe(@usual_remedy(renewed, right, context), renewed, right, context)
 }
 
 // Returns links in place of a stale transform that comes before `right`, unless it needs none.
@@ -402,7 +435,7 @@ fn Repair.retime(
 
   wanted = Transform { ..next, time: left.type_of.end_time() }
   if not is_there and @salvage(right, wanted, context) is some(renewed) {
-    joined = try @pipeline(left, renewed, context)
+    joined = @reframe(@usual_remedy(left, renewed, context), left, renewed, context)
     return if is_held { @carry(joined, meant.destination, next.time, context) } else { joined }
   }
 
