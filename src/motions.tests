@@ -105,7 +105,11 @@ type Remedy = chain | swap | invert_second | invert_first | replace_second | rep
 
 // These are the repairs in README.md, for two operands that don't go together.
 fn remedy_for(a: Label, b: Label) -> Remedy {
-  if steps_meet(a, b) { return :chain }
+  if steps_meet(a, b) {
+    if b.start is none and a.to == b.to { return :invert_second }
+    return :chain
+  }
+
   if joined("then", b, a) is not none { return :swap }
   if steps_meet(a, b.inverse()) { return :invert_second }
   if a.sort is not :transform { return :nothing }

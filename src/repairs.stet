@@ -197,7 +197,7 @@ fn Repair.pipeline(
   context: Context,
 ) -> Operand? {
   if steps_meet(left.type_of, right.type_of) {
-    return @reframe(@usual_remedy(left, right, context), left, right, context)
+    return @reframe(@remedy(left, right, context), left, right, context)
   }
 
   if left.type_of is :motion(_) or right.type_of is :motion(_) {
@@ -225,6 +225,16 @@ type Remedy =
   | already_through  // The second is left out, since the value has been there.
   | reroute          // The second is replaced by the links to its destination.
 
+// Chooses the remedy for a pair whose steps met as they were written.
+fn Repair.remedy(self, left: Operand, right: Operand, context: Context) -> Remedy {
+  match (left.type_of, right.type_of) {
+    (:motion(first), :transform(next)) if first.destination == next.destination =>
+      remedy_at_destination(right, context)
+    else => @usual_remedy(left, right, context)
+  }
+}
+
+// Chooses among the remedies that are open to any pair, even one whose steps had to be mended.
 fn Repair.usual_remedy(self, left: Operand, right: Operand, context: Context) -> Remedy {
   (:vector(_) | :transform(_), :transform(next)) = (left.type_of, right.type_of) else return :chain
   from = end_frame(left.type_of)

@@ -446,11 +446,16 @@ test "a `motion` at one step is an ordinary transform, so its stale parts are re
 test "if only frames differ beside a motion, a chain goes in" {
   expect repaired("sign then wheel") == "sign then inverse(car_to_road[t-1]) then wheel"
   expect repaired("wheel then inverse(survey)") == "wheel then car_to_road[t] then inverse(survey)"
-  expect repaired("wheel then calib") == "wheel then inverse(lidar_to_car) then calib"
+  expect repaired("old_wheel then (calib then wheel)")
+    == "old_wheel then inverse(lidar_to_car) then (calib then wheel)"
 
   start = "let x: point in car at t = bumper then "
   expect repaired_line("{start}(calib then wheel)")
     == "{start}inverse(lidar_to_car) then (calib then wheel)"
+}
+
+test "an ordinary transform that's the wrong way round after a motion is inverted" {
+  expect repaired("wheel then calib") == "wheel then inverse(calib)"
 }
 
 test "a motion gets chains to a declared pose, if it would fit with that one's frames" {
@@ -468,6 +473,9 @@ test "a group whose motions cancel is never left out or replaced" {
   start = "let x: point in car at t-1 = bumper then "
   expect repaired_line("{start}{slip}") == "{start}inverse(lidar_to_car) then {slip}"
   expect repaired("bumper then {slip}") == "bumper then inverse({slip})"
+  expect repaired("old_wheel then {slip}") == "old_wheel then inverse({slip})"
+  expect repaired("old_wheel then {slip} then old_gps")
+    == "old_wheel then inverse(lidar_to_car) then {slip} then old_gps"
 
   line = each(
     "let x = hit then {slip}",
