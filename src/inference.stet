@@ -54,6 +54,7 @@ pub fn Inference.define(edit self, declared: Type?, value: Expression) -> Defini
   context = Context {
     ..guess.at(wanted.start_time()),
     frame: wanted.end_frame(),
+    source: if wanted is :vector(_) { none } else { wanted.start_frame() },
     is_step_declared: wanted.start_time() is :at(_),
     declared: Frozen.of(wanted),
     declared_time: wanted.start_time(),

@@ -107,6 +107,7 @@ type Remedy = chain | swap | invert_second | invert_first | replace_second | rep
 fn remedy_for(a: Label, b: Label) -> Remedy {
   if steps_meet(a, b) {
     if b.start is none and a.to == b.to { return :invert_second }
+    if a.sort is :transform and a.start is none and a.from == b.from { return :invert_first }
     return :chain
   }
 

@@ -10,6 +10,8 @@ pub data Context {
   frame: Frame? = none,
   // This is the other operand's frame. It only decides whether a transform is left out or inverted.
   other_frame: Frame? = none,
+  // This is where a transform should start. It only decides whether the first of two is inverted.
+  source: Frame? = none,
   // This is for crossing a moving link with a value that has no step of its own.
   step: Step? = none,
   is_step_declared: Bool = false,  // If so, nothing looks ahead for another.
@@ -32,6 +34,7 @@ pub fn Context.at(take self, time: Time) -> Context {
 pub fn Context.after(self, left: Type, operator: Operator) -> Context {
   time = left.end_time()
   var next = @at(time)
+  if operator is :then { next.source = left.end_frame() }
   if left is :vector(_) and time is :at(_) { next.passing_time = time }
 
   is_carried =
@@ -86,7 +89,7 @@ pub fn Context.near(self, step: Step?) -> Context {
 pub fn Context.inside(self, tree: Tree, function: Function) -> Context {
   match function {
     :negate | :unit => self
-    :inverse => Context { ..self, frame: none, is_inverted: not @is_inverted }
+    :inverse => Context { ..self, frame: none, source: none, is_inverted: not @is_inverted }
     // These have a result with no step, so their argument may be from any.
     :length => Context { guess: @guess }
     :hold => Context {
@@ -219,6 +222,7 @@ fn Repair.pipeline(
 // How to make frames meet across `then`, where the steps already do.
 type Remedy =
   | chain
+  | invert_first
   | invert_second
   | swap
   | already_in       // The second is left out, since the value is in its destination.
@@ -227,10 +231,16 @@ type Remedy =
 
 // Chooses the remedy for a pair whose steps met as they were written.
 fn Repair.remedy(self, left: Operand, right: Operand, context: Context) -> Remedy {
+  usual = @usual_remedy(left, right, context)
   match (left.type_of, right.type_of) {
     (:motion(first), :transform(next)) if first.destination == next.destination =>
       remedy_at_destination(right, context)
-    else => @usual_remedy(left, right, context)
+    (:transform(first), next) if first.source == start_frame(next) => match context.source {
+      some(expected) if expected == first.destination => :invert_first
+      none if usual is :chain => :invert_first
+      else => usual
+    }
+    else => usual
   }
 }
 
@@ -270,6 +280,7 @@ fn Repair.reframe(
   to = end_frame(right.type_of)
   match remedy {
     :chain => @bridge(left, right, context)
+    :invert_first => @invert_first(left, right)
     :invert_second => {
       @explain_wrong_way()
       left.combine(:then, right.turned_around(@tree))
@@ -346,9 +357,7 @@ fn Repair.realign(
 
   if left.type_of is :vector(_) { return none }
   if composes(types.apply(@tree, :inverse, left.type_of), right.type_of) {
-    @is_about_first = true
-    @explain_wrong_way()
-    return left.turned_around(@tree).combine(:then, right)
+    return @invert_first(left, right)
   }
 
   if copy right.type_of is :transform(next) { return @retime(left, right, next, context) }
@@ -364,6 +373,12 @@ fn Repair.realign(
 fn composes(left: Type, right: Type) -> Bool {
   _ = types.combine(:then, left, right) catch _ { return false }
   true
+}
+
+fn Repair.invert_first(edit self, take left: Operand, take right: Operand) -> Operand {
+  @is_about_first = true
+  @explain_wrong_way()
+  left.turned_around(@tree).combine(:then, right)
 }
 
 fn Repair.swap(edit self, take left: Operand, take right: Operand) -> Operand {

@@ -601,3 +601,25 @@ test "a declared motion's steps are the guesses inside `motion`" {
   expect repaired_line("{start}motion(car_to_road, car_to_road)")
     == "{start}motion(car_to_road[3], car_to_road[4]) # step 3 is the one that's meant # step 4 is the one that's meant"
 }
+
+test "a pair whose steps clash gets a chain, even if one of them is the wrong way round" {
+  expect repaired("old_wheel then (calib then gps then inverse(gps))")
+    == "old_wheel then inverse(lidar_to_car) then (calib then car_to_road[t-1] then inverse(car_to_road[t-1]))"
+
+  start = "let x: transform lidar -> road at t = "
+  expect repaired_line("{start}old_sway then inverse(calib) then gps")
+    == "{start}lidar_to_car then inverse(calib) then lidar_to_car then gps"
+}
+
+test "with no start expected, the first is only inverted in place of a chain" {
+  expect repaired("inverse(calib) then car_to_road[t]") == "calib then car_to_road[t]"
+  expect repaired("calib then calib") == "calib then inverse(calib)"
+  expect repaired("fix then lidar_to_car") == "fix then inverse(car_to_road[t])"
+  expect repaired("calib then gps then lidar_to_car") == "calib then gps"
+  expect repaired("calib then (lidar_to_car then car_to_road[t])") == "calib then car_to_road[t]"
+
+  // A group whose motions cancel is an ordinary transform, but one that can't be left out.
+  slip = "(calib then wheel then inverse(wheel))"
+  expect repaired("calib then {slip} then old_gps") == "inverse(calib) then {slip} then old_gps"
+  expect repaired("{slip} then icp") == "inverse({slip}) then icp"
+}
