@@ -10,35 +10,30 @@ type Binding = pipeline | sum | product | atom
 // A transform's name, with any step that's written on it.
 pub data Part { code: Text, transform: Transform, is_link: Bool }
 
-// How a transform is written, so that a repair can replace one of its parts.
-pub type Makeup =
+// Each piece but a part applies to the one or two transforms that come before it.
+pub type Piece =
   | part(Part)
-  | group(Makeup)
-  | inverse(Makeup)
-  | pipeline(List<Makeup>)
-  | joined(Makeup, Makeup)  // by `motion`, but at one step, so it's an ordinary transform
+  | group
+  | inverse
+  | then
+  | joined  // by `motion`, but at one step, so it's an ordinary transform
+
+// How a transform is written, so that a repair can replace one of its parts. It's in postfix order
+// and not a tree, since repairs can nest a long line too deeply to recurse over.
+pub data Makeup { pieces: List<Piece> }
 
 pub fn Makeup.has_part(self, is_wanted: fn(Part) -> Bool) -> Bool {
-  match self {
-    :part(part) => is_wanted(part)
-    :group(inner) | :inverse(inner) => inner.has_part(is_wanted)
-    :pipeline(stages) => stages.any(stage => stage.has_part(is_wanted))
-    :joined(first, second) => first.has_part(is_wanted) or second.has_part(is_wanted)
-  }
+  @pieces.any(piece => piece is :part(part) and is_wanted(part))
 }
 
-// A pipeline is kept flat, so that a long one doesn't make a deep tree.
-fn Makeup.then(take self, take next: Makeup) -> Makeup {
-  var stages = @into_stages()
-  stages.append(next.into_stages())
-  :pipeline(stages)
+fn Makeup.wrap(take self, take outer: Piece) -> Makeup {
+  @pieces.push(outer)
+  self
 }
 
-fn Makeup.into_stages(take self) -> List<Makeup> {
-  match take self {
-    :pipeline(stages) => stages
-    other => [other]
-  }
+fn Makeup.combine(take self, take operator: Piece, take second: Makeup) -> Makeup {
+  @pieces.append(second.pieces)
+  @wrap(operator)
 }
 
 pub type Operand {
@@ -72,33 +67,38 @@ pub fn Operand.is_measured_at(self, time: Time) -> Bool {
 pub fn atom(take type_of: Type, take code: Text, is_link: Bool = false) -> Operand {
   :transform(transform) = type_of else return Operand { type_of, code }
   part = Part { code, transform, is_link }
-  Operand { type_of, code, is_only_links: is_link, makeup: :part(part) }
+  Operand { type_of, code, is_only_links: is_link, makeup: Makeup { pieces: [:part(part)] } }
 }
 
 pub fn link(take type_of: Type, take code: Text) -> Operand { atom(type_of, code, is_link: true) }
 
 pub fn of_chain(tree: Tree, chain: Chain) -> Operand {
+  var makeup = makeup_of_hop(tree, chain, chain.hops[0])
+  for hop in chain.hops[1..] {
+    makeup = makeup.combine(:then, makeup_of_hop(tree, chain, hop))
+  }
+
   Operand {
     type_of: chain.type_of,
     code: chain.code(tree),
     binding: :pipeline,
     is_only_links: true,
-    makeup: :pipeline(chain.hops.map(hop => makeup_of_hop(tree, chain, hop))),
+    makeup,
   }
 }
 
 fn makeup_of_hop(tree: Tree, chain: Chain, hop: Hop) -> Makeup {
   if hop.is_inverse() {
-    return :inverse(makeup_of_hop(tree, chain, Hop { from: hop.to, to: hop.from }))
+    return makeup_of_hop(tree, chain, Hop { from: hop.to, to: hop.from }).wrap(:inverse)
   }
 
   some(:transform(transform)) =
     types.of_hop(tree, hop, chain.step) else panic("a link is a transform")
-  :part(Part { code: chain.link_code(tree, hop), transform, is_link: true })
+  Makeup { pieces: [:part(Part { code: chain.link_code(tree, hop), transform, is_link: true })] }
 }
 
 pub fn Operand.grouped(take self) -> Operand {
-  makeup: Makeup? = if @makeup.take() is some(inner) { :group(inner) } else { none }
+  makeup: Makeup? = if @makeup.take() is some(inner) { inner.wrap(:group) } else { none }
   Operand { ..self, code: "({@code})", binding: :atom, makeup }
 }
 
@@ -116,7 +116,7 @@ fn Operand.code_at_least(take self, binding: Binding) -> Text {
 pub fn Operand.apply(take self, tree: Tree, function: Function) -> Operand {
   type_of = types.apply(tree, function, @type_of)
   is_only_links = @is_only_links
-  makeup: Makeup? = if @makeup.take() is some(inner) { :inverse(inner) } else { none }
+  makeup: Makeup? = if @makeup.take() is some(inner) { inner.wrap(:inverse) } else { none }
   code = if function is :negate { "-{@code_at_least(:atom)}" } else { "{function.name}({@code})" }
   Operand { type_of, code, is_only_links, makeup }
 }
@@ -125,10 +125,8 @@ pub fn Operand.apply(take self, tree: Tree, function: Function) -> Operand {
 pub fn Operand.turned_around(take self, tree: Tree) -> Operand {
   if @binding is not :atom or not @code.starts_with("inverse(") { return @apply(tree, :inverse) }
   inner = @code.trim_prefix("inverse(").trim_suffix(")")
-  makeup: Makeup? = match @makeup.take() {
-    some(:inverse(inverted)) => inverted
-    some(_) => panic("its code and its makeup agree")
-    none => none
+  if edit @makeup is some(makeup) {
+    some(:inverse) = makeup.pieces.pop() else panic("its code and its makeup agree")
   }
 
   Operand {
@@ -136,7 +134,6 @@ pub fn Operand.turned_around(take self, tree: Tree) -> Operand {
     type_of: types.apply(tree, :inverse, @type_of),
     code: inner,
     binding: :pipeline,
-    makeup,
   }
 }
 
@@ -146,7 +143,7 @@ pub fn Operand.join(take self, tree: Tree, take second: Operand) -> Operand? {
   makeup: Makeup? = if type_of is :transform(_)
       and @makeup.take() is some(from)
       and second.makeup.take() is some(to) {
-    :joined(from, to)
+    from.combine(:joined, to)
   } else {
     none
   }
@@ -168,7 +165,7 @@ pub fn Operand.combine(take self, operator: Operator, take right: Operand) -> Op
 
   origin: Frame? = if operator is :then { @origin else @type_of.start_frame() } else { none }
   makeup: Makeup? = if @makeup.take() is some(first) and right.makeup.take() is some(next) {
-    first.then(next)
+    first.combine(:then, next)
   } else {
     none
   }

@@ -500,28 +500,31 @@ fn Repair.salvage(edit self, value: Operand, wanted: Transform, context: Context
 
 // Returns none if every part is left out.
 fn Repair.renew(edit self, makeup: Makeup, wanted: Transform, context: Context) -> Operand? {
-  match makeup {
-    :part(part) => @renew_part(part, wanted, context)
-    :group(inner) => (try @renew(inner, wanted, context)).grouped()
-    :inverse(inner) => (try @renew(inner, wanted, context)).apply(@tree, :inverse)
-    :pipeline(stages) => {
-      var joined: Operand? = none
-      for stage in stages {
-        next = @renew(stage, wanted, context) else continue
-        joined = match take joined {
-          some(before) => before.combine(:then, next)
-          none => next
-        }
+  var stack = List<Operand?>()
+  for piece in makeup.pieces {
+    renewed: Operand? = match piece {
+      :part(part) => @renew_part(part, wanted, context)
+      :group => if pop(edit stack) is some(inner) { inner.grouped() } else { none }
+      :inverse => if pop(edit stack) is some(inner) { inner.apply(@tree, :inverse) } else { none }
+      :then | :joined => {
+        second = pop(edit stack)
+        first = pop(edit stack)
+        if piece is :then { in_sequence(first, second) } else { @rejoin(first, second) }
       }
+    }
 
-      joined
-    }
-    :joined(first, second) => {
-      from = @renew(first, wanted, context)
-      to = @renew(second, wanted, context)
-      @rejoin(from, to)
-    }
+    stack.push(renewed)
   }
+
+  pop(edit stack)
+}
+
+fn pop(edit stack: List<Operand?>) -> Operand? { stack.remove(stack.size - 1) }
+
+// Returns `first then second`, or as much of it as is left.
+fn in_sequence(take first: Operand?, take second: Operand?) -> Operand? {
+  next = second else return first
+  (first else return next).combine(:then, next)
 }
 
 // Puts the renewed arguments of `motion` together again. They may have lost their steps, or be

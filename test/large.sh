@@ -51,6 +51,19 @@ expect_summary '1 Found 1 problem.'
 [ "$(grep -c 'by car_to_road\[t\]$' out)" = 50000 ]
 grep -q '^  repaired: let far = hit then (calib then car_to_road\[t\] then ' out
 
+# Each repair inverts all that comes before it, and then the stale parts of that nest are replaced.
+{
+  cat rig
+  echo 'input calib: transform lidar -> car'
+  echo 'input gps: transform car -> road at 7'
+  echo 'input view: transform road -> lidar at 7'
+  printf 'let far = hit then inverse(inverse(calib)'
+  seq 17000 | sed 's/.*/ then gps then calib then view/' | tr -d '\n'
+  echo ')'
+} > in
+expect_summary '1 Found 51,001 problems.'
+grep -q 'nested too deeply, so split it up$' out
+
 # Each link in a long drive takes its step from the motion before it.
 {
   cat rig
