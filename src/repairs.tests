@@ -516,6 +516,11 @@ test "a measurement at my point's step doesn't give way to a motion" {
     == ["this transform is only valid at t, so replace it"]
 }
 
+test "nor does it inside `inverse`, where it's written after the motion" {
+  expect help_for("let x = hit then calib then inverse(inverse(drift) then inverse(gps))") == []
+  expect repaired("hit then inverse(inverse(wheel) then old_gps then inverse(fix))") == "no repair"
+}
+
 test "what's beside a group whose motions cancel is repaired as beside any transform" {
   slip = "wheel then inverse(wheel)"
   expect repaired("{slip} then gps") == "{slip} then car_to_road[t-1]"
@@ -594,6 +599,18 @@ test "of two transforms that clash, the one that's needed beyond a motion is kep
     ("let x = hit then calib then inverse(inverse(@) then old_sway then wheel)", "gps", "t-1"),
   )
   expect repaired_line(line.replace("@", stale)) == line.replace("@", "car_to_road[{fresh}]")
+}
+
+test "a step is needed beyond motions that cancel, as beyond any other" {
+  start = each("let x = bumper", "let x: point in car at t-1 = hit then calib")
+  expect repaired_line("{start} then (wheel then inverse(wheel) then (gps then inverse(old_gps)))")
+    .contains("(car_to_road[t-1] then inverse(old_gps))")
+}
+
+test "a stale transform that a point with no step goes through doesn't change the needed step" {
+  line =
+    "let x: point in truck at t = bumper then (@ then (inverse(@) then old_gap then truck_wheel))"
+  expect repaired_line(line.replace("@", "gps")) == line.replace("@", "car_to_road[t-1]")
 }
 
 test "a declared motion's steps are the guesses inside `motion`" {
