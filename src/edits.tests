@@ -1,6 +1,7 @@
 // Checks, on random programs, what a repair may do to the code that I wrote, and that it tells me.
+import random
 import ./problems { Note, Problem }
-import ./programs { Program, Trial, any_program }
+import ./programs { Program, Trial, any_program, checker_for }
 import ./syntax { Expression, Span }
 import ./world { Label, Line, World, read_line, spelling, steps_meet }
 
@@ -323,14 +324,21 @@ test "where only steps are wrong, each measured transform that can be used is ke
   for Trial { written, verdict, repaired } in program.routes() {
     line = repaired else continue
 
-    // A motion changes the needed step along the way. Once one is swapped or inverted, the frames
-    // are wrong too.
+    // A repair that swaps, inverts or adds a motion changes the needed steps. The next test follows
+    // those.
     if world.has_motion(line) {
       if verdict.problems.any(it => says(it, "swap them") or says(it, "needs inverting")) {
         continue
       }
 
       expect stepless_in(world, line) == stepless_in(world, written)
+      if verdict.problems.any(it => says(it, "join them")) { continue }
+
+      needed = usable_legs(legs_of(world, written.value, []), written.declared)
+      for leg in needed {
+        expect world.names_in(line).count(((name, _)) => name == leg.name)
+          >= needed.count(it => it.name == leg.name)
+      }
     } else {
       expect usable_in(world, written, line) == usable_in(world, written, written)
     }
@@ -353,4 +361,117 @@ fn usable_in(world: World, written: Line, line: Line) -> List<Text> {
       and not world.is_rigid(from, label.from)
     (label.step is none or label.step == needed) and not is_out_of_reach
   }))
+}
+
+// A name in a route, with its type in the direction that it's passed through.
+data Leg { name: Text = "", is_measured: Bool = false, label: Label, span: Span }
+
+fn Parts.has(self, leg: Leg) -> Bool {
+  @transforms.any(it => it.span == leg.span and it.name == leg.name)
+}
+
+fn backward(legs: [Leg]) -> List<Leg> {
+  legs.reversed().map(leg => Leg { ..leg, label: leg.label.inverse() })
+}
+
+// Lists a route's legs in the order that they're passed through, once any swaps, inversions and
+// joins in `done` have been made.
+fn legs_of(world: World, route: Expression, done: [Problem]) -> List<Leg> {
+  match route.form {
+    :name(name, _) => {
+      label = world.label(route) else panic("a route's links have steps")
+      is_measured = not label.is_vector() and not name.text.starts_with("l")
+      [Leg { name: name.text, is_measured, label, span: name.span }]
+    }
+    :group(inner) => legs_of(world, inner, done)
+    :call(:inverse, inner) => backward(legs_of(world, inner, done))
+    :series(first, terms) => {
+      var legs = legs_of(world, first, done), before = first.span
+      for term in terms {
+        next = legs_of(world, term.operand, done)
+        legs = match done.first_where(it => it.span == before or it.span == term.operand.span) {
+          some(problem) => rearranged(legs, next, problem, is_about_first: problem.span == before)
+          none => legs + next
+        }
+
+        before.end = term.operand.span.end
+      }
+
+      legs
+    }
+    else => panic("a route has no other forms")
+  }
+}
+
+fn rearranged(
+  take first: List<Leg>,
+  take second: List<Leg>,
+  problem: Problem,
+  is_about_first: Bool,
+) -> List<Leg> {
+  if is_about_first and says_of_whole(problem, "needs inverting") {
+    return backward(first) + second
+  }
+
+  if says(problem, "needs inverting") { return first + backward(second) }
+  if says(problem, "swap them") { return second + first }
+  if says(problem, "join them") {
+    (from, to) = types_in(problem.message, ": a ", " is followed by a ") else panic("it has two")
+    label = Label { sort: :transform, start: from.step, step: to.step }
+    first.push(Leg { label, span: problem.span })
+  }
+
+  first + second
+}
+
+// Returns the measurements that have no step, or the one that rule 10 in NOTES.md calls needed.
+fn usable_legs(legs: [Leg], declared: Label?) -> List<Leg> {
+  is_vector = legs[0].label.is_vector()
+  is_declared = declared?.step is not none
+  var needed: Text? = if is_vector { legs[0].label.step } else { declared?.start }
+  if needed is none and is_declared { needed = next_motion_start(legs) else declared?.step }
+
+  var usable = List<Leg>()
+  for i, leg in legs {
+    if (is_vector or is_declared) and leg.label.start is not none { needed = leg.label.step }
+
+    // A declared step alone doesn't protect a measurement from a motion that starts at another.
+    is_protected = is_vector or (next_motion_start(legs[i + 1..]) else needed) == needed
+    if leg.is_measured and (leg.label.step is none or (leg.label.step == needed and is_protected)) {
+      usable.push(leg)
+    }
+  }
+
+  usable
+}
+
+fn next_motion_start(legs: [Leg]) -> Text? { legs.filter_map(leg => leg.label.start).first() }
+
+test "in a line with a motion, a measurement is kept for as long as its step is needed" (
+  seed: u32,
+) {
+  var rng = random.new(seed)
+  world = World(edit rng, is_frozen: false, has_motions: true)
+  var checker = checker_for(world)
+  for i in 0..200 {
+    line = read_line(world.any_drive_line(edit rng, "x{i}"))
+    problems = checker.check_line(line.text).problems
+    if not world.has_motion(line) and not problems.any(it => says(it, "join them")) { continue }
+
+    var told = parts_of(world, line.value)
+    var usable = usable_legs(legs_of(world, line.value, []), line.declared)
+    for j, problem in problems {
+      // A swap, an inversion or a join changes the needed steps.
+      still = usable_legs(legs_of(world, line.value, problems[..j]), line.declared)
+      usable.retain(leg => still.any(it => it.span == leg.span))
+      _ = told.follow(world, problem)
+
+      // It can also make frames wrong, and a measurement may be left out for those.
+      if problem.message.starts_with("frames") and says(problem, "already in") {
+        usable.retain(leg => told.has(leg))
+      }
+
+      expect usable.filter(leg => not told.has(leg)).map(leg => "{leg.name} in {line.text}") == []
+    }
+  }
 }

@@ -610,7 +610,13 @@ test "a step is needed beyond motions that cancel, as beyond any other" {
 test "a stale transform that a point with no step goes through doesn't change the needed step" {
   line =
     "let x: point in truck at t = bumper then (@ then (inverse(@) then old_gap then truck_wheel))"
-  expect repaired_line(line.replace("@", "gps")) == line.replace("@", "car_to_road[t-1]")
+  expect repaired_line(line.replace("@", "car_to_road[u]")) == line.replace("@", "car_to_road[t-1]")
+}
+
+test "a declared motion's first step is needed before its motions, inside any `inverse`" {
+  start = "let x: transform truck at t-1 -> car at t-2 = "
+  line = "{start}inverse(old_wheel then wheel then inverse((@ then inverse(old_gps)) then wheel))"
+  expect repaired_line(line.replace("@", "truck_gps")) == line.replace("@", "truck_to_road[t-1]")
 }
 
 test "a declared motion's steps are the guesses inside `motion`" {

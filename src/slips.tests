@@ -22,7 +22,7 @@ test "if I write one transform the wrong way round, I get my pipeline back" (
   world = World(edit rng, is_frozen: false, has_motions: has_motions)
   var checker = checker_for(world)
   for i in 0..40 {
-    var stages = world.any_sound_stages(edit rng, 1 + rng.below(5))
+    var stages = world.any_drive(edit rng, 1 + rng.below(5))
     if rng.below(2) == 0 { stages.remove(0) }  // It may start with a link or an inverse.
     declared = any_declared(edit rng, world, world.label_of_code(stages.join(" then ")))
     for j, stage in stages {

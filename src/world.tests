@@ -117,6 +117,8 @@ pub table Sort | capital: Str {
 // `start`, and its `step` is the second one.
 pub data Label { sort: Sort, from: Int = 0, to: Int = 0, start: Text? = none, step: Text? = none }
 
+pub fn Label.is_vector(self) -> Bool { @sort is :point | :direction }
+
 pub fn Label.first_step(self) -> Text? { @start else @step }
 
 pub fn Label.inverse(self) -> Label { leading(@to, @step, @from, @first_step()) }
@@ -396,28 +398,36 @@ pub fn World.any_stages(self, edit rng: Rng, count: Int) -> List<Text> {
   stages
 }
 
-// Writes an input and then some transforms, which make a pipeline that passes.
-pub fn World.any_sound_stages(self, edit rng: Rng, count: Int) -> List<Text> {
+// Writes an input and then some transforms, which make a pipeline that passes. If `has_stale`, some
+// of its ordinary transforms are from the wrong step.
+pub fn World.any_drive(self, edit rng: Rng, count: Int, has_stale: Bool = false) -> List<Text> {
   inputs = @values.entry_list().filter(it => it.value.label.sort is not :number)
   input = inputs[rng.below(inputs.size)]
   var stages: List<Text> = [input.key]
   var label = input.value.label
   while stages.size <= count {
     leg = @any_leg(edit rng, label.to, true)
-    label = joined("then", label, @label_of_code(leg.code)) else continue
+    var next = @label_of_code(leg.code)
+    if has_stale and next.start is none and rng.below(2) == 0 { next.step = none }
+    label = joined("then", label, next) else continue
     stages.push(leg.code)
   }
 
   stages
 }
 
-// Writes a pipeline, with parentheses around some runs of its stages.
-pub fn any_grouping(edit rng: Rng, stages: [Text]) -> Text {
+// Writes a pipeline, with parentheses around some runs of its stages. If `has_inverses`, some runs
+// are written backward, inside `inverse`.
+pub fn any_grouping(edit rng: Rng, stages: [Text], has_inverses: Bool = false) -> Text {
   if stages.size == 1 { return stages[0] }
+  if has_inverses and rng.below(5) == 0 {
+    return "inverse({any_grouping(edit rng, stages.reversed().map(it => turned(it)), has_inverses)})"
+  }
+
   cut = 1 + rng.below(stages.size - 1)
   [stages[..cut], stages[cut..]]
     .map(run => {
-      code = any_grouping(edit rng, run)
+      code = any_grouping(edit rng, run, has_inverses)
       if run.size > 1 and rng.below(2) == 0 { "({code})" } else { code }
     })
     .join(" then ")
@@ -434,22 +444,35 @@ pub fn World.any_route_line(self, edit rng: Rng, name: Str) -> Text {
   input = "v{rng.below(12)}"
   given = @values.get(input)?.label else panic("there are 12 inputs")
   route = @any_route(edit rng, given.to, true, 1 + rng.below(2))
-  is_vector = given.sort is :point | :direction
-  code = if is_vector { "{input} then {route.code}" } else { route.code }
+  code = if given.is_vector() { "{input} then {route.code}" } else { route.code }
+  sort: Sort = if given.is_vector() { given.sort } else { :transform }
+  @any_let(edit rng, name, Label { sort, from: given.to, to: route.end }, code)
+}
+
+// Like `any_route_line`, but its motions follow one another, so it's likelier to have a repair.
+pub fn World.any_drive_line(self, edit rng: Rng, name: Str) -> Text {
+  stages = @any_drive(edit rng, 3 + rng.below(4), has_stale: true)
+  given = @label_of_code(stages[0])
+  code = if given.is_vector() {
+    "{stages[0]} then ({any_grouping(edit rng, stages[1..], has_inverses: true)})"
+  } else {
+    any_grouping(edit rng, stages, has_inverses: true)
+  }
+
+  to = @label_of_code(stages[stages.size - 1]).to
+  @any_let(edit rng, name, Label { sort: given.sort, from: given.from, to }, code)
+}
+
+// Writes a `let` that may declare a type, with the sort and frames of `shape`, and any steps.
+fn World.any_let(self, edit rng: Rng, name: Str, shape: Label, code: Str) -> Text {
   if rng.below(3) == 0 { return "let {name} = {code}" }
 
-  if @has_motions and not is_vector and rng.below(2) == 0 {
-    return "let {name}: {@any_motion(edit rng, given.to, route.end).text()} = {code}"
+  if @has_motions and not shape.is_vector() and rng.below(2) == 0 {
+    return "let {name}: {@any_motion(edit rng, shape.from, shape.to).text()} = {code}"
   }
 
-  has_step = not @is_rigid(given.to, route.end) or rng.below(3) > 0
-  declared = Label {
-    sort: if is_vector { given.sort } else { :transform },
-    from: given.to,
-    to: route.end,
-    step: if has_step { @any_step(edit rng) } else { none },
-  }
-
+  has_step = not @is_rigid(shape.from, shape.to) or rng.below(3) > 0
+  declared = Label { ..shape, step: if has_step { @any_step(edit rng) } else { none } }
   "let {name}: {declared.text()} = {code}"
 }
 
