@@ -154,7 +154,7 @@ fn Inference.infer(edit self, expression: Expression, context: Context) -> Opera
         }
 
         other = if is_sum and is_left_sound { left.type_of.end_frame() } else { ahead.frame }
-        right = @infer(term.operand, around.after(left.type_of, term.operator).beside(other))
+        right = @infer(term.operand, around.after(left, term.operator).beside(other))
         before = Span {
           start: span.start,
           end: terms.get(i - 1)?.operand.span.end else first.span.end,

@@ -30,17 +30,18 @@ pub fn Context.at(take self, time: Time) -> Context {
   Context { ..self, step, guess: step }
 }
 
-// Returns what's expected of the operand that follows one of this type.
-pub fn Context.after(self, left: Type, operator: Operator) -> Context {
-  time = left.end_time()
+// Returns what's expected of the operand that follows `left`.
+pub fn Context.after(self, left: Operand, operator: Operator) -> Context {
+  time = left.type_of.end_time()
+  is_vector = left.type_of is :vector(_)
   var next = @at(time)
-  if operator is :then { next.source = left.end_frame() }
-  if left is :vector(_) and time is :at(_) { next.passing_time = time }
+  if operator is :then { next.source = left.type_of.end_frame() }
+  if is_vector and time is :at(_) { next.passing_time = time }
 
   is_carried =
-    @arrival is not none and not @is_inverted and (left is :motion(_) or @arrival == :always)
-  if operator is :then and (left is :vector(_) or is_carried) { next.arrival = time }
-  if left is :motion(_) { next.shift_needed_step(time) }
+    @arrival is not none and not @is_inverted and (left.has_motion() or @arrival == :always)
+  if operator is :then and (is_vector or is_carried) { next.arrival = time }
+  if left.has_motion() { next.shift_needed_step(time) }
   next
 }
 
