@@ -361,13 +361,11 @@ fn Repair.realign(
     return @invert_first(left, right)
   }
 
+  // A measurement at the step of what goes through it never gives way to a later motion.
+  entered = if context.is_inverted { right } else { left }
+  if context.arrival is some(time) and entered.is_measured_at(time) { return none }
+
   if copy right.type_of is :transform(next) { return @retime(left, right, next, context) }
-
-  // A measurement at the step of what goes through it never gives way.
-  if not context.is_inverted and context.arrival is some(time) and left.is_measured_at(time) {
-    return none
-  }
-
   @retime_first(left, right, context)
 }
 
