@@ -22,6 +22,8 @@ pub data Context {
   passing_time: Time = :always,
   // If a point or a direction goes through the transform being checked, this is when it gets there.
   arrival: Time? = none,
+  // If so, it only has that step from an ordinary transform, which may yet turn out to be stale.
+  is_arrival_tentative: Bool = false,
   is_inverted: Bool = false,  // If so, that transform is entered at its end.
 }
 
@@ -40,15 +42,24 @@ pub fn Context.after(self, left: Operand, operator: Operator) -> Context {
 
   is_carried =
     @arrival is not none and not @is_inverted and (left.has_motion() or @arrival == :always)
-  if operator is :then and (is_vector or is_carried) { next.arrival = time }
-  if left.has_motion() { next.shift_needed_step(time) }
+  if operator is :then and (is_vector or is_carried) {
+    next.arrival = time
+    next.is_arrival_tentative = not is_vector and not left.has_motion()
+  }
+
+  // Inside `inverse` this operand comes before the motion, where a declared motion gives the step.
+  is_given = @is_inverted and @declared is some(:motion(_))
+  if left.has_motion() and not is_given { next.shift_needed_step(time) }
   next
 }
 
 // Returns what's expected before a motion that starts at this step, given what's expected after it.
 pub fn Context.before_motion(take self, start: Step?) -> Context {
   step = start else return self
-  if @is_inverted and @arrival is not none { @arrival = :at(step) }
+  if @is_inverted and @arrival is not none {
+    @arrival = :at(step)
+    @is_arrival_tentative = false
+  }
 
   // A declared motion gives the step at the start of its pipeline, and any other type the one at
   // its end.
@@ -60,7 +71,7 @@ pub fn Context.before_motion(take self, start: Step?) -> Context {
 // If a step is needed on one side of a motion, then on the other it's the one that the motion has
 // there.
 fn Context.shift_needed_step(edit self, time: Time) {
-  if @arrival is some(:at(step)) {
+  if @arrival is some(:at(step)) and not @is_arrival_tentative {
     @passing_time = :at(step)
   } else if @arrival is not none or @passing_time is :at(_) or @is_step_declared {
     @passing_time = time
