@@ -416,6 +416,11 @@ test "the other operand doesn't count if it has a problem, or if a frame is expe
   expect repaired_line(line).contains("(wind then inverse(gps))")
 }
 
+test "the other operand's frame doesn't reach into `inverse`" {
+  expect repaired("wind + (forward then inverse(truck_gps then gps))")
+    .contains("inverse(truck_gps then inverse(gps))")
+}
+
 test "the other operand doesn't choose the frame of arithmetic" {
   expect repaired("(hit - bumper) + hit").contains("(hit then lidar_to_car) - bumper")
 }
