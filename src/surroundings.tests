@@ -71,14 +71,18 @@ test "a number is repaired in the same way wherever it's used, unless a step is 
   }
 }
 
-test "a sound operand decides about a transform just as a declared frame does" (seed: u32) {
+test "a sound operand decides about a transform just as a declared frame does" (
+  seed: u32,
+  is_inverted: Bool,
+) {
   Program { world, checker, trials } = any_program(seed)
   lines = trials.map(trial => trial.repaired else trial.written).filter(it => it.declared is none)
   directions = lines.filter(line => world.label_of(line)?.sort == :direction)
   for i, line in lines {
     some(Label { sort: :transform, to, .. }) = world.label_of(line) else continue
     there = directions.last_where(it => world.label_of(it)?.to == to) else continue
-    code = "{there.name} then {line.name}"
+    twice = "inverse({line.name} then {line.name})"
+    code = "{there.name} then {if is_inverted { twice } else { line.name }}"
     for other in [there, directions[i % directions.size]] {
       frame = world.label_of(other)?.to else panic("it's a direction")
       declared = advice_on(checker, "let y: direction in f{frame} = ", code, "")
