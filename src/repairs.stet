@@ -101,7 +101,13 @@ pub fn Context.near(self, step: Step?) -> Context {
 pub fn Context.inside(self, tree: Tree, function: Function) -> Context {
   match function {
     :negate | :unit => self
-    :inverse => Context { ..self, frame: none, source: none, is_inverted: not @is_inverted }
+    :inverse => Context {
+      ..self,
+      frame: none,
+      other_frame: none,
+      source: none,
+      is_inverted: not @is_inverted,
+    }
     // These have a result with no step, so their argument may be from any.
     :length => Context { guess: @guess }
     :hold => Context {
