@@ -22,7 +22,7 @@ pub data Context {
   passing_time: Time = :always,
   // If a point or a direction goes through the transform being checked, this is when it gets there.
   arrival: Time? = none,
-  // If so, it only has that step from an ordinary transform, which may yet turn out to be stale.
+  // If so, it only has that step from an ordinary transform, and a declared step comes first.
   is_arrival_tentative: Bool = false,
   is_inverted: Bool = false,  // If so, that transform is entered at its end.
 }
@@ -44,7 +44,7 @@ pub fn Context.after(self, left: Operand, operator: Operator) -> Context {
     @arrival is not none and not @is_inverted and (left.has_motion() or @arrival == :always)
   if operator is :then and (is_vector or is_carried) {
     next.arrival = time
-    next.is_arrival_tentative = not is_vector and not left.has_motion()
+    next.is_arrival_tentative = @is_step_declared and not (is_vector or left.has_motion())
   }
 
   // Inside `inverse` this operand comes before the motion, where a declared motion gives the step.

@@ -618,6 +618,12 @@ test "a stale transform that a point with no step goes through doesn't change th
   expect repaired_line(line.replace("@", "car_to_road[u]")) == line.replace("@", "car_to_road[t-1]")
 }
 
+test "with no step declared, such a point needs the one that it has picked up" {
+  line = "bumper then (old_gps then (inverse(@) then old_gap then inverse(truck_wheel)))"
+  expect repaired(line.replace("@", "car_to_road[u]"))
+    == "bumper then (old_gps then (inverse(car_to_road[t-1]) then old_gap then truck_wheel))"
+}
+
 test "a declared motion's first step is needed before its motions, inside any `inverse`" {
   start = "let x: transform truck at t-1 -> car at t-2 = "
   line = "{start}inverse(old_wheel then wheel then inverse((@ then inverse(old_gps)) then wheel))"
