@@ -1,8 +1,8 @@
 # Notes
 
 ## Open questions about the spec
-- **Beside a motion, should an ordinary transform that's the wrong way round be inverted?** It isn't, since the ticket says that chains go in if only frames differ. So `wheel then calib` becomes `wheel then inverse(lidar_to_car) then calib`, and not `wheel then inverse(calib)`.
-- **Should a measurement at my point's step be replaced to suit a motion that follows it?** It isn't, since rule 10 outranks the ticket's fourth repair. With `drift` from road at t-2 to road at t-1, `hit then calib then (gps then drift)` keeps `gps`, and has no repair. A declared step doesn't protect a measurement in this way, since it can't be needed on both sides of a motion.
+- **Should a measurement at my point's step be kept inside `inverse`, even if the line then has no repair?** It is, as it is outside, since rule 10 outranks leaving other repairs unchanged. With `fix` from lidar to road at t, `hit then inverse(inverse(wheel) then old_gps then inverse(fix))` has no repair, though replacing `fix` and dropping the outer `inverse` would pass.
+- **Should a transform be inverted if that leaves a later clash with no repair?** It is, since each pair is mended as it comes. `old_gps then wheel then old_wheel` has no repair, though a chain and then a swap would pass.
 
 ## Rules that must always hold
 1. Transforms compose only when the first one's destination is the second one's source, and it ends at the step where the second starts. A point or a direction only goes through a transform that starts from its frame.
@@ -14,11 +14,12 @@
 7. Code that keeps these rules is accepted.
 8. If all the steps that my line writes or uses are the same one, I'm never told that its time steps don't match.
 9. A repair keeps all of my code but its transforms. If it leaves out, replaces, inverts or reorders one, it tells me. It only gives up a measured transform, or a step that I wrote, if that can't be used.
-10. A measured transform that my line names, with no step or at the needed one, is never replaced because of another's step. The needed step is that of the point or direction that goes through it, or else the declared one. Beyond a motion, it's the step that the motion has on that side.
+10. A measured transform that my line names, with no step or at the needed one, is never replaced because of another's step, even in a line with a motion. The needed step is that of the point or direction that goes through it, or else the declared one. Beyond a motion, it's the step that the motion has on that side.
 11. A point or a direction only gets from one step to another through `hold` or a motion.
 12. How I group a pipeline never changes whether it passes, or its type when it does.
 13. A repair never replaces or leaves out a motion, even within a group, and I'm told what each `motion` that it puts in assumes.
 14. A repair never brings in a measurement that my line doesn't name.
+15. Take a correct pipeline of named transforms and their inverses, with its type declared. If I write one of its ordinary transforms between different frames the wrong way round, the repair gives my pipeline back.
 
 ## Other rules
 - Steps with different names, or a named step and a numbered one, are never the same step.
@@ -40,6 +41,9 @@
 - If a transform is from the wrong step, and has a measured part that can be used, only its stale parts are replaced, where they stand. Frames are mended, and any `hold` is added, after that. A link that an earlier repair put in is a part too.
 - Where no step is declared, a part is replaced by just those of its links that are fixed to the declared frames. A part is left out if it has none, or if it's stale and leads from a frame to itself.
 - When two transforms clash, the second gives way, unless it's at the needed step. Then the first is underlined and repaired, and a note about the second calls it "the next transform". If the first is replaced whole, and its destination isn't on the way to a measured second, the links go straight to that one's source.
+- A measurement at my point's step isn't replaced to suit a motion that the point meets later, so that line has no repair. A declared step doesn't protect a measurement in this way, since it can't be needed on both sides of a motion.
+- The needed step shifts across motions that cancel, as across any. Once a repair swaps, inverts or adds a motion, a measurement whose step is no longer needed may be replaced.
+- What goes into a group counts as it has been repaired so far. A declared point or direction has no source, so it expects no start of a transform.
 - A transform that a repair leaves out still gives its step to the rest of the line.
 - A side of `then` counts as a motion by its type. So a point that has come out of a motion is repaired like any other, and may be held until its declared step.
 - A group whose motions cancel is an ordinary transform, but where it would be replaced there's no repair, and where it would be left out for its frames, a chain goes in. A `let`'s name for one, or a `motion(P, Q)` with equal steps, may be replaced. If that leaves P or Q with no step, it becomes `P then inverse(Q)`, with a note.

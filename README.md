@@ -45,6 +45,28 @@ line, the first counts. If it comes earlier, the step that it has once it's repa
 - If it finds nothing, the repair guesses a step, and says so in an `assumes:` line. A step on a
   fixed link is only ever a guess. The line's first is tried before the last declared step, or 0.
 
+## A transform that's the wrong way round
+
+These rules are for two transforms whose steps meet across `then`, and whose frames don't. Here
+`calib` leads from lidar to car, `gps` from car to road, and `wheel` is a motion of the car.
+
+- If the second is ordinary, and both have the same destination, the second is inverted, or left out
+  if that frame is expected. That holds after a motion too, so `calib then wheel then calib` becomes
+  `calib then wheel then inverse(calib)`.
+- If the first is ordinary, and both have the same source, the first may be inverted as a whole, so
+  that `inverse(calib) then gps` becomes `calib then gps`. That depends on where it's expected to
+  start: in the frame of what goes into its group, or else in the declared source. Neither reaches
+  into `inverse` or `motion` from outside.
+  - If it's expected to start in its own destination, it's inverted, ahead of any other repair.
+  - If no start is expected, it's inverted only where the repair would otherwise just put a chain
+    between the two.
+  - If any other start is expected, it isn't inverted.
+
+**Which of two transforms is wrong can only be guessed.** `calib then calib` becomes
+`calib then inverse(calib)`, though you may have meant the reverse. Declaring the type helps. Then,
+if a pipeline of names and their inverses is right but for one ordinary transform that's the wrong
+way round between two frames, the repair gives your pipeline back.
+
 ## The language
 
 Each line has one statement, and `#` starts a comment. A name is declared once, before it's used.
@@ -108,9 +130,10 @@ one frame and step to another. This is examples/odometry.geo:
 - A motion with an end on the ground also fits an ordinary transform that's declared at its other
   end's step, as `pose` is.
 
-If only frames differ, beside a motion or against its declared type, chains go in. One before the
-motion is at its first step, and one after it is at its second. If steps clash across `then`, and
-either side is a motion, the repair is the first of these that applies:
+If only frames differ, beside a motion or against its declared type, chains go in, unless an ordinary
+transform is the wrong way round, as above. One before the motion is at its first step, and one
+after it is at its second. If steps clash across `then`, and either side is a motion, the repair is
+the first of these that applies:
 1. Swap two transforms, if frames and steps then meet.
 2. Invert the second, if steps then meet, and then mend frames. But a point or a direction that's
    already at the declared step gets no repair.
@@ -168,7 +191,14 @@ of expression, named and numbered steps, and earlier `let`s. On those, with moti
   measured transform or a written step for a reason in NOTES.md.
 - In a transform whose frames meet, each measured part with no step, or at the needed one, is kept,
   unless no step is declared and it's beyond a moving link. Keeping it while frames are mended too is
-  only tested on examples. In a line with a motion, this covers just the parts with no step.
+  only tested on examples.
+- That holds in a line with a motion too, with the step that's needed on each side of it. If a repair
+  swaps, inverts or joins transforms, it covers the parts whose step is needed both before and after,
+  but for any that's then left out for its frames. With no point or direction, no step is needed
+  between two motions that don't meet, or before one that doesn't start where a declared motion does.
+- With one ordinary transform of a correct, declared pipeline the wrong way round, the repair gives
+  that pipeline back, however it's grouped, and underlines just that transform.
+- Of two measurements whose steps meet, the first is inverted just when the rules above say so.
 - A repair keeps every motion, brings in no measurement, and states what each `motion` that it puts
   in assumes.
 - Of two names, one of them a motion, a mismatch gets the first repair that applies, or none.
