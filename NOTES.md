@@ -1,8 +1,8 @@
 # Notes
 
 ## Open questions about the spec
-- **Should a measurement at my point's step be kept inside `inverse`, even if the line then has no repair?** It is, as it is outside, since rule 10 outranks leaving other repairs unchanged. With `fix` from lidar to road at t, `hit then inverse(inverse(wheel) then old_gps then inverse(fix))` has no repair, though replacing `fix` and dropping the outer `inverse` would pass.
-- **Should a transform be inverted if that leaves a later clash with no repair?** It is, since each pair is mended as it comes. `old_gps then wheel then old_wheel` has no repair, though a chain and then a swap would pass.
+- **Should `hold` take a transform across a moving link, as in `hold(gps)`?** It doesn't, and there's no repair. The ticket lets it take any ordinary transform, but rule 3 and SPEC.md outrank that: a held pose would place a point from any step with a stale fix. So T's source and destination have to be joined by fixed links alone, though its parts may cross a moving one.
+- **Should a repair give up a `hold(T)` whose T has motions that cancel?** It doesn't. The ticket treats it like a name, which could be left out, but rule 13 outranks that. So `let p: point in car = bumper then hold(est then wheel then inverse(wheel))` gets a chain.
 
 ## Rules that must always hold
 1. Transforms compose only when the first one's destination is the second one's source, and it ends at the step where the second starts. A point or a direction only goes through a transform that starts from its frame.
@@ -20,11 +20,13 @@
 13. A repair never replaces or leaves out a motion, even within a group, and I'm told what each `motion` that it puts in assumes.
 14. A repair never brings in a measurement that my line doesn't name.
 15. Take a correct pipeline of named transforms and their inverses, with its type declared. If I write one of its ordinary transforms between different frames the wrong way round, the repair gives my pipeline back.
+16. A held calibration can be used at any step, and is never replaced because of another's step.
+17. A repaired line keeps each `hold` that I wrote, unless it tells me that it gave up the whole of it. A repair never puts `hold` around a transform.
 
 ## Other rules
 - Steps with different names, or a named step and a numbered one, are never the same step.
 - A fixed link may be given a step, as in `lidar_to_car[t]`, and still holds at all times. But a value that's declared `at t` is valid only at t, even a transform across fixed links.
-- A transform that crosses a moving link and comes back keeps that link's step.
+- A transform that crosses a moving link and comes back keeps that link's step, unless it's held.
 - Frames, steps and values share one set of names, across all the files. Only `then` is reserved.
 - A line with a repair counts as repaired for the lines below it, and for `--types`. A value with no repair keeps its declared type. If it has none, a line that uses it is checked no further.
 - A line ends at LF, CR LF or a bare CR, and so does a comment.
@@ -34,6 +36,9 @@
 - Arithmetic is repaired in the frame that the surrounding code expects, or else the one nearer the root, and at the declared step, or else the later one.
 - A transform from the wrong step is replaced by links at the value's step. `hold` is suggested instead if the declared type has the transform's step, or the pipeline returns to the vehicle that it started from. The ground isn't a vehicle, since later lines could use a value that's held there at any step. A measured transform is then kept, unless it leads from a vehicle to the ground, since the value has to get there at its old step.
 - Inside `hold`, `motion`, `length` or `dot`, a declared type never calls for a `hold` or a `motion`, rules out a repair, or chooses between two steps.
+- `hold(T)` has the source and destination of an ordinary transform T, and no step. A number or a motion is refused, with no repair.
+- Mistakes in T are repaired as any are inside `hold`, but its parts are never joined by `motion`, even inside a call. No step is needed there, whatever goes through `hold(T)`, so of two parts that clash, the second is replaced. If the repaired T can't be held, the line has no repair.
+- To the code around it, `hold(T)` is one part, like a name with no step. It's measured unless T, once repaired, is made of the tree's links alone. If T has a motion in it, a chain goes in where it would be left out for its frames, and there's no repair where it's out of a declared transform's reach.
 - A value that a repair holds counts as being at its new step for the rest of the line, though `hold` itself would allow any.
 - If a repair needs a step and nothing gives one, it assumes the first one that the line writes on a fixed link, even inside a call, or else the last one declared, or else 0. Inside `hold`, `motion`, `length` or `dot`, it first tries a step from outside the call, if one comes earlier or is in the declared type. That's still a guess. A declared motion gives each argument of `motion` its own.
 - A guess is stated at the problem that makes it. Later repairs in the line may take that step without stating it again.
@@ -41,8 +46,9 @@
 - If a transform is from the wrong step, and has a measured part that can be used, only its stale parts are replaced, where they stand. Frames are mended, and any `hold` is added, after that. A link that an earlier repair put in is a part too.
 - Where no step is declared, a part is replaced by just those of its links that are fixed to the declared frames. A part is left out if it has none, or if it's stale and leads from a frame to itself.
 - When two transforms clash, the second gives way, unless it's at the needed step. Then the first is underlined and repaired, and a note about the second calls it "the next transform". If the first is replaced whole, and its destination isn't on the way to a measured second, the links go straight to that one's source.
-- A measurement at my point's step isn't replaced to suit a motion that the point meets later, so that line has no repair. A declared step doesn't protect a measurement in this way, since it can't be needed on both sides of a motion.
+- A measurement at my point's step isn't replaced to suit a motion that the point meets later, so that line has no repair. That goes for one inside `inverse` too. A declared step doesn't protect a measurement in this way, since it can't be needed on both sides of a motion.
 - The needed step shifts across motions that cancel, as across any. Once a repair swaps, inverts or adds a motion, a measurement whose step is no longer needed may be replaced.
+- Each pair is mended as it comes, even if that leaves a later clash with no repair, as in `old_gps then wheel then old_wheel`.
 - What goes into a group counts as it has been repaired so far. A declared point or direction has no source, so it expects no start of a transform.
 - A transform that a repair leaves out still gives its step to the rest of the line.
 - A side of `then` counts as a motion by its type. So a point that has come out of a motion is repaired like any other, and may be held until its declared step.
