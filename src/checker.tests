@@ -70,7 +70,6 @@ test "points, directions and transforms aren't interchangeable" {
   expect inferred("inverse(hit)") == "`inverse` needs a transform, but this is a point"
   expect inferred("length(hit)") == "`length` needs a direction, but this is a point"
   expect inferred("t") == "`t` is a time step, not a value"
-  expect inferred("hold(fix)") == "`hold` needs a point or a direction, but this is a transform"
 }
 
 test "frames and time steps have to match" {
@@ -129,7 +128,7 @@ test "a motion with equal steps is an ordinary transform" {
 }
 
 test "a motion is called a transform where it's the wrong kind" {
-  shape = each("hold(@)", "-@", "@ * hit", "hit * @", "@ * @", "@ then hit", "@ + @", "2 then @")
+  shape = each("length(@)", "-@", "@ * hit", "hit * @", "@ * @", "@ then hit", "@ + @", "2 then @")
   expect inferred(shape.replace("@", "icp")) == inferred(shape.replace("@", "fix"))
 }
 
@@ -151,4 +150,16 @@ test "a motion with an end on the ground fits a transform at its other end's ste
   expect not fits("road -> mast{each("", " at 0")}", "road at t -> mast at u")
   expect not fits("car -> mast at u", "car at t -> mast at u")
   expect not fits("car -> truck at {each("t", "u")}", "car at t -> truck at u")
+}
+
+test "a transform can be held unless it crosses a moving link" {
+  expect inferred("hold(old_aim)") == "transform camera -> car"
+  expect inferred("hold(fix then inverse(gps))") == "transform lidar -> car"
+  expect inferred("hold(hold(survey))") == "transform mast -> road"
+  expect inferred("hold(wheel then inverse(wheel))") == "transform car -> car"
+  expect inferred("hold(fix)")
+    == "a transform lidar -> road at t can't be held still, since it crosses a moving link"
+  expect inferred("hold(old_gap)")
+    == "a transform car -> truck at t-1 can't be held still, since it crosses a moving link"
+  expect inferred("hold(drift)").ends_with("an ordinary transform, but this is a motion")
 }

@@ -188,7 +188,7 @@ fn Inference.context_before(self, next: read Term?, outer: Context) -> Context {
 fn Inference.ends_of(self, expression: Expression) -> (Frame, Frame)? {
   match expression.form {
     :name(name, _) => @scope.ends_of(name)
-    :group(inner) => @ends_of(inner)
+    :group(inner) | :call(:hold, inner) => @ends_of(inner)
     :call(:inverse, inner) => @ends_of(inner).map(((source, destination)) => (destination, source))
     :motion(first, second) => (try @ends_of(first)?.0, try @ends_of(second)?.0)
     :series(first, terms) => {
@@ -435,7 +435,9 @@ fn Inference.call(
   operand = @infer(argument, inside)
   _ = types.apply(@scope.tree, function, operand.type_of) catch why {
     message = messages.for_function(@scope.tree, function, operand.type_of, why)
-    if why is :kinds { fail stop(span, message) }
+
+    // A vector can be taken to the ground, but no conversion stops a link from moving.
+    if why is :kinds or operand.type_of is :transform(_) { fail stop(span, message) }
     var repair = Repair.new(@scope.tree)
     timed = inside.near(@first_step(argument))
     mended = repair.hold(operand, timed) catch _ { panic(broken_repair) }

@@ -401,8 +401,8 @@ fn check_odometry(code: Str, options: Str = "") -> CommandResult {
 }
 
 // The rig's inputs are listed first, just as they're declared.
-fn odometry_types(lines: [Str]) -> CommandResult {
-  inputs = odometry_rig.lines().filter_map(line => line.strip_prefix("input "))
+fn types_after(declarations: Str, lines: [Str]) -> CommandResult {
+  inputs = declarations.lines().filter_map(line => line.strip_prefix("input "))
   CommandResult { stdout: "{inputs.join("\n")}\n{lines.join("\n")}\n" }
 }
 
@@ -419,7 +419,7 @@ test "odometry and scan matches have types" with scenarios {
       input motion: transform car at t -> car at t+1
       input same: transform car at t -> truck at t
       """
-    expect check_odometry(code, "--types ") == odometry_types([
+    expect check_odometry(code, "--types ") == types_after(odometry_rig, [
       "ego: transform car at t-1 -> car at t",
       "residual: direction in lidar at t",
       "seed: transform lidar at t-1 -> lidar at t",
@@ -443,7 +443,7 @@ test "dead reckoning gives a pose" with scenarios {
       let on_map = hit then calib then pose
       let handover = motion(calib then old_gps, truck_to_road[t])
       """
-    expect check_odometry(code, "--types ") == odometry_types([
+    expect check_odometry(code, "--types ") == types_after(odometry_rig, [
       "reckoned: transform car at t -> road at t-1",
       "pose: transform car -> road at t",
       "view: transform road -> car at t",
@@ -515,7 +515,7 @@ test "`motion` only takes two poses, and `hold` takes no motion" with scenarios 
       "  | let d = motion(old_hit, hit)",
       "  |         ^^^^^^^^^^^^^^^^^^^^",
       "",
-      "a.geo:5:9: error: `hold` needs a point or a direction, but this is a transform",
+      "a.geo:5:9: error: `hold` needs a point, a direction or an ordinary transform, but this is a motion",
       "  | let e = hold(wheel)",
       "  |         ^^^^^^^^^^^",
       "",
@@ -811,6 +811,163 @@ test "a first transform that starts where it should still gets a chain" with sce
       "  |                  ^^^",
       "  chain: lidar -> car, by lidar_to_car",
       "  repaired: let c = icp then lidar_to_car then gps",
+      "",
+      "Found 3 problems.",
+    ])
+  })
+}
+
+const calibrated_rig = """
+  frame road
+  frame car in road moving
+  frame lidar in car fixed
+  frame camera in car fixed
+  step t
+  input bumper: point in car
+  input lens: point in lidar
+  input hit: point in lidar at t
+  input calib: transform lidar -> car
+  input est: transform lidar -> car at t-1
+  input gps: transform car -> road at t
+  input old_gps: transform car -> road at t-1
+  input old_fix: transform lidar -> road at t-1
+  input wheel: transform car at t-1 -> car at t
+  """
+
+fn check_calibrated(code: Str, options: Str = "") -> CommandResult {
+  write_file("rig.geo", calibrated_rig)
+  write_file("a.geo", code)
+  run_command("{options}rig.geo a.geo")
+}
+
+test "a held calibration has no step" with scenarios {
+  with_tool(() => {
+    code = """
+      let mount = hold(est)
+      let on_map = hit then mount then gps
+      let found: transform lidar -> car = hold(old_fix then inverse(old_gps))
+      let back = hold(inverse(est))
+      let same = hold(calib)
+      let now: transform lidar -> car at t = hold(est)
+      let seed = hold(est) then wheel then inverse(hold(est))
+      """
+    expect check_calibrated(code, "--types ") == types_after(calibrated_rig, [
+      "mount: transform lidar -> car",
+      "on_map: point in road at t",
+      "found: transform lidar -> car",
+      "back: transform car -> lidar",
+      "same: transform lidar -> car",
+      "now: transform lidar -> car at t",
+      "seed: transform lidar at t-1 -> lidar at t",
+      "Checked 16 values, and found no problems.",
+    ])
+  })
+}
+
+test "a held calibration is inverted or left out as a whole" with scenarios {
+  with_tool(() => {
+    code = """
+      let a = bumper then hold(est)
+      let b: transform lidar -> road at t = inverse(hold(est)) then gps
+      let c: point in car = bumper then hold(est)
+      """
+    expect check_calibrated(code) == problems([
+      "a.geo:1:21: error: frames don't match: a point in car is followed by a transform lidar -> car",
+      "  | let a = bumper then hold(est)",
+      "  |                     ^^^^^^^^^",
+      "  help: this transform leads the opposite way, so it needs inverting",
+      "  repaired: let a = bumper then inverse(hold(est))",
+      "",
+      "a.geo:2:39: error: frames don't match: a transform car -> lidar is followed by a transform car -> road at t",
+      "  | let b: transform lidar -> road at t = inverse(hold(est)) then gps",
+      "  |                                       ^^^^^^^^^^^^^^^^^^",
+      "  help: this transform leads the opposite way, so it needs inverting",
+      "  repaired: let b: transform lidar -> road at t = hold(est) then gps",
+      "",
+      "a.geo:3:35: error: frames don't match: a point in car is followed by a transform lidar -> car",
+      "  | let c: point in car = bumper then hold(est)",
+      "  |                                   ^^^^^^^^^",
+      "  help: it's already in car, so leave this transform out",
+      "  repaired: let c: point in car = bumper",
+      "",
+      "Found 3 problems.",
+    ])
+  })
+}
+
+test "a stale pose doesn't take a held calibration with it" with scenarios {
+  with_tool(() => {
+    code = """
+      let a = hit then (hold(est) then old_gps)
+      let b: transform lidar -> road at t = hold(est) then old_gps
+      """
+    expect check_calibrated(code) == problems([
+      "a.geo:1:18: error: time steps don't match: a point in lidar at t is followed by a transform lidar -> road at t-1",
+      "  | let a = hit then (hold(est) then old_gps)",
+      "  |                  ^^^^^^^^^^^^^^^^^^^^^^^^",
+      "  help: `old_gps` is only valid at t-1, so replace it",
+      "  chain: car -> road, by car_to_road[t]",
+      "  repaired: let a = hit then (hold(est) then car_to_road[t])",
+      "",
+      "a.geo:2:39: error: expected a transform lidar -> road at t, but this is a transform lidar -> road at t-1",
+      "  | let b: transform lidar -> road at t = hold(est) then old_gps",
+      "  |                                       ^^^^^^^^^^^^^^^^^^^^^^",
+      "  help: `old_gps` is only valid at t-1, so replace it",
+      "  chain: car -> road, by car_to_road[t]",
+      "  repaired: let b: transform lidar -> road at t = hold(est) then car_to_road[t]",
+      "",
+      "Found 2 problems.",
+    ])
+  })
+}
+
+test "what's inside `hold` gives no step to the code around it" with scenarios {
+  with_tool(() => {
+    code = """
+      let a = lens then hold(est) then car_to_road
+      let b: point in camera at t = hit then hold(est)
+      """
+    expect check_calibrated(code) == problems([
+      "a.geo:1:34: error: `car_to_road` is a moving link, so it needs a time step",
+      "  | let a = lens then hold(est) then car_to_road",
+      "  |                                  ^^^^^^^^^^^",
+      "  chain: car -> road, by car_to_road[t]",
+      "  assumes: step t is the one that's meant",
+      "  repaired: let a = lens then hold(est) then car_to_road[t]",
+      "",
+      "a.geo:2:31: error: expected a point in camera at t, but this is a point in car at t",
+      "  | let b: point in camera at t = hit then hold(est)",
+      "  |                               ^^^^^^^^^^^^^^^^^^",
+      "  chain: car -> camera, by inverse(camera_to_car)",
+      "  repaired: let b: point in camera at t = hit then hold(est) then inverse(camera_to_car)",
+      "",
+      "Found 2 problems.",
+    ])
+  })
+}
+
+test "a repair holds no transform, and `hold` takes no number or motion" with scenarios {
+  with_tool(() => {
+    code = """
+      let a = hit then est
+      let b = hold(3)
+      let c = hold(est then wheel)
+      """
+    expect check_calibrated(code) == problems([
+      "a.geo:1:18: error: time steps don't match: a point in lidar at t is followed by a transform lidar -> car at t-1",
+      "  | let a = hit then est",
+      "  |                  ^^^",
+      "  help: this transform is only valid at t-1, so replace it",
+      "  chain: lidar -> car, by lidar_to_car",
+      "  repaired: let a = hit then lidar_to_car",
+      "",
+      "a.geo:2:9: error: `hold` needs a point, a direction or an ordinary transform, but this is a number",
+      "  | let b = hold(3)",
+      "  |         ^^^^^^^",
+      "",
+      "a.geo:3:9: error: `hold` needs a point, a direction or an ordinary transform, but this is a motion",
+      "  | let c = hold(est then wheel)",
+      "  |         ^^^^^^^^^^^^^^^^^^^^",
       "",
       "Found 3 problems.",
     ])

@@ -49,17 +49,19 @@ pub fn advice(operator: Operator, left: Type, right: Type) -> List<Note> {
 
 pub fn for_function(tree: Tree, function: Function, argument: Type, why: Mismatch) -> Text {
   if why is :frames {
-    return "a {argument.describe(tree)} can't be held still, since its frame moves"
+    reason = if argument is :vector(_) { "its frame moves" } else { "it crosses a moving link" }
+    return "a {argument.describe(tree)} can't be held still, since {reason}"
   }
 
   needs = match function {
     :negate => "`-` needs a direction or a number"
     :inverse => "`inverse` needs a transform"
     :length | :unit => "`{function.name}` needs a direction"
-    :hold => "`hold` needs a point or a direction"
+    :hold => "`hold` needs a point, a direction or an ordinary transform"
   }
 
-  "{needs}, but this is a {noun(argument)}"
+  given = if function is :hold and argument is :motion(_) { "motion" } else { noun(argument) }
+  "{needs}, but this is a {given}"
 }
 
 pub fn for_declaration(tree: Tree, declared: Type, actual: Type) -> Text {

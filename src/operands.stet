@@ -7,7 +7,7 @@ import ./types { Function, Operator, Time, Transform, Type }
 // From the loosest to the tightest.
 type Binding = pipeline | sum | product | atom
 
-// A transform's name, with any step that's written on it.
+// A transform's name, with any step that's written on it, or all of a held transform.
 pub data Part { code: Text, transform: Transform, is_link: Bool }
 
 // Each piece but a part applies to the one or two transforms that come before it.
@@ -116,6 +116,10 @@ fn Operand.code_at_least(take self, binding: Binding) -> Text {
 pub fn Operand.apply(take self, tree: Tree, function: Function) -> Operand {
   type_of = types.apply(tree, function, @type_of)
   is_only_links = @is_only_links
+  if function is :hold {
+    return atom(type_of, "hold({@code})", is_link: is_only_links)
+  }
+
   makeup: Makeup? = if @makeup.take() is some(inner) { inner.wrap(:inverse) } else { none }
   code = if function is :negate { "-{@code_at_least(:atom)}" } else { "{function.name}({@code})" }
   Operand { type_of, code, is_only_links, makeup }

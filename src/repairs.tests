@@ -657,3 +657,27 @@ test "with no start expected, the first is only inverted in place of a chain" {
   expect repaired("calib then {slip} then old_gps") == "inverse(calib) then {slip} then old_gps"
   expect repaired("{slip} then icp") == "inverse({slip}) then icp"
 }
+
+test "a pose can't be held, so it never places a point from another step" {
+  expect repaired(each("hold(old_gps)", "hit then hold(calib then old_gps)")) == "no repair"
+  expect repaired("hold(old_aim then inverse(old_gps))") == "no repair"
+}
+
+test "a held transform expects its source, as a name does" {
+  expect repaired("bumper then calib then hold(inverse(old_aim))")
+    == "bumper then hold(inverse(old_aim))"
+}
+
+test "a repair doesn't reach into a held transform from outside" {
+  expect repaired("seen then hold(inverse(old_aim))") == "seen then inverse(hold(inverse(old_aim)))"
+  expect repaired("hit then (hold(calib then old_sway) then old_gps)")
+    == "hit then (hold(calib then old_sway) then car_to_road[t])"
+}
+
+test "a held transform is measured unless it's made of links alone" {
+  links = "hold(lidar_to_car then car_to_road[u] then inverse(car_to_road[u]))"
+  expect repaired("hit then ({links} then old_gps)") == "hit then lidar_to_car then car_to_road[t]"
+  expect repaired("seen then hold(lidar_to_car)") == "seen then camera_mount"
+  expect repaired("seen then hold(calib)")
+    == "seen then camera_mount then inverse(lidar_to_car) then hold(calib)"
+}

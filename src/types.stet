@@ -248,10 +248,12 @@ pub fn Transform.inverse(self) -> Transform {
 
 // Returns the type of `function(argument)`.
 pub fn apply(tree: Tree, function: Function, argument: Type) -> Type {
-  // Each function accepts all that it's meant for, and `hold` accepts all that's on the ground.
+  // Each function accepts all that it's meant for. `hold` accepts all that can stay as it is.
   claim match sort_from(function, argument.sort()) {
     none => fails Mismatch.kinds
-    some(sort) => if function is :hold and not argument.is_grounded(tree) {
+    some(sort) => if function is :hold and argument is :motion(_) {
+      fails Mismatch.kinds
+    } else if function is :hold and not argument.can_stay(tree) {
       fails Mismatch.frames
     } else {
       succeeds and result.sort() == sort
@@ -259,14 +261,14 @@ pub fn apply(tree: Tree, function: Function, argument: Type) -> Type {
   }
 
   claim if succeeds and function is :hold {
-    every step: Step { result.is_valid_at(step) }
+    result.ends() == argument.ends() and every step: Step { result.is_valid_at(step) }
   }
 
-  // Only `hold` changes when a value is valid, and only for a point or a direction on the ground.
+  // Only `hold` changes when a value is valid, and only for one that can stay as it is.
   claim if succeeds
       and result is not :number | :motion(_)
       and result.end_time() != argument.end_time() {
-    function is :hold and argument is :vector(held) and tree.is_rigid(held.frame, frames.root)
+    function is :hold and argument.can_stay(tree)
   }
 
   claim if function is :inverse and argument.ends() is some((source, destination)) {
@@ -289,6 +291,10 @@ pub fn apply(tree: Tree, function: Function, argument: Type) -> Type {
     (:hold, :vector(vector)) => {
       if not tree.is_rigid(vector.frame, frames.root) { fail Mismatch.frames }
       :vector(Vector { ..vector, time: :always })
+    }
+    (:hold, :transform(transform)) => {
+      if not tree.is_rigid(transform.source, transform.destination) { fail Mismatch.frames }
+      :transform(Transform { ..transform, time: :always })
     }
     else => fail Mismatch.kinds
   }
@@ -417,6 +423,15 @@ pub proof fn vectors_keep_their_step(
   claim if a.fits(tree, b) { b.own_step() == a.own_step() }
 }
 
+// A held calibration takes a point or a direction from any step, and leaves it at that step.
+pub proof fn calibrations_hold_at_every_step(tree: Tree, estimate: Transform, value: Vector) {
+  require tree.has(estimate.source), tree.has(estimate.destination)
+  require tree.is_rigid(estimate.source, estimate.destination), value.frame == estimate.source
+
+  claim apply(tree, :hold, :transform(estimate)) returns held
+    and piped(:vector(value), held) == :vector(Vector { ..value, frame: estimate.destination })
+}
+
 pub spec fn Type.is_in(self, tree: Tree) -> Bool {
   match self {
     :number => true
@@ -465,7 +480,7 @@ spec fn sort_from(function: Function, argument: Sort) -> Sort? {
     (:inverse, :transform) => :transform
     (:negate | :unit, :direction) => :direction
     (:length, :direction) | (:negate, :number) => :number
-    (:hold, :point | :direction) => argument
+    (:hold, :point | :direction | :transform) => argument
     else => none
   }
 }
@@ -514,8 +529,13 @@ spec fn is_alike(one: Type, other: Type) -> Bool {
   }
 }
 
-spec fn Type.is_grounded(self, tree: Tree) -> Bool {
-  self is :vector(vector) and tree.is_rigid(vector.frame, frames.root)
+// It's a point or a direction on the ground, or an ordinary transform across no moving link.
+spec fn Type.can_stay(self, tree: Tree) -> Bool {
+  match self {
+    :vector(vector) => tree.is_rigid(vector.frame, frames.root)
+    :transform(it) => tree.is_rigid(it.source, it.destination)
+    else => false
+  }
 }
 
 spec fn Type.own_step(self) -> Step? {

@@ -73,6 +73,7 @@ test "these are all the operations that are allowed" {
     "unit direction = direction",
     "hold point = point",
     "hold direction = direction",
+    "hold transform = transform",
   ]
 }
 

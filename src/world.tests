@@ -564,6 +564,7 @@ const operations = Map.of_pairs<Text, Sort>([
   ("length D", :number),
   ("hold P", :point),
   ("hold D", :direction),
+  ("hold T", :transform),
 ])
 
 fn sort_after(left: Sort, operator: Str, right: Sort) -> Sort? {
@@ -639,7 +640,9 @@ pub fn World.label(self, expression: Expression) -> Label? {
     :call(:length, inner) => @label(inner).map(_ => Label { sort: :number })
     :call(:hold, inner) => {
       held = try @label(inner)
-      if @joints(held.to).is_empty() { Label { ..held, step: none } } else { none }
+      can_stay =
+        held.start is none and @is_rigid(held.to, if held.is_vector() { 0 } else { held.from })
+      if can_stay { Label { ..held, step: none } } else { none }
     }
     :product(operator, left, right) => joined(operator.symbol, try @label(left), try @label(right))
     :motion(first, second) => {
