@@ -205,6 +205,22 @@ fn Inference.ends_of(self, expression: Expression) -> (Frame, Frame)? {
   }
 }
 
+// Looks ahead for whether an expression is a transform, but for its frames, steps and unknown
+// names.
+fn Inference.is_transform(self, expression: Expression) -> Bool {
+  match expression.form {
+    :name(name, _) => {
+      value = @scope.value(name) catch _ { return true }
+      value is not :typed(:number | :vector(_))
+    }
+    :group(inner) | :call(:hold | :inverse, inner) => @is_transform(inner)
+    :motion(first, second) => @is_transform(first) and @is_transform(second)
+    :series(first, terms) => @is_transform(first)
+      and terms.all(term => term.operator is :then and @is_transform(term.operand))
+    else => false
+  }
+}
+
 // A first operand with no problem has no use for the other's frame. Only the shorter side is looked
 // at, so that code that passes isn't walked again for each level of its nesting.
 fn Inference.may_need_other(self, first: Expression, whole: Span) -> Bool {
@@ -431,7 +447,8 @@ fn Inference.call(
 
   claim if fails Stop.inherited { @scope.has_refusal() }
 
-  inside = context.inside(@scope.tree, function)
+  holds_transform = function is :hold and @is_transform(argument)
+  inside = context.inside(@scope.tree, function, holds_transform)
   operand = @infer(argument, inside)
   _ = types.apply(@scope.tree, function, operand.type_of) catch why {
     message = messages.for_function(@scope.tree, function, operand.type_of, why)

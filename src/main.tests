@@ -973,3 +973,28 @@ test "a repair holds no transform, and `hold` takes no number or motion" with sc
     ])
   })
 }
+
+test "mistakes in a held transform are repaired, but not by `motion`" with scenarios {
+  with_tool(() => {
+    code = """
+      let a = hold(est then camera_to_car)
+      let b = hold(old_fix then inverse(gps))
+      """
+    expect check_calibrated(code) == problems([
+      "a.geo:1:23: error: frames don't match: a transform lidar -> car at t-1 is followed by a transform camera -> car",
+      "  | let a = hold(est then camera_to_car)",
+      "  |                       ^^^^^^^^^^^^^",
+      "  help: this transform leads the opposite way, so it needs inverting",
+      "  repaired: let a = hold(est then inverse(camera_to_car))",
+      "",
+      "a.geo:2:27: error: time steps don't match: a transform lidar -> road at t-1 is followed by a transform road -> car at t",
+      "  | let b = hold(old_fix then inverse(gps))",
+      "  |                           ^^^^^^^^^^^^",
+      "  help: this transform is only valid at t, so replace it",
+      "  chain: road -> car, by inverse(car_to_road[t-1])",
+      "  repaired: let b = hold(old_fix then inverse(car_to_road[t-1]))",
+      "",
+      "Found 2 problems.",
+    ])
+  })
+}

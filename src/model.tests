@@ -19,6 +19,12 @@ fn is_about_motion(note: Note) -> Bool {
   note is :assumption(text) and text.starts_with("what goes through them ")
 }
 
+// Returns the transform that a problem refuses to hold.
+fn unheld_in(problem: Problem) -> Label? {
+  rest = try problem.message.strip_suffix(" can't be held still, since it crosses a moving link")
+  read_line("let x: {rest.trim_prefix("a ")} = 0").declared
+}
+
 test "a repaired line passes, and computes the right coordinates" (
   seed: u32,
   is_frozen: Bool,
@@ -35,6 +41,12 @@ test "a repaired line passes, and computes the right coordinates" (
     // Which mismatches with a motion have a repair is left to the tests of motions.
     has_joined = verdict.problems.any(it => it.notes.any(is_about_motion))
     if verdict.value is none and (world.has_motion(written) or has_joined) { continue }
+
+    // A transform across a moving link can't be held. Only the line's last problem can say so.
+    if verdict.problems.last() is some(last) and unheld_in(last) is some(pose) {
+      expect verdict.value is none and not world.is_rigid(pose.from, pose.to)
+      continue
+    }
 
     // There's no way to write a transform from a frame to itself, so that may have no repair.
     if verdict.value is none {

@@ -24,7 +24,8 @@ pub data Context {
   arrival: Time? = none,
   // If so, it only has that step from an ordinary transform, and a declared step comes first.
   is_arrival_tentative: Bool = false,
-  is_inverted: Bool = false,  // If so, that transform is entered at its end.
+  is_inverted: Bool = false,           // If so, that transform is entered at its end.
+  is_in_held_transform: Bool = false,  // If so, nothing is joined, since a motion can't be held.
 }
 
 pub fn Context.at(take self, time: Time) -> Context {
@@ -98,7 +99,7 @@ pub fn Context.near(self, step: Step?) -> Context {
 }
 
 // Returns what's expected of a function's argument.
-pub fn Context.inside(self, tree: Tree, function: Function) -> Context {
+pub fn Context.inside(self, tree: Tree, function: Function, holds_transform: Bool) -> Context {
   match function {
     :negate | :unit => self
     :inverse => Context {
@@ -114,13 +115,15 @@ pub fn Context.inside(self, tree: Tree, function: Function) -> Context {
       frame: if_grounded(tree, @frame),
       other_frame: if_grounded(tree, @other_frame),
       guess: @guess,
+      is_in_held_transform: holds_transform,
     }
   }
 }
 
 // Returns what's expected of each argument of `motion`. A declared motion has a guess for each.
 pub fn Context.inside_motion(self, is_first: Bool) -> Context {
-  some(:motion(declared)) = @declared else return Context { guess: @guess }
+  some(:motion(declared)) = @declared
+    else return Context { guess: @guess, is_in_held_transform: @is_in_held_transform }
   Context { guess: if is_first == @is_inverted { declared.end } else { @guess } }
 }
 
@@ -321,6 +324,8 @@ fn Repair.reframe(
 
 // Returns whether two ordinary transforms are meant to lead from one step to another.
 fn Repair.means_motion(self, first: Transform, next: Transform, context: Context) -> Bool {
+  if context.is_in_held_transform { return false }
+
   meet_on_ground = first.destination == next.source and @is_grounded(next.source)
   if not meet_on_ground or not clash(first.time, next.time) { return false }
 

@@ -681,3 +681,40 @@ test "a held transform is measured unless it's made of links alone" {
   expect repaired("seen then hold(calib)")
     == "seen then camera_mount then inverse(lidar_to_car) then hold(calib)"
 }
+
+test "the parts of a held transform aren't joined, however deep they are" {
+  shape = each(
+    "hold(@)",
+    "hold(inverse(calib then (@)))",
+    "hold(hold(calib) then (@))",
+    "hold(motion((@) then old_gps, old_gps))",
+    "hold(bumper then hold(@) then gps)",
+  )
+
+  expect repaired(shape.replace("@", "old_gps then inverse(gps)"))
+    == shape.replace("@", "old_gps then inverse(car_to_road[t-1])")
+}
+
+test "poses are still joined around a held transform, and inside a held point" {
+  assumed = "# what goes through them stands still in road between t-1 and t"
+  expect repaired("hold(calib) then old_gps then inverse(gps)")
+    == "motion(hold(calib) then old_gps, gps) {assumed}"
+  expect repaired("hold(bumper then (old_gps then inverse(gps)) then gps)")
+    == "hold(bumper then (motion(old_gps, gps)) then gps) {assumed}"
+}
+
+test "no step is needed inside a held transform, so the second of two parts gives way" {
+  start = each("let x = hit then calib then ", "let x: transform car -> lidar at t = ")
+  expect repaired_line("{start}hold(old_gps then inverse(fix))")
+    == "{start}hold(old_gps then inverse(car_to_road[t-1]) then inverse(lidar_to_car))"
+}
+
+fn is_joined(code: Str) -> Bool {
+  var checker = checker_for_rig()
+  checker.check_line("let x = {code}").problems[0].notes.any(note => note is :assumption(_))
+}
+
+test "a misspelled name doesn't stop a transform from being one, but arithmetic does" {
+  expect not is_joined("hold(old_gps then inverse(gps) then inverse(calb))")
+  expect is_joined("hold((old_gps then inverse(gps)) - bumper)")
+}

@@ -42,8 +42,20 @@ test "a frame on the ground is expected inside `hold` as well" (seed: u32) {
   for i, trial in trials {
     code = trial.written.code()
     start = "let y: point in f{ground[i % ground.size]} = "
-    expect advice_on(checker, "{start}hold(", code, ")") == advice_on(checker, start, code, "")
+    held = advice_on(checker, "{start}hold(", code, ")")
+    plain = advice_on(checker, start, code, "")
+    if world.sort_of(trial.written.value) == :transform and first_join(plain) is some(at) {
+      // The two part ways here, since a held transform's parts aren't joined.
+      expect held[..at] == plain[..at] and held[at].message == plain[at].message
+      expect first_join(held) is none
+    } else {
+      expect held == plain
+    }
   }
+}
+
+fn first_join(advice: [Advice]) -> Int? {
+  advice.find_where(it => it.notes.any(note => note is :help(text) and text.contains("join them")))
 }
 
 fn Advice.has_guess(self) -> Bool {
