@@ -8,7 +8,12 @@ import ./types { Function, Operator, Time, Transform, Type }
 type Binding = pipeline | sum | product | atom
 
 // A transform's name, with any step that's written on it, or all of a held transform.
-pub data Part { code: Text, transform: Transform, is_link: Bool }
+pub data Part {
+  code: Text,
+  transform: Transform,
+  is_link: Bool = false,
+  holds_motion: Bool = false,  // It's held, and has motions that cancel, so it's never given up.
+}
 
 // Each piece but a part applies to the one or two transforms that come before it.
 pub type Piece =
@@ -48,13 +53,19 @@ pub type Operand {
   // For a pipeline, the frame that it starts from.
   pub readonly origin: Frame? = none,
 
-  // Only a transform has one, and not if there's a motion in it, since that's never replaced.
+  // Only a transform has one, and not if there's a motion among its parts, since that's never
+  // replaced.
   pub readonly makeup: Makeup? = none,
 }
 
 // Returns whether it's a motion, or a transform whose motions end at the step where they began.
 pub fn Operand.has_motion(self) -> Bool {
   @type_of is :transform(_) | :motion(_) and @makeup is none
+}
+
+// Returns whether there's a motion inside one of its held parts.
+pub fn Operand.holds_motion(self) -> Bool {
+  @makeup is some(makeup) and makeup.has_part(part => part.holds_motion)
 }
 
 // Returns whether it has a measured part that's valid at just this step.
@@ -66,8 +77,16 @@ pub fn Operand.is_measured_at(self, time: Time) -> Bool {
 
 pub fn atom(take type_of: Type, take code: Text, is_link: Bool = false) -> Operand {
   :transform(transform) = type_of else return Operand { type_of, code }
-  part = Part { code, transform, is_link }
-  Operand { type_of, code, is_only_links: is_link, makeup: Makeup { pieces: [:part(part)] } }
+  of_part(Part { code, transform, is_link })
+}
+
+pub fn of_part(take part: Part) -> Operand {
+  Operand {
+    type_of: :transform(part.transform),
+    code: part.code,
+    is_only_links: part.is_link,
+    makeup: Makeup { pieces: [:part(part)] },
+  }
 }
 
 pub fn link(take type_of: Type, take code: Text) -> Operand { atom(type_of, code, is_link: true) }
@@ -116,8 +135,9 @@ fn Operand.code_at_least(take self, binding: Binding) -> Text {
 pub fn Operand.apply(take self, tree: Tree, function: Function) -> Operand {
   type_of = types.apply(tree, function, @type_of)
   is_only_links = @is_only_links
-  if function is :hold {
-    return atom(type_of, "hold({@code})", is_link: is_only_links)
+  if function is :hold and type_of is :transform(transform) {
+    holds_motion = @has_motion() or @holds_motion()
+    return of_part(Part { code: "hold({@code})", transform, is_link: is_only_links, holds_motion })
   }
 
   makeup: Makeup? = if @makeup.take() is some(inner) { inner.wrap(:inverse) } else { none }

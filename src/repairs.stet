@@ -288,7 +288,7 @@ fn Repair.usual_remedy(self, left: Operand, right: Operand, context: Context) ->
 // Chooses the remedy for a transform that leads to the frame that its value is already in.
 fn remedy_at_destination(next: Operand, context: Context) -> Remedy {
   if not context.expects(end_frame(next.type_of)) { return :invert_second }
-  if next.has_motion() { :chain } else { :already_in }
+  if next.has_motion() or next.holds_motion() { :chain } else { :already_in }
 }
 
 fn Repair.reframe(
@@ -480,7 +480,8 @@ fn Repair.retime(
   if right.has_motion() { return none }
 
   wanted = Transform { ..next, time: left.type_of.end_time() }
-  if not is_there and @salvage(right, wanted, context) is some(renewed) {
+  is_left_out = is_there and not right.holds_motion()
+  if not is_left_out and @salvage(right, wanted, context) is some(renewed) {
     joined = @reframe(@usual_remedy(left, renewed, context), left, renewed, context)
     return if is_held { @carry(joined, meant.destination, next.time, context) } else { joined }
   }
@@ -561,8 +562,8 @@ fn Repair.rejoin(edit self, take first: Operand?, take second: Operand?) -> Oper
 }
 
 fn Repair.renew_part(edit self, part: Part, wanted: Transform, context: Context) -> Operand? {
-  Part { code, transform, is_link } = part
-  if @can_serve(transform, wanted) { return operands.atom(:transform(transform), code, is_link) }
+  Part { code, transform, .. } = part
+  if @can_serve(transform, wanted) { return operands.of_part(part) }
 
   reason = match transform.time {
     :at(step) => "is only valid at {step}"
@@ -686,7 +687,7 @@ pub fn Repair.declaration(
 fn Repair.refit(edit self, take value: Operand, wanted: Transform, context: Context) -> Operand? {
   actual = transform_of(value)
   can_keep = @can_serve(actual, wanted)
-  if not can_keep and value.has_motion() { return none }
+  if not can_keep and @would_lose_motion(value, wanted) { return none }
   if not can_keep and @salvage(value, wanted, context) is some(renewed) {
     if renewed.type_of.fits(@tree, :transform(wanted)) { return renewed }
     return @refit(renewed, wanted, context)
@@ -703,6 +704,12 @@ fn Repair.refit(edit self, take value: Operand, wanted: Transform, context: Cont
   }
 
   @extend(value, wanted.source, wanted.destination, context)
+}
+
+// Returns whether a motion would go, if a transform or its parts that can't serve were replaced.
+fn Repair.would_lose_motion(self, value: Operand, wanted: Transform) -> Bool {
+  makeup = value.makeup else return true
+  makeup.has_part(part => part.holds_motion and not @can_serve(part.transform, wanted))
 }
 
 // Puts chains before and after a transform, so that it leads between these frames.

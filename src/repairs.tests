@@ -718,3 +718,33 @@ test "a misspelled name doesn't stop a transform from being one, but arithmetic 
   expect not is_joined("hold(old_gps then inverse(gps) then inverse(calb))")
   expect is_joined("hold((old_gps then inverse(gps)) - bumper)")
 }
+
+fn any_held_motion() -> Str {
+  each(
+    "hold(old_aim then wheel then inverse(wheel))",
+    "hold(hold(old_aim then motion(old_gps, gps) then inverse(wheel)))",
+  )
+}
+
+test "a held transform whose motions cancel is used like any other" {
+  held = any_held_motion()
+  expect repaired("bumper then {held}") == "bumper then inverse({held})"
+  expect repaired("seen then ({held} then old_gps)") == "seen then ({held} then car_to_road[t])"
+  expect repaired("seen then ({held} then old_sway then gps)") == "seen then ({held} then gps)"
+  start = "let x: transform camera -> road at t = "
+  expect repaired_line("{start}{held} then old_gps") == "{start}{held} then car_to_road[t]"
+}
+
+test "a held transform whose motions cancel is never given up" {
+  held = any_held_motion()
+  expect repaired_line("let x: point in car = bumper then {held}")
+    == "let x: point in car = bumper then inverse(camera_mount) then {held}"
+  start = "let x: point in car at t = hit then calib then "
+  expect repaired_line("{start}({held} then old_sway)")
+    == "{start}inverse(camera_mount) then ({held})"
+
+  // No fixed link leads from the mast to the camera.
+  expect repaired_line("let x: transform mast -> road = {held}") == "no repair"
+  expect repaired_line("let x: transform mast -> road = survey then inverse({held} then gps)")
+    == "no repair"
+}
