@@ -24,6 +24,7 @@ data Parts {
   transforms: List<Use> = [],
   inverted: List<Span> = [],   // the argument of each `inverse`, and the second of each `motion`
   followers: List<Span> = [],  // the operand after each `then`
+  held: List<Span> = [],       // each `hold` of a transform
   rest: List<Text> = [],       // all else but `then`, `hold`, `motion` and groups, in postfix order
 }
 
@@ -46,7 +47,11 @@ fn Parts.gather(edit self, world: World, expression: Expression) {
     } else {
       @rest.push(name.text)
     }
-    :group(inner) | :call(:hold, inner) => @gather(world, inner)
+    :group(inner) => @gather(world, inner)
+    :call(:hold, inner) => {
+      if world.sort_of(inner) == :transform { @held.push(expression.span) }
+      @gather(world, inner)
+    }
     :call(:inverse, inner) => {
       @inverted.push(inner.span)
       @gather(world, inner)
@@ -80,6 +85,34 @@ fn Parts.gather(edit self, world: World, expression: Expression) {
 fn Parts.is_inverted_at(self, span: Span) -> Bool {
   @inverted.count(argument => is_within(span, argument)) % 2 == 1
 }
+
+// Returns whether something is underlined, and not just as a piece of a held transform that is.
+fn Parts.is_exposed(self, span: Span, problem: Problem) -> Bool {
+  is_within(span, problem.span)
+    and not @held.any(it => is_within(it, problem.span) and is_within(span, argument_of(it)))
+}
+
+fn Parts.remove_within(edit self, span: Span) {
+  @transforms.retain(it => not is_within(it.span, span))
+  @held.retain(it => not is_within(it, span))
+}
+
+// Removes the whole of the underlined `hold` that has this code, now that it's been repaired.
+fn Parts.remove_held(edit self, world: World, code: Str, problem: Problem) {
+  named = parts_of(world, read_line("let x = {code}").value)
+  whole = @held.first_where(
+    span => @is_exposed(span, problem)
+      and @held.count(it => is_within(it, span)) == named.held.size
+      and codes(@transforms.filter(it => is_within(it.span, argument_of(span))))
+        == codes(named.transforms)
+  ) else panic("{code} isn't underlined")
+  @remove_within(argument_of(whole))
+  @held.retain(it => it != whole)
+}
+
+fn argument_of(hold: Span) -> Span { Span { start: hold.start + "hold(".size, end: hold.end - 1 } }
+
+fn codes(transforms: [Use]) -> List<Text> { transforms.map(it => it.code()).sorted() }
 
 fn says(problem: Problem, words: Str) -> Bool {
   problem.notes.any(note => note is :help(text) and text.contains(words))
@@ -129,10 +162,10 @@ fn suggested(world: World, problem: Problem) -> List<Use> {
 fn Parts.follow(edit self, world: World, problem: Problem) -> List<Use> {
   is_removal = removes(problem) or problem.message.ends_with("needs a time step")
   removed = @transforms.filter(it => is_removal and is_within(it.span, problem.span))
-  @transforms.retain(it => not removed.has(it))
+  if is_removal { @remove_within(problem.span) }
   mended = @second_in(problem) else problem.span
   if says(problem, "leave the next transform out") or says(problem, "the next transform isn't on") {
-    @transforms.retain(it => not is_within(it.span, mended))
+    @remove_within(mended)
   }
 
   // A chain takes the place of the part that was just named, or else goes beside the underline.
@@ -140,8 +173,10 @@ fn Parts.follow(edit self, world: World, problem: Problem) -> List<Use> {
   for note in problem.notes {
     if replaced.take() is some(part) {
       @insert(links_in(world, note), part.span, part.is_inverted)
+    } else if part_named_by(note) is some(code) and code.starts_with("hold(") {
+      @remove_held(world, code, problem)
     } else if part_named_by(note) is some(code) {
-      at = @transforms.find_where(it => it.code() == code and is_within(it.span, problem.span))
+      at = @transforms.find_where(it => it.code() == code and @is_exposed(it.span, problem))
         else panic("{code} isn't underlined")
       part = @transforms.remove(at)
       if note is :help(text) and text.ends_with("replace it") { replaced = part }
@@ -183,6 +218,7 @@ test "a repaired line is my line, with just the changes that its notes list" (
 
     actual = parts_of(world, line.value)
     expect line.name == written.name and actual.rest == told.rest
+    expect actual.held.size == told.held.size
     expect actual.transforms.map(it => it.text()).sorted()
       == told.transforms.map(it => it.text()).sorted()
     if not verdict.problems.any(problem => says(problem, "swap them")) {

@@ -86,8 +86,12 @@ test "a suggested chain goes the shortest way, through the frames that it lists"
 // Returns the position of the innermost stretch that a problem is in.
 fn stretch_of(problem: Problem, stretches: [Stretch]) -> Int {
   if problem.message.starts_with("expected") { return 0 }  // It's about the declared type.
+
+  // A held transform that's underlined is a part of the pipeline around it.
   stretches.find_last_where(
-    it => it.span.start <= problem.span.start and problem.span.end <= it.span.end
+    it => it.span.start <= problem.span.start
+      and problem.span.end <= it.span.end
+      and not (it.sort == :transform and it.span == problem.span)
   ) else panic("a problem is in its line")
 }
 
@@ -103,20 +107,26 @@ test "code about one moment is repaired at it, or at a guess that's stated" (
     expect verdict.problems.all(it => not it.message.starts_with("time steps don't match"))
 
     line = repaired else continue
-    used = world.stretches(line)
-    expect used.size == given.size
-    for at, stretch in given {
-      assumed: List<Note> = verdict.problems
-        .filter(problem => stretch_of(problem, given) == at)
-        .flat_map(problem => problem.notes.filter(note => note is :assumption(_)))
-      if stretch.steps.is_empty() {
-        for step in used[at].steps {
-          expect assumed.has(:assumption("step {step} is the one that's meant"))
-        }
-      } else {
-        expect stretch.steps.has_all(used[at].steps) and assumed.is_empty()
+    var allowed = copy given
+    for problem in verdict.problems {
+      at = stretch_of(problem, given)
+      for note in problem.notes {
+        :assumption(text) = note else continue
+        expect given[at].steps.is_empty()
+        allowed[at].steps.add(text.trim_prefix("step ").trim_suffix(" is the one that's meant"))
       }
     }
+
+    // A held transform may be swapped or given up. Every other stretch keeps its place.
+    used = world.stretches(line)
+    for held in used.filter(it => it.sort == :transform) {
+      expect allowed.any(it => it.sort == :transform and it.steps.has_all(held.steps))
+    }
+
+    allowed.retain(it => it.sort != :transform)
+    others = used.filter(it => it.sort != :transform)
+    expect others.size == allowed.size
+    for at, stretch in others { expect allowed[at].steps.has_all(stretch.steps) }
   }
 }
 
@@ -154,7 +164,7 @@ data Hold { frame: Int, since: Text?, until: List<Text> }
 
 fn holds_in(world: World, line: Line) -> List<Hold> {
   stretches = world.stretches(line)
-  stretches.filter_map(stretch => Hold {
+  stretches.filter(stretch => stretch.sort != :transform).filter_map(stretch => Hold {
     frame: try stretch.held?.to,
     since: stretch.held?.step,
     until: stretches[stretch.outer].steps.keys(),
@@ -180,7 +190,8 @@ test "each `hold` that a repair puts in is stated, with its frame and both steps
       unstated.remove(at)
     }
 
-    expect unstated.size == written.text.count("hold(")
+    expect unstated.size
+      == world.stretches(written).count(it => it.sort is some(:point | :direction))
   }
 }
 

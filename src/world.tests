@@ -286,8 +286,8 @@ fn World.any_code(self, edit rng: Rng, asked: Sort, depth: Int) -> Text {
     return if rng.below(4) == 0 { link } else { "{link}[{@any_step(edit rng)}]" }
   }
 
-  // A capital stands for a point, a direction, a transform or a number, and G for a way to the
-  // root.
+  // A capital stands for a point, a direction, a transform or a number, G for a way to the root,
+  // and C for a calibration.
   shapes: List<Text> = match sort {
     :point => ["(P then T)", "(P then T then T)", "(P + D)", "(D + P)", "(P - D - D)", "hold(P)"]
     :direction => [
@@ -299,6 +299,7 @@ fn World.any_code(self, edit rng: Rng, asked: Sort, depth: Int) -> Text {
       "motion(G, T)",
       "(G then inverse(G))",
     ]
+    :transform if rng.below(4) == 0 => ["hold(C)", "hold(C)", "hold(C)", "hold(T)"]
     :transform => ["(T then T)", "inverse(T)"]
     :number => ["dot(D, D)", "length(D)", "(dot(D, D) / N)", "(N - length(D) * N + N)", "-N"]
   }
@@ -309,6 +310,8 @@ fn World.any_code(self, edit rng: Rng, asked: Sort, depth: Int) -> Text {
       code.add(@any_code(edit rng, inner, depth - 1))
     } else if letter == 'G' {
       code.add(@any_route(edit rng, 0, false, rng.below(2)).code)
+    } else if letter == 'C' {
+      code.add(@any_calibration(edit rng))
     } else {
       code.push_char(letter)
     }
@@ -359,6 +362,15 @@ fn World.any_route(self, edit rng: Rng, start: Int, leads_away: Bool, depth: Int
 
   if not leads_away { codes.reverse() }
   Route { code: "({codes.join(" then ")})", end }
+}
+
+// Writes a route whose ends are fixed to each other. It may cross a moving link and come back.
+pub fn World.any_calibration(self, edit rng: Rng) -> Text {
+  loop {
+    start = rng.below(@mounts.size)
+    route = @any_route(edit rng, start, true, rng.below(3))
+    if @is_rigid(start, route.end) { return route.code }
+  }
 }
 
 fn World.any_leg(self, edit rng: Rng, start: Int, leads_away: Bool) -> Route {
@@ -687,6 +699,7 @@ pub data Stretch {
   steps: Set<Text> = Set(),
   outer: Int = 0,       // the position of the stretch that it's in
   held: Label? = none,  // for a `hold`, the type of its argument
+  sort: Sort? = none,   // for any but the whole line's
 }
 
 // Returns the whole line's stretch, and then one for each `hold`, `length` or `dot` in it.
@@ -702,7 +715,7 @@ fn World.gather(self, expression: Expression, outer: Int, edit found: List<Stret
   own = if is_apart { found.size } else { outer }
   if is_apart {
     held = if expression.form is :call(:hold, inner) { @label(inner) } else { none }
-    found.push(Stretch { span: expression.span, outer, held })
+    found.push(Stretch { span: expression.span, outer, held, sort: @sort_of(expression) })
   }
 
   match expression.form {
