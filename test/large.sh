@@ -51,6 +51,32 @@ expect_summary '1 Found 1 problem.'
 [ "$(grep -c 'by car_to_road\[t\]$' out)" = 50000 ]
 grep -q '^  repaired: let far = hit then (calib then car_to_road\[t\] then ' out
 
+# Each held estimate in a long transform is kept, and each that isn't held is replaced.
+{
+  cat rig
+  echo 'input est: transform lidar -> car at t-1'
+  printf 'let far = hit then (hold(est)'
+  seq 50000 | sed 's/.*/ then inverse(est) then hold(est)/' | tr -d '\n'
+  echo ')'
+} > in
+expect_summary '1 Found 1 problem.'
+[ "$(grep '^  repaired: ' out | grep -o 'hold(est)' | wc -l)" = 50001 ]
+[ "$(grep '^  repaired: ' out | grep -o 'inverse(lidar_to_car)' | wc -l)" = 50000 ]
+
+# Each mistake in a long calibration is mended inside its `hold`.
+{
+  cat rig
+  echo 'input est: transform lidar -> car at t-1'
+  printf 'let far = hit then hold(est'
+  seq 50000 | sed 's/.*/ then car_to_road[t-1] then inverse(car_to_road[t])/' | tr -d '\n'
+  echo ')'
+} > in
+expect_summary '1 Found 50,000 problems.'
+{ head -n 7 in; sed -n 's/^  repaired: //p' out; } > mended
+grep -q '^let far = hit then hold(est then .* then inverse(car_to_road\[t-1\]))$' mended
+mv mended in
+expect_summary '0 Checked 4 values, and found no problems.'
+
 # Each repair inverts all that comes before it, and then the stale parts of that nest are replaced.
 {
   cat rig
