@@ -56,7 +56,7 @@ These rules are for two transforms whose steps meet across `then`, and whose fra
 - If the first is ordinary, and both have the same source, the first may be inverted as a whole, so
   that `inverse(calib) then gps` becomes `calib then gps`. That depends on where it's expected to
   start: in the frame of what goes into its group, or else in the declared source. Neither reaches
-  into `inverse` or `motion` from outside.
+  into `inverse`, `motion` or a held transform from outside.
   - If it's expected to start in its own destination, it's inverted, ahead of any other repair.
   - If no start is expected, it's inverted only where the repair would otherwise just put a chain
     between the two.
@@ -96,9 +96,33 @@ Each line has one statement, and `#` starts a comment. A name is declared once, 
 | `d + e`, `d - e`, `-d`, `d * n`, `n * d`, `d / n`, `cross(d, e)`, `unit(d)` | Directions |
 | `dot(d, e)`, `length(d)`, and arithmetic on numbers | Numbers, which have no frame or step |
 | `hold(x)` | Your word that a point or a direction stands still on the ground, so that it's valid at all times. Only fixed links may lie between its frame and the root |
+| `hold(T)` | Your word that an ordinary transform doesn't change, so that it has no step. Only fixed links may lie between its source and its destination |
 
 `then` binds more loosely than arithmetic. Operands have to be in one frame, and those that have a
 step have to have the same one. A transform across a moving link always has a step.
+
+## Keeping a calibration
+
+A transform that was estimated at one step is only valid there, so `hit then est` is refused at t,
+and repaired to use `lidar_to_car`. To go on using the estimate, hold it. A repair never does that
+for you. This is examples/calibration.geo:
+
+    input est: transform lidar -> car at t-1              # from the estimator
+    let mount = hold(est)                                 # transform lidar -> car, with no step
+    let on_map = hit then mount then car_to_road[t]
+
+    # Or work it out from two fixes of one moment.
+    input old_fix: transform lidar -> road at t-1
+    input old_gps: transform car -> road at t-1
+    let found: transform lidar -> car = hold(old_fix then inverse(old_gps))
+    let gap = length((hit then found) - (hit then mount))
+
+- A number or a motion can't be held, and nor can a transform across a moving link, such as
+  `old_gps`. Those get no repair.
+- Mistakes in T are repaired inside `hold(T)`. Its parts are never joined by `motion`, so the one
+  that gives way is replaced.
+- To the code around it, `hold(T)` is one part, like a name with no step. A repair may invert it or
+  leave it out, but only as a whole. It's measured unless T is made of the tree's links alone.
 
 ## Motion between time steps
 
@@ -148,8 +172,8 @@ in a measurement that your line doesn't name, so it won't find the odometry that
 Two ordinary transforms that meet on the ground at different steps are joined by `motion`, if a
 motion with those steps is declared, or they leave a vehicle and return to it. So
 `old_gps then inverse(gps)` becomes `motion(old_gps, gps)`, with an `assumes:` line. They aren't
-joined if an ordinary transform is declared, or if the value that goes through them has another step
-than the first's.
+joined inside a held transform, if an ordinary transform is declared, or if the value that goes
+through them has another step than the first's.
 
 ## How sure it is
 
@@ -166,6 +190,9 @@ Proved, of the typing rules and the frame tree:
   type gives a transform across a moving link that has no step.
 - Only `hold` frees a point or a direction from its step. It accepts any that's on the ground, and
   no other. Only a motion takes one to another step.
+- `hold` accepts an ordinary transform exactly when no moving link lies between its frames, and never
+  accepts a number or a motion. The result has the same frames. It takes a point or a direction from
+  any step, and leaves it at that step.
 - A value fits a declared type exactly when they have the same sort and frames, and the value has
   the declared step or none. If either is a motion, it fits exactly as the section above says.
 - There's a chain between any two different frames. It follows declared links, visits no frame
@@ -202,6 +229,8 @@ of expression, named and numbered steps, and earlier `let`s. On those, with moti
 - A repair keeps every motion, brings in no measurement, and states what each `motion` that it puts
   in assumes.
 - Of two names, one of them a motion, a mismatch gets the first repair that applies, or none.
+- A repair keeps each held transform, unless a note gives up the whole of it, and holds no other.
+- A held estimate is checked and repaired just as a measured name with no step is.
 
 These are tested on random programs whose only motions are those that a repair puts in:
 - Each `hold` that a repair puts in is stated, with its frame and both steps. So is each guessed
@@ -210,11 +239,13 @@ These are tested on random programs whose only motions are those that a repair p
   is the same wherever it's used, but for a guessed step.
 - The other operand decides between leaving a transform out and inverting it as a declared frame does.
 - If only fixed links have steps, the first of those is the guess.
+- A mistake in a calibration is mended inside its `hold`, and never by `motion`.
 - Each chain goes the shortest way, and each problem and note is printed, whatever the line endings.
 
 Beyond that, which frame or step a repair prefers is only tested on examples. So is
 whether a transform is left out or inverted, when the value is already in its destination, and
-whether two transforms are joined by `motion`.
+whether two transforms are joined by `motion`. So are the rules that a held transform of links alone
+isn't measured, and that one whose motions cancel is never given up.
 
 Checked at run time: every repair is typed by the same rules as your own code before it's printed,
 and one that's deeply nested is parsed again.

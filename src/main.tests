@@ -89,6 +89,8 @@ test "the examples do what README.md says" with scenarios {
       == CommandResult { stdout: "Checked 11 values, and found no problems.\n" }
     expect run_command("rig.geo odometry.geo")
       == CommandResult { stdout: "Checked 15 values, and found no problems.\n" }
+    expect run_command("rig.geo calibration.geo")
+      == CommandResult { stdout: "Checked 12 values, and found no problems.\n" }
     mistakes = run_command("rig.geo mistakes.geo")
     expect mistakes.exit_code == 1 and mistakes.stdout == read_file("mistakes.out")
   })
