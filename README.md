@@ -183,9 +183,9 @@ Proved, of the typing rules and the frame tree:
 - `(a then b) then c` passes exactly when `a then (b then c)` does, and has the same type.
 - `motion` takes just the arguments in the table, and leads from the first's source and step to the
   second's.
-- Each other operation in the table above is accepted whenever its operands' frames and steps agree, and
-  gives the sort of value that's listed. There are no others, so two points are never added, and a
-  point is never scaled or negated. No operator mixes frames or steps.
+- `inverse` and the arithmetic in the table are accepted exactly when their operands' frames and
+  steps agree, and give the sort of value that's listed. There's no other arithmetic, so two points
+  are never added, and a point is never scaled or negated.
 - A fixed link is valid at every step, and a moving link only at its own. No operation or declared
   type gives a transform across a moving link that has no step.
 - Only `hold` frees a point or a direction from its step. It accepts any that's on the ground, and
@@ -198,16 +198,21 @@ Proved, of the typing rules and the frame tree:
 - There's a chain between any two different frames. It follows declared links, visits no frame
   twice, and composes to a transform from the first frame to the second.
 
-Proved, of a line that has been parsed, with no syntax error above it:
-- An `input` passes exactly when its name is new and its type may be declared.
-- A `let` passes exactly when its name is new and every part of it keeps those rules, and it then
-  has the type that they give (src/typing.stet).
-- If it breaks one, it gets a problem, provided that no earlier declaration was refused.
-- Later lines see each `input` and `let` with the type that it was given, and no line changes that.
+A number has no frame or step, so these rules don't follow a value through `dot` or `length`.
+Coordinates that you build from such numbers have whatever frame and step you declare.
 
-The proofs stop there. They take what the parser read, and which frame, link or step a name stands
-for, as given. They say nothing of what a repair does, what's printed or the exit code, and they
-don't rule out a panic.
+Proved, of a line that has been parsed, with no syntax error above it:
+- An `input` passes exactly when its name is new, its frames and steps have been declared, and it has
+  a step if it's a transform across a moving link.
+- A `let` passes exactly when its name is new and every part of it keeps the typing rules, and it
+  then has the type that they give (src/typing.stet).
+- A `let` that breaks a rule gets a problem, provided that no earlier declaration was refused.
+- Once an `input` or a `let` passes or is repaired, later lines see it with that type, and no line
+  changes it.
+
+The proofs stop there. They take as given what the parser read, whether a name has been declared, and
+which frame, link or step is meant by `car`, `car_to_road` or `t-1`. They say nothing of what a repair
+does, what's printed or the exit code, and they don't rule out a panic.
 
 Only tested: splitting and parsing lines, declaring and looking up frames, links and steps, every
 choice that a repair makes, and all that's printed. Random programs on random trees use every form
