@@ -81,3 +81,100 @@ README.md or NOTES.md allows each of these, but they could hurt a user.
   UTF-8, the same file twice, a link, a pipe, a folder, its own output as input, and a full disk.
 - A line with 100,000 holds, 100,000 lines with repairs, and holds nested to the limit. Each took
   under a second.
+
+## 2027-01-07, at 77834ea
+
+A second review of the same code, which looked at arithmetic, larger trees and missing links. Three
+more bugs, all in which repair is chosen. Again I found no repaired line that fails, and no panic.
+
+The lines below follow these declarations:
+
+    frame road
+    frame map in road fixed
+    frame car in road moving
+    frame lidar in car fixed
+    step t
+    input origin: point in lidar
+    input hit: point in lidar at t
+    input seen: point in car at t
+    input old_post: point in road at t-1
+    input calib: transform lidar -> car
+    input est: transform lidar -> car at t-1
+    input gps: transform car -> road at t
+    input old_gps: transform car -> road at t-1
+    input loc: transform car -> map at t
+    input old_loc: transform car -> map at t-1
+    input wheel: transform car at t-1 -> car at t
+
+### Bug 3: arithmetic whose frames and steps both differ is repaired in the wrong frame
+
+    let a = (seen - old_post) then inverse(gps)
+
+**The right answer** has one problem, and subtracts in road, which gives a direction in car at t:
+`((seen then car_to_road[t]) - hold(old_post)) then inverse(gps)`. NOTES.md says that arithmetic "is
+repaired in the frame that the surrounding code expects, or else the one nearer the root", and road
+is both. The program gives just that line if I write `hold(old_post)` myself.
+
+**The program** subtracts in car. It then says that my correct `inverse(gps)` "leads the opposite
+way", and inverts it, so `a` comes out in road:
+
+    repaired: let a = (seen - (hold(old_post) then inverse(car_to_road[t]))) then gps
+
+If I declare `direction in car at t`, it tells me to leave `inverse(gps)` out, so a good measurement
+is lost. Plain `hit - old_post` breaks the rule too: it's repaired in lidar, though road is the root.
+
+### Bug 4: a measurement at the declared step is replaced because of an earlier operand's step
+
+    let b: direction in road at t = old_post - (origin then (est then gps))
+
+**The right answer** keeps `gps` and replaces `est`. Only `origin` goes through them, and it has no
+step, so the needed step is the declared t, and rule 10 protects `gps`. With the operands of `-` the
+other way round, the program does keep it.
+
+**The program** says of `gps` that "this transform is only valid at t, so replace it". It keeps the
+stale `est`, and so works out where the lidar was at t-1:
+
+    repaired: let b: direction in road at t = hold(old_post - (origin then (est then car_to_road[t-1])))
+
+### Bug 5: I'm told to leave out a link that the line needs
+
+    let c: point in car at t = seen then loc then inverse(car_to_road[t])
+
+**The right answer** has one problem, with `chain: map -> road, by map_to_road`, since that link is
+all that's missing. With `inverse(gps)` as the last transform, that's what I get.
+
+**The program** reports two. The first has no chain, and says "it has already been through car, so
+leave this transform out", though car is the declared frame. The second complains that the point is
+then in map, and puts the same transform back. The repaired line is right, but contradicts the help.
+With no declared type, the repair is `seen then loc`, which leaves the point in map. Neither
+README.md nor NOTES.md has a rule about a frame that a value has "already been through".
+
+### For the owner to decide
+
+README.md or NOTES.md allows each of these, but they could hurt a user.
+
+- **A wrong-way calibration is still applied backward if a link is missing too.**
+  `let d: transform lidar -> road at t = inverse(calib)` becomes
+  `lidar_to_car then inverse(calib) then lidar_to_car then car_to_road[t]`, with no warning.
+- **Two poses to different frames on the ground are repaired so that the car never moves.**
+  `let e = old_loc then inverse(gps)` loses `gps`, and becomes a transform car -> car at t-1. With
+  `map_to_road` written between them, they're joined by `motion`.
+- **After a point, parentheses decide whether a repair is a good one.**
+  `let f: point in road at t = hit then gps then calib` becomes a detour of six transforms, and
+  `let g: point in road at t = origin then est then gps` loses `gps`. With the two transforms in
+  parentheses, the first line's are swapped, and the second keeps `gps`.
+- **A stale estimate in dead reckoning gets the other parts blamed.** In
+  `let h: transform lidar -> road at t = est then inverse(wheel) then old_gps`, I'm told to invert the
+  motion and replace `old_gps`, and then get no repair. It passes once `est` alone is replaced.
+
+### What I tried
+
+- About 90 lines by hand, on rigs with several frames on the ground, two sensors and a trailer.
+- 300,000 random lines on 1,500 random trees, with all the arithmetic and several names for steps.
+  About 76,000 had a repair. Once pasted, each passed, with the type that `--types` had given it.
+- 100,000 correct, declared pipelines with one slip, dead reckoning included. A missing step or a
+  wrong `inverse` always came back as meant. A missing link often showed bug 5.
+- 100,000 lines garbled with Unicode spaces, arrows, emoji and stray punctuation. An empty file, a
+  missing one, files in the wrong order, standard input twice, and bad options.
+- 100,000 vehicles, 100,000 `let`s that each use the last, and 20,000 motions written backward each
+  took under a second. A sum of 20,000 terms at rising steps took two.
