@@ -1000,3 +1000,93 @@ test "mistakes in a held transform are repaired, but not by `motion`" with scena
     ])
   })
 }
+
+const mapped_rig = """
+  frame road
+  frame map in road fixed
+  frame car in road moving
+  frame lidar in car fixed
+  step t
+  input origin: point in lidar
+  input hit: point in lidar at t
+  input old_hit: point in lidar at t-1
+  input seen: point in car at t
+  input old_post: point in road at t-1
+  input calib: transform lidar -> car
+  input est: transform lidar -> car at t-1
+  input gps: transform car -> road at t
+  input old_gps: transform car -> road at t-1
+  input fix: transform lidar -> road at t
+  input old_fix: transform lidar -> road at t-1
+  input loc: transform car -> map at t
+  input wheel: transform car at t-1 -> car at t
+  input icp: transform lidar at t-1 -> lidar at t
+  """
+
+fn check_mapped(code: Str) -> CommandResult {
+  write_file("rig.geo", mapped_rig)
+  write_file("a.geo", code)
+  run_command("rig.geo a.geo")
+}
+
+test "a link that I need is kept, though my value has been through its destination" with scenarios {
+  with_tool(() => {
+    code = """
+      let a: point in car at t = seen then loc then inverse(car_to_road[t])
+      let b = seen then loc then inverse(car_to_road[t])
+      let c = calib then loc then inverse(car_to_road[t])
+      """
+    expect check_mapped(code) == problems([
+      "a.geo:1:47: error: frames don't match: a point in map at t is followed by a transform road -> car at t",
+      "  | let a: point in car at t = seen then loc then inverse(car_to_road[t])",
+      "  |                                               ^^^^^^^^^^^^^^^^^^^^^^^",
+      "  chain: map -> road, by map_to_road",
+      "  repaired: let a: point in car at t = seen then loc then map_to_road then inverse(car_to_road[t])",
+      "",
+      "a.geo:2:28: error: frames don't match: a point in map at t is followed by a transform road -> car at t",
+      "  | let b = seen then loc then inverse(car_to_road[t])",
+      "  |                            ^^^^^^^^^^^^^^^^^^^^^^^",
+      "  chain: map -> road, by map_to_road",
+      "  repaired: let b = seen then loc then map_to_road then inverse(car_to_road[t])",
+      "",
+      "a.geo:3:29: error: frames don't match: a transform lidar -> map at t is followed by a transform road -> car at t",
+      "  | let c = calib then loc then inverse(car_to_road[t])",
+      "  |                             ^^^^^^^^^^^^^^^^^^^^^^^",
+      "  chain: map -> road, by map_to_road",
+      "  repaired: let c = calib then loc then map_to_road then inverse(car_to_road[t])",
+      "",
+      "Found 3 problems.",
+    ])
+  })
+}
+
+test "such a link is only left out if it doesn't lead toward the expected frame" with scenarios {
+  with_tool(() => {
+    code = """
+      let a = hit then fix then inverse(lidar_to_car)
+      let b = hit then fix then lidar_to_car
+      let c: point in map at t = seen then loc then inverse(car_to_road[t])
+      """
+    expect check_mapped(code) == problems([
+      "a.geo:1:27: error: frames don't match: a point in road at t is followed by a transform car -> lidar",
+      "  | let a = hit then fix then inverse(lidar_to_car)",
+      "  |                           ^^^^^^^^^^^^^^^^^^^^^",
+      "  chain: road -> car, by inverse(car_to_road[t])",
+      "  repaired: let a = hit then fix then inverse(car_to_road[t]) then inverse(lidar_to_car)",
+      "",
+      "a.geo:2:27: error: frames don't match: a point in road at t is followed by a transform lidar -> car",
+      "  | let b = hit then fix then lidar_to_car",
+      "  |                           ^^^^^^^^^^^^",
+      "  help: it has already been through car, so leave this transform out",
+      "  repaired: let b = hit then fix",
+      "",
+      "a.geo:3:47: error: frames don't match: a point in map at t is followed by a transform road -> car at t",
+      "  | let c: point in map at t = seen then loc then inverse(car_to_road[t])",
+      "  |                                               ^^^^^^^^^^^^^^^^^^^^^^^",
+      "  help: it has already been through car, so leave this transform out",
+      "  repaired: let c: point in map at t = seen then loc",
+      "",
+      "Found 3 problems.",
+    ])
+  })
+}
