@@ -209,11 +209,23 @@ pub fn World.way(self, from: Int, to: Int) -> List<Int> {
   }
 }
 
+// Writes the links that lead from one frame to another.
+pub fn World.links(self, from: Int, to: Int, step: Str) -> List<Text> {
+  way = @way(from, to)
+  List.filled_by(way.size - 1, i => {
+    child = max(way[i], way[i + 1])
+    link = if @mounts[child].moves { "l{child}[{step}]" } else { "l{child}" }
+    if child == way[i] { link } else { turned(link) }
+  })
+}
+
 fn World.is_below(self, frame: Int, other: Int) -> Bool {
   frame != 0 and (@mounts[frame].parent == other or @is_below(@mounts[frame].parent, other))
 }
 
 pub fn World.is_rigid(self, a: Int, b: Int) -> Bool { @joints(a) == @joints(b) }
+
+pub fn World.any_frame(self, edit rng: Rng) -> Int { rng.below(@mounts.size) }
 
 fn World.any_step(self, edit rng: Rng) -> Text { @steps[rng.below(@steps.size)] }
 

@@ -1,0 +1,32 @@
+// Checks, on random code with a known mistake, that a repair leaves what I wrote correctly alone.
+import random
+import ./checker { Checker }
+import ./programs { checker_for }
+import ./world { World }
+
+fn declare(edit checker: Checker, input: Str) {
+  if not checker.check_line("input {input}").problems.is_empty() { panic("{input} was refused") }
+}
+
+test "links that I leave out after a measurement are put back, and mine are kept" (seed: u32) {
+  var rng = random.new(seed)
+  world = World(edit rng, is_frozen: false)
+  step = world.steps[0]
+  var checker = checker_for(world)
+  for i in 0..40 {
+    (start, middle) = (world.any_frame(edit rng), world.any_frame(edit rng))
+    end = world.any_frame(edit rng)
+    links = world.links(middle, end, step)
+    if links.size < 2 { continue }
+
+    declare(edit checker, "p{i}: point in f{start} at {step}")
+    declare(edit checker, "m{i}: transform f{start} -> f{middle} at {step}")
+    declared = if rng.below(2) == 0 { "" } else { ": point in f{end} at {step}" }
+    line = "let x{i}{declared} = p{i} then m{i} then "
+    next = 1 + rng.below(links.size - 1)
+    written = links[..rng.below(next)] + links[next..]
+    verdict = checker.check_line(line + written.join(" then "))
+    expect verdict.repaired == line + links.join(" then ")
+    expect verdict.problems.flat_map(problem => problem.notes) is [:chain(_, _)]
+  }
+}
