@@ -34,6 +34,11 @@ If a value is already in a transform's destination, the transform is left out if
 expected, and inverted if not. Where nothing else expects a frame, the other operand of `+`, `-`,
 `dot` or `cross` decides, provided that it has no problem of its own.
 
+A link that doesn't start where its value is may lead to a frame that the value has already been
+through. If it lies on the way from the value's frame to the expected one, and leads that way, it's
+kept, and the missing chain goes before it. If no frame is expected, the link's own destination
+counts. Otherwise it's left out.
+
 If a repair needs a step that its value lacks, it takes the nearest one that the value is combined
 with. It works outward from the value, an operator at a time, until the other operand has a step,
 which may be written there or belong to a name. If that operand has several, and comes later in the

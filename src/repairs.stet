@@ -277,12 +277,22 @@ fn Repair.usual_remedy(self, left: Operand, right: Operand, context: Context) ->
 
   if not right.is_only_links { return :chain }
   passed = @tree.route(left.origin else from, from)
-  if passed.any(hop => hop.from == next.destination) { return :already_through }
+  if passed.any(hop => hop.from == next.destination) {
+    is_needed = @leads_along(next, from, context.frame else next.destination)
+    return if is_needed { :chain } else { :already_through }
+  }
 
   // A chain that ends by undoing the transform's first link would be a detour.
   way_in = @tree.route(from, next.source).last()
   way_on = @tree.route(next.source, next.destination).first()
   if way_in?.from == way_on?.to { :reroute } else { :chain }
+}
+
+// Returns whether a transform lies on the way between two frames, and leads that way.
+fn Repair.leads_along(self, transform: Transform, from: Frame, to: Frame) -> Bool {
+  way = @tree.route(from, to)
+  entry = way.find_where(hop => hop.from == transform.source) else return false
+  way[entry..].any(hop => hop.to == transform.destination)
 }
 
 // Chooses the remedy for a transform that leads to the frame that its value is already in.

@@ -748,3 +748,21 @@ test "a held transform whose motions cancel is never given up" {
   expect repaired_line("let x: transform mast -> road = survey then inverse({held} then gps)")
     == "no repair"
 }
+
+test "links back to where a value has been are kept if they lead on toward the expected frame" {
+  (there, back) = ("hit then fix then inverse(survey)", "inverse(car_to_road[t])")
+  line = each(
+    "let x: point in camera at t = {there} then @{back} then inverse(camera_mount)",
+    "let x = {there} then @({back} then inverse(lidar_to_car))",
+    "let x = {there} then @{back} then gps",
+  )
+  expect repaired_line(line.replace("@", "")) == line.replace("@", "mast_to_road then ")
+
+  start = "let x: point in camera at t = {there}"
+  expect repaired_line("{start} then {back}")
+    == "{start} then mast_to_road then {back} then inverse(camera_mount)"
+  expect repaired("{there} then {back} then survey") == "{there} then survey"
+
+  // The other operand's frame isn't an expected one.
+  expect help_for("let x = ({there}) - ({there} then {back})") == []
+}
