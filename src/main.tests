@@ -1090,3 +1090,37 @@ test "such a link is only left out if it doesn't lead toward the expected frame"
     ])
   })
 }
+
+test "arithmetic whose steps differ too is repaired in the usual frame" with scenarios {
+  with_tool(() => {
+    code = """
+      let a = (seen - old_post) then inverse(gps)
+      let b = old_post - hit
+      let c: direction in car at t = seen - old_post
+      """
+    expect check_mapped(code) == problems([
+      "a.geo:1:10: error: frames don't match: `-` has a point in car at t and a point in road at t-1",
+      "  | let a = (seen - old_post) then inverse(gps)",
+      "  |          ^^^^^^^^^^^^^^^",
+      "  chain: car -> road, by car_to_road[t]",
+      "  assumes: it stands still in road between t-1 and t",
+      "  repaired: let a = ((seen then car_to_road[t]) - hold(old_post)) then inverse(gps)",
+      "",
+      "a.geo:2:9: error: frames don't match: `-` has a point in road at t-1 and a point in lidar at t",
+      "  | let b = old_post - hit",
+      "  |         ^^^^^^^^^^^^^^",
+      "  assumes: it stands still in road between t-1 and t",
+      "  chain: lidar -> car -> road, by lidar_to_car then car_to_road[t]",
+      "  repaired: let b = hold(old_post) - (hit then lidar_to_car then car_to_road[t])",
+      "",
+      "a.geo:3:32: error: frames don't match: `-` has a point in car at t and a point in road at t-1",
+      "  | let c: direction in car at t = seen - old_post",
+      "  |                                ^^^^^^^^^^^^^^^",
+      "  assumes: it stands still in road between t-1 and t",
+      "  chain: road -> car, by inverse(car_to_road[t])",
+      "  repaired: let c: direction in car at t = seen - (hold(old_post) then inverse(car_to_road[t]))",
+      "",
+      "Found 3 problems.",
+    ])
+  })
+}
