@@ -30,3 +30,26 @@ test "links that I leave out after a measurement are put back, and mine are kept
     expect verdict.problems.flat_map(problem => problem.notes) is [:chain(_, _)]
   }
 }
+
+test "arithmetic is repaired in the expected frame, or nearer the root, whatever its steps" (
+  seed: u32,
+) {
+  var rng = random.new(seed)
+  world = World(edit rng, is_frozen: false)
+  var checker = checker_for(world)
+  for i in 0..40 {
+    (left, right) = (world.any_frame(edit rng), world.any_frame(edit rng))
+    if left == right { continue }
+
+    declare(edit checker, "a{i}: direction in f{left} at {world.any_step(edit rng)}")
+    declare(edit checker, "b{i}: direction in f{right} at {world.any_step(edit rng)}")
+    code = ["a{i} + b{i}", "a{i} - b{i}", "cross(a{i}, b{i})"][rng.below(3)]
+    nearer = if world.way(right, 0).size < world.way(left, 0).size { right } else { left }
+    expect checker.check_line("let x{i} = {code}").value?.1.end_frame() == nearer
+
+    // In any other frame, the next transform would have a problem too.
+    expected = [left, right][rng.below(2)]
+    declare(edit checker, "next{i}: transform f{expected} -> f{expected}")
+    expect checker.check_line("let y{i} = {code} then next{i}").problems.size == 1
+  }
+}

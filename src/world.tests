@@ -227,7 +227,7 @@ pub fn World.is_rigid(self, a: Int, b: Int) -> Bool { @joints(a) == @joints(b) }
 
 pub fn World.any_frame(self, edit rng: Rng) -> Int { rng.below(@mounts.size) }
 
-fn World.any_step(self, edit rng: Rng) -> Text { @steps[rng.below(@steps.size)] }
+pub fn World.any_step(self, edit rng: Rng) -> Text { @steps[rng.below(@steps.size)] }
 
 fn World.any_label(self, edit rng: Rng, sort: Sort) -> Label {
   if sort is :number { return Label { sort } }
