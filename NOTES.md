@@ -33,7 +33,7 @@
 - After a syntax error, later lines are checked only for syntax.
 - The frame that's expected of a value is the source of the transform that follows it, or else the declared frame. It reaches into parentheses and arithmetic, and into `hold` if it's on the ground. It doesn't reach into `inverse`, `motion`, `length` or `dot`, and a transform whose own frames don't meet expects none.
 - If no frame is expected, the other operand of `+`, `-`, `dot` or `cross` decides between leaving a transform out and inverting it, and nothing else. It reaches as far as an expected frame does. One that has a problem doesn't count, and the next one out is tried. In `a + b + c`, the other operand of `c` is all of `a + b`.
-- Arithmetic is repaired in the frame that the surrounding code expects, or else the one nearer the root, and at the declared step, or else the later one.
+- Arithmetic is repaired in the frame that the surrounding code expects, or else the one nearer the root, and at the declared step, or else the later one. Each is chosen between the operands' own, and apart from the other. If both operands change, that's one problem, with the left one's notes first.
 - A transform from the wrong step is replaced by links at the value's step. `hold` is suggested instead if the declared type has the transform's step, or the pipeline returns to the vehicle that it started from. The ground isn't a vehicle, since later lines could use a value that's held there at any step. A measured transform is then kept, unless it leads from a vehicle to the ground, since the value has to get there at its old step.
 - Inside `hold`, `motion`, `length` or `dot`, a declared type never calls for a `hold` or a `motion`, rules out a repair, or chooses between two steps.
 - `hold(T)` has the source and destination of an ordinary transform T, and no step. A number or a motion is refused, with no repair.

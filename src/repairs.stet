@@ -614,38 +614,41 @@ fn Repair.arithmetic(
   take right: Operand,
   context: Context,
 ) -> Operand {
-  left_frame = end_frame(left.type_of)
-  right_frame = end_frame(right.type_of)
-  left_time = left.type_of.end_time()
-  right_time = right.type_of.end_time()
-  if clash(left_time, right_time) {
-    if prefers_step(right_time, left_time, context) {
-      return @carry(left, right_frame, right_time, context).combine(operator, right)
-    }
+  frame = @working_frame(end_frame(left.type_of), end_frame(right.type_of), context)
+  time = working_time(left.type_of.end_time(), right.type_of.end_time(), context)
+  first = @bring(left, frame, time, context)
+  first.combine(operator, @bring(right, frame, time, context))
+}
 
-    return left.combine(operator, @carry(right, left_frame, left_time, context))
-  }
-
-  if @prefers_frame(right_frame, left_frame, context) {
-    @convert(left, right_frame, context.at(right_time)).combine(operator, right)
-  } else {
-    left.combine(operator, @convert(right, left_frame, context.at(left_time)))
-  }
+// Takes a vector to a frame, and to a step if it has another.
+fn Repair.bring(
+  edit self,
+  take value: Operand,
+  to: Frame,
+  time: Time,
+  context: Context,
+) -> Operand {
+  if clash(value.type_of.end_time(), time) { return @carry(value, to, time, context) }
+  @convert(value, to, context.at(time))
 }
 
 // The better step to work at is the one that's declared, or else the later one.
-fn prefers_step(time: Time, other: Time, context: Context) -> Bool {
-  if context.declared_time == time or context.declared_time == other {
-    return context.declared_time == time
+fn working_time(left: Time, right: Time, context: Context) -> Time {
+  if left.overlap(right) is some(both) { return both }
+  if context.declared_time == left or context.declared_time == right {
+    return context.declared_time
   }
 
-  step_of(time).base == step_of(other).base and step_of(time).offset > step_of(other).offset
+  (first, second) = (step_of(left), step_of(right))
+  if second.base == first.base and second.offset > first.offset { right } else { left }
 }
 
 // The better frame to work in is the one that's expected, or else the one nearer the root.
-fn Repair.prefers_frame(self, frame: Frame, other: Frame, context: Context) -> Bool {
-  if context.frame == frame or context.frame == other { return context.frame == frame }
-  @tree.route(frame, frames.root).size < @tree.route(other, frames.root).size
+fn Repair.working_frame(self, left: Frame, right: Frame, context: Context) -> Frame {
+  if left == right or context.frame == left { return left }
+  if context.frame == right { return right }
+  is_nearer = @tree.route(right, frames.root).size < @tree.route(left, frames.root).size
+  if is_nearer { right } else { left }
 }
 
 fn Repair.nearest_ground(self, from: Frame) -> Frame {
