@@ -1124,3 +1124,36 @@ test "arithmetic whose steps differ too is repaired in the usual frame" with sce
     ])
   })
 }
+
+test "a motion isn't inverted if my point reaches it at its first step" with scenarios {
+  with_tool(() => {
+    code = """
+      let a: point in road at t = old_hit then (icp then est then gps)
+      let b = hit then (est then inverse(wheel) then old_gps)
+      let c = seen then (wheel then old_gps)
+      """
+    expect check_mapped(code) == problems([
+      "a.geo:1:52: error: time steps don't match: a transform lidar at t-1 -> lidar at t is followed by a transform lidar -> car at t-1",
+      "  | let a: point in road at t = old_hit then (icp then est then gps)",
+      "  |                                                    ^^^",
+      "  help: this transform is only valid at t-1, so replace it",
+      "  chain: lidar -> car, by lidar_to_car",
+      "  repaired: let a: point in road at t = old_hit then (icp then lidar_to_car then gps)",
+      "",
+      "a.geo:2:19: error: time steps don't match: a transform lidar -> car at t-1 is followed by a transform car at t -> car at t-1",
+      "  | let b = hit then (est then inverse(wheel) then old_gps)",
+      "  |                   ^^^",
+      "  help: this transform is only valid at t-1, so replace it",
+      "  chain: lidar -> car, by lidar_to_car",
+      "  repaired: let b = hit then (lidar_to_car then inverse(wheel) then old_gps)",
+      "",
+      "a.geo:3:20: error: time steps don't match: a transform car at t-1 -> car at t is followed by a transform car -> road at t-1",
+      "  | let c = seen then (wheel then old_gps)",
+      "  |                    ^^^^^",
+      "  help: this transform leads the opposite way, so it needs inverting",
+      "  repaired: let c = seen then (inverse(wheel) then old_gps)",
+      "",
+      "Found 3 problems.",
+    ])
+  })
+}
