@@ -1,8 +1,9 @@
 // Checks, on random code with a known mistake, that a repair leaves what I wrote correctly alone.
 import random
 import ./checker { Checker }
+import ./problems { Note }
 import ./programs { checker_for }
-import ./world { World }
+import ./world { Label, World, any_grouping, read_line }
 
 fn declare(edit checker: Checker, input: Str) {
   if not checker.check_line("input {input}").problems.is_empty() { panic("{input} was refused") }
@@ -51,5 +52,35 @@ test "arithmetic is repaired in the expected frame, or nearer the root, whatever
     expected = [left, right][rng.below(2)]
     declare(edit checker, "next{i}: transform f{expected} -> f{expected}")
     expect checker.check_line("let y{i} = {code} then next{i}").problems.size == 1
+  }
+}
+
+// A swap comes before any other repair, and `hold` or `motion` takes the stale step to be meant.
+fn is_another_reading(note: Note) -> Bool {
+  note is :assumption(_) or (note is :help(text) and text.ends_with("swap them"))
+}
+
+test "one stale transform in a drive costs me nothing else, however it's grouped" (seed: u32) {
+  var rng = random.new(seed)
+  world = World(edit rng, is_frozen: false, step_count: 2, has_motions: true)
+  var checker = checker_for(world)
+  for i in 0..200 {
+    var stages = world.any_drive(edit rng, 2 + rng.below(4))
+    at = 1 + rng.below(stages.size - 1)
+    (given, fresh) = (world.label_of_code(stages[0]), world.label_of_code(stages[at]))
+    if not given.is_vector() or given.step is none or fresh.start is not none { continue }
+
+    stale = Label { ..fresh, step: world.any_step(edit rng) }
+    declare(edit checker, "stale{i}: {stale.text()}")
+    stages[at] = "stale{i}"
+    route = any_grouping(edit rng, stages[1..], has_inverses: true)
+    line = read_line("let x{i} = {stages[0]} then ({route})")
+    verdict = checker.check_line(line.text)
+    notes = verdict.problems.flat_map(problem => problem.notes)
+    if verdict.problems.is_empty() or notes.any(is_another_reading) { continue }
+
+    expect not notes.any(note => note is :help(text) and text.ends_with("needs inverting"))
+    repaired = read_line(verdict.repaired else panic("{line.text} has no repair"))
+    expect world.names_in(repaired) == world.names_in(line)
   }
 }
