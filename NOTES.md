@@ -51,6 +51,7 @@
 - Each pair is mended as it comes, even if that leaves a later clash with no repair, as in `old_gps then wheel then old_wheel`.
 - What goes into a group counts as it has been repaired so far. A declared point or direction has no source, so it expects no start of a transform.
 - A transform that a repair leaves out still gives its step to the rest of the line.
+- In a group, a point or a direction reaches a motion at its own step, or that of the motion before, since a stale transform in between gives way. One that enters the group with no step doesn't stop a motion from being inverted.
 - A side of `then` counts as a motion by its type. So a point that has come out of a motion is repaired like any other, and may be held until its declared step.
 - A group whose motions cancel is an ordinary transform, but where it would be replaced there's no repair, and where it would be left out for its frames, a chain goes in. A `let`'s name for one, or a `motion(P, Q)` with equal steps, may be replaced. If that leaves P or Q with no step, it becomes `P then inverse(Q)`, with a note.
 - A motion gets chains to a declared ordinary transform if it would fit with that one's frames. So `let x: transform car -> road at t = inverse(wheel)` gains `then car_to_road[t-1]`.

@@ -170,6 +170,9 @@ the first of these that applies:
 4. Replace the ordinary transform, as any stale one is, at the step where it meets the motion. But a
    measurement at the step of the value that goes through it is kept, with no repair.
 
+A motion isn't inverted if your point or direction already reaches it at its first step. The next
+repair that applies is used, so `old_hit then (icp then est then gps)` only has `est` replaced.
+
 **Any other mismatch with a motion's steps, or a declared motion's, is reported with no repair.** A
 repair never replaces or leaves out a motion, even in a group whose steps cancel. Nor does it bring
 in a measurement that your line doesn't name, so it won't find the odometry that you left out.

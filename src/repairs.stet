@@ -93,6 +93,22 @@ fn Context.blames_first(self, left: Type, right: Type) -> Bool {
   left is :transform(first) and clash(first.time, right.end_time()) and right.end_time() == needed
 }
 
+// Returns when a point or a direction gets to each of two transforms. Only a motion changes its
+// step, since an ordinary transform from another step would give way.
+fn Context.arrivals(self, left: Operand, right: Operand) -> (Time?, Time?) {
+  time = @arrival else return (none, none)
+  if @is_inverted {
+    (if right.has_motion() { right.type_of.start_time() } else { time }, time)
+  } else {
+    (time, if left.has_motion() { left.type_of.end_time() } else { time })
+  }
+}
+
+// Returns whether what gets to a motion at this time is at the step where it goes in.
+fn Context.enters(self, motion: Type, time: Time?) -> Bool {
+  time == if @is_inverted { motion.end_time() } else { motion.start_time() }
+}
+
 // Takes a step that was found by looking ahead, in place of one from further out.
 pub fn Context.near(self, step: Step?) -> Context {
   if step is none or @is_step_declared { self } else { Context { ..self, step } }
@@ -378,7 +394,11 @@ fn Repair.realign(
 ) -> Operand? {
   if composes(right.type_of, left.type_of) { return @swap(left, right) }
 
-  if left.type_of.end_time() == right.type_of.end_time() {
+  // A motion that my value can go through as it's written isn't the wrong way round.
+  (at_first, at_second) = context.arrivals(left, right)
+  keeps_first = context.enters(left.type_of, at_first)
+  keeps_second = context.enters(right.type_of, at_second)
+  if left.type_of.end_time() == right.type_of.end_time() and not keeps_second {
     // The inverse would take it away from where it's wanted, and a motion is never left out.
     if left.type_of is :vector(vector) and context.declared?.end_time() == vector.time {
       return none
@@ -389,7 +409,7 @@ fn Repair.realign(
   }
 
   if left.type_of is :vector(_) { return none }
-  if composes(types.apply(@tree, :inverse, left.type_of), right.type_of) {
+  if composes(types.apply(@tree, :inverse, left.type_of), right.type_of) and not keeps_first {
     return @invert_first(left, right)
   }
 

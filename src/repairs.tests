@@ -766,3 +766,13 @@ test "links back to where a value has been are kept if they lead on toward the e
   // The other operand's frame isn't an expected one.
   expect help_for("let x = ({there}) - ({there} then {back})") == []
 }
+
+test "a motion that my point can go through isn't inverted, inside `inverse` or by another" {
+  line = "old_hit then calib then inverse(inverse(@) then inverse(wheel))"
+  expect repaired(line.replace("@", "old_gps")) == line.replace("@", "car_to_road[t]")
+  expect help_for("let x = old_hit then calib then (wheel then inverse(old_wheel))") == []
+
+  // These points have no step, or have left the first one behind.
+  expect repaired("bumper then (wheel then old_gps)") == "bumper then (inverse(wheel) then old_gps)"
+  expect repaired("old_hit then (icp then icp)") == "old_hit then (icp then inverse(icp))"
+}
