@@ -1157,3 +1157,25 @@ test "a motion isn't inverted if my point reaches it at its first step" with sce
     ])
   })
 }
+
+test "an earlier operand's step doesn't cost me a measurement at the declared one" with scenarios {
+  with_tool(() => {
+    code = """
+      let b: direction in road at t = old_post - (origin then (est then gps))
+      """
+    expect check_mapped(code) == problems([
+      "a.geo:1:58: error: time steps don't match: a transform lidar -> car at t-1 is followed by a transform car -> road at t",
+      "  | let b: direction in road at t = old_post - (origin then (est then gps))",
+      "  |                                                          ^^^",
+      "  help: this transform is only valid at t-1, so replace it",
+      "  chain: lidar -> car, by lidar_to_car",
+      "a.geo:1:33: error: time steps don't match: `-` has a point in road at t-1 and a point in road at t",
+      "  | let b: direction in road at t = old_post - (origin then (est then gps))",
+      "  |                                 ^^^^^^^^^^^^^^^^^^^^^^^^^^^^^^^^^^^^^^^",
+      "  assumes: it stands still in road between t-1 and t",
+      "  repaired: let b: direction in road at t = hold(old_post) - (origin then (lidar_to_car then gps))",
+      "",
+      "Found 2 problems.",
+    ])
+  })
+}

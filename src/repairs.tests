@@ -776,3 +776,14 @@ test "a motion that my point can go through isn't inverted, inside `inverse` or 
   expect repaired("bumper then (wheel then old_gps)") == "bumper then (inverse(wheel) then old_gps)"
   expect repaired("old_hit then (icp then icp)") == "old_hit then (icp then inverse(icp))"
 }
+
+test "an earlier operand's step doesn't get to a needed measurement by way of a missing link" {
+  start = "let x: direction in road at t = "
+  post = "(bumper then old_gps)"
+  rest = "inverse(calib) then fix"
+  expect repaired_line("{start}{post} - (sign then {rest})")
+    == "{start}hold({post}) - (sign then inverse(car_to_road[t]) then {rest}) # it stands still in road between t-1 and t"
+
+  // With no measurement at stake, the earlier operand still comes before the declared step.
+  expect repaired_line("{start}{post} - (bumper then car_to_road)").contains("car_to_road[t-1]")
+}
