@@ -84,3 +84,35 @@ test "one stale transform in a drive costs me nothing else, however it's grouped
     expect world.names_in(repaired) == world.names_in(line)
   }
 }
+
+// Lists the measured transforms at a step that are left once a line is repaired.
+fn kept_at(world: World, take checker: Checker, line: Str, step: Str) -> List<Text> {
+  repaired = read_line(checker.check_line(line).repaired else line)
+  world.names_in(repaired)
+    .filter(((_, label)) => label.sort is :transform and label.step == step)
+    .map(((name, _)) => name)
+}
+
+test "the same measurements at the declared step are kept, whichever operand comes first" (
+  seed: u32,
+  has_motions: Bool,
+) {
+  var rng = random.new(seed)
+  world = World(edit rng, is_frozen: false, step_count: 2, has_motions: has_motions)
+  [step, other] = world.steps else panic("there are two")
+  var checker = checker_for(world)
+  for i in 0..60 {
+    stages = world.any_stages(edit rng, 2 + rng.below(3))
+    end = world.label_of_code(stages[stages.size - 1]).to
+    declare(edit checker, "still{i}: direction in f{world.label_of_code(stages[0]).to}")
+    declare(edit checker, "other{i}: direction in f{end} at {other}")
+
+    // Its first transform may be missing.
+    route = any_grouping(edit rng, stages[1 + rng.below(2)..], has_inverses: true)
+    mine = "(still{i} then {route})"
+    shape =
+      "let x: direction in f{end} at {step} = {["A + B", "A - B", "cross(A, B)"][rng.below(3)]}"
+    expect kept_at(world, checker, shape.replace("A", "other{i}").replace("B", mine), step)
+      == kept_at(world, checker, shape.replace("A", mine).replace("B", "other{i}"), step)
+  }
+}
