@@ -14,7 +14,7 @@
 7. Code that keeps these rules is accepted.
 8. If all the steps that my line writes or uses are the same one, I'm never told that its time steps don't match.
 9. A repair keeps all of my code but its transforms. If it leaves out, replaces, inverts or reorders one, it tells me. It only gives up a measured transform, or a step that I wrote, if that can't be used.
-10. A measured transform that my line names, with no step or at the needed one, is never replaced because of another's step, even in a line with a motion. The needed step is that of the point or direction that goes through it, or else the declared one. Beyond a motion, it's the step that the motion has on that side.
+10. A measured transform that my line names, with no step or at the needed one, is never replaced because of another's step, even in a line with a motion, however my line is grouped, and whichever operand comes first. The needed step is that of the point or direction that goes through it, or else the declared one. Beyond a motion, it's the step that the motion has on that side.
 11. A point or a direction only gets from one step to another through `hold` or a motion.
 12. How I group a pipeline never changes whether it passes, or its type when it does.
 13. A repair never replaces or leaves out a motion, even within a group, and I'm told what each `motion` that it puts in assumes.
@@ -46,6 +46,7 @@
 - If a transform is from the wrong step, and has a measured part that can be used, only its stale parts are replaced, where they stand. Frames are mended, and any `hold` is added, after that. A link that an earlier repair put in is a part too.
 - Where no step is declared, a part is replaced by just those of its links that are fixed to the declared frames. A part is left out if it has none, or if it's stale and leads from a frame to itself.
 - When two transforms clash, the second gives way, unless it's at the needed step. Then the first is underlined and repaired, and a note about the second calls it "the next transform". If the first is replaced whole, and its destination isn't on the way to a measured second, the links go straight to that one's source.
+- If no step is declared, and what goes through two clashing transforms has none, the one at the step of an earlier operand of `+` or `-` is kept.
 - A measurement at my point's step isn't replaced to suit a motion that the point meets later, so that line has no repair. That goes for one inside `inverse` too. A declared step doesn't protect a measurement in this way, since it can't be needed on both sides of a motion.
 - The needed step shifts across motions that cancel, as across any. Once a repair swaps, inverts or adds a motion, a measurement whose step is no longer needed may be replaced.
 - Each pair is mended as it comes, even if that leaves a later clash with no repair, as in `old_gps then wheel then old_wheel`.

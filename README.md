@@ -44,7 +44,8 @@ with. It works outward from the value, an operator at a time, until the other op
 which may be written there or belong to a name. If that operand has several, and comes later in the
 line, the first counts. If it comes earlier, the step that it has once it's repaired counts.
 - A step in the declared type comes first, unless an earlier operand has one, or the operand that the
-  value doesn't match does.
+  value doesn't match does. But it does come before an earlier operand of arithmetic, if the value's
+  pipeline has a measured transform at the declared step.
 - The search goes neither into nor out of `hold`, `length` or `dot`, nor out of an argument of `motion`.
 - A motion gives the step on the side where the value meets it, even if another is declared.
 - If it finds nothing, the repair guesses a step, and says so in an `assumes:` line. A step on a

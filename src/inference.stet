@@ -8,7 +8,7 @@ import ./repairs { Context, Repair }
 import ./scope { Scope }
 import ./syntax { Expression, Name, Span, Term, WrittenStep }
 import ./typing
-import ./types { Function, Operator, Step, Type }
+import ./types { Function, Operator, Step, Time, Type }
 
 const broken_repair = "a repair broke the rules that it was meant to satisfy"
 
@@ -129,7 +129,7 @@ fn Inference.infer(edit self, expression: Expression, context: Context) -> Opera
     }
     :motion(first, second) => @join(first, second, span, context)
     :series(first, terms) => {
-      timed = context.near(@step_of_series(first, terms))
+      timed = @context_of_series(first, terms, context)
       spec first_type = typing.type_of(@scope, first)
       proof typing.stays_wrong(@scope, first_type, terms, 0, terms.size)
       is_sum = terms.first()?.operator is some(:add | :subtract)
@@ -171,6 +171,34 @@ fn Inference.infer(edit self, expression: Expression, context: Context) -> Opera
 
       left
     }
+  }
+}
+
+// Gives a series the step that its repairs take, until it has one of its own.
+fn Inference.context_of_series(self, first: Expression, terms: [Term], outer: Context) -> Context {
+  // An earlier operand's step would make a measurement at the declared one stale.
+  if outer.is_declared_step_displaced()
+      and terms.any(
+        term => term.operator is :then and @has_measurement_at(outer.declared_time, term.operand)
+      ) {
+    return outer.at(outer.declared_time)
+  }
+
+  outer.near(@step_of_series(first, terms))
+}
+
+// Looks ahead in a transform for a measured part that's valid at just this step.
+fn Inference.has_measurement_at(self, time: Time, expression: Expression) -> Bool {
+  match expression.form {
+    :name(name, _) => {
+      value = @scope.value(name) catch _ { return false }
+      value is :typed(:transform(measured)) and measured.time == time
+    }
+    :group(inner) | :call(:inverse, inner) => @has_measurement_at(time, inner)
+    :motion(first, second) => @has_measurement_at(time, first) or @has_measurement_at(time, second)
+    :series(first, terms) =>
+      @has_measurement_at(time, first) or terms.any(term => @has_measurement_at(time, term.operand))
+    else => false
   }
 }
 

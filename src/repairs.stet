@@ -39,7 +39,10 @@ pub fn Context.after(self, left: Operand, operator: Operator) -> Context {
   is_vector = left.type_of is :vector(_)
   var next = @at(time)
   if operator is :then { next.source = left.type_of.end_frame() }
-  if is_vector and time is :at(_) { next.passing_time = time }
+
+  // The other operand of arithmetic goes through nothing here, so a declared step comes first.
+  is_needed = is_vector and (operator is :then or not @is_step_declared)
+  if is_needed and time is :at(_) { next.passing_time = time }
 
   is_carried =
     @arrival is not none and not @is_inverted and (left.has_motion() or @arrival == :always)
@@ -107,6 +110,14 @@ fn Context.arrivals(self, left: Operand, right: Operand) -> (Time?, Time?) {
 // Returns whether what gets to a motion at this time is at the step where it goes in.
 fn Context.enters(self, motion: Type, time: Time?) -> Bool {
   time == if @is_inverted { motion.end_time() } else { motion.start_time() }
+}
+
+// Returns whether an earlier operand of arithmetic has put its step in place of the declared one.
+pub fn Context.is_declared_step_displaced(self) -> Bool {
+  @declared is some(:vector(_))
+    and @arrival is none
+    and @declared_time is :at(step)
+    and @step != step
 }
 
 // Takes a step that was found by looking ahead, in place of one from further out.
