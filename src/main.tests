@@ -1179,3 +1179,37 @@ test "an earlier operand's step doesn't cost me a measurement at the declared on
     ])
   })
 }
+
+test "an argument of `motion` takes the step on its own side" with scenarios {
+  with_tool(() => {
+    code = """
+      let a = motion(old_fix, car_to_road) then old_gps
+      let b = old_hit then motion(old_fix, car_to_road) then gps
+      let c = motion(old_gps, car_to_road)
+      """
+    expect check_mapped(code) == problems([
+      "a.geo:1:25: error: `car_to_road` is a moving link, so it needs a time step",
+      "  | let a = motion(old_fix, car_to_road) then old_gps",
+      "  |                         ^^^^^^^^^^^",
+      "  chain: car -> road, by car_to_road[t-1]",
+      "  assumes: step t-1 is the one that's meant",
+      "  repaired: let a = motion(old_fix, car_to_road[t-1]) then old_gps",
+      "",
+      "a.geo:2:38: error: `car_to_road` is a moving link, so it needs a time step",
+      "  | let b = old_hit then motion(old_fix, car_to_road) then gps",
+      "  |                                      ^^^^^^^^^^^",
+      "  chain: car -> road, by car_to_road[t]",
+      "  assumes: step t is the one that's meant",
+      "  repaired: let b = old_hit then motion(old_fix, car_to_road[t]) then gps",
+      "",
+      "a.geo:3:25: error: `car_to_road` is a moving link, so it needs a time step",
+      "  | let c = motion(old_gps, car_to_road)",
+      "  |                         ^^^^^^^^^^^",
+      "  chain: car -> road, by car_to_road[t]",
+      "  assumes: step t is the one that's meant",
+      "  repaired: let c = motion(old_gps, car_to_road[t])",
+      "",
+      "Found 3 problems.",
+    ])
+  })
+}
