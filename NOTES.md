@@ -12,7 +12,7 @@
 5. A suggested chain leads from the frame that I have to the frame that I need, with no detour.
 6. If I paste a repaired line, it passes the check, and I was told what it assumes, including every step that was guessed.
 7. Code that keeps these rules is accepted.
-8. If all the steps that my line writes or uses are the same one, I'm never told that its time steps don't match.
+8. If all the steps that my line writes or uses are the same one, I'm never told that its time steps don't match, even with `motion` in it.
 9. A repair keeps all of my code but its transforms. If it leaves out, replaces, inverts or reorders one, it tells me. It only gives up a measured transform, or a step that I wrote, if that can't be used.
 10. A measured transform that my line names, with no step or at the needed one, is never replaced because of another's step, even in a line with a motion, however my line is grouped, and whichever operand comes first. The needed step is that of the point or direction that goes through it, or else the declared one. Beyond a motion, it's the step that the motion has on that side.
 11. A point or a direction only gets from one step to another through `hold` or a motion.
@@ -41,6 +41,8 @@
 - To the code around it, `hold(T)` is one part, like a name with no step. It's measured unless T, once repaired, is made of the tree's links alone. If T has a motion in it, a chain goes in where it would be left out for its frames, and there's no repair where it's out of a declared transform's reach.
 - A value that a repair holds counts as being at its new step for the rest of the line, though `hold` itself would allow any.
 - If a repair needs a step and nothing gives one, it assumes the first one that the line writes on a fixed link, even inside a call, or else the last one declared, or else 0. Inside `hold`, `motion`, `length` or `dot`, it first tries a step from outside the call, if one comes earlier or is in the declared type. That's still a guess. A declared motion gives each argument of `motion` its own.
+- Ahead of all those, an argument of `motion` guesses the nearest step on its own side. That side reaches as far as the next motion, through parentheses, `inverse` and arithmetic, and on to the declared type. It goes neither into nor out of `hold`, `length` or `dot`, and a step on a fixed link doesn't count.
+- If that side has several steps, that of a point, a direction or a motion that leads into it comes before the nearest, and so does a declared one. A declared step doesn't if it's for an ordinary transform's end on the ground, or for a point or a direction whose line has another step just before the `motion`.
 - A guess is stated at the problem that makes it. Later repairs in the line may take that step without stating it again.
 - A measured transform is any that isn't made of the tree's links alone, and one that a `let` names counts too. It can't be used if it's from another step than its value or its declared type, if the value is already in its destination and that's the frame that's expected, or if it would give a step to a transform that's declared with none. All that's underlined then goes, even a whole group in parentheses, unless the next line applies.
 - If a transform is from the wrong step, and has a measured part that can be used, only its stale parts are replaced, where they stand. Frames are mended, and any `hold` is added, after that. A link that an earlier repair put in is a part too.

@@ -184,6 +184,10 @@ motion with those steps is declared, or they leave a vehicle and return to it. S
 joined inside a held transform, if an ordinary transform is declared, or if the value that goes
 through them has another step than the first's.
 
+An argument of `motion` that lacks a step takes the one that your line has on its side of the motion,
+and states it as a guess. So in `old_hit then motion(old_fix, car_to_road) then gps`, the link gets t.
+With no step on that side, it's guessed like any other, so `motion(old_gps, car_to_road)` gets t too.
+
 ## How sure it is
 
 Proved, of the typing rules and the frame tree:

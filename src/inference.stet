@@ -6,7 +6,8 @@ import ./operands { Operand }
 import ./problems { Problem, Stop, stop }
 import ./repairs { Context, Repair }
 import ./scope { Scope }
-import ./syntax { Expression, Name, Span, Term, WrittenStep }
+import ./sides { Edge, Flank, Side }
+import ./syntax { Expression, Form, Name, Span, Term, WrittenStep }
 import ./typing
 import ./types { Function, Operator, Step, Time, Type }
 
@@ -19,7 +20,8 @@ pub data Definition { type_of: Type, code: Text }
 pub type Inference {
   scope: read Scope,
   pub readonly repaired: List<Problem> = [],
-  has_motion: Bool = false,  // A line with none isn't searched for them at each level.
+  has_motion: Bool = false,       // A line with none isn't searched for them at each level.
+  has_open_motion: Bool = false,  // This is a `motion` with an argument that lacks a step.
 }
 
 pub fn Inference.new(scope: Scope) -> Inference { Inference { scope } }
@@ -44,7 +46,8 @@ pub fn Inference.define(edit self, declared: Type?, value: Expression) -> Defini
 
   claim if fails Stop.inherited { @scope.has_refusal() }
 
-  @has_motion = @mentions_motion(value)
+  @has_motion = value.has_part(form => @is_motion(form))
+  @has_open_motion = @has_motion and value.has_part(form => @is_open_motion(form))
   guess = Context { guess: @first_fixed_step(value) else @scope.latest_step }
   wanted = declared else {
     operand = @infer(value, guess)
@@ -56,6 +59,7 @@ pub fn Inference.define(edit self, declared: Type?, value: Expression) -> Defini
     frame: wanted.end_frame(),
     source: if wanted is :vector(_) { none } else { wanted.start_frame() },
     is_step_declared: wanted.start_time() is :at(_),
+    flanks: sides.of_declared(@scope.tree, wanted),
     declared: Frozen.of(wanted),
     declared_time: wanted.start_time(),
   }
@@ -119,12 +123,15 @@ fn Inference.infer(edit self, expression: Expression, context: Context) -> Opera
     }
     :call(function, argument) => @call(function, argument, span, context)
     :product(operator, first, second) => {
-      timed =
-        context.inside_product(operator).near(@step_at(:end, first) else @step_at(:end, second))
+      inside = context.inside_product(operator)
+      later = @end_of(second)
+      step = inside.step_beside(:end, @end_of(first).merged(later))
+      timed = inside.near(step else @step_at(:end, first) else @step_at(:end, second))
+      opening = timed.followed_by(timed.flanks.end.near(later.step))
       ahead = if @may_need_other(first, span) { @sound_type(second) } else { none }
-      left = @infer(first, timed.beside(ahead?.end_frame()))
+      left = @infer(first, opening.beside(ahead?.end_frame()))
       other = if @repaired.size == earlier_problems { left.type_of.end_frame() } else { none }
-      right = @infer(second, timed.at(left.type_of.end_time()).beside(other))
+      right = @infer(second, timed.after_operand(left.type_of.end_time()).beside(other))
       @combine(operator, left, right, first.span, span, timed)
     }
     :motion(first, second) => @join(first, second, span, context)
@@ -136,7 +143,10 @@ fn Inference.infer(edit self, expression: Expression, context: Context) -> Opera
       var ahead = SoundTerm {}
       if is_sum and @may_need_other(first, span) { ahead = @next_sound_term(terms, 0) }
       var motion = @next_motion(terms, 0)
-      opening = @context_before(terms.first(), timed).before_motion(motion.start)
+      flanks = @flanks_after(terms, timed)
+      opening = @context_before(terms.first(), timed)
+        .before_motion(motion.start)
+        .followed_by(flanks.first())
       var left = @infer(first, opening.beside(ahead.frame))
       for i, term in terms {
         invariant @reports(
@@ -147,7 +157,9 @@ fn Inference.infer(edit self, expression: Expression, context: Context) -> Opera
 
         proof typing.stays_wrong(@scope, first_type, terms, i + 1, terms.size)
         if motion.index <= i { motion = @next_motion(terms, i + 1) }
-        around = @context_before(terms.get(i + 1), timed).before_motion(motion.start)
+        around = @context_before(terms.get(i + 1), timed)
+          .before_motion(motion.start)
+          .followed_by(flanks.get(i + 1))
         is_left_sound = @repaired.size == earlier_problems
         if is_sum and not is_left_sound and ahead.index <= i {
           ahead = @next_sound_term(terms, i + 1)
@@ -184,7 +196,18 @@ fn Inference.context_of_series(self, first: Expression, terms: [Term], outer: Co
     return outer.at(outer.declared_time)
   }
 
-  outer.near(@step_of_series(first, terms))
+  side = sides.met_across(terms.first()?.operator)
+  edge = if @has_open_motion { sides.edge_of_series(@scope, side, first, terms) } else { Edge {} }
+  outer.near(outer.step_beside(side, edge) else @step_of_series(side, first, terms))
+}
+
+// These two only look ahead in a line that has a guess to make for `motion`.
+fn Inference.end_of(self, expression: Expression) -> Edge {
+  if @has_open_motion { sides.edge(@scope, :end, expression) } else { Edge {} }
+}
+
+fn Inference.flanks_after(self, terms: [Term], outer: Context) -> List<Flank> {
+  if @has_open_motion { sides.after_each(@scope, terms, outer.flanks.end) } else { [] }
 }
 
 // Looks ahead in a transform for a measured part that's valid at just this step.
@@ -332,26 +355,16 @@ fn Inference.type_of_name(self, name: Name, written: WrittenStep?) -> Type? {
   }
 }
 
-fn Inference.mentions_motion(self, expression: Expression) -> Bool {
-  match expression.form {
-    :number(_) => false
-    :name(name, _) => @scope.motion_named(name) is not none
-    :motion(_, _) => true
-    :group(inner) | :call(_, inner) => @mentions_motion(inner)
-    :coordinates(parts) => parts.any(part => @mentions_motion(part))
-    :product(_, first, second) => @mentions_motion(first) or @mentions_motion(second)
-    :series(first, terms) =>
-      @mentions_motion(first) or terms.any(term => @mentions_motion(term.operand))
-  }
+fn Inference.is_motion(self, form: Form) -> Bool {
+  form is :motion(_, _) or (form is :name(name, _) and @scope.motion_named(name) is not none)
 }
 
-// A motion has another step at its end than at its start.
-type Side = start | end
+fn Inference.is_open_motion(self, form: Form) -> Bool {
+  form is :motion(first, second) and (@first_step(first) is none or @first_step(second) is none)
+}
 
-// Looks ahead for the first operand that has a step. A value in a pipeline meets that one's start,
-// and one in arithmetic meets its result.
-fn Inference.step_of_series(self, first: Expression, terms: [Term]) -> Step? {
-  side: Side = if terms.first()?.operator is some(:then) { :start } else { :end }
+// Looks ahead for the first operand that has a step.
+fn Inference.step_of_series(self, side: Side, first: Expression, terms: [Term]) -> Step? {
   if @step_at(side, first) is some(step) { return step }
   for term in terms {
     if @step_at(side, term.operand) is some(step) { return step }
@@ -375,7 +388,7 @@ fn Inference.motion_step(self, side: Side, expression: Expression) -> Step? {
       if start == end { none } else if side is :start { start } else { end }
     }
     :number(_) | :coordinates(_) | :call(:hold | :length, _) | :product(:dot, _, _) => none
-    :call(:inverse, inner) => @motion_step(if side is :start { :end } else { :start }, inner)
+    :call(:inverse, inner) => @motion_step(side.opposite(), inner)
     :group(inner) | :call(_, inner) => @motion_step(side, inner)
     :product(_, first, second) => @motion_step(side, first) else @motion_step(side, second)
     :series(first, terms) => {

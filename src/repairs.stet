@@ -3,6 +3,7 @@ import ./chains
 import ./frames { Frame, Tree }
 import ./operands { Makeup, Operand, Part }
 import ./problems { Note }
+import ./sides { Edge, Flank, Flanks, Side }
 import ./types { Function, Operator, Step, Time, Transform, Type }
 
 // What the surrounding code expects, for when there's more than one possible repair.
@@ -16,6 +17,7 @@ pub data Context {
   step: Step? = none,
   is_step_declared: Bool = false,  // If so, nothing looks ahead for another.
   guess: Step,  // This is used if there's no `step`, and the repair then says so.
+  flanks: Flanks = Flanks {},  // These give the guesses for the arguments of `motion`.
   declared: Frozen<Type>? = none,
   declared_time: Time = :always,
   // Of two transforms that clash, the one at this step is kept. It comes from a vector or a motion.
@@ -37,8 +39,7 @@ pub fn Context.at(take self, time: Time) -> Context {
 pub fn Context.after(self, left: Operand, operator: Operator) -> Context {
   time = left.type_of.end_time()
   is_vector = left.type_of is :vector(_)
-  var next = @at(time)
-  if operator is :then { next.source = left.type_of.end_frame() }
+  var next = if operator is :then { @after_stage(left) } else { @after_operand(time) }
 
   // The other operand of arithmetic goes through nothing here, so a declared step comes first.
   is_needed = is_vector and (operator is :then or not @is_step_declared)
@@ -55,6 +56,30 @@ pub fn Context.after(self, left: Operand, operator: Operator) -> Context {
   is_given = @is_inverted and @declared is some(:motion(_))
   if left.has_motion() and not is_given { next.shift_needed_step(time) }
   next
+}
+
+// Returns what's expected of the next transform in a pipeline.
+fn Context.after_stage(self, left: Operand) -> Context {
+  time = left.type_of.end_time()
+  var next = @at(time)
+  next.source = left.type_of.end_frame()
+  next.flanks.start = if left.type_of is :vector(_) or left.has_motion() {
+    sides.needing(time.step())
+  } else {
+    @flanks.start.near(time.step())
+  }
+
+  next
+}
+
+// Returns what's expected in arithmetic, after an operand that's valid at this time.
+pub fn Context.after_operand(self, time: Time) -> Context {
+  @at(time).followed_by(@flanks.end.near(time.step()))
+}
+
+pub fn Context.followed_by(take self, flank: Flank?) -> Context {
+  if flank is some(end) { @flanks.end = end }
+  self
 }
 
 // Returns what's expected before a motion that starts at this step, given what's expected after it.
@@ -125,6 +150,12 @@ pub fn Context.near(self, step: Step?) -> Context {
   if step is none or @is_step_declared { self } else { Context { ..self, step } }
 }
 
+// Returns the step on one side of some code's motions, whether it's in that code or around it.
+pub fn Context.step_beside(self, side: Side, edge: Edge) -> Step? {
+  if not edge.has_motion { return none }
+  edge.step else if side is :start { @flanks.start.nearest } else { @flanks.end.nearest }
+}
+
 // Returns what's expected of a function's argument.
 pub fn Context.inside(self, tree: Tree, function: Function, holds_transform: Bool) -> Context {
   match function {
@@ -134,6 +165,7 @@ pub fn Context.inside(self, tree: Tree, function: Function, holds_transform: Boo
       frame: none,
       other_frame: none,
       source: none,
+      flanks: @flanks.inverse(),
       is_inverted: not @is_inverted,
     }
     // These have a result with no step, so their argument may be from any.
@@ -147,11 +179,18 @@ pub fn Context.inside(self, tree: Tree, function: Function, holds_transform: Boo
   }
 }
 
-// Returns what's expected of each argument of `motion`. A declared motion has a guess for each.
+// Returns what's expected of each argument of `motion`. Its guess is the step on its own side, and
+// with none there, a declared motion still has one for each.
 pub fn Context.inside_motion(self, is_first: Bool) -> Context {
+  is_exit = is_first == @is_inverted
+  flank = if is_first { @flanks.start } else { @flanks.end }
+
+  // A vector that already has another step can be held until the declared one.
+  can_wait = is_exit and @declared is some(:vector(_)) and flank.needed != @guess
+  own = if can_wait { flank.nearest } else { flank.needed else flank.nearest }
   some(:motion(declared)) = @declared
-    else return Context { guess: @guess, is_in_held_transform: @is_in_held_transform }
-  Context { guess: if is_first == @is_inverted { declared.end } else { @guess } }
+    else return Context { guess: own else @guess, is_in_held_transform: @is_in_held_transform }
+  Context { guess: own else if is_exit { declared.end } else { @guess } }
 }
 
 fn if_grounded(tree: Tree, frame: Frame?) -> Frame? {

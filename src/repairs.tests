@@ -787,3 +787,23 @@ test "an earlier operand's step doesn't get to a needed measurement by way of a 
   // With no measurement at stake, the earlier operand still comes before the declared step.
   expect repaired_line("{start}{post} - (bumper then car_to_road)").contains("car_to_road[t-1]")
 }
+
+// Returns the step that's guessed for the pose at a line's `@`.
+fn guess_in(line: Str) -> Text {
+  repaired_line(line.replace("@", "car_to_road")).cut_text("# step ").1?.cut(' ').0 else "none"
+}
+
+test guess_in {
+  "let x = motion(old_gps, @) then old_gps then inverse(gps)"                    => "t-1"
+  "let x = motion(@, old_gps) then old_gps"                                      => "t"
+  "let x = motion(old_gps, @) then motion(@, old_gps) then old_gps"              => "t"
+  "let x = motion(old_gps, @) then hold(old_sway)"                               => "t"
+  "let x = old_hit then calib then motion(old_gps, @)"                           => "t-1"
+  "let x = seen then (old_aim then motion(@, gps))"                              => "t"
+  "let x: point in road at t = bumper then motion(old_gps, @) then old_sway then gps" => "t"
+  "let x: point in road at t = old_hit then calib then motion(old_gps, @) then old_gps" => "t-1"
+  "let x: point in car at t = bumper then motion(gps, @) then wheel"             => "t-1"
+  "let x: transform car -> car at t = motion(gps, @) then old_sway"              => "t"
+  "let x: transform car -> road at t = motion(gps, @) then old_gps"              => "t-1"
+  "let x: transform car at u -> car at t = motion(car_to_road[u], @) then wheel" => "t-1"
+}

@@ -31,6 +31,19 @@ pub type Form =
 
 pub data Term { operator: Operator, operand: Expression }
 
+// Returns whether this expression, or any that's in it, has a form that's wanted.
+pub fn Expression.has_part(self, is_wanted: fn(Form) -> Bool) -> Bool {
+  is_wanted(@form) or match @form {
+    :number(_) | :name(_, _) => false
+    :group(inner) | :call(_, inner) => inner.has_part(is_wanted)
+    :coordinates(parts) => parts.any(part => part.has_part(is_wanted))
+    :product(_, first, second) | :motion(first, second) =>
+      first.has_part(is_wanted) or second.has_part(is_wanted)
+    :series(first, terms) =>
+      first.has_part(is_wanted) or terms.any(term => term.operand.has_part(is_wanted))
+  }
+}
+
 pub data Mounting { parent: Name, motion: Motion, link_name: Name? }
 
 pub type Statement =

@@ -89,6 +89,10 @@ pub fn Type.end_frame(self) -> Frame? {
   }
 }
 
+pub fn Time.step(self) -> Step? {
+  if self is :at(step) { step } else { none }
+}
+
 // Returns when both are valid, or none if that's never.
 pub fn Time.overlap(self, other: Time) -> Time? {
   if self is :always { other } else if other is :always or other == self { self } else { none }

@@ -100,6 +100,15 @@ grep -q 'nested too deeply, so split it up$' out
 expect_summary '1 Found 100,000 problems.'
 grep -q 'then inverse(car_to_road\[49999\]) then m50000$' out
 
+# Each `motion` in a long drive takes its steps from its two sides.
+{
+  cat rig
+  printf 'let far = car_to_road[0] then inverse(car_to_road[0])'
+  seq 25000 | sed 's/.*/ then motion(car_to_road, car_to_road) then car_to_road[&] then inverse(car_to_road[&])/' | tr -d '\n'
+} > in
+expect_summary '1 Found 50,000 problems.'
+grep -q '^  repaired: .* then motion(car_to_road\[24999\], car_to_road\[25000\]) then ' out
+
 {
   echo 'frame f0'
   seq 100000 | awk '{ print "frame f" $1 " in f" ($1 - 1) " moving" }'
