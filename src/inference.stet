@@ -59,7 +59,7 @@ pub fn Inference.define(edit self, declared: Type?, value: Expression) -> Defini
     frame: wanted.end_frame(),
     source: if wanted is :vector(_) { none } else { wanted.start_frame() },
     is_step_declared: wanted.start_time() is :at(_),
-    flanks: sides.of_declared(@scope.tree, wanted),
+    flanks: if @has_open_motion { Frozen.of(sides.of_declared(@scope.tree, wanted)) } else { none },
     declared: Frozen.of(wanted),
     declared_time: wanted.start_time(),
   }
@@ -127,11 +127,13 @@ fn Inference.infer(edit self, expression: Expression, context: Context) -> Opera
       later = @end_of(second)
       step = inside.step_beside(:end, @end_of(first).merged(later))
       timed = inside.near(step else @step_at(:end, first) else @step_at(:end, second))
-      opening = timed.followed_by(timed.flanks.end.near(later.step))
+      opening = timed.followed_by(@flank_at(later.step, timed))
       ahead = if @may_need_other(first, span) { @sound_type(second) } else { none }
       left = @infer(first, opening.beside(ahead?.end_frame()))
       other = if @repaired.size == earlier_problems { left.type_of.end_frame() } else { none }
-      right = @infer(second, timed.after_operand(left.type_of.end_time()).beside(other))
+      time = left.type_of.end_time()
+      closing = timed.at(time).followed_by(@flank_at(time.step(), timed))
+      right = @infer(second, closing.beside(other))
       @combine(operator, left, right, first.span, span, timed)
     }
     :motion(first, second) => @join(first, second, span, context)
@@ -201,13 +203,17 @@ fn Inference.context_of_series(self, first: Expression, terms: [Term], outer: Co
   outer.near(outer.step_beside(side, edge) else @step_of_series(side, first, terms))
 }
 
-// These two only look ahead in a line that has a guess to make for `motion`.
+// These three only do their work in a line that has a guess to make for `motion`.
 fn Inference.end_of(self, expression: Expression) -> Edge {
   if @has_open_motion { sides.edge(@scope, :end, expression) } else { Edge {} }
 }
 
+fn Inference.flank_at(self, step: Step?, outer: Context) -> Flank? {
+  if @has_open_motion { outer.flank(:end).near(step) } else { none }
+}
+
 fn Inference.flanks_after(self, terms: [Term], outer: Context) -> List<Flank> {
-  if @has_open_motion { sides.after_each(@scope, terms, outer.flanks.end) } else { [] }
+  if @has_open_motion { sides.after_each(@scope, terms, outer.flank(:end)) } else { [] }
 }
 
 // Looks ahead in a transform for a measured part that's valid at just this step.

@@ -17,7 +17,8 @@ pub data Context {
   step: Step? = none,
   is_step_declared: Bool = false,  // If so, nothing looks ahead for another.
   guess: Step,  // This is used if there's no `step`, and the repair then says so.
-  flanks: Flanks = Flanks {},  // These give the guesses for the arguments of `motion`.
+  // These give the guesses for the arguments of `motion`. Most lines need none, and go without.
+  flanks: Frozen<Flanks>? = none,
   declared: Frozen<Type>? = none,
   declared_time: Time = :always,
   // Of two transforms that clash, the one at this step is kept. It comes from a vector or a motion.
@@ -39,7 +40,9 @@ pub fn Context.at(take self, time: Time) -> Context {
 pub fn Context.after(self, left: Operand, operator: Operator) -> Context {
   time = left.type_of.end_time()
   is_vector = left.type_of is :vector(_)
-  var next = if operator is :then { @after_stage(left) } else { @after_operand(time) }
+  var next = @at(time)
+  if operator is :then { next.source = left.type_of.end_frame() }
+  if @flanks is some(flanks) { next.flanks = Frozen.of(flanks.after(left, operator)) }
 
   // The other operand of arithmetic goes through nothing here, so a declared step comes first.
   is_needed = is_vector and (operator is :then or not @is_step_declared)
@@ -58,28 +61,14 @@ pub fn Context.after(self, left: Operand, operator: Operator) -> Context {
   next
 }
 
-// Returns what's expected of the next transform in a pipeline.
-fn Context.after_stage(self, left: Operand) -> Context {
-  time = left.type_of.end_time()
-  var next = @at(time)
-  next.source = left.type_of.end_frame()
-  next.flanks.start = if left.type_of is :vector(_) or left.has_motion() {
-    sides.needing(time.step())
-  } else {
-    @flanks.start.near(time.step())
-  }
-
-  next
-}
-
-// Returns what's expected in arithmetic, after an operand that's valid at this time.
-pub fn Context.after_operand(self, time: Time) -> Context {
-  @at(time).followed_by(@flanks.end.near(time.step()))
-}
-
 pub fn Context.followed_by(take self, flank: Flank?) -> Context {
-  if flank is some(end) { @flanks.end = end }
+  if flank is some(end) { @flanks = Frozen.of(Flanks { start: @flank(:start), end }) }
   self
+}
+
+pub fn Context.flank(self, side: Side) -> Flank {
+  flanks = @flanks else return Flank {}
+  if side is :start { flanks.start } else { flanks.end }
 }
 
 // Returns what's expected before a motion that starts at this step, given what's expected after it.
@@ -153,7 +142,7 @@ pub fn Context.near(self, step: Step?) -> Context {
 // Returns the step on one side of some code's motions, whether it's in that code or around it.
 pub fn Context.step_beside(self, side: Side, edge: Edge) -> Step? {
   if not edge.has_motion { return none }
-  edge.step else if side is :start { @flanks.start.nearest } else { @flanks.end.nearest }
+  edge.step else @flank(side).nearest
 }
 
 // Returns what's expected of a function's argument.
@@ -165,7 +154,7 @@ pub fn Context.inside(self, tree: Tree, function: Function, holds_transform: Boo
       frame: none,
       other_frame: none,
       source: none,
-      flanks: @flanks.inverse(),
+      flanks: @flanks.map(it => Frozen.of(it.inverse())),
       is_inverted: not @is_inverted,
     }
     // These have a result with no step, so their argument may be from any.
@@ -183,7 +172,7 @@ pub fn Context.inside(self, tree: Tree, function: Function, holds_transform: Boo
 // with none there, a declared motion still has one for each.
 pub fn Context.inside_motion(self, is_first: Bool) -> Context {
   is_exit = is_first == @is_inverted
-  flank = if is_first { @flanks.start } else { @flanks.end }
+  flank = @flank(if is_first { :start } else { :end })
 
   // A vector that already has another step can be held until the declared one.
   can_wait = is_exit and @declared is some(:vector(_)) and flank.needed != @guess

@@ -1,5 +1,6 @@
 // Finds the steps that a line has on each side of a `motion`, for an argument that lacks its own.
 import ./frames { Frame, Tree }
+import ./operands { Operand }
 import ./scope { Scope }
 import ./syntax { Expression, Term }
 import ./types { Operator, Step, Type }
@@ -57,7 +58,7 @@ pub fn edge_of_series(scope: Scope, side: Side, first: Expression, terms: [Term]
 // of the declared type, or of a vector or a motion that leads into the code.
 pub data Flank { nearest: Step? = none, needed: Step? = none }
 
-pub fn needing(step: Step?) -> Flank { Flank { nearest: step, needed: step } }
+fn needing(step: Step?) -> Flank { Flank { nearest: step, needed: step } }
 
 // Takes a nearer step, in place of one from further out.
 pub fn Flank.near(self, step: Step?) -> Flank { Flank { ..self, nearest: step else @nearest } }
@@ -65,6 +66,14 @@ pub fn Flank.near(self, step: Step?) -> Flank { Flank { ..self, nearest: step el
 pub data Flanks { start: Flank = Flank {}, end: Flank = Flank {} }
 
 pub fn Flanks.inverse(self) -> Flanks { Flanks { start: @end, end: @start } }
+
+// Returns the flanks of the operand that follows `left`.
+pub fn Flanks.after(self, left: Operand, operator: Operator) -> Flanks {
+  step = left.type_of.end_time().step()
+  if operator is not :then { return Flanks { ..self, end: @end.near(step) } }
+  is_needed = left.type_of is :vector(_) or left.has_motion()
+  Flanks { ..self, start: if is_needed { needing(step) } else { @start.near(step) } }
+}
 
 pub fn of_declared(tree: Tree, declared: Type) -> Flanks {
   (start, end) = (declared.start_time().step(), declared.end_time().step())
