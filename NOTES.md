@@ -1,8 +1,8 @@
 # Notes
 
 ## Open questions about the spec
-- **Should `hold` take a transform across a moving link, as in `hold(gps)`?** It doesn't, and there's no repair. The ticket lets it take any ordinary transform, but rule 3 and SPEC.md outrank that: a held pose would place a point from any step with a stale fix. So T's source and destination have to be joined by fixed links alone, though its parts may cross a moving one.
-- **Should a repair give up a `hold(T)` whose T has motions that cancel?** It doesn't. The ticket treats it like a name, which could be left out, but rule 13 outranks that. So `let p: point in car = bumper then hold(est then wheel then inverse(wheel))` gets a chain.
+- **Should a declared step outrank one that a point picks up outside parentheses?** It doesn't. In `let g: point in road at t = origin then est then gps`, the point has t-1 from `est` when it gets to `gps`, so t-1 is the needed step, and `gps` is replaced. With `(est then gps)`, it's kept. Rule 10 could be read to forbid that, but a review left this line to the owner, who hasn't asked for a change.
+- **Does a point with no step reach a motion at its first step?** It doesn't count as doing so. So `origin then (icp then est then gps)` has `icp` inverted, and loses `gps` even if t is declared. With `old_hit`, or with no parentheses, only `est` is replaced.
 
 ## Rules that must always hold
 1. Transforms compose only when the first one's destination is the second one's source, and it ends at the step where the second starts. A point or a direction only goes through a transform that starts from its frame.
@@ -36,7 +36,7 @@
 - Arithmetic is repaired in the frame that the surrounding code expects, or else the one nearer the root, and at the declared step, or else the later one. Each is chosen between the operands' own, and apart from the other. If both operands change, that's one problem, with the left one's notes first.
 - A transform from the wrong step is replaced by links at the value's step. `hold` is suggested instead if the declared type has the transform's step, or the pipeline returns to the vehicle that it started from. The ground isn't a vehicle, since later lines could use a value that's held there at any step. A measured transform is then kept, unless it leads from a vehicle to the ground, since the value has to get there at its old step.
 - Inside `hold`, `motion`, `length` or `dot`, a declared type never calls for a `hold` or a `motion`, rules out a repair, or chooses between two steps.
-- `hold(T)` has the source and destination of an ordinary transform T, and no step. A number or a motion is refused, with no repair.
+- `hold(T)` has the source and destination of an ordinary transform T, and no step. A number, a motion or a transform across a moving link is refused, with no repair. T's parts may cross one and come back.
 - Mistakes in T are repaired as any are inside `hold`, but its parts are never joined by `motion`, even inside a call. No step is needed there, whatever goes through `hold(T)`, so of two parts that clash, the second is replaced. If the repaired T can't be held, the line has no repair.
 - To the code around it, `hold(T)` is one part, like a name with no step. It's measured unless T, once repaired, is made of the tree's links alone. If T has a motion in it, a chain goes in where it would be left out for its frames, and there's no repair where it's out of a declared transform's reach.
 - A value that a repair holds counts as being at its new step for the rest of the line, though `hold` itself would allow any.

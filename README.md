@@ -19,7 +19,9 @@ the report couldn't be written.
       repaired: let on_map = hit then lidar_to_car then car_to_road[t]
 
 A repaired line passes the check, but only you know what you meant, so read any `assumes:` line
-before you paste it.
+before you paste it. **Mistakes are mended a pair at a time,** so a line such as
+`hit then gps then calib`, or one with two mistakes in one place, may get a roundabout repair that
+you didn't mean.
 
 If a transform that's written in several parts is from the wrong step, and has a measured part that
 can still be used, only the stale parts are replaced. So `hit then (calib then old_gps)` becomes
@@ -47,7 +49,8 @@ line, the first counts. If it comes earlier, the step that it has once it's repa
   value doesn't match does. But it does come before an earlier operand of arithmetic, if the value's
   pipeline has a measured transform at the declared step.
 - The search goes neither into nor out of `hold`, `length` or `dot`, nor out of an argument of `motion`.
-- A motion gives the step on the side where the value meets it, even if another is declared.
+- A motion gives the step on the side where the value meets it, even if another is declared. If a
+  `motion` lacks that step, one on the value's side of it comes before any beyond it.
 - If it finds nothing, the repair guesses a step, and says so in an `assumes:` line. A step on a
   fixed link is only ever a guess. The line's first is tried before the last declared step, or 0.
 
@@ -249,6 +252,12 @@ of expression, named and numbered steps, and earlier `let`s. On those, with moti
 - Of two names, one of them a motion, a mismatch gets the first repair that applies, or none.
 - A repair keeps each held transform, unless a note gives up the whole of it, and holds no other.
 - A held estimate is checked and repaired just as a measured name with no step is.
+- If a point or a direction with a step goes through a group with one stale transform, and no type is
+  declared, nothing is inverted and no other measurement is lost. That leaves out a repair that swaps
+  transforms, or puts in `hold` or `motion`.
+- Where a direction with no step goes through measurements at the declared step, the same ones are
+  kept whichever operand of `+`, `-` or `cross` it is.
+- A line about one step is never told that its steps don't match, even with `motion` in it.
 
 These are tested on random programs whose only motions are those that a repair puts in:
 - Each `hold` that a repair puts in is stated, with its frame and both steps. So is each guessed
@@ -256,9 +265,13 @@ These are tested on random programs whose only motions are those that a repair p
 - A value's repair is the same whether the transform after it is named or written out, and a number's
   is the same wherever it's used, but for a guessed step.
 - The other operand decides between leaving a transform out and inverting it as a declared frame does.
+- Links that are missing after a measurement are put back, and those that follow them are kept.
+- Arithmetic is repaired in the expected frame, or else the one nearer the root, whatever its steps.
 - If only fixed links have steps, the first of those is the guess.
 - A mistake in a calibration is mended inside its `hold`, and never by `motion`.
 - Each chain goes the shortest way, and each problem and note is printed, whatever the line endings.
+
+On random drives of one vehicle, an argument of `motion` with no step gets the one on its own side.
 
 Beyond that, which frame or step a repair prefers is only tested on examples. So is
 whether a transform is left out or inverted, when the value is already in its destination, and
