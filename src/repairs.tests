@@ -807,3 +807,12 @@ test guess_in {
   "let x: transform car -> road at t = motion(gps, @) then old_gps"              => "t-1"
   "let x: transform car at u -> car at t = motion(car_to_road[u], @) then wheel" => "t-1"
 }
+
+test "a point with no step goes through a motion that takes it to the declared one" {
+  line =
+    "let x: point in road at t = bumper then (wheel then inverse(@) then camera_mount then gps)"
+  expect repaired_line(line.replace("@", "old_aim")) == line.replace("@", "camera_mount")
+
+  start = "let x: point in road at t-1 = bumper then "
+  expect repaired_line("{start}(wheel then old_gps)") == "{start}(inverse(wheel) then old_gps)"
+}
