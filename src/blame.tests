@@ -55,9 +55,8 @@ test "arithmetic is repaired in the expected frame, or nearer the root, whatever
   }
 }
 
-// A swap comes before any other repair, and `hold` or `motion` takes the stale step to be meant.
-fn is_another_reading(note: Note) -> Bool {
-  note is :assumption(_) or (note is :help(text) and text.ends_with("swap them"))
+fn says(notes: [Note], words: Str) -> Bool {
+  notes.any(note => note is :help(text) and text.contains(words))
 }
 
 test "one stale transform in a drive costs me nothing else, however it's grouped" (seed: u32) {
@@ -68,18 +67,27 @@ test "one stale transform in a drive costs me nothing else, however it's grouped
     var stages = world.any_drive(edit rng, 2 + rng.below(4))
     at = 1 + rng.below(stages.size - 1)
     (given, fresh) = (world.label_of_code(stages[0]), world.label_of_code(stages[at]))
-    if not given.is_vector() or given.step is none or fresh.start is not none { continue }
+    meant = world.label_of_code(stages.join(" then "))
+    if not given.is_vector() or meant.step is none or fresh.start is not none { continue }
 
+    declared = if given.step is none or rng.below(2) == 0 { ": {meant.text()}" } else { "" }
     stale = Label { ..fresh, step: world.any_step(edit rng) }
     declare(edit checker, "stale{i}: {stale.text()}")
     stages[at] = "stale{i}"
     route = any_grouping(edit rng, stages[1..], has_inverses: true)
-    line = read_line("let x{i} = {stages[0]} then ({route})")
+    line = read_line("let x{i}{declared} = {stages[0]} then ({route})")
     verdict = checker.check_line(line.text)
     notes = verdict.problems.flat_map(problem => problem.notes)
-    if verdict.problems.is_empty() or notes.any(is_another_reading) { continue }
 
-    expect not notes.any(note => note is :help(text) and text.ends_with("needs inverting"))
+    // A swap or a join comes before any other repair, and changes the steps that are needed.
+    if verdict.problems.is_empty() or says(notes, "swap them") or says(notes, "join them") {
+      continue
+    }
+
+    if says(notes, "needs inverting") { panic("{line.text} has nothing the wrong way round") }
+
+    // A `hold` takes the stale step to be meant.
+    if notes.any(note => note is :assumption(_)) { continue }
     repaired = read_line(verdict.repaired else panic("{line.text} has no repair"))
     expect world.names_in(repaired) == world.names_in(line)
   }
