@@ -252,9 +252,9 @@ of expression, named and numbered steps, and earlier `let`s. On those, with moti
 - Of two names, one of them a motion, a mismatch gets the first repair that applies, or none.
 - A repair keeps each held transform, unless a note gives up the whole of it, and holds no other.
 - A held estimate is checked and repaired just as a measured name with no step is.
-- If a point or a direction with a step goes through a group with one stale transform, and no type is
-  declared, nothing is inverted and no other measurement is lost. That leaves out a repair that swaps
-  transforms, or puts in `hold` or `motion`.
+- If a point or a direction goes through a group that's right but for one stale transform, and has a
+  step or a declared one, nothing is inverted, unless the repair swaps or joins transforms. If it
+  puts in no `hold` either, no other measurement is lost.
 - Where a direction with no step goes through measurements at the declared step, the same ones are
   kept whichever operand of `+`, `-` or `cross` it is.
 - A line about one step is never told that its steps don't match, even with `motion` in it.

@@ -104,26 +104,27 @@ pub fn Context.beside(take self, frame: Frame?) -> Context {
 // Returns whether a value that's already in this frame should stay there.
 fn Context.expects(self, frame: Frame) -> Bool { (@frame else @other_frame) == frame }
 
+fn Context.needed_time(self) -> Time {
+  if @passing_time is :at(_) { @passing_time } else { @declared_time }
+}
+
 // Of two transforms that clash, the first is at fault if the second is at the step that's needed.
 fn Context.blames_first(self, left: Type, right: Type) -> Bool {
-  needed = if @passing_time is :at(_) { @passing_time } else { @declared_time }
+  needed = @needed_time()
   left is :transform(first) and clash(first.time, right.end_time()) and right.end_time() == needed
 }
 
-// Returns when a point or a direction gets to each of two transforms. Only a motion changes its
-// step, since an ordinary transform from another step would give way.
-fn Context.arrivals(self, left: Operand, right: Operand) -> (Time?, Time?) {
-  time = @arrival else return (none, none)
-  if @is_inverted {
-    (if right.has_motion() { right.type_of.start_time() } else { time }, time)
-  } else {
-    (time, if left.has_motion() { left.type_of.end_time() } else { time })
-  }
-}
+// Returns whether a point or a direction reaches a motion at the step where it goes in. `other` is
+// the transform that the motion clashes with, which would give way if it's an ordinary one.
+fn Context.enters(self, motion: Type, other: Operand, is_first: Bool) -> Bool {
+  arrival = @arrival else return false
+  (start, end) = (motion.start_time(), motion.end_time())
+  (entry, exit) = if @is_inverted { (end, start) } else { (start, end) }
+  if other.has_motion() { return is_first != @is_inverted and arrival == entry }
 
-// Returns whether what gets to a motion at this time is at the step where it goes in.
-fn Context.enters(self, motion: Type, time: Time?) -> Bool {
-  time == if @is_inverted { motion.end_time() } else { motion.start_time() }
+  // One with no step of its own has whichever leads to the declared one.
+  is_free = @is_step_declared and (arrival is :always or @is_arrival_tentative)
+  arrival == entry or (is_free and exit == @needed_time())
 }
 
 // Returns whether an earlier operand of arithmetic has put its step in place of the declared one.
@@ -434,9 +435,8 @@ fn Repair.realign(
   if composes(right.type_of, left.type_of) { return @swap(left, right) }
 
   // A motion that my value can go through as it's written isn't the wrong way round.
-  (at_first, at_second) = context.arrivals(left, right)
-  keeps_first = context.enters(left.type_of, at_first)
-  keeps_second = context.enters(right.type_of, at_second)
+  keeps_first = context.enters(left.type_of, right, is_first: true)
+  keeps_second = context.enters(right.type_of, left, is_first: false)
   if left.type_of.end_time() == right.type_of.end_time() and not keeps_second {
     // The inverse would take it away from where it's wanted, and a motion is never left out.
     if left.type_of is :vector(vector) and context.declared?.end_time() == vector.time {
