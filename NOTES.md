@@ -1,9 +1,5 @@
 # Notes
 
-## Open questions about the spec
-- **Should a declared step outrank one that a point picks up outside parentheses?** It doesn't. In `let g: point in road at t = origin then est then gps`, the point has t-1 from `est` when it gets to `gps`, so t-1 is the needed step, and `gps` is replaced. With `(est then gps)`, it's kept. Rule 10 could be read to forbid that, but a review left this line to the owner, who hasn't asked for a change.
-- **Does a point with no step reach a motion at its first step?** Only if a step is declared, and the motion leads to the one that's then needed. So with t declared, `origin then (icp then est then gps)` only has `est` replaced, as rule 10 asks. With nothing declared, `icp` is inverted and `gps` is replaced.
-
 ## Rules that must always hold
 1. Transforms compose only when the first one's destination is the second one's source, and it ends at the step where the second starts. A point or a direction only goes through a transform that starts from its frame.
 2. Two points are never added, and values in different frames or from different time steps are never mixed.
@@ -54,6 +50,8 @@
 - Each pair is mended as it comes, even if that leaves a later clash with no repair, as in `old_gps then wheel then old_wheel`.
 - What goes into a group counts as it has been repaired so far. A declared point or direction has no source, so it expects no start of a transform.
 - A transform that a repair leaves out still gives its step to the rest of the line.
+- A point or a direction that has picked up a step outside parentheses has that step, even if another is declared. So with t declared, `origin then est then gps` loses `gps`, and `origin then (est then gps)` keeps it.
+- A point or a direction with no step only stops a motion from being inverted if a declared step agrees with that motion.
 - In a group, a point or a direction reaches a motion at its own step, or that of the motion before, since a stale transform in between gives way.
 - A side of `then` counts as a motion by its type. So a point that has come out of a motion is repaired like any other, and may be held until its declared step.
 - A group whose motions cancel is an ordinary transform, but where it would be replaced there's no repair, and where it would be left out for its frames, a chain goes in. A `let`'s name for one, or a `motion(P, Q)` with equal steps, may be replaced. If that leaves P or Q with no step, it becomes `P then inverse(Q)`, with a note.
