@@ -1,10 +1,11 @@
 // Infers the type of an expression. After a mismatch that can be repaired, it goes on as if it had
 // been, so that one pass finds every mismatch and the code that mends them all.
+import ./contexts { Context }
 import ./frames { Frame }
 import ./messages
 import ./operands { Operand }
 import ./problems { Problem, Stop, stop }
-import ./repairs { Context, Repair }
+import ./repairs { Repair }
 import ./scope { Scope }
 import ./sides { Edge, Flank, Side }
 import ./syntax { Expression, Form, Name, Span, Term, WrittenStep }
