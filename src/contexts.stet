@@ -1,5 +1,6 @@
 // What the code around an expression expects of it, for when there's more than one possible repair.
 import ./frames { Frame, Tree }
+import ./needs { Need }
 import ./operands { Operand }
 import ./sides { Edge, Flank, Flanks, Side }
 import ./types { Function, Operator, Step, Time, Type }
@@ -18,13 +19,8 @@ pub data Context {
   flanks: Frozen<Flanks>? = none,
   declared: Frozen<Type>? = none,
   declared_time: Time = :always,
-  // Of two transforms that clash, the one at this step is kept. It comes from a vector or a motion.
-  passing_time: Time = :always,
-  // If a point or a direction goes through the transform being checked, this is when it gets there.
-  arrival: Time? = none,
-  // If so, it only has that step from an ordinary transform, and a declared step comes first.
-  is_arrival_tentative: Bool = false,
-  is_inverted: Bool = false,           // If so, that transform is entered at its end.
+  need: Need = needs.nothing,
+  is_inverted: Bool = false,           // If so, a transform is entered at its end.
   is_in_held_transform: Bool = false,  // If so, nothing is joined, since a motion can't be held.
 }
 
@@ -36,25 +32,18 @@ pub fn Context.at(take self, time: Time) -> Context {
 // Returns what's expected of the operand that follows `left`.
 pub fn Context.after(self, left: Operand, operator: Operator) -> Context {
   time = left.type_of.end_time()
-  is_vector = left.type_of is :vector(_)
   var next = @at(time)
   if operator is :then { next.source = left.type_of.end_frame() }
   if @flanks is some(flanks) { next.flanks = Frozen.of(flanks.after(left, operator)) }
-
-  // The other operand of arithmetic goes through nothing here, so a declared step comes first.
-  is_needed = is_vector and (operator is :then or not @is_step_declared)
-  if is_needed and time is :at(_) { next.passing_time = time }
-
-  is_carried =
-    @arrival is not none and not @is_inverted and (left.has_motion() or @arrival == :always)
-  if operator is :then and (is_vector or is_carried) {
-    next.arrival = time
-    next.is_arrival_tentative = @is_step_declared and not (is_vector or left.has_motion())
+  if operator is :then {
+    next.need.pass_through(left, @is_inverted)
+  } else {
+    next.need.pass_beside(left)
   }
 
   // Inside `inverse` this operand comes before the motion, where a declared motion gives the step.
   is_given = @is_inverted and @declared is some(:motion(_))
-  if left.has_motion() and not is_given { next.shift_needed_step(time) }
+  if left.has_motion() and not is_given and time is :at(end) { next.need.cross_motion(end) }
   next
 }
 
@@ -71,26 +60,13 @@ pub fn Context.flank(self, side: Side) -> Flank {
 // Returns what's expected before a motion that starts at this step, given what's expected after it.
 pub fn Context.before_motion(take self, start: Step?) -> Context {
   step = start else return self
-  if @is_inverted and @arrival is not none {
-    @arrival = :at(step)
-    @is_arrival_tentative = false
-  }
+  if @is_inverted { @need.arrive_at(step) }
 
   // A declared motion gives the step at the start of its pipeline, and any other type the one at
   // its end.
   if @declared is some(:motion(_)) and not @is_inverted { return self }
-  @shift_needed_step(:at(step))
+  @need.cross_motion(step)
   if @is_step_declared { Context { ..self, step, declared_time: :at(step) } } else { self }
-}
-
-// If a step is needed on one side of a motion, then on the other it's the one that the motion has
-// there.
-fn Context.shift_needed_step(edit self, time: Time) {
-  if @arrival is some(:at(step)) and not @is_arrival_tentative {
-    @passing_time = :at(step)
-  } else if @arrival is not none or @passing_time is :at(_) or @is_step_declared {
-    @passing_time = time
-  }
 }
 
 // Takes the other operand's frame, in place of one from further out.
@@ -101,33 +77,10 @@ pub fn Context.beside(take self, frame: Frame?) -> Context {
 // Returns whether a value that's already in this frame should stay there.
 pub fn Context.expects(self, frame: Frame) -> Bool { (@frame else @other_frame) == frame }
 
-fn Context.needed_time(self) -> Time {
-  if @passing_time is :at(_) { @passing_time } else { @declared_time }
-}
-
-// Of two transforms that clash, the first is at fault if the second is at the step that's needed.
-pub fn Context.blames_first(self, left: Type, right: Type) -> Bool {
-  needed = @needed_time()
-  left is :transform(_) and right.end_time() == needed
-}
-
-// Returns whether a point or a direction reaches a motion at the step where it goes in. `other` is
-// the transform that the motion clashes with, which would give way if it's an ordinary one.
-pub fn Context.enters(self, motion: Type, other: Operand, is_first: Bool) -> Bool {
-  arrival = @arrival else return false
-  (start, end) = (motion.start_time(), motion.end_time())
-  (entry, exit) = if @is_inverted { (end, start) } else { (start, end) }
-  if other.has_motion() { return is_first != @is_inverted and arrival == entry }
-
-  // One with no step of its own has whichever leads to the declared one.
-  is_free = @is_step_declared and (arrival is :always or @is_arrival_tentative)
-  arrival == entry or (is_free and exit == @needed_time())
-}
-
 // Returns whether an earlier operand of arithmetic has put its step in place of the declared one.
 pub fn Context.is_declared_step_displaced(self) -> Bool {
   @declared is some(:vector(_))
-    and @arrival is none
+    and @need.arrival_time() is none
     and @declared_time is :at(step)
     and @step != step
 }

@@ -3,6 +3,7 @@
 import ./contexts { Context }
 import ./frames { Frame }
 import ./messages
+import ./needs
 import ./operands { Operand }
 import ./problems { Problem, Stop, stop }
 import ./repairs { Repair }
@@ -63,6 +64,7 @@ pub fn Inference.define(edit self, declared: Type?, value: Expression) -> Defini
     flanks: if @has_open_motion { Frozen.of(sides.of_declared(@scope.tree, wanted)) } else { none },
     declared: Frozen.of(wanted),
     declared_time: wanted.start_time(),
+    need: needs.of_declared(wanted.start_time().step()),
   }
 
   if value.form is :coordinates(parts) and wanted is :vector(_) {

@@ -103,7 +103,8 @@ fn Repair.pipeline(
     return @join(left, right)
   }
 
-  if context.blames_first(left.type_of, right.type_of) {
+  // Of two transforms that clash, the first is at fault if the second is at the step that's needed.
+  if left.type_of is :transform(_) and context.need.is_at(next.time) {
     return @retime_first(left, right, context)
   }
 
@@ -215,7 +216,7 @@ fn Repair.means_motion(self, first: Transform, next: Transform, context: Context
     (first.time, next.time)
   }
 
-  if context.arrival is some(time) and clash(time, entry) { return false }
+  if context.need.arrival_time() is some(time) and clash(time, entry) { return false }
   match context.declared {
     some(:transform(_)) => false
     some(:motion(declared)) if entry == :at(declared.start) and exit == :at(declared.end) => true
@@ -249,8 +250,10 @@ fn Repair.realign(
   if composes(right.type_of, left.type_of) { return @swap(left, right) }
 
   // A motion that my value can go through as it's written isn't the wrong way round.
-  keeps_first = context.enters(left.type_of, right, is_first: true)
-  keeps_second = context.enters(right.type_of, left, is_first: false)
+  keeps_first =
+    context.need.enters(left.type_of, right, is_first: true, is_inverted: context.is_inverted)
+  keeps_second =
+    context.need.enters(right.type_of, left, is_first: false, is_inverted: context.is_inverted)
   if left.type_of.end_time() == right.type_of.end_time() and not keeps_second {
     // The inverse would take it away from where it's wanted, and a motion is never left out.
     if left.type_of is :vector(vector) and context.declared?.end_time() == vector.time {
@@ -268,7 +271,7 @@ fn Repair.realign(
 
   // A measurement at the step of what goes through it never gives way to a later motion.
   entered = if context.is_inverted { right } else { left }
-  if context.arrival is some(time) and entered.is_measured_at(time) { return none }
+  if context.need.arrival_time() is some(time) and entered.is_measured_at(time) { return none }
 
   if copy right.type_of is :transform(next) { return @retime(left, right, next, context) }
   @retime_first(left, right, context)
