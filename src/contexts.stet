@@ -3,39 +3,64 @@ import ./frames { Frame, Tree }
 import ./needs { Need }
 import ./operands { Operand }
 import ./sides { Edge, Flank, Flanks, Side }
+import ./timings { Timing }
 import ./types { Function, Operator, Step, Time, Type }
 
-pub data Context {
-  frame: Frame? = none,
+pub data ExpectedFrames {
+  // This is where a value should be, or where a transform should lead.
+  end: Frame? = none,
   // This is the other operand's frame. It only decides whether a transform is left out or inverted.
-  other_frame: Frame? = none,
+  other: Frame? = none,
   // This is where a transform should start. It only decides whether the first of two is inverted.
-  source: Frame? = none,
-  // This is for crossing a moving link with a value that has no step of its own.
-  step: Step? = none,
-  is_step_declared: Bool = false,  // If so, nothing looks ahead for another.
-  guess: Step,  // This is used if there's no `step`, and the repair then says so.
-  // These give the guesses for the arguments of `motion`. Most lines need none, and go without.
-  flanks: Frozen<Flanks>? = none,
-  declared: Frozen<Type>? = none,
-  declared_time: Time = :always,
-  need: Need = needs.nothing,
+  start: Frame? = none,
+}
+
+// Returns whether a value that's already in this frame should stay there.
+pub fn ExpectedFrames.has(self, frame: Frame) -> Bool { (@end else @other) == frame }
+
+pub data Context {
+  // Each of these answers one question, without the help of the others.
+  frames: ExpectedFrames = ExpectedFrames {},  // Which frame is a repair made in?
+  timing: Timing,                              // Which step does a new link take?
+  need: Need = needs.nothing,                  // Which of two clashing transforms is kept?
+  flanks: Frozen<Flanks>? = none,              // Which steps are guessed inside `motion`?
+
+  // These say where in the line the code is.
+  declared: Frozen<Type>? = none,      // There's none inside `hold`, `motion`, `length` or `dot`.
   is_inverted: Bool = false,           // If so, a transform is entered at its end.
   is_in_held_transform: Bool = false,  // If so, nothing is joined, since a motion can't be held.
 }
 
+// Returns the context of code that nothing is expected of.
+pub fn guessing(take guess: Step) -> Context { Context { timing: timings.guessing(guess) } }
+
+// Returns the context of a value with a declared type. `guess` is for if that has no step.
+pub fn of_declared(declared: Type, take guess: Step, take flanks: Frozen<Flanks>?) -> Context {
+  step = declared.start_time().step()
+  Context {
+    frames: ExpectedFrames {
+      end: declared.end_frame(),
+      start: if declared is :vector(_) { none } else { declared.start_frame() },
+    },
+    timing: if step is some(due) { timings.of_declared(due) } else { timings.guessing(guess) },
+    need: needs.of_declared(step),
+    flanks,
+    declared: Frozen.of(declared),
+  }
+}
+
 pub fn Context.at(take self, time: Time) -> Context {
-  :at(step) = time else return self
-  Context { ..self, step, guess: step }
+  if time is :at(step) { @timing.take_step(step) }
+  self
 }
 
 // Returns what's expected of the operand that follows `left`.
 pub fn Context.after(self, left: Operand, operator: Operator) -> Context {
   time = left.type_of.end_time()
   var next = @at(time)
-  if operator is :then { next.source = left.type_of.end_frame() }
   if @flanks is some(flanks) { next.flanks = Frozen.of(flanks.after(left, operator)) }
   if operator is :then {
+    next.frames.start = left.type_of.end_frame()
     next.need.pass_through(left, @is_inverted)
   } else {
     next.need.pass_beside(left)
@@ -66,28 +91,25 @@ pub fn Context.before_motion(take self, start: Step?) -> Context {
   // its end.
   if @declared is some(:motion(_)) and not @is_inverted { return self }
   @need.cross_motion(step)
-  if @is_step_declared { Context { ..self, step, declared_time: :at(step) } } else { self }
+  @timing.carry_back(step)
+  self
 }
 
 // Takes the other operand's frame, in place of one from further out.
 pub fn Context.beside(take self, frame: Frame?) -> Context {
-  Context { ..self, other_frame: frame else @other_frame }
-}
-
-// Returns whether a value that's already in this frame should stay there.
-pub fn Context.expects(self, frame: Frame) -> Bool { (@frame else @other_frame) == frame }
-
-// Returns whether an earlier operand of arithmetic has put its step in place of the declared one.
-pub fn Context.is_declared_step_displaced(self) -> Bool {
-  @declared is some(:vector(_))
-    and @need.arrival_time() is none
-    and @declared_time is :at(step)
-    and @step != step
+  if frame is not none { @frames.other = frame }
+  self
 }
 
 // Takes a step that was found by looking ahead, in place of one from further out.
-pub fn Context.near(self, step: Step?) -> Context {
-  if step is none or @is_step_declared { self } else { Context { ..self, step } }
+pub fn Context.near(take self, step: Step?) -> Context {
+  if step is some(later) { @timing.take_later_step(later) }
+  self
+}
+
+// Returns whether the code is a point or a direction, going by the declared type.
+pub fn Context.expects_vector(self) -> Bool {
+  @declared is some(:vector(_)) and @need.arrival_time() is none
 }
 
 // Returns the step on one side of some code's motions, whether it's in that code or around it.
@@ -102,18 +124,18 @@ pub fn Context.inside(self, tree: Tree, function: Function, holds_transform: Boo
     :negate | :unit => self
     :inverse => Context {
       ..self,
-      frame: none,
-      other_frame: none,
-      source: none,
+      frames: ExpectedFrames {},
       flanks: @flanks.map(it => Frozen.of(it.inverse())),
       is_inverted: not @is_inverted,
     }
     // These have a result with no step, so their argument may be from any.
-    :length => Context { guess: @guess }
+    :length => guessing(@timing.guess)
     :hold => Context {
-      frame: if_grounded(tree, @frame),
-      other_frame: if_grounded(tree, @other_frame),
-      guess: @guess,
+      frames: ExpectedFrames {
+        end: if_grounded(tree, @frames.end),
+        other: if_grounded(tree, @frames.other),
+      },
+      timing: timings.guessing(@timing.guess),
       is_in_held_transform: holds_transform,
     }
   }
@@ -126,11 +148,14 @@ pub fn Context.inside_motion(self, is_first: Bool) -> Context {
   flank = @flank(if is_first { :start } else { :end })
 
   // A vector that already has another step can be held until the declared one.
-  can_wait = is_exit and @declared is some(:vector(_)) and flank.needed != @guess
+  can_wait = is_exit and @declared is some(:vector(_)) and flank.needed != @timing.guess
   own = if can_wait { flank.nearest } else { flank.needed else flank.nearest }
-  some(:motion(declared)) = @declared
-    else return Context { guess: own else @guess, is_in_held_transform: @is_in_held_transform }
-  Context { guess: own else if is_exit { declared.end } else { @guess } }
+  some(:motion(declared)) = @declared else return Context {
+    timing: timings.guessing(own else @timing.guess),
+    is_in_held_transform: @is_in_held_transform,
+  }
+
+  guessing(own else if is_exit { declared.end } else { @timing.guess })
 }
 
 fn if_grounded(tree: Tree, frame: Frame?) -> Frame? {
@@ -139,5 +164,5 @@ fn if_grounded(tree: Tree, frame: Frame?) -> Frame? {
 
 // Returns what's expected of the operands of `dot` or `cross`.
 pub fn Context.inside_product(self, operator: Operator) -> Context {
-  if operator is :dot { Context { guess: @guess } } else { self }
+  if operator is :dot { guessing(@timing.guess) } else { self }
 }

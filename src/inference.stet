@@ -1,14 +1,13 @@
 // Infers the type of an expression. After a mismatch that can be repaired, it goes on as if it had
 // been, so that one pass finds every mismatch and the code that mends them all.
-import ./contexts { Context }
+import ./contexts { Context, ExpectedFrames }
 import ./frames { Frame }
 import ./messages
-import ./needs
 import ./operands { Operand }
 import ./problems { Problem, Stop, stop }
 import ./repairs { Repair }
 import ./scope { Scope }
-import ./sides { Edge, Flank, Side }
+import ./sides { Edge, Flank, Flanks, Side }
 import ./syntax { Expression, Form, Name, Span, Term, WrittenStep }
 import ./typing
 import ./types { Function, Operator, Step, Time, Type }
@@ -50,23 +49,19 @@ pub fn Inference.define(edit self, declared: Type?, value: Expression) -> Defini
 
   @has_motion = value.has_part(form => @is_motion(form))
   @has_open_motion = @has_motion and value.has_part(form => @is_open_motion(form))
-  guess = Context { guess: @first_fixed_step(value) else @scope.latest_step }
+  guess = @first_fixed_step(value) else @scope.latest_step
   wanted = declared else {
-    operand = @infer(value, guess)
+    operand = @infer(value, contexts.guessing(guess))
     return Definition { type_of: operand.type_of, code: operand.code }
   }
 
-  context = Context {
-    ..guess.at(wanted.start_time()),
-    frame: wanted.end_frame(),
-    source: if wanted is :vector(_) { none } else { wanted.start_frame() },
-    is_step_declared: wanted.start_time() is :at(_),
-    flanks: if @has_open_motion { Frozen.of(sides.of_declared(@scope.tree, wanted)) } else { none },
-    declared: Frozen.of(wanted),
-    declared_time: wanted.start_time(),
-    need: needs.of_declared(wanted.start_time().step()),
+  flanks: Frozen<Flanks>? = if @has_open_motion {
+    Frozen.of(sides.of_declared(@scope.tree, wanted))
+  } else {
+    none
   }
 
+  context = contexts.of_declared(wanted, guess, flanks)
   if value.form is :coordinates(parts) and wanted is :vector(_) {
     numbers = parts.map(part => @conform(:number, part, context).code)
     return Definition { type_of: wanted, code: "({numbers.join(", ")})" }
@@ -193,12 +188,13 @@ fn Inference.infer(edit self, expression: Expression, context: Context) -> Opera
 
 // Gives a series the step that its repairs take, until it has one of its own.
 fn Inference.context_of_series(self, first: Expression, terms: [Term], outer: Context) -> Context {
-  // An earlier operand's step would make a measurement at the declared one stale.
-  if outer.is_declared_step_displaced()
-      and terms.any(
-        term => term.operator is :then and @has_measurement_at(outer.declared_time, term.operand)
-      ) {
-    return outer.at(outer.declared_time)
+  // With a step declared, nothing looks ahead for another. An earlier operand's still comes first,
+  // unless it would make a measurement stale.
+  if outer.timing.due is some(due) {
+    is_at_stake = outer.timing.given() != due
+      and outer.expects_vector()
+      and terms.any(term => term.operator is :then and @has_measurement_at(:at(due), term.operand))
+    return if is_at_stake { outer.at(:at(due)) } else { outer }
   }
 
   side = sides.met_across(terms.first()?.operator)
@@ -237,7 +233,8 @@ fn Inference.has_measurement_at(self, time: Time, expression: Expression) -> Boo
 // In a pipeline, what comes before a transform is expected in that transform's source.
 fn Inference.context_before(self, next: read Term?, outer: Context) -> Context {
   if next is some(term) and term.operator is :then {
-    Context { ..outer, frame: @ends_of(term.operand)?.0, other_frame: none }
+    expected = ExpectedFrames { end: @ends_of(term.operand)?.0, start: outer.frames.start }
+    Context { ..outer, frames: expected }
   } else {
     outer
   }

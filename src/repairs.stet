@@ -52,10 +52,11 @@ fn step_of(time: Time) -> Step {
 
 // Returns none if no conversion is needed.
 pub fn Repair.chain(edit self, from: Frame, to: Frame, context: Context) -> Operand? {
-  chain = try chains.between(@tree, from, to, context.step else context.guess)
+  given = context.timing.given()
+  chain = try chains.between(@tree, from, to, given else context.timing.guess)
   links = operands.of_chain(@tree, chain)
   @notes.push(:chain(chain.stops(@tree), links.code))
-  if context.step is none and chain.type_of.end_time() is :at(step) {
+  if given is none and chain.type_of.end_time() is :at(step) {
     @notes.push(:assumption("step {step} is the one that's meant"))
   }
 
@@ -127,7 +128,7 @@ fn Repair.remedy(self, left: Operand, right: Operand, context: Context) -> Remed
   match (left.type_of, right.type_of) {
     (:motion(first), :transform(next)) if first.destination == next.destination =>
       remedy_at_destination(right, context)
-    (:transform(first), next) if first.source == start_frame(next) => match context.source {
+    (:transform(first), next) if first.source == start_frame(next) => match context.frames.start {
       some(expected) if expected == first.destination => :invert_first
       none if usual is :chain => :invert_first
       else => usual
@@ -149,7 +150,7 @@ fn Repair.usual_remedy(self, left: Operand, right: Operand, context: Context) ->
   if not right.is_only_links { return :chain }
   passed = @tree.route(left.origin else from, from)
   if passed.any(hop => hop.from == next.destination) {
-    is_needed = @leads_along(next, from, context.frame else next.destination)
+    is_needed = @leads_along(next, from, context.frames.end else next.destination)
     return if is_needed { :chain } else { :already_through }
   }
 
@@ -168,7 +169,7 @@ fn Repair.leads_along(self, transform: Transform, from: Frame, to: Frame) -> Boo
 
 // Chooses the remedy for a transform that leads to the frame that its value is already in.
 fn remedy_at_destination(next: Operand, context: Context) -> Remedy {
-  if not context.expects(end_frame(next.type_of)) { return :invert_second }
+  if not context.frames.has(end_frame(next.type_of)) { return :invert_second }
   if next.has_motion() or next.holds_motion() { :chain } else { :already_in }
 }
 
@@ -314,7 +315,7 @@ fn Repair.retime_first(
 // Returns links in place of a stale transform that comes before `right`, unless it needs none.
 fn Repair.replace_first(edit self, first: Transform, right: Operand, context: Context) -> Operand? {
   (source, destination) = (start_frame(right.type_of), end_frame(right.type_of))
-  is_backward = first.destination == destination and not context.expects(destination)
+  is_backward = first.destination == destination and not context.frames.has(destination)
   is_swapped = first.source == destination
   is_rearranged = right.type_of is :transform(_) and (is_backward or is_swapped)
   is_on_the_way = @tree.route(first.source, source).any(hop => hop.to == first.destination)
@@ -337,7 +338,7 @@ fn Repair.retime(
 ) -> Operand? {
   from = end_frame(left.type_of)
   is_past = from == next.destination and from != next.source
-  is_there = is_past and context.expects(from)
+  is_there = is_past and context.frames.has(from)
   is_backward = is_past and not is_there
   meant = if is_backward { next.inverse() } else { next }
 
@@ -348,7 +349,7 @@ fn Repair.retime(
     and @tree.is_rigid(start, meant.destination)
     and not @tree.is_rigid(start, from)
     and not @is_grounded(start)
-  is_held = left.type_of is :vector(_) and (comes_back or context.declared_time == next.time)
+  is_held = left.type_of is :vector(_) and (comes_back or context.timing.due == step_of(next.time))
 
   // A held value can go through the transform after all, except on its way to the ground, where it
   // still has its old step. Links are only worth keeping if they start where it's held.
@@ -511,18 +512,16 @@ fn Repair.bring(
 // The better step to work at is the one that's declared, or else the later one.
 fn working_time(left: Time, right: Time, context: Context) -> Time {
   if left.overlap(right) is some(both) { return both }
-  if context.declared_time == left or context.declared_time == right {
-    return context.declared_time
-  }
-
   (first, second) = (step_of(left), step_of(right))
+  if context.timing.due == first { return left }
+  if context.timing.due == second { return right }
   if second.base == first.base and second.offset > first.offset { right } else { left }
 }
 
 // The better frame to work in is the one that's expected, or else the one nearer the root.
 fn Repair.working_frame(self, left: Frame, right: Frame, context: Context) -> Frame {
-  if left == right or context.frame == left { return left }
-  if context.frame == right { return right }
+  if left == right or context.frames.end == left { return left }
+  if context.frames.end == right { return right }
   is_nearer = @tree.route(right, frames.root).size < @tree.route(left, frames.root).size
   if is_nearer { right } else { left }
 }
