@@ -184,10 +184,7 @@ fn Repair.reframe(
   match remedy {
     :chain => @bridge(left, right, context)
     :invert_first => @invert_first(left, right)
-    :invert_second => {
-      @explain_wrong_way()
-      left.combine(:then, right.turned_around(@tree))
-    }
+    :invert_second => @invert_second(left, right)
     :swap => @swap(left, right)
     :already_in => {
       @explain_already_in(to)
@@ -289,6 +286,11 @@ fn Repair.invert_first(edit self, take left: Operand, take right: Operand) -> Op
   left.turned_around(@tree).combine(:then, right)
 }
 
+fn Repair.invert_second(edit self, take left: Operand, take right: Operand) -> Operand {
+  @explain_wrong_way()
+  left.combine(:then, right.turned_around(@tree))
+}
+
 fn Repair.swap(edit self, take left: Operand, take right: Operand) -> Operand {
   @explain("these transforms are in the wrong order, so swap them")
   right.combine(:then, left)
@@ -309,7 +311,7 @@ fn Repair.retime_first(
     else @replace_first(transform_of(left), right, context)
     else return right
   @subject = "the next transform"
-  @reframe(@usual_remedy(renewed, right, context), renewed, right, context)
+  @mend_frames(renewed, right, context)
 }
 
 // Returns links in place of a stale transform that comes before `right`, unless it needs none.
@@ -328,6 +330,23 @@ fn Repair.replace_first(edit self, first: Transform, right: Operand, context: Co
   @chain(first.source, to, context.at(right.type_of.start_time()))
 }
 
+// How a transform lies for the value that's put through it.
+type Heading =
+  | onward
+  | backward  // The value is in its destination, so it's the wrong way round.
+  | arrived   // The value is in its destination, and that's where it's expected.
+
+fn heading_of(next: Transform, from: Frame, context: Context) -> Heading {
+  if from != next.destination or from == next.source { return :onward }
+  if context.frames.has(from) { :arrived } else { :backward }
+}
+
+// How to make steps meet across `then`, by changing the second operand or holding the first.
+type Retiming =
+  | replace           // The transform gives way to links at the value's step.
+  | hold_and_keep     // The value is held until the transform's step, and then goes through it.
+  | replace_and_hold  // The transform gives way, and the value is then held until its step.
+
 // Repairs a transform that's from another step than what comes before it.
 fn Repair.retime(
   edit self,
@@ -336,54 +355,99 @@ fn Repair.retime(
   next: Transform,
   context: Context,
 ) -> Operand? {
-  from = end_frame(left.type_of)
-  is_past = from == next.destination and from != next.source
-  is_there = is_past and context.frames.has(from)
-  is_backward = is_past and not is_there
-  meant = if is_backward { next.inverse() } else { next }
+  heading = heading_of(next, end_frame(left.type_of), context)
+  meant = if heading is :backward { next.inverse() } else { next }
+  match @retiming(left, right, heading, meant, context) {
+    :hold_and_keep => {
+      held = @carry(left, meant.source, next.time, context)
+      if heading is :backward { @invert_second(held, right) } else { held.combine(:then, right) }
+    }
+    _ if right.has_motion() => none
+    :replace => {
+      renewed = @replace_second(left, right, heading, context)
+        else return @convert(left, meant.destination, context)
+      @mend_frames(left, renewed, context)
+    }
+    :replace_and_hold => {
+      renewed = @replace_second(left, right, heading, context)
+        else return @carry(left, meant.destination, next.time, context)
+      through = @mend_frames(left, renewed, context)
+      @carry(through, meant.destination, next.time, context)
+    }
+  }
+}
 
-  // A stale transform is the likelier slip, unless the code shows that it means to change steps:
-  // by its declared type, or by leaving a vehicle at one step and coming back to it at another.
-  // The ground is no vehicle, and a value that was left held there would be valid at every step.
-  comes_back = left.origin is some(start)
-    and @tree.is_rigid(start, meant.destination)
-    and not @tree.is_rigid(start, from)
-    and not @is_grounded(start)
-  is_held = left.type_of is :vector(_) and (comes_back or context.timing.due == step_of(next.time))
+// `meant` is the type of `right`, turned the right way round.
+fn Repair.retiming(
+  self,
+  left: Operand,
+  right: Operand,
+  heading: Heading,
+  meant: Transform,
+  context: Context,
+) -> Retiming {
+  // A stale transform is the likelier slip, unless the code shows that it means to change steps, by
+  // its declared type or by coming back to a vehicle at another step.
+  if left.type_of is not :vector(_) { return :replace }
+  if context.timing.due != step_of(meant.time) and not @comes_back(left, meant) { return :replace }
 
   // A held value can go through the transform after all, except on its way to the ground, where it
-  // still has its old step. Links are only worth keeping if they start where it's held.
-  lands = @is_grounded(meant.destination) and not @is_grounded(meant.source)
-  is_kept = is_held
-    and not (is_there or lands)
-    and (not right.is_only_links or meant.source == @nearest_ground(from))
-  if is_kept {
-    held = @carry(left, meant.source, next.time, context)
-    if not is_backward { return held.combine(:then, right) }
-    @explain_wrong_way()
-    return held.combine(:then, right.turned_around(@tree))
+  // still has its old step.
+  if heading is :arrived or @lands(meant) { return :replace_and_hold }
+
+  // Links are only worth keeping if they start where it's held.
+  if right.is_only_links and meant.source != @nearest_ground(end_frame(left.type_of)) {
+    return :replace_and_hold
   }
 
-  if right.has_motion() { return none }
+  :hold_and_keep
+}
 
-  wanted = Transform { ..next, time: left.type_of.end_time() }
-  is_left_out = is_there and not right.holds_motion()
-  if not is_left_out and @salvage(right, wanted, context) is some(renewed) {
-    joined = @reframe(@usual_remedy(left, renewed, context), left, renewed, context)
-    return if is_held { @carry(joined, meant.destination, next.time, context) } else { joined }
+// Returns whether a pipeline has left a vehicle, and the next transform leads back to it. The
+// ground is no vehicle, since a value that was left held there would be valid at every step.
+fn Repair.comes_back(self, pipeline: Operand, next: Transform) -> Bool {
+  pipeline.origin is some(start)
+    and not @is_grounded(start)
+    and not @tree.is_rigid(start, end_frame(pipeline.type_of))
+    and @tree.is_rigid(start, next.destination)
+}
+
+fn Repair.lands(self, transform: Transform) -> Bool {
+  @is_grounded(transform.destination) and not @is_grounded(transform.source)
+}
+
+// Gives up what's stale in the transform after `left`. Returns it with those parts replaced, or
+// none if all of it goes.
+fn Repair.replace_second(
+  edit self,
+  left: Operand,
+  right: Operand,
+  heading: Heading,
+  context: Context,
+) -> Operand? {
+  next = transform_of(right)
+  if heading is not :arrived or right.holds_motion() {
+    wanted = Transform { ..next, time: left.type_of.end_time() }
+    if @salvage(right, wanted, context) is some(renewed) { return renewed }
   }
 
-  if from == meant.destination {
-    @explain_already_in(from)
+  if heading is not :backward and end_frame(left.type_of) == next.destination {
+    @explain_already_in(next.destination)
   } else {
     @explain("this transform is only valid at {step_of(next.time)}, so replace it")
   }
 
-  if is_held {
-    @carry(left, meant.destination, next.time, context)
-  } else {
-    @convert(left, meant.destination, context)
-  }
+  none
+}
+
+// Returns `left then right`, for a pair whose steps have just been mended.
+fn Repair.mend_frames(
+  edit self,
+  take left: Operand,
+  take right: Operand,
+  context: Context,
+) -> Operand {
+  @reframe(@usual_remedy(left, right, context), left, right, context)
 }
 
 // Returns whether a transform can be a part of one that's wanted. If that has no step, no moving
