@@ -2,15 +2,16 @@
 // been, so that one pass finds every mismatch and the code that mends them all.
 import ./contexts { Context, ExpectedFrames }
 import ./frames { Frame }
+import ./lookahead { Lookahead }
 import ./messages
 import ./operands { Operand }
 import ./problems { Problem, Stop, stop }
 import ./repairs { Repair }
 import ./scope { Scope }
-import ./sides { Edge, Flank, Flanks, Side }
-import ./syntax { Expression, Form, Name, Span, Term, WrittenStep }
+import ./sides { Edge, Flank, Flanks }
+import ./syntax { Expression, Name, Span, Term, WrittenStep }
 import ./typing
-import ./types { Function, Operator, Step, Time, Type }
+import ./types { Function, Operator, Step, Type }
 
 const broken_repair = "a repair broke the rules that it was meant to satisfy"
 
@@ -20,12 +21,11 @@ pub data Definition { type_of: Type, code: Text }
 // `repaired` has the mismatches so far. A problem that has no repair is a failure instead.
 pub type Inference {
   scope: read Scope,
+  lookahead: Lookahead,
   pub readonly repaired: List<Problem> = [],
-  has_motion: Bool = false,       // A line with none isn't searched for them at each level.
-  has_open_motion: Bool = false,  // This is a `motion` with an argument that lacks a step.
 }
 
-pub fn Inference.new(scope: Scope) -> Inference { Inference { scope } }
+pub fn Inference.new(scope: Scope) -> Inference { Inference { scope, lookahead: Lookahead(scope) } }
 
 // Code that has a type is given that type, with no complaint. Any other is refused or repaired.
 pub spec fn Inference.reports(self, before: Inference, right: Type?, given: Type?) -> Bool {
@@ -47,15 +47,14 @@ pub fn Inference.define(edit self, declared: Type?, value: Expression) -> Defini
 
   claim if fails Stop.inherited { @scope.has_refusal() }
 
-  @has_motion = value.has_part(form => @is_motion(form))
-  @has_open_motion = @has_motion and value.has_part(form => @is_open_motion(form))
-  guess = @first_fixed_step(value) else @scope.latest_step
+  @lookahead.survey(value)
+  guess = @lookahead.first_fixed_step(value) else @scope.latest_step
   wanted = declared else {
     operand = @infer(value, contexts.guessing(guess))
     return Definition { type_of: operand.type_of, code: operand.code }
   }
 
-  flanks: Frozen<Flanks>? = if @has_open_motion {
+  flanks: Frozen<Flanks>? = if @lookahead.has_open_motion {
     Frozen.of(sides.of_declared(@scope.tree, wanted))
   } else {
     none
@@ -86,7 +85,7 @@ fn Inference.conform(edit self, declared: Type, value: Expression, context: Cont
 
   message = messages.for_declaration(@scope.tree, declared, actual.type_of)
   var repair = Repair.new(@scope.tree)
-  timed = context.near(@first_step(value))
+  timed = context.near(@lookahead.first_step(value))
   attempt = repair.declaration(actual, declared, timed) catch _ { panic(broken_repair) }
   mended = attempt else fail stop(value.span, message)
   @repaired.push(Problem { span: value.span, message, notes: repair.notes })
@@ -124,9 +123,10 @@ fn Inference.infer(edit self, expression: Expression, context: Context) -> Opera
       inside = context.inside_product(operator)
       later = @end_of(second)
       step = inside.step_beside(:end, @end_of(first).merged(later))
-      timed = inside.near(step else @step_at(:end, first) else @step_at(:end, second))
+      timed =
+        inside.near(step else @lookahead.step_at(:end, first) else @lookahead.step_at(:end, second))
       opening = timed.followed_by(@flank_at(later.step, timed))
-      ahead = if @may_need_other(first, span) { @sound_type(second) } else { none }
+      ahead = if @may_need_other(first, span) { @lookahead.sound_type(second) } else { none }
       left = @infer(first, opening.beside(ahead?.end_frame()))
       other = if @repaired.size == earlier_problems { left.type_of.end_frame() } else { none }
       time = left.type_of.end_time()
@@ -193,88 +193,46 @@ fn Inference.context_of_series(self, first: Expression, terms: [Term], outer: Co
   if outer.timing.due is some(due) {
     is_at_stake = outer.timing.given() != due
       and outer.expects_vector()
-      and terms.any(term => term.operator is :then and @has_measurement_at(:at(due), term.operand))
+      and terms.any(
+        term => term.operator is :then and @lookahead.has_measurement_at(:at(due), term.operand)
+      )
     return if is_at_stake { outer.at(:at(due)) } else { outer }
   }
 
   side = sides.met_across(terms.first()?.operator)
-  edge = if @has_open_motion { sides.edge_of_series(@scope, side, first, terms) } else { Edge {} }
-  outer.near(outer.step_beside(side, edge) else @step_of_series(side, first, terms))
+  edge = if @lookahead.has_open_motion {
+    sides.edge_of_series(@scope, side, first, terms)
+  } else {
+    Edge {}
+  }
+
+  outer.near(outer.step_beside(side, edge) else @lookahead.step_of_series(side, first, terms))
 }
 
 // These three only do their work in a line that has a guess to make for `motion`.
 fn Inference.end_of(self, expression: Expression) -> Edge {
-  if @has_open_motion { sides.edge(@scope, :end, expression) } else { Edge {} }
+  if @lookahead.has_open_motion { sides.edge(@scope, :end, expression) } else { Edge {} }
 }
 
 fn Inference.flank_at(self, step: Step?, outer: Context) -> Flank? {
-  if @has_open_motion { outer.flank(:end).near(step) } else { none }
+  if @lookahead.has_open_motion { outer.flank(:end).near(step) } else { none }
 }
 
 fn Inference.flanks_after(self, terms: [Term], outer: Context) -> List<Flank> {
-  if @has_open_motion { sides.after_each(@scope, terms, outer.flank(:end)) } else { [] }
-}
-
-// Looks ahead in a transform for a measured part that's valid at just this step.
-fn Inference.has_measurement_at(self, time: Time, expression: Expression) -> Bool {
-  match expression.form {
-    :name(name, _) => {
-      value = @scope.value(name) catch _ { return false }
-      value is :typed(:transform(measured)) and measured.time == time
-    }
-    :group(inner) | :call(:inverse, inner) => @has_measurement_at(time, inner)
-    :motion(first, second) => @has_measurement_at(time, first) or @has_measurement_at(time, second)
-    :series(first, terms) =>
-      @has_measurement_at(time, first) or terms.any(term => @has_measurement_at(time, term.operand))
-    else => false
-  }
+  if @lookahead.has_open_motion { sides.after_each(@scope, terms, outer.flank(:end)) } else { [] }
 }
 
 // In a pipeline, what comes before a transform is expected in that transform's source.
 fn Inference.context_before(self, next: read Term?, outer: Context) -> Context {
   if next is some(term) and term.operator is :then {
-    expected = ExpectedFrames { end: @ends_of(term.operand)?.0, start: outer.frames.start }
+    expected = ExpectedFrames {
+      end: @lookahead.ends_of(term.operand)?.0,
+      start: outer.frames.start,
+    }
+
     Context { ..outer, frames: expected }
   } else {
     outer
-  }
-}
-
-// Looks ahead for a transform's source and destination. A pipeline whose frames don't meet has
-// none, since its repair may change them.
-fn Inference.ends_of(self, expression: Expression) -> (Frame, Frame)? {
-  match expression.form {
-    :name(name, _) => @scope.ends_of(name)
-    :group(inner) | :call(:hold, inner) => @ends_of(inner)
-    :call(:inverse, inner) => @ends_of(inner).map(((source, destination)) => (destination, source))
-    :motion(first, second) => (try @ends_of(first)?.0, try @ends_of(second)?.0)
-    :series(first, terms) => {
-      var ends = try @ends_of(first)
-      for term in terms {
-        (source, destination) = try @ends_of(term.operand)
-        if term.operator is not :then or source != ends.1 { return none }
-        ends.1 = destination
-      }
-
-      ends
-    }
-    else => none
-  }
-}
-
-// Looks ahead for whether an expression is a transform, but for its frames, steps and unknown
-// names.
-fn Inference.is_transform(self, expression: Expression) -> Bool {
-  match expression.form {
-    :name(name, _) => {
-      value = @scope.value(name) catch _ { return true }
-      value is not :typed(:number | :vector(_))
-    }
-    :group(inner) | :call(:hold | :inverse, inner) => @is_transform(inner)
-    :motion(first, second) => @is_transform(first) and @is_transform(second)
-    :series(first, terms) => @is_transform(first)
-      and terms.all(term => term.operator is :then and @is_transform(term.operand))
-    else => false
   }
 }
 
@@ -282,7 +240,7 @@ fn Inference.is_transform(self, expression: Expression) -> Bool {
 // at, so that code that passes isn't walked again for each level of its nesting.
 fn Inference.may_need_other(self, first: Expression, whole: Span) -> Bool {
   is_longer = first.span.end - first.span.start > whole.end - first.span.end
-  is_longer or @sound_type(first) is none
+  is_longer or @lookahead.sound_type(first) is none
 }
 
 // `index` is how far the search has got, and there's no frame if it has found nothing.
@@ -291,7 +249,7 @@ data SoundTerm { index: Int = 0, frame: Frame? = none }
 // Looks ahead in a sum for a term with no problem. It's the other operand of all that comes before.
 fn Inference.next_sound_term(self, terms: [Term], start: Int) -> SoundTerm {
   for index in start..terms.size {
-    if @sound_type(terms[index].operand) is some(type_of) {
+    if @lookahead.sound_type(terms[index].operand) is some(type_of) {
       return SoundTerm { index, frame: type_of.end_frame() }
     }
   }
@@ -305,143 +263,12 @@ data NextMotion { index: Int, start: Step? = none }
 fn Inference.next_motion(self, terms: [Term], from: Int) -> NextMotion {
   for index in from..terms.size {
     if terms[index].operator is not :then { break }
-    if @motion_step(:start, terms[index].operand) is some(start) {
+    if @lookahead.motion_step(:start, terms[index].operand) is some(start) {
       return NextMotion { index, start }
     }
   }
 
   NextMotion { index: terms.size }
-}
-
-// Looks ahead for an expression's type. One that has a problem has none.
-fn Inference.sound_type(self, expression: Expression) -> Type? {
-  claim result == typing.type_of(@scope, expression)
-
-  match expression.form {
-    :number(_) => :number
-    :name(name, written) => @type_of_name(name, written) catch _ { none }
-    :group(inner) => @sound_type(inner)
-    :coordinates(_) => none
-    :call(function, inner) => types.apply(@scope.tree, function, try @sound_type(inner)) catch _ {
-      return none
-    }
-    :product(operator, first, second) => types.combine(
-      operator,
-      try @sound_type(first),
-      try @sound_type(second),
-    ) catch _ {
-      return none
-    }
-    :motion(first, second) =>
-      types.join(@scope.tree, try @sound_type(first), try @sound_type(second))
-    :series(first, terms) => {
-      spec first_type = typing.type_of(@scope, first)
-      proof typing.stays_wrong(@scope, first_type, terms, 0, terms.size)
-      var left = try @sound_type(first)
-      for i, term in terms {
-        invariant typing.type_of_series(@scope, first_type, terms, i) == left
-
-        proof typing.stays_wrong(@scope, first_type, terms, i + 1, terms.size)
-        left = types.combine(term.operator, left, try @sound_type(term.operand)) catch _ {
-          return none
-        }
-      }
-
-      left
-    }
-  }
-}
-
-fn Inference.type_of_name(self, name: Name, written: WrittenStep?) -> Type? {
-  match (@scope.value(name), written) {
-    (:typed(value), none) => value
-    (:typed(_), some(_)) => none
-    (:link(hop), none) => types.of_hop(@scope.tree, hop, none)
-    (:link(hop), some(given)) => types.of_hop(@scope.tree, hop, @scope.step(given))
-  }
-}
-
-fn Inference.is_motion(self, form: Form) -> Bool {
-  form is :motion(_, _) or (form is :name(name, _) and @scope.motion_named(name) is not none)
-}
-
-fn Inference.is_open_motion(self, form: Form) -> Bool {
-  form is :motion(first, second) and (@first_step(first) is none or @first_step(second) is none)
-}
-
-// Looks ahead for the first operand that has a step.
-fn Inference.step_of_series(self, side: Side, first: Expression, terms: [Term]) -> Step? {
-  if @step_at(side, first) is some(step) { return step }
-  for term in terms {
-    if @step_at(side, term.operand) is some(step) { return step }
-  }
-
-  none
-}
-
-fn Inference.step_at(self, side: Side, expression: Expression) -> Step? {
-  @motion_step(side, expression) else @first_step(expression)
-}
-
-// Looks ahead for the start of an expression's first motion, or the end of its last.
-fn Inference.motion_step(self, side: Side, expression: Expression) -> Step? {
-  if not @has_motion { return none }
-  match expression.form {
-    :name(name, _) =>
-      @scope.motion_named(name).map(it => if side is :start { it.start } else { it.end })
-    :motion(first, second) => {
-      (start, end) = (@first_step(first), @first_step(second))
-      if start == end { none } else if side is :start { start } else { end }
-    }
-    :number(_) | :coordinates(_) | :call(:hold | :length, _) | :product(:dot, _, _) => none
-    :call(:inverse, inner) => @motion_step(side.opposite(), inner)
-    :group(inner) | :call(_, inner) => @motion_step(side, inner)
-    :product(_, first, second) => @motion_step(side, first) else @motion_step(side, second)
-    :series(first, terms) => {
-      var found = @motion_step(side, first)
-      for term in terms {
-        if side is :start and found is not none { break }
-        if @motion_step(side, term.operand) is some(step) { found = step }
-      }
-
-      found
-    }
-  }
-}
-
-// Looks ahead for the first step that an expression writes or uses. One inside `hold`, `length` or
-// `dot` doesn't count, since their results have no step.
-fn Inference.first_step(self, expression: Expression) -> Step? {
-  match expression.form {
-    :name(name, written) => @scope.step_of(name, written)
-    :number(_) | :coordinates(_) | :call(:hold | :length, _) | :product(:dot, _, _) => none
-    :group(inner) | :call(_, inner) | :motion(inner, _) => @first_step(inner)
-    :product(_, first, second) => @first_step(first) else @first_step(second)
-    :series(first, terms) => {
-      if @first_step(first) is some(step) { return step }
-      for term in terms {
-        if @first_step(term.operand) is some(step) { return step }
-      }
-
-      none
-    }
-  }
-}
-
-// Looks ahead for the first step that's written on a fixed link, anywhere in an expression.
-fn Inference.first_fixed_step(self, expression: Expression) -> Step? {
-  match expression.form {
-    :number(_) => none
-    :name(name, written) => @scope.step_on_fixed_link(name, try written)
-    :group(inner) | :call(_, inner) => @first_fixed_step(inner)
-    :coordinates(parts) => parts.filter_map(part => @first_fixed_step(part)).first()
-    :product(_, first, second) | :motion(first, second) =>
-      @first_fixed_step(first) else @first_fixed_step(second)
-    :series(first, terms) => {
-      if @first_fixed_step(first) is some(step) { return step }
-      terms.filter_map(term => @first_fixed_step(term.operand)).first()
-    }
-  }
 }
 
 fn Inference.look_up(edit self, name: Name, written: WrittenStep?, context: Context) -> Operand {
@@ -494,7 +321,7 @@ fn Inference.call(
 
   claim if fails Stop.inherited { @scope.has_refusal() }
 
-  holds_transform = function is :hold and @is_transform(argument)
+  holds_transform = function is :hold and @lookahead.is_transform(argument)
   inside = context.inside(@scope.tree, function, holds_transform)
   operand = @infer(argument, inside)
   _ = types.apply(@scope.tree, function, operand.type_of) catch why {
@@ -503,7 +330,7 @@ fn Inference.call(
     // A vector can be taken to the ground, but no conversion stops a link from moving.
     if why is :kinds or operand.type_of is :transform(_) { fail stop(span, message) }
     var repair = Repair.new(@scope.tree)
-    timed = inside.near(@first_step(argument))
+    timed = inside.near(@lookahead.first_step(argument))
     mended = repair.hold(operand, timed) catch _ { panic(broken_repair) }
     @repaired.push(Problem { span, message, notes: repair.notes })
     return mended
