@@ -1,8 +1,9 @@
 // What the code around an expression expects of it, for when there's more than one possible repair.
 import ./frames { Frame, Tree }
+import ./lookahead { Found, Side }
 import ./needs { Need }
 import ./operands { Operand }
-import ./sides { Edge, Flank, Flanks, Side }
+import ./sides { Flank, Flanks }
 import ./timings { Timing }
 import ./types { Function, Operator, Step, Time, Type }
 
@@ -113,9 +114,9 @@ pub fn Context.expects_vector(self) -> Bool {
 }
 
 // Returns the step on one side of some code's motions, whether it's in that code or around it.
-pub fn Context.step_beside(self, side: Side, edge: Edge) -> Step? {
-  if not edge.has_motion { return none }
-  edge.step else @flank(side).nearest
+pub fn Context.step_beside(self, side: Side, found: Found) -> Step? {
+  if not found.has_motion { return none }
+  found.step else @flank(side).nearest
 }
 
 // Returns what's expected of a function's argument.

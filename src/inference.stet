@@ -2,13 +2,13 @@
 // been, so that one pass finds every mismatch and the code that mends them all.
 import ./contexts { Context, ExpectedFrames }
 import ./frames { Frame }
-import ./lookahead { Lookahead }
+import ./lookahead { Lookahead, Side }
 import ./messages
 import ./operands { Operand }
 import ./problems { Problem, Stop, stop }
 import ./repairs { Repair }
 import ./scope { Scope }
-import ./sides { Edge, Flank, Flanks }
+import ./sides { Flank, Flanks }
 import ./syntax { Expression, Name, Span, Term, WrittenStep }
 import ./typing
 import ./types { Function, Operator, Step, Type }
@@ -121,11 +121,14 @@ fn Inference.infer(edit self, expression: Expression, context: Context) -> Opera
     :call(function, argument) => @call(function, argument, span, context)
     :product(operator, first, second) => {
       inside = context.inside_product(operator)
-      later = @end_of(second)
-      step = inside.step_beside(:end, @end_of(first).merged(later))
-      timed =
-        inside.near(step else @lookahead.step_at(:end, first) else @lookahead.step_at(:end, second))
-      opening = timed.followed_by(@flank_at(later.step, timed))
+      timed = @context_of_operands(:end, expression, inside)
+      later = if @lookahead.has_open_motion {
+        @lookahead.find(:outside, :end, second).step
+      } else {
+        none
+      }
+
+      opening = timed.followed_by(@flank_at(later, timed))
       ahead = if @may_need_other(first, span) { @lookahead.sound_type(second) } else { none }
       left = @infer(first, opening.beside(ahead?.end_frame()))
       other = if @repaired.size == earlier_problems { left.type_of.end_frame() } else { none }
@@ -136,7 +139,7 @@ fn Inference.infer(edit self, expression: Expression, context: Context) -> Opera
     }
     :motion(first, second) => @join(first, second, span, context)
     :series(first, terms) => {
-      timed = @context_of_series(first, terms, context)
+      timed = @context_of_series(expression, terms, context)
       spec first_type = typing.type_of(@scope, first)
       proof typing.stays_wrong(@scope, first_type, terms, 0, terms.size)
       is_sum = terms.first()?.operator is some(:add | :subtract)
@@ -187,7 +190,7 @@ fn Inference.infer(edit self, expression: Expression, context: Context) -> Opera
 }
 
 // Gives a series the step that its repairs take, until it has one of its own.
-fn Inference.context_of_series(self, first: Expression, terms: [Term], outer: Context) -> Context {
+fn Inference.context_of_series(self, series: Expression, terms: [Term], outer: Context) -> Context {
   // With a step declared, nothing looks ahead for another. An earlier operand's still comes first,
   // unless it would make a measurement stale.
   if outer.timing.due is some(due) {
@@ -199,27 +202,35 @@ fn Inference.context_of_series(self, first: Expression, terms: [Term], outer: Co
     return if is_at_stake { outer.at(:at(due)) } else { outer }
   }
 
-  side = sides.met_across(terms.first()?.operator)
-  edge = if @lookahead.has_open_motion {
-    sides.edge_of_series(@scope, side, first, terms)
-  } else {
-    Edge {}
+  @context_of_operands(lookahead.met_across(terms.first()?.operator), series, outer)
+}
+
+fn Inference.context_of_operands(
+  self,
+  side: Side,
+  operation: Expression,
+  outer: Context,
+) -> Context {
+  if @lookahead.has_open_motion
+      and outer.step_beside(side, @lookahead.find_in_operands(:outside, side, operation))
+        is some(step) {
+    return outer.near(step)
   }
 
-  outer.near(outer.step_beside(side, edge) else @lookahead.step_of_series(side, first, terms))
+  outer.near(operation.find_inside(operand => @lookahead.step_to_meet(side, operand)))
 }
 
-// These three only do their work in a line that has a guess to make for `motion`.
-fn Inference.end_of(self, expression: Expression) -> Edge {
-  if @lookahead.has_open_motion { sides.edge(@scope, :end, expression) } else { Edge {} }
-}
-
+// These two only do their work in a line that has a guess to make for `motion`.
 fn Inference.flank_at(self, step: Step?, outer: Context) -> Flank? {
   if @lookahead.has_open_motion { outer.flank(:end).near(step) } else { none }
 }
 
 fn Inference.flanks_after(self, terms: [Term], outer: Context) -> List<Flank> {
-  if @lookahead.has_open_motion { sides.after_each(@scope, terms, outer.flank(:end)) } else { [] }
+  if @lookahead.has_open_motion {
+    sides.after_each(@lookahead, terms, outer.flank(:end))
+  } else {
+    []
+  }
 }
 
 // In a pipeline, what comes before a transform is expected in that transform's source.
@@ -262,8 +273,8 @@ data NextMotion { index: Int, start: Step? = none }
 // Looks ahead in a pipeline for a term with a motion in it.
 fn Inference.next_motion(self, terms: [Term], from: Int) -> NextMotion {
   for index in from..terms.size {
-    if terms[index].operator is not :then { break }
-    if @lookahead.motion_step(:start, terms[index].operand) is some(start) {
+    if terms[index].operator is not :then or not @lookahead.has_motion { break }
+    if @lookahead.find(:of_motion, :start, terms[index].operand).step is some(start) {
       return NextMotion { index, start }
     }
   }

@@ -2,14 +2,25 @@
 // follows. It reports nothing, and a mistake in that code just leaves a question with no answer.
 import ./frames { Frame }
 import ./scope { Scope }
-import ./sides { Side }
-import ./syntax { Expression, Form, Name, Term, WrittenStep }
-import ./types { Step, Time, Type }
+import ./syntax { Expression, Form, Name, WrittenStep }
+import ./types { Operator, Step, Time, Type }
 import ./typing
+
+// A motion has another step at its end than at its start.
+pub type Side = start | end
+
+pub fn Side.opposite(self) -> Side {
+  if self is :start { :end } else { :start }
+}
+
+// A value in a pipeline meets the next operand's start, and one in arithmetic meets its result.
+pub fn met_across(operator: Operator?) -> Side {
+  if operator is some(:then) { :start } else { :end }
+}
 
 pub type Lookahead {
   scope: read Scope,
-  has_motion: Bool = false,  // A line with none isn't searched for them at each level.
+  pub readonly has_motion: Bool = false,  // A line with none isn't searched for them at each level.
   // This is a `motion` with an argument that lacks a step.
   pub readonly has_open_motion: Bool = false,
 }
@@ -131,77 +142,102 @@ fn Lookahead.is_open_motion(self, form: Form) -> Bool {
   form is :motion(first, second) and (@first_step(first) is none or @first_step(second) is none)
 }
 
-// Looks ahead for the first operand that has a step.
-pub fn Lookahead.step_of_series(self, side: Side, first: Expression, terms: [Term]) -> Step? {
-  if @step_at(side, first) is some(step) { return step }
-  for term in terms {
-    if @step_at(side, term.operand) is some(step) { return step }
-  }
+// Code with a motion in it has two steps to offer on each side. If `gps` is at t, and `wheel` leads
+// from t-1, then at the start of `gps then wheel`, `of_motion` finds t-1, and `outside` finds t.
+pub type Search =
+  // The start of the first motion, or the end of the last. Whatever meets the code has to be at
+  // this step, since a motion is never replaced. A `motion` at one step, or with none on this side,
+  // doesn't count as one.
+  | of_motion
+  // The first step on this side of all the motions, counting the nearest one's own. Every `motion`
+  // counts, so this never comes from beyond one, and can stand in for a step that it lacks.
+  | outside
 
-  none
+pub data Found { step: Step? = none, has_motion: Bool = false }
+
+fn Found.merge(edit self, take later: Found) {
+  @has_motion = @has_motion or later.has_motion
+  if @step is none { @step = later.step }
 }
 
-pub fn Lookahead.step_at(self, side: Side, expression: Expression) -> Step? {
-  @motion_step(side, expression) else @first_step(expression)
-}
-
-// Looks ahead for the start of an expression's first motion, or the end of its last.
-pub fn Lookahead.motion_step(self, side: Side, expression: Expression) -> Step? {
-  if not @has_motion { return none }
+// Finds the step that an expression has on one side.
+pub fn Lookahead.find(self, search: Search, side: Side, expression: Expression) -> Found {
   match expression.form {
-    :name(name, _) =>
-      @scope.motion_named(name).map(it => if side is :start { it.start } else { it.end })
-    :motion(first, second) => {
-      (start, end) = (@first_step(first), @first_step(second))
-      if start == end { none } else if side is :start { start } else { end }
+    :name(name, written) => match @scope.motion_named(name) {
+      some(it) => Found { step: if side is :start { it.start } else { it.end }, has_motion: true }
+      none => if search is :outside {
+        Found { step: @scope.step_of(name, written) }
+      } else {
+        Found {}
+      }
     }
-    :number(_) | :coordinates(_) | :call(:hold | :length, _) | :product(:dot, _, _) => none
-    :call(:inverse, inner) => @motion_step(side.opposite(), inner)
-    :group(inner) | :call(_, inner) => @motion_step(side, inner)
-    :product(_, first, second) => @motion_step(side, first) else @motion_step(side, second)
+    :motion(first, second) => if search is :outside {
+      pose = if side is :start { @find(search, side, first) } else { @find(search, side, second) }
+      Found { ..pose, has_motion: true }
+    } else {
+      (start, end) = (@first_step(first), @first_step(second))
+      step = if start == end { none } else if side is :start { start } else { end }
+      Found { has_motion: step is not none, step }
+    }
+    _ if is_sealed(expression.form) => Found {}
+    :call(:inverse, inner) => @find(search, side.opposite(), inner)
+    :group(inner) | :call(_, inner) => @find(search, side, inner)
+    else => @find_in_operands(search, side, expression)
+  }
+}
+
+// Like `find`, for the operands of a series or a product, even if that's `dot`.
+pub fn Lookahead.find_in_operands(
+  self,
+  search: Search,
+  side: Side,
+  operation: Expression,
+) -> Found {
+  match operation.form {
+    :product(_, first, second) => {
+      var found = @find(search, side, first)
+      found.merge(@find(search, side, second))
+      found
+    }
     :series(first, terms) => {
-      var found = @motion_step(side, first)
+      var found = @find(search, side, first)
       for term in terms {
-        if side is :start and found is not none { break }
-        if @motion_step(side, term.operand) is some(step) { found = step }
+        // A motion hides the motions beyond it, and in a pipeline, the other steps as well.
+        can_hide = search is :of_motion or term.operator is :then
+        if can_hide and side is :start and found.has_motion { break }
+        next = @find(search, side, term.operand)
+        if can_hide and side is :end and next.has_motion { found = next } else { found.merge(next) }
       }
 
       found
     }
+    else => Found {}
   }
 }
 
-// Looks ahead for the first step that an expression writes or uses. One inside `hold`, `length` or
-// `dot` doesn't count, since their results have no step.
+// Returns the step that a value needs to meet this side of an expression.
+pub fn Lookahead.step_to_meet(self, side: Side, expression: Expression) -> Step? {
+  if @has_motion and @find(:of_motion, side, expression).step is some(step) { return step }
+  @first_step(expression)
+}
+
+// Returns the first step that an expression writes or uses, on either side of its motions.
 pub fn Lookahead.first_step(self, expression: Expression) -> Step? {
+  if is_sealed(expression.form) { return none }
   match expression.form {
     :name(name, written) => @scope.step_of(name, written)
-    :number(_) | :coordinates(_) | :call(:hold | :length, _) | :product(:dot, _, _) => none
-    :group(inner) | :call(_, inner) | :motion(inner, _) => @first_step(inner)
-    :product(_, first, second) => @first_step(first) else @first_step(second)
-    :series(first, terms) => {
-      if @first_step(first) is some(step) { return step }
-      for term in terms {
-        if @first_step(term.operand) is some(step) { return step }
-      }
-
-      none
-    }
+    :motion(first, _) => @first_step(first)
+    else => expression.find_inside(inner => @first_step(inner))
   }
 }
 
-// Looks ahead for the first step that's written on a fixed link, anywhere in an expression.
+// Returns whether the steps inside a form count only there, since its result has none.
+fn is_sealed(form: Form) -> Bool {
+  form is :coordinates(_) | :call(:hold | :length, _) | :product(:dot, _, _)
+}
+
+// Returns the first step that's written on a fixed link, even inside `hold`, `length` or `dot`.
 pub fn Lookahead.first_fixed_step(self, expression: Expression) -> Step? {
-  match expression.form {
-    :number(_) => none
-    :name(name, written) => @scope.step_on_fixed_link(name, try written)
-    :group(inner) | :call(_, inner) => @first_fixed_step(inner)
-    :coordinates(parts) => parts.filter_map(part => @first_fixed_step(part)).first()
-    :product(_, first, second) | :motion(first, second) =>
-      @first_fixed_step(first) else @first_fixed_step(second)
-    :series(first, terms) => {
-      if @first_fixed_step(first) is some(step) { return step }
-      terms.filter_map(term => @first_fixed_step(term.operand)).first()
-    }
-  }
+  if expression.form is :name(name, written) { return @scope.step_on_fixed_link(name, try written) }
+  expression.find_inside(inner => @first_fixed_step(inner))
 }

@@ -44,6 +44,30 @@ pub fn Expression.has_part(self, is_wanted: fn(Form) -> Bool) -> Bool {
   }
 }
 
+// Returns the first answer that `find` gives for an expression that's directly inside this one.
+pub fn Expression.find_inside<T: Owned>(self, find: fn(Expression) -> T?) -> T? {
+  match @form {
+    :number(_) | :name(_, _) => none
+    :group(inner) | :call(_, inner) => find(inner)
+    :product(_, first, second) | :motion(first, second) => find(first) else find(second)
+    :coordinates(parts) => {
+      for part in parts {
+        if find(part) is some(answer) { return answer }
+      }
+
+      none
+    }
+    :series(first, terms) => {
+      if find(first) is some(answer) { return answer }
+      for term in terms {
+        if find(term.operand) is some(answer) { return answer }
+      }
+
+      none
+    }
+  }
+}
+
 pub data Mounting { parent: Name, motion: Motion, link_name: Name? }
 
 pub type Statement =
