@@ -1,9 +1,9 @@
 // What the code around an expression expects of it, for when there's more than one possible repair.
 import ./frames { Frame, Tree }
+import ./hints { Hint, Hints }
 import ./lookahead { Found, Side }
 import ./needs { Need }
 import ./operands { Operand }
-import ./sides { Flank, Flanks }
 import ./timings { Timing }
 import ./types { Function, Operator, Step, Time, Type }
 
@@ -24,7 +24,7 @@ pub data Context {
   frames: ExpectedFrames = ExpectedFrames {},  // Which frame is a repair made in?
   timing: Timing,                              // Which step does a new link take?
   need: Need = needs.nothing,                  // Which of two clashing transforms is kept?
-  flanks: Frozen<Flanks>? = none,              // Which steps are guessed inside `motion`?
+  hints: Frozen<Hints>? = none,                // Which steps are guessed inside `motion`?
 
   // These say where in the line the code is.
   declared: Frozen<Type>? = none,      // There's none inside `hold`, `motion`, `length` or `dot`.
@@ -36,7 +36,7 @@ pub data Context {
 pub fn guessing(take guess: Step) -> Context { Context { timing: timings.guessing(guess) } }
 
 // Returns the context of a value with a declared type. `guess` is for if that has no step.
-pub fn of_declared(declared: Type, take guess: Step, take flanks: Frozen<Flanks>?) -> Context {
+pub fn of_declared(declared: Type, take guess: Step, take around: Frozen<Hints>?) -> Context {
   step = declared.start_time().step()
   Context {
     frames: ExpectedFrames {
@@ -45,7 +45,7 @@ pub fn of_declared(declared: Type, take guess: Step, take flanks: Frozen<Flanks>
     },
     timing: if step is some(due) { timings.of_declared(due) } else { timings.guessing(guess) },
     need: needs.of_declared(step),
-    flanks,
+    hints: around,
     declared: Frozen.of(declared),
   }
 }
@@ -59,7 +59,7 @@ pub fn Context.at(take self, time: Time) -> Context {
 pub fn Context.after(self, left: Operand, operator: Operator) -> Context {
   time = left.type_of.end_time()
   var next = @at(time)
-  if @flanks is some(flanks) { next.flanks = Frozen.of(flanks.after(left, operator)) }
+  if @hints is some(around) { next.hints = Frozen.of(around.after(left, operator)) }
   if operator is :then {
     next.frames.start = left.type_of.end_frame()
     next.need.pass_through(left, @is_inverted)
@@ -73,14 +73,14 @@ pub fn Context.after(self, left: Operand, operator: Operator) -> Context {
   next
 }
 
-pub fn Context.followed_by(take self, flank: Flank?) -> Context {
-  if flank is some(end) { @flanks = Frozen.of(Flanks { start: @flank(:start), end }) }
+pub fn Context.followed_by(take self, hint: Hint?) -> Context {
+  if hint is some(end) { @hints = Frozen.of(Hints { start: @hint(:start), end }) }
   self
 }
 
-pub fn Context.flank(self, side: Side) -> Flank {
-  flanks = @flanks else return Flank {}
-  if side is :start { flanks.start } else { flanks.end }
+pub fn Context.hint(self, side: Side) -> Hint {
+  around = @hints else return Hint {}
+  if side is :start { around.start } else { around.end }
 }
 
 // Returns what's expected before a motion that starts at this step, given what's expected after it.
@@ -116,7 +116,7 @@ pub fn Context.expects_vector(self) -> Bool {
 // Returns the step on one side of some code's motions, whether it's in that code or around it.
 pub fn Context.step_beside(self, side: Side, found: Found) -> Step? {
   if not found.has_motion { return none }
-  found.step else @flank(side).nearest
+  found.step else @hint(side).nearest
 }
 
 // Returns what's expected of a function's argument.
@@ -126,7 +126,7 @@ pub fn Context.inside(self, tree: Tree, function: Function, holds_transform: Boo
     :inverse => Context {
       ..self,
       frames: ExpectedFrames {},
-      flanks: @flanks.map(it => Frozen.of(it.inverse())),
+      hints: @hints.map(it => Frozen.of(it.inverse())),
       is_inverted: not @is_inverted,
     }
     // These have a result with no step, so their argument may be from any.
@@ -146,11 +146,11 @@ pub fn Context.inside(self, tree: Tree, function: Function, holds_transform: Boo
 // with none there, a declared motion still has one for each.
 pub fn Context.inside_motion(self, is_first: Bool) -> Context {
   is_exit = is_first == @is_inverted
-  flank = @flank(if is_first { :start } else { :end })
+  hint = @hint(if is_first { :start } else { :end })
 
   // A vector that already has another step can be held until the declared one.
-  can_wait = is_exit and @declared is some(:vector(_)) and flank.needed != @timing.guess
-  own = if can_wait { flank.nearest } else { flank.needed else flank.nearest }
+  can_wait = is_exit and @declared is some(:vector(_)) and hint.firm != @timing.guess
+  own = if can_wait { hint.nearest } else { hint.firm else hint.nearest }
   some(:motion(declared)) = @declared else return Context {
     timing: timings.guessing(own else @timing.guess),
     is_in_held_transform: @is_in_held_transform,

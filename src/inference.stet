@@ -2,13 +2,13 @@
 // been, so that one pass finds every mismatch and the code that mends them all.
 import ./contexts { Context, ExpectedFrames }
 import ./frames { Frame }
+import ./hints { Hint, Hints }
 import ./lookahead { Lookahead, Side }
 import ./messages
 import ./operands { Operand }
 import ./problems { Problem, Stop, stop }
 import ./repairs { Repair }
 import ./scope { Scope }
-import ./sides { Flank, Flanks }
 import ./syntax { Expression, Name, Span, Term, WrittenStep }
 import ./typing
 import ./types { Function, Operator, Step, Type }
@@ -54,13 +54,13 @@ pub fn Inference.define(edit self, declared: Type?, value: Expression) -> Defini
     return Definition { type_of: operand.type_of, code: operand.code }
   }
 
-  flanks: Frozen<Flanks>? = if @lookahead.has_open_motion {
-    Frozen.of(sides.of_declared(@scope.tree, wanted))
+  around: Frozen<Hints>? = if @lookahead.has_open_motion {
+    Frozen.of(hints.of_declared(@scope.tree, wanted))
   } else {
     none
   }
 
-  context = contexts.of_declared(wanted, guess, flanks)
+  context = contexts.of_declared(wanted, guess, around)
   if value.form is :coordinates(parts) and wanted is :vector(_) {
     numbers = parts.map(part => @conform(:number, part, context).code)
     return Definition { type_of: wanted, code: "({numbers.join(", ")})" }
@@ -128,12 +128,12 @@ fn Inference.infer(edit self, expression: Expression, context: Context) -> Opera
         none
       }
 
-      opening = timed.followed_by(@flank_at(later, timed))
+      opening = timed.followed_by(@hint_at(later, timed))
       ahead = if @may_need_other(first, span) { @lookahead.sound_type(second) } else { none }
       left = @infer(first, opening.beside(ahead?.end_frame()))
       other = if @repaired.size == earlier_problems { left.type_of.end_frame() } else { none }
       time = left.type_of.end_time()
-      closing = timed.at(time).followed_by(@flank_at(time.step(), timed))
+      closing = timed.at(time).followed_by(@hint_at(time.step(), timed))
       right = @infer(second, closing.beside(other))
       @combine(operator, left, right, first.span, span, timed)
     }
@@ -146,10 +146,10 @@ fn Inference.infer(edit self, expression: Expression, context: Context) -> Opera
       var ahead = SoundTerm {}
       if is_sum and @may_need_other(first, span) { ahead = @next_sound_term(terms, 0) }
       var motion = @next_motion(terms, 0)
-      flanks = @flanks_after(terms, timed)
+      following = @hints_after(terms, timed)
       opening = @context_before(terms.first(), timed)
         .before_motion(motion.start)
-        .followed_by(flanks.first())
+        .followed_by(following.first())
       var left = @infer(first, opening.beside(ahead.frame))
       for i, term in terms {
         invariant @reports(
@@ -162,7 +162,7 @@ fn Inference.infer(edit self, expression: Expression, context: Context) -> Opera
         if motion.index <= i { motion = @next_motion(terms, i + 1) }
         around = @context_before(terms.get(i + 1), timed)
           .before_motion(motion.start)
-          .followed_by(flanks.get(i + 1))
+          .followed_by(following.get(i + 1))
         is_left_sound = @repaired.size == earlier_problems
         if is_sum and not is_left_sound and ahead.index <= i {
           ahead = @next_sound_term(terms, i + 1)
@@ -221,16 +221,23 @@ fn Inference.context_of_operands(
 }
 
 // These two only do their work in a line that has a guess to make for `motion`.
-fn Inference.flank_at(self, step: Step?, outer: Context) -> Flank? {
-  if @lookahead.has_open_motion { outer.flank(:end).near(step) } else { none }
+fn Inference.hint_at(self, step: Step?, outer: Context) -> Hint? {
+  if @lookahead.has_open_motion { outer.hint(:end).near(step) } else { none }
 }
 
-fn Inference.flanks_after(self, terms: [Term], outer: Context) -> List<Flank> {
-  if @lookahead.has_open_motion {
-    sides.after_each(@lookahead, terms, outer.flank(:end))
-  } else {
-    []
+// Returns what follows each operand of a series.
+fn Inference.hints_after(self, terms: [Term], outer: Context) -> List<Hint> {
+  if not @lookahead.has_open_motion { return [] }
+  var following: List<Hint> = [outer.hint(:end)]
+  for term in reverse terms {
+    next = @lookahead.find(:outside, lookahead.met_across(term.operator), term.operand)
+    hides_rest = term.operator is :then and next.has_motion
+    rest = if hides_rest { Hint {} } else { following[following.size - 1] }
+    following.push(rest.near(next.step))
   }
+
+  following.reverse()
+  following
 }
 
 // In a pipeline, what comes before a transform is expected in that transform's source.
