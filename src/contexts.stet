@@ -1,7 +1,7 @@
 // What the code around an expression expects of it, for when there's more than one possible repair.
 import ./frames { Frame, Tree }
 import ./hints { Hint, Hints }
-import ./lookahead { Found, Side }
+import ./lookahead { Side }
 import ./needs { Need }
 import ./operands { Operand }
 import ./timings { Timing }
@@ -19,12 +19,18 @@ pub data ExpectedFrames {
 // Returns whether a value that's already in this frame should stay there.
 pub fn ExpectedFrames.has(self, frame: Frame) -> Bool { (@end else @other) == frame }
 
+// Takes the other operand's frame, in place of one from further out.
+pub fn ExpectedFrames.take_other(edit self, frame: Frame?) { @other = frame else @other }
+
 pub data Context {
-  // Each of these answers one question, without the help of the others.
+  // Each of the first four answers one question, without the help of the others.
   frames: ExpectedFrames = ExpectedFrames {},  // Which frame is a repair made in?
   timing: Timing,                              // Which step does a new link take?
   need: Need = needs.nothing,                  // Which of two clashing transforms is kept?
-  hints: Frozen<Hints>? = none,                // Which steps are guessed inside `motion`?
+
+  // Which steps are guessed inside `motion`? A line has these throughout if one of its calls has an
+  // argument that lacks a step. Any other goes without, and is spared the work.
+  hints: Frozen<Hints>?,
 
   // These say where in the line the code is.
   declared: Frozen<Type>? = none,      // There's none inside `hold`, `motion`, `length` or `dot`.
@@ -32,73 +38,34 @@ pub data Context {
   is_in_held_transform: Bool = false,  // If so, nothing is joined, since a motion can't be held.
 }
 
-// Returns the context of code that nothing is expected of.
-pub fn guessing(take guess: Step) -> Context { Context { timing: timings.guessing(guess) } }
+// Returns the context of a `let`'s value. `guess` is for if no step is declared.
+pub fn of_let(tree: Tree, declared: Type?, take guess: Step, has_hints: Bool) -> Context {
+  wanted = declared else return Context {
+    timing: timings.guessing(guess),
+    hints: if has_hints { Frozen.of(Hints {}) } else { none },
+  }
 
-// Returns the context of a value with a declared type. `guess` is for if that has no step.
-pub fn of_declared(declared: Type, take guess: Step, take around: Frozen<Hints>?) -> Context {
-  step = declared.start_time().step()
+  step = wanted.start_time().step()
   Context {
     frames: ExpectedFrames {
-      end: declared.end_frame(),
-      start: if declared is :vector(_) { none } else { declared.start_frame() },
+      end: wanted.end_frame(),
+      start: if wanted is :vector(_) { none } else { wanted.start_frame() },
     },
     timing: if step is some(due) { timings.of_declared(due) } else { timings.guessing(guess) },
     need: needs.of_declared(step),
-    hints: around,
-    declared: Frozen.of(declared),
+    hints: if has_hints { Frozen.of(hints.of_declared(tree, wanted)) } else { none },
+    declared: Frozen.of(wanted),
   }
 }
 
+// Returns the context inside a call that the code around it gives nothing to but a guess.
+fn Context.apart(self, take guess: Step) -> Context {
+  Context { timing: timings.guessing(guess), hints: @hints.map(_ => Frozen.of(Hints {})) }
+}
+
+// Takes the step of an earlier operand, or of the one that a value doesn't match, if it has one.
 pub fn Context.at(take self, time: Time) -> Context {
   if time is :at(step) { @timing.take_step(step) }
-  self
-}
-
-// Returns what's expected of the operand that follows `left`.
-pub fn Context.after(self, left: Operand, operator: Operator) -> Context {
-  time = left.type_of.end_time()
-  var next = @at(time)
-  if @hints is some(around) { next.hints = Frozen.of(around.after(left, operator)) }
-  if operator is :then {
-    next.frames.start = left.type_of.end_frame()
-    next.need.pass_through(left, @is_inverted)
-  } else {
-    next.need.pass_beside(left)
-  }
-
-  // Inside `inverse` this operand comes before the motion, where a declared motion gives the step.
-  is_given = @is_inverted and @declared is some(:motion(_))
-  if left.has_motion() and not is_given and time is :at(end) { next.need.cross_motion(end) }
-  next
-}
-
-pub fn Context.followed_by(take self, hint: Hint?) -> Context {
-  if hint is some(end) { @hints = Frozen.of(Hints { start: @hint(:start), end }) }
-  self
-}
-
-pub fn Context.hint(self, side: Side) -> Hint {
-  around = @hints else return Hint {}
-  if side is :start { around.start } else { around.end }
-}
-
-// Returns what's expected before a motion that starts at this step, given what's expected after it.
-pub fn Context.before_motion(take self, start: Step?) -> Context {
-  step = start else return self
-  if @is_inverted { @need.arrive_at(step) }
-
-  // A declared motion gives the step at the start of its pipeline, and any other type the one at
-  // its end.
-  if @declared is some(:motion(_)) and not @is_inverted { return self }
-  @need.cross_motion(step)
-  @timing.carry_back(step)
-  self
-}
-
-// Takes the other operand's frame, in place of one from further out.
-pub fn Context.beside(take self, frame: Frame?) -> Context {
-  if frame is not none { @frames.other = frame }
   self
 }
 
@@ -108,15 +75,44 @@ pub fn Context.near(take self, step: Step?) -> Context {
   self
 }
 
+// Moves on to the operand that follows `left`.
+pub fn Context.pass(edit self, left: Operand, operator: Operator) {
+  step = left.type_of.end_time().step()
+  if step is some(earlier) { @timing.take_step(earlier) }
+  if @hints is some(around) { @hints = Frozen.of(around.after(left, operator)) }
+  match operator {
+    :then => {
+      @frames.start = left.type_of.end_frame()
+      @need.pass_through(left, @is_inverted)
+    }
+    :add | :subtract | :multiply | :divide => @need.pass_beside(left)
+    :dot | :cross => return  // One operand of a product makes no step needed in the other.
+  }
+
+  // Inside `inverse` this operand comes before the motion, where a declared motion gives the step.
+  is_given = @is_inverted and @declared is some(:motion(_))
+  if left.has_motion() and not is_given and step is some(end) { @need.cross_motion(end) }
+}
+
+// Moves back to before a motion that starts at this step.
+pub fn Context.go_before_motion(edit self, start: Step) {
+  if @is_inverted { @need.arrive_at(start) }
+
+  // A declared motion gives the step at the start of its pipeline, and any other type the one at
+  // its end.
+  if @declared is some(:motion(_)) and not @is_inverted { return }
+  @need.cross_motion(start)
+  @timing.carry_back(start)
+}
+
+pub fn Context.hint(self, side: Side) -> Hint? {
+  around = try @hints
+  if side is :start { around.start } else { around.end }
+}
+
 // Returns whether the code is a point or a direction, going by the declared type.
 pub fn Context.expects_vector(self) -> Bool {
   @declared is some(:vector(_)) and @need.arrival_time() is none
-}
-
-// Returns the step on one side of some code's motions, whether it's in that code or around it.
-pub fn Context.step_beside(self, side: Side, found: Found) -> Step? {
-  if not found.has_motion { return none }
-  found.step else @hint(side).nearest
 }
 
 // Returns what's expected of a function's argument.
@@ -130,13 +126,13 @@ pub fn Context.inside(self, tree: Tree, function: Function, holds_transform: Boo
       is_inverted: not @is_inverted,
     }
     // These have a result with no step, so their argument may be from any.
-    :length => guessing(@timing.guess)
+    :length => @apart(@timing.guess)
     :hold => Context {
+      ..@apart(@timing.guess),
       frames: ExpectedFrames {
         end: if_grounded(tree, @frames.end),
         other: if_grounded(tree, @frames.other),
       },
-      timing: timings.guessing(@timing.guess),
       is_in_held_transform: holds_transform,
     }
   }
@@ -146,17 +142,17 @@ pub fn Context.inside(self, tree: Tree, function: Function, holds_transform: Boo
 // with none there, a declared motion still has one for each.
 pub fn Context.inside_motion(self, is_first: Bool) -> Context {
   is_exit = is_first == @is_inverted
-  hint = @hint(if is_first { :start } else { :end })
+  hint = @hint(if is_first { :start } else { :end }) else Hint {}
 
   // A vector that already has another step can be held until the declared one.
   can_wait = is_exit and @declared is some(:vector(_)) and hint.firm != @timing.guess
   own = if can_wait { hint.nearest } else { hint.firm else hint.nearest }
   some(:motion(declared)) = @declared else return Context {
-    timing: timings.guessing(own else @timing.guess),
+    ..@apart(own else @timing.guess),
     is_in_held_transform: @is_in_held_transform,
   }
 
-  guessing(own else if is_exit { declared.end } else { @timing.guess })
+  @apart(own else if is_exit { declared.end } else { @timing.guess })
 }
 
 fn if_grounded(tree: Tree, frame: Frame?) -> Frame? {
@@ -165,5 +161,5 @@ fn if_grounded(tree: Tree, frame: Frame?) -> Frame? {
 
 // Returns what's expected of the operands of `dot` or `cross`.
 pub fn Context.inside_product(self, operator: Operator) -> Context {
-  if operator is :dot { guessing(@timing.guess) } else { self }
+  if operator is :dot { @apart(@timing.guess) } else { self }
 }

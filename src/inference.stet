@@ -1,15 +1,14 @@
 // Infers the type of an expression. After a mismatch that can be repaired, it goes on as if it had
 // been, so that one pass finds every mismatch and the code that mends them all.
-import ./contexts { Context, ExpectedFrames }
-import ./frames { Frame }
-import ./hints { Hint, Hints }
-import ./lookahead { Lookahead, Side }
+import ./contexts { Context }
+import ./lookahead { Lookahead }
 import ./messages
 import ./operands { Operand }
 import ./problems { Problem, Stop, stop }
 import ./repairs { Repair }
 import ./scope { Scope }
-import ./syntax { Expression, Name, Span, Term, WrittenStep }
+import ./surroundings { Surroundings }
+import ./syntax { Expression, Name, Span, WrittenStep }
 import ./typing
 import ./types { Function, Operator, Step, Type }
 
@@ -49,18 +48,12 @@ pub fn Inference.define(edit self, declared: Type?, value: Expression) -> Defini
 
   @lookahead.survey(value)
   guess = @lookahead.first_fixed_step(value) else @scope.latest_step
+  context = contexts.of_let(@scope.tree, declared, guess, @lookahead.has_open_motion(value))
   wanted = declared else {
-    operand = @infer(value, contexts.guessing(guess))
+    operand = @infer(value, context)
     return Definition { type_of: operand.type_of, code: operand.code }
   }
 
-  around: Frozen<Hints>? = if @lookahead.has_open_motion {
-    Frozen.of(hints.of_declared(@scope.tree, wanted))
-  } else {
-    none
-  }
-
-  context = contexts.of_declared(wanted, guess, around)
   if value.form is :coordinates(parts) and wanted is :vector(_) {
     numbers = parts.map(part => @conform(:number, part, context).code)
     return Definition { type_of: wanted, code: "({numbers.join(", ")})" }
@@ -109,7 +102,6 @@ fn Inference.infer(edit self, expression: Expression, context: Context) -> Opera
   claim if fails Stop.inherited { @scope.has_refusal() }
 
   span = expression.span
-  earlier_problems = @repaired.size
   match expression.form {
     :number(text) => operands.atom(:number, text)
     :name(name, step) => @look_up(name, step, context)
@@ -120,37 +112,21 @@ fn Inference.infer(edit self, expression: Expression, context: Context) -> Opera
     }
     :call(function, argument) => @call(function, argument, span, context)
     :product(operator, first, second) => {
+      earlier_problems = @repaired.size
       inside = context.inside_product(operator)
-      timed = @context_of_operands(:end, expression, inside)
-      later = if @lookahead.has_open_motion {
-        @lookahead.find(:outside, :end, second).step
-      } else {
-        none
-      }
-
-      opening = timed.followed_by(@hint_at(later, timed))
-      ahead = if @may_need_other(first, span) { @lookahead.sound_type(second) } else { none }
-      left = @infer(first, opening.beside(ahead?.end_frame()))
-      other = if @repaired.size == earlier_problems { left.type_of.end_frame() } else { none }
-      time = left.type_of.end_time()
-      closing = timed.at(time).followed_by(@hint_at(time.step(), timed))
-      right = @infer(second, closing.beside(other))
-      @combine(operator, left, right, first.span, span, timed)
+      var around = Surroundings(@lookahead, expression, inside)
+      left = @infer(first, around.of_first())
+      is_sound = @repaired.size == earlier_problems
+      right = @infer(second, around.of_next(left, is_sound))
+      @combine(operator, left, right, first.span, span, around)
     }
     :motion(first, second) => @join(first, second, span, context)
     :series(first, terms) => {
-      timed = @context_of_series(expression, terms, context)
       spec first_type = typing.type_of(@scope, first)
       proof typing.stays_wrong(@scope, first_type, terms, 0, terms.size)
-      is_sum = terms.first()?.operator is some(:add | :subtract)
-      var ahead = SoundTerm {}
-      if is_sum and @may_need_other(first, span) { ahead = @next_sound_term(terms, 0) }
-      var motion = @next_motion(terms, 0)
-      following = @hints_after(terms, timed)
-      opening = @context_before(terms.first(), timed)
-        .before_motion(motion.start)
-        .followed_by(following.first())
-      var left = @infer(first, opening.beside(ahead.frame))
+      earlier_problems = @repaired.size
+      var around = Surroundings(@lookahead, expression, context)
+      var left = @infer(first, around.of_first()), left_span = first.span
       for i, term in terms {
         invariant @reports(
           old self,
@@ -159,134 +135,17 @@ fn Inference.infer(edit self, expression: Expression, context: Context) -> Opera
         )
 
         proof typing.stays_wrong(@scope, first_type, terms, i + 1, terms.size)
-        if motion.index <= i { motion = @next_motion(terms, i + 1) }
-        around = @context_before(terms.get(i + 1), timed)
-          .before_motion(motion.start)
-          .followed_by(following.get(i + 1))
-        is_left_sound = @repaired.size == earlier_problems
-        if is_sum and not is_left_sound and ahead.index <= i {
-          ahead = @next_sound_term(terms, i + 1)
-        }
-
-        other = if is_sum and is_left_sound { left.type_of.end_frame() } else { ahead.frame }
-        right = @infer(term.operand, around.after(left, term.operator).beside(other))
-        before = Span {
-          start: span.start,
-          end: terms.get(i - 1)?.operand.span.end else first.span.end,
-        }
-
-        blamed = if term.operator is :then {
-          term.operand.span
-        } else {
-          Span { start: span.start, end: term.operand.span.end }
-        }
-
-        left = @combine(term.operator, left, right, before, blamed, around)
+        is_sound = @repaired.size == earlier_problems
+        right = @infer(term.operand, around.of_next(left, is_sound))
+        whole = Span { start: span.start, end: term.operand.span.end }
+        blamed = if term.operator is :then { term.operand.span } else { whole }
+        left = @combine(term.operator, left, right, left_span, blamed, around)
+        left_span = whole
       }
 
       left
     }
   }
-}
-
-// Gives a series the step that its repairs take, until it has one of its own.
-fn Inference.context_of_series(self, series: Expression, terms: [Term], outer: Context) -> Context {
-  // With a step declared, nothing looks ahead for another. An earlier operand's still comes first,
-  // unless it would make a measurement stale.
-  if outer.timing.due is some(due) {
-    is_at_stake = outer.timing.given() != due
-      and outer.expects_vector()
-      and terms.any(
-        term => term.operator is :then and @lookahead.has_measurement_at(:at(due), term.operand)
-      )
-    return if is_at_stake { outer.at(:at(due)) } else { outer }
-  }
-
-  @context_of_operands(lookahead.met_across(terms.first()?.operator), series, outer)
-}
-
-fn Inference.context_of_operands(
-  self,
-  side: Side,
-  operation: Expression,
-  outer: Context,
-) -> Context {
-  if @lookahead.has_open_motion
-      and outer.step_beside(side, @lookahead.find_in_operands(:outside, side, operation))
-        is some(step) {
-    return outer.near(step)
-  }
-
-  outer.near(operation.find_inside(operand => @lookahead.step_to_meet(side, operand)))
-}
-
-// These two only do their work in a line that has a guess to make for `motion`.
-fn Inference.hint_at(self, step: Step?, outer: Context) -> Hint? {
-  if @lookahead.has_open_motion { outer.hint(:end).near(step) } else { none }
-}
-
-// Returns what follows each operand of a series.
-fn Inference.hints_after(self, terms: [Term], outer: Context) -> List<Hint> {
-  if not @lookahead.has_open_motion { return [] }
-  var following: List<Hint> = [outer.hint(:end)]
-  for term in reverse terms {
-    next = @lookahead.find(:outside, lookahead.met_across(term.operator), term.operand)
-    hides_rest = term.operator is :then and next.has_motion
-    rest = if hides_rest { Hint {} } else { following[following.size - 1] }
-    following.push(rest.near(next.step))
-  }
-
-  following.reverse()
-  following
-}
-
-// In a pipeline, what comes before a transform is expected in that transform's source.
-fn Inference.context_before(self, next: read Term?, outer: Context) -> Context {
-  if next is some(term) and term.operator is :then {
-    expected = ExpectedFrames {
-      end: @lookahead.ends_of(term.operand)?.0,
-      start: outer.frames.start,
-    }
-
-    Context { ..outer, frames: expected }
-  } else {
-    outer
-  }
-}
-
-// A first operand with no problem has no use for the other's frame. Only the shorter side is looked
-// at, so that code that passes isn't walked again for each level of its nesting.
-fn Inference.may_need_other(self, first: Expression, whole: Span) -> Bool {
-  is_longer = first.span.end - first.span.start > whole.end - first.span.end
-  is_longer or @lookahead.sound_type(first) is none
-}
-
-// `index` is how far the search has got, and there's no frame if it has found nothing.
-data SoundTerm { index: Int = 0, frame: Frame? = none }
-
-// Looks ahead in a sum for a term with no problem. It's the other operand of all that comes before.
-fn Inference.next_sound_term(self, terms: [Term], start: Int) -> SoundTerm {
-  for index in start..terms.size {
-    if @lookahead.sound_type(terms[index].operand) is some(type_of) {
-      return SoundTerm { index, frame: type_of.end_frame() }
-    }
-  }
-
-  SoundTerm { index: terms.size }
-}
-
-data NextMotion { index: Int, start: Step? = none }
-
-// Looks ahead in a pipeline for a term with a motion in it.
-fn Inference.next_motion(self, terms: [Term], from: Int) -> NextMotion {
-  for index in from..terms.size {
-    if terms[index].operator is not :then or not @lookahead.has_motion { break }
-    if @lookahead.find(:of_motion, :start, terms[index].operand).step is some(start) {
-      return NextMotion { index, start }
-    }
-  }
-
-  NextMotion { index: terms.size }
 }
 
 fn Inference.look_up(edit self, name: Name, written: WrittenStep?, context: Context) -> Operand {
@@ -387,7 +246,7 @@ fn Inference.combine(
   take right: Operand,
   left_span: Span,
   span: Span,
-  context: Context,
+  around: Surroundings,
 ) -> Operand {
   claim @reports(
     old self,
@@ -404,6 +263,7 @@ fn Inference.combine(
     }
 
     var repair = Repair.new(@scope.tree)
+    context = around.so_far()
     attempt = repair.operation(operator, left, right, context) catch _ { panic(broken_repair) }
     mended = attempt else fail stop(span, message)
     blamed = if repair.is_about_first { left_span } else { span }

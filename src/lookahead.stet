@@ -3,37 +3,42 @@
 import ./frames { Frame }
 import ./scope { Scope }
 import ./syntax { Expression, Form, Name, WrittenStep }
-import ./types { Operator, Step, Time, Type }
+import ./types { Step, Time, Type }
 import ./typing
 
 // A motion has another step at its end than at its start.
 pub type Side = start | end
 
-pub fn Side.opposite(self) -> Side {
+fn Side.opposite(self) -> Side {
   if self is :start { :end } else { :start }
-}
-
-// A value in a pipeline meets the next operand's start, and one in arithmetic meets its result.
-pub fn met_across(operator: Operator?) -> Side {
-  if operator is some(:then) { :start } else { :end }
 }
 
 pub type Lookahead {
   scope: read Scope,
   pub readonly has_motion: Bool = false,  // A line with none isn't searched for them at each level.
-  // This is a `motion` with an argument that lacks a step.
-  pub readonly has_open_motion: Bool = false,
 }
 
 pub fn Lookahead.new(scope: Scope) -> Lookahead { Lookahead { scope } }
 
-// Notes which motions a line has. It comes before any question about that line.
+// Notes whether a line has a motion. This comes before any question about that line.
 pub fn Lookahead.survey(edit self, value: Expression) {
   @has_motion = value.has_part(form => @is_motion(form))
-  @has_open_motion = @has_motion and value.has_part(form => @is_open_motion(form))
 }
 
-// Looks ahead for a transform's source and destination. A pipeline whose frames don't meet has
+fn Lookahead.is_motion(self, form: Form) -> Bool {
+  form is :motion(_, _) or (form is :name(name, _) and @scope.motion_named(name) is not none)
+}
+
+// Returns whether a line has a `motion` with an argument that lacks a step.
+pub fn Lookahead.has_open_motion(self, value: Expression) -> Bool {
+  @has_motion
+    and value.has_part(
+      form => form is :motion(first, second)
+        and (@first_step(first) is none or @first_step(second) is none)
+    )
+}
+
+// Returns a transform's source and destination. A pipeline whose frames don't meet has
 // none, since its repair may change them.
 pub fn Lookahead.ends_of(self, expression: Expression) -> (Frame, Frame)? {
   match expression.form {
@@ -55,7 +60,7 @@ pub fn Lookahead.ends_of(self, expression: Expression) -> (Frame, Frame)? {
   }
 }
 
-// Looks ahead for whether an expression is a transform, but for its frames, steps and unknown
+// Returns whether an expression is a transform, but for its frames, steps and unknown
 // names.
 pub fn Lookahead.is_transform(self, expression: Expression) -> Bool {
   match expression.form {
@@ -71,8 +76,13 @@ pub fn Lookahead.is_transform(self, expression: Expression) -> Bool {
   }
 }
 
-// Looks ahead in a transform for a measured part that's valid at just this step.
-pub fn Lookahead.has_measurement_at(self, time: Time, expression: Expression) -> Bool {
+// Returns whether a pipeline goes on through a measured transform that's valid at just this step.
+pub fn Lookahead.goes_through_measurement(self, pipeline: Expression, step: Step) -> Bool {
+  pipeline.form is :series(_, terms)
+    and terms.any(term => term.operator is :then and @has_measurement_at(:at(step), term.operand))
+}
+
+fn Lookahead.has_measurement_at(self, time: Time, expression: Expression) -> Bool {
   match expression.form {
     :name(name, _) => {
       value = @scope.value(name) catch _ { return false }
@@ -86,7 +96,7 @@ pub fn Lookahead.has_measurement_at(self, time: Time, expression: Expression) ->
   }
 }
 
-// Looks ahead for an expression's type. One that has a problem has none.
+// Returns an expression's type. One that has a problem has none.
 pub fn Lookahead.sound_type(self, expression: Expression) -> Type? {
   claim result == typing.type_of(@scope, expression)
 
@@ -134,14 +144,6 @@ fn Lookahead.type_of_name(self, name: Name, written: WrittenStep?) -> Type? {
   }
 }
 
-fn Lookahead.is_motion(self, form: Form) -> Bool {
-  form is :motion(_, _) or (form is :name(name, _) and @scope.motion_named(name) is not none)
-}
-
-fn Lookahead.is_open_motion(self, form: Form) -> Bool {
-  form is :motion(first, second) and (@first_step(first) is none or @first_step(second) is none)
-}
-
 // Code with a motion in it has two steps to offer on each side. If `gps` is at t, and `wheel` leads
 // from t-1, then at the start of `gps then wheel`, `of_motion` finds t-1, and `outside` finds t.
 pub type Search =
@@ -161,16 +163,17 @@ fn Found.merge(edit self, take later: Found) {
 }
 
 // Finds the step that an expression has on one side.
-pub fn Lookahead.find(self, search: Search, side: Side, expression: Expression) -> Found {
+pub inline fn Lookahead.find(self, search: Search, side: Side, expression: Expression) -> Found {
+  :name(name, written) = expression.form else return @find_in_compound(search, side, expression)
+  if @scope.motion_named(name) is some(motion) {
+    return Found { step: if side is :start { motion.start } else { motion.end }, has_motion: true }
+  }
+
+  Found { step: if search is :outside { @scope.step_of(name, written) } else { none } }
+}
+
+fn Lookahead.find_in_compound(self, search: Search, side: Side, expression: Expression) -> Found {
   match expression.form {
-    :name(name, written) => match @scope.motion_named(name) {
-      some(it) => Found { step: if side is :start { it.start } else { it.end }, has_motion: true }
-      none => if search is :outside {
-        Found { step: @scope.step_of(name, written) }
-      } else {
-        Found {}
-      }
-    }
     :motion(first, second) => if search is :outside {
       pose = if side is :start { @find(search, side, first) } else { @find(search, side, second) }
       Found { ..pose, has_motion: true }
@@ -223,10 +226,10 @@ pub fn Lookahead.step_to_meet(self, side: Side, expression: Expression) -> Step?
 
 // Returns the first step that an expression writes or uses, on either side of its motions.
 pub fn Lookahead.first_step(self, expression: Expression) -> Step? {
-  if is_sealed(expression.form) { return none }
   match expression.form {
     :name(name, written) => @scope.step_of(name, written)
     :motion(first, _) => @first_step(first)
+    _ if is_sealed(expression.form) => none
     else => expression.find_inside(inner => @first_step(inner))
   }
 }

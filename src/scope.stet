@@ -118,7 +118,7 @@ pub fn Scope.ends_of(self, name: Name) -> (Frame, Frame)? {
   }
 }
 
-pub fn Scope.motion_named(self, name: Name) -> Motion? {
+pub fn Scope.motion_named(self, name: Name) -> read Motion? {
   if @meanings.get(name.text) is some(:value(:typed(:motion(motion)))) { motion } else { none }
 }
 

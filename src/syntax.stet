@@ -31,6 +31,32 @@ pub type Form =
 
 pub data Term { operator: Operator, operand: Expression }
 
+// These three are for an operation, which is a series or a product.
+pub fn Expression.first_operator(self) -> Operator {
+  match @form {
+    :product(operator, _, _) => operator
+    :series(_, terms) => terms[0].operator
+    else => panic("only an operation has operators")
+  }
+}
+
+pub fn Expression.operand_count(self) -> Int {
+  match @form {
+    :product(_, _, _) => 2
+    :series(_, terms) => terms.size + 1
+    else => panic("only an operation has operands")
+  }
+}
+
+pub fn Expression.operand(self, index: Int) -> read Expression {
+  match @form {
+    :product(_, first, _) | :series(first, _) if index == 0 => first
+    :product(_, _, second) if index == 1 => second
+    :series(_, terms) => terms[index - 1].operand
+    else => panic("there's no such operand")
+  }
+}
+
 // Returns whether this expression, or any that's in it, has a form that's wanted.
 pub fn Expression.has_part(self, is_wanted: fn(Form) -> Bool) -> Bool {
   is_wanted(@form) or match @form {
