@@ -5,7 +5,7 @@ import ./lookahead { Side }
 import ./needs { Need }
 import ./operands { Operand }
 import ./timings { Timing }
-import ./types { Function, Operator, Step, Time, Type }
+import ./types { Function, Operator, Step, Type }
 
 pub data ExpectedFrames {
   // This is where a value should be, or where a transform should lead.
@@ -61,18 +61,6 @@ pub fn of_let(tree: Tree, declared: Type?, take guess: Step, has_hints: Bool) ->
 // Returns the context inside a call that the code around it gives nothing to but a guess.
 fn Context.apart(self, take guess: Step) -> Context {
   Context { timing: timings.guessing(guess), hints: @hints.map(_ => Frozen.of(Hints {})) }
-}
-
-// Takes the step of an earlier operand, or of the one that a value doesn't match, if it has one.
-pub fn Context.at(take self, time: Time) -> Context {
-  if time is :at(step) { @timing.take_step(step) }
-  self
-}
-
-// Takes a step that was found by looking ahead, in place of one from further out.
-pub fn Context.near(take self, step: Step?) -> Context {
-  if step is some(later) { @timing.take_later_step(later) }
-  self
 }
 
 // Moves on to the operand that follows `left`.

@@ -78,8 +78,8 @@ fn Inference.conform(edit self, declared: Type, value: Expression, context: Cont
 
   message = messages.for_declaration(@scope.tree, declared, actual.type_of)
   var repair = Repair.new(@scope.tree)
-  timed = context.near(@lookahead.first_step(value))
-  attempt = repair.declaration(actual, declared, timed) catch _ { panic(broken_repair) }
+  timing = context.timing.near(@lookahead.first_step(value))
+  attempt = repair.declaration(actual, declared, timing) catch _ { panic(broken_repair) }
   mended = attempt else fail stop(value.span, message)
   @repaired.push(Problem { span: value.span, message, notes: repair.notes })
   type_of = if declared.end_time() is :always {
@@ -175,7 +175,7 @@ fn Inference.look_up(edit self, name: Name, written: WrittenStep?, context: Cont
       }
 
       var repair = Repair.new(@scope.tree)
-      mended = repair.chain(hop.from, hop.to, context) else panic("a link joins two frames")
+      mended = repair.chain(hop.from, hop.to, context.timing) else panic("a link joins two frames")
       message = "`{name.text}` is a moving link, so it needs a time step"
       @repaired.push(Problem { span: name.span, message, notes: repair.notes })
       mended
@@ -207,8 +207,8 @@ fn Inference.call(
     // A vector can be taken to the ground, but no conversion stops a link from moving.
     if why is :kinds or operand.type_of is :transform(_) { fail stop(span, message) }
     var repair = Repair.new(@scope.tree)
-    timed = inside.near(@lookahead.first_step(argument))
-    mended = repair.hold(operand, timed) catch _ { panic(broken_repair) }
+    timing = inside.timing.near(@lookahead.first_step(argument))
+    mended = repair.hold(operand, timing) catch _ { panic(broken_repair) }
     @repaired.push(Problem { span, message, notes: repair.notes })
     return mended
   }

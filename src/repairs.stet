@@ -4,6 +4,7 @@ import ./contexts { Context }
 import ./frames { Frame, Tree }
 import ./operands { Makeup, Operand, Part }
 import ./problems { Note }
+import ./timings { Timing }
 import ./types { Operator, Step, Time, Transform, Type }
 
 // Makes one repair, and collects the notes that explain it.
@@ -51,9 +52,9 @@ fn step_of(time: Time) -> Step {
 }
 
 // Returns none if no conversion is needed.
-pub fn Repair.chain(edit self, from: Frame, to: Frame, context: Context) -> Operand? {
-  given = context.timing.given()
-  chain = try chains.between(@tree, from, to, given else context.timing.guess)
+pub fn Repair.chain(edit self, from: Frame, to: Frame, timing: Timing) -> Operand? {
+  given = timing.given()
+  chain = try chains.between(@tree, from, to, given else timing.guess)
   links = operands.of_chain(@tree, chain)
   @notes.push(:chain(chain.stops(@tree), links.code))
   if given is none and chain.type_of.end_time() is :at(step) {
@@ -63,9 +64,9 @@ pub fn Repair.chain(edit self, from: Frame, to: Frame, context: Context) -> Oper
   links
 }
 
-fn Repair.convert(edit self, take value: Operand, to: Frame, context: Context) -> Operand {
+fn Repair.convert(edit self, take value: Operand, to: Frame, timing: Timing) -> Operand {
   links =
-    @chain(end_frame(value.type_of), to, context.at(value.type_of.end_time())) else return value
+    @chain(end_frame(value.type_of), to, timing.at(value.type_of.end_time())) else return value
   value.combine(:then, links)
 }
 
@@ -182,7 +183,7 @@ fn Repair.reframe(
 ) -> Operand {
   to = end_frame(right.type_of)
   match remedy {
-    :chain => @bridge(left, right, context)
+    :chain => @bridge(left, right, context.timing)
     :invert_first => @invert_first(left, right)
     :invert_second => @invert_second(left, right)
     :swap => @swap(left, right)
@@ -196,7 +197,7 @@ fn Repair.reframe(
     }
     :reroute => {
       @explain("{@subject} isn't on the way to {@tree.name(to)}, so replace it")
-      @convert(left, to, context.at(right.type_of.end_time()))
+      @convert(left, to, context.timing.at(right.type_of.end_time()))
     }
   }
 }
@@ -233,8 +234,8 @@ fn Repair.join(edit self, take left: Operand, take right: Operand) -> Operand {
 }
 
 // Returns `left then right`, with any chain that's needed between them. Their steps have to meet.
-fn Repair.bridge(edit self, take left: Operand, take right: Operand, context: Context) -> Operand {
-  timed = context.at(right.type_of.start_time())
+fn Repair.bridge(edit self, take left: Operand, take right: Operand, timing: Timing) -> Operand {
+  timed = timing.at(right.type_of.start_time())
   @convert(left, start_frame(right.type_of), timed).combine(:then, right)
 }
 
@@ -259,7 +260,7 @@ fn Repair.realign(
     }
 
     @explain_wrong_way()
-    return @bridge(left, right.turned_around(@tree), context)
+    return @bridge(left, right.turned_around(@tree), context.timing)
   }
 
   if left.type_of is :vector(_) { return none }
@@ -307,7 +308,7 @@ fn Repair.retime_first(
 
   @is_about_first = true
   wanted = Transform { ..transform_of(left), time: right.type_of.start_time() }
-  renewed = @salvage(left, wanted, context)
+  renewed = @salvage(left, wanted, context.timing)
     else @replace_first(transform_of(left), right, context)
     else return right
   @subject = "the next transform"
@@ -327,7 +328,7 @@ fn Repair.replace_first(edit self, first: Transform, right: Operand, context: Co
   to = if keeps_ends { first.destination } else { source }
   remedy = if to == first.source { "leave it out" } else { "replace it" }
   @explain("this transform is only valid at {step_of(first.time)}, so {remedy}")
-  @chain(first.source, to, context.at(right.type_of.start_time()))
+  @chain(first.source, to, context.timing.at(right.type_of.start_time()))
 }
 
 // How a transform lies for the value that's put through it.
@@ -359,20 +360,20 @@ fn Repair.retime(
   meant = if heading is :backward { next.inverse() } else { next }
   match @retiming(left, right, heading, meant, context) {
     :hold_and_keep => {
-      held = @carry(left, meant.source, next.time, context)
+      held = @carry(left, meant.source, next.time, context.timing)
       if heading is :backward { @invert_second(held, right) } else { held.combine(:then, right) }
     }
     _ if right.has_motion() => none
     :replace => {
       renewed = @replace_second(left, right, heading, context)
-        else return @convert(left, meant.destination, context)
+        else return @convert(left, meant.destination, context.timing)
       @mend_frames(left, renewed, context)
     }
     :replace_and_hold => {
       renewed = @replace_second(left, right, heading, context)
-        else return @carry(left, meant.destination, next.time, context)
+        else return @carry(left, meant.destination, next.time, context.timing)
       through = @mend_frames(left, renewed, context)
-      @carry(through, meant.destination, next.time, context)
+      @carry(through, meant.destination, next.time, context.timing)
     }
   }
 }
@@ -428,7 +429,7 @@ fn Repair.replace_second(
   next = transform_of(right)
   if heading is not :arrived or right.holds_motion() {
     wanted = Transform { ..next, time: left.type_of.end_time() }
-    if @salvage(right, wanted, context) is some(renewed) { return renewed }
+    if @salvage(right, wanted, context.timing) is some(renewed) { return renewed }
   }
 
   if heading is not :backward and end_frame(left.type_of) == next.destination {
@@ -462,21 +463,21 @@ fn Repair.can_reach(self, frame: Frame, wanted: Transform) -> Bool {
 
 // Replaces just those parts of a transform that can't serve. Returns none if that would keep no
 // measurement.
-fn Repair.salvage(edit self, value: Operand, wanted: Transform, context: Context) -> Operand? {
+fn Repair.salvage(edit self, value: Operand, wanted: Transform, timing: Timing) -> Operand? {
   makeup = value.makeup else panic("a transform has a makeup")
   if not makeup.has_part(part => not part.is_link and @can_serve(part.transform, wanted)) {
     return none
   }
 
-  @renew(makeup, wanted, context.at(wanted.time))
+  @renew(makeup, wanted, timing.at(wanted.time))
 }
 
 // Returns none if every part is left out.
-fn Repair.renew(edit self, makeup: Makeup, wanted: Transform, context: Context) -> Operand? {
+fn Repair.renew(edit self, makeup: Makeup, wanted: Transform, timing: Timing) -> Operand? {
   var stack = List<Operand?>()
   for piece in makeup.pieces {
     renewed: Operand? = match piece {
-      :part(part) => @renew_part(part, wanted, context)
+      :part(part) => @renew_part(part, wanted, timing)
       :group => if pop(edit stack) is some(inner) { inner.grouped() } else { none }
       :inverse => if pop(edit stack) is some(inner) { inner.apply(@tree, :inverse) } else { none }
       :then | :joined => {
@@ -512,7 +513,7 @@ fn Repair.rejoin(edit self, take first: Operand?, take second: Operand?) -> Oper
   (first else return back).combine(:then, back)
 }
 
-fn Repair.renew_part(edit self, part: Part, wanted: Transform, context: Context) -> Operand? {
+fn Repair.renew_part(edit self, part: Part, wanted: Transform, timing: Timing) -> Operand? {
   Part { code, transform, .. } = part
   if @can_serve(transform, wanted) { return operands.of_part(part) }
 
@@ -526,26 +527,20 @@ fn Repair.renew_part(edit self, part: Part, wanted: Transform, context: Context)
     .filter(hop => @can_reach(hop.from, wanted) and @can_reach(hop.to, wanted))
   remedy = if hops.is_empty() { "leave it out" } else { "replace it" }
   @explain("`{code}` {reason}, so {remedy}")
-  @chain(try hops.first()?.from, try hops.last()?.to, context)
+  @chain(try hops.first()?.from, try hops.last()?.to, timing)
 }
 
 fn Repair.is_grounded(self, frame: Frame) -> Bool { @tree.is_rigid(frame, frames.root) }
 
 // Takes a vector to another step. No transform does that, so it has to wait on the ground.
-fn Repair.carry(
-  edit self,
-  take value: Operand,
-  to: Frame,
-  time: Time,
-  context: Context,
-) -> Operand {
+fn Repair.carry(edit self, take value: Operand, to: Frame, time: Time, timing: Timing) -> Operand {
   since = step_of(value.type_of.end_time())
-  held = @hold(value, context)
+  held = @hold(value, timing)
   ground = @tree.name(end_frame(held.type_of))
   @notes.push(:assumption("it stands still in {ground} between {since} and {step_of(time)}"))
 
   // If it stays on the ground, the rest of the line mustn't use it at a step that the note lacks.
-  @convert(held, to, context.at(time)).narrowed(time)
+  @convert(held, to, timing.at(time)).narrowed(time)
 }
 
 fn Repair.arithmetic(
@@ -557,20 +552,14 @@ fn Repair.arithmetic(
 ) -> Operand {
   frame = @working_frame(end_frame(left.type_of), end_frame(right.type_of), context)
   time = working_time(left.type_of.end_time(), right.type_of.end_time(), context)
-  first = @bring(left, frame, time, context)
-  first.combine(operator, @bring(right, frame, time, context))
+  first = @bring(left, frame, time, context.timing)
+  first.combine(operator, @bring(right, frame, time, context.timing))
 }
 
 // Takes a vector to a frame, and to a step if it has another.
-fn Repair.bring(
-  edit self,
-  take value: Operand,
-  to: Frame,
-  time: Time,
-  context: Context,
-) -> Operand {
-  if clash(value.type_of.end_time(), time) { return @carry(value, to, time, context) }
-  @convert(value, to, context.at(time))
+fn Repair.bring(edit self, take value: Operand, to: Frame, time: Time, timing: Timing) -> Operand {
+  if clash(value.type_of.end_time(), time) { return @carry(value, to, time, timing) }
+  @convert(value, to, timing.at(time))
 }
 
 // The better step to work at is the one that's declared, or else the later one.
@@ -596,9 +585,9 @@ fn Repair.nearest_ground(self, from: Frame) -> Frame {
 }
 
 // Converts a vector to the nearest frame that doesn't move, and holds it there.
-pub fn Repair.hold(edit self, take value: Operand, context: Context) -> Operand {
+pub fn Repair.hold(edit self, take value: Operand, timing: Timing) -> Operand {
   ground = @nearest_ground(end_frame(value.type_of))
-  @convert(value, ground, context).apply(@tree, :hold)
+  @convert(value, ground, timing).apply(@tree, :hold)
 }
 
 // Repairs a value that doesn't fit its declared type, or returns none if no conversion can. The
@@ -607,27 +596,25 @@ pub fn Repair.declaration(
   edit self,
   take value: Operand,
   declared: Type,
-  context: Context,
+  timing: Timing,
 ) -> Operand? {
   match (copy value.type_of, declared) {
     (:vector(actual), :vector(wanted)) if actual.kind == wanted.kind => {
-      if clash(actual.time, wanted.time) {
-        return @carry(value, wanted.frame, wanted.time, context)
-      }
+      if clash(actual.time, wanted.time) { return @carry(value, wanted.frame, wanted.time, timing) }
 
-      converted = @convert(value, wanted.frame, context)
+      converted = @convert(value, wanted.frame, timing)
       if wanted.time is :always and converted.type_of.end_time() is :at(step) {
         @explain("it's only valid at {step}, so declare it with `at {step}`")
       }
 
       converted
     }
-    (:transform(_), :transform(wanted)) => @refit(value, wanted, context)
+    (:transform(_), :transform(wanted)) => @refit(value, wanted, timing)
     (:motion(actual), :transform(_) | :motion(_)) => {
       (source, destination) = (start_frame(declared), end_frame(declared))
       reframed = types.between(source, actual.start, destination, actual.end)
       if reframed.fits(@tree, declared) {
-        @extend(value, source, destination, context)
+        @extend(value, source, destination, timing)
       } else {
         none
       }
@@ -636,13 +623,13 @@ pub fn Repair.declaration(
   }
 }
 
-fn Repair.refit(edit self, take value: Operand, wanted: Transform, context: Context) -> Operand? {
+fn Repair.refit(edit self, take value: Operand, wanted: Transform, timing: Timing) -> Operand? {
   actual = transform_of(value)
   can_keep = @can_serve(actual, wanted)
   if not can_keep and @would_lose_motion(value, wanted) { return none }
-  if not can_keep and @salvage(value, wanted, context) is some(renewed) {
+  if not can_keep and @salvage(value, wanted, timing) is some(renewed) {
     if renewed.type_of.fits(@tree, :transform(wanted)) { return renewed }
-    return @refit(renewed, wanted, context)
+    return @refit(renewed, wanted, timing)
   }
 
   if can_keep and actual.source == wanted.destination and actual.destination == wanted.source {
@@ -652,10 +639,10 @@ fn Repair.refit(edit self, take value: Operand, wanted: Transform, context: Cont
 
   if not can_keep or (value.is_only_links and wanted.source != wanted.destination) {
     @explain("replace it with the tree's own links")
-    return @chain(wanted.source, wanted.destination, context)
+    return @chain(wanted.source, wanted.destination, timing)
   }
 
-  @extend(value, wanted.source, wanted.destination, context)
+  @extend(value, wanted.source, wanted.destination, timing)
 }
 
 // Returns whether a motion would go, if a transform or its parts that can't serve were replaced.
@@ -670,13 +657,13 @@ fn Repair.extend(
   take value: Operand,
   source: Frame,
   destination: Frame,
-  context: Context,
+  timing: Timing,
 ) -> Operand {
-  timed = context.at(value.type_of.start_time())
+  timed = timing.at(value.type_of.start_time())
   started = match take @chain(source, start_frame(value.type_of), timed) {
     some(links) => links.combine(:then, value)
     none => value
   }
 
-  @convert(started, destination, context)
+  @convert(started, destination, timing)
 }

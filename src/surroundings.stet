@@ -92,21 +92,14 @@ fn side_met(operator: Operator) -> Side {
 
 // Chooses the step that an operation's repairs take, until an operand has one of its own.
 fn timing_of(ahead: Lookahead, operation: Expression, side: Side, outer: Context) -> Timing {
-  var timing = outer.timing
-  match outer.timing.due {
-    // With a step declared, nothing looks ahead for another. An earlier operand's still comes
-    // first, unless it would make a measurement stale.
-    some(due) => if timing.given() != due
-        and outer.expects_vector()
-        and ahead.goes_through_measurement(operation, due) {
-      timing.take_step(due)
-    }
-    none => if step_ahead(ahead, operation, side, outer) is some(step) {
-      timing.take_later_step(step)
-    }
-  }
+  due = outer.timing.due else return outer.timing.near(step_ahead(ahead, operation, side, outer))
 
-  timing
+  // With a step declared, nothing looks ahead for another. An earlier operand's still comes first,
+  // unless it would make a measurement stale.
+  is_at_stake = outer.timing.given() != due
+    and outer.expects_vector()
+    and ahead.goes_through_measurement(operation, due)
+  if is_at_stake { outer.timing.at(:at(due)) } else { outer.timing }
 }
 
 fn step_ahead(ahead: Lookahead, operation: Expression, side: Side, outer: Context) -> Step? {

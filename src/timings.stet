@@ -1,5 +1,5 @@
 // Chooses the step for a link that a repair puts in, when the value that crosses it has none.
-import ./types { Step }
+import ./types { Step, Time }
 
 // The three steps are tried in this order.
 pub type Timing {
@@ -25,9 +25,15 @@ pub fn Timing.take_step(edit self, step: Step) {
   @guess = step
 }
 
+pub fn Timing.at(take self, time: Time) -> Timing {
+  if time is :at(step) { @take_step(step) }
+  self
+}
+
 // Takes a step that was found by looking ahead. That never comes before a declared one.
-pub fn Timing.take_later_step(edit self, take step: Step) {
-  if @due is none { @nearest = step }
+pub fn Timing.near(take self, take later: Step?) -> Timing {
+  if @due is none and later is not none { @nearest = later }
+  self
 }
 
 // Carries a declared step back to before a motion that starts at this one.
