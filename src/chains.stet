@@ -53,7 +53,7 @@ pub fn Chain.code(self, tree: Tree) -> Text {
 
 pub fn Chain.link_code(self, tree: Tree, hop: Hop) -> Text {
   link = tree.link(hop)
-  if link.motion is :moving { "{link.name}[{@step}]" } else { link.name }
+  if link.mobility is :moving { "{link.name}[{@step}]" } else { link.name }
 }
 
 // Returns the frames that the chain passes through, as in "lidar -> car -> road".

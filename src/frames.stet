@@ -5,10 +5,11 @@ pub type Frame = Size
 
 pub const root: Frame = 0
 
-pub type Motion = fixed | moving
+// Whether a frame keeps its place in its parent.
+pub type Mobility = fixed | moving
 
 // What joins a frame to its parent. `name` is the transform from the frame to the parent.
-pub data Link { parent: Frame, motion: Motion, name: Text }
+pub data Link { parent: Frame, mobility: Mobility, name: Text }
 
 // One link of a route, which may be crossed in either direction.
 pub data Hop { from: Frame, to: Frame }
@@ -22,7 +23,7 @@ pub type Tree { nodes: List<Node> }
       none => frame == root and node.body == root
       some(link) => link.parent < frame
         and node.body <= frame
-        and node.body == if link.motion is :fixed { @nodes[link.parent].body } else { frame }
+        and node.body == if link.mobility is :fixed { @nodes[link.parent].body } else { frame }
     }
   }
 
@@ -44,7 +45,7 @@ pub fn Tree.add(edit self, name: Str, take link: Link) -> Frame {
   claim @nodes[result].link == old link and @nodes[..result] == old @nodes
 
   frame = @nodes.size
-  body = if link.motion is :fixed { @nodes[link.parent].body } else { frame }
+  body = if link.mobility is :fixed { @nodes[link.parent].body } else { frame }
   @nodes.push(Node { name, link, body })
   frame
 }
@@ -74,7 +75,7 @@ pub spec fn Tree.is_linked(self, hop: Hop) -> Bool {
 
 pub spec fn Tree.is_fixed(self, hop: Hop) -> Bool {
   child = max(hop.from, hop.to)
-  child < @nodes.size and @nodes[child].link is some(link) and link.motion is :fixed
+  child < @nodes.size and @nodes[child].link is some(link) and link.mobility is :fixed
 }
 
 // Each hop starts where the one before it ended.

@@ -225,7 +225,7 @@ fn Inference.join(
 ) -> Operand {
   claim @reports(
     old self,
-    typing.moved(@scope, typing.type_of(@scope, first), typing.type_of(@scope, second)),
+    typing.joined(@scope, typing.type_of(@scope, first), typing.type_of(@scope, second)),
     if succeeds { result.type_of } else { none },
   )
 
@@ -250,7 +250,7 @@ fn Inference.combine(
 ) -> Operand {
   claim @reports(
     old self,
-    typing.joined(operator, old left.type_of, old right.type_of),
+    typing.combined(operator, old left.type_of, old right.type_of),
     if succeeds { result.type_of } else { none },
   )
 

@@ -3,7 +3,7 @@ import random
 import ./problems { Problem }
 import ./programs { Program, Trial, any_program, checker_for }
 import ./syntax { Expression }
-import ./world { Label, World, joined, read_line, steps_meet }
+import ./world { Label, World, combined, read_line, steps_meet }
 
 test "how I group a pipeline changes neither whether it passes nor its type" (seed: u32) {
   var rng = random.new(seed)
@@ -111,10 +111,10 @@ fn remedy_for(a: Label, b: Label) -> Remedy {
     return :chain
   }
 
-  if joined("then", b, a) is not none { return :swap }
+  if combined("then", b, a) is not none { return :swap }
   if steps_meet(a, b.inverse()) { return :invert_second }
   if a.sort is not :transform { return :nothing }
-  if joined("then", a.inverse(), b) is not none { return :invert_first }
+  if combined("then", a.inverse(), b) is not none { return :invert_first }
   if b.start is none {
     :replace_second
   } else if a.start is none {

@@ -580,7 +580,8 @@ fn Repair.working_frame(self, left: Frame, right: Frame, context: Context) -> Fr
 }
 
 fn Repair.nearest_ground(self, from: Frame) -> Frame {
-  last_moving = @tree.route(from, frames.root).last_where(hop => @tree.link(hop).motion is :moving)
+  last_moving =
+    @tree.route(from, frames.root).last_where(hop => @tree.link(hop).mobility is :moving)
   last_moving?.to else from
 }
 

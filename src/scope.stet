@@ -60,7 +60,7 @@ pub fn Scope.declare_frame(edit self, name: Name, mounting: Mounting) {
     fail stop(link.span, "`{link.text}` is already the frame's name")
   }
 
-  frame = @tree.add(name.text, Link { parent, motion: mounting.motion, name: link.text })
+  frame = @tree.add(name.text, Link { parent, mobility: mounting.mobility, name: link.text })
   @meanings[name.text] = :frame(frame)
   @meanings[link.text] = :value(:link(Hop { from: frame, to: parent }))
 }
@@ -126,7 +126,7 @@ pub fn Scope.motion_named(self, name: Name) -> read Motion? {
 pub fn Scope.step_of(self, name: Name, written: WrittenStep?) -> Step? {
   match @meanings.get(name.text) {
     some(:value(:typed(value))) if value.start_time() is :at(step) => step
-    some(:value(:link(hop))) if @tree.link(hop).motion is :moving => {
+    some(:value(:link(hop))) if @tree.link(hop).mobility is :moving => {
       @step(try written) catch _ { return none }
     }
     else => none
@@ -136,7 +136,7 @@ pub fn Scope.step_of(self, name: Name, written: WrittenStep?) -> Step? {
 // Returns the step that's written on a name, if it's a fixed link's. A mistake gives none.
 pub fn Scope.step_on_fixed_link(self, name: Name, written: WrittenStep) -> Step? {
   some(:value(:link(hop))) = @meanings.get(name.text) else return none
-  if @tree.link(hop).motion is :moving { return none }
+  if @tree.link(hop).mobility is :moving { return none }
   @step(written) catch _ { return none }
 }
 

@@ -1,6 +1,6 @@
 // Parses one line of the geometry language. README.md has the grammar.
 import scan { Scanner }
-import ./frames { Motion }
+import ./frames { Mobility }
 import ./types { Function, Kind, Operator }
 
 // Byte offsets in a line.
@@ -94,7 +94,7 @@ pub fn Expression.find_inside<T: Owned>(self, find: fn(Expression) -> T?) -> T? 
   }
 }
 
-pub data Mounting { parent: Name, motion: Motion, link_name: Name? }
+pub data Mounting { parent: Name, mobility: Mobility, link_name: Name? }
 
 pub type Statement =
   | frame(Name, Mounting?)
@@ -170,7 +170,7 @@ fn parse_mounting(edit input: Scanner) -> Mounting {
   parent = parse_name(edit input, "the parent frame")
 
   // There's no default, since a moving link that passed for a fixed one would hide stale poses.
-  motion: Motion = if eat(edit input, "fixed") {
+  mobility: Mobility = if eat(edit input, "fixed") {
     :fixed
   } else if eat(edit input, "moving") {
     :moving
@@ -178,8 +178,9 @@ fn parse_mounting(edit input: Scanner) -> Mounting {
     fail expected(edit input, "`fixed` or `moving`")
   }
 
-  if not eat(edit input, "as") { return Mounting { parent, motion, link_name: none } }
-  Mounting { parent, motion, link_name: parse_name(edit input, "a name for the transform") }
+  if not eat(edit input, "as") { return Mounting { parent, mobility, link_name: none } }
+
+  Mounting { parent, mobility, link_name: parse_name(edit input, "a name for the transform") }
 }
 
 fn parse_type(edit input: Scanner) -> WrittenType {

@@ -32,7 +32,7 @@ test "declarations are read" {
   expect parse("  # nothing") is none
   expect parse("frame road") is some(:frame(_, none))
   expect parse("frame car in road moving as pose") is some(:frame(_, some(mounting)))
-    and mounting.motion is :moving
+    and mounting.mobility is :moving
     and mounting.link_name?.text == "pose"
   expect parse("input fix: transform car -> road at t-1") is some(:input(_, written))
     and written.shape is :transform(_, _)

@@ -117,7 +117,7 @@ pub fn of_hop(tree: Tree, hop: Hop, step: Step?) -> Type? {
     }
   }
 
-  time: Time = if tree.link(hop).motion is :fixed { :always } else { :at(try step) }
+  time: Time = if tree.link(hop).mobility is :fixed { :always } else { :at(try step) }
   :transform(Transform { source: hop.from, destination: hop.to, time })
 }
 

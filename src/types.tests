@@ -7,8 +7,8 @@ const lidar = 2
 fn rig() -> Tree {
   var tree = Tree.new()
   tree.add_root("road")
-  _ = tree.add("car", Link { parent: road, motion: :moving, name: "pose" })
-  _ = tree.add("lidar", Link { parent: car, motion: :fixed, name: "mount" })
+  _ = tree.add("car", Link { parent: road, mobility: :moving, name: "pose" })
+  _ = tree.add("lidar", Link { parent: car, mobility: :fixed, name: "mount" })
   tree
 }
 

@@ -54,8 +54,9 @@ pub spec fn type_of(scope: Scope, expression: Expression) -> Type? {
     :group(inner) => type_of(scope, inner)
     :coordinates(_) => none
     :call(function, argument) => applied(scope, function, type_of(scope, argument))
-    :product(operator, left, right) => joined(operator, type_of(scope, left), type_of(scope, right))
-    :motion(first, second) => moved(scope, type_of(scope, first), type_of(scope, second))
+    :product(operator, left, right) =>
+      combined(operator, type_of(scope, left), type_of(scope, right))
+    :motion(first, second) => joined(scope, type_of(scope, first), type_of(scope, second))
     :series(first, terms) => type_of_series(scope, type_of(scope, first), terms, terms.size)
   }
 }
@@ -64,7 +65,7 @@ pub spec fn type_of(scope: Scope, expression: Expression) -> Type? {
 pub spec fn type_of_series(scope: Scope, first: Type?, terms: [Term], count: Int) -> Type? {
   if count <= 0 or count > terms.size { return first }
   term = terms[count - 1]
-  joined(
+  combined(
     term.operator,
     type_of_series(scope, first, terms, count - 1),
     type_of(scope, term.operand),
@@ -90,7 +91,7 @@ pub spec fn applied(scope: Scope, function: Function, argument: Type?) -> Type? 
   }
 }
 
-pub spec fn joined(operator: Operator, left: Type?, right: Type?) -> Type? {
+pub spec fn combined(operator: Operator, left: Type?, right: Type?) -> Type? {
   if left is some(a) and right is some(b) and types.combine(operator, a, b) returns both {
     both
   } else {
@@ -98,7 +99,7 @@ pub spec fn joined(operator: Operator, left: Type?, right: Type?) -> Type? {
   }
 }
 
-pub spec fn moved(scope: Scope, first: Type?, second: Type?) -> Type? {
+pub spec fn joined(scope: Scope, first: Type?, second: Type?) -> Type? {
   types.motion_of(scope.tree, try first, try second)
 }
 

@@ -259,8 +259,8 @@ pub fn Label.text(self) -> Text {
 pub fn World.declarations(self) -> List<Text> {
   var lines: List<Text> = ["frame f0"]
   for i in 1..@mounts.size {
-    motion = if @mounts[i].moves { "moving" } else { "fixed" }
-    lines.push("frame f{i} in f{@mounts[i].parent} {motion} as l{i}")
+    mobility = if @mounts[i].moves { "moving" } else { "fixed" }
+    lines.push("frame f{i} in f{@mounts[i].parent} {mobility} as l{i}")
   }
 
   for name in @step_names { lines.push("step {name}") }
@@ -433,7 +433,7 @@ pub fn World.any_drive(self, edit rng: Rng, count: Int, has_stale: Bool = false)
     leg = @any_leg(edit rng, label.to, true)
     var next = @label_of_code(leg.code)
     if has_stale and next.start is none and rng.below(2) == 0 { next.step = none }
-    label = joined("then", label, next) else continue
+    label = combined("then", label, next) else continue
     stages.push(leg.code)
   }
 
@@ -668,7 +668,8 @@ pub fn World.label(self, expression: Expression) -> Label? {
         held.start is none and @is_rigid(held.to, if held.is_vector() { 0 } else { held.from })
       if can_stay { Label { ..held, step: none } } else { none }
     }
-    :product(operator, left, right) => joined(operator.symbol, try @label(left), try @label(right))
+    :product(operator, left, right) =>
+      combined(operator.symbol, try @label(left), try @label(right))
     :motion(first, second) => {
       (p, q) = (try @label(first), try @label(second))
       are_poses = [p, q].all(it => it.start is none and it.step is not none and @is_rigid(it.to, 0))
@@ -677,7 +678,7 @@ pub fn World.label(self, expression: Expression) -> Label? {
     :series(first, terms) => {
       var label = try @label(first)
       for term in terms {
-        label = try joined(term.operator.symbol, label, try @label(term.operand))
+        label = try combined(term.operator.symbol, label, try @label(term.operand))
       }
 
       label
@@ -690,7 +691,7 @@ pub fn steps_meet(a: Label, b: Label) -> Bool {
   a.step is none or b.step is none or a.step == b.first_step()
 }
 
-pub fn joined(operator: Str, a: Label, b: Label) -> Label? {
+pub fn combined(operator: Str, a: Label, b: Label) -> Label? {
   if b.sort is :number { return a }
   if a.sort is :number { return b }
   if a.to != b.from or not steps_meet(a, b) { return none }
