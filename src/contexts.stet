@@ -79,7 +79,7 @@ pub fn Context.pass(edit self, left: Operand, operator: Operator) {
 
   // Inside `inverse` this operand comes before the motion, where a declared motion gives the step.
   is_given = @is_inverted and @declared is some(:motion(_))
-  if left.has_motion() and not is_given and step is some(end) { @need.cross_motion(end) }
+  if left.crosses_steps() and not is_given and step is some(end) { @need.cross_motion(end) }
 }
 
 // Moves back to before a motion that starts at this step.

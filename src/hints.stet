@@ -41,6 +41,6 @@ pub fn Hints.inverse(self) -> Hints { Hints { start: @end, end: @start } }
 pub fn Hints.after(self, left: Operand, operator: Operator) -> Hints {
   step = left.type_of.end_time().step()
   if operator is not :then { return Hints { ..self, end: @end.near(step) } }
-  is_firm = left.type_of is :vector(_) or left.has_motion()
+  is_firm = left.type_of is :vector(_) or left.crosses_steps()
   Hints { ..self, start: if is_firm { firmly(step) } else { @start.near(step) } }
 }

@@ -33,7 +33,7 @@ pub fn Need.arrival_time(self) -> Time? {
 pub fn Need.pass_through(edit self, left: Operand, is_inverted: Bool) {
   is_vector = left.type_of is :vector(_)
   is_carried =
-    @arrival is some(arrival) and not is_inverted and (left.has_motion() or arrival is :stepless)
+    @arrival is some(arrival) and not is_inverted and (left.crosses_steps() or arrival is :stepless)
   if not is_vector and not is_carried { return }
 
   :at(step) = left.type_of.end_time() else {
@@ -42,7 +42,7 @@ pub fn Need.pass_through(edit self, left: Operand, is_inverted: Bool) {
   }
 
   if is_vector { @step = step }
-  is_own = is_vector or left.has_motion() or not @is_declared
+  is_own = is_vector or left.crosses_steps() or not @is_declared
   @arrival = if is_own { :own(step) } else { :tentative(step) }
 }
 
@@ -75,7 +75,7 @@ pub fn Need.enters(self, motion: Type, other: Operand, is_first: Bool, is_invert
   arrival = @arrival_time() else return false
   (start, end) = (motion.start_time(), motion.end_time())
   (entry, exit) = if is_inverted { (end, start) } else { (start, end) }
-  if other.has_motion() { return is_first != is_inverted and arrival == entry }
+  if other.crosses_steps() { return is_first != is_inverted and arrival == entry }
 
   // One with no step of its own has whichever leads to the declared one.
   is_free = @is_declared and @arrival is not some(:own(_))

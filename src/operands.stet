@@ -12,7 +12,7 @@ pub data Part {
   code: Text,
   transform: Transform,
   is_link: Bool = false,
-  holds_motion: Bool = false,  // It's held, and has motions that cancel, so it's never given up.
+  hides_motion: Bool = false,  // It holds motions that cancel, so it's never given up.
 }
 
 // Each piece but a part applies to the one or two transforms that come before it.
@@ -23,21 +23,26 @@ pub type Piece =
   | then
   | joined  // by `motion`, but at one step, so it's an ordinary transform
 
-// How a transform is written, so that a repair can replace one of its parts. It's in postfix order
-// and not a tree, since repairs can nest a long line too deeply to recurse over.
-pub data Makeup { pieces: List<Piece> }
-
-pub fn Makeup.has_part(self, is_wanted: fn(Part) -> Bool) -> Bool {
-  @pieces.any(piece => piece is :part(part) and is_wanted(part))
-}
+// What a repair can take apart.
+type Makeup =
+  // A number, a point or a direction.
+  | value
+  // An ordinary transform, as it's written. The pieces are in postfix order and not a tree, since
+  // repairs can nest a long line too deeply to recurse over.
+  | pieces(List<Piece>)
+  // A motion, or a transform with motions among its parts. It's never replaced, so its pieces
+  // aren't kept.
+  | crossing
 
 fn Makeup.wrap(take self, take outer: Piece) -> Makeup {
-  @pieces.push(outer)
+  if edit self is :pieces(pieces) { pieces.push(outer) }
   self
 }
 
 fn Makeup.combine(take self, take operator: Piece, take second: Makeup) -> Makeup {
-  @pieces.append(second.pieces)
+  if self is :value { return :value }
+  :pieces(next) = take second else return :crossing
+  if edit self is :pieces(pieces) { pieces.append(next) }
   @wrap(operator)
 }
 
@@ -45,6 +50,11 @@ pub type Operand {
   pub readonly type_of: Type,
   pub readonly code: Text,
   binding: Binding = :atom,
+  makeup: Makeup = :value,
+
+  // Its code is one call of `inverse`, which can be taken off again. The makeup can't tell, since a
+  // motion has no pieces, and a chain of one link is never taken for a call.
+  is_inverse_call: Bool = false,
 
   // It's made of the tree's links alone, with no motion, so it can be rewritten without losing any
   // of the user's data.
@@ -52,32 +62,33 @@ pub type Operand {
 
   // For a pipeline, the frame that it starts from.
   pub readonly origin: Frame? = none,
-
-  // Only a transform has one, and not if there's a motion among its parts, since that's never
-  // replaced.
-  pub readonly makeup: Makeup? = none,
 }
 
-// Returns whether it's a motion, or a transform whose motions end at the step where they began.
-pub fn Operand.has_motion(self) -> Bool {
-  @type_of is :transform(_) | :motion(_) and @makeup is none
+// Returns whether what goes through it leaves its step, if only to come back to it.
+pub fn Operand.crosses_steps(self) -> Bool { @makeup is :crossing }
+
+// Returns whether there's a motion inside one of its held parts. That can't be seen from outside,
+// so it doesn't count as crossing steps.
+pub fn Operand.hides_motion(self) -> Bool { @has_part(part => part.hides_motion) }
+
+pub fn Operand.pieces(self) -> [Piece] {
+  :pieces(pieces) = @makeup else panic("only a transform that crosses no steps is taken apart")
+  pieces
 }
 
-// Returns whether there's a motion inside one of its held parts.
-pub fn Operand.holds_motion(self) -> Bool {
-  @makeup is some(makeup) and makeup.has_part(part => part.holds_motion)
+pub fn Operand.has_part(self, is_wanted: fn(Part) -> Bool) -> Bool {
+  @makeup is :pieces(pieces) and pieces.any(piece => piece is :part(part) and is_wanted(part))
 }
 
 // Returns whether it has a measured part that's valid at just this step.
 pub fn Operand.is_measured_at(self, time: Time) -> Bool {
-  time is :at(_)
-    and @makeup is some(makeup)
-    and makeup.has_part(part => not part.is_link and part.transform.time == time)
+  time is :at(_) and @has_part(part => not part.is_link and part.transform.time == time)
 }
 
 pub fn atom(take type_of: Type, take code: Text, is_link: Bool = false) -> Operand {
-  :transform(transform) = type_of else return Operand { type_of, code }
-  of_part(Part { code, transform, is_link })
+  if type_of is :transform(transform) { return of_part(Part { code, transform, is_link }) }
+  makeup: Makeup = if type_of is :motion(_) { :crossing } else { :value }
+  Operand { type_of, code, makeup }
 }
 
 pub fn of_part(take part: Part) -> Operand {
@@ -85,7 +96,7 @@ pub fn of_part(take part: Part) -> Operand {
     type_of: :transform(part.transform),
     code: part.code,
     is_only_links: part.is_link,
-    makeup: Makeup { pieces: [:part(part)] },
+    makeup: :pieces([:part(part)]),
   }
 }
 
@@ -113,12 +124,12 @@ fn makeup_of_hop(tree: Tree, chain: Chain, hop: Hop) -> Makeup {
 
   some(:transform(transform)) =
     types.of_hop(tree, hop, chain.step) else panic("a link is a transform")
-  Makeup { pieces: [:part(Part { code: chain.link_code(tree, hop), transform, is_link: true })] }
+  :pieces([:part(Part { code: chain.link_code(tree, hop), transform, is_link: true })])
 }
 
 pub fn Operand.grouped(take self) -> Operand {
-  makeup: Makeup? = if @makeup.take() is some(inner) { inner.wrap(:group) } else { none }
-  Operand { ..self, code: "({@code})", binding: :atom, makeup }
+  makeup = (take @makeup).wrap(:group)
+  Operand { ..self, code: "({@code})", binding: :atom, makeup, is_inverse_call: false }
 }
 
 // Makes it valid at fewer steps than its code is, as a declared type may.
@@ -136,44 +147,43 @@ pub fn Operand.apply(take self, tree: Tree, function: Function) -> Operand {
   type_of = types.apply(tree, function, @type_of)
   is_only_links = @is_only_links
   if function is :hold and type_of is :transform(transform) {
-    holds_motion = @has_motion() or @holds_motion()
-    return of_part(Part { code: "hold({@code})", transform, is_link: is_only_links, holds_motion })
+    hides_motion = @crosses_steps() or @hides_motion()
+    return of_part(Part { code: "hold({@code})", transform, is_link: is_only_links, hides_motion })
   }
 
-  makeup: Makeup? = if @makeup.take() is some(inner) { inner.wrap(:inverse) } else { none }
+  makeup = replace(edit @makeup, :value).wrap(:inverse)
   code = if function is :negate { "-{@code_at_least(:atom)}" } else { "{function.name}({@code})" }
-  Operand { type_of, code, is_only_links, makeup }
+  Operand { type_of, code, makeup, is_inverse_call: function is :inverse, is_only_links }
 }
 
 // Like `apply`, but takes off an `inverse` that's there instead of adding another.
 pub fn Operand.turned_around(take self, tree: Tree) -> Operand {
-  if @binding is not :atom or not @code.starts_with("inverse(") { return @apply(tree, :inverse) }
-  inner = @code.trim_prefix("inverse(").trim_suffix(")")
-  if edit @makeup is some(makeup) {
-    some(:inverse) = makeup.pieces.pop() else panic("its code and its makeup agree")
+  if not @is_inverse_call { return @apply(tree, :inverse) }
+  if edit @makeup is :pieces(pieces) {
+    some(:inverse) = pieces.pop() else panic("its code and its makeup agree")
   }
 
+  // How the argument was written isn't kept, so it counts as the loosest kind of code.
   Operand {
     ..self,
     type_of: types.apply(tree, :inverse, @type_of),
-    code: inner,
+    code: @code["inverse(".size..@code.size - 1],
     binding: :pipeline,
+    is_inverse_call: false,
   }
 }
 
 // Returns `motion(self, second)`, or none if they don't go together.
 pub fn Operand.join(take self, tree: Tree, take second: Operand) -> Operand? {
   type_of = try types.join(tree, @type_of, second.type_of)
-  makeup: Makeup? = if type_of is :transform(_)
-      and @makeup.take() is some(from)
-      and second.makeup.take() is some(to) {
-    from.combine(:joined, to)
+  makeup: Makeup = if type_of is :motion(_) {
+    :crossing
   } else {
-    none
+    (take @makeup).combine(:joined, take second.makeup)
   }
 
-  is_only_links = makeup is not none and @is_only_links and second.is_only_links
-  Operand { type_of, code: "motion({@code}, {second.code})", is_only_links, makeup }
+  is_only_links = makeup is :pieces(_) and @is_only_links and second.is_only_links
+  Operand { type_of, code: "motion({@code}, {second.code})", makeup, is_only_links }
 }
 
 pub fn Operand.combine(take self, operator: Operator, take right: Operand) -> Operand {
@@ -188,12 +198,7 @@ pub fn Operand.combine(take self, operator: Operator, take right: Operand) -> Op
   }
 
   origin: Frame? = if operator is :then { @origin else @type_of.start_frame() } else { none }
-  makeup: Makeup? = if @makeup.take() is some(first) and right.makeup.take() is some(next) {
-    first.combine(:then, next)
-  } else {
-    none
-  }
-
+  makeup = replace(edit @makeup, :value).combine(:then, replace(edit right.makeup, :value))
   var code = @code_at_least(left_needs)
   code.add(" {operator.symbol} {right.code_at_least(right_needs)}")
   Operand { type_of, code, binding, is_only_links, origin, makeup }

@@ -2,7 +2,7 @@
 import ./chains
 import ./contexts { Context }
 import ./frames { Frame, Tree }
-import ./operands { Makeup, Operand, Part }
+import ./operands { Operand, Part, Piece }
 import ./problems { Note }
 import ./timings { Timing }
 import ./types { Operator, Step, Time, Transform, Type }
@@ -171,7 +171,7 @@ fn Repair.leads_along(self, transform: Transform, from: Frame, to: Frame) -> Boo
 // Chooses the remedy for a transform that leads to the frame that its value is already in.
 fn remedy_at_destination(next: Operand, context: Context) -> Remedy {
   if not context.frames.has(end_frame(next.type_of)) { return :invert_second }
-  if next.has_motion() or next.holds_motion() { :chain } else { :already_in }
+  if next.crosses_steps() or next.hides_motion() { :chain } else { :already_in }
 }
 
 fn Repair.reframe(
@@ -304,7 +304,7 @@ fn Repair.retime_first(
   take right: Operand,
   context: Context,
 ) -> Operand? {
-  if left.has_motion() { return none }
+  if left.crosses_steps() { return none }
 
   @is_about_first = true
   wanted = Transform { ..transform_of(left), time: right.type_of.start_time() }
@@ -363,7 +363,7 @@ fn Repair.retime(
       held = @carry(left, meant.source, next.time, context.timing)
       if heading is :backward { @invert_second(held, right) } else { held.combine(:then, right) }
     }
-    _ if right.has_motion() => none
+    _ if right.crosses_steps() => none
     :replace => {
       renewed = @replace_second(left, right, heading, context)
         else return @convert(left, meant.destination, context.timing)
@@ -427,7 +427,7 @@ fn Repair.replace_second(
   context: Context,
 ) -> Operand? {
   next = transform_of(right)
-  if heading is not :arrived or right.holds_motion() {
+  if heading is not :arrived or right.hides_motion() {
     wanted = Transform { ..next, time: left.type_of.end_time() }
     if @salvage(right, wanted, context.timing) is some(renewed) { return renewed }
   }
@@ -464,18 +464,17 @@ fn Repair.can_reach(self, frame: Frame, wanted: Transform) -> Bool {
 // Replaces just those parts of a transform that can't serve. Returns none if that would keep no
 // measurement.
 fn Repair.salvage(edit self, value: Operand, wanted: Transform, timing: Timing) -> Operand? {
-  makeup = value.makeup else panic("a transform has a makeup")
-  if not makeup.has_part(part => not part.is_link and @can_serve(part.transform, wanted)) {
+  if not value.has_part(part => not part.is_link and @can_serve(part.transform, wanted)) {
     return none
   }
 
-  @renew(makeup, wanted, timing.at(wanted.time))
+  @renew(value.pieces(), wanted, timing.at(wanted.time))
 }
 
 // Returns none if every part is left out.
-fn Repair.renew(edit self, makeup: Makeup, wanted: Transform, timing: Timing) -> Operand? {
+fn Repair.renew(edit self, pieces: [Piece], wanted: Transform, timing: Timing) -> Operand? {
   var stack = List<Operand?>()
-  for piece in makeup.pieces {
+  for piece in pieces {
     renewed: Operand? = match piece {
       :part(part) => @renew_part(part, wanted, timing)
       :group => if pop(edit stack) is some(inner) { inner.grouped() } else { none }
@@ -648,8 +647,8 @@ fn Repair.refit(edit self, take value: Operand, wanted: Transform, timing: Timin
 
 // Returns whether a motion would go, if a transform or its parts that can't serve were replaced.
 fn Repair.would_lose_motion(self, value: Operand, wanted: Transform) -> Bool {
-  makeup = value.makeup else return true
-  makeup.has_part(part => part.holds_motion and not @can_serve(part.transform, wanted))
+  value.crosses_steps()
+    or value.has_part(part => part.hides_motion and not @can_serve(part.transform, wanted))
 }
 
 // Puts chains before and after a transform, so that it leads between these frames.
