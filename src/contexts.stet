@@ -67,7 +67,7 @@ fn Context.apart(self, take guess: Step) -> Context {
 pub fn Context.pass(edit self, left: Operand, operator: Operator) {
   step = left.type_of.end_time().step()
   if step is some(earlier) { @timing.take_step(earlier) }
-  if @hints is some(around) { @hints = Frozen.of(around.after(left, operator)) }
+  if edit @hints is some(around) { around.edit_value(it => it.pass(left, operator)) }
   match operator {
     :then => {
       @frames.start = left.type_of.end_frame()

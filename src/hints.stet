@@ -37,10 +37,14 @@ fn of_pose_end(tree: Tree, frame: Frame, step: Step?) -> Hint {
 
 pub fn Hints.inverse(self) -> Hints { Hints { start: @end, end: @start } }
 
-// Returns the hints for the operand that follows `left`.
-pub fn Hints.after(self, left: Operand, operator: Operator) -> Hints {
+// Moves on to the operand that follows `left`.
+pub fn Hints.pass(edit self, left: Operand, operator: Operator) {
   step = left.type_of.end_time().step()
-  if operator is not :then { return Hints { ..self, end: @end.near(step) } }
-  is_firm = left.type_of is :vector(_) or left.crosses_steps()
-  Hints { ..self, start: if is_firm { firmly(step) } else { @start.near(step) } }
+  if operator is not :then {
+    @end = @end.near(step)
+  } else if left.type_of is :vector(_) or left.crosses_steps() {
+    @start = firmly(step)
+  } else {
+    @start = @start.near(step)
+  }
 }

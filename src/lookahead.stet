@@ -209,6 +209,7 @@ pub fn Lookahead.find_in_operands(
         can_hide = search is :of_motion or term.operator is :then
         if can_hide and side is :start and found.has_motion { break }
         next = @find(search, side, term.operand)
+        if not next.has_motion and next.step is none { continue }
         if can_hide and side is :end and next.has_motion { found = next } else { found.merge(next) }
       }
 

@@ -386,6 +386,8 @@ fn is_at_digit(edit input: Scanner) -> Bool {
 
 // Consumes a keyword or a symbol if it comes next.
 fn eat(edit input: Scanner, token: Str) -> Bool {
+  // Most tries fail, and the first byte is a quick way to tell.
+  if input.skip_to_token() != token[0] { return false }
   if name_bytes.has(token[0]) {
     input.eat_keyword(token, name_bytes)
   } else {
