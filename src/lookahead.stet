@@ -38,8 +38,8 @@ pub fn Lookahead.has_open_motion(self, value: Expression) -> Bool {
     )
 }
 
-// Returns a transform's source and destination. A pipeline whose frames don't meet has
-// none, since its repair may change them.
+// Returns a transform's source and destination. A pipeline whose frames don't meet has none, since
+// its repair may change them.
 pub fn Lookahead.ends_of(self, expression: Expression) -> (Frame, Frame)? {
   match expression.form {
     :name(name, _) => @scope.ends_of(name)
@@ -60,8 +60,7 @@ pub fn Lookahead.ends_of(self, expression: Expression) -> (Frame, Frame)? {
   }
 }
 
-// Returns whether an expression is a transform, but for its frames, steps and unknown
-// names.
+// Returns whether an expression is a transform, but for its frames, steps and unknown names.
 pub fn Lookahead.is_transform(self, expression: Expression) -> Bool {
   match expression.form {
     :name(name, _) => {

@@ -8,14 +8,9 @@ import ./syntax { Expression }
 import ./timings { Timing }
 import ./types { Operator, Step }
 
-// What the rest of an operation has for one of its operands.
-data Following {
-  motion_start: Step? = none,  // where the next motion in its pipeline starts
-  hint: Hint? = none,
-}
-
-// `index` is how far the search has got, and there's no frame if it has found nothing.
-data SoundOperand { index: Int = 0, frame: Frame? = none }
+// In each of these, `index` is how far a search has got, so that a long series is only walked once.
+data NextMotion { index: Int = 0, start: Step? = none }
+data NextSound { index: Int = 0, frame: Frame? = none }
 
 // Goes through an operation's operands in order.
 pub type Surroundings {
@@ -25,11 +20,12 @@ pub type Surroundings {
   outer: read Context,
   timing: Timing,  // This takes the place of the outer one, for all of the operation.
 
-  // There's one for each operand from the last back to the current one. It's empty if they
-  // would all be blank, as they are in most lines.
-  following: List<Following>,
-  sound: SoundOperand = SoundOperand {},
-  next: Int = 1,  // the position of the operand after the current one
+  next: Int = 0,  // the position of the operand after the current one
+
+  // These three are what lies ahead of the current operand.
+  motion: NextMotion = NextMotion {},  // the next motion in a pipeline
+  sound: NextSound = NextSound {},     // the next operand that has no problem
+  hints: List<Hint>,                   // by the operand that each follows, if the line has hints
 }
 
 pub fn Surroundings.new(ahead: Lookahead, operation: Expression, outer: Context) -> Surroundings {
@@ -40,12 +36,13 @@ pub fn Surroundings.new(ahead: Lookahead, operation: Expression, outer: Context)
     operator,
     outer,
     timing: timing_of(ahead, operation, side_met(operator), outer),
-    following: following_each(ahead, operation, operator, outer),
+    hints: hints_after_each(ahead, operation, operator, outer),
   }
 }
 
 // Returns the context of the first operand.
 pub fn Surroundings.of_first(edit self) -> Context {
+  @advance()
   var context = @so_far()
   if @has_other_frame() and @may_need_other() { context.frames.take_other(@later_frame()) }
   context
@@ -54,8 +51,7 @@ pub fn Surroundings.of_first(edit self) -> Context {
 // Moves on to the operand after `left`, and returns its context. `left` is sound if it had no
 // problem.
 pub fn Surroundings.of_next(edit self, left: Operand, is_sound: Bool) -> Context {
-  @next += 1
-  _ = @following.pop()
+  @advance()
   var context = @so_far()
   context.pass(left, @operator)
   if @has_other_frame() {
@@ -75,14 +71,58 @@ pub fn Surroundings.so_far(self) -> Context {
     context.frames.other = none
   }
 
-  if @following.last() is some(following) {
-    if following.motion_start is some(start) { context.go_before_motion(start) }
-    if following.hint is some(end) and @outer.hint(:start) is some(start) {
-      context.hints = Frozen.of(Hints { start, end })
-    }
+  if @motion.start is some(start) { context.go_before_motion(start) }
+  if @outer.hint(:start) is some(start) {
+    context.hints = Frozen.of(Hints { start, end: @hints[@next - 1] })
   }
 
   context
+}
+
+fn Surroundings.advance(edit self) {
+  @next += 1
+  if @operator is :then and @lookahead.has_motion and @motion.index < @next {
+    @motion = @next_motion()
+  }
+}
+
+fn Surroundings.next_motion(self) -> NextMotion {
+  count = @operation.operand_count()
+  for index in @next..count {
+    if @lookahead.find(:of_motion, :start, @operation.operand(index)).step is some(start) {
+      return NextMotion { index, start }
+    }
+  }
+
+  NextMotion { index: count }
+}
+
+// Returns whether the operands have to be in one frame, so that each says where the other belongs.
+fn Surroundings.has_other_frame(self) -> Bool { @operator is :add | :subtract | :dot | :cross }
+
+// Returns the frame of the next operand that has no problem.
+fn Surroundings.later_frame(edit self) -> Frame? {
+  if @sound.index < @next { @sound = @next_sound() }
+  @sound.frame
+}
+
+// A first operand with no problem has no use for the other's frame. Only the shorter side is looked
+// at, so that code that passes isn't walked again for each level of its nesting.
+fn Surroundings.may_need_other(self) -> Bool {
+  first = @operation.operand(0)
+  is_longer = first.span.end - first.span.start > @operation.span.end - first.span.end
+  is_longer or @lookahead.sound_type(first) is none
+}
+
+fn Surroundings.next_sound(self) -> NextSound {
+  count = @operation.operand_count()
+  for index in @next..count {
+    if @lookahead.sound_type(@operation.operand(index)) is some(type_of) {
+      return NextSound { index, frame: type_of.end_frame() }
+    }
+  }
+
+  NextSound { index: count }
 }
 
 // A value in a pipeline meets the next operand's start, and one in arithmetic meets its result.
@@ -112,60 +152,21 @@ fn step_ahead(ahead: Lookahead, operation: Expression, side: Side, outer: Contex
   operation.find_inside(operand => ahead.step_to_meet(side, operand))
 }
 
-// Works back from the last operand, so that a long series is only walked once.
-fn following_each(
+// Works back from what follows all of the operation.
+fn hints_after_each(
   ahead: Lookahead,
   operation: Expression,
   operator: Operator,
   outer: Context,
-) -> List<Following> {
-  seeks_motions = operator is :then and ahead.has_motion
-  if not seeks_motions and outer.hints is none { return [] }
-
-  var rest = Following { hint: outer.hint(:end) }, following = List<Following>()
-  following.reserve(operation.operand_count())
+) -> List<Hint> {
+  var following: List<Hint> = [outer.hint(:end) else return []]
   for index in reverse 1..operation.operand_count() {
-    following.push(rest)
-    operand = operation.operand(index)
-    if seeks_motions and ahead.find(:of_motion, :start, operand).step is some(start) {
-      rest.motion_start = start
-    }
-
-    if edit rest.hint is some(hint) {
-      found = ahead.find(:outside, side_met(operator), operand)
-      if operator is :then and found.has_motion { hint = Hint {} }
-      hint = hint.near(found.step)
-    }
+    found = ahead.find(:outside, side_met(operator), operation.operand(index))
+    hides_rest = operator is :then and found.has_motion
+    rest = if hides_rest { Hint {} } else { following[following.size - 1] }
+    following.push(rest.near(found.step))
   }
 
-  following.push(rest)
+  following.reverse()
   following
-}
-
-// Returns whether the operands have to be in one frame, so that each says where the other belongs.
-fn Surroundings.has_other_frame(self) -> Bool { @operator is :add | :subtract | :dot | :cross }
-
-// Returns the frame of the next operand that has no problem.
-fn Surroundings.later_frame(edit self) -> Frame? {
-  if @sound.index < @next { @sound = @next_sound_operand() }
-  @sound.frame
-}
-
-// A first operand with no problem has no use for the other's frame. Only the shorter side is looked
-// at, so that code that passes isn't walked again for each level of its nesting.
-fn Surroundings.may_need_other(self) -> Bool {
-  first = @operation.operand(0)
-  is_longer = first.span.end - first.span.start > @operation.span.end - first.span.end
-  is_longer or @lookahead.sound_type(first) is none
-}
-
-fn Surroundings.next_sound_operand(self) -> SoundOperand {
-  count = @operation.operand_count()
-  for index in @next..count {
-    if @lookahead.sound_type(@operation.operand(index)) is some(type_of) {
-      return SoundOperand { index, frame: type_of.end_frame() }
-    }
-  }
-
-  SoundOperand { index: count }
 }
