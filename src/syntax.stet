@@ -256,14 +256,20 @@ fn parse_expression(edit input: Scanner, level: Size = 0) -> Expression {
 
   operators = levels.get(level) else return parse_operand(edit input)
   first = parse_expression(edit input, level + 1)
+  var operator = eat_operator(edit input, operators) else return first
   var terms = List<Term>()
-  while operators.first_where(each => eat(edit input, each.symbol)) is some(operator) {
+  loop {
     terms.push(Term { operator, operand: parse_expression(edit input, level + 1) })
+    operator = eat_operator(edit input, operators) else break
   }
 
-  last = terms.last() else return first
-  span = Span { start: first.span.start, end: last.operand.span.end }
+  span = Span { start: first.span.start, end: terms[terms.size - 1].operand.span.end }
   Expression { form: :series(first, terms), span }
+}
+
+fn eat_operator(edit input: Scanner, operators: [Operator]) -> Operator? {
+  next = try input.skip_to_token()
+  operators.first_where(each => each.symbol[0] == next and eat(edit input, each.symbol))
 }
 
 fn parse_operand(edit input: Scanner) -> Expression {
