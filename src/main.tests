@@ -1,20 +1,37 @@
 // These tests run the real main on a simulated machine.
 import server/scenarios { CommandResult, read_file, run_command, write_file }
-
-const rig = """
-  frame road
-  frame car in road moving
-  frame lidar in car fixed  # on the roof
-  step t
-  input hit: point in lidar at t
-  """
+import ./rig
 
 fn with_tool(scene: fn()) {
-  scenarios.run(main, autostart: false, files: [("rig", rig)], scene)
+  scenarios.run(main, autostart: false, files: [("rig.geo", rig.declarations)], scene)
 }
 
-fn problems(lines: [Str]) -> CommandResult {
+// Runs the command on the rig, and then on some code in a.geo.
+pub fn report_on(code: Str, options: Str = "") -> CommandResult {
+  var result = CommandResult {}
+  with_tool(() => {
+    write_file("a.geo", code)
+    result = run_command("{options} rig.geo a.geo".trim())
+  })
+
+  result
+}
+
+pub fn problems(lines: [Str]) -> CommandResult {
   CommandResult { exit_code: 1, stdout: lines.join("\n") + "\n" }
+}
+
+// Returns how `--types` starts. The rig's inputs are listed just as they're declared.
+fn rig_types() -> List<Str> {
+  rig.declarations.lines().filter_map(line => line.strip_prefix("input "))
+}
+
+// Returns what `--types` gives for code that passes, and whose values have these types.
+pub fn types(lines: [Str]) -> CommandResult {
+  listed = rig_types() + lines
+  CommandResult {
+    stdout: "{listed.join("\n")}\nChecked {listed.size} values, and found no problems.\n",
+  }
 }
 
 test "files are checked as one program, and types can be listed" with scenarios {
@@ -23,20 +40,19 @@ test "files are checked as one program, and types can be listed" with scenarios 
       "drive",
       "\u{feff}let near = hit then lidar_to_car\r\n\r\nlet far: point in road at t = near then car_to_road[t]",
     )
-    expect run_command("rig drive")
-      == CommandResult { stdout: "Checked 3 values, and found no problems.\n" }
-    expect run_command("--types rig drive").stdout.lines() == [
-      "hit: point in lidar at t",
-      "near: point in car at t",
-      "far: point in road at t",
-      "Checked 3 values, and found no problems.",
-    ]
+    expect run_command("rig.geo drive")
+      == CommandResult { stdout: "Checked {rig_types().size + 2} values, and found no problems.\n" }
+    expect run_command("--types rig.geo drive")
+      == types(["near: point in car at t", "far: point in road at t"])
   })
 }
 
 test "each problem is shown in its line" with scenarios {
   with_tool(() => {
-    expect run_command("rig -", input: "\tlet a = hit + hit # \u{1b}é\nframe sky\nlet b = # é\n")
+    expect run_command(
+      "rig.geo -",
+      input: "\tlet a = hit + hit # \u{1b}é\nframe sky\nlet b = # é\n",
+    )
       == problems([
         "-:1:10: error: two points can't be added",
         "  |  let a = hit + hit # \u{fffd}é",
@@ -59,7 +75,7 @@ test "each problem is shown in its line" with scenarios {
 
 test "a comment ends at a carriage return, so that it can't hide the code below" with scenarios {
   with_tool(() => {
-    result = run_command("rig -", input: "# the midpoint\rlet a = hit + hit\r")
+    result = run_command("rig.geo -", input: "# the midpoint\rlet a = hit + hit\r")
     expect result.exit_code == 1
     expect result.stdout.starts_with("-:2:9: error: two points can't be added\n")
   })
@@ -67,7 +83,7 @@ test "a comment ends at a carriage return, so that it can't hide the code below"
 
 test "a mismatch comes with its chain, and the line that would pass" with scenarios {
   with_tool(() => {
-    expect run_command("rig -", input: "let a = hit then car_to_road[t]  # to the map")
+    expect run_command("rig.geo -", input: "let a = hit then car_to_road[t]  # to the map")
       == problems([
         "-:1:18: error: frames don't match: a point in lidar at t is followed by a transform car -> road at t",
         "  | let a = hit then car_to_road[t]  # to the map",
@@ -111,7 +127,7 @@ test "a long line is cut down to the part around its problem" with scenarios {
 
 test "what can't be read isn't checked" with scenarios {
   with_tool(() => {
-    expect run_command("rig x")
+    expect run_command("rig.geo x")
       == CommandResult { exit_code: 2, stderr: "framecheck: \"x\": no such file or folder\n" }
     write_file("binary", [u8(255)])
     expect run_command("binary").exit_code == 2
@@ -122,1094 +138,898 @@ test "what can't be read isn't checked" with scenarios {
   })
 }
 
-const convoy = """
-  frame road
-  frame car in road moving
-  frame lidar in car fixed
-  frame truck in road moving
-  step t
-  input bumper: point in car
-  input hitch: point in truck
-  input sign: point in road
-  input old_hit: point in lidar at t-1
-  input old_pose: transform car -> road at t-1
-  """
-
-fn check_convoy(code: Str) -> CommandResult {
-  write_file("convoy", convoy)
-  write_file("a.geo", code)
-  run_command("convoy a.geo")
-}
-
 test "a forgotten step is one problem, and the lines below it still pass" with scenarios {
-  with_tool(() => {
-    code = """
-      let seen = hitch then truck_to_road then inverse(car_to_road[t-1])
-      let miss = seen - (old_hit then lidar_to_car)
-      """
-    expect check_convoy(code) == problems([
-      "a.geo:1:23: error: `truck_to_road` is a moving link, so it needs a time step",
-      "  | let seen = hitch then truck_to_road then inverse(car_to_road[t-1])",
-      "  |                       ^^^^^^^^^^^^^",
-      "  chain: truck -> road, by truck_to_road[t-1]",
-      "  repaired: let seen = hitch then truck_to_road[t-1] then inverse(car_to_road[t-1])",
-      "",
-      "Found 1 problem.",
-    ])
-  })
+  code = """
+    let near = hitch then truck_to_road then inverse(car_to_road[t-1])
+    let miss = near - (old_hit then lidar_to_car)
+    """
+  expect report_on(code) == problems([
+    "a.geo:1:23: error: `truck_to_road` is a moving link, so it needs a time step",
+    "  | let near = hitch then truck_to_road then inverse(car_to_road[t-1])",
+    "  |                       ^^^^^^^^^^^^^",
+    "  chain: truck -> road, by truck_to_road[t-1]",
+    "  repaired: let near = hitch then truck_to_road[t-1] then inverse(car_to_road[t-1])",
+    "",
+    "Found 1 problem.",
+  ])
 }
 
 test "a missing conversion is made at a step that's written after it" with scenarios {
-  with_tool(() => {
-    expect check_convoy("let gap = (sign - bumper) then inverse(car_to_road[t-1])") == problems([
-      "a.geo:1:12: error: frames don't match: `-` has a point in road and a point in car",
-      "  | let gap = (sign - bumper) then inverse(car_to_road[t-1])",
-      "  |            ^^^^^^^^^^^^^",
-      "  chain: car -> road, by car_to_road[t-1]",
-      "  repaired: let gap = (sign - (bumper then car_to_road[t-1])) then inverse(car_to_road[t-1])",
-      "",
-      "Found 1 problem.",
-    ])
-  })
+  expect report_on("let gap = (sign - bumper) then inverse(car_to_road[t-1])") == problems([
+    "a.geo:1:12: error: frames don't match: `-` has a point in road and a point in car",
+    "  | let gap = (sign - bumper) then inverse(car_to_road[t-1])",
+    "  |            ^^^^^^^^^^^^^",
+    "  chain: car -> road, by car_to_road[t-1]",
+    "  repaired: let gap = (sign - (bumper then car_to_road[t-1])) then inverse(car_to_road[t-1])",
+    "",
+    "Found 1 problem.",
+  ])
 }
 
 // Returns what's printed below the first problem's message and excerpt.
 fn advice_for(code: Str) -> List<Text> {
-  check_convoy(code).stdout.lines()[3..].map(line => "{line.trim()}")
+  report_on(code).stdout.lines()[3..].map(line => "{line.trim()}")
 }
 
 test "a later step may be a number or a name's, but not one that's held" with scenarios {
-  with_tool(() => {
-    expect advice_for("let relative = truck_to_road then inverse(car_to_road[17])") == [
-      "chain: truck -> road, by truck_to_road[17]",
-      "repaired: let relative = truck_to_road[17] then inverse(car_to_road[17])",
-      "",
-      "Found 1 problem.",
-    ]
+  expect advice_for("let relative = truck_to_road then inverse(car_to_road[17])") == [
+    "chain: truck -> road, by truck_to_road[17]",
+    "repaired: let relative = truck_to_road[17] then inverse(car_to_road[17])",
+    "",
+    "Found 1 problem.",
+  ]
 
-    old_place = "(old_hit then lidar_to_car then old_pose)"
-    expect advice_for("let miss = (hitch then truck_to_road) - {old_place}") == [
-      "chain: truck -> road, by truck_to_road[t-1]",
-      "repaired: let miss = (hitch then truck_to_road[t-1]) - {old_place}",
-      "",
-      "Found 1 problem.",
-    ]
+  old_place = "(old_hit then lidar_to_car then old_gps)"
+  expect advice_for("let miss = (hitch then truck_to_road) - {old_place}") == [
+    "chain: truck -> road, by truck_to_road[t-1]",
+    "repaired: let miss = (hitch then truck_to_road[t-1]) - {old_place}",
+    "",
+    "Found 1 problem.",
+  ]
 
-    expect advice_for("let range = length((hitch then truck_to_road) - (bumper then old_pose))")
-      == [
-        "chain: truck -> road, by truck_to_road[t-1]",
-        "repaired: let range = length((hitch then truck_to_road[t-1]) - (bumper then old_pose))",
-        "",
-        "Found 1 problem.",
-      ]
+  expect advice_for("let range = length((hitch then truck_to_road) - (bumper then old_gps))") == [
+    "chain: truck -> road, by truck_to_road[t-1]",
+    "repaired: let range = length((hitch then truck_to_road[t-1]) - (bumper then old_gps))",
+    "",
+    "Found 1 problem.",
+  ]
 
-    expect advice_for("let clear = (bumper then car_to_road) - hold{old_place}") == [
-      "chain: car -> road, by car_to_road[t]",
-      "assumes: step t is the one that's meant",
-      "repaired: let clear = (bumper then car_to_road[t]) - hold{old_place}",
-      "",
-      "Found 1 problem.",
-    ]
-  })
-}
-
-const measured_rig = """
-  frame road
-  frame car in road moving
-  frame lidar in car fixed
-  frame truck in road moving
-  step t
-  input sign: point in road
-  input post: point in road
-  input cone: point in road at t
-  input hit: point in lidar at t
-  input old_hit: point in lidar at t-1
-  input calib: transform lidar -> car
-  input gps: transform car -> road at t
-  input old_gps: transform car -> road at t-1
-  input truck_gps: transform truck -> road at t
-  """
-
-fn check_measured(code: Str) -> CommandResult {
-  write_file("rig.geo", measured_rig)
-  write_file("a.geo", code)
-  run_command("rig.geo a.geo")
+  expect advice_for("let clear = (bumper then car_to_road) - hold{old_place}") == [
+    "chain: car -> road, by car_to_road[t]",
+    "assumes: step t is the one that's meant",
+    "repaired: let clear = (bumper then car_to_road[t]) - hold{old_place}",
+    "",
+    "Found 1 problem.",
+  ]
 }
 
 test "a stale pose doesn't take my calibration with it" with scenarios {
-  with_tool(() => {
-    code = """
-      let x = hit then (calib then old_gps)
-      let y = cone then inverse(calib then old_gps)
-      """
-    expect check_measured(code) == problems([
-      "a.geo:1:18: error: time steps don't match: a point in lidar at t is followed by a transform lidar -> road at t-1",
-      "  | let x = hit then (calib then old_gps)",
-      "  |                  ^^^^^^^^^^^^^^^^^^^^",
-      "  help: `old_gps` is only valid at t-1, so replace it",
-      "  chain: car -> road, by car_to_road[t]",
-      "  repaired: let x = hit then (calib then car_to_road[t])",
-      "",
-      "a.geo:2:19: error: time steps don't match: a point in road at t is followed by a transform road -> lidar at t-1",
-      "  | let y = cone then inverse(calib then old_gps)",
-      "  |                   ^^^^^^^^^^^^^^^^^^^^^^^^^^^",
-      "  help: `old_gps` is only valid at t-1, so replace it",
-      "  chain: car -> road, by car_to_road[t]",
-      "  repaired: let y = cone then inverse(calib then car_to_road[t])",
-      "",
-      "Found 2 problems.",
-    ])
-  })
+  code = """
+    let x = hit then (calib then old_gps)
+    let y = cone then inverse(calib then old_gps)
+    """
+  expect report_on(code) == problems([
+    "a.geo:1:18: error: time steps don't match: a point in lidar at t is followed by a transform lidar -> road at t-1",
+    "  | let x = hit then (calib then old_gps)",
+    "  |                  ^^^^^^^^^^^^^^^^^^^^",
+    "  help: `old_gps` is only valid at t-1, so replace it",
+    "  chain: car -> road, by car_to_road[t]",
+    "  repaired: let x = hit then (calib then car_to_road[t])",
+    "",
+    "a.geo:2:19: error: time steps don't match: a point in road at t is followed by a transform road -> lidar at t-1",
+    "  | let y = cone then inverse(calib then old_gps)",
+    "  |                   ^^^^^^^^^^^^^^^^^^^^^^^^^^^",
+    "  help: `old_gps` is only valid at t-1, so replace it",
+    "  chain: car -> road, by car_to_road[t]",
+    "  repaired: let y = cone then inverse(calib then car_to_road[t])",
+    "",
+    "Found 2 problems.",
+  ])
 }
 
 test "my calibration is kept in a transform that's declared at another step" with scenarios {
-  with_tool(() => {
-    code = "let x: transform lidar -> road at t = calib then old_gps"
-    expect check_measured(code) == problems([
-      "a.geo:1:39: error: expected a transform lidar -> road at t, but this is a transform lidar -> road at t-1",
-      "  | let x: transform lidar -> road at t = calib then old_gps",
-      "  |                                       ^^^^^^^^^^^^^^^^^^",
-      "  help: `old_gps` is only valid at t-1, so replace it",
-      "  chain: car -> road, by car_to_road[t]",
-      "  repaired: let x: transform lidar -> road at t = calib then car_to_road[t]",
-      "",
-      "Found 1 problem.",
-    ])
-  })
+  code = "let x: transform lidar -> road at t = calib then old_gps"
+  expect report_on(code) == problems([
+    "a.geo:1:39: error: expected a transform lidar -> road at t, but this is a transform lidar -> road at t-1",
+    "  | let x: transform lidar -> road at t = calib then old_gps",
+    "  |                                       ^^^^^^^^^^^^^^^^^^",
+    "  help: `old_gps` is only valid at t-1, so replace it",
+    "  chain: car -> road, by car_to_road[t]",
+    "  repaired: let x: transform lidar -> road at t = calib then car_to_road[t]",
+    "",
+    "Found 1 problem.",
+  ])
 }
 
 test "each stale part gets a note, if there's a measured one to keep" with scenarios {
-  with_tool(() => {
-    code = """
-      let x = hit then (calib then old_gps then inverse(truck_to_road[t-1]))
-      let y = hit then (lidar_to_car then car_to_road[t-1])
-      """
-    expect check_measured(code) == problems([
-      "a.geo:1:18: error: time steps don't match: a point in lidar at t is followed by a transform lidar -> truck at t-1",
-      "  | let x = hit then (calib then old_gps then inverse(truck_to_road[t-1]))",
-      "  |                  ^^^^^^^^^^^^^^^^^^^^^^^^^^^^^^^^^^^^^^^^^^^^^^^^^^^^^",
-      "  help: `old_gps` is only valid at t-1, so replace it",
-      "  chain: car -> road, by car_to_road[t]",
-      "  help: `truck_to_road[t-1]` is only valid at t-1, so replace it",
-      "  chain: truck -> road, by truck_to_road[t]",
-      "  repaired: let x = hit then (calib then car_to_road[t] then inverse(truck_to_road[t]))",
-      "",
-      "a.geo:2:18: error: time steps don't match: a point in lidar at t is followed by a transform lidar -> road at t-1",
-      "  | let y = hit then (lidar_to_car then car_to_road[t-1])",
-      "  |                  ^^^^^^^^^^^^^^^^^^^^^^^^^^^^^^^^^^^^",
-      "  help: this transform is only valid at t-1, so replace it",
-      "  chain: lidar -> car -> road, by lidar_to_car then car_to_road[t]",
-      "  repaired: let y = hit then lidar_to_car then car_to_road[t]",
-      "",
-      "Found 2 problems.",
-    ])
-  })
+  code = """
+    let x = hit then (calib then old_gps then inverse(truck_to_road[t-1]))
+    let y = hit then (lidar_to_car then car_to_road[t-1])
+    """
+  expect report_on(code) == problems([
+    "a.geo:1:18: error: time steps don't match: a point in lidar at t is followed by a transform lidar -> truck at t-1",
+    "  | let x = hit then (calib then old_gps then inverse(truck_to_road[t-1]))",
+    "  |                  ^^^^^^^^^^^^^^^^^^^^^^^^^^^^^^^^^^^^^^^^^^^^^^^^^^^^^",
+    "  help: `old_gps` is only valid at t-1, so replace it",
+    "  chain: car -> road, by car_to_road[t]",
+    "  help: `truck_to_road[t-1]` is only valid at t-1, so replace it",
+    "  chain: truck -> road, by truck_to_road[t]",
+    "  repaired: let x = hit then (calib then car_to_road[t] then inverse(truck_to_road[t]))",
+    "",
+    "a.geo:2:18: error: time steps don't match: a point in lidar at t is followed by a transform lidar -> road at t-1",
+    "  | let y = hit then (lidar_to_car then car_to_road[t-1])",
+    "  |                  ^^^^^^^^^^^^^^^^^^^^^^^^^^^^^^^^^^^^",
+    "  help: this transform is only valid at t-1, so replace it",
+    "  chain: lidar -> car -> road, by lidar_to_car then car_to_road[t]",
+    "  repaired: let y = hit then lidar_to_car then car_to_road[t]",
+    "",
+    "Found 2 problems.",
+  ])
 }
 
 test "of two transforms that clash, the one at the declared step is kept" with scenarios {
-  with_tool(() => {
-    code = "let x: transform car -> truck at t = car_to_road[t-1] then inverse(truck_gps)"
-    expect check_measured(code) == problems([
-      "a.geo:1:38: error: time steps don't match: a transform car -> road at t-1 is followed by a transform road -> truck at t",
-      "  | let x: transform car -> truck at t = car_to_road[t-1] then inverse(truck_gps)",
-      "  |                                      ^^^^^^^^^^^^^^^^",
-      "  help: this transform is only valid at t-1, so replace it",
-      "  chain: car -> road, by car_to_road[t]",
-      "  repaired: let x: transform car -> truck at t = car_to_road[t] then inverse(truck_gps)",
-      "",
-      "Found 1 problem.",
-    ])
-  })
+  code = "let x: transform car -> truck at t = car_to_road[t-1] then inverse(truck_gps)"
+  expect report_on(code) == problems([
+    "a.geo:1:38: error: time steps don't match: a transform car -> road at t-1 is followed by a transform road -> truck at t",
+    "  | let x: transform car -> truck at t = car_to_road[t-1] then inverse(truck_gps)",
+    "  |                                      ^^^^^^^^^^^^^^^^",
+    "  help: this transform is only valid at t-1, so replace it",
+    "  chain: car -> road, by car_to_road[t]",
+    "  repaired: let x: transform car -> truck at t = car_to_road[t] then inverse(truck_gps)",
+    "",
+    "Found 1 problem.",
+  ])
 }
 
 test "of two transforms that clash, the one at my point's step is kept" with scenarios {
-  with_tool(() => {
-    code = "let x = hit then (calib then old_gps then inverse(truck_gps))"
-    expect check_measured(code) == problems([
-      "a.geo:1:19: error: time steps don't match: a transform lidar -> road at t-1 is followed by a transform road -> truck at t",
-      "  | let x = hit then (calib then old_gps then inverse(truck_gps))",
-      "  |                   ^^^^^^^^^^^^^^^^^^",
-      "  help: `old_gps` is only valid at t-1, so replace it",
-      "  chain: car -> road, by car_to_road[t]",
-      "  repaired: let x = hit then (calib then car_to_road[t] then inverse(truck_gps))",
-      "",
-      "Found 1 problem.",
-    ])
-  })
+  code = "let x = hit then (calib then old_gps then inverse(truck_gps))"
+  expect report_on(code) == problems([
+    "a.geo:1:19: error: time steps don't match: a transform lidar -> road at t-1 is followed by a transform road -> truck at t",
+    "  | let x = hit then (calib then old_gps then inverse(truck_gps))",
+    "  |                   ^^^^^^^^^^^^^^^^^^",
+    "  help: `old_gps` is only valid at t-1, so replace it",
+    "  chain: car -> road, by car_to_road[t]",
+    "  repaired: let x = hit then (calib then car_to_road[t] then inverse(truck_gps))",
+    "",
+    "Found 1 problem.",
+  ])
 }
 
 test "a pose that's applied twice is left out, if the other operand is already there"
     with scenarios {
-  with_tool(() => {
-    code = """
-      let x = sign - (post then gps)
-      let y = length((post then gps) - sign)
-      """
-    expect check_measured(code) == problems([
-      "a.geo:1:27: error: frames don't match: a point in road is followed by a transform car -> road at t",
-      "  | let x = sign - (post then gps)",
-      "  |                           ^^^",
-      "  help: it's already in road, so leave this transform out",
-      "  repaired: let x = sign - (post)",
-      "",
-      "a.geo:2:27: error: frames don't match: a point in road is followed by a transform car -> road at t",
-      "  | let y = length((post then gps) - sign)",
-      "  |                           ^^^",
-      "  help: it's already in road, so leave this transform out",
-      "  repaired: let y = length((post) - sign)",
-      "",
-      "Found 2 problems.",
-    ])
-  })
+  code = """
+    let x = sign - (post then gps)
+    let y = length((post then gps) - sign)
+    """
+  expect report_on(code) == problems([
+    "a.geo:1:27: error: frames don't match: a point in road is followed by a transform car -> road at t",
+    "  | let x = sign - (post then gps)",
+    "  |                           ^^^",
+    "  help: it's already in road, so leave this transform out",
+    "  repaired: let x = sign - (post)",
+    "",
+    "a.geo:2:27: error: frames don't match: a point in road is followed by a transform car -> road at t",
+    "  | let y = length((post then gps) - sign)",
+    "  |                           ^^^",
+    "  help: it's already in road, so leave this transform out",
+    "  repaired: let y = length((post) - sign)",
+    "",
+    "Found 2 problems.",
+  ])
 }
 
 test "a guess takes the step that I wrote on a fixed link" with scenarios {
-  with_tool(() => {
-    code = "let x = lidar_to_car[t-1] then car_to_road"
-    expect check_measured(code) == problems([
-      "a.geo:1:32: error: `car_to_road` is a moving link, so it needs a time step",
-      "  | let x = lidar_to_car[t-1] then car_to_road",
-      "  |                                ^^^^^^^^^^^",
-      "  chain: car -> road, by car_to_road[t-1]",
-      "  assumes: step t-1 is the one that's meant",
-      "  repaired: let x = lidar_to_car[t-1] then car_to_road[t-1]",
-      "",
-      "Found 1 problem.",
-    ])
-  })
-}
-
-const odometry_rig = """
-  frame road
-  frame car in road moving
-  frame lidar in car fixed
-  frame truck in road moving
-  step t
-  input bumper: point in car
-  input hit: point in lidar at t
-  input old_hit: point in lidar at t-1
-  input calib: transform lidar -> car
-  input gps: transform car -> road at t
-  input old_gps: transform car -> road at t-1
-  input wheel: transform car at t-1 -> car at t
-  input old_wheel: transform car at t-2 -> car at t-1
-  input icp: transform lidar at t-1 -> lidar at t
-  """
-
-fn check_odometry(code: Str, options: Str = "") -> CommandResult {
-  write_file("rig.geo", odometry_rig)
-  write_file("a.geo", code)
-  run_command("{options}rig.geo a.geo")
-}
-
-// The rig's inputs are listed first, just as they're declared.
-fn types_after(declarations: Str, lines: [Str]) -> CommandResult {
-  inputs = declarations.lines().filter_map(line => line.strip_prefix("input "))
-  CommandResult { stdout: "{inputs.join("\n")}\n{lines.join("\n")}\n" }
+  code = "let x = lidar_to_car[t-1] then car_to_road"
+  expect report_on(code) == problems([
+    "a.geo:1:32: error: `car_to_road` is a moving link, so it needs a time step",
+    "  | let x = lidar_to_car[t-1] then car_to_road",
+    "  |                                ^^^^^^^^^^^",
+    "  chain: car -> road, by car_to_road[t-1]",
+    "  assumes: step t-1 is the one that's meant",
+    "  repaired: let x = lidar_to_car[t-1] then car_to_road[t-1]",
+    "",
+    "Found 1 problem.",
+  ])
 }
 
 test "odometry and scan matches have types" with scenarios {
-  with_tool(() => {
-    code = """
-      let ego = motion(old_gps, gps)
-      let residual = hit - (old_hit then icp)
-      let seed = calib then wheel then inverse(calib)
-      let two = old_wheel then wheel
-      let back = inverse(calib then wheel)
-      let slip = wheel then inverse(ego)
-      let was = bumper then wheel
-      input motion: transform car at t -> car at t+1
-      input same: transform car at t -> truck at t
-      """
-    expect check_odometry(code, "--types ") == types_after(odometry_rig, [
-      "ego: transform car at t-1 -> car at t",
-      "residual: direction in lidar at t",
-      "seed: transform lidar at t-1 -> lidar at t",
-      "two: transform car at t-2 -> car at t",
-      "back: transform car at t -> lidar at t-1",
-      "slip: transform car -> car at t-1",
-      "was: point in car at t",
-      "motion: transform car at t -> car at t+1",
-      "same: transform car -> truck at t",
-      "Checked 18 values, and found no problems.",
-    ])
-  })
+  code = """
+    let ego = motion(old_gps, gps)
+    let residual = hit - (old_hit then icp)
+    let seed = calib then wheel then inverse(calib)
+    let two = old_wheel then wheel
+    let back = inverse(calib then wheel)
+    let slip = wheel then inverse(ego)
+    let was = bumper then wheel
+    input motion: transform car at t -> car at t+1
+    input same: transform car at t -> truck at t
+    """
+  expect report_on(code, "--types") == types([
+    "ego: transform car at t-1 -> car at t",
+    "residual: direction in lidar at t",
+    "seed: transform lidar at t-1 -> lidar at t",
+    "two: transform car at t-2 -> car at t",
+    "back: transform car at t -> lidar at t-1",
+    "slip: transform car -> car at t-1",
+    "was: point in car at t",
+    "motion: transform car at t -> car at t+1",
+    "same: transform car -> truck at t",
+  ])
 }
 
 test "dead reckoning gives a pose" with scenarios {
-  with_tool(() => {
-    code = """
-      let reckoned = inverse(wheel) then old_gps
-      let pose: transform car -> road at t = reckoned
-      let view: transform road -> car at t = inverse(old_gps) then wheel
-      let on_map = hit then calib then pose
-      let handover = motion(calib then old_gps, truck_to_road[t])
-      """
-    expect check_odometry(code, "--types ") == types_after(odometry_rig, [
-      "reckoned: transform car at t -> road at t-1",
-      "pose: transform car -> road at t",
-      "view: transform road -> car at t",
-      "on_map: point in road at t",
-      "handover: transform lidar at t-1 -> truck at t",
-      "Checked 14 values, and found no problems.",
-    ])
-  })
+  code = """
+    let reckoned = inverse(wheel) then old_gps
+    let pose: transform car -> road at t = reckoned
+    let view: transform road -> car at t = inverse(old_gps) then wheel
+    let on_map = hit then calib then pose
+    let handover = motion(calib then old_gps, truck_to_road[t])
+    """
+  expect report_on(code, "--types") == types([
+    "reckoned: transform car at t -> road at t-1",
+    "pose: transform car -> road at t",
+    "view: transform road -> car at t",
+    "on_map: point in road at t",
+    "handover: transform lidar at t-1 -> truck at t",
+  ])
 }
 
 test "other mismatches with a motion's steps have no repair" with scenarios {
-  with_tool(() => {
-    code = """
-      let a: transform lidar at t-1 -> car at t = lidar_to_car
-      let b: transform car -> car at t = wheel
-      let c: transform car -> road at t-1 = inverse(wheel) then old_gps
-      let d = hit then calib then old_wheel
-      let e: point in lidar at t = hit then icp
-      """
-    expect check_odometry(code) == problems([
-      "a.geo:1:45: error: expected a transform lidar at t-1 -> car at t, but this is a transform lidar -> car",
-      "  | let a: transform lidar at t-1 -> car at t = lidar_to_car",
-      "  |                                             ^^^^^^^^^^^^",
-      "",
-      "a.geo:2:36: error: expected a transform car -> car at t, but this is a transform car at t-1 -> car at t",
-      "  | let b: transform car -> car at t = wheel",
-      "  |                                    ^^^^^",
-      "",
-      "a.geo:3:39: error: expected a transform car -> road at t-1, but this is a transform car at t -> road at t-1",
-      "  | let c: transform car -> road at t-1 = inverse(wheel) then old_gps",
-      "  |                                       ^^^^^^^^^^^^^^^^^^^^^^^^^^^",
-      "",
-      "a.geo:4:29: error: time steps don't match: a point in car at t is followed by a transform car at t-2 -> car at t-1",
-      "  | let d = hit then calib then old_wheel",
-      "  |                             ^^^^^^^^^",
-      "",
-      "a.geo:5:39: error: time steps don't match: a point in lidar at t is followed by a transform lidar at t-1 -> lidar at t",
-      "  | let e: point in lidar at t = hit then icp",
-      "  |                                       ^^^",
-      "",
-      "Found 5 problems.",
-    ])
-  })
+  code = """
+    let a: transform lidar at t-1 -> car at t = lidar_to_car
+    let b: transform car -> car at t = wheel
+    let c: transform car -> road at t-1 = inverse(wheel) then old_gps
+    let d = hit then calib then old_wheel
+    let e: point in lidar at t = hit then icp
+    """
+  expect report_on(code) == problems([
+    "a.geo:1:45: error: expected a transform lidar at t-1 -> car at t, but this is a transform lidar -> car",
+    "  | let a: transform lidar at t-1 -> car at t = lidar_to_car",
+    "  |                                             ^^^^^^^^^^^^",
+    "",
+    "a.geo:2:36: error: expected a transform car -> car at t, but this is a transform car at t-1 -> car at t",
+    "  | let b: transform car -> car at t = wheel",
+    "  |                                    ^^^^^",
+    "",
+    "a.geo:3:39: error: expected a transform car -> road at t-1, but this is a transform car at t -> road at t-1",
+    "  | let c: transform car -> road at t-1 = inverse(wheel) then old_gps",
+    "  |                                       ^^^^^^^^^^^^^^^^^^^^^^^^^^^",
+    "",
+    "a.geo:4:29: error: time steps don't match: a point in car at t is followed by a transform car at t-2 -> car at t-1",
+    "  | let d = hit then calib then old_wheel",
+    "  |                             ^^^^^^^^^",
+    "",
+    "a.geo:5:39: error: time steps don't match: a point in lidar at t is followed by a transform lidar at t-1 -> lidar at t",
+    "  | let e: point in lidar at t = hit then icp",
+    "  |                                       ^^^",
+    "",
+    "Found 5 problems.",
+  ])
 }
 
 test "`motion` only takes two poses, and `hold` takes no motion" with scenarios {
-  with_tool(() => {
-    code = """
-      let a = motion(old_gps, inverse(gps))
-      let b = motion(calib, calib)
-      let c = motion(wheel then gps, gps)
-      let d = motion(old_hit, hit)
-      let e = hold(wheel)
-      """
-    expect check_odometry(code) == problems([
-      "a.geo:1:9: error: `motion` needs two transforms, each at one step, to one frame on the ground",
-      "  | let a = motion(old_gps, inverse(gps))",
-      "  |         ^^^^^^^^^^^^^^^^^^^^^^^^^^^^^",
-      "",
-      "a.geo:2:9: error: `motion` needs two transforms, each at one step, to one frame on the ground",
-      "  | let b = motion(calib, calib)",
-      "  |         ^^^^^^^^^^^^^^^^^^^^",
-      "",
-      "a.geo:3:9: error: `motion` needs two transforms, each at one step, to one frame on the ground",
-      "  | let c = motion(wheel then gps, gps)",
-      "  |         ^^^^^^^^^^^^^^^^^^^^^^^^^^^",
-      "",
-      "a.geo:4:9: error: `motion` needs two transforms, each at one step, to one frame on the ground",
-      "  | let d = motion(old_hit, hit)",
-      "  |         ^^^^^^^^^^^^^^^^^^^^",
-      "",
-      "a.geo:5:9: error: `hold` needs a point, a direction or an ordinary transform, but this is a motion",
-      "  | let e = hold(wheel)",
-      "  |         ^^^^^^^^^^^",
-      "",
-      "Found 5 problems.",
-    ])
-  })
+  code = """
+    let a = motion(old_gps, inverse(gps))
+    let b = motion(calib, calib)
+    let c = motion(wheel then gps, gps)
+    let d = motion(old_hit, hit)
+    let e = hold(wheel)
+    """
+  expect report_on(code) == problems([
+    "a.geo:1:9: error: `motion` needs two transforms, each at one step, to one frame on the ground",
+    "  | let a = motion(old_gps, inverse(gps))",
+    "  |         ^^^^^^^^^^^^^^^^^^^^^^^^^^^^^",
+    "",
+    "a.geo:2:9: error: `motion` needs two transforms, each at one step, to one frame on the ground",
+    "  | let b = motion(calib, calib)",
+    "  |         ^^^^^^^^^^^^^^^^^^^^",
+    "",
+    "a.geo:3:9: error: `motion` needs two transforms, each at one step, to one frame on the ground",
+    "  | let c = motion(wheel then gps, gps)",
+    "  |         ^^^^^^^^^^^^^^^^^^^^^^^^^^^",
+    "",
+    "a.geo:4:9: error: `motion` needs two transforms, each at one step, to one frame on the ground",
+    "  | let d = motion(old_hit, hit)",
+    "  |         ^^^^^^^^^^^^^^^^^^^^",
+    "",
+    "a.geo:5:9: error: `hold` needs a point, a direction or an ordinary transform, but this is a motion",
+    "  | let e = hold(wheel)",
+    "  |         ^^^^^^^^^^^",
+    "",
+    "Found 5 problems.",
+  ])
 }
 
 test "chains go in before a motion at its first step, and after it at its second" with scenarios {
-  with_tool(() => {
-    code = """
-      let a = old_hit then wheel
-      let b: transform lidar at t-1 -> lidar at t = wheel
-      let c: transform truck at t-1 -> truck at t = wheel
-      """
-    expect check_odometry(code) == problems([
-      "a.geo:1:22: error: frames don't match: a point in lidar at t-1 is followed by a transform car at t-1 -> car at t",
-      "  | let a = old_hit then wheel",
-      "  |                      ^^^^^",
-      "  chain: lidar -> car, by lidar_to_car",
-      "  repaired: let a = old_hit then lidar_to_car then wheel",
-      "",
-      "a.geo:2:47: error: expected a transform lidar at t-1 -> lidar at t, but this is a transform car at t-1 -> car at t",
-      "  | let b: transform lidar at t-1 -> lidar at t = wheel",
-      "  |                                               ^^^^^",
-      "  chain: lidar -> car, by lidar_to_car",
-      "  chain: car -> lidar, by inverse(lidar_to_car)",
-      "  repaired: let b: transform lidar at t-1 -> lidar at t = lidar_to_car then wheel then inverse(lidar_to_car)",
-      "",
-      "a.geo:3:47: error: expected a transform truck at t-1 -> truck at t, but this is a transform car at t-1 -> car at t",
-      "  | let c: transform truck at t-1 -> truck at t = wheel",
-      "  |                                               ^^^^^",
-      "  chain: truck -> road -> car, by truck_to_road[t-1] then inverse(car_to_road[t-1])",
-      "  chain: car -> road -> truck, by car_to_road[t] then inverse(truck_to_road[t])",
-      "  repaired: let c: transform truck at t-1 -> truck at t = truck_to_road[t-1] then inverse(car_to_road[t-1]) then wheel then car_to_road[t] then inverse(truck_to_road[t])",
-      "",
-      "Found 3 problems.",
-    ])
-  })
+  code = """
+    let a = old_hit then wheel
+    let b: transform lidar at t-1 -> lidar at t = wheel
+    let c: transform truck at t-1 -> truck at t = wheel
+    """
+  expect report_on(code) == problems([
+    "a.geo:1:22: error: frames don't match: a point in lidar at t-1 is followed by a transform car at t-1 -> car at t",
+    "  | let a = old_hit then wheel",
+    "  |                      ^^^^^",
+    "  chain: lidar -> car, by lidar_to_car",
+    "  repaired: let a = old_hit then lidar_to_car then wheel",
+    "",
+    "a.geo:2:47: error: expected a transform lidar at t-1 -> lidar at t, but this is a transform car at t-1 -> car at t",
+    "  | let b: transform lidar at t-1 -> lidar at t = wheel",
+    "  |                                               ^^^^^",
+    "  chain: lidar -> car, by lidar_to_car",
+    "  chain: car -> lidar, by inverse(lidar_to_car)",
+    "  repaired: let b: transform lidar at t-1 -> lidar at t = lidar_to_car then wheel then inverse(lidar_to_car)",
+    "",
+    "a.geo:3:47: error: expected a transform truck at t-1 -> truck at t, but this is a transform car at t-1 -> car at t",
+    "  | let c: transform truck at t-1 -> truck at t = wheel",
+    "  |                                               ^^^^^",
+    "  chain: truck -> road -> car, by truck_to_road[t-1] then inverse(car_to_road[t-1])",
+    "  chain: car -> road -> truck, by car_to_road[t] then inverse(truck_to_road[t])",
+    "  repaired: let c: transform truck at t-1 -> truck at t = truck_to_road[t-1] then inverse(car_to_road[t-1]) then wheel then car_to_road[t] then inverse(truck_to_road[t])",
+    "",
+    "Found 3 problems.",
+  ])
 }
 
 test "steps that clash beside a motion get the first repair that applies" with scenarios {
-  with_tool(() => {
-    code = """
-      let a = wheel then old_wheel
-      let b: transform car -> road at t = old_gps then inverse(wheel)
-      let c = hit then icp
-      let d = hit then wheel
-      """
-    expect check_odometry(code) == problems([
-      "a.geo:1:20: error: time steps don't match: a transform car at t-1 -> car at t is followed by a transform car at t-2 -> car at t-1",
-      "  | let a = wheel then old_wheel",
-      "  |                    ^^^^^^^^^",
-      "  help: these transforms are in the wrong order, so swap them",
-      "  repaired: let a = old_wheel then wheel",
-      "",
-      "a.geo:2:50: error: frames don't match: a transform car -> road at t-1 is followed by a transform car at t -> car at t-1",
-      "  | let b: transform car -> road at t = old_gps then inverse(wheel)",
-      "  |                                                  ^^^^^^^^^^^^^^",
-      "  help: these transforms are in the wrong order, so swap them",
-      "  repaired: let b: transform car -> road at t = inverse(wheel) then old_gps",
-      "",
-      "a.geo:3:18: error: time steps don't match: a point in lidar at t is followed by a transform lidar at t-1 -> lidar at t",
-      "  | let c = hit then icp",
-      "  |                  ^^^",
-      "  help: this transform leads the opposite way, so it needs inverting",
-      "  repaired: let c = hit then inverse(icp)",
-      "",
-      "a.geo:4:18: error: frames don't match: a point in lidar at t is followed by a transform car at t-1 -> car at t",
-      "  | let d = hit then wheel",
-      "  |                  ^^^^^",
-      "  help: this transform leads the opposite way, so it needs inverting",
-      "  chain: lidar -> car, by lidar_to_car",
-      "  repaired: let d = hit then lidar_to_car then inverse(wheel)",
-      "",
-      "Found 4 problems.",
-    ])
-  })
+  code = """
+    let a = wheel then old_wheel
+    let b: transform car -> road at t = old_gps then inverse(wheel)
+    let c = hit then icp
+    let d = hit then wheel
+    """
+  expect report_on(code) == problems([
+    "a.geo:1:20: error: time steps don't match: a transform car at t-1 -> car at t is followed by a transform car at t-2 -> car at t-1",
+    "  | let a = wheel then old_wheel",
+    "  |                    ^^^^^^^^^",
+    "  help: these transforms are in the wrong order, so swap them",
+    "  repaired: let a = old_wheel then wheel",
+    "",
+    "a.geo:2:50: error: frames don't match: a transform car -> road at t-1 is followed by a transform car at t -> car at t-1",
+    "  | let b: transform car -> road at t = old_gps then inverse(wheel)",
+    "  |                                                  ^^^^^^^^^^^^^^",
+    "  help: these transforms are in the wrong order, so swap them",
+    "  repaired: let b: transform car -> road at t = inverse(wheel) then old_gps",
+    "",
+    "a.geo:3:18: error: time steps don't match: a point in lidar at t is followed by a transform lidar at t-1 -> lidar at t",
+    "  | let c = hit then icp",
+    "  |                  ^^^",
+    "  help: this transform leads the opposite way, so it needs inverting",
+    "  repaired: let c = hit then inverse(icp)",
+    "",
+    "a.geo:4:18: error: frames don't match: a point in lidar at t is followed by a transform car at t-1 -> car at t",
+    "  | let d = hit then wheel",
+    "  |                  ^^^^^",
+    "  help: this transform leads the opposite way, so it needs inverting",
+    "  chain: lidar -> car, by lidar_to_car",
+    "  repaired: let d = hit then lidar_to_car then inverse(wheel)",
+    "",
+    "Found 4 problems.",
+  ])
 }
 
 test "poses at two steps are joined by `motion`" with scenarios {
-  with_tool(() => {
-    code = """
-      let a = old_gps then inverse(gps)
-      let b = calib then old_gps then inverse(gps) then inverse(calib)
-      let c: transform car at t-1 -> truck at t = old_gps then inverse(truck_to_road[t])
-      """
-    expect check_odometry(code) == problems([
-      "a.geo:1:22: error: time steps don't match: a transform car -> road at t-1 is followed by a transform road -> car at t",
-      "  | let a = old_gps then inverse(gps)",
-      "  |                      ^^^^^^^^^^^^",
-      "  help: these transforms lead from t-1 to t, so join them with `motion`",
-      "  assumes: what goes through them stands still in road between t-1 and t",
-      "  repaired: let a = motion(old_gps, gps)",
-      "",
-      "a.geo:2:33: error: time steps don't match: a transform lidar -> road at t-1 is followed by a transform road -> car at t",
-      "  | let b = calib then old_gps then inverse(gps) then inverse(calib)",
-      "  |                                 ^^^^^^^^^^^^",
-      "  help: these transforms lead from t-1 to t, so join them with `motion`",
-      "  assumes: what goes through them stands still in road between t-1 and t",
-      "  repaired: let b = motion(calib then old_gps, gps) then inverse(calib)",
-      "",
-      "a.geo:3:58: error: time steps don't match: a transform car -> road at t-1 is followed by a transform road -> truck at t",
-      "  | let c: transform car at t-1 -> truck at t = old_gps then inverse(truck_to_road[t])",
-      "  |                                                          ^^^^^^^^^^^^^^^^^^^^^^^^^",
-      "  help: these transforms lead from t-1 to t, so join them with `motion`",
-      "  assumes: what goes through them stands still in road between t-1 and t",
-      "  repaired: let c: transform car at t-1 -> truck at t = motion(old_gps, truck_to_road[t])",
-      "",
-      "Found 3 problems.",
-    ])
-  })
+  code = """
+    let a = old_gps then inverse(gps)
+    let b = calib then old_gps then inverse(gps) then inverse(calib)
+    let c: transform car at t-1 -> truck at t = old_gps then inverse(truck_to_road[t])
+    """
+  expect report_on(code) == problems([
+    "a.geo:1:22: error: time steps don't match: a transform car -> road at t-1 is followed by a transform road -> car at t",
+    "  | let a = old_gps then inverse(gps)",
+    "  |                      ^^^^^^^^^^^^",
+    "  help: these transforms lead from t-1 to t, so join them with `motion`",
+    "  assumes: what goes through them stands still in road between t-1 and t",
+    "  repaired: let a = motion(old_gps, gps)",
+    "",
+    "a.geo:2:33: error: time steps don't match: a transform lidar -> road at t-1 is followed by a transform road -> car at t",
+    "  | let b = calib then old_gps then inverse(gps) then inverse(calib)",
+    "  |                                 ^^^^^^^^^^^^",
+    "  help: these transforms lead from t-1 to t, so join them with `motion`",
+    "  assumes: what goes through them stands still in road between t-1 and t",
+    "  repaired: let b = motion(calib then old_gps, gps) then inverse(calib)",
+    "",
+    "a.geo:3:58: error: time steps don't match: a transform car -> road at t-1 is followed by a transform road -> truck at t",
+    "  | let c: transform car at t-1 -> truck at t = old_gps then inverse(truck_to_road[t])",
+    "  |                                                          ^^^^^^^^^^^^^^^^^^^^^^^^^",
+    "  help: these transforms lead from t-1 to t, so join them with `motion`",
+    "  assumes: what goes through them stands still in road between t-1 and t",
+    "  repaired: let c: transform car at t-1 -> truck at t = motion(old_gps, truck_to_road[t])",
+    "",
+    "Found 3 problems.",
+  ])
 }
 
 test "a first transform that's the wrong way round is inverted" with scenarios {
-  with_tool(() => {
-    code = """
-      let a: transform lidar -> road at t = inverse(calib) then gps
-      let b = hit then (inverse(calib) then gps)
-      let c = inverse(lidar_to_car) then gps
-      """
-    expect check_odometry(code) == problems([
-      "a.geo:1:39: error: frames don't match: a transform car -> lidar is followed by a transform car -> road at t",
-      "  | let a: transform lidar -> road at t = inverse(calib) then gps",
-      "  |                                       ^^^^^^^^^^^^^^",
-      "  help: this transform leads the opposite way, so it needs inverting",
-      "  repaired: let a: transform lidar -> road at t = calib then gps",
-      "",
-      "a.geo:2:19: error: frames don't match: a transform car -> lidar is followed by a transform car -> road at t",
-      "  | let b = hit then (inverse(calib) then gps)",
-      "  |                   ^^^^^^^^^^^^^^",
-      "  help: this transform leads the opposite way, so it needs inverting",
-      "  repaired: let b = hit then (calib then gps)",
-      "",
-      "a.geo:3:9: error: frames don't match: a transform car -> lidar is followed by a transform car -> road at t",
-      "  | let c = inverse(lidar_to_car) then gps",
-      "  |         ^^^^^^^^^^^^^^^^^^^^^",
-      "  help: this transform leads the opposite way, so it needs inverting",
-      "  repaired: let c = lidar_to_car then gps",
-      "",
-      "Found 3 problems.",
-    ])
-  })
+  code = """
+    let a: transform lidar -> road at t = inverse(calib) then gps
+    let b = hit then (inverse(calib) then gps)
+    let c = inverse(lidar_to_car) then gps
+    """
+  expect report_on(code) == problems([
+    "a.geo:1:39: error: frames don't match: a transform car -> lidar is followed by a transform car -> road at t",
+    "  | let a: transform lidar -> road at t = inverse(calib) then gps",
+    "  |                                       ^^^^^^^^^^^^^^",
+    "  help: this transform leads the opposite way, so it needs inverting",
+    "  repaired: let a: transform lidar -> road at t = calib then gps",
+    "",
+    "a.geo:2:19: error: frames don't match: a transform car -> lidar is followed by a transform car -> road at t",
+    "  | let b = hit then (inverse(calib) then gps)",
+    "  |                   ^^^^^^^^^^^^^^",
+    "  help: this transform leads the opposite way, so it needs inverting",
+    "  repaired: let b = hit then (calib then gps)",
+    "",
+    "a.geo:3:9: error: frames don't match: a transform car -> lidar is followed by a transform car -> road at t",
+    "  | let c = inverse(lidar_to_car) then gps",
+    "  |         ^^^^^^^^^^^^^^^^^^^^^",
+    "  help: this transform leads the opposite way, so it needs inverting",
+    "  repaired: let c = lidar_to_car then gps",
+    "",
+    "Found 3 problems.",
+  ])
 }
 
 test "a transform that's the wrong way round after a motion is inverted or left out"
     with scenarios {
-  with_tool(() => {
-    code = """
-      let a = calib then wheel then calib
-      let b: transform car -> road at t = inverse(wheel) then inverse(old_gps)
-      let c = wheel then lidar_to_car then gps
-      """
-    expect check_odometry(code) == problems([
-      "a.geo:1:31: error: frames don't match: a transform lidar at t-1 -> car at t is followed by a transform lidar -> car",
-      "  | let a = calib then wheel then calib",
-      "  |                               ^^^^^",
-      "  help: this transform leads the opposite way, so it needs inverting",
-      "  repaired: let a = calib then wheel then inverse(calib)",
-      "",
-      "a.geo:2:57: error: frames don't match: a transform car at t -> car at t-1 is followed by a transform road -> car at t-1",
-      "  | let b: transform car -> road at t = inverse(wheel) then inverse(old_gps)",
-      "  |                                                         ^^^^^^^^^^^^^^^^",
-      "  help: this transform leads the opposite way, so it needs inverting",
-      "  repaired: let b: transform car -> road at t = inverse(wheel) then old_gps",
-      "",
-      "a.geo:3:20: error: frames don't match: a transform car at t-1 -> car at t is followed by a transform lidar -> car",
-      "  | let c = wheel then lidar_to_car then gps",
-      "  |                    ^^^^^^^^^^^^",
-      "  help: it's already in car, so leave this transform out",
-      "  repaired: let c = wheel then gps",
-      "",
-      "Found 3 problems.",
-    ])
-  })
+  code = """
+    let a = calib then wheel then calib
+    let b: transform car -> road at t = inverse(wheel) then inverse(old_gps)
+    let c = wheel then lidar_to_car then gps
+    """
+  expect report_on(code) == problems([
+    "a.geo:1:31: error: frames don't match: a transform lidar at t-1 -> car at t is followed by a transform lidar -> car",
+    "  | let a = calib then wheel then calib",
+    "  |                               ^^^^^",
+    "  help: this transform leads the opposite way, so it needs inverting",
+    "  repaired: let a = calib then wheel then inverse(calib)",
+    "",
+    "a.geo:2:57: error: frames don't match: a transform car at t -> car at t-1 is followed by a transform road -> car at t-1",
+    "  | let b: transform car -> road at t = inverse(wheel) then inverse(old_gps)",
+    "  |                                                         ^^^^^^^^^^^^^^^^",
+    "  help: this transform leads the opposite way, so it needs inverting",
+    "  repaired: let b: transform car -> road at t = inverse(wheel) then old_gps",
+    "",
+    "a.geo:3:20: error: frames don't match: a transform car at t-1 -> car at t is followed by a transform lidar -> car",
+    "  | let c = wheel then lidar_to_car then gps",
+    "  |                    ^^^^^^^^^^^^",
+    "  help: it's already in car, so leave this transform out",
+    "  repaired: let c = wheel then gps",
+    "",
+    "Found 3 problems.",
+  ])
 }
 
 test "a slip on each side of a motion adds no transform" with scenarios {
-  with_tool(() => {
-    code = """
-      let a: transform lidar at t-1 -> lidar at t = inverse(calib) then wheel then calib
-      let b = lidar_to_car then icp then inverse(lidar_to_car)
-      """
-    expect check_odometry(code) == problems([
-      "a.geo:1:47: error: frames don't match: a transform car -> lidar is followed by a transform car at t-1 -> car at t",
-      "  | let a: transform lidar at t-1 -> lidar at t = inverse(calib) then wheel then calib",
-      "  |                                               ^^^^^^^^^^^^^^",
-      "  help: this transform leads the opposite way, so it needs inverting",
-      "a.geo:1:78: error: frames don't match: a transform lidar at t-1 -> car at t is followed by a transform lidar -> car",
-      "  | let a: transform lidar at t-1 -> lidar at t = inverse(calib) then wheel then calib",
-      "  |                                                                              ^^^^^",
-      "  help: this transform leads the opposite way, so it needs inverting",
-      "  repaired: let a: transform lidar at t-1 -> lidar at t = calib then wheel then inverse(calib)",
-      "",
-      "a.geo:2:9: error: frames don't match: a transform lidar -> car is followed by a transform lidar at t-1 -> lidar at t",
-      "  | let b = lidar_to_car then icp then inverse(lidar_to_car)",
-      "  |         ^^^^^^^^^^^^",
-      "  help: this transform leads the opposite way, so it needs inverting",
-      "a.geo:2:36: error: frames don't match: a transform car at t-1 -> lidar at t is followed by a transform car -> lidar",
-      "  | let b = lidar_to_car then icp then inverse(lidar_to_car)",
-      "  |                                    ^^^^^^^^^^^^^^^^^^^^^",
-      "  help: this transform leads the opposite way, so it needs inverting",
-      "  repaired: let b = inverse(lidar_to_car) then icp then lidar_to_car",
-      "",
-      "Found 4 problems.",
-    ])
-  })
+  code = """
+    let a: transform lidar at t-1 -> lidar at t = inverse(calib) then wheel then calib
+    let b = lidar_to_car then icp then inverse(lidar_to_car)
+    """
+  expect report_on(code) == problems([
+    "a.geo:1:47: error: frames don't match: a transform car -> lidar is followed by a transform car at t-1 -> car at t",
+    "  | let a: transform lidar at t-1 -> lidar at t = inverse(calib) then wheel then calib",
+    "  |                                               ^^^^^^^^^^^^^^",
+    "  help: this transform leads the opposite way, so it needs inverting",
+    "a.geo:1:78: error: frames don't match: a transform lidar at t-1 -> car at t is followed by a transform lidar -> car",
+    "  | let a: transform lidar at t-1 -> lidar at t = inverse(calib) then wheel then calib",
+    "  |                                                                              ^^^^^",
+    "  help: this transform leads the opposite way, so it needs inverting",
+    "  repaired: let a: transform lidar at t-1 -> lidar at t = calib then wheel then inverse(calib)",
+    "",
+    "a.geo:2:9: error: frames don't match: a transform lidar -> car is followed by a transform lidar at t-1 -> lidar at t",
+    "  | let b = lidar_to_car then icp then inverse(lidar_to_car)",
+    "  |         ^^^^^^^^^^^^",
+    "  help: this transform leads the opposite way, so it needs inverting",
+    "a.geo:2:36: error: frames don't match: a transform car at t-1 -> lidar at t is followed by a transform car -> lidar",
+    "  | let b = lidar_to_car then icp then inverse(lidar_to_car)",
+    "  |                                    ^^^^^^^^^^^^^^^^^^^^^",
+    "  help: this transform leads the opposite way, so it needs inverting",
+    "  repaired: let b = inverse(lidar_to_car) then icp then lidar_to_car",
+    "",
+    "Found 4 problems.",
+  ])
 }
 
 test "the first transform is inverted as a whole, before a motion or inside `motion`"
     with scenarios {
-  with_tool(() => {
-    code = """
-      let a: transform road -> car at t = old_gps then wheel
-      let b = calib then old_gps then icp
-      let c = motion(inverse(calib) then old_gps, gps)
-      """
-    expect check_odometry(code) == problems([
-      "a.geo:1:37: error: frames don't match: a transform car -> road at t-1 is followed by a transform car at t-1 -> car at t",
-      "  | let a: transform road -> car at t = old_gps then wheel",
-      "  |                                     ^^^^^^^",
-      "  help: this transform leads the opposite way, so it needs inverting",
-      "  repaired: let a: transform road -> car at t = inverse(old_gps) then wheel",
-      "",
-      "a.geo:2:9: error: frames don't match: a transform lidar -> road at t-1 is followed by a transform lidar at t-1 -> lidar at t",
-      "  | let b = calib then old_gps then icp",
-      "  |         ^^^^^^^^^^^^^^^^^^",
-      "  help: this transform leads the opposite way, so it needs inverting",
-      "  repaired: let b = inverse(calib then old_gps) then icp",
-      "",
-      "a.geo:3:16: error: frames don't match: a transform car -> lidar is followed by a transform car -> road at t-1",
-      "  | let c = motion(inverse(calib) then old_gps, gps)",
-      "  |                ^^^^^^^^^^^^^^",
-      "  help: this transform leads the opposite way, so it needs inverting",
-      "  repaired: let c = motion(calib then old_gps, gps)",
-      "",
-      "Found 3 problems.",
-    ])
-  })
+  code = """
+    let a: transform road -> car at t = old_gps then wheel
+    let b = calib then old_gps then icp
+    let c = motion(inverse(calib) then old_gps, gps)
+    """
+  expect report_on(code) == problems([
+    "a.geo:1:37: error: frames don't match: a transform car -> road at t-1 is followed by a transform car at t-1 -> car at t",
+    "  | let a: transform road -> car at t = old_gps then wheel",
+    "  |                                     ^^^^^^^",
+    "  help: this transform leads the opposite way, so it needs inverting",
+    "  repaired: let a: transform road -> car at t = inverse(old_gps) then wheel",
+    "",
+    "a.geo:2:9: error: frames don't match: a transform lidar -> road at t-1 is followed by a transform lidar at t-1 -> lidar at t",
+    "  | let b = calib then old_gps then icp",
+    "  |         ^^^^^^^^^^^^^^^^^^",
+    "  help: this transform leads the opposite way, so it needs inverting",
+    "  repaired: let b = inverse(calib then old_gps) then icp",
+    "",
+    "a.geo:3:16: error: frames don't match: a transform car -> lidar is followed by a transform car -> road at t-1",
+    "  | let c = motion(inverse(calib) then old_gps, gps)",
+    "  |                ^^^^^^^^^^^^^^",
+    "  help: this transform leads the opposite way, so it needs inverting",
+    "  repaired: let c = motion(calib then old_gps, gps)",
+    "",
+    "Found 3 problems.",
+  ])
 }
 
 test "inverting the first comes before a swap only if its start is expected" with scenarios {
-  with_tool(() => {
-    code = """
-      input nudge: transform car -> car at t
-      let a: transform lidar -> lidar at t = inverse(calib) then nudge then calib
-      let b = inverse(calib) then nudge
-      """
-    expect check_odometry(code) == problems([
-      "a.geo:2:40: error: frames don't match: a transform car -> lidar is followed by a transform car -> car at t",
-      "  | let a: transform lidar -> lidar at t = inverse(calib) then nudge then calib",
-      "  |                                        ^^^^^^^^^^^^^^",
-      "  help: this transform leads the opposite way, so it needs inverting",
-      "a.geo:2:71: error: frames don't match: a transform lidar -> car at t is followed by a transform lidar -> car",
-      "  | let a: transform lidar -> lidar at t = inverse(calib) then nudge then calib",
-      "  |                                                                       ^^^^^",
-      "  help: this transform leads the opposite way, so it needs inverting",
-      "  repaired: let a: transform lidar -> lidar at t = calib then nudge then inverse(calib)",
-      "",
-      "a.geo:3:29: error: frames don't match: a transform car -> lidar is followed by a transform car -> car at t",
-      "  | let b = inverse(calib) then nudge",
-      "  |                             ^^^^^",
-      "  help: these transforms are in the wrong order, so swap them",
-      "  repaired: let b = nudge then inverse(calib)",
-      "",
-      "Found 3 problems.",
-    ])
-  })
+  code = """
+    input nudge: transform car -> car at t
+    let a: transform lidar -> lidar at t = inverse(calib) then nudge then calib
+    let b = inverse(calib) then nudge
+    """
+  expect report_on(code) == problems([
+    "a.geo:2:40: error: frames don't match: a transform car -> lidar is followed by a transform car -> car at t",
+    "  | let a: transform lidar -> lidar at t = inverse(calib) then nudge then calib",
+    "  |                                        ^^^^^^^^^^^^^^",
+    "  help: this transform leads the opposite way, so it needs inverting",
+    "a.geo:2:71: error: frames don't match: a transform lidar -> car at t is followed by a transform lidar -> car",
+    "  | let a: transform lidar -> lidar at t = inverse(calib) then nudge then calib",
+    "  |                                                                       ^^^^^",
+    "  help: this transform leads the opposite way, so it needs inverting",
+    "  repaired: let a: transform lidar -> lidar at t = calib then nudge then inverse(calib)",
+    "",
+    "a.geo:3:29: error: frames don't match: a transform car -> lidar is followed by a transform car -> car at t",
+    "  | let b = inverse(calib) then nudge",
+    "  |                             ^^^^^",
+    "  help: these transforms are in the wrong order, so swap them",
+    "  repaired: let b = nudge then inverse(calib)",
+    "",
+    "Found 3 problems.",
+  ])
 }
 
 test "a first transform that starts where it should still gets a chain" with scenarios {
-  with_tool(() => {
-    code = """
-      let a: transform car -> road at t = inverse(calib) then gps
-      let b = bumper then (inverse(calib) then gps)
-      let c = icp then gps
-      """
-    expect check_odometry(code) == problems([
-      "a.geo:1:57: error: frames don't match: a transform car -> lidar is followed by a transform car -> road at t",
-      "  | let a: transform car -> road at t = inverse(calib) then gps",
-      "  |                                                         ^^^",
-      "  chain: lidar -> car, by lidar_to_car",
-      "  repaired: let a: transform car -> road at t = inverse(calib) then lidar_to_car then gps",
-      "",
-      "a.geo:2:42: error: frames don't match: a transform car -> lidar is followed by a transform car -> road at t",
-      "  | let b = bumper then (inverse(calib) then gps)",
-      "  |                                          ^^^",
-      "  chain: lidar -> car, by lidar_to_car",
-      "  repaired: let b = bumper then (inverse(calib) then lidar_to_car then gps)",
-      "",
-      "a.geo:3:18: error: frames don't match: a transform lidar at t-1 -> lidar at t is followed by a transform car -> road at t",
-      "  | let c = icp then gps",
-      "  |                  ^^^",
-      "  chain: lidar -> car, by lidar_to_car",
-      "  repaired: let c = icp then lidar_to_car then gps",
-      "",
-      "Found 3 problems.",
-    ])
-  })
-}
-
-const calibrated_rig = """
-  frame road
-  frame car in road moving
-  frame lidar in car fixed
-  frame camera in car fixed
-  step t
-  input bumper: point in car
-  input lens: point in lidar
-  input hit: point in lidar at t
-  input calib: transform lidar -> car
-  input est: transform lidar -> car at t-1
-  input gps: transform car -> road at t
-  input old_gps: transform car -> road at t-1
-  input old_fix: transform lidar -> road at t-1
-  input wheel: transform car at t-1 -> car at t
-  """
-
-fn check_calibrated(code: Str, options: Str = "") -> CommandResult {
-  write_file("rig.geo", calibrated_rig)
-  write_file("a.geo", code)
-  run_command("{options}rig.geo a.geo")
+  code = """
+    let a: transform car -> road at t = inverse(calib) then gps
+    let b = bumper then (inverse(calib) then gps)
+    let c = icp then gps
+    """
+  expect report_on(code) == problems([
+    "a.geo:1:57: error: frames don't match: a transform car -> lidar is followed by a transform car -> road at t",
+    "  | let a: transform car -> road at t = inverse(calib) then gps",
+    "  |                                                         ^^^",
+    "  chain: lidar -> car, by lidar_to_car",
+    "  repaired: let a: transform car -> road at t = inverse(calib) then lidar_to_car then gps",
+    "",
+    "a.geo:2:42: error: frames don't match: a transform car -> lidar is followed by a transform car -> road at t",
+    "  | let b = bumper then (inverse(calib) then gps)",
+    "  |                                          ^^^",
+    "  chain: lidar -> car, by lidar_to_car",
+    "  repaired: let b = bumper then (inverse(calib) then lidar_to_car then gps)",
+    "",
+    "a.geo:3:18: error: frames don't match: a transform lidar at t-1 -> lidar at t is followed by a transform car -> road at t",
+    "  | let c = icp then gps",
+    "  |                  ^^^",
+    "  chain: lidar -> car, by lidar_to_car",
+    "  repaired: let c = icp then lidar_to_car then gps",
+    "",
+    "Found 3 problems.",
+  ])
 }
 
 test "a held calibration has no step" with scenarios {
-  with_tool(() => {
-    code = """
-      let mount = hold(est)
-      let on_map = hit then mount then gps
-      let found: transform lidar -> car = hold(old_fix then inverse(old_gps))
-      let back = hold(inverse(est))
-      let same = hold(calib)
-      let now: transform lidar -> car at t = hold(est)
-      let seed = hold(est) then wheel then inverse(hold(est))
-      """
-    expect check_calibrated(code, "--types ") == types_after(calibrated_rig, [
-      "mount: transform lidar -> car",
-      "on_map: point in road at t",
-      "found: transform lidar -> car",
-      "back: transform car -> lidar",
-      "same: transform lidar -> car",
-      "now: transform lidar -> car at t",
-      "seed: transform lidar at t-1 -> lidar at t",
-      "Checked 16 values, and found no problems.",
-    ])
-  })
+  code = """
+    let held = hold(est)
+    let on_map = hit then held then gps
+    let found: transform lidar -> car = hold(old_fix then inverse(old_gps))
+    let back = hold(inverse(est))
+    let same = hold(calib)
+    let now: transform lidar -> car at t = hold(est)
+    let seed = hold(est) then wheel then inverse(hold(est))
+    """
+  expect report_on(code, "--types") == types([
+    "held: transform lidar -> car",
+    "on_map: point in road at t",
+    "found: transform lidar -> car",
+    "back: transform car -> lidar",
+    "same: transform lidar -> car",
+    "now: transform lidar -> car at t",
+    "seed: transform lidar at t-1 -> lidar at t",
+  ])
 }
 
 test "a held calibration is inverted or left out as a whole" with scenarios {
-  with_tool(() => {
-    code = """
-      let a = bumper then hold(est)
-      let b: transform lidar -> road at t = inverse(hold(est)) then gps
-      let c: point in car = bumper then hold(est)
-      """
-    expect check_calibrated(code) == problems([
-      "a.geo:1:21: error: frames don't match: a point in car is followed by a transform lidar -> car",
-      "  | let a = bumper then hold(est)",
-      "  |                     ^^^^^^^^^",
-      "  help: this transform leads the opposite way, so it needs inverting",
-      "  repaired: let a = bumper then inverse(hold(est))",
-      "",
-      "a.geo:2:39: error: frames don't match: a transform car -> lidar is followed by a transform car -> road at t",
-      "  | let b: transform lidar -> road at t = inverse(hold(est)) then gps",
-      "  |                                       ^^^^^^^^^^^^^^^^^^",
-      "  help: this transform leads the opposite way, so it needs inverting",
-      "  repaired: let b: transform lidar -> road at t = hold(est) then gps",
-      "",
-      "a.geo:3:35: error: frames don't match: a point in car is followed by a transform lidar -> car",
-      "  | let c: point in car = bumper then hold(est)",
-      "  |                                   ^^^^^^^^^",
-      "  help: it's already in car, so leave this transform out",
-      "  repaired: let c: point in car = bumper",
-      "",
-      "Found 3 problems.",
-    ])
-  })
+  code = """
+    let a = bumper then hold(est)
+    let b: transform lidar -> road at t = inverse(hold(est)) then gps
+    let c: point in car = bumper then hold(est)
+    """
+  expect report_on(code) == problems([
+    "a.geo:1:21: error: frames don't match: a point in car is followed by a transform lidar -> car",
+    "  | let a = bumper then hold(est)",
+    "  |                     ^^^^^^^^^",
+    "  help: this transform leads the opposite way, so it needs inverting",
+    "  repaired: let a = bumper then inverse(hold(est))",
+    "",
+    "a.geo:2:39: error: frames don't match: a transform car -> lidar is followed by a transform car -> road at t",
+    "  | let b: transform lidar -> road at t = inverse(hold(est)) then gps",
+    "  |                                       ^^^^^^^^^^^^^^^^^^",
+    "  help: this transform leads the opposite way, so it needs inverting",
+    "  repaired: let b: transform lidar -> road at t = hold(est) then gps",
+    "",
+    "a.geo:3:35: error: frames don't match: a point in car is followed by a transform lidar -> car",
+    "  | let c: point in car = bumper then hold(est)",
+    "  |                                   ^^^^^^^^^",
+    "  help: it's already in car, so leave this transform out",
+    "  repaired: let c: point in car = bumper",
+    "",
+    "Found 3 problems.",
+  ])
 }
 
 test "a stale pose doesn't take a held calibration with it" with scenarios {
-  with_tool(() => {
-    code = """
-      let a = hit then (hold(est) then old_gps)
-      let b: transform lidar -> road at t = hold(est) then old_gps
-      """
-    expect check_calibrated(code) == problems([
-      "a.geo:1:18: error: time steps don't match: a point in lidar at t is followed by a transform lidar -> road at t-1",
-      "  | let a = hit then (hold(est) then old_gps)",
-      "  |                  ^^^^^^^^^^^^^^^^^^^^^^^^",
-      "  help: `old_gps` is only valid at t-1, so replace it",
-      "  chain: car -> road, by car_to_road[t]",
-      "  repaired: let a = hit then (hold(est) then car_to_road[t])",
-      "",
-      "a.geo:2:39: error: expected a transform lidar -> road at t, but this is a transform lidar -> road at t-1",
-      "  | let b: transform lidar -> road at t = hold(est) then old_gps",
-      "  |                                       ^^^^^^^^^^^^^^^^^^^^^^",
-      "  help: `old_gps` is only valid at t-1, so replace it",
-      "  chain: car -> road, by car_to_road[t]",
-      "  repaired: let b: transform lidar -> road at t = hold(est) then car_to_road[t]",
-      "",
-      "Found 2 problems.",
-    ])
-  })
+  code = """
+    let a = hit then (hold(est) then old_gps)
+    let b: transform lidar -> road at t = hold(est) then old_gps
+    """
+  expect report_on(code) == problems([
+    "a.geo:1:18: error: time steps don't match: a point in lidar at t is followed by a transform lidar -> road at t-1",
+    "  | let a = hit then (hold(est) then old_gps)",
+    "  |                  ^^^^^^^^^^^^^^^^^^^^^^^^",
+    "  help: `old_gps` is only valid at t-1, so replace it",
+    "  chain: car -> road, by car_to_road[t]",
+    "  repaired: let a = hit then (hold(est) then car_to_road[t])",
+    "",
+    "a.geo:2:39: error: expected a transform lidar -> road at t, but this is a transform lidar -> road at t-1",
+    "  | let b: transform lidar -> road at t = hold(est) then old_gps",
+    "  |                                       ^^^^^^^^^^^^^^^^^^^^^^",
+    "  help: `old_gps` is only valid at t-1, so replace it",
+    "  chain: car -> road, by car_to_road[t]",
+    "  repaired: let b: transform lidar -> road at t = hold(est) then car_to_road[t]",
+    "",
+    "Found 2 problems.",
+  ])
 }
 
 test "what's inside `hold` gives no step to the code around it" with scenarios {
-  with_tool(() => {
-    code = """
-      let a = lens then hold(est) then car_to_road
-      let b: point in camera at t = hit then hold(est)
-      """
-    expect check_calibrated(code) == problems([
-      "a.geo:1:34: error: `car_to_road` is a moving link, so it needs a time step",
-      "  | let a = lens then hold(est) then car_to_road",
-      "  |                                  ^^^^^^^^^^^",
-      "  chain: car -> road, by car_to_road[t]",
-      "  assumes: step t is the one that's meant",
-      "  repaired: let a = lens then hold(est) then car_to_road[t]",
-      "",
-      "a.geo:2:31: error: expected a point in camera at t, but this is a point in car at t",
-      "  | let b: point in camera at t = hit then hold(est)",
-      "  |                               ^^^^^^^^^^^^^^^^^^",
-      "  chain: car -> camera, by inverse(camera_to_car)",
-      "  repaired: let b: point in camera at t = hit then hold(est) then inverse(camera_to_car)",
-      "",
-      "Found 2 problems.",
-    ])
-  })
+  code = """
+    let a = origin then hold(est) then car_to_road
+    let b: point in camera at t = hit then hold(est)
+    """
+  expect report_on(code) == problems([
+    "a.geo:1:36: error: `car_to_road` is a moving link, so it needs a time step",
+    "  | let a = origin then hold(est) then car_to_road",
+    "  |                                    ^^^^^^^^^^^",
+    "  chain: car -> road, by car_to_road[t]",
+    "  assumes: step t is the one that's meant",
+    "  repaired: let a = origin then hold(est) then car_to_road[t]",
+    "",
+    "a.geo:2:31: error: expected a point in camera at t, but this is a point in car at t",
+    "  | let b: point in camera at t = hit then hold(est)",
+    "  |                               ^^^^^^^^^^^^^^^^^^",
+    "  chain: car -> camera, by inverse(camera_mount)",
+    "  repaired: let b: point in camera at t = hit then hold(est) then inverse(camera_mount)",
+    "",
+    "Found 2 problems.",
+  ])
 }
 
 test "a repair holds no transform, and `hold` takes no number or motion" with scenarios {
-  with_tool(() => {
-    code = """
-      let a = hit then est
-      let b = hold(3)
-      let c = hold(est then wheel)
-      """
-    expect check_calibrated(code) == problems([
-      "a.geo:1:18: error: time steps don't match: a point in lidar at t is followed by a transform lidar -> car at t-1",
-      "  | let a = hit then est",
-      "  |                  ^^^",
-      "  help: this transform is only valid at t-1, so replace it",
-      "  chain: lidar -> car, by lidar_to_car",
-      "  repaired: let a = hit then lidar_to_car",
-      "",
-      "a.geo:2:9: error: `hold` needs a point, a direction or an ordinary transform, but this is a number",
-      "  | let b = hold(3)",
-      "  |         ^^^^^^^",
-      "",
-      "a.geo:3:9: error: `hold` needs a point, a direction or an ordinary transform, but this is a motion",
-      "  | let c = hold(est then wheel)",
-      "  |         ^^^^^^^^^^^^^^^^^^^^",
-      "",
-      "Found 3 problems.",
-    ])
-  })
+  code = """
+    let a = hit then est
+    let b = hold(3)
+    let c = hold(est then wheel)
+    """
+  expect report_on(code) == problems([
+    "a.geo:1:18: error: time steps don't match: a point in lidar at t is followed by a transform lidar -> car at t-1",
+    "  | let a = hit then est",
+    "  |                  ^^^",
+    "  help: this transform is only valid at t-1, so replace it",
+    "  chain: lidar -> car, by lidar_to_car",
+    "  repaired: let a = hit then lidar_to_car",
+    "",
+    "a.geo:2:9: error: `hold` needs a point, a direction or an ordinary transform, but this is a number",
+    "  | let b = hold(3)",
+    "  |         ^^^^^^^",
+    "",
+    "a.geo:3:9: error: `hold` needs a point, a direction or an ordinary transform, but this is a motion",
+    "  | let c = hold(est then wheel)",
+    "  |         ^^^^^^^^^^^^^^^^^^^^",
+    "",
+    "Found 3 problems.",
+  ])
 }
 
 test "mistakes in a held transform are repaired, but not by `motion`" with scenarios {
-  with_tool(() => {
-    code = """
-      let a = hold(est then camera_to_car)
-      let b = hold(old_fix then inverse(gps))
-      """
-    expect check_calibrated(code) == problems([
-      "a.geo:1:23: error: frames don't match: a transform lidar -> car at t-1 is followed by a transform camera -> car",
-      "  | let a = hold(est then camera_to_car)",
-      "  |                       ^^^^^^^^^^^^^",
-      "  help: this transform leads the opposite way, so it needs inverting",
-      "  repaired: let a = hold(est then inverse(camera_to_car))",
-      "",
-      "a.geo:2:27: error: time steps don't match: a transform lidar -> road at t-1 is followed by a transform road -> car at t",
-      "  | let b = hold(old_fix then inverse(gps))",
-      "  |                           ^^^^^^^^^^^^",
-      "  help: this transform is only valid at t, so replace it",
-      "  chain: road -> car, by inverse(car_to_road[t-1])",
-      "  repaired: let b = hold(old_fix then inverse(car_to_road[t-1]))",
-      "",
-      "Found 2 problems.",
-    ])
-  })
-}
-
-const mapped_rig = """
-  frame road
-  frame map in road fixed
-  frame car in road moving
-  frame lidar in car fixed
-  step t
-  input origin: point in lidar
-  input hit: point in lidar at t
-  input old_hit: point in lidar at t-1
-  input seen: point in car at t
-  input old_post: point in road at t-1
-  input calib: transform lidar -> car
-  input est: transform lidar -> car at t-1
-  input gps: transform car -> road at t
-  input old_gps: transform car -> road at t-1
-  input fix: transform lidar -> road at t
-  input old_fix: transform lidar -> road at t-1
-  input loc: transform car -> map at t
-  input wheel: transform car at t-1 -> car at t
-  input icp: transform lidar at t-1 -> lidar at t
-  """
-
-fn check_mapped(code: Str) -> CommandResult {
-  write_file("rig.geo", mapped_rig)
-  write_file("a.geo", code)
-  run_command("rig.geo a.geo")
+  code = """
+    let a = hold(est then camera_mount)
+    let b = hold(old_fix then inverse(gps))
+    """
+  expect report_on(code) == problems([
+    "a.geo:1:23: error: frames don't match: a transform lidar -> car at t-1 is followed by a transform camera -> car",
+    "  | let a = hold(est then camera_mount)",
+    "  |                       ^^^^^^^^^^^^",
+    "  help: this transform leads the opposite way, so it needs inverting",
+    "  repaired: let a = hold(est then inverse(camera_mount))",
+    "",
+    "a.geo:2:27: error: time steps don't match: a transform lidar -> road at t-1 is followed by a transform road -> car at t",
+    "  | let b = hold(old_fix then inverse(gps))",
+    "  |                           ^^^^^^^^^^^^",
+    "  help: this transform is only valid at t, so replace it",
+    "  chain: road -> car, by inverse(car_to_road[t-1])",
+    "  repaired: let b = hold(old_fix then inverse(car_to_road[t-1]))",
+    "",
+    "Found 2 problems.",
+  ])
 }
 
 test "a link that I need is kept, though my value has been through its destination" with scenarios {
-  with_tool(() => {
-    code = """
-      let a: point in car at t = seen then loc then inverse(car_to_road[t])
-      let b = seen then loc then inverse(car_to_road[t])
-      let c = calib then loc then inverse(car_to_road[t])
-      """
-    expect check_mapped(code) == problems([
-      "a.geo:1:47: error: frames don't match: a point in map at t is followed by a transform road -> car at t",
-      "  | let a: point in car at t = seen then loc then inverse(car_to_road[t])",
-      "  |                                               ^^^^^^^^^^^^^^^^^^^^^^^",
-      "  chain: map -> road, by map_to_road",
-      "  repaired: let a: point in car at t = seen then loc then map_to_road then inverse(car_to_road[t])",
-      "",
-      "a.geo:2:28: error: frames don't match: a point in map at t is followed by a transform road -> car at t",
-      "  | let b = seen then loc then inverse(car_to_road[t])",
-      "  |                            ^^^^^^^^^^^^^^^^^^^^^^^",
-      "  chain: map -> road, by map_to_road",
-      "  repaired: let b = seen then loc then map_to_road then inverse(car_to_road[t])",
-      "",
-      "a.geo:3:29: error: frames don't match: a transform lidar -> map at t is followed by a transform road -> car at t",
-      "  | let c = calib then loc then inverse(car_to_road[t])",
-      "  |                             ^^^^^^^^^^^^^^^^^^^^^^^",
-      "  chain: map -> road, by map_to_road",
-      "  repaired: let c = calib then loc then map_to_road then inverse(car_to_road[t])",
-      "",
-      "Found 3 problems.",
-    ])
-  })
+  code = """
+    let a: point in car at t = curb then loc then inverse(car_to_road[t])
+    let b = curb then loc then inverse(car_to_road[t])
+    let c = calib then loc then inverse(car_to_road[t])
+    """
+  expect report_on(code) == problems([
+    "a.geo:1:47: error: frames don't match: a point in map at t is followed by a transform road -> car at t",
+    "  | let a: point in car at t = curb then loc then inverse(car_to_road[t])",
+    "  |                                               ^^^^^^^^^^^^^^^^^^^^^^^",
+    "  chain: map -> road, by map_to_road",
+    "  repaired: let a: point in car at t = curb then loc then map_to_road then inverse(car_to_road[t])",
+    "",
+    "a.geo:2:28: error: frames don't match: a point in map at t is followed by a transform road -> car at t",
+    "  | let b = curb then loc then inverse(car_to_road[t])",
+    "  |                            ^^^^^^^^^^^^^^^^^^^^^^^",
+    "  chain: map -> road, by map_to_road",
+    "  repaired: let b = curb then loc then map_to_road then inverse(car_to_road[t])",
+    "",
+    "a.geo:3:29: error: frames don't match: a transform lidar -> map at t is followed by a transform road -> car at t",
+    "  | let c = calib then loc then inverse(car_to_road[t])",
+    "  |                             ^^^^^^^^^^^^^^^^^^^^^^^",
+    "  chain: map -> road, by map_to_road",
+    "  repaired: let c = calib then loc then map_to_road then inverse(car_to_road[t])",
+    "",
+    "Found 3 problems.",
+  ])
 }
 
 test "such a link is only left out if it doesn't lead toward the expected frame" with scenarios {
-  with_tool(() => {
-    code = """
-      let a = hit then fix then inverse(lidar_to_car)
-      let b = hit then fix then lidar_to_car
-      let c: point in map at t = seen then loc then inverse(car_to_road[t])
-      """
-    expect check_mapped(code) == problems([
-      "a.geo:1:27: error: frames don't match: a point in road at t is followed by a transform car -> lidar",
-      "  | let a = hit then fix then inverse(lidar_to_car)",
-      "  |                           ^^^^^^^^^^^^^^^^^^^^^",
-      "  chain: road -> car, by inverse(car_to_road[t])",
-      "  repaired: let a = hit then fix then inverse(car_to_road[t]) then inverse(lidar_to_car)",
-      "",
-      "a.geo:2:27: error: frames don't match: a point in road at t is followed by a transform lidar -> car",
-      "  | let b = hit then fix then lidar_to_car",
-      "  |                           ^^^^^^^^^^^^",
-      "  help: it has already been through car, so leave this transform out",
-      "  repaired: let b = hit then fix",
-      "",
-      "a.geo:3:47: error: frames don't match: a point in map at t is followed by a transform road -> car at t",
-      "  | let c: point in map at t = seen then loc then inverse(car_to_road[t])",
-      "  |                                               ^^^^^^^^^^^^^^^^^^^^^^^",
-      "  help: it has already been through car, so leave this transform out",
-      "  repaired: let c: point in map at t = seen then loc",
-      "",
-      "Found 3 problems.",
-    ])
-  })
+  code = """
+    let a = hit then fix then inverse(lidar_to_car)
+    let b = hit then fix then lidar_to_car
+    let c: point in map at t = curb then loc then inverse(car_to_road[t])
+    """
+  expect report_on(code) == problems([
+    "a.geo:1:27: error: frames don't match: a point in road at t is followed by a transform car -> lidar",
+    "  | let a = hit then fix then inverse(lidar_to_car)",
+    "  |                           ^^^^^^^^^^^^^^^^^^^^^",
+    "  chain: road -> car, by inverse(car_to_road[t])",
+    "  repaired: let a = hit then fix then inverse(car_to_road[t]) then inverse(lidar_to_car)",
+    "",
+    "a.geo:2:27: error: frames don't match: a point in road at t is followed by a transform lidar -> car",
+    "  | let b = hit then fix then lidar_to_car",
+    "  |                           ^^^^^^^^^^^^",
+    "  help: it has already been through car, so leave this transform out",
+    "  repaired: let b = hit then fix",
+    "",
+    "a.geo:3:47: error: frames don't match: a point in map at t is followed by a transform road -> car at t",
+    "  | let c: point in map at t = curb then loc then inverse(car_to_road[t])",
+    "  |                                               ^^^^^^^^^^^^^^^^^^^^^^^",
+    "  help: it has already been through car, so leave this transform out",
+    "  repaired: let c: point in map at t = curb then loc",
+    "",
+    "Found 3 problems.",
+  ])
 }
 
 test "arithmetic whose steps differ too is repaired in the usual frame" with scenarios {
-  with_tool(() => {
-    code = """
-      let a = (seen - old_post) then inverse(gps)
-      let b = old_post - hit
-      let c: direction in car at t = seen - old_post
-      """
-    expect check_mapped(code) == problems([
-      "a.geo:1:10: error: frames don't match: `-` has a point in car at t and a point in road at t-1",
-      "  | let a = (seen - old_post) then inverse(gps)",
-      "  |          ^^^^^^^^^^^^^^^",
-      "  chain: car -> road, by car_to_road[t]",
-      "  assumes: it stands still in road between t-1 and t",
-      "  repaired: let a = ((seen then car_to_road[t]) - hold(old_post)) then inverse(gps)",
-      "",
-      "a.geo:2:9: error: frames don't match: `-` has a point in road at t-1 and a point in lidar at t",
-      "  | let b = old_post - hit",
-      "  |         ^^^^^^^^^^^^^^",
-      "  assumes: it stands still in road between t-1 and t",
-      "  chain: lidar -> car -> road, by lidar_to_car then car_to_road[t]",
-      "  repaired: let b = hold(old_post) - (hit then lidar_to_car then car_to_road[t])",
-      "",
-      "a.geo:3:32: error: frames don't match: `-` has a point in car at t and a point in road at t-1",
-      "  | let c: direction in car at t = seen - old_post",
-      "  |                                ^^^^^^^^^^^^^^^",
-      "  assumes: it stands still in road between t-1 and t",
-      "  chain: road -> car, by inverse(car_to_road[t])",
-      "  repaired: let c: direction in car at t = seen - (hold(old_post) then inverse(car_to_road[t]))",
-      "",
-      "Found 3 problems.",
-    ])
-  })
+  code = """
+    let a = (curb - old_post) then inverse(gps)
+    let b = old_post - hit
+    let c: direction in car at t = curb - old_post
+    """
+  expect report_on(code) == problems([
+    "a.geo:1:10: error: frames don't match: `-` has a point in car at t and a point in road at t-1",
+    "  | let a = (curb - old_post) then inverse(gps)",
+    "  |          ^^^^^^^^^^^^^^^",
+    "  chain: car -> road, by car_to_road[t]",
+    "  assumes: it stands still in road between t-1 and t",
+    "  repaired: let a = ((curb then car_to_road[t]) - hold(old_post)) then inverse(gps)",
+    "",
+    "a.geo:2:9: error: frames don't match: `-` has a point in road at t-1 and a point in lidar at t",
+    "  | let b = old_post - hit",
+    "  |         ^^^^^^^^^^^^^^",
+    "  assumes: it stands still in road between t-1 and t",
+    "  chain: lidar -> car -> road, by lidar_to_car then car_to_road[t]",
+    "  repaired: let b = hold(old_post) - (hit then lidar_to_car then car_to_road[t])",
+    "",
+    "a.geo:3:32: error: frames don't match: `-` has a point in car at t and a point in road at t-1",
+    "  | let c: direction in car at t = curb - old_post",
+    "  |                                ^^^^^^^^^^^^^^^",
+    "  assumes: it stands still in road between t-1 and t",
+    "  chain: road -> car, by inverse(car_to_road[t])",
+    "  repaired: let c: direction in car at t = curb - (hold(old_post) then inverse(car_to_road[t]))",
+    "",
+    "Found 3 problems.",
+  ])
 }
 
 test "a motion isn't inverted if my point reaches it at its first step" with scenarios {
-  with_tool(() => {
-    code = """
-      let a: point in road at t = old_hit then (icp then est then gps)
-      let b = hit then (est then inverse(wheel) then old_gps)
-      let c = seen then (wheel then old_gps)
-      """
-    expect check_mapped(code) == problems([
-      "a.geo:1:52: error: time steps don't match: a transform lidar at t-1 -> lidar at t is followed by a transform lidar -> car at t-1",
-      "  | let a: point in road at t = old_hit then (icp then est then gps)",
-      "  |                                                    ^^^",
-      "  help: this transform is only valid at t-1, so replace it",
-      "  chain: lidar -> car, by lidar_to_car",
-      "  repaired: let a: point in road at t = old_hit then (icp then lidar_to_car then gps)",
-      "",
-      "a.geo:2:19: error: time steps don't match: a transform lidar -> car at t-1 is followed by a transform car at t -> car at t-1",
-      "  | let b = hit then (est then inverse(wheel) then old_gps)",
-      "  |                   ^^^",
-      "  help: this transform is only valid at t-1, so replace it",
-      "  chain: lidar -> car, by lidar_to_car",
-      "  repaired: let b = hit then (lidar_to_car then inverse(wheel) then old_gps)",
-      "",
-      "a.geo:3:20: error: time steps don't match: a transform car at t-1 -> car at t is followed by a transform car -> road at t-1",
-      "  | let c = seen then (wheel then old_gps)",
-      "  |                    ^^^^^",
-      "  help: this transform leads the opposite way, so it needs inverting",
-      "  repaired: let c = seen then (inverse(wheel) then old_gps)",
-      "",
-      "Found 3 problems.",
-    ])
-  })
+  code = """
+    let a: point in road at t = old_hit then (icp then est then gps)
+    let b = hit then (est then inverse(wheel) then old_gps)
+    let c = curb then (wheel then old_gps)
+    """
+  expect report_on(code) == problems([
+    "a.geo:1:52: error: time steps don't match: a transform lidar at t-1 -> lidar at t is followed by a transform lidar -> car at t-1",
+    "  | let a: point in road at t = old_hit then (icp then est then gps)",
+    "  |                                                    ^^^",
+    "  help: this transform is only valid at t-1, so replace it",
+    "  chain: lidar -> car, by lidar_to_car",
+    "  repaired: let a: point in road at t = old_hit then (icp then lidar_to_car then gps)",
+    "",
+    "a.geo:2:19: error: time steps don't match: a transform lidar -> car at t-1 is followed by a transform car at t -> car at t-1",
+    "  | let b = hit then (est then inverse(wheel) then old_gps)",
+    "  |                   ^^^",
+    "  help: this transform is only valid at t-1, so replace it",
+    "  chain: lidar -> car, by lidar_to_car",
+    "  repaired: let b = hit then (lidar_to_car then inverse(wheel) then old_gps)",
+    "",
+    "a.geo:3:20: error: time steps don't match: a transform car at t-1 -> car at t is followed by a transform car -> road at t-1",
+    "  | let c = curb then (wheel then old_gps)",
+    "  |                    ^^^^^",
+    "  help: this transform leads the opposite way, so it needs inverting",
+    "  repaired: let c = curb then (inverse(wheel) then old_gps)",
+    "",
+    "Found 3 problems.",
+  ])
 }
 
 test "an earlier operand's step doesn't cost me a measurement at the declared one" with scenarios {
-  with_tool(() => {
-    code = """
-      let b: direction in road at t = old_post - (origin then (est then gps))
-      """
-    expect check_mapped(code) == problems([
-      "a.geo:1:58: error: time steps don't match: a transform lidar -> car at t-1 is followed by a transform car -> road at t",
-      "  | let b: direction in road at t = old_post - (origin then (est then gps))",
-      "  |                                                          ^^^",
-      "  help: this transform is only valid at t-1, so replace it",
-      "  chain: lidar -> car, by lidar_to_car",
-      "a.geo:1:33: error: time steps don't match: `-` has a point in road at t-1 and a point in road at t",
-      "  | let b: direction in road at t = old_post - (origin then (est then gps))",
-      "  |                                 ^^^^^^^^^^^^^^^^^^^^^^^^^^^^^^^^^^^^^^^",
-      "  assumes: it stands still in road between t-1 and t",
-      "  repaired: let b: direction in road at t = hold(old_post) - (origin then (lidar_to_car then gps))",
-      "",
-      "Found 2 problems.",
-    ])
-  })
+  code = """
+    let b: direction in road at t = old_post - (origin then (est then gps))
+    """
+  expect report_on(code) == problems([
+    "a.geo:1:58: error: time steps don't match: a transform lidar -> car at t-1 is followed by a transform car -> road at t",
+    "  | let b: direction in road at t = old_post - (origin then (est then gps))",
+    "  |                                                          ^^^",
+    "  help: this transform is only valid at t-1, so replace it",
+    "  chain: lidar -> car, by lidar_to_car",
+    "a.geo:1:33: error: time steps don't match: `-` has a point in road at t-1 and a point in road at t",
+    "  | let b: direction in road at t = old_post - (origin then (est then gps))",
+    "  |                                 ^^^^^^^^^^^^^^^^^^^^^^^^^^^^^^^^^^^^^^^",
+    "  assumes: it stands still in road between t-1 and t",
+    "  repaired: let b: direction in road at t = hold(old_post) - (origin then (lidar_to_car then gps))",
+    "",
+    "Found 2 problems.",
+  ])
 }
 
 test "an argument of `motion` takes the step on its own side" with scenarios {
-  with_tool(() => {
-    code = """
-      let a = motion(old_fix, car_to_road) then old_gps
-      let b = old_hit then motion(old_fix, car_to_road) then gps
-      let c = motion(old_gps, car_to_road)
-      """
-    expect check_mapped(code) == problems([
-      "a.geo:1:25: error: `car_to_road` is a moving link, so it needs a time step",
-      "  | let a = motion(old_fix, car_to_road) then old_gps",
-      "  |                         ^^^^^^^^^^^",
-      "  chain: car -> road, by car_to_road[t-1]",
-      "  assumes: step t-1 is the one that's meant",
-      "  repaired: let a = motion(old_fix, car_to_road[t-1]) then old_gps",
-      "",
-      "a.geo:2:38: error: `car_to_road` is a moving link, so it needs a time step",
-      "  | let b = old_hit then motion(old_fix, car_to_road) then gps",
-      "  |                                      ^^^^^^^^^^^",
-      "  chain: car -> road, by car_to_road[t]",
-      "  assumes: step t is the one that's meant",
-      "  repaired: let b = old_hit then motion(old_fix, car_to_road[t]) then gps",
-      "",
-      "a.geo:3:25: error: `car_to_road` is a moving link, so it needs a time step",
-      "  | let c = motion(old_gps, car_to_road)",
-      "  |                         ^^^^^^^^^^^",
-      "  chain: car -> road, by car_to_road[t]",
-      "  assumes: step t is the one that's meant",
-      "  repaired: let c = motion(old_gps, car_to_road[t])",
-      "",
-      "Found 3 problems.",
-    ])
-  })
+  code = """
+    let a = motion(old_fix, car_to_road) then old_gps
+    let b = old_hit then motion(old_fix, car_to_road) then gps
+    let c = motion(old_gps, car_to_road)
+    """
+  expect report_on(code) == problems([
+    "a.geo:1:25: error: `car_to_road` is a moving link, so it needs a time step",
+    "  | let a = motion(old_fix, car_to_road) then old_gps",
+    "  |                         ^^^^^^^^^^^",
+    "  chain: car -> road, by car_to_road[t-1]",
+    "  assumes: step t-1 is the one that's meant",
+    "  repaired: let a = motion(old_fix, car_to_road[t-1]) then old_gps",
+    "",
+    "a.geo:2:38: error: `car_to_road` is a moving link, so it needs a time step",
+    "  | let b = old_hit then motion(old_fix, car_to_road) then gps",
+    "  |                                      ^^^^^^^^^^^",
+    "  chain: car -> road, by car_to_road[t]",
+    "  assumes: step t is the one that's meant",
+    "  repaired: let b = old_hit then motion(old_fix, car_to_road[t]) then gps",
+    "",
+    "a.geo:3:25: error: `car_to_road` is a moving link, so it needs a time step",
+    "  | let c = motion(old_gps, car_to_road)",
+    "  |                         ^^^^^^^^^^^",
+    "  chain: car -> road, by car_to_road[t]",
+    "  assumes: step t is the one that's meant",
+    "  repaired: let c = motion(old_gps, car_to_road[t])",
+    "",
+    "Found 3 problems.",
+  ])
 }
