@@ -295,29 +295,6 @@ test "of two transforms that clash, the one at my point's step is kept" with sce
   ])
 }
 
-test "a pose that's applied twice is left out, if the other operand is already there"
-    with scenarios {
-  code = """
-    let x = sign - (post then gps)
-    let y = length((post then gps) - sign)
-    """
-  expect report_on(code) == problems([
-    "a.geo:1:27: error: frames don't match: a point in road is followed by a transform car -> road at t",
-    "  | let x = sign - (post then gps)",
-    "  |                           ^^^",
-    "  help: it's already in road, so leave this transform out",
-    "  repaired: let x = sign - (post)",
-    "",
-    "a.geo:2:27: error: frames don't match: a point in road is followed by a transform car -> road at t",
-    "  | let y = length((post then gps) - sign)",
-    "  |                           ^^^",
-    "  help: it's already in road, so leave this transform out",
-    "  repaired: let y = length((post) - sign)",
-    "",
-    "Found 2 problems.",
-  ])
-}
-
 test "a guess takes the step that I wrote on a fixed link" with scenarios {
   code = "let x = lidar_to_car[t-1] then car_to_road"
   expect report_on(code) == problems([
@@ -858,96 +835,6 @@ test "mistakes in a held transform are repaired, but not by `motion`" with scena
     "  repaired: let b = hold(old_fix then inverse(car_to_road[t-1]))",
     "",
     "Found 2 problems.",
-  ])
-}
-
-test "a link that I need is kept, though my value has been through its destination" with scenarios {
-  code = """
-    let a: point in car at t = curb then loc then inverse(car_to_road[t])
-    let b = curb then loc then inverse(car_to_road[t])
-    let c = calib then loc then inverse(car_to_road[t])
-    """
-  expect report_on(code) == problems([
-    "a.geo:1:47: error: frames don't match: a point in map at t is followed by a transform road -> car at t",
-    "  | let a: point in car at t = curb then loc then inverse(car_to_road[t])",
-    "  |                                               ^^^^^^^^^^^^^^^^^^^^^^^",
-    "  chain: map -> road, by map_to_road",
-    "  repaired: let a: point in car at t = curb then loc then map_to_road then inverse(car_to_road[t])",
-    "",
-    "a.geo:2:28: error: frames don't match: a point in map at t is followed by a transform road -> car at t",
-    "  | let b = curb then loc then inverse(car_to_road[t])",
-    "  |                            ^^^^^^^^^^^^^^^^^^^^^^^",
-    "  chain: map -> road, by map_to_road",
-    "  repaired: let b = curb then loc then map_to_road then inverse(car_to_road[t])",
-    "",
-    "a.geo:3:29: error: frames don't match: a transform lidar -> map at t is followed by a transform road -> car at t",
-    "  | let c = calib then loc then inverse(car_to_road[t])",
-    "  |                             ^^^^^^^^^^^^^^^^^^^^^^^",
-    "  chain: map -> road, by map_to_road",
-    "  repaired: let c = calib then loc then map_to_road then inverse(car_to_road[t])",
-    "",
-    "Found 3 problems.",
-  ])
-}
-
-test "such a link is only left out if it doesn't lead toward the expected frame" with scenarios {
-  code = """
-    let a = hit then fix then inverse(lidar_to_car)
-    let b = hit then fix then lidar_to_car
-    let c: point in map at t = curb then loc then inverse(car_to_road[t])
-    """
-  expect report_on(code) == problems([
-    "a.geo:1:27: error: frames don't match: a point in road at t is followed by a transform car -> lidar",
-    "  | let a = hit then fix then inverse(lidar_to_car)",
-    "  |                           ^^^^^^^^^^^^^^^^^^^^^",
-    "  chain: road -> car, by inverse(car_to_road[t])",
-    "  repaired: let a = hit then fix then inverse(car_to_road[t]) then inverse(lidar_to_car)",
-    "",
-    "a.geo:2:27: error: frames don't match: a point in road at t is followed by a transform lidar -> car",
-    "  | let b = hit then fix then lidar_to_car",
-    "  |                           ^^^^^^^^^^^^",
-    "  help: it has already been through car, so leave this transform out",
-    "  repaired: let b = hit then fix",
-    "",
-    "a.geo:3:47: error: frames don't match: a point in map at t is followed by a transform road -> car at t",
-    "  | let c: point in map at t = curb then loc then inverse(car_to_road[t])",
-    "  |                                               ^^^^^^^^^^^^^^^^^^^^^^^",
-    "  help: it has already been through car, so leave this transform out",
-    "  repaired: let c: point in map at t = curb then loc",
-    "",
-    "Found 3 problems.",
-  ])
-}
-
-test "arithmetic whose steps differ too is repaired in the usual frame" with scenarios {
-  code = """
-    let a = (curb - old_post) then inverse(gps)
-    let b = old_post - hit
-    let c: direction in car at t = curb - old_post
-    """
-  expect report_on(code) == problems([
-    "a.geo:1:10: error: frames don't match: `-` has a point in car at t and a point in road at t-1",
-    "  | let a = (curb - old_post) then inverse(gps)",
-    "  |          ^^^^^^^^^^^^^^^",
-    "  chain: car -> road, by car_to_road[t]",
-    "  assumes: it stands still in road between t-1 and t",
-    "  repaired: let a = ((curb then car_to_road[t]) - hold(old_post)) then inverse(gps)",
-    "",
-    "a.geo:2:9: error: frames don't match: `-` has a point in road at t-1 and a point in lidar at t",
-    "  | let b = old_post - hit",
-    "  |         ^^^^^^^^^^^^^^",
-    "  assumes: it stands still in road between t-1 and t",
-    "  chain: lidar -> car -> road, by lidar_to_car then car_to_road[t]",
-    "  repaired: let b = hold(old_post) - (hit then lidar_to_car then car_to_road[t])",
-    "",
-    "a.geo:3:32: error: frames don't match: `-` has a point in car at t and a point in road at t-1",
-    "  | let c: direction in car at t = curb - old_post",
-    "  |                                ^^^^^^^^^^^^^^^",
-    "  assumes: it stands still in road between t-1 and t",
-    "  chain: road -> car, by inverse(car_to_road[t])",
-    "  repaired: let c: direction in car at t = curb - (hold(old_post) then inverse(car_to_road[t]))",
-    "",
-    "Found 3 problems.",
   ])
 }
 

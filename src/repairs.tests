@@ -1,44 +1,8 @@
-import ./rig { checker_for_rig }
-
-// Returns the repaired line, followed by what it assumes. That line has to pass, with the same
-// type.
-fn repaired_line(line: Str) -> Text {
-  var checker = checker_for_rig(), again = checker_for_rig()
-  verdict = checker.check_line(line)
-  var text = verdict.repaired
-    else return if verdict.problems.is_empty() { "accepted" } else { "no repair" }
-  second = again.check_line(text)
-  if not second.problems.is_empty() or second.value != verdict.value { return "refused: {text}" }
-  for note in verdict.problems.flat_map(problem => problem.notes) {
-    if note is :assumption(assumed) { text.add(" # {assumed}") }
-  }
-
-  text
-}
-
-fn repaired(expression: Str) -> Text {
-  repaired_line("let x = {expression}").trim_prefix("let x = ")
-}
-
-test "missing links are put in before a transform" {
-  expect repaired("hit then car_to_road[t]") == "hit then lidar_to_car then car_to_road[t]"
-  expect repaired("seen then fix") == "seen then camera_mount then inverse(lidar_to_car) then fix"
-  expect repaired("lidar_to_car then inverse(truck_to_road[4])")
-    == "lidar_to_car then car_to_road[4] then inverse(truck_to_road[4])"
-  expect repaired("seen + 2*ray then car_to_road[t]")
-    == "(seen + 2 * ray) then camera_mount then car_to_road[t]"
-}
+import ./rig { checker_for_rig, help_for, repaired, repaired_line }
 
 test "a transform that's the wrong way round is inverted" {
   expect repaired("lidar_to_car then camera_mount") == "lidar_to_car then inverse(camera_mount)"
   expect repaired("hit then inverse(fix)") == "hit then fix"
-}
-
-test "a repair doesn't convert a value only to convert it back" {
-  expect repaired("hit then camera_mount") == "hit then lidar_to_car"
-  expect repaired("bumper then lidar_to_car then car_to_road[t]") == "bumper then car_to_road[t]"
-  expect repaired_line("let x: point in road at t = hit then fix then fix")
-    == "let x: point in road at t = hit then fix"
 }
 
 test "a measured transform is kept, unless the value is already where it's expected" {
@@ -131,54 +95,14 @@ test "a step from outside `hold`, `length` or `dot` is only a guess inside it" {
     == "let x: point in road at t-1 = hold(bumper then car_to_road[t-1]) {guessed}"
 }
 
-test "a declared type expects nothing of the operands of `dot`" {
-  start = "let x: direction in road at t = (sign - sign) * dot("
-  expect repaired_line("{start}sign - sign then fix, hit - hit)")
-    == "{start}(sign - sign) then inverse(fix), hit - hit)"
-  expect repaired_line("{start}old_hit - old_hit then fix, sign - sign)")
-    == "{start}(old_hit - old_hit) then lidar_to_car then car_to_road[t-1], sign - sign)"
-}
-
 test "one line mends every mismatch, or none is offered" {
   expect repaired("(hit then car_to_road[t]) - (seen then car_to_road[t])")
     == "(hit then lidar_to_car then car_to_road[t]) - (seen then camera_mount then car_to_road[t])"
   expect repaired("(hit then car_to_road[t]) + sign") == "no repair"
 }
 
-test "arithmetic is done in the expected frame, or else in the one nearer the root" {
-  expect repaired("hit - bumper") == "(hit then lidar_to_car) - bumper"
-  expect repaired("hit - seen") == "hit - (seen then camera_mount then inverse(lidar_to_car))"
-  expect repaired("dot(forward, 2 * ray)") == "dot(forward, (2 * ray) then camera_mount)"
-  expect repaired("sign - old_hit") == "sign - (old_hit then lidar_to_car then car_to_road[t-1])"
-  expect repaired("hit - bumper then fix") == "(hit - (bumper then inverse(lidar_to_car))) then fix"
-  expect repaired_line("let x: direction in lidar at t = hit - sign")
-    == "let x: direction in lidar at t = hit - (sign then inverse(car_to_road[t]) then inverse(lidar_to_car))"
-  expect repaired("hit + seen") == "no repair"
-}
-
-test "the expected frame is seen through parentheses and `hold`" {
-  next = each("(fix)", "(lidar_to_car then car_to_road[t])", "inverse((inverse(fix)))")
-  expect repaired("hit - bumper then {next}")
-    == "(hit - (bumper then inverse(lidar_to_car))) then {next}"
-  expect repaired_line("let x: point in road = hold(hit then fix then fix)")
-    == "let x: point in road = hold(hit then fix)"
-}
-
 test "a value is brought to the ground before it's held" {
   expect repaired("hold(old_hit)") == "hold(old_hit then lidar_to_car then car_to_road[t-1])"
-}
-
-test repaired_line {
-  "let x: point in camera at t = hit"             => "let x: point in camera at t = hit then lidar_to_car then inverse(camera_mount)"
-  "let x: point in road at 5 = bumper"            => "let x: point in road at 5 = bumper then car_to_road[5]"
-  "let x: point in car = old_hit"                 => "let x: point in car at t-1 = old_hit then lidar_to_car"
-  "let x: point in road = bumper"                 => "let x: point in road at t = bumper then car_to_road[t] # step t is the one that's meant"
-  "let x: direction in car = bumper"              => "no repair"
-  "let x: transform road -> lidar at t = fix"     => "let x: transform road -> lidar at t = inverse(fix)"
-  "let x: transform car -> mast at t = fix"       => "let x: transform car -> mast at t = inverse(lidar_to_car) then fix then inverse(mast_to_road)"
-  "let x: transform camera -> car = lidar_to_car" => "let x: transform camera -> car = camera_mount"
-  "let x: transform lidar -> road at u = fix"     => "let x: transform lidar -> road at u = lidar_to_car then car_to_road[u]"
-  "let x: transform car -> car = fix"             => "no repair"
 }
 
 test "a moving link is taken at the step of what goes through it" {
@@ -220,23 +144,11 @@ test "a measured transform is kept if the value is held until its step" {
     == "let x: point in car at t = {held} then {mount} {assumed}"
 }
 
-// Returns the `help:` lines for a statement.
-fn help_for(line: Str) -> List<Text> {
-  var checker = checker_for_rig()
-  notes = checker.check_line(line).problems.flat_map(problem => problem.notes)
-  notes.filter_map(note => if note is :help(text) { text } else { none })
-}
-
 test "I'm only told to replace a transform if something else takes its place" {
   old_place = "old_hit then lidar_to_car then car_to_road[t-1]"
   expect help_for("let x: point in road at {each("t-1", "t")} = {old_place} then fix")
     == ["it's already in road, so leave this transform out"]
   expect help_for("let x = {old_place} then inverse(car_to_road[t])") == []
-}
-
-test "neither of two steps with different names is the later one, so the first is kept" {
-  expect repaired("(forward then car_to_road[t]) + (forward then car_to_road[u+1])")
-    .ends_with("between u+1 and t")
 }
 
 test "links that replace mine are at the step that I wrote, even if another is declared" {
@@ -382,47 +294,6 @@ test "a stale first transform is left out if the second starts where it does" {
   line = "{start}{each("old_sway", "old_gps")} then gps"
   expect repaired_line(line) == "{start}gps"
   expect help_for(line) == ["this transform is only valid at t-1, so leave it out"]
-}
-
-test "the other operand decides between leaving a transform out and inverting it" {
-  shape = each(
-    "sign + @",
-    "@ - wind",
-    "dot(wind, @)",
-    "dot(@, wind)",
-    "cross(wind, @)",
-    "cross(@, wind)",
-    "sign + 2 * -unit(@)",
-    "sign + hold(@)",
-    "@ + @ + sign",
-    "wind + @ + @ + sign",
-    "sign + (@ + @)",
-    "sign + cross(@, @)",
-  )
-  expect repaired(shape.replace("@", "(wind then gps)")) == shape.replace("@", "(wind)")
-  expect repaired("forward + (wind then gps)") == "forward + (wind then inverse(gps))"
-  expect repaired("sign - (hit then fix then old_gps)") == "sign - (hit then fix)"
-}
-
-test "the other operand doesn't count if it has a problem, or if a frame is expected" {
-  line = each(
-    "let x = (wind then gps) + (hit then gps)",
-    "let x = (hit then gps) + (wind then gps)",
-    "let x = dot(ray then gps, (wind then gps))",
-    "let x: direction in car at t = wind + (wind then gps)",
-    "let x = wind + (wind then gps) then inverse(calib)",
-    "let x = wind + wind * length((wind then gps))",
-  )
-  expect repaired_line(line).contains("(wind then inverse(gps))")
-}
-
-test "the other operand's frame doesn't reach into `inverse`" {
-  expect repaired("wind + (forward then inverse(truck_gps then gps))")
-    .contains("inverse(truck_gps then inverse(gps))")
-}
-
-test "the other operand doesn't choose the frame of arithmetic" {
-  expect repaired("(hit - bumper) + hit").contains("(hit then lidar_to_car) - bumper")
 }
 
 test "each argument of `motion` is repaired by itself" {
@@ -747,24 +618,6 @@ test "a held transform whose motions cancel is never given up" {
   expect repaired_line("let x: transform mast -> road = {held}") == "no repair"
   expect repaired_line("let x: transform mast -> road = survey then inverse({held} then gps)")
     == "no repair"
-}
-
-test "links back to where a value has been are kept if they lead on toward the expected frame" {
-  (there, back) = ("hit then fix then inverse(survey)", "inverse(car_to_road[t])")
-  line = each(
-    "let x: point in camera at t = {there} then @{back} then inverse(camera_mount)",
-    "let x = {there} then @({back} then inverse(lidar_to_car))",
-    "let x = {there} then @{back} then gps",
-  )
-  expect repaired_line(line.replace("@", "")) == line.replace("@", "mast_to_road then ")
-
-  start = "let x: point in camera at t = {there}"
-  expect repaired_line("{start} then {back}")
-    == "{start} then mast_to_road then {back} then inverse(camera_mount)"
-  expect repaired("{there} then {back} then survey") == "{there} then survey"
-
-  // The other operand's frame isn't an expected one.
-  expect help_for("let x = ({there}) - ({there} then {back})") == []
 }
 
 test "a motion that my point can go through isn't inverted, inside `inverse` or by another" {

@@ -64,3 +64,31 @@ pub fn checker_for_rig() -> Checker {
 
   checker
 }
+
+// Returns the repaired line, followed by what it assumes. That line has to pass, with the same
+// type.
+pub fn repaired_line(line: Str) -> Text {
+  var checker = checker_for_rig(), again = checker_for_rig()
+  verdict = checker.check_line(line)
+  var text = verdict.repaired
+    else return if verdict.problems.is_empty() { "accepted" } else { "no repair" }
+  second = again.check_line(text)
+  if not second.problems.is_empty() or second.value != verdict.value { return "refused: {text}" }
+  for note in verdict.problems.flat_map(problem => problem.notes) {
+    if note is :assumption(assumed) { text.add(" # {assumed}") }
+  }
+
+  text
+}
+
+// Like `repaired_line`, for just an expression.
+pub fn repaired(expression: Str) -> Text {
+  repaired_line("let x = {expression}").trim_prefix("let x = ")
+}
+
+// Returns the `help:` lines for a statement.
+pub fn help_for(line: Str) -> List<Text> {
+  var checker = checker_for_rig()
+  notes = checker.check_line(line).problems.flat_map(problem => problem.notes)
+  notes.filter_map(note => if note is :help(text) { text } else { none })
+}
