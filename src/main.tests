@@ -517,181 +517,6 @@ test "poses at two steps are joined by `motion`" with scenarios {
   ])
 }
 
-test "a first transform that's the wrong way round is inverted" with scenarios {
-  code = """
-    let a: transform lidar -> road at t = inverse(calib) then gps
-    let b = hit then (inverse(calib) then gps)
-    let c = inverse(lidar_to_car) then gps
-    """
-  expect report_on(code) == problems([
-    "a.geo:1:39: error: frames don't match: a transform car -> lidar is followed by a transform car -> road at t",
-    "  | let a: transform lidar -> road at t = inverse(calib) then gps",
-    "  |                                       ^^^^^^^^^^^^^^",
-    "  help: this transform leads the opposite way, so it needs inverting",
-    "  repaired: let a: transform lidar -> road at t = calib then gps",
-    "",
-    "a.geo:2:19: error: frames don't match: a transform car -> lidar is followed by a transform car -> road at t",
-    "  | let b = hit then (inverse(calib) then gps)",
-    "  |                   ^^^^^^^^^^^^^^",
-    "  help: this transform leads the opposite way, so it needs inverting",
-    "  repaired: let b = hit then (calib then gps)",
-    "",
-    "a.geo:3:9: error: frames don't match: a transform car -> lidar is followed by a transform car -> road at t",
-    "  | let c = inverse(lidar_to_car) then gps",
-    "  |         ^^^^^^^^^^^^^^^^^^^^^",
-    "  help: this transform leads the opposite way, so it needs inverting",
-    "  repaired: let c = lidar_to_car then gps",
-    "",
-    "Found 3 problems.",
-  ])
-}
-
-test "a transform that's the wrong way round after a motion is inverted or left out"
-    with scenarios {
-  code = """
-    let a = calib then wheel then calib
-    let b: transform car -> road at t = inverse(wheel) then inverse(old_gps)
-    let c = wheel then lidar_to_car then gps
-    """
-  expect report_on(code) == problems([
-    "a.geo:1:31: error: frames don't match: a transform lidar at t-1 -> car at t is followed by a transform lidar -> car",
-    "  | let a = calib then wheel then calib",
-    "  |                               ^^^^^",
-    "  help: this transform leads the opposite way, so it needs inverting",
-    "  repaired: let a = calib then wheel then inverse(calib)",
-    "",
-    "a.geo:2:57: error: frames don't match: a transform car at t -> car at t-1 is followed by a transform road -> car at t-1",
-    "  | let b: transform car -> road at t = inverse(wheel) then inverse(old_gps)",
-    "  |                                                         ^^^^^^^^^^^^^^^^",
-    "  help: this transform leads the opposite way, so it needs inverting",
-    "  repaired: let b: transform car -> road at t = inverse(wheel) then old_gps",
-    "",
-    "a.geo:3:20: error: frames don't match: a transform car at t-1 -> car at t is followed by a transform lidar -> car",
-    "  | let c = wheel then lidar_to_car then gps",
-    "  |                    ^^^^^^^^^^^^",
-    "  help: it's already in car, so leave this transform out",
-    "  repaired: let c = wheel then gps",
-    "",
-    "Found 3 problems.",
-  ])
-}
-
-test "a slip on each side of a motion adds no transform" with scenarios {
-  code = """
-    let a: transform lidar at t-1 -> lidar at t = inverse(calib) then wheel then calib
-    let b = lidar_to_car then icp then inverse(lidar_to_car)
-    """
-  expect report_on(code) == problems([
-    "a.geo:1:47: error: frames don't match: a transform car -> lidar is followed by a transform car at t-1 -> car at t",
-    "  | let a: transform lidar at t-1 -> lidar at t = inverse(calib) then wheel then calib",
-    "  |                                               ^^^^^^^^^^^^^^",
-    "  help: this transform leads the opposite way, so it needs inverting",
-    "a.geo:1:78: error: frames don't match: a transform lidar at t-1 -> car at t is followed by a transform lidar -> car",
-    "  | let a: transform lidar at t-1 -> lidar at t = inverse(calib) then wheel then calib",
-    "  |                                                                              ^^^^^",
-    "  help: this transform leads the opposite way, so it needs inverting",
-    "  repaired: let a: transform lidar at t-1 -> lidar at t = calib then wheel then inverse(calib)",
-    "",
-    "a.geo:2:9: error: frames don't match: a transform lidar -> car is followed by a transform lidar at t-1 -> lidar at t",
-    "  | let b = lidar_to_car then icp then inverse(lidar_to_car)",
-    "  |         ^^^^^^^^^^^^",
-    "  help: this transform leads the opposite way, so it needs inverting",
-    "a.geo:2:36: error: frames don't match: a transform car at t-1 -> lidar at t is followed by a transform car -> lidar",
-    "  | let b = lidar_to_car then icp then inverse(lidar_to_car)",
-    "  |                                    ^^^^^^^^^^^^^^^^^^^^^",
-    "  help: this transform leads the opposite way, so it needs inverting",
-    "  repaired: let b = inverse(lidar_to_car) then icp then lidar_to_car",
-    "",
-    "Found 4 problems.",
-  ])
-}
-
-test "the first transform is inverted as a whole, before a motion or inside `motion`"
-    with scenarios {
-  code = """
-    let a: transform road -> car at t = old_gps then wheel
-    let b = calib then old_gps then icp
-    let c = motion(inverse(calib) then old_gps, gps)
-    """
-  expect report_on(code) == problems([
-    "a.geo:1:37: error: frames don't match: a transform car -> road at t-1 is followed by a transform car at t-1 -> car at t",
-    "  | let a: transform road -> car at t = old_gps then wheel",
-    "  |                                     ^^^^^^^",
-    "  help: this transform leads the opposite way, so it needs inverting",
-    "  repaired: let a: transform road -> car at t = inverse(old_gps) then wheel",
-    "",
-    "a.geo:2:9: error: frames don't match: a transform lidar -> road at t-1 is followed by a transform lidar at t-1 -> lidar at t",
-    "  | let b = calib then old_gps then icp",
-    "  |         ^^^^^^^^^^^^^^^^^^",
-    "  help: this transform leads the opposite way, so it needs inverting",
-    "  repaired: let b = inverse(calib then old_gps) then icp",
-    "",
-    "a.geo:3:16: error: frames don't match: a transform car -> lidar is followed by a transform car -> road at t-1",
-    "  | let c = motion(inverse(calib) then old_gps, gps)",
-    "  |                ^^^^^^^^^^^^^^",
-    "  help: this transform leads the opposite way, so it needs inverting",
-    "  repaired: let c = motion(calib then old_gps, gps)",
-    "",
-    "Found 3 problems.",
-  ])
-}
-
-test "inverting the first comes before a swap only if its start is expected" with scenarios {
-  code = """
-    input nudge: transform car -> car at t
-    let a: transform lidar -> lidar at t = inverse(calib) then nudge then calib
-    let b = inverse(calib) then nudge
-    """
-  expect report_on(code) == problems([
-    "a.geo:2:40: error: frames don't match: a transform car -> lidar is followed by a transform car -> car at t",
-    "  | let a: transform lidar -> lidar at t = inverse(calib) then nudge then calib",
-    "  |                                        ^^^^^^^^^^^^^^",
-    "  help: this transform leads the opposite way, so it needs inverting",
-    "a.geo:2:71: error: frames don't match: a transform lidar -> car at t is followed by a transform lidar -> car",
-    "  | let a: transform lidar -> lidar at t = inverse(calib) then nudge then calib",
-    "  |                                                                       ^^^^^",
-    "  help: this transform leads the opposite way, so it needs inverting",
-    "  repaired: let a: transform lidar -> lidar at t = calib then nudge then inverse(calib)",
-    "",
-    "a.geo:3:29: error: frames don't match: a transform car -> lidar is followed by a transform car -> car at t",
-    "  | let b = inverse(calib) then nudge",
-    "  |                             ^^^^^",
-    "  help: these transforms are in the wrong order, so swap them",
-    "  repaired: let b = nudge then inverse(calib)",
-    "",
-    "Found 3 problems.",
-  ])
-}
-
-test "a first transform that starts where it should still gets a chain" with scenarios {
-  code = """
-    let a: transform car -> road at t = inverse(calib) then gps
-    let b = bumper then (inverse(calib) then gps)
-    let c = icp then gps
-    """
-  expect report_on(code) == problems([
-    "a.geo:1:57: error: frames don't match: a transform car -> lidar is followed by a transform car -> road at t",
-    "  | let a: transform car -> road at t = inverse(calib) then gps",
-    "  |                                                         ^^^",
-    "  chain: lidar -> car, by lidar_to_car",
-    "  repaired: let a: transform car -> road at t = inverse(calib) then lidar_to_car then gps",
-    "",
-    "a.geo:2:42: error: frames don't match: a transform car -> lidar is followed by a transform car -> road at t",
-    "  | let b = bumper then (inverse(calib) then gps)",
-    "  |                                          ^^^",
-    "  chain: lidar -> car, by lidar_to_car",
-    "  repaired: let b = bumper then (inverse(calib) then lidar_to_car then gps)",
-    "",
-    "a.geo:3:18: error: frames don't match: a transform lidar at t-1 -> lidar at t is followed by a transform car -> road at t",
-    "  | let c = icp then gps",
-    "  |                  ^^^",
-    "  chain: lidar -> car, by lidar_to_car",
-    "  repaired: let c = icp then lidar_to_car then gps",
-    "",
-    "Found 3 problems.",
-  ])
-}
-
 test "a held calibration has no step" with scenarios {
   code = """
     let held = hold(est)

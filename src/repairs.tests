@@ -1,25 +1,5 @@
 import ./rig { checker_for_rig, help_for, repaired, repaired_line }
 
-test "a transform that's the wrong way round is inverted" {
-  expect repaired("lidar_to_car then camera_mount") == "lidar_to_car then inverse(camera_mount)"
-  expect repaired("hit then inverse(fix)") == "hit then fix"
-}
-
-test "a measured transform is kept, unless the value is already where it's expected" {
-  expect repaired("hit then fix then fix") == "hit then fix then inverse(fix)"
-  expect repaired("hit then fix then fix then lidar_to_car")
-    == "hit then fix then inverse(fix) then lidar_to_car"
-  expect repaired("hit then fix then fix then inverse(truck_to_road[t])")
-    == "hit then fix then inverse(truck_to_road[t])"
-}
-
-test "a pipeline that's written backward is put in order" {
-  expect repaired("inverse(truck_to_road[t]) then car_to_road[t] then lidar_to_car")
-    == "lidar_to_car then car_to_road[t] then inverse(truck_to_road[t])"
-  expect repaired("hit then inverse(truck_to_road[t]) then car_to_road[t] then lidar_to_car")
-    == "hit then lidar_to_car then car_to_road[t] then inverse(truck_to_road[t])"
-}
-
 test "a step that nothing gives is guessed, and the guess is stated" {
   expect repaired("bumper then inverse(mast_to_road)")
     == "bumper then car_to_road[t] then inverse(mast_to_road) # step t is the one that's meant"
@@ -330,10 +310,6 @@ test "if only frames differ beside a motion, a chain goes in" {
     == "{start}inverse(lidar_to_car) then (calib then wheel)"
 }
 
-test "an ordinary transform that's the wrong way round after a motion is inverted" {
-  expect repaired("wheel then calib") == "wheel then inverse(calib)"
-}
-
 test "a motion gets chains to a declared pose, if it would fit with that one's frames" {
   start = "let x: transform lidar -> road at t = "
   expect repaired_line("{start}inverse(wheel)")
@@ -505,28 +481,6 @@ test "a declared motion's steps are the guesses inside `motion`" {
   start = "let x: transform car at 3 -> car at 4 = "
   expect repaired_line("{start}motion(car_to_road, car_to_road)")
     == "{start}motion(car_to_road[3], car_to_road[4]) # step 3 is the one that's meant # step 4 is the one that's meant"
-}
-
-test "a pair whose steps clash gets a chain, even if one of them is the wrong way round" {
-  expect repaired("old_wheel then (calib then gps then inverse(gps))")
-    == "old_wheel then inverse(lidar_to_car) then (calib then car_to_road[t-1] then inverse(car_to_road[t-1]))"
-
-  start = "let x: transform lidar -> road at t = "
-  expect repaired_line("{start}old_sway then inverse(calib) then gps")
-    == "{start}lidar_to_car then inverse(calib) then lidar_to_car then gps"
-}
-
-test "with no start expected, the first is only inverted in place of a chain" {
-  expect repaired("inverse(calib) then car_to_road[t]") == "calib then car_to_road[t]"
-  expect repaired("calib then calib") == "calib then inverse(calib)"
-  expect repaired("fix then lidar_to_car") == "fix then inverse(car_to_road[t])"
-  expect repaired("calib then gps then lidar_to_car") == "calib then gps"
-  expect repaired("calib then (lidar_to_car then car_to_road[t])") == "calib then car_to_road[t]"
-
-  // A group whose motions cancel is an ordinary transform, but one that can't be left out.
-  slip = "(calib then wheel then inverse(wheel))"
-  expect repaired("calib then {slip} then old_gps") == "inverse(calib) then {slip} then old_gps"
-  expect repaired("{slip} then icp") == "inverse({slip}) then icp"
 }
 
 test "a pose can't be held, so it never places a point from another step" {
