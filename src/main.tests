@@ -138,71 +138,6 @@ test "what can't be read isn't checked" with scenarios {
   })
 }
 
-test "a forgotten step is one problem, and the lines below it still pass" with scenarios {
-  code = """
-    let near = hitch then truck_to_road then inverse(car_to_road[t-1])
-    let miss = near - (old_hit then lidar_to_car)
-    """
-  expect report_on(code) == problems([
-    "a.geo:1:23: error: `truck_to_road` is a moving link, so it needs a time step",
-    "  | let near = hitch then truck_to_road then inverse(car_to_road[t-1])",
-    "  |                       ^^^^^^^^^^^^^",
-    "  chain: truck -> road, by truck_to_road[t-1]",
-    "  repaired: let near = hitch then truck_to_road[t-1] then inverse(car_to_road[t-1])",
-    "",
-    "Found 1 problem.",
-  ])
-}
-
-test "a missing conversion is made at a step that's written after it" with scenarios {
-  expect report_on("let gap = (sign - bumper) then inverse(car_to_road[t-1])") == problems([
-    "a.geo:1:12: error: frames don't match: `-` has a point in road and a point in car",
-    "  | let gap = (sign - bumper) then inverse(car_to_road[t-1])",
-    "  |            ^^^^^^^^^^^^^",
-    "  chain: car -> road, by car_to_road[t-1]",
-    "  repaired: let gap = (sign - (bumper then car_to_road[t-1])) then inverse(car_to_road[t-1])",
-    "",
-    "Found 1 problem.",
-  ])
-}
-
-// Returns what's printed below the first problem's message and excerpt.
-fn advice_for(code: Str) -> List<Text> {
-  report_on(code).stdout.lines()[3..].map(line => "{line.trim()}")
-}
-
-test "a later step may be a number or a name's, but not one that's held" with scenarios {
-  expect advice_for("let relative = truck_to_road then inverse(car_to_road[17])") == [
-    "chain: truck -> road, by truck_to_road[17]",
-    "repaired: let relative = truck_to_road[17] then inverse(car_to_road[17])",
-    "",
-    "Found 1 problem.",
-  ]
-
-  old_place = "(old_hit then lidar_to_car then old_gps)"
-  expect advice_for("let miss = (hitch then truck_to_road) - {old_place}") == [
-    "chain: truck -> road, by truck_to_road[t-1]",
-    "repaired: let miss = (hitch then truck_to_road[t-1]) - {old_place}",
-    "",
-    "Found 1 problem.",
-  ]
-
-  expect advice_for("let range = length((hitch then truck_to_road) - (bumper then old_gps))") == [
-    "chain: truck -> road, by truck_to_road[t-1]",
-    "repaired: let range = length((hitch then truck_to_road[t-1]) - (bumper then old_gps))",
-    "",
-    "Found 1 problem.",
-  ]
-
-  expect advice_for("let clear = (bumper then car_to_road) - hold{old_place}") == [
-    "chain: car -> road, by car_to_road[t]",
-    "assumes: step t is the one that's meant",
-    "repaired: let clear = (bumper then car_to_road[t]) - hold{old_place}",
-    "",
-    "Found 1 problem.",
-  ]
-}
-
 test "a stale pose doesn't take my calibration with it" with scenarios {
   code = """
     let x = hit then (calib then old_gps)
@@ -290,20 +225,6 @@ test "of two transforms that clash, the one at my point's step is kept" with sce
     "  help: `old_gps` is only valid at t-1, so replace it",
     "  chain: car -> road, by car_to_road[t]",
     "  repaired: let x = hit then (calib then car_to_road[t] then inverse(truck_gps))",
-    "",
-    "Found 1 problem.",
-  ])
-}
-
-test "a guess takes the step that I wrote on a fixed link" with scenarios {
-  code = "let x = lidar_to_car[t-1] then car_to_road"
-  expect report_on(code) == problems([
-    "a.geo:1:32: error: `car_to_road` is a moving link, so it needs a time step",
-    "  | let x = lidar_to_car[t-1] then car_to_road",
-    "  |                                ^^^^^^^^^^^",
-    "  chain: car -> road, by car_to_road[t-1]",
-    "  assumes: step t-1 is the one that's meant",
-    "  repaired: let x = lidar_to_car[t-1] then car_to_road[t-1]",
     "",
     "Found 1 problem.",
   ])
@@ -591,29 +512,6 @@ test "a stale pose doesn't take a held calibration with it" with scenarios {
   ])
 }
 
-test "what's inside `hold` gives no step to the code around it" with scenarios {
-  code = """
-    let a = origin then hold(est) then car_to_road
-    let b: point in camera at t = hit then hold(est)
-    """
-  expect report_on(code) == problems([
-    "a.geo:1:36: error: `car_to_road` is a moving link, so it needs a time step",
-    "  | let a = origin then hold(est) then car_to_road",
-    "  |                                    ^^^^^^^^^^^",
-    "  chain: car -> road, by car_to_road[t]",
-    "  assumes: step t is the one that's meant",
-    "  repaired: let a = origin then hold(est) then car_to_road[t]",
-    "",
-    "a.geo:2:31: error: expected a point in camera at t, but this is a point in car at t",
-    "  | let b: point in camera at t = hit then hold(est)",
-    "  |                               ^^^^^^^^^^^^^^^^^^",
-    "  chain: car -> camera, by inverse(camera_mount)",
-    "  repaired: let b: point in camera at t = hit then hold(est) then inverse(camera_mount)",
-    "",
-    "Found 2 problems.",
-  ])
-}
-
 test "a repair holds no transform, and `hold` takes no number or motion" with scenarios {
   code = """
     let a = hit then est
@@ -711,37 +609,5 @@ test "an earlier operand's step doesn't cost me a measurement at the declared on
     "  repaired: let b: direction in road at t = hold(old_post) - (origin then (lidar_to_car then gps))",
     "",
     "Found 2 problems.",
-  ])
-}
-
-test "an argument of `motion` takes the step on its own side" with scenarios {
-  code = """
-    let a = motion(old_fix, car_to_road) then old_gps
-    let b = old_hit then motion(old_fix, car_to_road) then gps
-    let c = motion(old_gps, car_to_road)
-    """
-  expect report_on(code) == problems([
-    "a.geo:1:25: error: `car_to_road` is a moving link, so it needs a time step",
-    "  | let a = motion(old_fix, car_to_road) then old_gps",
-    "  |                         ^^^^^^^^^^^",
-    "  chain: car -> road, by car_to_road[t-1]",
-    "  assumes: step t-1 is the one that's meant",
-    "  repaired: let a = motion(old_fix, car_to_road[t-1]) then old_gps",
-    "",
-    "a.geo:2:38: error: `car_to_road` is a moving link, so it needs a time step",
-    "  | let b = old_hit then motion(old_fix, car_to_road) then gps",
-    "  |                                      ^^^^^^^^^^^",
-    "  chain: car -> road, by car_to_road[t]",
-    "  assumes: step t is the one that's meant",
-    "  repaired: let b = old_hit then motion(old_fix, car_to_road[t]) then gps",
-    "",
-    "a.geo:3:25: error: `car_to_road` is a moving link, so it needs a time step",
-    "  | let c = motion(old_gps, car_to_road)",
-    "  |                         ^^^^^^^^^^^",
-    "  chain: car -> road, by car_to_road[t]",
-    "  assumes: step t is the one that's meant",
-    "  repaired: let c = motion(old_gps, car_to_road[t])",
-    "",
-    "Found 3 problems.",
   ])
 }

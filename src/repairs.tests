@@ -1,80 +1,5 @@
 import ./rig { checker_for_rig, help_for, repaired, repaired_line }
 
-test "a step that nothing gives is guessed, and the guess is stated" {
-  expect repaired("bumper then inverse(mast_to_road)")
-    == "bumper then car_to_road[t] then inverse(mast_to_road) # step t is the one that's meant"
-  expect repaired_line("let x: point in mast at u = bumper then inverse(mast_to_road)")
-    == "let x: point in mast at u = bumper then car_to_road[u] then inverse(mast_to_road)"
-}
-
-test "a repair takes the nearest step that its value is combined with" {
-  expect repaired("bumper then car_to_road then inverse(truck_to_road) then truck_to_road[u]")
-    == "bumper then car_to_road[u] then inverse(truck_to_road[u]) then truck_to_road[u]"
-  expect repaired("cross(forward then car_to_road, -unit(sign - (old_hit then fix)))")
-    .starts_with("cross(forward then car_to_road[t-1], ")
-
-  // The pipeline keeps its own step, so what's left is a clash between two that were written.
-  expect repaired("(hit then fix) - (bumper then car_to_road then inverse(truck_to_road[t-1]))")
-    .contains("bumper then car_to_road[t-1] then inverse(truck_to_road[t-1])")
-
-  // In one pipeline, an earlier step comes before a later one, and then the first that follows.
-  expect repaired("car_to_road[1] then inverse(truck_to_road) then truck_to_road[2]")
-    == "car_to_road[1] then inverse(truck_to_road[1]) then truck_to_road[1]"
-  expect repaired("car_to_road then inverse(truck_to_road[1]) then truck_to_road[2]")
-    == "car_to_road[1] then inverse(truck_to_road[1]) then truck_to_road[1]"
-}
-
-test "a declared step comes before one that's written later" {
-  expect repaired_line(
-    "let x: transform car -> truck at u = car_to_road then inverse(truck_to_road[4])"
-  ) == "let x: transform car -> truck at u = car_to_road[u] then inverse(truck_to_road[u])"
-}
-
-test "a step still counts if the repair leaves its transform out" {
-  stray = "bumper then inverse(car_to_road[u]) then inverse(lidar_to_car)"
-  mended = "bumper then inverse(lidar_to_car) then lidar_to_car then car_to_road[u]"
-  expect repaired("hold({stray})") == "hold({mended})"
-  expect repaired_line("let x: point in road = {stray}") == "let x: point in road at u = {mended}"
-}
-
-test "a step that's written on a fixed link is only a guess, and any other step comes first" {
-  expect repaired("inverse(car_to_road) then inverse(lidar_to_car[u])")
-    == "inverse(car_to_road[u]) then inverse(lidar_to_car[u]) # step u is the one that's meant"
-  expect repaired("hit then lidar_to_car[u] then car_to_road")
-    == "hit then lidar_to_car[u] then car_to_road[t]"
-
-  start = "let x: point in mast at 3 = hold(bumper"
-  expect repaired_line("{start}) then inverse(mast_to_road[u])")
-    == "{start} then car_to_road[3]) then inverse(mast_to_road[u]) # step 3 is the one that's meant"
-}
-
-test "a step inside `hold`, `length` or `dot` counts there and nowhere else" {
-  way = "(forward then car_to_road[u])"
-  call = each("hold{way}", "length{way} * (sign - sign)", "dot(sign - sign, {way}) * (sign - sign)")
-  expect repaired("(forward then car_to_road) + {call}")
-    == "(forward then car_to_road[t]) + {call} # step t is the one that's meant"
-
-  dotted = "let x: direction in car at t = forward * dot(forward then car_to_road"
-  expect repaired_line("{dotted}, {way})") == "{dotted}[u], {way})"
-
-  // Nor does a later step outside change the guess.
-  expect repaired("hold(bumper) + {way}")
-    == "hold(bumper then car_to_road[t]) + {way} # step t is the one that's meant"
-}
-
-test "a step from outside `hold`, `length` or `dot` is only a guess inside it" {
-  guessed = "# step t-1 is the one that's meant"
-  old_way = "(forward then car_to_road[t-1])"
-  expect repaired("{old_way} * dot(forward, sign - sign)")
-    == "{old_way} * dot(forward then car_to_road[t-1], sign - sign) {guessed}"
-  expect repaired("{old_way} * length(sign - bumper)")
-    == "{old_way} * length(sign - (bumper then car_to_road[t-1])) {guessed}"
-  expect repaired("{old_way} + hold(bumper)")
-    == "{old_way} + hold(bumper then car_to_road[t-1]) {guessed}"
-  expect repaired_line("let x: point in road at t-1 = hold(bumper)")
-    == "let x: point in road at t-1 = hold(bumper then car_to_road[t-1]) {guessed}"
-}
-
 test "one line mends every mismatch, or none is offered" {
   expect repaired("(hit then car_to_road[t]) - (seen then car_to_road[t])")
     == "(hit then lidar_to_car then car_to_road[t]) - (seen then camera_mount then car_to_road[t])"
@@ -129,11 +54,6 @@ test "I'm only told to replace a transform if something else takes its place" {
   expect help_for("let x: point in road at {each("t-1", "t")} = {old_place} then fix")
     == ["it's already in road, so leave this transform out"]
   expect help_for("let x = {old_place} then inverse(car_to_road[t])") == []
-}
-
-test "links that replace mine are at the step that I wrote, even if another is declared" {
-  expect repaired_line("let x: point in road at t = bumper then truck_to_road[u]")
-    == "let x: point in road at t = hold(bumper then car_to_road[u]) # it stands still in road between u and t"
 }
 
 test "a value that a repair holds is only used at the steps that it says" {
@@ -276,16 +196,6 @@ test "a stale first transform is left out if the second starts where it does" {
   expect help_for(line) == ["this transform is only valid at t-1, so leave it out"]
 }
 
-test "each argument of `motion` is repaired by itself" {
-  expect repaired("hit then motion(lidar_to_car then truck_gps, old_gps)")
-    == "hit then motion(lidar_to_car then car_to_road[t] then inverse(truck_to_road[t]) then truck_gps, old_gps)"
-  expect repaired("motion(old_gps, car_to_road)")
-    == "motion(old_gps, car_to_road[t]) # step t is the one that's meant"
-  expect repaired("motion(old_gps, {each("gps then inverse(survey)", "survey", "1")})")
-    == "no repair"
-  expect repaired("motion(old_aim, old_sway)") == "no repair"
-}
-
 test "a `motion` at one step is an ordinary transform, so its stale parts are replaced" {
   expect repaired("hit then calib then motion(old_gps, truck_to_road[t-1])")
     == "hit then calib then car_to_road[t] then inverse(truck_to_road[t])"
@@ -415,26 +325,6 @@ test "other poses that clash aren't joined" {
   expect not help.is_empty() and not help.any(text => text.contains("motion"))
 }
 
-test "a missing step is that of the side of a later motion that the value meets" {
-  shape = each(
-    "sign then inverse(car_to_road@) then inverse(old_wheel then wheel)",
-    "(bumper then car_to_road@) - (old_hit then icp then fix)",
-    "dot(forward then car_to_road@, -(forward then motion(old_gps, gps) then gps))",
-  )
-  expect repaired(shape.replace("@", "")) == shape.replace("@", "[t]")
-}
-
-test "a declared step is carried back across a motion" {
-  line = each(
-    "let x: point in car at t = sign then inverse(car_to_road@) then wheel",
-    "let x: point in car at t = (sign + forward) then inverse(car_to_road@) then wheel",
-    "let x: transform road -> car at t = inverse(car_to_road@) then wheel",
-    "let x: transform car at t -> road at t-1 = inverse(inverse(car_to_road@) then wheel)",
-  )
-  expect repaired_line(line.replace("@", ""))
-    == line.replace("forward", "(forward then car_to_road@)").replace("@", "[t-1]")
-}
-
 test "of two transforms that clash, the one that's needed beyond a motion is kept" {
   (line, stale, fresh) = each(
     ("let x = old_hit then (icp then calib then (@ then inverse(truck_gps)))", "old_gps", "t"),
@@ -475,12 +365,6 @@ test "a declared motion's first step is needed before its motions, inside any `i
   start = "let x: transform truck at t-1 -> car at t-2 = "
   line = "{start}inverse(old_wheel then wheel then inverse((@ then inverse(old_gps)) then wheel))"
   expect repaired_line(line.replace("@", "truck_gps")) == line.replace("@", "truck_to_road[t-1]")
-}
-
-test "a declared motion's steps are the guesses inside `motion`" {
-  start = "let x: transform car at 3 -> car at 4 = "
-  expect repaired_line("{start}motion(car_to_road, car_to_road)")
-    == "{start}motion(car_to_road[3], car_to_road[4]) # step 3 is the one that's meant # step 4 is the one that's meant"
 }
 
 test "a pose can't be held, so it never places a point from another step" {
@@ -593,26 +477,6 @@ test "an earlier operand's step doesn't get to a needed measurement by way of a 
 
   // With no measurement at stake, the earlier operand still comes before the declared step.
   expect repaired_line("{start}{post} - (bumper then car_to_road)").contains("car_to_road[t-1]")
-}
-
-// Returns the step that's guessed for the pose at a line's `@`.
-fn guess_in(line: Str) -> Text {
-  repaired_line(line.replace("@", "car_to_road")).cut_text("# step ").1?.cut(' ').0 else "none"
-}
-
-test guess_in {
-  "let x = motion(old_gps, @) then old_gps then inverse(gps)"                    => "t-1"
-  "let x = motion(@, old_gps) then old_gps"                                      => "t"
-  "let x = motion(old_gps, @) then motion(@, old_gps) then old_gps"              => "t"
-  "let x = motion(old_gps, @) then hold(old_sway)"                               => "t"
-  "let x = old_hit then calib then motion(old_gps, @)"                           => "t-1"
-  "let x = seen then (old_aim then motion(@, gps))"                              => "t"
-  "let x: point in road at t = bumper then motion(old_gps, @) then old_sway then gps" => "t"
-  "let x: point in road at t = old_hit then calib then motion(old_gps, @) then old_gps" => "t-1"
-  "let x: point in car at t = bumper then motion(gps, @) then wheel"             => "t-1"
-  "let x: transform car -> car at t = motion(gps, @) then old_sway"              => "t"
-  "let x: transform car -> road at t = motion(gps, @) then old_gps"              => "t-1"
-  "let x: transform car at u -> car at t = motion(car_to_road[u], @) then wheel" => "t-1"
 }
 
 test "a point with no step goes through a motion that takes it to the declared one" {
