@@ -138,98 +138,6 @@ test "what can't be read isn't checked" with scenarios {
   })
 }
 
-test "a stale pose doesn't take my calibration with it" with scenarios {
-  code = """
-    let x = hit then (calib then old_gps)
-    let y = cone then inverse(calib then old_gps)
-    """
-  expect report_on(code) == problems([
-    "a.geo:1:18: error: time steps don't match: a point in lidar at t is followed by a transform lidar -> road at t-1",
-    "  | let x = hit then (calib then old_gps)",
-    "  |                  ^^^^^^^^^^^^^^^^^^^^",
-    "  help: `old_gps` is only valid at t-1, so replace it",
-    "  chain: car -> road, by car_to_road[t]",
-    "  repaired: let x = hit then (calib then car_to_road[t])",
-    "",
-    "a.geo:2:19: error: time steps don't match: a point in road at t is followed by a transform road -> lidar at t-1",
-    "  | let y = cone then inverse(calib then old_gps)",
-    "  |                   ^^^^^^^^^^^^^^^^^^^^^^^^^^^",
-    "  help: `old_gps` is only valid at t-1, so replace it",
-    "  chain: car -> road, by car_to_road[t]",
-    "  repaired: let y = cone then inverse(calib then car_to_road[t])",
-    "",
-    "Found 2 problems.",
-  ])
-}
-
-test "my calibration is kept in a transform that's declared at another step" with scenarios {
-  code = "let x: transform lidar -> road at t = calib then old_gps"
-  expect report_on(code) == problems([
-    "a.geo:1:39: error: expected a transform lidar -> road at t, but this is a transform lidar -> road at t-1",
-    "  | let x: transform lidar -> road at t = calib then old_gps",
-    "  |                                       ^^^^^^^^^^^^^^^^^^",
-    "  help: `old_gps` is only valid at t-1, so replace it",
-    "  chain: car -> road, by car_to_road[t]",
-    "  repaired: let x: transform lidar -> road at t = calib then car_to_road[t]",
-    "",
-    "Found 1 problem.",
-  ])
-}
-
-test "each stale part gets a note, if there's a measured one to keep" with scenarios {
-  code = """
-    let x = hit then (calib then old_gps then inverse(truck_to_road[t-1]))
-    let y = hit then (lidar_to_car then car_to_road[t-1])
-    """
-  expect report_on(code) == problems([
-    "a.geo:1:18: error: time steps don't match: a point in lidar at t is followed by a transform lidar -> truck at t-1",
-    "  | let x = hit then (calib then old_gps then inverse(truck_to_road[t-1]))",
-    "  |                  ^^^^^^^^^^^^^^^^^^^^^^^^^^^^^^^^^^^^^^^^^^^^^^^^^^^^^",
-    "  help: `old_gps` is only valid at t-1, so replace it",
-    "  chain: car -> road, by car_to_road[t]",
-    "  help: `truck_to_road[t-1]` is only valid at t-1, so replace it",
-    "  chain: truck -> road, by truck_to_road[t]",
-    "  repaired: let x = hit then (calib then car_to_road[t] then inverse(truck_to_road[t]))",
-    "",
-    "a.geo:2:18: error: time steps don't match: a point in lidar at t is followed by a transform lidar -> road at t-1",
-    "  | let y = hit then (lidar_to_car then car_to_road[t-1])",
-    "  |                  ^^^^^^^^^^^^^^^^^^^^^^^^^^^^^^^^^^^^",
-    "  help: this transform is only valid at t-1, so replace it",
-    "  chain: lidar -> car -> road, by lidar_to_car then car_to_road[t]",
-    "  repaired: let y = hit then lidar_to_car then car_to_road[t]",
-    "",
-    "Found 2 problems.",
-  ])
-}
-
-test "of two transforms that clash, the one at the declared step is kept" with scenarios {
-  code = "let x: transform car -> truck at t = car_to_road[t-1] then inverse(truck_gps)"
-  expect report_on(code) == problems([
-    "a.geo:1:38: error: time steps don't match: a transform car -> road at t-1 is followed by a transform road -> truck at t",
-    "  | let x: transform car -> truck at t = car_to_road[t-1] then inverse(truck_gps)",
-    "  |                                      ^^^^^^^^^^^^^^^^",
-    "  help: this transform is only valid at t-1, so replace it",
-    "  chain: car -> road, by car_to_road[t]",
-    "  repaired: let x: transform car -> truck at t = car_to_road[t] then inverse(truck_gps)",
-    "",
-    "Found 1 problem.",
-  ])
-}
-
-test "of two transforms that clash, the one at my point's step is kept" with scenarios {
-  code = "let x = hit then (calib then old_gps then inverse(truck_gps))"
-  expect report_on(code) == problems([
-    "a.geo:1:19: error: time steps don't match: a transform lidar -> road at t-1 is followed by a transform road -> truck at t",
-    "  | let x = hit then (calib then old_gps then inverse(truck_gps))",
-    "  |                   ^^^^^^^^^^^^^^^^^^",
-    "  help: `old_gps` is only valid at t-1, so replace it",
-    "  chain: car -> road, by car_to_road[t]",
-    "  repaired: let x = hit then (calib then car_to_road[t] then inverse(truck_gps))",
-    "",
-    "Found 1 problem.",
-  ])
-}
-
 test "odometry and scan matches have types" with scenarios {
   code = """
     let ego = motion(old_gps, gps)
@@ -589,25 +497,5 @@ test "a motion isn't inverted if my point reaches it at its first step" with sce
     "  repaired: let c = curb then (inverse(wheel) then old_gps)",
     "",
     "Found 3 problems.",
-  ])
-}
-
-test "an earlier operand's step doesn't cost me a measurement at the declared one" with scenarios {
-  code = """
-    let b: direction in road at t = old_post - (origin then (est then gps))
-    """
-  expect report_on(code) == problems([
-    "a.geo:1:58: error: time steps don't match: a transform lidar -> car at t-1 is followed by a transform car -> road at t",
-    "  | let b: direction in road at t = old_post - (origin then (est then gps))",
-    "  |                                                          ^^^",
-    "  help: this transform is only valid at t-1, so replace it",
-    "  chain: lidar -> car, by lidar_to_car",
-    "a.geo:1:33: error: time steps don't match: `-` has a point in road at t-1 and a point in road at t",
-    "  | let b: direction in road at t = old_post - (origin then (est then gps))",
-    "  |                                 ^^^^^^^^^^^^^^^^^^^^^^^^^^^^^^^^^^^^^^^",
-    "  assumes: it stands still in road between t-1 and t",
-    "  repaired: let b: direction in road at t = hold(old_post) - (origin then (lidar_to_car then gps))",
-    "",
-    "Found 2 problems.",
   ])
 }

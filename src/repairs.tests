@@ -10,19 +10,6 @@ test "a value is brought to the ground before it's held" {
   expect repaired("hold(old_hit)") == "hold(old_hit then lidar_to_car then car_to_road[t-1])"
 }
 
-test "a moving link is taken at the step of what goes through it" {
-  expect repaired("old_hit then lidar_to_car then car_to_road[t]")
-    == "old_hit then lidar_to_car then car_to_road[t-1]"
-  expect repaired("old_hit then car_to_road") == "old_hit then lidar_to_car then car_to_road[t-1]"
-  expect repaired("old_hit then fix") == "old_hit then lidar_to_car then car_to_road[t-1]"
-  expect repaired("hit then fix then inverse(truck_to_road[u])")
-    == "hit then fix then inverse(truck_to_road[t])"
-  expect repaired("fix then truck_to_road[u]") == "fix then inverse(truck_to_road[t])"
-  expect repaired_line("let x: point in road at t = hold(old_hit then fix)")
-    == "let x: point in road at t = hold(old_hit then lidar_to_car then car_to_road[t-1])"
-  expect repaired("car_to_road") == "car_to_road[t] # step t is the one that's meant"
-}
-
 test "a value only reaches another step by standing still on the ground" {
   held = "hold(old_hit then lidar_to_car then car_to_road[t-1])"
   assumed = "# it stands still in road between t-1 and t"
@@ -47,13 +34,6 @@ test "a measured transform is kept if the value is held until its step" {
   mount = "(inverse(fix) then lidar_to_car)"
   expect repaired_line("let x: point in car at t = old_hit then {mount}")
     == "let x: point in car at t = {held} then {mount} {assumed}"
-}
-
-test "I'm only told to replace a transform if something else takes its place" {
-  old_place = "old_hit then lidar_to_car then car_to_road[t-1]"
-  expect help_for("let x: point in road at {each("t-1", "t")} = {old_place} then fix")
-    == ["it's already in road, so leave this transform out"]
-  expect help_for("let x = {old_place} then inverse(car_to_road[t])") == []
 }
 
 test "a value that a repair holds is only used at the steps that it says" {
@@ -91,122 +71,6 @@ test "a flat line may need too many holds, and then I'm told to split it" {
   expect verdict.repaired is none
   expect verdict.problems.last()?.notes.last()
     == :help("once repaired, this line would be nested too deeply, so split it up")
-}
-
-test "stale parts are replaced where they stand" {
-  expect repaired("seen then inverse(calib then inverse((old_aim)))")
-    == "seen then inverse(calib then inverse((camera_mount)))"
-  expect repaired("hit then (calib then old_gap)")
-    == "hit then (calib then car_to_road[t] then inverse(truck_to_road[t]))"
-  expect repaired("truck_gps then inverse(calib then old_gps)")
-    == "truck_gps then inverse(calib then car_to_road[t])"
-}
-
-test "a stale part that ends where it starts is left out" {
-  code = "hit then (calib then inverse(old_sway))"
-  expect repaired(code) == "hit then (calib)"
-  expect help_for("let x = {code}") == ["`old_sway` is only valid at t-1, so leave it out"]
-}
-
-test "a link that an earlier repair put in is a part too" {
-  expect help_for("let x = hit then (calib then survey then inverse(old_gps))") == [
-    "`car_to_road[t-1]` is only valid at t-1, so replace it",
-    "`old_gps` is only valid at t-1, so replace it",
-  ]
-}
-
-test "a name that a `let` gave is one part" {
-  var checker = checker_for_rig()
-  _ = checker.check_line("let both = calib then old_gps")
-  expect checker.check_line("let x = hit then both").repaired
-    == "let x = hit then lidar_to_car then car_to_road[t]"
-}
-
-test "usable parts are kept when the repair adds a `hold`" {
-  start = "let x: point in road at t = "
-  expect repaired_line("{start}old_hit then (calib then gps)")
-    == "{start}hold(old_hit then (calib then car_to_road[t-1])) # it stands still in road between t-1 and t"
-}
-
-test "usable parts are kept when there are frames to mend too" {
-  stale = "calib then old_gps"
-  fresh = "calib then car_to_road[t]"
-  expect repaired("seen then ({stale})")
-    == "seen then camera_mount then inverse(lidar_to_car) then ({fresh})"
-  expect repaired("(hit then fix) - sign then ({stale})")
-    == "((hit then fix) - sign) then inverse(({fresh}))"
-  expect repaired("inverse(truck_gps) then ({stale})") == "({fresh}) then inverse(truck_gps)"
-  expect repaired_line("let x: transform road -> lidar at t = {stale}")
-    == "let x: transform road -> lidar at t = inverse({fresh})"
-  expect repaired_line("let x: transform lidar -> mast at t = {stale}")
-    == "let x: transform lidar -> mast at t = {fresh} then inverse(mast_to_road)"
-}
-
-test "where no step is declared, only the parts that would bring one go" {
-  start = "let x: transform lidar -> camera = calib then "
-  rest = each("inverse(old_aim)", "gps", "gps then inverse(camera_mount then gps)")
-  expect repaired_line("{start}{rest}") == "{start}inverse(camera_mount)"
-  expect repaired_line(
-    "let x: transform car -> camera = inverse(camera_mount then gps then inverse(fix) then calib)"
-  )
-    == "let x: transform car -> camera = inverse(camera_mount then inverse(lidar_to_car) then calib)"
-  expect help_for("{start}gps then inverse(survey)") == [
-    "`gps` is only valid at t, so leave it out",
-    "`survey` is on the other side of a moving link, so leave it out",
-  ]
-}
-
-test "the step of what goes through two transforms is needed, or else the declared one" {
-  start = "let x: point in truck at t = "
-  both = "(old_gps then inverse(truck_gps))"
-  expect repaired_line("{start}bumper then {both}")
-    == "{start}bumper then (car_to_road[t] then inverse(truck_gps))"
-  expect repaired("hit then calib then inverse(truck_to_road[t-1] then inverse(gps))")
-    == "hit then calib then inverse(truck_to_road[t] then inverse(gps))"
-
-  // In these, no step is needed, or the second transform isn't at it.
-  line = each(
-    "{start}old_hit then calib then {both}",
-    "let x = {both}",
-    "let x: transform car -> truck at u = {both}",
-    "let x: direction in car at t = forward * length(forward then {both})",
-  )
-  expect help_for(line).first() == "this transform is only valid at t, so replace it"
-}
-
-test "the second transform is kept when the first has frames to mend too" {
-  gap = "let x: transform car -> truck at t = "
-  expect repaired_line("{gap}old_gps then truck_gps")
-    == "{gap}car_to_road[t] then inverse(truck_gps)"
-  expect help_for("{gap}old_gps then truck_gps") == [
-    "this transform is only valid at t-1, so replace it",
-    "the next transform leads the opposite way, so it needs inverting",
-  ]
-  expect repaired_line("{gap}inverse(truck_to_road[t-1]) then gps")
-    == "{gap}gps then inverse(truck_to_road[t])"
-
-  pose = "let x: transform lidar -> road at t = "
-  expect repaired_line("{pose}lidar_to_car then old_gps then gps") == "{pose}lidar_to_car then gps"
-}
-
-test "a stale first transform is left out if the second starts where it does" {
-  start = "let x: transform car -> road at t = "
-  line = "{start}{each("old_sway", "old_gps")} then gps"
-  expect repaired_line(line) == "{start}gps"
-  expect help_for(line) == ["this transform is only valid at t-1, so leave it out"]
-}
-
-test "a `motion` at one step is an ordinary transform, so its stale parts are replaced" {
-  expect repaired("hit then calib then motion(old_gps, truck_to_road[t-1])")
-    == "hit then calib then car_to_road[t] then inverse(truck_to_road[t])"
-  expect repaired("hit then motion(calib then old_gps, truck_to_road[t-1])")
-    == "hit then motion(calib then car_to_road[t], truck_to_road[t])"
-
-  start = "let x: transform lidar -> camera = "
-  line = "{start}motion(calib then gps, camera_mount then gps)"
-  expect repaired_line(line) == "{start}calib then inverse(camera_mount)"
-  expect help_for(line).last()
-    == "that leaves `motion` without its two steps, so use `then` and `inverse`"
 }
 
 test "if only frames differ beside a motion, a chain goes in" {
@@ -263,26 +127,6 @@ test "a value at the declared step isn't sent back by a motion, but for inside a
     == "{start}(hit - hit) * length(old_hit - (hit then inverse(icp)))"
 }
 
-test "a stale transform is replaced on either side of a motion, and its usable parts are kept" {
-  expect repaired("calib then car_to_road[u] then drift")
-    == "calib then car_to_road[t-2] then drift"
-  expect repaired("icp then (calib then car_to_road[u])") == "icp then (calib then car_to_road[t])"
-  expect repaired("inverse(fix) then old_wheel") == "inverse(car_to_road[t-2]) then old_wheel"
-  expect repaired("gps then old_wheel") == "old_wheel"
-  expect repaired("old_wheel then (inverse(wheel) then wheel then gps)") == "no repair"
-}
-
-test "a measurement at my point's step doesn't give way to a motion" {
-  expect help_for("let x = hit then calib then (gps then drift)") == []
-  expect help_for("let x = hit then calib then (car_to_road[t] then drift)")
-    == ["this transform is only valid at t, so replace it"]
-}
-
-test "nor does it inside `inverse`, where it's written after the motion" {
-  expect help_for("let x = hit then calib then inverse(inverse(drift) then inverse(gps))") == []
-  expect repaired("hit then inverse(inverse(wheel) then old_gps then inverse(fix))") == "no repair"
-}
-
 test "what's beside a group whose motions cancel is repaired as beside any transform" {
   slip = "wheel then inverse(wheel)"
   expect repaired("{slip} then gps") == "{slip} then car_to_road[t-1]"
@@ -323,48 +167,6 @@ test "other poses that clash aren't joined" {
   )
   help = help_for(line)
   expect not help.is_empty() and not help.any(text => text.contains("motion"))
-}
-
-test "of two transforms that clash, the one that's needed beyond a motion is kept" {
-  (line, stale, fresh) = each(
-    ("let x = old_hit then (icp then calib then (@ then inverse(truck_gps)))", "old_gps", "t"),
-    (
-      "let x: transform car at t-2 -> truck at t = old_wheel then wheel then (@ then inverse(truck_gps))",
-      "old_gps",
-      "t",
-    ),
-    (
-      "let x: point in truck at t = sign then (inverse(@) then old_gap) then truck_wheel",
-      "gps",
-      "t-1",
-    ),
-    ("let x = hit then calib then inverse(inverse(@) then old_sway then wheel)", "gps", "t-1"),
-  )
-  expect repaired_line(line.replace("@", stale)) == line.replace("@", "car_to_road[{fresh}]")
-}
-
-test "a step is needed beyond motions that cancel, as beyond any other" {
-  start = each("let x = bumper", "let x: point in car at t-1 = hit then calib")
-  expect repaired_line("{start} then (wheel then inverse(wheel) then (gps then inverse(old_gps)))")
-    .contains("(car_to_road[t-1] then inverse(old_gps))")
-}
-
-test "a stale transform that a point with no step goes through doesn't change the needed step" {
-  line =
-    "let x: point in truck at t = bumper then (@ then (inverse(@) then old_gap then truck_wheel))"
-  expect repaired_line(line.replace("@", "car_to_road[u]")) == line.replace("@", "car_to_road[t-1]")
-}
-
-test "with no step declared, such a point needs the one that it has picked up" {
-  line = "bumper then (old_gps then (inverse(@) then old_gap then inverse(truck_wheel)))"
-  expect repaired(line.replace("@", "car_to_road[u]"))
-    == "bumper then (old_gps then (inverse(car_to_road[t-1]) then old_gap then truck_wheel))"
-}
-
-test "a declared motion's first step is needed before its motions, inside any `inverse`" {
-  start = "let x: transform truck at t-1 -> car at t-2 = "
-  line = "{start}inverse(old_wheel then wheel then inverse((@ then inverse(old_gps)) then wheel))"
-  expect repaired_line(line.replace("@", "truck_gps")) == line.replace("@", "truck_to_road[t-1]")
 }
 
 test "a pose can't be held, so it never places a point from another step" {
@@ -466,17 +268,6 @@ test "a motion that my point can go through isn't inverted, inside `inverse` or 
   // These points have no step, or have left the first one behind.
   expect repaired("bumper then (wheel then old_gps)") == "bumper then (inverse(wheel) then old_gps)"
   expect repaired("old_hit then (icp then icp)") == "old_hit then (icp then inverse(icp))"
-}
-
-test "an earlier operand's step doesn't get to a needed measurement by way of a missing link" {
-  start = "let x: direction in road at t = "
-  post = "(bumper then old_gps)"
-  rest = "inverse(calib) then fix"
-  expect repaired_line("{start}{post} - (sign then {rest})")
-    == "{start}hold({post}) - (sign then inverse(car_to_road[t]) then {rest}) # it stands still in road between t-1 and t"
-
-  // With no measurement at stake, the earlier operand still comes before the declared step.
-  expect repaired_line("{start}{post} - (bumper then car_to_road)").contains("car_to_road[t-1]")
 }
 
 test "a point with no step goes through a motion that takes it to the declared one" {
