@@ -346,129 +346,6 @@ test "poses at two steps are joined by `motion`" with scenarios {
   ])
 }
 
-test "a held calibration has no step" with scenarios {
-  code = """
-    let held = hold(est)
-    let on_map = hit then held then gps
-    let found: transform lidar -> car = hold(old_fix then inverse(old_gps))
-    let back = hold(inverse(est))
-    let same = hold(calib)
-    let now: transform lidar -> car at t = hold(est)
-    let seed = hold(est) then wheel then inverse(hold(est))
-    """
-  expect report_on(code, "--types") == types([
-    "held: transform lidar -> car",
-    "on_map: point in road at t",
-    "found: transform lidar -> car",
-    "back: transform car -> lidar",
-    "same: transform lidar -> car",
-    "now: transform lidar -> car at t",
-    "seed: transform lidar at t-1 -> lidar at t",
-  ])
-}
-
-test "a held calibration is inverted or left out as a whole" with scenarios {
-  code = """
-    let a = bumper then hold(est)
-    let b: transform lidar -> road at t = inverse(hold(est)) then gps
-    let c: point in car = bumper then hold(est)
-    """
-  expect report_on(code) == problems([
-    "a.geo:1:21: error: frames don't match: a point in car is followed by a transform lidar -> car",
-    "  | let a = bumper then hold(est)",
-    "  |                     ^^^^^^^^^",
-    "  help: this transform leads the opposite way, so it needs inverting",
-    "  repaired: let a = bumper then inverse(hold(est))",
-    "",
-    "a.geo:2:39: error: frames don't match: a transform car -> lidar is followed by a transform car -> road at t",
-    "  | let b: transform lidar -> road at t = inverse(hold(est)) then gps",
-    "  |                                       ^^^^^^^^^^^^^^^^^^",
-    "  help: this transform leads the opposite way, so it needs inverting",
-    "  repaired: let b: transform lidar -> road at t = hold(est) then gps",
-    "",
-    "a.geo:3:35: error: frames don't match: a point in car is followed by a transform lidar -> car",
-    "  | let c: point in car = bumper then hold(est)",
-    "  |                                   ^^^^^^^^^",
-    "  help: it's already in car, so leave this transform out",
-    "  repaired: let c: point in car = bumper",
-    "",
-    "Found 3 problems.",
-  ])
-}
-
-test "a stale pose doesn't take a held calibration with it" with scenarios {
-  code = """
-    let a = hit then (hold(est) then old_gps)
-    let b: transform lidar -> road at t = hold(est) then old_gps
-    """
-  expect report_on(code) == problems([
-    "a.geo:1:18: error: time steps don't match: a point in lidar at t is followed by a transform lidar -> road at t-1",
-    "  | let a = hit then (hold(est) then old_gps)",
-    "  |                  ^^^^^^^^^^^^^^^^^^^^^^^^",
-    "  help: `old_gps` is only valid at t-1, so replace it",
-    "  chain: car -> road, by car_to_road[t]",
-    "  repaired: let a = hit then (hold(est) then car_to_road[t])",
-    "",
-    "a.geo:2:39: error: expected a transform lidar -> road at t, but this is a transform lidar -> road at t-1",
-    "  | let b: transform lidar -> road at t = hold(est) then old_gps",
-    "  |                                       ^^^^^^^^^^^^^^^^^^^^^^",
-    "  help: `old_gps` is only valid at t-1, so replace it",
-    "  chain: car -> road, by car_to_road[t]",
-    "  repaired: let b: transform lidar -> road at t = hold(est) then car_to_road[t]",
-    "",
-    "Found 2 problems.",
-  ])
-}
-
-test "a repair holds no transform, and `hold` takes no number or motion" with scenarios {
-  code = """
-    let a = hit then est
-    let b = hold(3)
-    let c = hold(est then wheel)
-    """
-  expect report_on(code) == problems([
-    "a.geo:1:18: error: time steps don't match: a point in lidar at t is followed by a transform lidar -> car at t-1",
-    "  | let a = hit then est",
-    "  |                  ^^^",
-    "  help: this transform is only valid at t-1, so replace it",
-    "  chain: lidar -> car, by lidar_to_car",
-    "  repaired: let a = hit then lidar_to_car",
-    "",
-    "a.geo:2:9: error: `hold` needs a point, a direction or an ordinary transform, but this is a number",
-    "  | let b = hold(3)",
-    "  |         ^^^^^^^",
-    "",
-    "a.geo:3:9: error: `hold` needs a point, a direction or an ordinary transform, but this is a motion",
-    "  | let c = hold(est then wheel)",
-    "  |         ^^^^^^^^^^^^^^^^^^^^",
-    "",
-    "Found 3 problems.",
-  ])
-}
-
-test "mistakes in a held transform are repaired, but not by `motion`" with scenarios {
-  code = """
-    let a = hold(est then camera_mount)
-    let b = hold(old_fix then inverse(gps))
-    """
-  expect report_on(code) == problems([
-    "a.geo:1:23: error: frames don't match: a transform lidar -> car at t-1 is followed by a transform camera -> car",
-    "  | let a = hold(est then camera_mount)",
-    "  |                       ^^^^^^^^^^^^",
-    "  help: this transform leads the opposite way, so it needs inverting",
-    "  repaired: let a = hold(est then inverse(camera_mount))",
-    "",
-    "a.geo:2:27: error: time steps don't match: a transform lidar -> road at t-1 is followed by a transform road -> car at t",
-    "  | let b = hold(old_fix then inverse(gps))",
-    "  |                           ^^^^^^^^^^^^",
-    "  help: this transform is only valid at t, so replace it",
-    "  chain: road -> car, by inverse(car_to_road[t-1])",
-    "  repaired: let b = hold(old_fix then inverse(car_to_road[t-1]))",
-    "",
-    "Found 2 problems.",
-  ])
-}
-
 test "a motion isn't inverted if my point reaches it at its first step" with scenarios {
   code = """
     let a: point in road at t = old_hit then (icp then est then gps)

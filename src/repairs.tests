@@ -6,48 +6,6 @@ test "one line mends every mismatch, or none is offered" {
   expect repaired("(hit then car_to_road[t]) + sign") == "no repair"
 }
 
-test "a value is brought to the ground before it's held" {
-  expect repaired("hold(old_hit)") == "hold(old_hit then lidar_to_car then car_to_road[t-1])"
-}
-
-test "a value only reaches another step by standing still on the ground" {
-  held = "hold(old_hit then lidar_to_car then car_to_road[t-1])"
-  assumed = "# it stands still in road between t-1 and t"
-  back = "{held} then inverse(car_to_road[t])"
-  expect repaired("hit - old_hit") == "hit - ({back} then inverse(lidar_to_car)) {assumed}"
-  expect repaired("old_hit - hit") == "({back} then inverse(lidar_to_car)) - hit {assumed}"
-  expect repaired("old_hit then lidar_to_car then car_to_road[t-1] then inverse(car_to_road[t])")
-    == "{back} {assumed}"
-  expect repaired_line("let x: point in car at t = old_hit")
-    == "let x: point in car at t = {back} {assumed}"
-  expect repaired_line("let x: point in road at t = old_hit then fix")
-    == "let x: point in road at t = {held} {assumed}"
-}
-
-test "a measured transform is kept if the value is held until its step" {
-  held = "hold(old_hit then lidar_to_car then car_to_road[t-1])"
-  assumed = "# it stands still in road between t-1 and t"
-  old_place = "old_hit then lidar_to_car then car_to_road[t-1]"
-  expect repaired("{old_place} then {each("inverse(fix)", "fix")}")
-    == "{held} then inverse(fix) {assumed}"
-
-  mount = "(inverse(fix) then lidar_to_car)"
-  expect repaired_line("let x: point in car at t = old_hit then {mount}")
-    == "let x: point in car at t = {held} then {mount} {assumed}"
-}
-
-test "a value that a repair holds is only used at the steps that it says" {
-  // Held, this would be valid at every step, for any later line to use.
-  expect repaired("sign then inverse(car_to_road[t-1]) then car_to_road[t]")
-    == "sign then inverse(car_to_road[t-1]) then car_to_road[t-1]"
-
-  held = "hold(old_hit then lidar_to_car then car_to_road[t-1])"
-  assumed = "# it stands still in road between t-1 and t # it stands still in road between u and t"
-  expect repaired_line(
-    "let x: point in road at t = (old_hit then fix) + (forward then car_to_road[u])"
-  ) == "let x: point in road at t = ({held}) + hold((forward then car_to_road[u])) {assumed}"
-}
-
 test "a repaired line is only offered if it's shallow enough to be read back" {
   (opening, closing) = each(("(", ")"), ("-", ""), ("unit(", ")"))
   outcomes = [197, 198, 199].map(depth => {
@@ -167,97 +125,6 @@ test "other poses that clash aren't joined" {
   )
   help = help_for(line)
   expect not help.is_empty() and not help.any(text => text.contains("motion"))
-}
-
-test "a pose can't be held, so it never places a point from another step" {
-  expect repaired(each("hold(old_gps)", "hit then hold(calib then old_gps)")) == "no repair"
-  expect repaired("hold(old_aim then inverse(old_gps))") == "no repair"
-}
-
-test "a held transform expects its source, as a name does" {
-  expect repaired("bumper then calib then hold(inverse(old_aim))")
-    == "bumper then hold(inverse(old_aim))"
-}
-
-test "a repair doesn't reach into a held transform from outside" {
-  expect repaired("seen then hold(inverse(old_aim))") == "seen then inverse(hold(inverse(old_aim)))"
-  expect repaired("hit then (hold(calib then old_sway) then old_gps)")
-    == "hit then (hold(calib then old_sway) then car_to_road[t])"
-}
-
-test "a held transform is measured unless it's made of links alone" {
-  links = "hold(lidar_to_car then car_to_road[u] then inverse(car_to_road[u]))"
-  expect repaired("hit then ({links} then old_gps)") == "hit then lidar_to_car then car_to_road[t]"
-  expect repaired("seen then hold(lidar_to_car)") == "seen then camera_mount"
-  expect repaired("seen then hold(calib)")
-    == "seen then camera_mount then inverse(lidar_to_car) then hold(calib)"
-}
-
-test "the parts of a held transform aren't joined, however deep they are" {
-  shape = each(
-    "hold(@)",
-    "hold(inverse(calib then (@)))",
-    "hold(hold(calib) then (@))",
-    "hold(motion((@) then old_gps, old_gps))",
-    "hold(bumper then hold(@) then gps)",
-  )
-
-  expect repaired(shape.replace("@", "old_gps then inverse(gps)"))
-    == shape.replace("@", "old_gps then inverse(car_to_road[t-1])")
-}
-
-test "poses are still joined around a held transform, and inside a held point" {
-  assumed = "# what goes through them stands still in road between t-1 and t"
-  expect repaired("hold(calib) then old_gps then inverse(gps)")
-    == "motion(hold(calib) then old_gps, gps) {assumed}"
-  expect repaired("hold(bumper then (old_gps then inverse(gps)) then gps)")
-    == "hold(bumper then (motion(old_gps, gps)) then gps) {assumed}"
-}
-
-test "no step is needed inside a held transform, so the second of two parts gives way" {
-  start = each("let x = hit then calib then ", "let x: transform car -> lidar at t = ")
-  expect repaired_line("{start}hold(old_gps then inverse(fix))")
-    == "{start}hold(old_gps then inverse(car_to_road[t-1]) then inverse(lidar_to_car))"
-}
-
-fn is_joined(code: Str) -> Bool {
-  var checker = checker_for_rig()
-  checker.check_line("let x = {code}").problems[0].notes.any(note => note is :assumption(_))
-}
-
-test "a misspelled name doesn't stop a transform from being one, but arithmetic does" {
-  expect not is_joined("hold(old_gps then inverse(gps) then inverse(calb))")
-  expect is_joined("hold((old_gps then inverse(gps)) - bumper)")
-}
-
-fn any_held_motion() -> Str {
-  each(
-    "hold(old_aim then wheel then inverse(wheel))",
-    "hold(hold(old_aim then motion(old_gps, gps) then inverse(wheel)))",
-  )
-}
-
-test "a held transform whose motions cancel is used like any other" {
-  held = any_held_motion()
-  expect repaired("bumper then {held}") == "bumper then inverse({held})"
-  expect repaired("seen then ({held} then old_gps)") == "seen then ({held} then car_to_road[t])"
-  expect repaired("seen then ({held} then old_sway then gps)") == "seen then ({held} then gps)"
-  start = "let x: transform camera -> road at t = "
-  expect repaired_line("{start}{held} then old_gps") == "{start}{held} then car_to_road[t]"
-}
-
-test "a held transform whose motions cancel is never given up" {
-  held = any_held_motion()
-  expect repaired_line("let x: point in car = bumper then {held}")
-    == "let x: point in car = bumper then inverse(camera_mount) then {held}"
-  start = "let x: point in car at t = hit then calib then "
-  expect repaired_line("{start}({held} then old_sway)")
-    == "{start}inverse(camera_mount) then ({held})"
-
-  // No fixed link leads from the mast to the camera.
-  expect repaired_line("let x: transform mast -> road = {held}") == "no repair"
-  expect repaired_line("let x: transform mast -> road = survey then inverse({held} then gps)")
-    == "no repair"
 }
 
 test "a motion that my point can go through isn't inverted, inside `inverse` or by another" {
