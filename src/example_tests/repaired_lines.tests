@@ -1,0 +1,33 @@
+// Examples of when a repaired line is offered.
+import ../rig { checker_for_rig, repaired }
+
+test "one line mends every mismatch, or none is offered" {
+  expect repaired("(hit then car_to_road[t]) - (seen then car_to_road[t])")
+    == "(hit then lidar_to_car then car_to_road[t]) - (seen then camera_mount then car_to_road[t])"
+  expect repaired("(hit then car_to_road[t]) + sign") == "no repair"
+}
+
+test "a repaired line is only offered if it's shallow enough to be read back" {
+  (opening, closing) = each(("(", ")"), ("-", ""), ("unit(", ")"))
+  outcomes = [197, 198, 199].map(depth => {
+    nested = "{opening.repeat(depth)}forward{closing.repeat(depth)}"
+    repaired("{nested} + (sign - sign)")
+  })
+
+  expect outcomes[0].ends_with(
+    " then car_to_road[t]) + (sign - sign) # step t is the one that's meant"
+  )
+  expect outcomes[1].ends_with(
+    " then car_to_road[t]) + (sign - sign) # step t is the one that's meant"
+  )
+  expect outcomes[2] == "no repair"
+}
+
+test "a flat line may need too many holds, and then I'm told to split it" {
+  var checker = checker_for_rig()
+  terms = List.filled_by(250, step => "(forward then car_to_road[{step}])")
+  verdict = checker.check_line("let x = {terms.join(" + ")}")
+  expect verdict.repaired is none
+  expect verdict.problems.last()?.notes.last()
+    == :help("once repaired, this line would be nested too deeply, so split it up")
+}
