@@ -73,6 +73,77 @@ test "each problem is shown in its line" with scenarios {
   })
 }
 
+test "refused declarations are reported once, and nothing is checked after a syntax error"
+    with scenarios {
+  with_tool(() => {
+    input = [
+      "frame sky",
+      "input pose: transform lidar -> road",
+      "let a = wind then pose",
+      "input mount: number",
+      "frame camera in car",
+      "let b = hit + hit",
+    ]
+    expect run_command("rig.geo -", input: input.join("\r\n") + "\r\n") == problems([
+      "-:1:7: error: the frames form one tree, whose root is already road",
+      "  | frame sky",
+      "  |       ^^^",
+      "  help: name its parent, as in `frame sky in road fixed`",
+      "",
+      "-:2:13: error: this transform crosses a moving link, so it needs a time step",
+      "  | input pose: transform lidar -> road",
+      "  |             ^^^^^^^^^^^^^^^^^^^^^^^",
+      "  help: write `transform lidar -> road at STEP`",
+      "",
+      "-:4:7: error: `mount` is already declared",
+      "  | input mount: number",
+      "  |       ^^^^^",
+      "",
+      "-:5:20: error: expected `fixed` or `moving`",
+      "  | frame camera in car",
+      "  |                    ^",
+      "",
+      "Found 4 problems.",
+    ])
+  })
+}
+
+test "a type is listed after its line's problems, once that line is repaired" with scenarios {
+  code = """
+    let a = hold(old_gps)
+    let b = hold(old_hit)  # a parked car
+    let c: point in radar = hit
+    let d: direction in road = (0, 0, -length(wind))
+    let e = b + unit(cross(d, wind)) * dot(d, d) / 2
+    """
+  expect report_on(code, "--types") == problems(
+    rig_types() + [
+      "a.geo:1:9: error: a transform car -> road at t-1 can't be held still, since it crosses a moving link",
+      "  | let a = hold(old_gps)",
+      "  |         ^^^^^^^^^^^^^",
+      "",
+      "a.geo:2:9: error: a point in lidar at t-1 can't be held still, since its frame moves",
+      "  | let b = hold(old_hit)  # a parked car",
+      "  |         ^^^^^^^^^^^^^",
+      "  chain: lidar -> car -> road, by lidar_to_car then car_to_road[t-1]",
+      "  repaired: let b = hold(old_hit then lidar_to_car then car_to_road[t-1])  # a parked car",
+      "b: point in road",
+      "",
+      "a.geo:3:25: error: expected a point in radar, but this is a point in lidar at t",
+      "  | let c: point in radar = hit",
+      "  |                         ^^^",
+      "  chain: lidar -> car -> radar, by lidar_to_car then inverse(mount)",
+      "  help: it's only valid at t, so declare it with `at t`",
+      "  repaired: let c: point in radar at t = hit then lidar_to_car then inverse(mount)",
+      "c: point in radar at t",
+      "",
+      "d: direction in road",
+      "e: point in road",
+      "Found 3 problems.",
+    ]
+  )
+}
+
 test "a comment ends at a carriage return, so that it can't hide the code below" with scenarios {
   with_tool(() => {
     result = run_command("rig.geo -", input: "# the midpoint\rlet a = hit + hit\r")

@@ -152,3 +152,46 @@ test guess_in {
   "let x: transform car -> road at t = motion(gps, @) then old_gps"              => "t-1"
   "let x: transform car at u -> car at t = motion(car_to_road[u], @) then wheel" => "t-1"
 }
+
+test "each argument of `motion` states its own guess, whether that's declared or beside it"
+    with scenarios {
+  code = """
+    let a: transform car at 3 -> car at 4 = motion(car_to_road, car_to_road)
+    let b: transform car -> road at t = motion(gps, car_to_road) then old_gps
+    let c = old_hit then calib then motion(car_to_road, car_to_road) then gps
+    """
+  expect report_on(code) == problems([
+    "a.geo:1:48: error: `car_to_road` is a moving link, so it needs a time step",
+    "  | let a: transform car at 3 -> car at 4 = motion(car_to_road, car_to_road)",
+    "  |                                                ^^^^^^^^^^^",
+    "  chain: car -> road, by car_to_road[3]",
+    "  assumes: step 3 is the one that's meant",
+    "a.geo:1:61: error: `car_to_road` is a moving link, so it needs a time step",
+    "  | let a: transform car at 3 -> car at 4 = motion(car_to_road, car_to_road)",
+    "  |                                                             ^^^^^^^^^^^",
+    "  chain: car -> road, by car_to_road[4]",
+    "  assumes: step 4 is the one that's meant",
+    "  repaired: let a: transform car at 3 -> car at 4 = motion(car_to_road[3], car_to_road[4])",
+    "",
+    "a.geo:2:49: error: `car_to_road` is a moving link, so it needs a time step",
+    "  | let b: transform car -> road at t = motion(gps, car_to_road) then old_gps",
+    "  |                                                 ^^^^^^^^^^^",
+    "  chain: car -> road, by car_to_road[t-1]",
+    "  assumes: step t-1 is the one that's meant",
+    "  repaired: let b: transform car -> road at t = motion(gps, car_to_road[t-1]) then old_gps",
+    "",
+    "a.geo:3:40: error: `car_to_road` is a moving link, so it needs a time step",
+    "  | let c = old_hit then calib then motion(car_to_road, car_to_road) then gps",
+    "  |                                        ^^^^^^^^^^^",
+    "  chain: car -> road, by car_to_road[t-1]",
+    "  assumes: step t-1 is the one that's meant",
+    "a.geo:3:53: error: `car_to_road` is a moving link, so it needs a time step",
+    "  | let c = old_hit then calib then motion(car_to_road, car_to_road) then gps",
+    "  |                                                     ^^^^^^^^^^^",
+    "  chain: car -> road, by car_to_road[t]",
+    "  assumes: step t is the one that's meant",
+    "  repaired: let c = old_hit then calib then motion(car_to_road[t-1], car_to_road[t]) then gps",
+    "",
+    "Found 5 problems.",
+  ])
+}

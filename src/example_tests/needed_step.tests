@@ -154,3 +154,41 @@ test "a declared motion's first step is needed before its motions, inside any `i
   line = "{start}inverse(old_wheel then wheel then inverse((@ then inverse(old_gps)) then wheel))"
   expect repaired_line(line.replace("@", "truck_gps")) == line.replace("@", "truck_to_road[t-1]")
 }
+
+test "a point keeps a step that it picks up outside parentheses, and with none it follows the declared one"
+    with scenarios {
+  code = """
+    let a: point in road at t = origin then est then gps
+    let b: point in road at t = origin then (icp then est then gps)
+    let c = origin then (icp then est then gps)
+    """
+  expect report_on(code) == problems([
+    "a.geo:1:50: error: time steps don't match: a point in car at t-1 is followed by a transform car -> road at t",
+    "  | let a: point in road at t = origin then est then gps",
+    "  |                                                  ^^^",
+    "  help: this transform is only valid at t, so replace it",
+    "  chain: car -> road, by car_to_road[t-1]",
+    "  assumes: it stands still in road between t-1 and t",
+    "  repaired: let a: point in road at t = hold(origin then est then car_to_road[t-1])",
+    "",
+    "a.geo:2:51: error: time steps don't match: a transform lidar at t-1 -> lidar at t is followed by a transform lidar -> car at t-1",
+    "  | let b: point in road at t = origin then (icp then est then gps)",
+    "  |                                                   ^^^",
+    "  help: this transform is only valid at t-1, so replace it",
+    "  chain: lidar -> car, by lidar_to_car",
+    "  repaired: let b: point in road at t = origin then (icp then lidar_to_car then gps)",
+    "",
+    "a.geo:3:22: error: time steps don't match: a transform lidar at t-1 -> lidar at t is followed by a transform lidar -> car at t-1",
+    "  | let c = origin then (icp then est then gps)",
+    "  |                      ^^^",
+    "  help: this transform leads the opposite way, so it needs inverting",
+    "a.geo:3:40: error: time steps don't match: a transform lidar at t -> car at t-1 is followed by a transform car -> road at t",
+    "  | let c = origin then (icp then est then gps)",
+    "  |                                        ^^^",
+    "  help: this transform is only valid at t, so replace it",
+    "  chain: car -> road, by car_to_road[t-1]",
+    "  repaired: let c = origin then (inverse(icp) then est then car_to_road[t-1])",
+    "",
+    "Found 4 problems.",
+  ])
+}

@@ -223,3 +223,44 @@ test "a pair whose steps clash gets a chain, even if one of them is the wrong wa
   expect repaired_line("{start}old_sway then inverse(calib) then gps")
     == "{start}lidar_to_car then inverse(calib) then lidar_to_car then gps"
 }
+
+test "I'm told of each transform that's replaced, swapped or left out" with scenarios {
+  code = """
+    let a = hit then mount
+    let b = gps then calib
+    let c = (wind then gps) + (wind then gps) + wind
+    let d: transform lidar -> car = calib then gps
+    """
+  expect report_on(code) == problems([
+    "a.geo:1:18: error: frames don't match: a point in lidar at t is followed by a transform radar -> car",
+    "  | let a = hit then mount",
+    "  |                  ^^^^^",
+    "  help: this transform isn't on the way to car, so replace it",
+    "  chain: lidar -> car, by lidar_to_car",
+    "  repaired: let a = hit then lidar_to_car",
+    "",
+    "a.geo:2:18: error: frames don't match: a transform car -> road at t is followed by a transform lidar -> car",
+    "  | let b = gps then calib",
+    "  |                  ^^^^^",
+    "  help: these transforms are in the wrong order, so swap them",
+    "  repaired: let b = calib then gps",
+    "",
+    "a.geo:3:20: error: frames don't match: a direction in road is followed by a transform car -> road at t",
+    "  | let c = (wind then gps) + (wind then gps) + wind",
+    "  |                    ^^^",
+    "  help: it's already in road, so leave this transform out",
+    "a.geo:3:38: error: frames don't match: a direction in road is followed by a transform car -> road at t",
+    "  | let c = (wind then gps) + (wind then gps) + wind",
+    "  |                                      ^^^",
+    "  help: it's already in road, so leave this transform out",
+    "  repaired: let c = (wind) + (wind) + wind",
+    "",
+    "a.geo:4:33: error: expected a transform lidar -> car, but this is a transform lidar -> road at t",
+    "  | let d: transform lidar -> car = calib then gps",
+    "  |                                 ^^^^^^^^^^^^^^",
+    "  help: `gps` is only valid at t, so leave it out",
+    "  repaired: let d: transform lidar -> car = calib",
+    "",
+    "Found 5 problems.",
+  ])
+}
