@@ -1,13 +1,9 @@
 // Checks, on random code with a known mistake, that a repair leaves what I wrote correctly alone.
 import random
 import ./checker { Checker }
-import ./problems { Note }
+import ./helpers { declare, says }
 import ./programs { checker_for }
 import ./world { Label, World, any_grouping, read_line }
-
-fn declare(edit checker: Checker, input: Str) {
-  if not checker.check_line("input {input}").problems.is_empty() { panic("{input} was refused") }
-}
 
 test "links that I leave out after a measurement are put back, and mine are kept" (seed: u32) {
   var rng = random.new(seed)
@@ -20,8 +16,8 @@ test "links that I leave out after a measurement are put back, and mine are kept
     links = world.links(middle, end, step)
     if links.size < 2 { continue }
 
-    declare(edit checker, "p{i}: point in f{start} at {step}")
-    declare(edit checker, "m{i}: transform f{start} -> f{middle} at {step}")
+    declare(edit checker, "input p{i}: point in f{start} at {step}")
+    declare(edit checker, "input m{i}: transform f{start} -> f{middle} at {step}")
     declared = if rng.below(2) == 0 { "" } else { ": point in f{end} at {step}" }
     line = "let x{i}{declared} = p{i} then m{i} then "
     next = 1 + rng.below(links.size - 1)
@@ -42,21 +38,17 @@ test "arithmetic is repaired in the expected frame, or nearer the root, whatever
     (left, right) = (world.any_frame(edit rng), world.any_frame(edit rng))
     if left == right { continue }
 
-    declare(edit checker, "a{i}: direction in f{left} at {world.any_step(edit rng)}")
-    declare(edit checker, "b{i}: direction in f{right} at {world.any_step(edit rng)}")
+    declare(edit checker, "input a{i}: direction in f{left} at {world.any_step(edit rng)}")
+    declare(edit checker, "input b{i}: direction in f{right} at {world.any_step(edit rng)}")
     code = ["a{i} + b{i}", "a{i} - b{i}", "cross(a{i}, b{i})"][rng.below(3)]
     nearer = if world.way(right, 0).size < world.way(left, 0).size { right } else { left }
     expect checker.check_line("let x{i} = {code}").value?.1.end_frame() == nearer
 
     // In any other frame, the next transform would have a problem too.
     expected = [left, right][rng.below(2)]
-    declare(edit checker, "next{i}: transform f{expected} -> f{expected}")
+    declare(edit checker, "input next{i}: transform f{expected} -> f{expected}")
     expect checker.check_line("let y{i} = {code} then next{i}").problems.size == 1
   }
-}
-
-fn says(notes: [Note], words: Str) -> Bool {
-  notes.any(note => note is :help(text) and text.contains(words))
 }
 
 test "one stale transform in a drive costs me nothing else, however it's grouped" (seed: u32) {
@@ -72,7 +64,7 @@ test "one stale transform in a drive costs me nothing else, however it's grouped
 
     declared = if given.step is none or rng.below(2) == 0 { ": {meant.text()}" } else { "" }
     stale = Label { ..fresh, step: world.any_step(edit rng) }
-    declare(edit checker, "stale{i}: {stale.text()}")
+    declare(edit checker, "input stale{i}: {stale.text()}")
     stages[at] = "stale{i}"
     route = any_grouping(edit rng, stages[1..], has_inverses: true)
     line = read_line("let x{i}{declared} = {stages[0]} then ({route})")
@@ -112,8 +104,8 @@ test "the same measurements at the declared step are kept, whichever operand com
   for i in 0..60 {
     stages = world.any_stages(edit rng, 2 + rng.below(3))
     end = world.label_of_code(stages[stages.size - 1]).to
-    declare(edit checker, "still{i}: direction in f{world.label_of_code(stages[0]).to}")
-    declare(edit checker, "other{i}: direction in f{end} at {other}")
+    declare(edit checker, "input still{i}: direction in f{world.label_of_code(stages[0]).to}")
+    declare(edit checker, "input other{i}: direction in f{end} at {other}")
 
     // Its first transform may be missing.
     route = any_grouping(edit rng, stages[1 + rng.below(2)..], has_inverses: true)

@@ -1,5 +1,6 @@
 // Checks, on random programs, what a repair may do to the code that I wrote, and that it tells me.
 import random
+import ./helpers { says }
 import ./problems { Note, Problem }
 import ./programs { Program, Trial, any_program, checker_for }
 import ./syntax { Expression, Span }
@@ -114,17 +115,13 @@ fn argument_of(hold: Span) -> Span { Span { start: hold.start + "hold(".size, en
 
 fn codes(transforms: [Use]) -> List<Text> { transforms.map(it => it.code()).sorted() }
 
-fn says(problem: Problem, words: Str) -> Bool {
-  problem.notes.any(note => note is :help(text) and text.contains(words))
-}
-
 // Returns the part that a note gives up, if it names one.
 fn part_named_by(note: Note) -> Text? {
   :help(text) = note else return none
   (try text.strip_prefix("`")).cut('`').0
 }
 
-// Like `says`, but only of all that's underlined.
+// Like `says`, but only counts a note about all that's underlined.
 fn says_of_whole(problem: Problem, words: Str) -> Bool {
   problem.notes.any(
     note => note is :help(text)
@@ -164,7 +161,8 @@ fn Parts.follow(edit self, world: World, problem: Problem) -> List<Use> {
   removed = @transforms.filter(it => is_removal and is_within(it.span, problem.span))
   if is_removal { @remove_within(problem.span) }
   mended = @second_in(problem) else problem.span
-  if says(problem, "leave the next transform out") or says(problem, "the next transform isn't on") {
+  if says(problem.notes, "leave the next transform out")
+      or says(problem.notes, "the next transform isn't on") {
     @remove_within(mended)
   }
 
@@ -185,7 +183,7 @@ fn Parts.follow(edit self, world: World, problem: Problem) -> List<Use> {
     }
   }
 
-  if says(problem, "needs inverting") {
+  if says(problem.notes, "needs inverting") {
     turned = if says_of_whole(problem, "needs inverting") { problem.span } else { mended }
     for edit it in @transforms {
       if is_within(it.span, turned) { it.is_inverted = not it.is_inverted }
@@ -221,7 +219,7 @@ test "a repaired line is my line, with just the changes that its notes list" (
     expect actual.held.size == told.held.size
     expect actual.transforms.map(it => it.text()).sorted()
       == told.transforms.map(it => it.text()).sorted()
-    if not verdict.problems.any(problem => says(problem, "swap them")) {
+    if not verdict.problems.any(problem => says(problem.notes, "swap them")) {
       expect measured(actual.transforms) == measured(told.transforms)
     }
 
@@ -229,7 +227,7 @@ test "a repaired line is my line, with just the changes that its notes list" (
     step = line.declared?.step
     expect line.declared == written.declared.map(it => Label { ..it, step: it.step else step })
     if step != written.declared?.step {
-      expect verdict.problems.any(it => says(it, "so declare it with `at {step else ""}`"))
+      expect verdict.problems.any(it => says(it.notes, "so declare it with `at {step else ""}`"))
     }
   }
 }
@@ -363,12 +361,14 @@ test "where only steps are wrong, each measured transform that can be used is ke
     // A repair that swaps, inverts or adds a motion changes the needed steps. The next test follows
     // those.
     if world.has_motion(line) {
-      if verdict.problems.any(it => says(it, "swap them") or says(it, "needs inverting")) {
+      if verdict.problems.any(
+        it => says(it.notes, "swap them") or says(it.notes, "needs inverting")
+      ) {
         continue
       }
 
       expect stepless_in(world, line) == stepless_in(world, written)
-      if verdict.problems.any(it => says(it, "join them")) { continue }
+      if verdict.problems.any(it => says(it.notes, "join them")) { continue }
 
       needed = usable_legs(legs_of(world, written.value, []), written.declared)
       for leg in needed {
@@ -449,9 +449,9 @@ fn rearranged(
     return backward(first) + second
   }
 
-  if says(problem, "needs inverting") { return first + backward(second) }
-  if says(problem, "swap them") { return second + first }
-  if says(problem, "join them") {
+  if says(problem.notes, "needs inverting") { return first + backward(second) }
+  if says(problem.notes, "swap them") { return second + first }
+  if says(problem.notes, "join them") {
     (from, to) = types_in(problem.message, ": a ", " is followed by a ") else panic("it has two")
     label = Label { sort: :transform, start: from.step, step: to.step }
     first.push(Leg { label, span: problem.span })
@@ -492,7 +492,9 @@ test "in a line with a motion, a measurement is kept for as long as its step is 
   for i in 0..200 {
     line = read_line(world.any_drive_line(edit rng, "x{i}"))
     problems = checker.check_line(line.text).problems
-    if not world.has_motion(line) and not problems.any(it => says(it, "join them")) { continue }
+    if not world.has_motion(line) and not problems.any(it => says(it.notes, "join them")) {
+      continue
+    }
 
     var told = parts_of(world, line.value)
     var usable = usable_legs(legs_of(world, line.value, []), line.declared)
@@ -503,7 +505,7 @@ test "in a line with a motion, a measurement is kept for as long as its step is 
       _ = told.follow(world, problem)
 
       // It can also make frames wrong, and a measurement may be left out for those.
-      if problem.message.starts_with("frames") and says(problem, "already in") {
+      if problem.message.starts_with("frames") and says(problem.notes, "already in") {
         usable.retain(leg => told.has(leg))
       }
 

@@ -1,6 +1,7 @@
 // Checks, on random code, that a held transform is one part to the code around it.
 import random
 import ./checker { Checker }
+import ./helpers { declare }
 import ./programs { Program, any_program }
 import ./world { Label, Line, World, read_line }
 
@@ -11,10 +12,7 @@ fn declare_estimates(edit checker: Checker, world: World, lines: [Line]) -> Map<
   for (name, label) in lines.flat_map(line => world.names_in(line)) {
     if label.sort is not :transform or label.step is not none or held.has(name) { continue }
     estimate = Label { ..label, step: world.steps[held.size % world.steps.size] }
-    if not checker.check_line("input est_{name}: {estimate.text()}").problems.is_empty() {
-      panic("the estimate of {name} was refused")
-    }
-
+    declare(edit checker, "input est_{name}: {estimate.text()}")
     held[name] = "hold(est_{name})"
   }
 

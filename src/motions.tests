@@ -29,7 +29,7 @@ test "how I group a pipeline changes neither whether it passes nor its type" (se
 }
 
 // Lists an expression and all that are in it.
-fn parts_of(expression: Expression) -> List<Expression> {
+fn expressions_in(expression: Expression) -> List<Expression> {
   inner: List<Expression> = match expression.form {
     :number(_) | :name(_, _) => []
     :group(only) | :call(_, only) => [only]
@@ -38,12 +38,12 @@ fn parts_of(expression: Expression) -> List<Expression> {
     :series(first, terms) => [first] + terms.map(term => term.operand)
   }
 
-  [expression] + inner.flat_map(parts_of)
+  [expression] + inner.flat_map(expressions_in)
 }
 
 // Returns what each call of `motion` assumes, unless its steps are equal.
 fn assumptions_in(world: World, expression: Expression) -> List<Text> {
-  parts_of(expression).filter_map(part => {
+  expressions_in(expression).filter_map(part => {
     :motion(first, _) = part.form else return none
     Label { start, step, .. } = try world.label(part)
     "stands still in f{try world.label(first)?.to} between {try start} and {try step}"
@@ -76,7 +76,7 @@ test "a repair keeps my motions, adds no measurement, and states each `motion` t
       others.remove(others.find(known) else panic("nothing in `{line.text}` {known}"))
     }
 
-    expect others.size <= parts_of(written.value)
+    expect others.size <= expressions_in(written.value)
       .count(part => part.form is :motion(_, _) and world.label(part) is none)
   }
 }

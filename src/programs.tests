@@ -1,6 +1,7 @@
 // Random programs about a random world, with what the checker said of each line.
 import random
 import ./checker { Checker, Verdict }
+import ./helpers { declare }
 import ./world { Line, World, read_line }
 
 const line_count = 120
@@ -16,10 +17,7 @@ pub fn Program.routes(self) -> [Trial] { @trials[line_count..] }
 
 pub fn checker_for(world: World) -> Checker {
   var checker = Checker.new()
-  for line in world.declarations() {
-    if not checker.check_line(line).problems.is_empty() { panic("{line} was refused") }
-  }
-
+  for line in world.declarations() { declare(edit checker, line) }
   checker
 }
 

@@ -26,7 +26,7 @@ test "every problem, note and repaired line is printed, in order" (seed: u32) {
   expect report.problem_count == trials.sum(it => it.verdict.problems.size)
 }
 
-fn report_on(lines: [Text], ending: Str) -> Text {
+fn report_with_endings(lines: [Text], ending: Str) -> Text {
   var report = Report.new(lists_types: true), printed = ""
   report.add_file("a", lines.join(ending), text => printed.add(text))
   printed + report.summary()
@@ -35,5 +35,7 @@ fn report_on(lines: [Text], ending: Str) -> Text {
 test "a file gets the same report, whichever line endings it has" (seed: u32) {
   Program { world, trials, .. } = any_program(seed)
   lines = world.declarations() + trials.map(trial => "{trial.written.text}  # why")
-  for ending in ["\r\n", "\r"] { expect report_on(lines, ending) == report_on(lines, "\n") }
+  for ending in ["\r\n", "\r"] {
+    expect report_with_endings(lines, ending) == report_with_endings(lines, "\n")
+  }
 }

@@ -1,6 +1,7 @@
 // The vehicles and measurements that every example adds its lines to. A name with `old_` is from an
 // earlier step.
 import ./checker { Checker }
+import ./helpers { declare }
 
 pub const declarations = """
   frame road
@@ -58,10 +59,7 @@ pub const declarations = """
 
 pub fn checker_for_rig() -> Checker {
   var checker = Checker.new()
-  for line in declarations.lines() {
-    if not checker.check_line(line).problems.is_empty() { panic("the rig is valid") }
-  }
-
+  for line in declarations.lines() { declare(edit checker, line) }
   checker
 }
 

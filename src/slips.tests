@@ -1,6 +1,7 @@
 // Checks, on random code, the repair of a transform that's the wrong way round.
 import random { Rng }
 import ./checker { Checker }
+import ./helpers { declare }
 import ./problems { Note }
 import ./programs { checker_for }
 import ./world { Label, World, any_grouping, steps_meet, turned }
@@ -59,23 +60,24 @@ fn mismatched_pairs(world: World) -> List<Pair> {
     .filter(pair => steps_meet(pair.first, pair.second) and pair.first.to != pair.second.from)
 }
 
-data Advice { is_about_first: Bool, notes: List<Note> }
+// Which of a pair is underlined, and what I'm told to do about it.
+data Blame { is_about_first: Bool, notes: List<Note> }
 
 // Puts a pair in the place of a line's `@`, and returns what's said about it. The line may use
 // `point` and `before`, which are in the frame `start`, and `after`, which is in `end`.
-fn advice_on(take checker: Checker, pair: Pair, line: Str, start: Int, end: Int) -> Advice {
-  _ = checker.check_line("input point: point in f{start}")
-  _ = checker.check_line("input before: transform f{start} -> f{start}")
-  _ = checker.check_line("input after: transform f{end} -> f{end}")
+fn blame_for(take checker: Checker, pair: Pair, line: Str, start: Int, end: Int) -> Blame {
+  declare(edit checker, "input point: point in f{start}")
+  declare(edit checker, "input before: transform f{start} -> f{start}")
+  declare(edit checker, "input after: transform f{end} -> f{end}")
   problem = checker.check_line(line.replace("@", pair.code)).problems[0]
-  Advice { is_about_first: line.find('@') == problem.span.start, notes: problem.notes }
+  Blame { is_about_first: line.find('@') == problem.span.start, notes: problem.notes }
 }
 
 test "where the first transform is expected to start decides whether it's inverted" (seed: u32) {
   var rng = random.new(seed)
   world = World(edit rng, is_frozen: false, step_count: 2, has_motions: true)
   checker = checker_for(world)
-  inverted = Advice { is_about_first: true, notes: [:help(wrong_way)] }
+  inverted = Blame { is_about_first: true, notes: [:help(wrong_way)] }
   for pair in mismatched_pairs(world) {
     Pair { first, second, .. } = pair
     start = [first.from, first.to, second.to][rng.below(3)]
@@ -91,9 +93,9 @@ test "where the first transform is expected to start decides whether it's invert
       "let y: transform f0 at 0 -> f{end} at 1 = before then (@)",
     ]
 
-    advice = advice_on(checker, pair, expecting[rng.below(expecting.size)], start, end)
-    expect advice.is_about_first == (would_meet and start == first.to)
-    expect advice == inverted or not advice.is_about_first
+    blame = blame_for(checker, pair, expecting[rng.below(expecting.size)], start, end)
+    expect blame.is_about_first == (would_meet and start == first.to)
+    expect blame == inverted or not blame.is_about_first
 
     expecting_none: List<Text> = [
       "let y = @",
@@ -105,7 +107,7 @@ test "where the first transform is expected to start decides whether it's invert
 
     // Otherwise the second is inverted, or they're swapped.
     needs_chain = second.start is not none or (second.to != first.to and second.to != first.from)
-    alone = advice_on(checker, pair, expecting_none[rng.below(expecting_none.size)], start, end)
+    alone = blame_for(checker, pair, expecting_none[rng.below(expecting_none.size)], start, end)
     expect alone.is_about_first == (would_meet and needs_chain)
     expect alone == inverted or not alone.is_about_first
   }
@@ -127,8 +129,8 @@ test "after a motion, a transform to the same frame is inverted, unless that's e
         wrong_way
       }
 
-      expect advice_on(checker, pair, "let y = @ then after", first.from, end)
-        == Advice { is_about_first: false, notes: [:help(help)] }
+      expect blame_for(checker, pair, "let y = @ then after", first.from, end)
+        == Blame { is_about_first: false, notes: [:help(help)] }
     }
   }
 }

@@ -1,6 +1,7 @@
 // Checks, on random code, how a repair depends on the code around it. Each test puts one expression
 // in two statements that ask the same of it, and expects to be told the same about it.
 import ./checker { Checker }
+import ./helpers { says }
 import ./problems { Note }
 import ./programs { Program, any_program }
 import ./world { Label, Line, read_line }
@@ -54,9 +55,7 @@ test "a frame on the ground is expected inside `hold` as well" (seed: u32) {
   }
 }
 
-fn first_join(advice: [Advice]) -> Int? {
-  advice.find_where(it => it.notes.any(note => note is :help(text) and text.contains("join them")))
-}
+fn first_join(advice: [Advice]) -> Int? { advice.find_where(it => says(it.notes, "join them")) }
 
 fn Advice.has_guess(self) -> Bool {
   @notes.any(note => note is :assumption(text) and text.starts_with("step "))
