@@ -1,4 +1,4 @@
-import ./programs { Program, any_program }
+import ./random_tests/programs { Program, any_program }
 
 test "every problem, note and repaired line is printed, in order" (seed: u32) {
   Program { world, trials, .. } = any_program(seed)

@@ -1,10 +1,10 @@
 // Checks, on random code, the repair of a transform that's the wrong way round.
 import random { Rng }
-import ./checker { Checker }
-import ./helpers { declare }
-import ./problems { Note }
+import ../checker { Checker }
+import ../helpers { declare }
+import ../problems { Note }
+import ./model { Label, World, any_grouping, steps_meet, turned }
 import ./programs { checker_for }
-import ./world { Label, World, any_grouping, steps_meet, turned }
 
 const wrong_way = "this transform leads the opposite way, so it needs inverting"
 

@@ -1,9 +1,9 @@
 // Checks, on random code with a known mistake, that a repair leaves what I wrote correctly alone.
 import random
-import ./checker { Checker }
-import ./helpers { declare, says }
+import ../checker { Checker }
+import ../helpers { declare, says }
+import ./model { Label, World, any_grouping, read_line }
 import ./programs { checker_for }
-import ./world { Label, World, any_grouping, read_line }
 
 test "links that I leave out after a measurement are put back, and mine are kept" (seed: u32) {
   var rng = random.new(seed)

@@ -1,7 +1,7 @@
-// Compares the checker with the model in world.tests, on random trees and random code.
-import ./problems { Note, Problem }
+// Compares the checker with the model in model.tests, on random trees and random code.
+import ../problems { Note, Problem }
+import ./model { Label, Line, Stretch, World, read_line }
 import ./programs { Program, Trial, any_program, checker_for }
-import ./world { Label, Line, Stretch, World, read_line }
 
 test "code passes just when the model allows it, and gets the model's type" (
   seed: u32,

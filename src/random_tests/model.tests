@@ -1,7 +1,7 @@
 // A made-up world with real coordinates, random code about it, and a plain model of that code. None
 // of it uses the checker's rules.
 import random { Rng }
-import ./syntax { Expression, Span, WrittenStep, WrittenType }
+import ../syntax { Expression, Span, WrittenStep, WrittenType }
 
 // The model knows a step by how it's spelled. Some of these share a name, and some an offset.
 const all_steps: List<Text> = ["0", "1", "2", "t-1", "t", "t+1", "u", "u+1"]

@@ -1,10 +1,10 @@
 // Checks, on random code, how a repair depends on the code around it. Each test puts one expression
 // in two statements that ask the same of it, and expects to be told the same about it.
-import ./checker { Checker }
-import ./helpers { says }
-import ./problems { Note }
+import ../checker { Checker }
+import ../helpers { says }
+import ../problems { Note }
+import ./model { Label, Line, read_line }
 import ./programs { Program, any_program }
-import ./world { Label, Line, read_line }
 
 fn Line.code(self) -> Str { @text[@value.span.start..] }
 

@@ -1,8 +1,8 @@
 // Random programs about a random world, with what the checker said of each line.
 import random
-import ./checker { Checker, Verdict }
-import ./helpers { declare }
-import ./world { Line, World, read_line }
+import ../checker { Checker, Verdict }
+import ../helpers { declare }
+import ./model { Line, World, read_line }
 
 const line_count = 120
 const route_count = 20

@@ -1,9 +1,9 @@
 // Checks, on random code, that a held transform is one part to the code around it.
 import random
-import ./checker { Checker }
-import ./helpers { declare }
+import ../checker { Checker }
+import ../helpers { declare }
+import ./model { Label, Line, World, read_line }
 import ./programs { Program, any_program }
-import ./world { Label, Line, World, read_line }
 
 // Declares, for each transform that a line names and that has no step, an estimate of it at one.
 // Returns the code that holds each estimate, by the name that it can stand in for.

@@ -1,9 +1,9 @@
 // Checks, on random code, the steps that are guessed for the arguments of `motion`.
 import random { Rng }
-import ./checker { Checker }
+import ../checker { Checker }
+import ../rig { checker_for_rig }
+import ./model { World, any_grouping }
 import ./programs { checker_for }
-import ./rig { checker_for_rig }
-import ./world { World, any_grouping }
 
 fn any_of(edit rng: Rng, choices: [Str]) -> Text { choices[rng.below(choices.size)] }
 

@@ -1,10 +1,10 @@
 // Checks, on random programs, what a repair may do to the code that I wrote, and that it tells me.
 import random
-import ./helpers { says }
-import ./problems { Note, Problem }
+import ../helpers { says }
+import ../problems { Note, Problem }
+import ../syntax { Expression, Span }
+import ./model { Label, Line, World, read_line, spelling, steps_meet }
 import ./programs { Program, Trial, any_program, checker_for }
-import ./syntax { Expression, Span }
-import ./world { Label, Line, World, read_line, spelling, steps_meet }
 
 fn is_within(inner: Span, outer: Span) -> Bool {
   outer.start <= inner.start and inner.end <= outer.end

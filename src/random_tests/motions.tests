@@ -1,9 +1,9 @@
 // Checks the rules for motions and their repairs, on random code.
 import random
-import ./problems { Problem }
+import ../problems { Problem }
+import ../syntax { Expression }
+import ./model { Label, World, combined, read_line, steps_meet }
 import ./programs { Program, Trial, any_program, checker_for }
-import ./syntax { Expression }
-import ./world { Label, World, combined, read_line, steps_meet }
 
 test "how I group a pipeline changes neither whether it passes nor its type" (seed: u32) {
   var rng = random.new(seed)
