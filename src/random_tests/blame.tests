@@ -2,8 +2,9 @@
 import random
 import ../checker { Checker }
 import ../helpers { declare, says }
-import ./model { Label, World, any_grouping, read_line }
+import ./model { Label, World, read_line }
 import ./programs { checker_for }
+import ./writers { any_drive, any_grouping, any_stages }
 
 test "links that I leave out after a measurement are put back, and mine are kept" (seed: u32) {
   var rng = random.new(seed)
@@ -56,7 +57,7 @@ test "one stale transform in a drive costs me nothing else, however it's grouped
   world = World(edit rng, is_frozen: false, step_count: 2, has_motions: true)
   var checker = checker_for(world)
   for i in 0..200 {
-    var stages = world.any_drive(edit rng, 2 + rng.below(4))
+    var stages = any_drive(world, edit rng, 2 + rng.below(4))
     at = 1 + rng.below(stages.size - 1)
     (given, fresh) = (world.label_of_code(stages[0]), world.label_of_code(stages[at]))
     meant = world.label_of_code(stages.join(" then "))
@@ -102,7 +103,7 @@ test "the same measurements at the declared step are kept, whichever operand com
   [step, other] = world.steps else panic("there are two")
   var checker = checker_for(world)
   for i in 0..60 {
-    stages = world.any_stages(edit rng, 2 + rng.below(3))
+    stages = any_stages(world, edit rng, 2 + rng.below(3))
     end = world.label_of_code(stages[stages.size - 1]).to
     declare(edit checker, "input still{i}: direction in f{world.label_of_code(stages[0]).to}")
     declare(edit checker, "input other{i}: direction in f{end} at {other}")

@@ -5,6 +5,7 @@ import ../problems { Note, Problem }
 import ../syntax { Expression, Span }
 import ./model { Label, Line, World, read_line, spelling, steps_meet }
 import ./programs { Program, Trial, any_program, checker_for }
+import ./writers { any_drive_line }
 
 fn is_within(inner: Span, outer: Span) -> Bool {
   outer.start <= inner.start and inner.end <= outer.end
@@ -490,7 +491,7 @@ test "in a line with a motion, a measurement is kept for as long as its step is 
   world = World(edit rng, is_frozen: false, has_motions: true)
   var checker = checker_for(world)
   for i in 0..200 {
-    line = read_line(world.any_drive_line(edit rng, "x{i}"))
+    line = read_line(any_drive_line(world, edit rng, "x{i}"))
     problems = checker.check_line(line.text).problems
     if not world.has_motion(line) and not problems.any(it => says(it.notes, "join them")) {
       continue

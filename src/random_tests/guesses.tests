@@ -2,8 +2,9 @@
 import random { Rng }
 import ../checker { Checker }
 import ../rig { checker_for_rig }
-import ./model { World, any_grouping }
+import ./model { World }
 import ./programs { checker_for }
+import ./writers { any_grouping, any_line }
 
 fn any_of(edit rng: Rng, choices: [Str]) -> Text { choices[rng.below(choices.size)] }
 
@@ -68,7 +69,7 @@ test "nor has one on a random tree, whichever steps it leaves off" (seed: u32) {
   var checker = checker_for(world)
   for i in 0..100 {
     var line = ""
-    for piece in world.any_line(edit rng, "x{i}").split_text(step) {
+    for piece in any_line(world, edit rng, "x{i}").split_text(step) {
       if not line.is_empty() and rng.below(2) == 0 { line.add(step) }
       line.add(piece)
     }

@@ -4,6 +4,7 @@ import ../checker { Checker }
 import ../helpers { declare }
 import ./model { Label, Line, World, read_line }
 import ./programs { Program, any_program }
+import ./writers { any_calibration, any_drive_line }
 
 // Declares, for each transform that a line names and that has no step, an estimate of it at one.
 // Returns the code that holds each estimate, by the name that it can stand in for.
@@ -48,7 +49,7 @@ test "a held estimate is checked and repaired just as a name with no step is" (
   Program { world, checker, trials } = any_program(seed, has_motions: has_motions)
   var rng = random.new(seed)
   lines = trials.map(trial => trial.written)
-    + List.filled_by(40, _ => read_line(world.any_drive_line(edit rng, "x")))
+    + List.filled_by(40, _ => read_line(any_drive_line(world, edit rng, "x")))
   var estimated = copy checker
   held = declare_estimates(edit estimated, world, lines)
   for line in lines {
@@ -63,7 +64,7 @@ test "a mistake in a calibration is mended inside its `hold`, and never by `moti
   Program { world, checker, .. } = any_program(seed)
   var rng = random.new(seed), later = copy checker
   for i in 0..40 {
-    code = world.any_calibration(edit rng)
+    code = any_calibration(world, edit rng)
     verdict = later.check_line("let y{i} = hold({code})")
     line = read_line(verdict.repaired else "let y{i} = hold({code})")
     expect verdict.value is not none and world.label_of(line) is some(Label { step: none, .. })

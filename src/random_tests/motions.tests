@@ -4,13 +4,14 @@ import ../problems { Problem }
 import ../syntax { Expression }
 import ./model { Label, World, combined, read_line, steps_meet }
 import ./programs { Program, Trial, any_program, checker_for }
+import ./writers { any_stages }
 
 test "how I group a pipeline changes neither whether it passes nor its type" (seed: u32) {
   var rng = random.new(seed)
   world = World(edit rng, is_frozen: false, step_count: 2, has_motions: true)
   var checker = checker_for(world)
   for i in 0..30 {
-    [a, b, c, d] = world.any_stages(edit rng, 3) else panic("there are four")
+    [a, b, c, d] = any_stages(world, edit rng, 3) else panic("there are four")
     var outcomes = List<Text?>()
     for j, code in [
       "{a} then {b} then {c} then {d}",
@@ -89,7 +90,7 @@ test "a step that I leave off a link is found again, on either side of a motion"
   world = World(edit rng, is_frozen: false, step_count: 2, has_motions: true)
   var checker = checker_for(world)
   for i in 0..100 {
-    code = world.without_fixed_steps(world.any_stages(edit rng, 3).join(" then "))
+    code = world.without_fixed_steps(any_stages(world, edit rng, 3).join(" then "))
     line = read_line("let x = {code}")
     label = world.label_of(line) else continue
     (before, some(rest)) = code.cut('[') else continue

@@ -3,6 +3,7 @@ import random
 import ../checker { Checker, Verdict }
 import ../helpers { declare }
 import ./model { Line, World, read_line }
+import ./writers { any_line, any_route_line }
 
 const line_count = 120
 const route_count = 20
@@ -35,9 +36,9 @@ pub fn any_program(
     name = "x{i}"
     written = read_line(
       if i < line_count {
-        world.any_line(edit rng, name)
+        any_line(world, edit rng, name)
       } else {
-        world.any_route_line(edit rng, name)
+        any_route_line(world, edit rng, name)
       }
     )
     verdict = checker.check_line(written.text)

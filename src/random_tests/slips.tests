@@ -3,8 +3,9 @@ import random { Rng }
 import ../checker { Checker }
 import ../helpers { declare }
 import ../problems { Note }
-import ./model { Label, World, any_grouping, steps_meet, turned }
+import ./model { Label, World, steps_meet, turned }
 import ./programs { checker_for }
+import ./writers { any_drive, any_grouping }
 
 const wrong_way = "this transform leads the opposite way, so it needs inverting"
 
@@ -23,7 +24,7 @@ test "if I write one transform the wrong way round, I get my pipeline back" (
   world = World(edit rng, is_frozen: false, has_motions: has_motions)
   var checker = checker_for(world)
   for i in 0..40 {
-    var stages = world.any_drive(edit rng, 1 + rng.below(5))
+    var stages = any_drive(world, edit rng, 1 + rng.below(5))
     if rng.below(2) == 0 { stages.remove(0) }  // It may start with a link or an inverse.
     declared = any_declared(edit rng, world, world.label_of_code(stages.join(" then ")))
     for j, stage in stages {
