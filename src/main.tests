@@ -183,6 +183,24 @@ test "the examples do what README.md says" with scenarios {
   })
 }
 
+const readme: Str = embed "../README.md"
+
+fn is_shown_in_readme(text: Str) -> Bool {
+  readme.contains(text.lines().map(line => "    {line}".trim_end() + "\n").join(""))
+}
+
+test "the first example in README.md runs as it's shown" with scenarios {
+  with_tool(() => {
+    for (name, contents) in examples { write_file(name, contents) }
+    for name in ["rig.geo", "scan.geo"] {
+      expect is_shown_in_readme(read_file(name) else panic("it's an example"))
+    }
+
+    result = run_command("rig.geo scan.geo")
+    expect result.exit_code == 1 and is_shown_in_readme(result.stdout)
+  })
+}
+
 test "a long line is cut down to the part around its problem" with scenarios {
   with_tool(() => {
     gap = " ".repeat(500)
