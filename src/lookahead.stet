@@ -154,6 +154,7 @@ pub type Search =
   // counts, so this never comes from beyond one, and can stand in for a step that it lacks.
   | outside
 
+// `has_motion` only counts the motions that the search does.
 pub data Found { step: Step? = none, has_motion: Bool = false }
 
 fn Found.merge(edit self, take later: Found) {
@@ -161,7 +162,8 @@ fn Found.merge(edit self, take later: Found) {
   if @step is none { @step = later.step }
 }
 
-// Finds the step that an expression has on one side.
+// Finds the step that an expression has on one side. It's inline since most operands are names, and
+// nested code is searched again at each level.
 pub inline fn Lookahead.find(self, search: Search, side: Side, expression: Expression) -> Found {
   :name(name, written) = expression.form else return @find_in_compound(search, side, expression)
   if @scope.motion_named(name) is some(motion) {
